@@ -3,7 +3,12 @@ import ./heartbeat { Word, max_regions, max_seconds, region_of, second_of }
 
 pub type Length = Int where 1 <= it <= max_seconds
 
-pub data Event { seconds: Length, regions: List<Text> } where 1 <= regions.size <= max_regions
+pub type RegionName = Text where not it.is_blank() and not it.chars.any(c => c.is_unsafe_to_print())
+
+pub type Regions = List<RegionName>
+  where 1 <= it.size <= max_regions and Set.of(it).size == it.size
+
+pub data Event { seconds: Length, regions: Regions }
 
 // Returns whether the heartbeat is within the event's time, and from one of its regions.
 pub inline fn Event.allows(self, word: Word) -> Bool {

@@ -1,0 +1,79 @@
+import system { FakeDisk }
+import ./heartbeat { Heartbeat }
+
+with Fs, Disk, FileInfo, FileControl = FakeDisk.new()
+
+const match_day = Event { seconds: 100, regions: ["North", "Süd"] }
+
+fn word_at(second: Int, region: Int = 0) -> Word {
+  Heartbeat { viewer: 1, device: 2, second, region }.word()
+}
+
+fn saved(words: [Word]) -> List<u8> {
+  save("log", match_day, words.size, block => copy words[block.start..block.start + block.size])
+  io.read("log")
+}
+
+fn loaded(bytes: [u8], block_size: Size = 2) -> (Event, List<Word>) {
+  io.save("log", bytes)
+  (event, parts) = load("log", words => copy words, block_size)
+  (event, parts.flatten())
+}
+
+fn with_header(seconds: u32, names: [u8]) -> List<u8> {
+  concat([magic, u64(0).le_bytes(), seconds.le_bytes(), u32(names.size).le_bytes(), names])
+}
+
+test "the bytes are as the format says" {
+  expect saved([word_at(3, 1)]) == concat([
+    "AUDLOG1\n",
+    [1, 0, 0, 0, 0, 0, 0, 0, 100, 0, 0, 0, 10, 0, 0, 0],
+    "North\nSüd",
+    [1, 3, 0, 8, 1, 0, 0, 0],
+  ])
+}
+
+test "what's saved is loaded, in blocks of any size" {
+  words = List.filled_by(each(0, 1, 6, 7), i => word_at(99 - i, i % 2))
+  expect loaded(saved(words), each(1, 3, 100)) == (match_day, words)
+}
+
+test "a log that's cut anywhere is refused" {
+  bytes = saved([word_at(1), word_at(2)])
+  for size in 0..magic.size { expect loaded(bytes[..size]) fails Malformed.not_a_log }
+  for size in magic.size..bytes.size { expect loaded(bytes[..size]) fails Malformed.cut_short }
+}
+
+test "extra bytes are refused" {
+  expect loaded(saved([]) + List.filled(each(1, 8), u8(0))) fails Malformed.extra_bytes
+}
+
+test "a count that would overflow is refused" {
+  var bytes = saved([word_at(1)])
+  bytes.store_le64(8, each(u64.max_value(), (1 << 61) + 1))
+  expect loaded(bytes) fails Malformed.cut_short
+}
+
+test "a heartbeat outside the event is refused, by its position" {
+  outside = each(word_at(100), word_at(0, 2))
+  expect loaded(saved([word_at(0), word_at(1), word_at(2), outside])) fails Malformed.outside_event(
+    4
+  )
+}
+
+test "an invalid event is refused" {
+  expect loaded(with_header(each(0, 262_145), "North")) fails Malformed.bad_header
+  too_many = List.filled_by(257, i => "r{i}").join("\n")
+  expect loaded(
+    with_header(9, each("", "a\n", "a\na", "a\u{1b}[0m", too_many[..]))
+  ) fails Malformed.bad_header
+  expect loaded(with_header(9, [0xff])) fails Malformed.bad_header
+}
+
+test "a damaged log is refused, or holds only what its event allows" (position: u8, byte: u8) {
+  var bytes = saved([word_at(1), word_at(99, 1)])
+  bytes[Int(position) % bytes.size] = byte
+  (event, words) = loaded(bytes) catch Malformed(_) { return }
+  expect words.size == 2 and words.all(word => heartbeat.second_of(word) < event.seconds)
+  expect words.all(word => heartbeat.region_of(word) < event.regions.size)
+}
