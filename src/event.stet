@@ -5,8 +5,7 @@ pub type Length = Int where 1 <= it <= max_seconds
 
 pub type RegionName = Text where not it.is_blank() and not it.chars.any(c => c.is_unsafe_to_print())
 
-pub type Regions = List<RegionName>
-  where 1 <= it.size <= max_regions and Set.of(it).size == it.size
+pub type Regions = List<RegionName> where 1 <= it.size <= max_regions and Set.of(it).size == it.size
 
 pub data Event { seconds: Length, regions: Regions }
 

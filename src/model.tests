@@ -1,5 +1,5 @@
-// The plain version of the count, from the words of SPEC.md and NOTES.md. It looks at one viewer and
-// one second at a time, with no sorting, shards, spans or difference arrays.
+// The plain version of the count, from the words of SPEC.md and NOTES.md. It looks at one viewer
+// and one second at a time, with no sorting, shards, spans or difference arrays.
 import ./event { Event }
 import ./heartbeat { Heartbeat }
 import ./sweep { Audience, Counts }
@@ -38,7 +38,9 @@ pub fn audience(event: Event, beats: [Heartbeat], gap: Int) -> Audience {
 
 // Some device has a heartbeat at or before this second and one at or after it, within the gap.
 fn is_watching(own: [Heartbeat], second: Int, gap: Int) -> Bool {
-  own.any(before => second - gap <= before.second <= second and own.any(after => {
-    after.device == before.device and second <= after.second <= before.second + gap
-  }))
+  own.any(
+    before => second - gap <= before.second <= second and own.any(after => {
+      after.device == before.device and second <= after.second <= before.second + gap
+    })
+  )
 }

@@ -1,0 +1,91 @@
+// Words an audience's figures for a person.
+import parallel
+import unicode
+import ./event { Event }
+import ./figures { Window }
+import ./sessions { Gap }
+import ./sweep { Audience }
+
+pub data Choices { gap: Gap, window: Window, drops: Int }
+
+// The audience of one region, or of all of them.
+type Series { name: Str, viewers: [Int] }
+
+pub fn summary(event: Event, audience: Audience, choices: Choices) -> Text {
+  var series: List<Series> = [Series { name: "Everywhere", viewers: audience.everywhere }]
+  for region, name in event.regions {
+    series.push(Series { name, viewers: audience.by_region[region] })
+  }
+
+  var sections: List<Text> = [headline(audience, choices.gap), regions(series)]
+  if choices.drops > 0 {
+    sections.push(drop_offs(series, choices.window, choices.drops))
+  }
+
+  sections.join("\n")
+}
+
+fn headline(audience: Audience, gap: Gap) -> Text {
+  counts = audience.counts
+  peak = figures.peak(audience.everywhere)
+  unicode.format_table(
+    [
+      ["Peak audience", "{peak.viewers.with_commas()} at {clock(peak.second)}"],
+      ["Watched", minutes(audience.everywhere.sum())],
+      ["Viewers", counts.viewers.with_commas()],
+      ["Sessions", "{counts.sessions.with_commas()} (allowed gap: {gap} s)"],
+      [
+        "Heartbeats",
+        "{counts.heartbeats.with_commas()} (duplicates: {counts.duplicates.with_commas()})",
+      ],
+    ],
+    [],
+  )
+}
+
+fn regions(series: [Series]) -> Text {
+  var rows: List<List<Text>> = [["Region", "Peak", "At", "Watched"]]
+  for each in series {
+    peak = figures.peak(each.viewers)
+    rows.push([
+      each.name,
+      peak.viewers.with_commas(),
+      clock(peak.second),
+      minutes(each.viewers.sum()),
+    ])
+  }
+
+  unicode.format_table(rows, [:left, :right, :right, :right])
+}
+
+fn drop_offs(series: [Series], window: Window, limit: Int) -> Text {
+  found = parallel.map(series, each => figures.sharpest_drop_offs(each.viewers, window, limit))
+  if found.all(falls => falls.is_empty()) { return "No drop-offs over {window} s\n" }
+
+  var rows: List<List<Text>> = [
+    ["Drop-offs over {window} s", "From", "To", "Before", "After", "Lost"],
+  ]
+  for i, falls in found {
+    for rank, fall in falls {
+      rows.push([
+        if rank == 0 { series[i].name } else { "" },
+        clock(fall.start),
+        clock(fall.start + window),
+        fall.before.with_commas(),
+        fall.after.with_commas(),
+        fall.lost().with_commas(),
+      ])
+    }
+  }
+
+  unicode.format_table(rows, [:left, :right, :right, :right, :right, :right])
+}
+
+fn clock(second: Size) -> Text {
+  "{second / 3600}:{(second / 60 % 60).zero_pad(2)}:{(second % 60).zero_pad(2)}"
+}
+
+// The seconds are shown too, so that nothing is rounded.
+fn minutes(seconds: Size) -> Text {
+  "{(seconds / 60).with_commas()} min {(seconds % 60).zero_pad(2)} s"
+}
