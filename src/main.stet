@@ -3,6 +3,7 @@ import cli
 import cores
 import io
 import system
+import ./championship { Championship, Heartbeats }
 import ./figures { Window }
 import ./log_file
 import ./report
@@ -21,7 +22,8 @@ data Options {
 Options is cli.Cli { threads as "-j --threads N", command as "COMMAND" }
 
 type Command =
-  | count(log: cli.File, Count)  // report a log's peaks, minutes watched and drop-offs
+  | count(log: cli.File, Count)      // report a log's peaks, minutes watched and drop-offs
+  | generate(log: cli.File, MadeUp)  // save a made-up championship final as a log
 
 data Count {
   gap: Gap = default_gap,  // the longest silence within a session
@@ -31,6 +33,19 @@ data Count {
 
 Count is cli.Cli {
   gap as "--gap SECONDS", window as "--window SECONDS", drops as "--drops N"
+}
+
+data MadeUp {
+  heartbeats: Heartbeats = 10_000_000,  // how many heartbeats to make up
+  seed: Int = 1,                        // chooses the viewers and what they do
+  order: Int = 1,                       // chooses how the same heartbeats are shuffled
+}
+
+MadeUp is cli.Cli { heartbeats as "-n --heartbeats N" }
+
+fn generate(log: Path, options: MadeUp) {
+  crowd = Championship.new(options.heartbeats, options.seed, options.order)
+  log_file.save(log, championship.the_final, options.heartbeats, block => crowd.words_in(block))
 }
 
 fn count(log: Path, options: Count) {
@@ -43,6 +58,7 @@ fn count(log: Path, options: Count) {
 fn run(command: Command) {
   match command {
     :count(log, options) => count(log.path(), options)
+    :generate(log, options) => generate(log.path(), options)
   }
 }
 

@@ -1,5 +1,7 @@
 // These tests run the real main on a simulated machine.
-import server/scenarios { CommandResult, run_command, start_command, write_file }
+import server/scenarios {
+  CommandResult, check_all_or_nothing, run_command, start_command, write_file,
+}
 import ./heartbeat { Heartbeat }
 
 // Viewer 1 watches from 0 to 70 on two devices. Viewer 2 watches from 10 to 40, is silent for 31
@@ -90,4 +92,26 @@ test "a reader that goes away ends the tool with 141" with scenarios {
     process.close_output()
     expect process.wait_for_exit(1m) == 141
   })
+}
+
+test "generate saves a log whose figures don't depend on its order" with scenarios {
+  with_tool(() => {
+    expect run_command("generate a -n 3000") == CommandResult {}
+    expect run_command("generate b -n 3000 --order 2") == CommandResult {}
+    expect scenarios.read_file_bytes("a") != scenarios.read_file_bytes("b")
+    expect run_command("count a").stdout.contains("Heartbeats     3,000 ")
+    expect run_command("count a") == run_command("count b")
+  })
+}
+
+test "a log with no heartbeats has no audience" with scenarios {
+  with_tool(() => {
+    expect run_command("generate a -n 0") == CommandResult {}
+    expect run_command("count a").stdout.starts_with("Peak audience  0 at 0:00:00\n")
+  })
+}
+
+test "whatever fails, generate leaves the old log or the new one" with scenarios {
+  set_time_limit(120s)
+  with_tool(() => check_all_or_nothing("generate log -n 5", reads: ["count log"]))
 }
