@@ -14,8 +14,8 @@ import ./heartbeat { Word }
 const magic = "AUDLOG1\n"
 const fixed_header_size = 24
 const word_size = 8
-const default_block_size = 1 << 20
-const blocks_per_write = 16
+const default_block_size = 1 << 17  // A block of a megabyte stays in a core's own cache.
+const blocks_per_write = 128
 
 pub type Malformed =
   | not_a_log

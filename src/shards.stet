@@ -7,8 +7,8 @@
 import sorted/numbers
 import ./heartbeat { Word, viewer_of }
 
-const shard_bits = 10
-const bucket_bits = 8
+const shard_bits = 8
+const bucket_bits = 9
 pub const shard_count = 1 << shard_bits
 const bucket_count = 1 << bucket_bits
 const words_per_cache_line = 8
@@ -64,6 +64,7 @@ fn Collector.collect(edit self, batches: [Batch], shard: Shard) {
     for word in batch.part(shard) {
       edit bucket = @buckets[bucket_of(word)]
       bucket.push(word)
+      bucket.prefetch(bucket.size + words_per_cache_line)
     }
   }
 }
