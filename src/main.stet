@@ -29,10 +29,11 @@ data Count {
   gap: Gap = default_gap,  // the longest silence within a session
   window: Window = 60,     // the time over which a drop-off is measured
   drops: Size = 3,         // how many drop-offs to list for each region
+  csv: cli.File?,          // save the audience of every second and region here
 }
 
 Count is cli.Cli {
-  gap as "--gap SECONDS", window as "--window SECONDS", drops as "--drops N"
+  gap as "--gap SECONDS", window as "--window SECONDS", drops as "--drops N", csv as "--csv FILE"
 }
 
 data MadeUp {
@@ -49,10 +50,22 @@ fn generate(log: Path, options: MadeUp) {
 }
 
 fn count(log: Path, options: Count) {
+  csv = options.csv?.path()
+  if csv is some(output) { protect_input(log, output) }
   (event, batches) = log_file.load(log, words => Batch.of(words))
   audience = sweep.measure(event, batches, options.gap, cores.count())
+  if csv is some(output) {
+    io.save_or_print(output, add => report.write_csv(event, audience, add))
+  }
+
   choices = report.Choices { gap: options.gap, window: options.window, drops: options.drops }
   io.with_stdout(add => add(report.summary(event, audience, choices)))
+}
+
+type WouldOverwrite {}
+
+fn protect_input(input: Path, output: Path) {
+  if io.is_same_file(input, output) { fail WouldOverwrite {} }
 }
 
 fn run(command: Command) {
@@ -70,6 +83,7 @@ fn main() -> u8 {
   run(options.command) catch e {
     return match e {
       log_file.Malformed(reason) => refuse("can't use the log: {reason}")
+      WouldOverwrite(_) => io.report(2, "audience: the output would overwrite the input")
       io.Error(reason) => io.report(2, "audience: {reason}")
     }
   }

@@ -115,3 +115,24 @@ test "whatever fails, generate leaves the old log or the new one" with scenarios
   set_time_limit(120s)
   with_tool(() => check_all_or_nothing("generate log -n 5", reads: ["count log"]))
 }
+
+test "--csv saves the audience of every second" with scenarios {
+  var expected = "second,everywhere,North,South\n"
+  for second in 0..72 {
+    (north, south) = (Int(second <= 70), Int(10 <= second <= 40 or second == 71))
+    expected.add("{second},{north + south},{north},{south}\n")
+  }
+
+  with_tool(() => {
+    expect run_command("count log --csv out") == run_command("count log")
+    expect scenarios.read_file("out") == expected
+  })
+}
+
+test "--csv never replaces the log" with scenarios {
+  with_tool(() => {
+    expect run_command("count log --csv ./log")
+      == refusal(2, "the output would overwrite the input")
+    expect scenarios.read_file_bytes("log") == sample_log()
+  })
+}

@@ -1,4 +1,5 @@
-// Words an audience's figures for a person.
+// Sets out an audience's figures, as a summary for a person or as CSV.
+import csv
 import parallel
 import unicode
 import ./event { Event }
@@ -79,6 +80,21 @@ fn drop_offs(series: [Series], window: Window, limit: Int) -> Text {
   }
 
   unicode.format_table(rows, [:left, :right, :right, :right, :right, :right])
+}
+
+// Passes `add` a row for each second, with a column for each region.
+pub fn write_csv<E>(event: Event, audience: Audience, add: fn([u8]) fails E) {
+  var writer = csv.Writer.for_programs(',', line_ending: :lf)
+  for title in ["second", "everywhere"] { writer.write_cell(title) }
+  for name in event.regions { writer.write_cell(name) }
+  add(writer.take_text())
+
+  for second, viewers in audience.everywhere {
+    var row = "{second},{viewers}"
+    for region in audience.by_region { row.add(",{region[second]}") }
+    row.push('\n')
+    add(row)
+  }
 }
 
 fn clock(second: Size) -> Text {

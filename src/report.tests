@@ -4,3 +4,14 @@ expect clock(262_143) == "72:49:03"
 
 expect minutes(59) == "0 min 59 s"
 expect minutes(60_001) == "1,000 min 01 s"
+
+test "a region's name is quoted in CSV if it needs to be" {
+  event = Event { seconds: 1, regions: ["Washington, D.C."] }
+  var written = List<u8>()
+  write_csv(
+    event,
+    Audience { counts: sweep.Counts {}, by_region: [[5]], everywhere: [5] },
+    bytes => written.extend(bytes),
+  )
+  expect written.utf8() == "second,everywhere,\"Washington, D.C.\"\n0,5,5\n"
+}
