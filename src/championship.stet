@@ -199,15 +199,10 @@ pub fn Championship.words_in(self, block: Block) -> List<Word> {
 }
 
 inline fn Run.word_at(self, position: Size) -> Word {
-  viewer = heartbeat.viewer_of(@first)
-  due = heartbeat.second_of(@first) + (position - @position) * interval
+  first = Heartbeat.of(@first)
+  due = first.second + (position - @position) * interval
 
   // The delay depends only on who and when, so a heartbeat that's sent again is an exact duplicate.
-  noise = ((u64(viewer) << 32) | u64(due)) *% 0x9e37_79b9_7f4a_7c15
-  Heartbeat {
-    viewer,
-    device: heartbeat.device_of(@first),
-    second: due + Int((noise >> 32) % (max_delay + 1)),
-    region: heartbeat.region_of(@first),
-  }.word()
+  noise = ((u64(first.viewer) << 32) | u64(due)) *% 0x9e37_79b9_7f4a_7c15
+  Heartbeat { ..first, second: due + Int((noise >> 32) % (max_delay + 1)) }.word()
 }

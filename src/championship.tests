@@ -1,4 +1,3 @@
-import ./heartbeat { device_of, region_of, second_of, viewer_of }
 import ./model
 import ./shards { Batch }
 import ./sweep
@@ -25,13 +24,7 @@ test "the seed decides the heartbeats, and the order only shuffles them" {
 test "a made-up final has the hard cases, and is counted as the plain version counts it" {
   set_time_limit(120s)
   words = made_up(6000, 3, 1)
-  beats = words.map(word => Heartbeat {
-    viewer: viewer_of(word),
-    device: device_of(word),
-    second: second_of(word),
-    region: region_of(word),
-  })
-
+  beats = words.map(word => Heartbeat.of(word))
   audience = sweep.measure(the_final, [Batch.of(words)], 30, 4)
   expect audience == model.audience(the_final, beats, 30)
   expect audience.counts.duplicates > 0 and beats.any(beat => beat.device > 0)

@@ -26,6 +26,17 @@ pub inline fn Heartbeat.word(self) -> Word {
   (u64(@viewer) << 32) | (u64(@device) << 26) | (u64(@second) << 8) | u64(@region)
 }
 
+pub inline fn Heartbeat.of(word: Word) -> Heartbeat {
+  claim result.word() == word by bits
+
+  Heartbeat {
+    viewer: viewer_of(word),
+    device: device_of(word),
+    second: second_of(word),
+    region: region_of(word),
+  }
+}
+
 pub inline fn viewer_of(word: Word) -> Viewer { u32(word >> 32) }
 pub inline fn device_of(word: Word) -> Device { Int((word >> 26) & (max_devices - 1)) }
 pub inline fn second_of(word: Word) -> Second { Int((word >> 8) & (max_seconds - 1)) }

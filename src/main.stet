@@ -4,6 +4,7 @@ import cores
 import io
 import system
 import ./championship { Championship, Heartbeats }
+import ./csv_log
 import ./figures { Window }
 import ./log_file
 import ./report
@@ -22,8 +23,9 @@ data Options {
 Options is cli.Cli { threads as "-j --threads N", command as "COMMAND" }
 
 type Command =
-  | count(log: cli.File, Count)      // report a log's peaks, minutes watched and drop-offs
-  | generate(log: cli.File, MadeUp)  // save a made-up championship final as a log
+  | count(log: cli.File, Count)            // report a log's peaks, minutes watched and drop-offs
+  | generate(log: cli.File, MadeUp)        // save a made-up championship final as a log
+  | convert(csv: cli.File, log: cli.File)  // save CSV of viewer, device, region and second as a log
 
 data Count {
   gap: Gap = default_gap,  // the longest silence within a session
@@ -49,6 +51,13 @@ fn generate(log: Path, options: MadeUp) {
   log_file.save(log, championship.the_final, options.heartbeats, block => crowd.words_in(block))
 }
 
+fn convert(csv: Path, log: Path) {
+  protect_input(csv, log)
+  var input = io.reader(csv)
+  (event, words) = csv_log.read(() => input.next())
+  log_file.save(log, event, words.size, block => copy words[block.start..block.start + block.size])
+}
+
 fn count(log: Path, options: Count) {
   csv = options.csv?.path()
   if csv is some(output) { protect_input(log, output) }
@@ -72,6 +81,7 @@ fn run(command: Command) {
   match command {
     :count(log, options) => count(log.path(), options)
     :generate(log, options) => generate(log.path(), options)
+    :convert(csv, log) => convert(csv.path(), log.path())
   }
 }
 
@@ -83,6 +93,7 @@ fn main() -> u8 {
   run(options.command) catch e {
     return match e {
       log_file.Malformed(reason) => refuse("can't use the log: {reason}")
+      csv_log.BadCsv(reason) => refuse("can't use the CSV: {reason}")
       WouldOverwrite(_) => io.report(2, "audience: the output would overwrite the input")
       io.Error(reason) => io.report(2, "audience: {reason}")
     }

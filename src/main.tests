@@ -136,3 +136,27 @@ test "--csv never replaces the log" with scenarios {
     expect scenarios.read_file_bytes("log") == sample_log()
   })
 }
+
+test "convert makes a log from CSV" with scenarios {
+  var text = "viewer,device,second,region\n"
+  for (viewer, device, second, region) in beats {
+    text.add("{viewer},{device},{second},{if region == 0 { "North" } else { "South" }}\n")
+  }
+
+  with_tool(() => {
+    write_file("in.csv", text)
+    expect run_command("convert in.csv out") == CommandResult {}
+    expect scenarios.read_file_bytes("out") == sample_log()
+    expect run_command("convert in.csv in.csv")
+      == refusal(2, "the output would overwrite the input")
+  })
+}
+
+test "convert saves nothing if a row is bad" with scenarios {
+  with_tool(() => {
+    write_file("in.csv", "viewer,device,region,second\n1,0,A,0\n1,64,A,0\n")
+    expect run_command("convert in.csv log")
+      == refusal(1, "can't use the CSV: line 3: the device has to be a whole number from 0 to 63")
+    expect scenarios.read_file_bytes("log") == sample_log()
+  })
+}
