@@ -6,6 +6,7 @@ import system
 import ./championship { Championship, Heartbeats }
 import ./csv_log
 import ./figures { Window }
+import ./heartbeat { Viewer, viewer_of }
 import ./log_file
 import ./report
 import ./sessions { Gap }
@@ -23,8 +24,9 @@ data Options {
 Options is cli.Cli { threads as "-j --threads N", command as "COMMAND" }
 
 type Command =
-  | count(log: cli.File, Count)            // report a log's peaks, minutes watched and drop-offs
-  | generate(log: cli.File, MadeUp)        // save a made-up championship final as a log
+  | count(log: cli.File, Count)  // report a log's peaks, minutes watched and drop-offs
+  | sessions(log: cli.File, viewer: Viewer, History)  // show how one viewer is counted
+  | generate(log: cli.File, MadeUp)  // save a made-up championship final as a log
   | convert(csv: cli.File, log: cli.File)  // save CSV of viewer, device, region and second as a log
 
 data Count {
@@ -37,6 +39,12 @@ data Count {
 Count is cli.Cli {
   gap as "--gap SECONDS", window as "--window SECONDS", drops as "--drops N", csv as "--csv FILE"
 }
+
+data History {
+  gap: Gap = default_gap,  // the longest silence within a session
+}
+
+History is cli.Cli { gap as "--gap SECONDS" }
 
 data MadeUp {
   heartbeats: Heartbeats = 10_000_000,  // how many heartbeats to make up
@@ -71,6 +79,11 @@ fn count(log: Path, options: Count) {
   io.with_stdout(add => add(report.summary(event, audience, choices)))
 }
 
+fn show_sessions(log: Path, viewer: Viewer, gap: Gap) {
+  (event, parts) = log_file.load(log, words => words.filter(word => viewer_of(word) == viewer))
+  io.with_stdout(add => add(report.viewer_history(event, parts.flatten().sorted(), gap)))
+}
+
 type WouldOverwrite {}
 
 fn protect_input(input: Path, output: Path) {
@@ -80,6 +93,7 @@ fn protect_input(input: Path, output: Path) {
 fn run(command: Command) {
   match command {
     :count(log, options) => count(log.path(), options)
+    :sessions(log, viewer, options) => show_sessions(log.path(), viewer, options.gap)
     :generate(log, options) => generate(log.path(), options)
     :convert(csv, log) => convert(csv.path(), log.path())
   }

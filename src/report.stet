@@ -4,7 +4,8 @@ import parallel
 import unicode
 import ./event { Event }
 import ./figures { Window }
-import ./sessions { Gap }
+import ./heartbeat { Word, device_of }
+import ./sessions { Gap, Span }
 import ./sweep { Audience }
 
 pub data Choices { gap: Gap, window: Window, drops: Int }
@@ -80,6 +81,39 @@ fn drop_offs(series: [Series], window: Window, limit: Int) -> Text {
   }
 
   unicode.format_table(rows, [:left, :right, :right, :right, :right, :right])
+}
+
+// Shows how one viewer's sorted heartbeats are counted.
+pub fn viewer_history(event: Event, words: [Word], gap: Gap) -> Text {
+  if words.is_empty() { return "That viewer has no heartbeats\n" }
+
+  var found = List<Span>(), stretches = List<Span>()
+  var by_device: List<List<Text>> = [["Session on", "Region", "First", "Last", "Heartbeats"]]
+  sessions.each_session(words, gap, (session, own) => {
+    found.push(session)
+    by_device.push([
+      "device {device_of(own[0])}",
+      event.regions[session.region],
+      clock(session.first),
+      clock(session.last),
+      own.size.with_commas(),
+    ])
+  })
+
+  sessions.merge(edit found, edit stretches)
+  var counted: List<List<Text>> = [["Counted in", "First", "Last", "Watched"]]
+  for stretch in stretches {
+    counted.push([
+      event.regions[stretch.region],
+      clock(stretch.first),
+      clock(stretch.last),
+      minutes(stretch.last - stretch.first + 1),
+    ])
+  }
+
+  unicode.format_table(by_device, [:left, :left, :right, :right, :right])
+    + "\n"
+    + unicode.format_table(counted, [:left, :right, :right, :right])
 }
 
 // Passes `add` a row for each second, with a column for each region.
