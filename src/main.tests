@@ -46,6 +46,16 @@ test "count reports the figures" with scenarios {
     Sessions       4 (allowed gap: 30 s)
     Heartbeats     9 (duplicates: 1)
 
+              ███████████████████████████████
+              ███████████████████████████████
+              ███████████████████████████████
+              ███████████████████████████████
+    ████████████████████████████████████████████████████████████████████████
+    ████████████████████████████████████████████████████████████████████████
+    ████████████████████████████████████████████████████████████████████████
+    ████████████████████████████████████████████████████████████████████████
+    0:00:00                                                          0:01:11
+
     Region      Peak       At     Watched
     Everywhere     2  0:00:10  1 min 43 s
     North          1  0:00:00  1 min 11 s

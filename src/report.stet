@@ -2,11 +2,15 @@
 import csv
 import parallel
 import unicode
+import ./chart
 import ./event { Event }
 import ./figures { Window }
 import ./heartbeat { Word, device_of }
 import ./sessions { Gap, Span }
 import ./sweep { Audience }
+
+const chart_width = 72
+const chart_height = 8
 
 pub data Choices { gap: Gap, window: Window, drops: Int }
 
@@ -19,7 +23,11 @@ pub fn summary(event: Event, audience: Audience, choices: Choices) -> Text {
     series.push(Series { name, viewers: audience.by_region[region] })
   }
 
-  var sections: List<Text> = [headline(audience, choices.gap), regions(series)]
+  var sections: List<Text> = [
+    headline(audience, choices.gap),
+    timeline(audience.everywhere),
+    regions(series),
+  ]
   if choices.drops > 0 {
     sections.push(drop_offs(series, choices.window, choices.drops))
   }
@@ -43,6 +51,13 @@ fn headline(audience: Audience, gap: Gap) -> Text {
     ],
     [],
   )
+}
+
+fn timeline(viewers: [Int]) -> Text {
+  var text = ""
+  for line in chart.draw(viewers, chart_width, chart_height) { text.add("{line.trim_end()}\n") }
+  start = clock(0)
+  "{text}{start}{clock(viewers.size - 1).pad_start(chart_width - start.size)}\n"
 }
 
 fn regions(series: [Series]) -> Text {
