@@ -5,7 +5,7 @@ import unicode
 import ./chart
 import ./event { Event }
 import ./figures { Window }
-import ./heartbeat { Word, device_of }
+import ./heartbeat { Word, device_of, second_of }
 import ./sessions { Gap, Span }
 import ./sweep { Audience }
 
@@ -102,23 +102,37 @@ fn drop_offs(series: [Series], window: Window, limit: Int) -> Text {
 pub fn viewer_history(event: Event, words: [Word], gap: Gap) -> Text {
   if words.is_empty() { return "That viewer has no heartbeats\n" }
 
-  var found = List<Span>(), stretches = List<Span>()
-  var by_device: List<List<Text>> = [["Session on", "Region", "First", "Last", "Heartbeats"]]
-  sessions.each_session(words, gap, (session, own) => {
-    found.push(session)
-    by_device.push([
-      "device {device_of(own[0])}",
-      event.regions[session.region],
-      clock(session.first),
-      clock(session.last),
-      own.size.with_commas(),
-    ])
-  })
+  "{sessions_by_device(event, words, gap)}\n{counted_stretches(event, words, gap)}"
+}
 
-  sessions.merge(edit found, edit stretches)
-  var counted: List<List<Text>> = [["Counted in", "First", "Last", "Watched"]]
+fn sessions_by_device(event: Event, words: [Word], gap: Gap) -> Text {
+  var rows: List<List<Text>> = [["Session on", "Region", "First", "Last", "Heartbeats"]]
+  var found = List<Span>()
+  for device, own in words.group_by(word => device_of(word)) {
+    sessions.join(own, gap, edit found)
+    for session in found {
+      start = own.partition_point(word => second_of(word) < session.first)
+      end = own.partition_point(word => second_of(word) <= session.last)
+      rows.push([
+        "device {device}",
+        event.regions[session.region],
+        clock(session.first),
+        clock(session.last),
+        (end - start).with_commas(),
+      ])
+    }
+  }
+
+  unicode.format_table(rows, [:left, :left, :right, :right, :right])
+}
+
+fn counted_stretches(event: Event, words: [Word], gap: Gap) -> Text {
+  var found = List<Span>(), stretches = List<Span>()
+  sessions.follow(words, gap, edit found, edit stretches)
+
+  var rows: List<List<Text>> = [["Counted in", "First", "Last", "Watched"]]
   for stretch in stretches {
-    counted.push([
+    rows.push([
       event.regions[stretch.region],
       clock(stretch.first),
       clock(stretch.last),
@@ -126,9 +140,7 @@ pub fn viewer_history(event: Event, words: [Word], gap: Gap) -> Text {
     ])
   }
 
-  unicode.format_table(by_device, [:left, :left, :right, :right, :right])
-    + "\n"
-    + unicode.format_table(counted, [:left, :right, :right, :right])
+  unicode.format_table(rows, [:left, :right, :right, :right])
 }
 
 // Passes `add` a row for each second, with a column for each region.

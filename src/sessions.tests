@@ -6,7 +6,7 @@ fn span(first: Second, last: Second, region: Region = 0) -> Span { Span { first,
 fn sessions_of(beats: [(Device, Second)], gap: Gap) -> List<Span> {
   words = beats.map(((device, second)) => Heartbeat { viewer: 7, device, second, region: 0 }.word())
   var found = List<Span>()
-  each_session(words.sorted(), gap, (session, _) => found.push(session))
+  join(words.sorted(), gap, edit found)
   found
 }
 

@@ -51,9 +51,7 @@ fn Tally.new(event: Event) -> Tally {
 }
 
 fn Tally.add_viewer(edit self, words: [Word], gap: Gap) {
-  @sessions.clear()
-  sessions.each_session(words, gap, (session, _) => @sessions.push(session))
-  sessions.merge(edit @sessions, edit @stretches)
+  sessions.follow(words, gap, edit @sessions, edit @stretches)
   for stretch in @stretches {
     row = stretch.region * @row_size
     record(edit @changes[row..row + @row_size], stretch)
@@ -69,6 +67,12 @@ fn Tally.add_viewer(edit self, words: [Word], gap: Gap) {
 
 fn record(edit row: [Int], stretch: Span) {
   require stretch.last + 1 < row.size
+
+  // Once it's summed, the row has one more viewer in each second of the stretch, and in no other.
+  claim every second in 0..row.size {
+    row[..second + 1].sum()
+      == (old row)[..second + 1].sum() + Int(stretch.first <= second <= stretch.last)
+  }
 
   row[stretch.first] += 1
   row[stretch.last + 1] -= 1
