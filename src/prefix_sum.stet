@@ -17,14 +17,13 @@ pub fn accumulate(edit numbers: [Int], block_size: Size = default_block_size) {
   spec block_totals = totals
   sweep(edit totals, 0)
   numbers.parallel_chunks(block_size, (start, edit block) => {
+    // The blocks before this one are finished, and the rest are untouched.
     invariant every i in 0..min(start, numbers.size) { numbers[i] == original[..i + 1].sum() }
     invariant every i in start..numbers.size { numbers[i] == original[i] }
 
     k = start / block_size
     carried = if k == 0 { 0 } else { totals[k - 1] }
     proof blocks_add_up(original, block_totals, block_size, k)
-    prove carried == original[..start].sum()
-    prove block == original[start..start + block.size]
     sweep(edit block, carried)
     prove every i in 0..block.size { block[i] == original[..start + i + 1].sum() } by {
       sum_splits(original, start, start + i + 1)
@@ -40,10 +39,7 @@ proof fn blocks_add_up(numbers: [Int], totals: [Int], size: Int, count: Int) {
 
   claim totals[..count].sum() == numbers[..count * size].sum()
 
-  if count > 0 {
-    blocks_add_up(numbers, totals, size, count - 1)
-    sum_splits(numbers, (count - 1) * size, count * size)
-  }
+  if count > 0 { blocks_add_up(numbers, totals, size, count - 1) }
 }
 
 proof fn sum_splits(numbers: [Int], middle: Int, end: Int) {

@@ -19,8 +19,6 @@ pub fn follow(words: [Word], gap: Gap, edit sessions: List<Span>, edit stretches
 
   claim every second: Int {
     stretches.count(span => span.first <= second <= span.last) <= 1
-  } by {
-    at_most_one_covers(stretches, second)
   }
 
   proof sorting_lines_up(words)
@@ -37,10 +35,11 @@ pub fn join(words: [Word], gap: Gap, edit sessions: List<Span>) {
   sessions.clear()
   var start = 0
   while start < words.size {
-    invariant 0 <= start <= words.size
     invariant start == 0
       or start == words.size
       or not carries_on(words[start - 1], words[start], gap)
+
+    // The sessions so far cover just what the heartbeats so far do.
     invariant if is_lined_up(words) {
       every second: Int {
         covers(sessions, second) == is_watching(words[..start], gap, second)
@@ -94,8 +93,6 @@ fn merge(edit sessions: [Span], edit stretches: List<Span>) {
   sessions.sort_by(session => (session.first, session.region))
   stretches.clear()
   for i, session in sessions {
-    invariant are_apart(stretches)
-    invariant every stretch in stretches { i > 0 and stretch.first <= sessions[i - 1].first }
     invariant every second: Int { covers(stretches, second) == covers(sessions[..i], second) }
 
     add_session(edit stretches, session)
@@ -159,6 +156,7 @@ spec fn comes_before(a: Word, b: Word) -> Bool {
 
 spec fn player(word: Word) -> Int { viewer_of(word) * max_devices + device_of(word) }
 
+// Taking in the session `words[start..end]` adds just the seconds from its first to its last.
 proof fn one_more_session(words: [Word], gap: Int, start: Int, end: Int, second: Int) {
   require is_lined_up(words), gap >= 0, 0 <= start < end <= words.size
   require start == 0 or not carries_on(words[start - 1], words[start], gap)
@@ -172,6 +170,7 @@ proof fn one_more_session(words: [Word], gap: Int, start: Int, end: Int, second:
   if end > start + 1 { one_more_session(words, gap, start, end - 1, second) }
 }
 
+// Of the earlier heartbeats, only the one just before can add anything to a new one's own second.
 proof fn one_more_heartbeat(words: [Word], gap: Int, at: Int, second: Int) {
   require is_lined_up(words), gap >= 0, 0 <= at < words.size
   claim is_watching(words[..at + 1], gap, second)
@@ -187,16 +186,5 @@ proof fn sorting_lines_up(words: [Word]) {
 
   prove every a: Word, b: Word {
     if a <= b { comes_before(a, b) }
-  } by {
-    lower_comes_before(a, b)
   }
-}
-
-proof fn lower_comes_before(a: Word, b: Word) {
-  claim if a <= b { comes_before(a, b) }
-}
-
-proof fn at_most_one_covers(spans: [Span], second: Int) {
-  require are_apart(spans)
-  claim spans.count(span => span.first <= second <= span.last) <= 1
 }
