@@ -16,3 +16,21 @@
 4. Input order and thread count never change a figure.
 5. In every second, the regions add up to the whole audience.
 6. A log that's cut short or malformed gets an error, and never a figure.
+
+## Other rules
+- Silence is measured from one heartbeat's second to the next's. With a gap of 30, heartbeats at 0
+  and 30 share a session, and those at 0 and 31 don't.
+- One device's heartbeats never keep another's session alive.
+- A viewer whose next session starts in the very next second hasn't stopped watching, and keeps their
+  region.
+- A duplicate is the same as another heartbeat in viewer, device, second and region. It's included in
+  the number of heartbeats.
+- Times are from the start of the event. A peak that's reached more than once is shown at its first.
+- Time watched is shown in minutes and seconds, and is never rounded.
+- A region's drop-offs don't overlap: the sharpest is taken first, and the earliest in a tie. Both ends
+  of one are within the event, so the end of the log isn't a drop-off.
+- `convert` lists the regions in byte order of their names, and ends the event at its last heartbeat.
+  It ignores other columns, and saves nothing if any row is bad or there are none.
+- A region's name can't be blank or have control characters.
+- A log has to be a regular file, and not a pipe. It's refused if it changes while it's being read.
+- `generate`, `convert` and `--csv` replace a file whole or not at all, and never their own input.
