@@ -42,7 +42,12 @@ pub inline fn device_of(word: Word) -> Device { Int((word >> 26) & (max_devices 
 pub inline fn second_of(word: Word) -> Second { Int((word >> 8) & (max_seconds - 1)) }
 pub inline fn region_of(word: Word) -> Region { Int(word & (max_regions - 1)) }
 
+// A source is a heartbeat without its second, so it's one device of one viewer, in one region.
+pub inline fn source_of(word: Word) -> Word { word & ~(u64(max_seconds - 1) << 8) }
+
 // A player is one device of one viewer.
+pub inline fn player_of(word: Word) -> Int { Int(word >> 26) }
+
 pub inline fn is_same_player(a: Word, b: Word) -> Bool {
   claim result == (viewer_of(a) == viewer_of(b) and device_of(a) == device_of(b)) by bits
 

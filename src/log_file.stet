@@ -14,7 +14,7 @@ import ./heartbeat { Word }
 const magic = "AUDLOG1\n"
 const fixed_header_size = 24
 const word_size = 8
-const default_block_size = 1 << 17  // A block of a megabyte stays in a core's own cache.
+const default_block_size = 1 << 19
 const blocks_per_write = 128
 
 pub type Malformed =

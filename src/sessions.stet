@@ -83,9 +83,29 @@ fn span_of(first: Word, last: Word) -> Span {
   Span { first: second_of(first), last: second_of(last), region: region_of(first) }
 }
 
+// `sessions[from..]` are one device's, found for each of its regions apart. This joins those that
+// are really one session, in the region of its first heartbeat.
+pub fn join_regions(edit sessions: List<Span>, from: Size, gap: Gap) {
+  require from < sessions.size
+
+  sessions[from..].sort_by(session => (session.first, session.region))
+  var latest = from
+  for i in from + 1..sessions.size {
+    session = sessions[i]
+    if session.first - sessions[latest].last <= gap {
+      sessions[latest].last = max(sessions[latest].last, session.last)
+    } else {
+      latest += 1
+      sessions[latest] = session
+    }
+  }
+
+  sessions.truncate(latest + 1)
+}
+
 // Fills `stretches` with a viewer's stretches, in order of time. Sessions that overlap or touch
 // become one, in the region of the first to start. It reorders `sessions`.
-fn merge(edit sessions: [Span], edit stretches: List<Span>) {
+pub fn merge(edit sessions: [Span], edit stretches: List<Span>) {
   // No second is in two stretches, and none is gained or lost.
   claim are_apart(stretches)
   claim every second: Int { covers(stretches, second) == covers(old sessions, second) }

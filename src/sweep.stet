@@ -4,11 +4,13 @@
 // and -1 just after it stops. A viewer is in only one shard, and the threads' arrays are combined
 // by adding integers, so it makes no difference which thread had which shard.
 import parallel
+import sorted/numbers
 import ./event { Event }
-import ./heartbeat { Word }
+import ./heartbeat { Word, viewer_of }
 import ./prefix_sum
 import ./sessions { Gap, Span }
-import ./shards { Batch, Collector, shard_count }
+import ./shards { Batch, Shard, shard_count }
+import ./timelines { Timelines, TooSparse }
 
 pub type Threads = Int where it >= 1
 
@@ -22,17 +24,54 @@ pub data Audience { counts: Counts, by_region: List<List<Int>>, everywhere: List
 pub fn measure(event: Event, batches: [Batch], gap: Gap, threads: Threads) -> Audience {
   lanes = min(threads, shard_count)
   var tallies = parallel.filled_by(lanes, lane => {
-    var tally = Tally.new(event), collector = Collector.new()
-    for shard in lane..shard_count by lanes {
-      collector.each_viewer(batches, shard, words => tally.add_viewer(words, gap))
-    }
-
-    tally
+    var sweeper = Sweeper { gap, tally: Tally.new(event), timelines: Timelines.new(event.seconds) }
+    for shard in lane..shard_count by lanes { sweeper.sweep(batches, shard) }
+    take sweeper.tally
   })
 
   var whole = tallies.pop() else panic("there's at least one lane")
   for tally in take tallies { whole.add(tally) }
   whole.into_audience()
+}
+
+// One thread's tally, and the scratch space that it keeps from one shard to the next.
+type Sweeper { gap: Gap, tally: Tally, timelines: Timelines, words: List<Word> = [] }
+
+fn Sweeper.sweep(edit self, batches: [Batch], shard: Shard) {
+  size = batches.sum(batch => batch.part(shard).size)
+  if size == 0 { return }
+
+  different = @sweep_timelines(batches, shard, size) catch TooSparse(_) {
+    @sweep_sorted(batches, shard)
+  }
+
+  @tally.counts.add(Counts { heartbeats: size, duplicates: size - different })
+}
+
+// This and `sweep_sorted` return the number of different heartbeats.
+fn Sweeper.sweep_timelines(edit self, batches: [Batch], shard: Shard, size: Size) -> Size {
+  @timelines.reset(size)
+  for i, batch in batches {
+    if batches.get(i + 2) is some(later) { later.prefetch(shard) }
+    @timelines.add_words(batch.part(shard))
+  }
+
+  @timelines.each_viewer(@gap, (edit found) => @tally.add_sessions(edit found))
+}
+
+fn Sweeper.sweep_sorted(edit self, batches: [Batch], shard: Shard) -> Size {
+  @words.clear()
+  for batch in batches { @words.extend(batch.part(shard)) }
+  numbers.sort_u64s(edit @words)
+
+  var rest = @words[..]
+  while rest.first() is some(first) {
+    size = rest.find_where(word => viewer_of(word) != viewer_of(first)) else rest.size
+    @tally.add_heartbeats(rest[..size], @gap)
+    rest = rest[size..]
+  }
+
+  @words.size - count_repeats(@words)
 }
 
 // `changes` has a row for each region. A row has a slot for each second, and one more for those who
@@ -50,19 +89,25 @@ fn Tally.new(event: Event) -> Tally {
   Tally { row_size, changes: List.filled(event.regions.size * row_size, 0) }
 }
 
-fn Tally.add_viewer(edit self, words: [Word], gap: Gap) {
+// Counts a viewer from their sorted heartbeats.
+fn Tally.add_heartbeats(edit self, words: [Word], gap: Gap) {
   sessions.follow(words, gap, edit @sessions, edit @stretches)
+  @add_viewer(@sessions.size)
+}
+
+// Counts a viewer from their sessions.
+fn Tally.add_sessions(edit self, edit found: [Span]) {
+  sessions.merge(edit found, edit @stretches)
+  @add_viewer(found.size)
+}
+
+fn Tally.add_viewer(edit self, session_count: Size) {
   for stretch in @stretches {
     row = stretch.region * @row_size
     record(edit @changes[row..row + @row_size], stretch)
   }
 
-  @counts.add(Counts {
-    heartbeats: words.size,
-    duplicates: count_repeats(words),
-    viewers: 1,
-    sessions: @sessions.size,
-  })
+  @counts.add(Counts { viewers: 1, sessions: session_count })
 }
 
 fn record(edit row: [Int], stretch: Span) {

@@ -49,6 +49,18 @@ test "the order, the size of a block and the number of threads change nothing" {
   }
 }
 
+test "viewers who share a shard are kept apart, whether it's sparse or dense" {
+  var viewers = List<u32>(), viewer: u32 = 0
+  while viewers.size < 3 {
+    if shards.shard_of(beat(viewer, 0, 0).word()) == 0 { viewers.push(viewer) }
+    viewer += 1
+  }
+
+  beats = crowd(5, 3, each(20, 400)).map(each => Heartbeat { ..each, viewer: viewers[each.viewer] })
+  gap = each(0, 2)
+  expect measured(short_event, beats, gap) == model.audience(short_event, beats, gap)
+}
+
 test "there may be more threads than shards" {
   beats = crowd(3, 50, 200)
   expect measured(short_event, beats, 5, Int.max_value()) == model.audience(short_event, beats, 5)

@@ -1,0 +1,210 @@
+// Puts a shard's heartbeats in order of time without sorting them, and finds their sessions.
+//
+// A *source* is one device of one viewer, in one region. Each source gets a *timeline*, which has a
+// bit for every second of the event. A heartbeat sets its bit, so a duplicate changes nothing, and
+// a session is a run of bits with no long silence in it.
+import masks
+import ./event { Length }
+import ./heartbeat {
+  Region, Word, is_same_player, player_of, region_of, second_of, source_of, viewer_of,
+}
+import ./sessions { Gap, Span }
+
+const cell_bits = 64   // A cell is one u64 of a timeline.
+const group_size = 16  // A timeline is searched this many cells at a time.
+
+// Past either of these, the timelines would cost more than a sort.
+const max_cells_per_heartbeat = 2
+const max_cells = 1 << 23
+
+// The failure when a shard has too few heartbeats for each source to be worth a timeline.
+pub type TooSparse {}
+
+// Where a timeline starts in the cells. A group of zeros comes before the first, so it's never 0.
+pub type Start = u32
+
+// A thread's scratch space, which it keeps from one shard to the next.
+pub type Timelines {
+  length: Size,  // It's in cells, and leaves the last one empty.
+  cells: List<u64> = [],
+  used: Size = group_size,
+  limit: Size = 0,
+  starts: Map<Word, Start> = Map(),  // The key is the source.
+  recent: List<Recent> = List.filled(1 << recent_bits, nothing_recent),
+}
+
+// A cache in front of `starts`, with one place for each source.
+data Recent { source: Word, start: Start }
+
+const recent_bits = 14
+const nothing_recent = Recent { source: u64.max_value(), start: 0 }  // No source has a second.
+
+inline fn recent_place(source: Word) -> Int {
+  Int(((source ^ (source >> 29)) *% 0xbf58_476d_1ce4_e5b9) >> (64 - recent_bits))
+}
+
+pub fn Timelines.new(seconds: Length) -> Timelines {
+  Timelines { length: (seconds.ceil_div(cell_bits) + 1).round_up(group_size) }
+}
+
+// Drops all the timelines, and gets ready for a shard of this many heartbeats.
+pub fn Timelines.reset(edit self, heartbeats: Size) {
+  for _, start in @starts { @cells[start..start + @length].fill(0) }
+  @forget_sources()
+  @used = group_size
+  @limit = min(max_cells_per_heartbeat * heartbeats, max_cells)
+}
+
+fn Timelines.forget_sources(edit self) {
+  for source, _ in @starts { @recent[recent_place(source)] = nothing_recent }
+  @starts.clear()
+}
+
+// The event has to allow every heartbeat.
+pub fn Timelines.add_words(edit self, words: [Word]) {
+  var rest = words
+  loop {
+    rest = rest[mark_recent(edit @cells, @recent, rest)..]
+    source = source_of(rest.first() else return)
+    start = @starts.get(source) else @add_source(source)
+    @recent[recent_place(source)] = Recent { source, start }
+  }
+}
+
+// Sets the heartbeats' bits, up to the first whose source isn't recent. Returns how many it set.
+fn mark_recent(edit cells: [u64], recent: [Recent], words: [Word]) -> Size {
+  require recent.size == 1 << recent_bits
+
+  for i, word in words {
+    found = recent[recent_place(source_of(word))]
+    if found.source != source_of(word) { return i }
+    cells[found.start + second_of(word) / cell_bits] |= u64(1) << (second_of(word) % cell_bits)
+  }
+
+  words.size
+}
+
+fn Timelines.add_source(edit self, source: Word) -> Start {
+  if @used + @length > @limit { fail TooSparse {} }
+  start = Start(@used)
+  @used += @length
+  @cells.grow_to(@used, 0)
+  @starts[source] = start
+  start
+}
+
+// Calls `visit` once for each viewer, with the sessions of all their devices. Returns the number of
+// different heartbeats. It leaves no timelines.
+pub fn Timelines.each_viewer(edit self, gap: Gap, visit: fn(edit [Span])) -> Size {
+  var sources = @starts.entry_list()
+  sources.sort_by_int(source => player_of(source.key))
+  @forget_sources()
+
+  silence = Silence.of(gap)
+  var found = List<Span>(), different = 0, player_start = 0, player_sessions = 0
+  for i, source in sources {
+    edit timeline = @cells[source.value - 1..source.value + @length]
+    different += drain(edit timeline, silence, region_of(source.key), edit found)
+
+    next = sources.get(i + 1)?.key
+    if next is some(other) and is_same_player(other, source.key) { continue }
+    if i > player_start { sessions.join_regions(edit found, player_sessions, gap) }
+    if next.map(other => viewer_of(other)) != viewer_of(source.key) {
+      visit(edit found)
+      found.clear()
+    }
+
+    (player_start, player_sessions) = (i + 1, found.size)
+  }
+
+  different
+}
+
+type Shift = Int where 0 <= it < cell_bits
+
+// What it takes to see, within two cells, that a heartbeat follows another by no more than the gap.
+// `reach` is the gap, or as much of it as fits. Smearing a bit by each of `steps` in turn covers
+// that many seconds.
+data Silence { gap: Gap, reach: Shift, steps: [Shift; 6] }
+
+fn Silence.of(gap: Gap) -> Silence {
+  reach = min(gap, cell_bits - 1)
+  var steps: [Shift; 6] = [0; 6], covered = 1
+  for edit step in steps {
+    step = (reach - covered).clamp(0, covered)
+    covered += step
+  }
+
+  Silence { gap, reach, steps }
+}
+
+// Returns the bits of `cell` that have no other within reach before them. `before` is the cell that
+// comes before it.
+inline fn Silence.firsts(self, before: u64, cell: u64) -> u64 {
+  var carried_on = if @reach > 0 { cell <<% 1 } else { 0 }
+  for k in 0..6 { carried_on |= carried_on <<% @steps[k] }
+
+  // The earlier cell can only matter to this one's lowest bit.
+  lowest = cell & (0 -% cell)
+  reached = (before >> 1) >> (cell_bits - 1 - @reach)
+  cell & ~carried_on & ~(if reached >= lowest { lowest } else { 0 })
+}
+
+// Adds a timeline's sessions to `found`, clears it, and returns how many of its bits were set.
+// `cells` is an empty cell and then the timeline.
+simd fn drain(edit cells: [u64], silence: Silence, region: Region, edit found: List<Span>) -> Size {
+  var ones = [u64(0); group_size], first = -1, latest = 0, at = 0
+  while at + group_size < cells.size {
+    group = cells[at..at + group_size + 1]
+    var firsts = [u64(0); group_size]
+    for k in 0..group_size {
+      firsts[k] = silence.firsts(group[k], group[k + 1])
+      ones[k] +%= u64(group[k + 1].count_ones())
+    }
+
+    filled = u64(masks.bitmask_x16(k => group[k + 1] != 0))
+    var pending = u64(masks.bitmask_x16(k => firsts[k] != 0))
+    while pending != 0 {
+      k = masks.first_set_bit(pending)
+      pending = masks.clear_first_set_bit(pending)
+      var bits = silence.firsts(group[k], group[k + 1])
+      while bits != 0 {
+        bit = masks.first_set_bit(bits)
+        bits = masks.clear_first_set_bit(bits)
+        second = (at + k) * cell_bits + bit
+        if first < 0 {
+          first = second
+          continue
+        }
+
+        earlier = group[k + 1] & ((u64(1) << bit) - 1)
+        earlier_cells = filled & ((u64(1) << k) - 1)
+        last = if earlier != 0 {
+          last_second(at + k + 1, earlier)
+        } else {
+          position = if earlier_cells != 0 { at + earlier_cells.bit_width() } else { latest }
+          last_second(position, cells[position])
+        }
+
+        if second - last > silence.gap {
+          found.push(Span { first, last, region })
+          first = second
+        }
+      }
+    }
+
+    latest = if filled != 0 { at + filled.bit_width() } else { latest }
+    at += group_size
+  }
+
+  if first >= 0 {
+    found.push(Span { first, last: last_second(latest, cells[latest]), region })
+  }
+
+  cells[1..].fill(0)
+  Int(ones.sum())
+}
+
+inline fn last_second(position: Int, cell: u64) -> Int {
+  (position - 1) * cell_bits + cell.bit_width() - 1
+}
