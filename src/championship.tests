@@ -1,5 +1,5 @@
 import ./model
-import ./shards { Batch }
+import ./shards { Shards }
 import ./sweep
 
 fn made_up(heartbeats: Heartbeats, seed: Int, order: Int, block_size: Size = 1000) -> List<Word> {
@@ -25,7 +25,9 @@ test "a made-up final has the hard cases, and is counted as the plain version co
   set_time_limit(120s)
   words = made_up(6000, 3, 1)
   beats = words.map(word => Heartbeat.of(word))
-  audience = sweep.measure(the_final, [Batch.of(words)], 30, 4)
+  var shards = Shards.new()
+  shards.add(words)
+  audience = sweep.measure(the_final, [shards], 30, 4)
   expect audience == model.audience(the_final, beats, 30)
   expect audience.counts.duplicates > 0 and beats.any(beat => beat.device > 0)
   expect audience.counts.sessions > Set.of(beats.map(beat => (beat.viewer, beat.device))).size

@@ -10,12 +10,14 @@ import cores
 import io
 import ./event { Event, Length, RegionName, Regions }
 import ./heartbeat { Word }
+import ./turns { Threads }
 
 const magic = "AUDLOG1\n"
 const fixed_header_size = 24
 const word_size = 8
-const default_block_size = 1 << 19
-const blocks_per_write = 128
+const default_block_size = 1 << 14  // A block leaves room for other things in a core's own cache.
+const piece_size = 1024             // A piece of a block stays in the nearest cache.
+const blocks_per_write = 1024
 
 pub type Malformed =
   | not_a_log
@@ -74,21 +76,34 @@ fn encode_words(words: [Word]) -> List<u8> {
   bytes
 }
 
-// Returns the log's event, and what `digest` makes of each block. The event allows every heartbeat
-// that `digest` is given.
-pub fn load<R: Copy + Owned>(
+// Reads a log on several threads, and returns its event and each thread's state. Every heartbeat is
+// passed to `add` on one of them, and only if the event allows it.
+pub fn load<S: Copy + Owned>(
   path: Path,
-  digest: pure fn([Word]) -> R,
+  threads: Threads,
+  start: pure fn() -> S,
+  add: pure fn(edit S, [Word]),
   block_size: Size = default_block_size,
-) -> (Event, List<R>) {
+) -> (Event, List<S>) {
+  require block_size > 0
+
   file = io.open(path)
   file.fail_if_changed(() => {
     header = read_header(file)
-    digests = cores.map(blocks(header.heartbeats, block_size), block => {
-      digest(read_block(file, header, block))
-    })
+    readers = turns.share(
+      header.heartbeats.ceil_div(block_size),
+      threads,
+      () => (start(), List.filled(word_size * min(block_size, header.heartbeats), u8(0))),
+      (edit reader, number) => {
+        first = number * block_size
+        block = Block { start: first, size: min(block_size, header.heartbeats - first) }
+        read_block(file, header, block, edit reader.1, words => add(edit reader.0, words))
+      },
+    )
 
-    (header.event, digests)
+    var states = List<S>()
+    for (state, _) in take readers { states.push(state) }
+    (header.event, states)
   })
 }
 
@@ -116,13 +131,32 @@ fn decode_event(seconds: Int, names: [u8]) -> Event? {
   Event { seconds: try Length.of(seconds), regions: try Regions.of(regions) }
 }
 
-fn read_block(file: io.File, header: Header, block: Block) -> List<Word> {
+fn read_block(file: io.File, header: Header, block: Block, edit buffer: [u8], add: fn([Word])) {
+  edit bytes = buffer[..word_size * block.size]
   at = header.size + word_size * block.start
-  bytes = file.read_exact(at, word_size * block.size) else fail Malformed.cut_short
-  words = bytes.load_le64s(word => word)
-  if words.find_where(word => not header.event.allows(word)) is some(i) {
-    fail Malformed.outside_event(block.start + i + 1)
+  if file.read_at(at, edit bytes) < bytes.size { fail Malformed.cut_short }
+
+  var piece = [Word(0); piece_size]
+  for done in 0..block.size by piece_size {
+    edit words = piece[..min(piece_size, block.size - done)]
+    if not decode_words(bytes[word_size * done..], header.event, edit words) {
+      i = words.find_where(word => not header.event.allows(word)) else panic("one isn't allowed")
+      fail Malformed.outside_event(block.start + done + i + 1)
+    }
+
+    add(words)
+  }
+}
+
+// Fills `words`, and returns whether the event allows them all.
+simd fn decode_words(bytes: [u8], event: Event, edit words: [Word]) -> Bool {
+  require bytes.size >= word_size * words.size
+
+  var refused: u64 = 0
+  for i in 0..words.size {
+    words[i] = bytes.load_le64(word_size * i)
+    refused |= u64(Int(not event.allows(words[i])))
   }
 
-  words
+  refused == 0
 }

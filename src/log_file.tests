@@ -16,7 +16,8 @@ fn saved(words: [Word]) -> List<u8> {
 
 fn loaded(bytes: [u8], block_size: Size = 2) -> (Event, List<Word>) {
   io.save("log", bytes)
-  (event, parts) = load("log", words => copy words, block_size)
+  (event, parts) =
+    load("log", 1, () => List<Word>(), (edit all, words) => all.extend(words), block_size)
   (event, parts.flatten())
 }
 

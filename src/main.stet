@@ -6,12 +6,13 @@ import system
 import ./championship { Championship, Heartbeats }
 import ./csv_log
 import ./figures { Window }
-import ./heartbeat { Viewer, viewer_of }
+import ./heartbeat { Viewer, Word, viewer_of }
 import ./log_file
 import ./report
 import ./sessions { Gap }
-import ./shards { Batch }
-import ./sweep { Threads }
+import ./shards { Shards }
+import ./sweep
+import ./turns { Threads }
 
 const default_gap = 30
 
@@ -69,8 +70,10 @@ fn convert(csv: Path, log: Path) {
 fn count(log: Path, options: Count) {
   csv = options.csv?.path()
   if csv is some(output) { protect_input(log, output) }
-  (event, batches) = log_file.load(log, words => Batch.of(words))
-  audience = sweep.measure(event, batches, options.gap, cores.count())
+  (event, parts) =
+    log_file.load(log, cores.count(), () => Shards.new(), (edit shards, words) => shards.add(words))
+
+  audience = sweep.measure(event, parts, options.gap, cores.count())
   if csv is some(output) {
     io.save_or_print(output, add => report.write_csv(event, audience, add))
   }
@@ -80,7 +83,13 @@ fn count(log: Path, options: Count) {
 }
 
 fn show_sessions(log: Path, viewer: Viewer, gap: Gap) {
-  (event, parts) = log_file.load(log, words => words.filter(word => viewer_of(word) == viewer))
+  (event, parts) = log_file.load(
+    log,
+    cores.count(),
+    () => List<Word>(),
+    (edit own, words) => { own.extend(words.filter(word => viewer_of(word) == viewer)) },
+  )
+
   io.with_stdout(add => add(report.viewer_history(event, parts.flatten().sorted(), gap)))
 }
 

@@ -6,10 +6,12 @@ fn word_of(viewer: Viewer, second: u16) -> Word {
 }
 
 fn expect_grouped(blocks: [List<Word>]) {
-  batches = blocks.map(block => Batch.of(block))
-  var groups = List<List<Word>>()
-  for shard in 0..shard_count {
-    words = batches.flat_map(batch => copy batch.part(shard))
+  var shards = Shards.new(), groups = List<List<Word>>()
+  for block in blocks { shards.add(block) }
+  for shard in 0..staging.shard_count {
+    var words = List<Word>()
+    shards.each_part(Shard(shard), part => words.extend(part))
+    expect shards.size(Shard(shard)) == words.size
     groups.append(words.sorted().group_by(word => viewer_of(word)).values())
   }
 
@@ -24,5 +26,10 @@ test "each viewer is in one shard, with all of their heartbeats" {
   })))
 }
 
+test "a shard can fill many pages, and its last one exactly" {
+  size = each(page_size - 1, page_size, page_size + 1, 5 * page_size)
+  expect_grouped([List.filled_by(2 * size, i => word_of(u32(i % 2), u16(i)))])
+}
+
 test "the lowest and highest words are kept" { expect_grouped([[u64.max_value(), 0]]) }
-test "no batches have no viewers" { expect_grouped([]) }
+test "no heartbeats have no viewers" { expect_grouped([]) }

@@ -3,16 +3,15 @@
 // Each thread records its viewers' stretches in its own difference arrays, as +1 where one starts
 // and -1 just after it stops. A viewer is in only one shard, and the threads' arrays are combined
 // by adding integers, so it makes no difference which thread had which shard.
-import parallel
 import sorted/numbers
 import ./event { Event }
 import ./heartbeat { Word, viewer_of }
 import ./prefix_sum
 import ./sessions { Gap, Span }
-import ./shards { Batch, Shard, shard_count }
+import ./shards { Shards }
+import ./staging { Shard, shard_count }
 import ./timelines { Timelines, TooSparse }
-
-pub type Threads = Int where it >= 1
+import ./turns { Threads }
 
 // A duplicate is a heartbeat that's the same as an earlier one in every field.
 pub data Counts { heartbeats: Int = 0, duplicates: Int = 0, viewers: Int = 0, sessions: Int = 0 }
@@ -20,48 +19,45 @@ pub data Counts { heartbeats: Int = 0, duplicates: Int = 0, viewers: Int = 0, se
 // `by_region[region][second]` and `everywhere[second]` are numbers of viewers.
 pub data Audience { counts: Counts, by_region: List<List<Int>>, everywhere: List<Int> }
 
-// The event has to allow every heartbeat in the batches.
-pub fn measure(event: Event, batches: [Batch], gap: Gap, threads: Threads) -> Audience {
-  lanes = min(threads, shard_count)
-  var tallies = parallel.filled_by(lanes, lane => {
-    var sweeper = Sweeper { gap, tally: Tally.new(event), timelines: Timelines.new(event.seconds) }
-    for shard in lane..shard_count by lanes { sweeper.sweep(batches, shard) }
-    take sweeper.tally
-  })
+// The event has to allow every heartbeat in the parts.
+pub fn measure(event: Event, parts: [Shards], gap: Gap, threads: Threads) -> Audience {
+  var sweepers = turns.share(
+    shard_count,
+    threads,
+    () => Sweeper { gap, tally: Tally.new(event), timelines: Timelines.new(event.seconds) },
+    (edit sweeper, shard) => sweeper.sweep(parts, Shard(shard)),
+  )
 
-  var whole = tallies.pop() else panic("there's at least one lane")
-  for tally in take tallies { whole.add(tally) }
+  Sweeper { tally, .. } = sweepers.pop() else panic("there's at least one thread")
+  var whole = take tally
+  for sweeper in take sweepers { whole.add(sweeper.tally) }
   whole.into_audience()
 }
 
 // One thread's tally, and the scratch space that it keeps from one shard to the next.
 type Sweeper { gap: Gap, tally: Tally, timelines: Timelines, words: List<Word> = [] }
 
-fn Sweeper.sweep(edit self, batches: [Batch], shard: Shard) {
-  size = batches.sum(batch => batch.part(shard).size)
+fn Sweeper.sweep(edit self, parts: [Shards], shard: Shard) {
+  size = parts.sum(part => part.size(shard))
   if size == 0 { return }
 
-  different = @sweep_timelines(batches, shard, size) catch TooSparse(_) {
-    @sweep_sorted(batches, shard)
+  different = @sweep_timelines(parts, shard, size) catch TooSparse(_) {
+    @sweep_sorted(parts, shard)
   }
 
   @tally.counts.add(Counts { heartbeats: size, duplicates: size - different })
 }
 
 // This and `sweep_sorted` return the number of different heartbeats.
-fn Sweeper.sweep_timelines(edit self, batches: [Batch], shard: Shard, size: Size) -> Size {
+fn Sweeper.sweep_timelines(edit self, parts: [Shards], shard: Shard, size: Size) -> Size {
   @timelines.reset(size)
-  for i, batch in batches {
-    if batches.get(i + 2) is some(later) { later.prefetch(shard) }
-    @timelines.add_words(batch.part(shard))
-  }
-
+  for part in parts { part.each_part(shard, words => @timelines.add_words(words)) }
   @timelines.each_viewer(@gap, (edit found) => @tally.add_sessions(edit found))
 }
 
-fn Sweeper.sweep_sorted(edit self, batches: [Batch], shard: Shard) -> Size {
+fn Sweeper.sweep_sorted(edit self, parts: [Shards], shard: Shard) -> Size {
   @words.clear()
-  for batch in batches { @words.extend(batch.part(shard)) }
+  for part in parts { part.each_part(shard, words => @words.extend(words)) }
   numbers.sort_u64s(edit @words)
 
   var rest = @words[..]

@@ -19,8 +19,12 @@ fn measured(
   threads: Threads = 1,
   block_size: Size = 100,
 ) -> Audience {
-  batches = beats.map(each => each.word()).chunks(block_size).map(block => Batch.of(block))
-  measure(event, batches, gap, threads)
+  var parts = List.filled_by(min(threads, 3), _ => Shards.new())
+  for i, block in beats.map(each => each.word()).chunks(block_size).list() {
+    parts[i % parts.size].add(block)
+  }
+
+  measure(event, parts, gap, threads)
 }
 
 fn crowd(seed: Int, viewers: Int, size: Size) -> List<Heartbeat> {

@@ -1,0 +1,55 @@
+// Shares numbered jobs among threads that each keep their own state. A thread takes the next job as
+// soon as it's free, so a slow core doesn't hold up the rest.
+import cores
+
+pub type Threads = Int where it >= 1
+
+locked port Queue = Jobs { next, stop }
+
+type Jobs { taken: Size, count: Size }
+
+fn Jobs.next(edit self) -> Size? {
+  if @taken >= @count { return none }
+  @taken += 1
+  @taken - 1
+}
+
+fn Jobs.stop(edit self) { @count = @taken }
+
+type Outcome<S, E> = done(S) | failed(job: Size, failure: E)
+
+// Does each job in `0..count` once, and returns every thread's state, of which there's at least
+// one. If any jobs fail, this fails as the first of them did, whichever thread had it.
+pub fn share<S: Copy + Owned, E: Copy + Owned>(
+  count: Size,
+  threads: Threads,
+  start: concurrent fn() -> S,
+  work: concurrent fn(edit S, Size) fails E,
+) -> List<S> fails E {
+  lanes = List.filled_by(min(threads, max(count, 1)), lane => lane)
+  var outcomes = List<Outcome<S, E>>()
+  with Queue = Jobs { taken: 0, count } {
+    outcomes = cores.map(lanes, _ => {
+      var state = start()
+      while Queue.next() is some(job) {
+        work(edit state, job) catch failure {
+          Queue.stop()  // Every earlier job has been taken, and will be finished.
+          return Outcome<S, E>.failed(job, failure)
+        }
+      }
+
+      Outcome<S, E>.done(state)
+    })
+  }
+
+  outcomes.sort_by(outcome => if outcome is :failed(job, _) { job } else { count })
+  var states = List<S>()
+  for outcome in take outcomes {
+    match take outcome {
+      :done(state) => states.push(state)
+      :failed(_, failure) => fail failure
+    }
+  }
+
+  states
+}
