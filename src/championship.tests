@@ -1,3 +1,4 @@
+import ./compact { Format }
 import ./model
 import ./shards { Shards }
 import ./sweep
@@ -25,7 +26,7 @@ test "a made-up final has the hard cases, and is counted as the plain version co
   set_time_limit(120s)
   words = made_up(6000, 3, 1)
   beats = words.map(word => Heartbeat.of(word))
-  var shards = Shards.new()
+  var shards = Shards.new(Format.choose(the_final, words))
   shards.add(words)
   audience = sweep.measure(the_final, [shards], 30, 4)
   expect audience == model.audience(the_final, beats, 30)

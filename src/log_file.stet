@@ -8,15 +8,19 @@
 //     8 bytes  for each heartbeat, as src/heartbeat.stet lays it out
 import cores
 import io
+import masks
 import ./event { Event, Length, RegionName, Regions }
-import ./heartbeat { Word }
+import ./heartbeat { Word, region_of, second_of }
 import ./turns { Threads }
 
 const magic = "AUDLOG1\n"
 const fixed_header_size = 24
 const word_size = 8
 const default_block_size = 1 << 14  // A block leaves room for other things in a core's own cache.
-const piece_size = 1024             // A piece of a block stays in the nearest cache.
+const piece_size = 256              // A piece of a block stays in the nearest cache.
+const sample_runs = 64
+const sample_run_size = 128
+const lanes = 16
 const blocks_per_write = 1024
 
 pub type Malformed =
@@ -77,11 +81,12 @@ fn encode_words(words: [Word]) -> List<u8> {
 }
 
 // Reads a log on several threads, and returns its event and each thread's state. Every heartbeat is
-// passed to `add` on one of them, and only if the event allows it.
+// passed to `add` on one of them, and only if the event allows it. `start` gets a sample of them,
+// from all through the log, which hasn't been checked.
 pub fn load<S: Copy + Owned>(
   path: Path,
   threads: Threads,
-  start: pure fn() -> S,
+  start: pure fn(Event, [Word]) -> S,
   add: pure fn(edit S, [Word]),
   block_size: Size = default_block_size,
 ) -> (Event, List<S>) {
@@ -90,10 +95,14 @@ pub fn load<S: Copy + Owned>(
   file = io.open(path)
   file.fail_if_changed(() => {
     header = read_header(file)
+    sample = read_sample(file, header)
     readers = turns.share(
       header.heartbeats.ceil_div(block_size),
       threads,
-      () => (start(), List.filled(word_size * min(block_size, header.heartbeats), u8(0))),
+      () => (
+        start(header.event, sample),
+        List.filled(word_size * min(block_size, header.heartbeats), u8(0)),
+      ),
       (edit reader, number) => {
         first = number * block_size
         block = Block { start: first, size: min(block_size, header.heartbeats - first) }
@@ -131,6 +140,19 @@ fn decode_event(seconds: Int, names: [u8]) -> Event? {
   Event { seconds: try Length.of(seconds), regions: try Regions.of(regions) }
 }
 
+fn read_sample(file: io.File, header: Header) -> List<Word> {
+  size = min(sample_run_size, header.heartbeats)
+  runs = min(sample_runs, header.heartbeats.ceil_div(sample_run_size))
+  var sample = List<Word>()
+  for run in 0..runs {
+    at = header.size + word_size * ((header.heartbeats - size) * run / max(runs - 1, 1))
+    bytes = file.read_exact(at, word_size * size) else fail Malformed.cut_short
+    sample.append(bytes.load_le64s(word => word))
+  }
+
+  sample
+}
+
 fn read_block(file: io.File, header: Header, block: Block, edit buffer: [u8], add: fn([Word])) {
   edit bytes = buffer[..word_size * block.size]
   at = header.size + word_size * block.start
@@ -152,11 +174,20 @@ fn read_block(file: io.File, header: Header, block: Block, edit buffer: [u8], ad
 simd fn decode_words(bytes: [u8], event: Event, edit words: [Word]) -> Bool {
   require bytes.size >= word_size * words.size
 
-  var refused: u64 = 0
-  for i in 0..words.size {
-    words[i] = bytes.load_le64(word_size * i)
-    refused |= u64(Int(not event.allows(words[i])))
+  // The top bit of `room` is set by any second or region that's past the last.
+  (last_second, last_region) = (u64(event.seconds - 1), u64(event.regions.size - 1))
+  var room = [u64(0); lanes], at = 0
+  while at + lanes <= words.size {
+    var row = [Word(0); lanes]
+    for k in 0..lanes { row[k] = bytes.load_le64(word_size * (at + k)) }
+    for k in 0..lanes {
+      room[k] |= (last_second -% u64(second_of(row[k]))) | (last_region -% u64(region_of(row[k])))
+    }
+
+    for k in 0..lanes { words[at + k] = row[k] }
+    at += lanes
   }
 
-  refused == 0
+  for i in at..words.size { words[i] = bytes.load_le64(word_size * i) }
+  masks.bitmask_x16(k => room[k] >> 63 != 0) == 0 and words[at..].all(word => event.allows(word))
 }

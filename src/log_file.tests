@@ -17,7 +17,7 @@ fn saved(words: [Word]) -> List<u8> {
 fn loaded(bytes: [u8], block_size: Size = 2) -> (Event, List<Word>) {
   io.save("log", bytes)
   (event, parts) =
-    load("log", 1, () => List<Word>(), (edit all, words) => all.extend(words), block_size)
+    load("log", 1, (_, _) => List<Word>(), (edit all, words) => all.extend(words), block_size)
   (event, parts.flatten())
 }
 
@@ -60,6 +60,15 @@ test "a heartbeat outside the event is refused, by its position" {
   expect loaded(saved([word_at(0), word_at(1), word_at(2), outside])) fails Malformed.outside_event(
     4
   )
+}
+
+test "a heartbeat outside the event is refused, wherever it is in a long block" {
+  var words = List.filled(600, word_at(99, 1))
+  expect loaded(saved(words), 1000).1 == words
+
+  position = each(0, 15, 16, 255, 256, 591, 592, 599)
+  words[position] = each(word_at(100), word_at(262_143), word_at(0, 2), word_at(0, 255))
+  expect loaded(saved(words), 1000) fails Malformed.outside_event(position + 1)
 }
 
 test "an invalid event is refused" {

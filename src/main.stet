@@ -4,6 +4,7 @@ import cores
 import io
 import system
 import ./championship { Championship, Heartbeats }
+import ./compact { Format }
 import ./csv_log
 import ./figures { Window }
 import ./heartbeat { Viewer, Word, viewer_of }
@@ -70,8 +71,12 @@ fn convert(csv: Path, log: Path) {
 fn count(log: Path, options: Count) {
   csv = options.csv?.path()
   if csv is some(output) { protect_input(log, output) }
-  (event, parts) =
-    log_file.load(log, cores.count(), () => Shards.new(), (edit shards, words) => shards.add(words))
+  (event, parts) = log_file.load(
+    log,
+    cores.count(),
+    (event, sample) => Shards.new(Format.choose(event, sample)),
+    (edit shards, words) => shards.add(words),
+  )
 
   audience = sweep.measure(event, parts, options.gap, cores.count())
   if csv is some(output) {
@@ -86,7 +91,7 @@ fn show_sessions(log: Path, viewer: Viewer, gap: Gap) {
   (event, parts) = log_file.load(
     log,
     cores.count(),
-    () => List<Word>(),
+    (_, _) => List<Word>(),
     (edit own, words) => { own.extend(words.filter(word => viewer_of(word) == viewer)) },
   )
 

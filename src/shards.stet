@@ -2,38 +2,88 @@
 //
 // Each thread deals the heartbeats that it reads into its own shards, by a hash of the viewer.
 // Later a thread reads one shard from all of them. No thread writes to another's memory.
+import ./compact { Format, Record, shard_of }
 import ./heartbeat { Word, viewer_of }
 import ./pages { Pages }
-import ./staging { Shard, Stage, page_size, shard_bits }
+import ./staging { Shard, Stage, page_size }
 
-const words_per_cache_line = 8
+const piece_size = 256
 
-// One thread's part of every shard.
-pub type Shards { stage: Stage<Word>, pages: Pages<Word>, chosen: List<Shard> = [] }
+// One thread's part of every shard. A heartbeat is kept as a record if it fits the format, and
+// otherwise as a word.
+pub type Shards {
+  pub readonly format: Format?,
+  record_stage: Stage<Record> = Stage.new(0),
+  record_pages: Pages<Record> = Pages.new(page_size),
+  word_stage: Stage<Word> = Stage.new(0),
+  word_pages: Pages<Word> = Pages.new(page_size),
 
-pub fn Shards.new() -> Shards { Shards { stage: Stage.new(), pages: Pages.new(page_size) } }
+  // These are scratch space for one piece.
+  chosen: List<Shard> = List.filled(piece_size, 0),
+  records: List<Record> = List.filled(piece_size, 0),
+  misfits: List<Word> = [],
+}
 
-pub simd fn Shards.add(edit self, words: [Word]) {
-  @chosen.clear()
-  for word in words { @chosen.push(shard_of(word)) }
-  @stage.add(@chosen, words, (shard, page) => @pages.add(shard, page))
+pub fn Shards.new(format: Format?) -> Shards { Shards { format } }
+
+// The format's event has to allow every heartbeat.
+pub fn Shards.add(edit self, words: [Word]) {
+  for piece in words.chunks(piece_size) {
+    if @format is some(format) { @add_records(format, piece) } else { @add_words(piece) }
+  }
+}
+
+fn Shards.add_records(edit self, format: Format, words: [Word]) {
+  var size = words.size
+  @misfits.clear()
+  if not format.encode(words, edit @chosen[..size], edit @records[..size]) {
+    size = 0
+    for i, word in words {
+      (@chosen[size], @records[size]) = (@chosen[i], @records[i])
+      if format.fits(word) { size += 1 } else { @misfits.push(word) }
+    }
+  }
+
+  @record_stage.add(@chosen[..size], @records[..size], (shard, page) => {
+    @record_pages.add(shard, page)
+  })
+
+  if not @misfits.is_empty() { @add_words(@misfits) }
+}
+
+fn Shards.add_words(edit self, words: [Word]) {
+  edit chosen = @chosen[..words.size]
+  choose_shards(words, edit chosen)
+  @word_stage.add(chosen, words, (shard, page) => @word_pages.add(shard, page))
+}
+
+simd fn choose_shards(words: [Word], edit shards: [Shard]) {
+  require shards.size == words.size
+
+  for i, word in words { shards[i] = shard_of(viewer_of(word)) }
 }
 
 pub fn Shards.size(self, shard: Shard) -> Size {
-  @pages.numbers_in(shard).size * page_size + @stage.waiting(shard).size
+  pages = @record_pages.numbers_in(shard).size + @word_pages.numbers_in(shard).size
+  pages * page_size + @record_stage.waiting(shard).size + @word_stage.waiting(shard).size
 }
 
-// Passes `visit` the shard's heartbeats, some at a time.
-pub fn Shards.each_part<E>(self, shard: Shard, visit: fn([Word]) fails E) fails E {
-  @pages.each(shard, (page, next) => {
-    for at in 0..next.size by words_per_cache_line { next.prefetch(at) }
-    visit(page)
+// These two pass `visit` a page of the shard at a time, and memory that it should start to fetch.
+pub fn Shards.each_record_page<E>(self, shard: Shard, visit: fn([Record], [u32]) fails E) fails E {
+  @record_pages.each(shard, visit)
+  visit(@record_stage.waiting(shard), [])
+}
+
+pub fn Shards.each_word_page<E>(self, shard: Shard, visit: fn([Word], [Word]) fails E) fails E {
+  @word_pages.each(shard, visit)
+  visit(@word_stage.waiting(shard), [])
+}
+
+// Adds all of the shard's heartbeats to `words`.
+pub fn Shards.list(self, shard: Shard, edit words: List<Word>) {
+  @each_word_page(shard, (page, _) => words.extend(page))
+  format = @format else return
+  @each_record_page(shard, (page, _) => {
+    for record in page { words.push(format.word(shard, record)) }
   })
-
-  visit(@stage.waiting(shard))
-}
-
-// The factor is 2^64 over the golden ratio. The product's top bits depend on all of the viewer's.
-pub inline fn shard_of(word: Word) -> Shard {
-  Shard((u64(viewer_of(word)) *% 0x9e37_79b9_7f4a_7c15) >> (64 - shard_bits))
 }

@@ -1,16 +1,20 @@
 import random
-import ./heartbeat { Heartbeat, Viewer }
+import ./event { Event }
+import ./heartbeat { Heartbeat, Viewer, viewer_of }
 
 fn word_of(viewer: Viewer, second: u16) -> Word {
   Heartbeat { viewer, device: 0, second, region: 0 }.word()
 }
 
 fn expect_grouped(blocks: [List<Word>]) {
-  var shards = Shards.new(), groups = List<List<Word>>()
+  // There's no format, or one that has room for only some viewers, or for all of them.
+  event = Event { seconds: 1 << 16, regions: ["North"] }
+  format = Format.choose(event, each([], [word_of(1 << 30, 0)], [word_of(0, 0)]))
+  var shards = Shards.new(format), groups = List<List<Word>>()
   for block in blocks { shards.add(block) }
   for shard in 0..staging.shard_count {
     var words = List<Word>()
-    shards.each_part(Shard(shard), part => words.extend(part))
+    shards.list(Shard(shard), edit words)
     expect shards.size(Shard(shard)) == words.size
     groups.append(words.sorted().group_by(word => viewer_of(word)).values())
   }
@@ -22,7 +26,7 @@ fn expect_grouped(blocks: [List<Word>]) {
 test "each viewer is in one shard, with all of their heartbeats" {
   var rng = random.new(1)
   expect_grouped([900, 0, 1, 5000].map(size => List.filled_by(size, _ => {
-    word_of(u32(rng.below(2000)), u16(rng.below(9)))
+    word_of(u32(rng.below(1000) + (rng.below(2) << 30)), u16(rng.below(9)))
   })))
 }
 

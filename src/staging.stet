@@ -14,57 +14,63 @@ const lookahead = 32  // The pages don't fit the nearest cache, so a slot is fet
 pub type Shard = u16 where it < shard_count
 
 // `ends[shard]` is the slot for the shard's next item. Until there's an item, there are no slots.
-pub type Stage<T: Plain> { slots: List<T>, ends: List<Slot> }
+pub type Stage<T: Plain> { blank: T, slots: List<T> = [], ends: List<Slot> = [] }
 
 type Slot = u32 where it < slot_count
 
-pub fn Stage.new<T: Plain>() -> Stage<T> { Stage { slots: [], ends: [] } }
+pub fn Stage.new<T: Plain>(blank: T) -> Stage<T> { Stage { blank } }
 
 // Adds each item to the page of the shard beside it.
 pub inline fn Stage.add<T: Plain>(edit self, shards: [Shard], items: [T], on_full: fn(Shard, [T])) {
   require shards.size == items.size
 
   if @slots.is_empty() {
-    @slots = List.filled(slot_count, items.first() else return)
+    @slots = List.filled(slot_count, @blank)
     @ends = List.filled_by(shard_count, shard => Slot(shard * page_size))
   }
 
-  edit slots = @slots[..slot_count]
-  edit ends = @ends[..shard_count]
-  for shard in shards.first_items(lookahead) { slots.prefetch(ends[shard]) }
+  for shard in shards.first_items(lookahead) { @slots.prefetch(@ends[shard]) }
+  var at = 0
+  while fill_page(edit @slots, edit @ends, shards[at..], items[at..]) is some(last) {
+    shard = shards[at + last]
+    @ends[shard] = Slot(Int(shard) * page_size)
+    on_full(shard, @slots.chunk(shard, page_size))
+    at += last + 1
+  }
+}
 
+// Deals items until one fills its page, and returns that one's position. It makes no calls, so that
+// its loop can be unrolled and keep to registers.
+fn fill_page<T: Plain>(edit slots: [T], edit ends: [Slot], shards: [Shard], items: [T]) -> Size? {
+  require slots.size == slot_count, ends.size == shard_count, shards.size == items.size
+
+  hint.no_inline()
   var at = 0
   while at + lookahead + stride <= items.size {
     for k in 0..stride {
       slots.prefetch(ends[shards[at + k + lookahead]])
-      put(edit slots, edit ends, shards[at + k], items[at + k], on_full)
+      if put(edit slots, edit ends[shards[at + k]], items[at + k]) { return at + k }
     }
 
     at += stride
   }
 
-  for i in at..items.size { put(edit slots, edit ends, shards[i], items[i], on_full) }
+  for i in at..items.size {
+    if put(edit slots, edit ends[shards[i]], items[i]) { return i }
+  }
+
+  none
 }
 
-inline fn put<T: Plain>(
-  edit slots: [T],
-  edit ends: [Slot],
-  shard: Shard,
-  item: T,
-  on_full: fn(Shard, [T]),
-) {
-  require slots.size == slot_count, ends.size == shard_count
+// Returns whether the page is now full.
+inline fn put<T: Plain>(edit slots: [T], edit end: Slot, item: T) -> Bool {
+  require slots.size == slot_count
 
-  slot = ends[shard]
+  slot = end
   slots[slot] = item
-  if (slot + 1) % page_size != 0 {
-    ends[shard] = slot + 1
-  } else {
-    hint.cold_path()
-    start = Int(shard) * page_size
-    ends[shard] = Slot(start)
-    on_full(shard, slots[start..start + page_size])
-  }
+  if (slot + 1) % page_size == 0 { return true }
+  end = slot + 1
+  false
 }
 
 // Returns the items that haven't filled a page yet.

@@ -19,7 +19,7 @@ pub data Counts { heartbeats: Int = 0, duplicates: Int = 0, viewers: Int = 0, se
 // `by_region[region][second]` and `everywhere[second]` are numbers of viewers.
 pub data Audience { counts: Counts, by_region: List<List<Int>>, everywhere: List<Int> }
 
-// The event has to allow every heartbeat in the parts.
+// The parts have to share one format, and the event has to allow all their heartbeats.
 pub fn measure(event: Event, parts: [Shards], gap: Gap, threads: Threads) -> Audience {
   var sweepers = turns.share(
     shard_count,
@@ -51,13 +51,20 @@ fn Sweeper.sweep(edit self, parts: [Shards], shard: Shard) {
 // This and `sweep_sorted` return the number of different heartbeats.
 fn Sweeper.sweep_timelines(edit self, parts: [Shards], shard: Shard, size: Size) -> Size {
   @timelines.reset(size)
-  for part in parts { part.each_part(shard, words => @timelines.add_words(words)) }
+  for part in parts {
+    part.each_word_page(shard, (words, upcoming) => @timelines.add_words(words, upcoming))
+    format = part.format else continue
+    part.each_record_page(shard, (records, upcoming) => {
+      @timelines.add_records(format, shard, records, upcoming)
+    })
+  }
+
   @timelines.each_viewer(@gap, (edit found) => @tally.add_sessions(edit found))
 }
 
 fn Sweeper.sweep_sorted(edit self, parts: [Shards], shard: Shard) -> Size {
   @words.clear()
-  for part in parts { part.each_part(shard, words => @words.extend(words)) }
+  for part in parts { part.list(shard, edit @words) }
   numbers.sort_u64s(edit @words)
 
   var rest = @words[..]

@@ -1,4 +1,5 @@
 import random
+import ./compact { Format }
 import ./heartbeat { Heartbeat, max_regions, max_seconds }
 import ./model
 
@@ -19,10 +20,11 @@ fn measured(
   threads: Threads = 1,
   block_size: Size = 100,
 ) -> Audience {
-  var parts = List.filled_by(min(threads, 3), _ => Shards.new())
-  for i, block in beats.map(each => each.word()).chunks(block_size).list() {
-    parts[i % parts.size].add(block)
-  }
+  // The sample is so small that some heartbeats usually don't fit its format.
+  words = beats.map(each => each.word())
+  format = Format.choose(event, words.first_items(2))
+  var parts = List.filled_by(min(threads, 3), _ => Shards.new(format))
+  for i, block in words.chunks(block_size).list() { parts[i % parts.size].add(block) }
 
   measure(event, parts, gap, threads)
 }
@@ -56,12 +58,19 @@ test "the order, the size of a block and the number of threads change nothing" {
 test "viewers who share a shard are kept apart, whether it's sparse or dense" {
   var viewers = List<u32>(), viewer: u32 = 0
   while viewers.size < 3 {
-    if shards.shard_of(beat(viewer, 0, 0).word()) == 0 { viewers.push(viewer) }
+    if compact.shard_of(viewer) == 0 { viewers.push(viewer) }
     viewer += 1
   }
 
   beats = crowd(5, 3, each(20, 400)).map(each => Heartbeat { ..each, viewer: viewers[each.viewer] })
   gap = each(0, 2)
+  expect measured(short_event, beats, gap) == model.audience(short_event, beats, gap)
+}
+
+test "full pages of records and of words are counted as the plain version counts them" {
+  set_time_limit(120s)
+  beats = [beat(0, 0, 0), beat(0, 0, 1)] + crowd(6, 2, 3000).filter(each => each.second % 7 < 4)
+  gap = each(0, 3, 4)
   expect measured(short_event, beats, gap) == model.audience(short_event, beats, gap)
 }
 

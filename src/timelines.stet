@@ -3,12 +3,15 @@
 // A *source* is one device of one viewer, in one region. Each source gets a *timeline*, which has a
 // bit for every second of the event. A heartbeat sets its bit, so a duplicate changes nothing, and
 // a session is a run of bits with no long silence in it.
+import hint
 import masks
+import ./compact { Format, Key, Record, max_keys }
 import ./event { Length }
 import ./heartbeat {
   Region, Word, is_same_player, player_of, region_of, second_of, source_of, viewer_of,
 }
 import ./sessions { Gap, Span }
+import ./staging { Shard, page_size }
 
 const cell_bits = 64   // A cell is one u64 of a timeline.
 const group_size = 16  // A timeline is searched this many cells at a time.
@@ -20,24 +23,30 @@ const max_cells = 1 << 23
 // The failure when a shard has too few heartbeats for each source to be worth a timeline.
 pub type TooSparse {}
 
-// Where a timeline starts in the cells. A group of zeros comes before the first, so it's never 0.
-pub type Start = u32
+// A timeline's first bit, counting through all the cells.
+type Start = u32
 
-// A thread's scratch space, which it keeps from one shard to the next.
+const no_start: Start = max_cells * cell_bits  // It's past the end of the cells.
+
+// A thread's scratch space, which it keeps from one shard to the next. `starts` has every source
+// that has a timeline, and two quicker tables stand in front of it: `by_key` for records, and
+// `recent` for words.
 pub type Timelines {
   length: Size,  // It's in cells, and leaves the last one empty.
   cells: List<u64> = [],
-  used: Size = group_size,
+  used: Size = group_size,  // The first timeline needs an empty cell before it too.
   limit: Size = 0,
-  starts: Map<Word, Start> = Map(),  // The key is the source.
-  recent: List<Recent> = List.filled(1 << recent_bits, nothing_recent),
+  starts: Map<Word, Start> = Map(),
+  by_key: List<Start> = [],
+  keys_in_use: List<Key> = [],
+  recent: List<Recent> = [],
 }
 
-// A cache in front of `starts`, with one place for each source.
+// Each source has one place in `recent`, which others may share.
 data Recent { source: Word, start: Start }
 
 const recent_bits = 14
-const nothing_recent = Recent { source: u64.max_value(), start: 0 }  // No source has a second.
+const nothing_recent = Recent { source: u64.max_value(), start: no_start }
 
 inline fn recent_place(source: Word) -> Int {
   Int(((source ^ (source >> 29)) *% 0xbf58_476d_1ce4_e5b9) >> (64 - recent_bits))
@@ -49,48 +58,133 @@ pub fn Timelines.new(seconds: Length) -> Timelines {
 
 // Drops all the timelines, and gets ready for a shard of this many heartbeats.
 pub fn Timelines.reset(edit self, heartbeats: Size) {
-  for _, start in @starts { @cells[start..start + @length].fill(0) }
+  for _, start in @starts { @cells[start / cell_bits..][..@length].fill(0) }
   @forget_sources()
   @used = group_size
   @limit = min(max_cells_per_heartbeat * heartbeats, max_cells)
 }
 
 fn Timelines.forget_sources(edit self) {
-  for source, _ in @starts { @recent[recent_place(source)] = nothing_recent }
+  if not @recent.is_empty() {
+    for source, _ in @starts { @recent[recent_place(source)] = nothing_recent }
+  }
+
+  for key in @keys_in_use { @by_key[key] = no_start }
   @starts.clear()
+  @keys_in_use.clear()
 }
 
-// The event has to allow every heartbeat.
-pub fn Timelines.add_words(edit self, words: [Word]) {
-  var rest = words
-  loop {
-    rest = rest[mark_recent(edit @cells, @recent, rest)..]
-    source = source_of(rest.first() else return)
-    start = @starts.get(source) else @add_source(source)
-    @recent[recent_place(source)] = Recent { source, start }
-  }
-}
-
-// Sets the heartbeats' bits, up to the first whose source isn't recent. Returns how many it set.
-fn mark_recent(edit cells: [u64], recent: [Recent], words: [Word]) -> Size {
-  require recent.size == 1 << recent_bits
-
-  for i, word in words {
-    found = recent[recent_place(source_of(word))]
-    if found.source != source_of(word) { return i }
-    cells[found.start + second_of(word) / cell_bits] |= u64(1) << (second_of(word) % cell_bits)
-  }
-
-  words.size
-}
-
-fn Timelines.add_source(edit self, source: Word) -> Start {
+fn Timelines.start_of(edit self, source: Word) -> Start {
+  if @starts.get(source) is some(known) { return known }
   if @used + @length > @limit { fail TooSparse {} }
-  start = Start(@used)
+  start = Start(@used * cell_bits)
   @used += @length
   @cells.grow_to(@used, 0)
   @starts[source] = start
   start
+}
+
+// Marks up to a page of a shard's records, and meanwhile fetches `upcoming` into the cache. All of
+// a shard's records have to be in one format.
+pub fn Timelines.add_records(
+  edit self,
+  format: Format,
+  shard: Shard,
+  records: [Record],
+  upcoming: [u32] = [],
+) {
+  var keys = [Key(0); page_size], seconds = [u32(0); page_size], at = 0
+  format.split(records, edit keys[..records.size], edit seconds[..records.size])
+  @by_key.grow_to(max_keys, no_start)
+  loop {
+    at = mark_records(edit @cells, @by_key, keys[..records.size], seconds, at, upcoming)
+    record = records.get(at) else return
+    @by_key[keys[at]] = @start_of(source_of(format.word(shard, record)))
+    @keys_in_use.push(keys[at])
+  }
+}
+
+// Marks records from `from` up to the first that has no timeline, and returns its position.
+fn mark_records(
+  edit cells: [u64],
+  by_key: [Start],
+  keys: [Key],
+  seconds: [u32],
+  from: Size,
+  upcoming: [u32],
+) -> Size {
+  require by_key.size == max_keys, from <= keys.size <= seconds.size
+
+  hint.no_inline()
+  find_unrolled(
+    from,
+    keys.size,
+    at => upcoming.prefetch(at),
+    i => { not mark(edit cells, Int(by_key[keys[i]]) + seconds[i]) },
+  )
+}
+
+// Marks heartbeats that the event allows, and meanwhile fetches `upcoming` into the cache.
+pub fn Timelines.add_words(edit self, words: [Word], upcoming: [Word] = []) {
+  if words.is_empty() { return }
+  @recent.grow_to(1 << recent_bits, nothing_recent)
+  var at = 0
+  loop {
+    at = mark_words(edit @cells, @recent, words, at, upcoming)
+    source = source_of(words.get(at) else return)
+    @recent[recent_place(source)] = Recent { source, start: @start_of(source) }
+  }
+}
+
+// Marks words from `from` up to the first whose source isn't recent, and returns its position.
+fn mark_words(
+  edit cells: [u64],
+  recent: [Recent],
+  words: [Word],
+  from: Size,
+  upcoming: [Word],
+) -> Size {
+  require recent.size == 1 << recent_bits, from <= words.size
+
+  hint.no_inline()
+  find_unrolled(
+    from,
+    words.size,
+    at => upcoming.prefetch(at),
+    i => {
+      found = recent[recent_place(source_of(words[i]))]
+      found.source != source_of(words[i]) or not mark(edit cells, found.start + second_of(words[i]))
+    },
+  )
+}
+
+// Sets the bit, or returns false if it's past the end.
+inline fn mark(edit cells: [u64], bit: Size) -> Bool {
+  if bit / cell_bits >= cells.size { return false }
+  cells[bit / cell_bits] |= u64(1) << (bit % cell_bits)
+  true
+}
+
+// Returns the first position in `from..end` that `stops`, or else `end`. It takes eight at a time,
+// and calls `before_eight` for each eight.
+inline fn find_unrolled(
+  from: Size,
+  end: Size,
+  before_eight: fn(Size),
+  stops: fn(Size) -> Bool,
+) -> Size {
+  var at = from
+  while at + 8 <= end {
+    before_eight(at)
+    for k in 0..8 {
+      if stops(at + k) { return at + k }
+    }
+
+    at += 8
+  }
+
+  while at < end and not stops(at) { at += 1 }
+  at
 }
 
 // Calls `visit` once for each viewer, with the sessions of all their devices. Returns the number of
@@ -103,7 +197,7 @@ pub fn Timelines.each_viewer(edit self, gap: Gap, visit: fn(edit [Span])) -> Siz
   silence = Silence.of(gap)
   var found = List<Span>(), different = 0, player_start = 0, player_sessions = 0
   for i, source in sources {
-    edit timeline = @cells[source.value - 1..source.value + @length]
+    edit timeline = @cells[source.value / cell_bits - 1..][..@length + 1]
     different += drain(edit timeline, silence, region_of(source.key), edit found)
 
     next = sources.get(i + 1)?.key

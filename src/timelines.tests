@@ -1,4 +1,5 @@
 import random
+import ./event { Event }
 import ./heartbeat { Heartbeat, max_seconds }
 
 // Each viewer's sessions, and the number of different heartbeats.
@@ -10,7 +11,19 @@ fn in_order(spans: [Span]) -> List<(Int, Int, Int)> {
 
 fn Timelines.found(edit self, words: [Word], gap: Gap) -> Found {
   @reset(max_cells)
-  @add_words(words)
+
+  // Every other heartbeat goes in as a record, if it can.
+  event = Event { seconds: max_seconds, regions: ["A", "B", "C"] }
+  format = Format.choose(event, [word_at(0)]) else panic("one heartbeat has a format")
+  for i, word in words {
+    var shards = [Shard(0)], records = [Record(0)]
+    if format.encode([word], edit shards, edit records) and i % 2 == 0 and shards[0] == 1 {
+      @add_records(format, 1, records)
+    } else {
+      @add_words([word])
+    }
+  }
+
   var all = List<List<(Int, Int, Int)>>()
   different = @each_viewer(gap, (edit spans) => all.push(in_order(spans)))
   Found { sessions: all, different }

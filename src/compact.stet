@@ -1,0 +1,151 @@
+// Fits most of a log's heartbeats into 32 bits each, once their shard is known.
+//
+// Viewers are numbered in *batches* of one for each shard, so a shard and a batch give the viewer.
+// A *record* is a heartbeat's second, below a *key* that numbers its device, batch and region. The
+// format only has room for the batches and devices that a sample of the log suggests. That decides
+// nothing but speed, since a heartbeat that doesn't fit is kept as a whole word.
+import masks
+import ./event { Event }
+import ./heartbeat {
+  Heartbeat, Viewer, Word, device_of, max_devices, max_regions, max_seconds, viewer_of,
+}
+import ./staging { Shard, shard_bits, shard_count }
+
+const lanes = 16
+const record_bits = 32
+const batch_count = 1 << (32 - shard_bits)
+
+// A table that has a place for every key has to stay small.
+const max_key_bits = 18
+pub const max_keys = 1 << max_key_bits
+
+pub type Record = u32
+pub type Key = u32 where it < max_keys
+
+pub type Format {
+  first_batch: u32 where it < batch_count,
+  batches: u32 where 1 <= it <= max_keys,
+  devices: u32 where 1 <= it <= max_devices,
+  regions: u32 where 1 <= it <= max_regions,
+  second_bits: Int where 0 <= it <= 18,
+}
+
+// Returns a format for all of the sample, or failing that for most of it, if there is one.
+pub fn Format.choose(event: Event, sample: [Word]) -> Format? {
+  if sample.is_empty() { return none }
+
+  batches = sample.map(word => Int(viewer_of(word) >> shard_bits)).sorted()
+  devices = sample.map(word => Int(device_of(word))).sorted()
+  for outliers in [0, sample.size / 1000, sample.size / 100, sample.size / 10] {
+    last = sample.size - 1 - outliers
+    format = Format.covering(event, batches[outliers], batches[last], devices[last] + 1)
+    if format is not none { return format }
+  }
+
+  none
+}
+
+fn Format.covering(event: Event, lowest: Int, highest: Int, devices: Int) -> Format? {
+  second_bits = u64(event.seconds - 1).bit_width()
+  regions = event.regions.size
+  batches = (1 << min(record_bits - second_bits, max_key_bits)) / (devices * regions)
+
+  // Any room that's left goes to viewers on both sides of those that were seen.
+  spare = batches - (highest - lowest + 1)
+  if spare < 0 { return none }
+  Format {
+    first_batch: u32(max(lowest - spare / 2, 0)),
+    batches: u32(batches),
+    devices: u32(devices),
+    regions: u32(regions),
+    second_bits,
+  }
+}
+
+pub inline fn Format.fits(self, word: Word) -> Bool {
+  @room(viewer_of(word), u32.wrap(word)) >> 31 == 0
+}
+
+// Gives each heartbeat's shard and record, and returns whether they all fit. The record of one that
+// doesn't means nothing. The event has to allow them all.
+pub simd fn Format.encode(
+  self,
+  words: [Word],
+  edit shards: [Shard],
+  edit records: [Record],
+) -> Bool {
+  require shards.size == words.size, records.size == words.size
+
+  var room = [u32(0); lanes], at = 0
+  while at + lanes <= words.size {
+    var viewers = [u32(0); lanes], lows = [u32(0); lanes]
+    for k in 0..lanes { viewers[k] = viewer_of(words[at + k]) }
+    for k in 0..lanes { lows[k] = u32.wrap(words[at + k]) }
+    for k in 0..lanes { shards[at + k] = shard_of(viewers[k]) }
+    for k in 0..lanes { records[at + k] = @record(viewers[k], lows[k]) }
+    for k in 0..lanes { room[k] |= @room(viewers[k], lows[k]) }
+    at += lanes
+  }
+
+  for i in at..words.size {
+    shards[i] = shard_of(viewer_of(words[i]))
+    records[i] = @record(viewer_of(words[i]), u32.wrap(words[i]))
+  }
+
+  masks.bitmask_x16(k => room[k] >> 31 != 0) == 0 and words[at..].all(word => @fits(word))
+}
+
+// These two take a word as its halves, since a vector holds twice as many of those. They wrap only
+// for a heartbeat that doesn't fit, and that's what sets the top bit of `room`.
+inline fn Format.room(self, viewer: Viewer, low: u32) -> u32 {
+  batch = (viewer >> shard_bits) -% @first_batch
+  batch | ((@batches - 1) -% batch) | ((@devices - 1) -% (low >> 26))
+}
+
+inline fn Format.record(self, viewer: Viewer, low: u32) -> Record {
+  batch = (viewer >> shard_bits) -% @first_batch
+  player = (low >> 26) *% @batches +% batch
+  key = player *% @regions +% low % max_regions
+  (key <<% @second_bits) | ((low >> 8) % max_seconds)
+}
+
+// Takes each record apart.
+pub simd fn Format.split(self, records: [Record], edit keys: [Key], edit seconds: [u32]) {
+  require keys.size == records.size, seconds.size == records.size
+
+  var at = 0
+  while at + lanes <= records.size {
+    var row = [Record(0); lanes]
+    for k in 0..lanes { row[k] = records[at + k] }
+    for k in 0..lanes { keys[at + k] = @key(row[k]) }
+    for k in 0..lanes { seconds[at + k] = @second(row[k]) }
+    at += lanes
+  }
+
+  for i in at..records.size {
+    (keys[i], seconds[i]) = (@key(records[i]), @second(records[i]))
+  }
+}
+
+inline fn Format.key(self, record: Record) -> Key { (record >> @second_bits) % max_keys }
+inline fn Format.second(self, record: Record) -> u32 { record & ((u32(1) << @second_bits) - 1) }
+
+// Returns the heartbeat that a record was made from.
+pub inline fn Format.word(self, shard: Shard, record: Record) -> Word {
+  player = @key(record) / @regions
+  batch = player % @batches + @first_batch
+  Heartbeat {
+    viewer: (batch << shard_bits) | ((u32(shard) -% offset(batch)) % shard_count),
+    device: player / @batches,
+    second: @second(record),
+    region: @key(record) % @regions,
+  }.word()
+}
+
+pub inline fn shard_of(viewer: Viewer) -> Shard {
+  Shard((viewer +% offset(viewer >> shard_bits)) % shard_count)
+}
+
+// Each batch starts at another shard, so that viewers' numbers can be multiples of anything and
+// still be spread. The factor is 2^32 over the golden ratio.
+inline fn offset(batch: u32) -> u32 { (batch *% 0x9e37_79b9) >> (32 - shard_bits) }
