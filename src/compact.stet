@@ -1,4 +1,4 @@
-// Fits most of a log's heartbeats into 32 bits each, once their shard is known.
+// Fits most of a log's heartbeats into 32 bits or fewer, once their shard is known.
 //
 // Viewers are numbered in *batches* of one for each shard, so a shard and a batch give the viewer.
 // A *record* is a heartbeat's second, below a *key* that numbers its device, batch and region. The
@@ -9,10 +9,10 @@ import ./event { Event }
 import ./heartbeat {
   Heartbeat, Viewer, Word, device_of, max_devices, max_regions, max_seconds, viewer_of,
 }
-import ./staging { Shard, shard_bits, shard_count }
+import ./staging { Shard, page_size, shard_bits, shard_count }
 
 const lanes = 16
-const record_bits = 32
+const max_width = 32
 const batch_count = 1 << (32 - shard_bits)
 
 // A table that has a place for every key has to stay small.
@@ -22,12 +22,16 @@ pub const max_keys = 1 << max_key_bits
 pub type Record = u32
 pub type Key = u32 where it < max_keys
 
+// The bits in a record. It's even, so that a page packs into whole vectors.
+type Width = Int where 2 <= it <= max_width and it % 2 == 0
+
 pub type Format {
   first_batch: u32 where it < batch_count,
   batches: u32 where 1 <= it <= max_keys,
   devices: u32 where 1 <= it <= max_devices,
   regions: u32 where 1 <= it <= max_regions,
   second_bits: Int where 0 <= it <= 18,
+  width: Width,
 }
 
 // Returns a format for all of the sample, or failing that for most of it, if there is one.
@@ -48,17 +52,21 @@ pub fn Format.choose(event: Event, sample: [Word]) -> Format? {
 fn Format.covering(event: Event, lowest: Int, highest: Int, devices: Int) -> Format? {
   second_bits = u64(event.seconds - 1).bit_width()
   regions = event.regions.size
-  batches = (1 << min(record_bits - second_bits, max_key_bits)) / (devices * regions)
+  needed = highest - lowest + 1
+  key_bits = u64(needed * devices * regions - 1).bit_width()
+  width = try Width.of(max(second_bits + key_bits, 1).round_up(2))
+  if key_bits > max_key_bits { return none }
 
   // Any room that's left goes to viewers on both sides of those that were seen.
-  spare = batches - (highest - lowest + 1)
-  if spare < 0 { return none }
+  batches = (1 << min(width - second_bits, max_key_bits)) / (devices * regions)
+  spare = batches - needed
   Format {
     first_batch: u32(max(lowest - spare / 2, 0)),
     batches: u32(batches),
     devices: u32(devices),
     regions: u32(regions),
     second_bits,
+    width,
   }
 }
 
@@ -109,36 +117,60 @@ inline fn Format.record(self, viewer: Viewer, low: u32) -> Record {
   (key <<% @second_bits) | ((low >> 8) % max_seconds)
 }
 
-// Takes each record apart.
-pub simd fn Format.split(self, records: [Record], edit keys: [Key], edit seconds: [u32]) {
-  require keys.size == records.size, seconds.size == records.size
+// Returns how many u32s a packed page takes.
+pub fn Format.packed_size(self) -> Size { page_size * @width / 32 }
 
-  var at = 0
-  while at + lanes <= records.size {
+// Squeezes the spare bits out of a page of records. Each lane is a stream of bits of its own.
+pub simd fn Format.pack(self, records: [Record], edit packed: [u32]) {
+  require records.size == page_size, packed.size == @packed_size()
+
+  var pending = [u32(0); lanes]
+  for number in 0..page_size / lanes {
+    (at, shift) = (number * @width / 32 * lanes, number * @width % 32)
     var row = [Record(0); lanes]
-    for k in 0..lanes { row[k] = records[at + k] }
-    for k in 0..lanes { keys[at + k] = @key(row[k]) }
-    for k in 0..lanes { seconds[at + k] = @second(row[k]) }
-    at += lanes
-  }
-
-  for i in at..records.size {
-    (keys[i], seconds[i]) = (@key(records[i]), @second(records[i]))
+    for k in 0..lanes { row[k] = records[number * lanes + k] }
+    for k in 0..lanes { pending[k] |= row[k] <<% shift }
+    if shift + @width >= 32 {
+      edit out = packed[at..at + lanes]
+      for k in 0..lanes { out[k] = pending[k] }
+      for k in 0..lanes { pending[k] = (row[k] >> 1) >> (31 - shift) }
+    }
   }
 }
 
-inline fn Format.key(self, record: Record) -> Key { (record >> @second_bits) % max_keys }
-inline fn Format.second(self, record: Record) -> u32 { record & ((u32(1) << @second_bits) - 1) }
+// Gives the key and the second of each record in a packed page.
+pub simd fn Format.unpack(self, packed: [u32], edit keys: [Key], edit seconds: [u32]) {
+  require packed.size == @packed_size(), keys.size == page_size, seconds.size == page_size
+
+  record_mask = u32.max_value() >> (32 - @width)
+  for number in 0..page_size / lanes {
+    // A record has its first bit in `low` and its last in `high`, which may be the same.
+    (first, last) = (number * @width, (number + 1) * @width - 1)
+    (low, high) = (packed.chunk(first / 32, lanes), packed.chunk(last / 32, lanes))
+    var row = [Record(0); lanes]
+    for k in 0..lanes {
+      row[k] = ((low[k] >> (first % 32)) | ((high[k] <<% 1) <<% (31 - first % 32))) & record_mask
+    }
+
+    for k in 0..lanes { keys[number * lanes + k] = @key(row[k]) }
+    for k in 0..lanes { seconds[number * lanes + k] = @second(row[k]) }
+  }
+}
+
+// Every key is below `max_keys` already. Saying so spares a guard wherever one is looked up.
+pub inline fn Format.key(self, record: Record) -> Key { (record >> @second_bits) % max_keys }
+
+pub inline fn Format.second(self, record: Record) -> u32 { record & ((u32(1) << @second_bits) - 1) }
 
 // Returns the heartbeat that a record was made from.
-pub inline fn Format.word(self, shard: Shard, record: Record) -> Word {
-  player = @key(record) / @regions
+pub inline fn Format.word(self, shard: Shard, key: Key, second: u32) -> Word {
+  player = key / @regions
   batch = player % @batches + @first_batch
   Heartbeat {
     viewer: (batch << shard_bits) | ((u32(shard) -% offset(batch)) % shard_count),
     device: player / @batches,
-    second: @second(record),
-    region: @key(record) % @regions,
+    second,
+    region: key % @regions,
   }.word()
 }
 

@@ -1,5 +1,4 @@
 import random
-import ./heartbeat { second_of }
 
 const final = Event { seconds: 10_800, regions: ["A", "B", "C", "D", "E", "F"] }
 
@@ -44,12 +43,31 @@ test "a record that fits gives its heartbeat back" (seed: Int) {
   var shards = words.map(_ => Shard(0)), records = words.map(_ => Record(0))
   expect format.encode(words, edit shards, edit records) == words.all(word => format.fits(word))
 
-  var keys = words.map(_ => Key(0)), found_seconds = words.map(_ => u32(0))
-  format.split(records, edit keys, edit found_seconds)
   for i, word in words {
     if not format.fits(word) { continue }
-    expect format.word(shards[i], records[i]) == word
-    expect keys[i] == format.key(records[i]) and found_seconds[i] == second_of(word)
+    expect Int(records[i]) < 1 << format.width
+    expect format.word(shards[i], format.key(records[i]), format.second(records[i])) == word
+  }
+}
+
+test "a final of 1.8 million viewers on three devices takes 28 bits for each heartbeat" {
+  expect chosen([word_of(1), word_of(1_800_000, 2)]).width == 28
+}
+
+test "a packed page gives its records back, at every width" {
+  width = 2 * each(1..17)
+  format = Format { ..chosen([0]), width, second_bits: width / 2 }
+  var rng = random.new(width)
+  most = u32.max_value() >> (32 - width)
+  records =
+    List.filled_by(page_size, i => if i % 3 == 0 { most } else { u32.wrap(rng.next()) & most })
+
+  var packed = List.filled(format.packed_size(), u32.max_value())
+  var keys = [Key(0); page_size], seconds = [u32(0); page_size]
+  format.pack(records, edit packed)
+  format.unpack(packed, edit keys, edit seconds)
+  for i, record in records {
+    expect (keys[i] << format.second_bits) + seconds[i] == record
   }
 }
 

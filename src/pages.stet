@@ -6,26 +6,24 @@ const pages_per_slab = 1 << 14
 
 pub type Pages<T: Plain> {
   page_size: Size,
+  blank: T,
   slabs: List<List<T>> = [],
   count: Size = 0,
   numbers: List<List<u32>> = [],  // These are each shard's pages, once there are any.
 }
 
-pub fn Pages.new<T: Plain>(page_size: Size) -> Pages<T> { Pages { page_size } }
+pub fn Pages.new<T: Plain>(page_size: Size, blank: T) -> Pages<T> { Pages { page_size, blank } }
 
-pub fn Pages.add<T: Plain>(edit self, shard: Shard, page: [T]) {
-  require page.size == @page_size
-
+// Adds a page, which `fill` writes.
+pub inline fn Pages.add<T: Plain>(edit self, shard: Shard, fill: fn(edit [T])) {
   if @count % pages_per_slab == 0 { @add_slab() }
-  @slabs[@count / pages_per_slab].extend(page)
+  fill(edit @slabs[@count / pages_per_slab].chunk(@count % pages_per_slab, @page_size))
   @numbers[shard].push(u32(@count))
   @count += 1
 }
 
 fn Pages.add_slab<T: Plain>(edit self) {
-  var slab = List<T>()
-  slab.reserve_exact(pages_per_slab * @page_size)
-  @slabs.push(slab)
+  @slabs.push(List.filled(pages_per_slab * @page_size, @blank))
   @numbers.grow_to(shard_count, [])
 }
 

@@ -2,7 +2,7 @@
 //
 // Each thread deals the heartbeats that it reads into its own shards, by a hash of the viewer.
 // Later a thread reads one shard from all of them. No thread writes to another's memory.
-import ./compact { Format, Record, shard_of }
+import ./compact { Format, Key, Record, shard_of }
 import ./heartbeat { Word, viewer_of }
 import ./pages { Pages }
 import ./staging { Shard, Stage, page_size }
@@ -14,9 +14,9 @@ const piece_size = 256
 pub type Shards {
   pub readonly format: Format?,
   record_stage: Stage<Record> = Stage.new(0),
-  record_pages: Pages<Record> = Pages.new(page_size),
+  record_pages: Pages<u32>,  // These are packed.
   word_stage: Stage<Word> = Stage.new(0),
-  word_pages: Pages<Word> = Pages.new(page_size),
+  word_pages: Pages<Word> = Pages.new(page_size, 0),
 
   // These are scratch space for one piece.
   chosen: List<Shard> = List.filled(piece_size, 0),
@@ -24,7 +24,9 @@ pub type Shards {
   misfits: List<Word> = [],
 }
 
-pub fn Shards.new(format: Format?) -> Shards { Shards { format } }
+pub fn Shards.new(format: Format?) -> Shards {
+  Shards { format, record_pages: Pages.new(format?.packed_size() else 0, 0) }
+}
 
 // The format's event has to allow every heartbeat.
 pub fn Shards.add(edit self, words: [Word]) {
@@ -45,7 +47,7 @@ fn Shards.add_records(edit self, format: Format, words: [Word]) {
   }
 
   @record_stage.add(@chosen[..size], @records[..size], (shard, page) => {
-    @record_pages.add(shard, page)
+    @record_pages.add(shard, (edit packed) => format.pack(page, edit packed))
   })
 
   if not @misfits.is_empty() { @add_words(@misfits) }
@@ -54,7 +56,9 @@ fn Shards.add_records(edit self, format: Format, words: [Word]) {
 fn Shards.add_words(edit self, words: [Word]) {
   edit chosen = @chosen[..words.size]
   choose_shards(words, edit chosen)
-  @word_stage.add(chosen, words, (shard, page) => @word_pages.add(shard, page))
+  @word_stage.add(chosen, words, (shard, page) => {
+    @word_pages.add(shard, (edit stored) => stored.copy_from(page))
+  })
 }
 
 simd fn choose_shards(words: [Word], edit shards: [Shard]) {
@@ -69,9 +73,22 @@ pub fn Shards.size(self, shard: Shard) -> Size {
 }
 
 // These two pass `visit` a page of the shard at a time, and memory that it should start to fetch.
-pub fn Shards.each_record_page<E>(self, shard: Shard, visit: fn([Record], [u32]) fails E) fails E {
-  @record_pages.each(shard, visit)
-  visit(@record_stage.waiting(shard), [])
+// Records come as their keys and their seconds.
+pub fn Shards.each_record_page<E>(self, shard: Shard, visit: fn([Key], [u32], [u32]) fails E)
+    fails E {
+  format = @format else return
+  var keys = [Key(0); page_size], seconds = [u32(0); page_size]
+  @record_pages.each(shard, (packed, upcoming) => {
+    format.unpack(packed, edit keys, edit seconds)
+    visit(keys, seconds, upcoming)
+  })
+
+  waiting = @record_stage.waiting(shard)
+  for i, record in waiting {
+    (keys[i], seconds[i]) = (format.key(record), format.second(record))
+  }
+
+  visit(keys[..waiting.size], seconds[..waiting.size], [])
 }
 
 pub fn Shards.each_word_page<E>(self, shard: Shard, visit: fn([Word], [Word]) fails E) fails E {
@@ -83,7 +100,7 @@ pub fn Shards.each_word_page<E>(self, shard: Shard, visit: fn([Word], [Word]) fa
 pub fn Shards.list(self, shard: Shard, edit words: List<Word>) {
   @each_word_page(shard, (page, _) => words.extend(page))
   format = @format else return
-  @each_record_page(shard, (page, _) => {
-    for record in page { words.push(format.word(shard, record)) }
+  @each_record_page(shard, (keys, seconds, _) => {
+    for i, key in keys { words.push(format.word(shard, key, seconds[i])) }
   })
 }

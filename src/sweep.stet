@@ -54,8 +54,8 @@ fn Sweeper.sweep_timelines(edit self, parts: [Shards], shard: Shard, size: Size)
   for part in parts {
     part.each_word_page(shard, (words, upcoming) => @timelines.add_words(words, upcoming))
     format = part.format else continue
-    part.each_record_page(shard, (records, upcoming) => {
-      @timelines.add_records(format, shard, records, upcoming)
+    part.each_record_page(shard, (keys, seconds, upcoming) => {
+      @timelines.add_records(format, shard, keys, seconds, upcoming)
     })
   }
 

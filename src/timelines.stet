@@ -5,13 +5,13 @@
 // a session is a run of bits with no long silence in it.
 import hint
 import masks
-import ./compact { Format, Key, Record, max_keys }
+import ./compact { Format, Key, max_keys }
 import ./event { Length }
 import ./heartbeat {
   Region, Word, is_same_player, player_of, region_of, second_of, source_of, viewer_of,
 }
 import ./sessions { Gap, Span }
-import ./staging { Shard, page_size }
+import ./staging { Shard }
 
 const cell_bits = 64   // A cell is one u64 of a timeline.
 const group_size = 16  // A timeline is searched this many cells at a time.
@@ -84,23 +84,24 @@ fn Timelines.start_of(edit self, source: Word) -> Start {
   start
 }
 
-// Marks up to a page of a shard's records, and meanwhile fetches `upcoming` into the cache. All of
-// a shard's records have to be in one format.
+// Marks some of a shard's records, and meanwhile fetches `upcoming` into the cache. All of a
+// shard's records have to be in one format.
 pub fn Timelines.add_records(
   edit self,
   format: Format,
   shard: Shard,
-  records: [Record],
+  keys: [Key],
+  seconds: [u32],
   upcoming: [u32] = [],
 ) {
-  var keys = [Key(0); page_size], seconds = [u32(0); page_size], at = 0
-  format.split(records, edit keys[..records.size], edit seconds[..records.size])
+  if keys.is_empty() { return }
   @by_key.grow_to(max_keys, no_start)
+  var at = 0
   loop {
-    at = mark_records(edit @cells, @by_key, keys[..records.size], seconds, at, upcoming)
-    record = records.get(at) else return
-    @by_key[keys[at]] = @start_of(source_of(format.word(shard, record)))
-    @keys_in_use.push(keys[at])
+    at = mark_records(edit @cells, @by_key, keys, seconds, at, upcoming)
+    key = keys.get(at) else return
+    @by_key[key] = @start_of(format.word(shard, key, second: 0))
+    @keys_in_use.push(key)
   }
 }
 

@@ -14,11 +14,11 @@ fn Timelines.found(edit self, words: [Word], gap: Gap) -> Found {
 
   // Every other heartbeat goes in as a record, if it can.
   event = Event { seconds: max_seconds, regions: ["A", "B", "C"] }
-  format = Format.choose(event, [word_at(0)]) else panic("one heartbeat has a format")
+  format = Format.choose(event, [word_at(0, device: 1)]) else panic("one heartbeat has a format")
   for i, word in words {
-    var shards = [Shard(0)], records = [Record(0)]
+    var shards = [Shard(0)], records = [u32(0)]
     if format.encode([word], edit shards, edit records) and i % 2 == 0 and shards[0] == 1 {
-      @add_records(format, 1, records)
+      @add_records(format, 1, [format.key(records[0])], [format.second(records[0])])
     } else {
       @add_words([word])
     }
