@@ -32,6 +32,8 @@ pub type Format {
   regions: u32 where 1 <= it <= max_regions,
   second_bits: Int where 0 <= it <= 18,
   width: Width,
+  by_batches: Divisor,
+  by_regions: Divisor,
 }
 
 // Returns a format for all of the sample, or failing that for most of it, if there is one.
@@ -67,6 +69,8 @@ fn Format.covering(event: Event, lowest: Int, highest: Int, devices: Int) -> For
     regions: u32(regions),
     second_bits,
     width,
+    by_batches: Divisor.of(batches),
+    by_regions: Divisor.of(regions),
   }
 }
 
@@ -164,15 +168,24 @@ pub inline fn Format.second(self, record: Record) -> u32 { record & ((u32(1) << 
 
 // Returns the heartbeat that a record was made from.
 pub inline fn Format.word(self, shard: Shard, key: Key, second: u32) -> Word {
-  player = key / @regions
-  batch = player % @batches + @first_batch
+  player = @by_regions.divide(key)
+  device = @by_batches.divide(player)
+  batch = player - device * @batches + @first_batch
   Heartbeat {
     viewer: (batch << shard_bits) | ((u32(shard) -% offset(batch)) % shard_count),
-    device: player / @batches,
+    device,
     second,
-    region: key % @regions,
+    region: key - player * @regions,
   }.word()
 }
+
+// Divides by multiplying, which is several times quicker. It's exact for a key and a divisor that's
+// at most `max_keys`, since their product is below 2^36.
+data Divisor { factor: u64 where it <= (1 << 36) + 1 }
+
+fn Divisor.of(n: Int) -> Divisor { Divisor { factor: u64((1 << 36) / n + 1) } }
+
+inline fn Divisor.divide(self, key: Key) -> Key { Key((u64(key) * @factor) >> 36) }
 
 pub inline fn shard_of(viewer: Viewer) -> Shard {
   Shard((viewer +% offset(viewer >> shard_bits)) % shard_count)

@@ -86,3 +86,11 @@ test "one heartbeat that doesn't fit is noticed, wherever it is" {
   )
   expect not format.encode(words, edit shards, edit records)
 }
+
+test "a divisor is exact where it's nearest to being wrong" (n: Key) {
+  by = Int(n) + 1
+  multiple = max_keys / by * by
+  for key in [0, by - 1, multiple - 1, min(multiple, max_keys - 1), max_keys - 1] {
+    expect Divisor.of(by).divide(Key(key)) == key / by
+  }
+}

@@ -98,9 +98,16 @@ pub fn Shards.each_word_page<E>(self, shard: Shard, visit: fn([Word], [Word]) fa
 
 // Adds all of the shard's heartbeats to `words`.
 pub fn Shards.list(self, shard: Shard, edit words: List<Word>) {
-  @each_word_page(shard, (page, _) => words.extend(page))
+  @each_word_page(shard, (page, upcoming) => {
+    for at in 0..upcoming.size by 8 { upcoming.prefetch(at) }
+    words.extend(page)
+  })
+
   format = @format else return
-  @each_record_page(shard, (keys, seconds, _) => {
-    for i, key in keys { words.push(format.word(shard, key, seconds[i])) }
+  @each_record_page(shard, (keys, seconds, upcoming) => {
+    for i, key in keys {
+      upcoming.prefetch(i)
+      words.push(format.word(shard, key, seconds[i]))
+    }
   })
 }
