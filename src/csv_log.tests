@@ -1,12 +1,16 @@
+import random
+import ./plain_csv
+
 const header = "viewer,device,region,second\n"
 
-fn imported(text: Str) -> (Event, List<Heartbeat>) {
-  var chunks = text.bytes.chunks(7).map(chunk => copy chunk).reversed()
+fn imported(text: [u8]) -> (Event, List<Heartbeat>) {
+  var chunks =
+    text.chunks(if text.size < 100 { 7 } else { 700 }).map(chunk => copy chunk).reversed()
   (event, words) = read(() => chunks.pop())
   (event, words.map(word => Heartbeat.of(word)))
 }
 
-fn complaint(text: Str) -> Text {
+fn complaint(text: [u8]) -> Text {
   _ = imported(text) catch e { return e.text() }
   "it was accepted"
 }
@@ -46,4 +50,114 @@ test "malformed CSV is refused" {
   expect complaint(each("", header)) == "it has no heartbeats"
   expect complaint("viewer,region,second\n1,A,0") == "line 2: the header has no column named device"
   expect complaint("{header}1,0,A,0\n{each("1,0,A", "1,0,\"A,0\n")}").starts_with("line 3: ")
+}
+
+const odd_cells: List<Text> = [
+  "",
+  "0",
+  "63",
+  "64",
+  "007",
+  "262143",
+  "262144",
+  "0000000",
+  "99999999",
+  "100000000",
+  "4294967295",
+  "4294967296",
+  "0000000000000001",
+  "00000000000000001",
+  "1 ",
+  "+1",
+  "/",
+  ":",
+  "1:",
+  "\"5\"",
+  "\"",
+  "a\"b",
+  "\"a\"\"b\"",
+  "\"a,b\"",
+  "\"a\nb\"",
+  "\"\n1,0,A,0\n\"",
+  "\r",
+  "\n",
+  "1\r",
+  ",",
+  "\u{0}",
+  "é",
+  "\u{feff}1",
+]
+
+// Some differ only in their middles, or by a quote.
+const region_cells: List<Text> = [
+  "A",
+  "\"A\"",
+  "AA",
+  "Süd",
+  "8 bytes!",
+  "nine byte",
+  "North America",
+  "sixteen bytes...",
+  "the same 1 at the ends",
+  "the same 2 at the ends",
+  "\"the same 2 at the ends\"",
+  "\"\"\"A\"\"\"",
+  "a name that is so long that no row that has it could ever be a quick one",
+]
+
+// Returns mostly valid CSV, with its columns in any order and a few odd cells.
+fn any_csv(seed: Int) -> List<u8> {
+  var rng = random.new(seed)
+  var columns: List<Text> = ["viewer", "device", "region", "second"]
+  for extra in 0..rng.below(3) { columns.push("extra {extra}") }
+  rng.shuffle(edit columns)
+
+  ending = if rng.chance(0.3) { "\r\n" } else { "\n" }
+  var text = concat([columns.join(","), ending])
+  for _ in 0..rng.below(60) {
+    cells = columns.map(column => {
+      if rng.chance(0.004) { return copy odd_cells[rng.below(odd_cells.size)] }
+      match column {
+        "viewer" => "{u32.wrap(rng.next()) >> rng.below(32)}"
+        "device" => "{rng.below(max_devices)}"
+        "second" => "{rng.below(1 << rng.below(19))}"
+        "region" => copy region_cells[rng.below(1 + rng.below(region_cells.size))]
+        else => "x".repeat(rng.below(12))
+      }
+    })
+
+    text.extend("{cells.join(",")}{ending}")
+  }
+
+  if rng.chance(0.2) { text[rng.below(text.size)] = u8.wrap(rng.next()) }
+  if rng.chance(0.2) { text.pop() }
+  text
+}
+
+fn expect_as_plain(text: [u8]) {
+  expected = plain_csv.read(text) catch problem {
+    expect complaint(text) == problem.text()
+    return
+  }
+
+  expect imported(text) == expected
+}
+
+test "any CSV is read or refused as the plain version does it" (seed: Int) {
+  set_time_limit(120s)
+  for i in 0..10 { expect_as_plain(any_csv(seed +% i)) }
+}
+
+test "an odd cell among usual rows is read or refused as the plain version does it" {
+  set_time_limit(120s)
+  for extra in ["", ",note"] {
+    usual = "1,0,A,0{extra}\n".repeat(12)
+    for column in 0..4 + Int(not extra.is_empty()) {
+      for odd in odd_cells + region_cells {
+        var cells = "1,0,A,0{extra}".split(',').map(cell => copy cell)
+        cells[column] = odd
+        expect_as_plain("viewer,device,region,second{extra}\n{usual}{cells.join(",")}\n{usual}")
+      }
+    }
+  }
 }

@@ -1,0 +1,50 @@
+// The plain version of reading CSV, which gives every row to the general reader.
+import csv
+import ./csv_log { BadCsv }
+import ./event { Event, RegionName }
+import ./heartbeat { Heartbeat }
+
+pub fn read(text: [u8]) -> (Event, List<Heartbeat>) {
+  var rows = csv.named_line_reader(','), found = List<(Heartbeat, Text)>(), names = Set<Text>()
+  for line in text.split_inclusive('\n') {
+    match rows.add_line(line) {
+      :row => {
+        viewer = u32(number(rows, "viewer", 4_294_967_295))
+        (device, second) = (number(rows, "device", 63), number(rows, "second", 262_143))
+        name = cell(rows, "region")
+        if RegionName.of(name) is none {
+          fail BadCsv.bad_line(rows.line, "the region is blank or has a control character")
+        }
+
+        names.add(copy name)
+        if names.size > 256 {
+          fail BadCsv.bad_line(rows.line, "there are more than 256 regions")
+        }
+
+        found.push((Heartbeat { viewer, device, second, region: 0 }, name))
+      }
+      :need_input => {}
+      :invalid(kind) => fail BadCsv.bad_line(rows.error_line(), "{kind.message()}")
+    }
+  }
+
+  if rows.end() is :invalid(kind) { fail BadCsv.bad_line(rows.error_line(), "{kind.message()}") }
+
+  last = found.map(((beat, _)) => beat.second).max() else fail BadCsv.no_heartbeats
+  sorted = names.keys().sorted()
+  beats =
+    found.map(((beat, name)) => Heartbeat { ..beat, region: sorted.count(each => each < name) })
+  (Event { seconds: last + 1, regions: sorted.map(name => RegionName(name)) }, beats)
+}
+
+fn number(rows: csv.LineReader, column: Str, highest: Int) -> Int {
+  cell(rows, column).parse_digits_max(10, highest) else fail BadCsv.bad_line(
+    rows.line,
+    "the {column} has to be a whole number from 0 to {highest}",
+  )
+}
+
+fn cell(rows: csv.LineReader, column: Str) -> Text {
+  copy (rows.get(column)
+    else fail BadCsv.bad_line(rows.line, "the header has no column named {column}"))
+}

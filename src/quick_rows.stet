@@ -1,0 +1,293 @@
+// Reads blocks of CSV rows that have the usual shape, many times faster than a general reader does.
+//
+// It finds where every cell ends, reads them all as numbers with vector code, and then puts each
+// row together. It never refuses anything. It leaves a block to the general reader if one of its
+// rows is bad or only unusual: if it's blank, has quotes anywhere but around a region, or has a
+// region that this hasn't been told of.
+import hint
+import masks
+import ./heartbeat { Region, max_devices, max_seconds }
+
+pub const max_block_size = 4096
+const margin = 8  // A cell is loaded by its last eight bytes, which may begin before the block.
+const text_size = margin + max_block_size + 128
+const max_cells = max_block_size + 32
+const lanes = 8
+const cells_per_step = 7
+
+// A block, and what's been found in it. Cell `i` lies between `ends[i]` and `ends[i + 1]`.
+type Cells {
+  text: [u8; text_size] = [0; text_size],
+  ends: [End; max_cells] = [margin - 1; max_cells],
+  tails: [u64; max_cells] = [0; max_cells],  // These are the cells' last eight bytes.
+  numbers: [u64; 2 * max_block_size] = [0; 2 * max_block_size],
+}
+
+type End = u16 where margin - 1 <= it < text_size - 16
+
+const not_a_number = u64.max_value()
+
+// Where each field is in a row, and how many cells it has.
+data Columns { viewer: Size, device: Size, region: Size, second: Size, count: Size }
+
+// A region's cell, as it's written. Its first and last eight bytes are all of a short one.
+data Spelling { head: u64, tail: u64, size: Int, region: u8 = 0, text: u16 = 0 }
+
+const spelling_bits = 10
+const no_spelling = Spelling { head: 0, tail: 0, size: -1 }
+
+// `spellings` is a hash table, which is at most half full.
+pub type QuickRows {
+  columns: Columns,
+  spellings: List<Spelling> = List.filled(1 << spelling_bits, no_spelling),
+  texts: List<Text> = [],
+  cells: Box<Cells> = Box.of(Cells {}),
+}
+
+// Returns none if the header lacks a column.
+pub fn QuickRows.of(header: [Text]) -> QuickRows? {
+  QuickRows {
+    columns: Columns {
+      viewer: try header.find_where(name => name == "viewer"),
+      device: try header.find_where(name => name == "device"),
+      region: try header.find_where(name => name == "region"),
+      second: try header.find_where(name => name == "second"),
+      count: header.size,
+    },
+  }
+}
+
+// Tells it of a new region.
+pub fn QuickRows.add_region(edit self, name: Str, region: Region) {
+  if name.has('"') { return }
+  for text in [copy name, "\"{name}\""] {
+    head = if text.size > 8 { text.bytes.load_le64(0) } else { 0 }
+    tail = concat([[u8(0); 8], text]).load_le64(text.size)
+    var place = first_place(head, tail)
+    while @spellings[place] != no_spelling { place = (place + 1) % @spellings.size }
+    @spellings[place] = Spelling {
+      head,
+      tail,
+      size: text.size,
+      region: u8(region),
+      text: u16(@texts.size),
+    }
+
+    @texts.push(text)
+  }
+}
+
+inline fn first_place(head: u64, tail: u64) -> Int {
+  Int(((tail.swap_bytes() +% head) *% 0xbf58_476d_1ce4_e5b9) >> (64 - spelling_bits))
+}
+
+pub data Progress { rows: Size, seconds: Size }
+
+// Reads a block of whole lines, and adds their words to `encoded`. Or else it adds nothing.
+pub fn QuickRows.read(edit self, block: [u8], edit encoded: List<u8>) -> Progress? {
+  if block.size > max_block_size or not block.ends_with("\n") { return none }
+
+  // A carriage return counts as one more cell's end. Every line has to end as the last one does.
+  returns = Int(block.ends_with("\r\n"))
+  stride = @columns.count + returns
+  found = @cells.find(block)
+  if found.cells != found.lines * stride or found.returns != found.lines * returns { return none }
+
+  // Nothing else looks at what's in any other columns.
+  if @columns.count > 4 and (block.has('"') or block.utf8() is none) { return none }
+
+  if not @cells.end_rows(found.lines, stride, returns == 1) { return none }
+  @cells.read_numbers(found.cells)
+
+  start = encoded.size
+  encoded.grow_by(8 * found.lines, 0)
+  edit words = encoded[start..]
+  if @put_numbers(stride, edit words) is some(seconds) and @put_regions(stride, edit words) {
+    return Progress { rows: found.lines, seconds }
+  }
+
+  encoded.truncate(start)
+  none
+}
+
+data Found { cells: Size = 0, lines: Size = 0, returns: Size = 0 }
+
+// Takes in a block, and fills `ends` and `tails`.
+simd fn Cells.find(edit self, block: [u8]) -> Found {
+  require block.size <= max_block_size
+
+  @text[margin..][..block.size].copy_from(block)
+  @text[margin + block.size..][..64].fill(0)
+
+  var found = Found {}
+  for at in margin..margin + block.size by 64 {
+    var row = [u8(0); 64]
+    for k in 0..64 { row[k] = @text[at + k] }
+    newlines = masks.bitmask_x64(k => row[k] == '\n')
+    returns = masks.bitmask_x64(k => row[k] == '\r')
+    var left = newlines | returns | masks.bitmask_x64(k => row[k] == ','), next = found.cells
+    found = Found {
+      cells: found.cells + left.count_ones(),
+      lines: found.lines + newlines.count_ones(),
+      returns: found.returns + returns.count_ones(),
+    }
+
+    // It may list more than there are, which is quicker than stopping at the last.
+    while left != 0 {
+      edit ends = @ends[next + 1..][..cells_per_step]
+      edit tails = @tails[next..][..cells_per_step]
+      for k in 0..cells_per_step {
+        end = at + masks.first_set_bit(left)
+        (ends[k], tails[k]) = (End(end), @text.load_le64(end - 8))
+        left = masks.clear_first_set_bit(left)
+      }
+
+      next += cells_per_step
+    }
+  }
+
+  found
+}
+
+const each_byte: u64 = 0x0101_0101_0101_0101
+
+// Clears what's before each cell from its tail. Each cell of one to eight digits gets its number.
+simd fn Cells.read_numbers(edit self, count: Size) {
+  require count <= max_block_size
+
+  for at in 0..count by lanes {
+    var sizes = [u64(0); lanes], tails = [u64(0); lanes], kept = [u64(0); lanes]
+    for k in 0..lanes { sizes[k] = u64(@ends[at + k + 1]) -% u64(@ends[at + k]) -% 1 }
+    for k in 0..lanes {
+      kept[k] = if sizes[k] < 8 {
+        ~(u64.max_value() >> Int((sizes[k] <<% 3) & 63))
+      } else {
+        u64.max_value()
+      }
+    }
+
+    for k in 0..lanes { tails[k] = @tails[at + k] & kept[k] }
+    for k in 0..lanes { @tails[at + k] = tails[k] }
+    for k in 0..lanes {
+      digits = tails[k] ^ (kept[k] & (each_byte * '0'))
+      is_number =
+        ((digits | (digits +% each_byte * 0x76)) & (each_byte * 0x80) == 0) & (sizes[k] -% 1 < 8)
+      @numbers[at + k] = if is_number { number_of(digits) } else { not_a_number }
+    }
+  }
+}
+
+// Each byte is a digit's value, with the first in the lowest. Each step joins neighbors.
+inline fn number_of(digits: u64) -> u64 {
+  twos = ((digits *% (1 + (10 << 8))) >> 8) & 0x00ff_00ff_00ff_00ff
+  fours = ((twos *% (1 + (100 << 16))) >> 16) & 0x0000_ffff_0000_ffff
+  (fours *% (1 + (10_000 << 32))) >> 32
+}
+
+// Returns whether each row's cells end with a line ending.
+fn Cells.end_rows(self, rows: Size, stride: Size, has_returns: Bool) -> Bool {
+  var wrong: u16 = 0, last = 0
+  for _ in 0..rows {
+    last += stride
+    wrong |= @text.load_le16(@ends[last] - 1) ^ 0x0a0d
+  }
+
+  if has_returns { wrong == 0 } else { wrong >> 8 == 0 }
+}
+
+// Writes each row's word, but for its region, and returns how many seconds they need. Returns none
+// if a number is missing or too large.
+simd fn QuickRows.put_numbers(self, stride: Size, edit words: [u8]) -> Size? {
+  hint.no_inline()
+  viewers = @cells.numbers[@columns.viewer..][..max_block_size]
+  devices = @cells.numbers[@columns.device..][..max_block_size]
+  seconds = @cells.numbers[@columns.second..][..max_block_size]
+  var all_viewers: u64 = 0, all_devices: u64 = 0, last_second: u64 = 0, first = 0
+  for row in 0..words.size / 8 {
+    (viewer, device, second) = (viewers[first], devices[first], seconds[first])
+    words.store_le64(8 * row, (viewer <<% 32) | (device <<% 26) | (second <<% 8))
+    all_viewers |= viewer
+    all_devices |= device
+    last_second = max(last_second, second)
+    first += stride
+  }
+
+  if all_devices >= max_devices or last_second >= max_seconds { return none }
+  if all_viewers == not_a_number and not @put_long_viewers(stride, edit words) { return none }
+  Int(last_second) + 1
+}
+
+// A viewer may have more than eight digits.
+fn QuickRows.put_long_viewers(self, stride: Size, edit words: [u8]) -> Bool {
+  hint.no_inline()
+  for row in 0..words.size / 8 {
+    cell = @cells.cell(row * stride + @columns.viewer)
+    viewer = cell.parse_digits_max(10, u32.max_value()) else return false
+    words.store_le32(8 * row + 4, u32(viewer))
+  }
+
+  true
+}
+
+// Adds each row's region to its word, and returns whether they were all known.
+simd fn QuickRows.put_regions(self, stride: Size, edit words: [u8]) -> Bool {
+  hint.no_inline()
+  var row = 0
+  loop {
+    row = put_likely_regions(@cells, @spellings, @columns.region, stride, row, edit words)
+    if row >= words.size / 8 { return true }
+    words[8 * row] = @find_region(row * stride + @columns.region) else return false
+    row += 1
+  }
+}
+
+// Goes from the row `from` to the first whose region is long or isn't in its first place.
+fn put_likely_regions(
+  cells: Cells,
+  spellings: [Spelling],
+  column: Size,
+  stride: Size,
+  from: Size,
+  edit words: [u8],
+) -> Size {
+  require spellings.size == 1 << spelling_bits
+
+  hint.no_inline()
+  var cell = from * stride + column
+  for row in from..words.size / 8 {
+    wanted = cells.spelling(cell)
+    known = spellings[first_place(wanted.head, wanted.tail)]
+    if not known.looks_like(wanted) or wanted.size > 16 { return row }
+    words[8 * row] = known.region
+    cell += stride
+  }
+
+  words.size / 8
+}
+
+fn QuickRows.find_region(self, cell: Size) -> u8? {
+  wanted = @cells.spelling(cell)
+  var place = first_place(wanted.head, wanted.tail)
+  while @spellings[place] != no_spelling {
+    known = @spellings[place]
+    if known.looks_like(wanted) and @texts[known.text].bytes == @cells.cell(cell) {
+      return known.region
+    }
+
+    place = (place + 1) % @spellings.size
+  }
+
+  none
+}
+
+inline fn Spelling.looks_like(self, other: Spelling) -> Bool {
+  @head == other.head and @tail == other.tail and @size == other.size
+}
+
+inline fn Cells.cell(self, i: Size) -> [u8] { @text[@ends[i] + 1..@ends[i + 1]] }
+
+inline fn Cells.spelling(self, i: Size) -> Spelling {
+  size = Int(@ends[i + 1]) - @ends[i] - 1
+  head = @text.load_le64(@ends[i] + 1) & (0 -% u64(Int(size > 8)))
+  Spelling { head, tail: @tails[i], size }
+}
