@@ -1,130 +1,82 @@
-// Reads heartbeats from CSV that has the columns viewer, device, region and second, in any order.
-import csv
+// Converts CSV to a log, on all cores.
+//
+// Threads read chunks of the file side by side, each supposing that its chunk begins a row. The
+// chunks are added in order, and one is read again, line by line, if that turns out to be wrong or
+// it has an error. So the log and any error are just what one thread would give.
+import cores
+import io
 import streams
 import system
-import ./event { Event, RegionName }
-import ./heartbeat { Heartbeat, Region, Word, max_devices, max_regions, max_seconds }
-import ./quick_rows { QuickRows, max_block_size }
+import ./importer { Importer }
+import ./log_file
 
-pub type BadCsv = bad_line(line: Int, reason: Text) | no_heartbeats
+const default_chunk_size = 1 << 19
+const usual_line_size = 256
 
-pub BadCsv is Shown {
-  fn text(self) -> Text {
-    match self {
-      :bad_line(line, reason) => "line {line}: {reason}"
-      :no_heartbeats => "it has no heartbeats"
-    }
-  }
-}
+pub fn convert(csv: Path, log: Path, chunk_size: Size = default_chunk_size) {
+  require chunk_size > 0
 
-// `next_chunk` returns the text a piece at a time, and then none.
-pub fn read<E>(next_chunk: fn() -> List<u8>? fails E) -> (Event, List<Word>) {
-  var importer = Importer { rows: csv.named_line_reader(',') }
-  var lines = streams.LineReader.new_batching(system.no_limit)
-  loop {
-    has_lines = lines.next(() => next_chunk()) catch streams.LineTooLong(_) {
-      panic("there's no limit")
-    }
+  file = io.open(csv)
+  var input = file.reader(), importer = Importer.new()
+  var lines = streams.LineReader.new_batching(system.no_limit, chunk_size)
 
-    if not has_lines { break }
+  // The start of a file is read in order, to learn the columns and regions. So is all of a pipe.
+  while not (importer.has_rows() and input.size() is not none)
+      and next_lines(edit lines, edit input) {
     importer.add_lines(lines.line_with_ending())
   }
 
-  importer.handle(importer.rows.end())
-  importer.finish()
-}
-
-// Until the end, the regions are numbered in order of appearance. `rows` is the general reader, and
-// `quick` takes what rows it can once the header is known.
-type Importer {
-  rows: csv.LineReader,
-  quick: QuickRows? = none,
-  lines_unseen: Size = 0,  // These are the lines that `rows` wasn't given.
-  regions: Map<Text, Region> = Map(),
-  seconds: Size = 0,
-  encoded: List<u8> = [],  // These are the heartbeats, as a log holds them.
-}
-
-fn Importer.add_lines(edit self, text: [u8]) {
-  var rest = text
-  while not rest.is_empty() {
-    // A block is as many whole lines as fit, or else one line.
-    last = rest.first_items(max_block_size).find_last('\n') else rest.find_or_end('\n')
-    block = rest.first_items(last + 1)
-    rest = rest[block.size..]
-    if @add_quickly(block) { continue }
-    for line in block.split_inclusive('\n') { @handle(@rows.add_line(line)) }
-  }
-}
-
-fn Importer.add_quickly(edit self, block: [u8]) -> Bool {
-  if @rows.is_mid_row() { return false }
-  edit quick = @quick else return false
-  done = quick.read(block, edit @encoded) else return false
-  @lines_unseen += done.rows
-  @seconds = max(@seconds, done.seconds)
-  true
-}
-
-// The event lasts until its last heartbeat. Its regions are sorted by name, since their order
-// settles ties, and the order of the rows mustn't.
-fn Importer.finish(take self) -> (Event, List<Word>) {
-  if @encoded.is_empty() { fail BadCsv.no_heartbeats }
-
-  names = @regions.keys().sorted()
-  places = @regions.keys().map(name => names.partition_point(other => other < name))
-  words = @encoded.load_le64s(word => {
-    beat = Heartbeat.of(word)
-    Heartbeat { ..beat, region: places[beat.region] }.word()
-  })
-
-  (Event { seconds: @seconds, regions: names.map(name => RegionName(name)) }, words)
-}
-
-fn Importer.handle(edit self, outcome: csv.LineResult) {
-  match outcome {
-    :row => @add_row()
-    :need_input => {}
-    :invalid(kind) => fail BadCsv.bad_line(@lines_unseen + @rows.error_line(), "{kind.message()}")
-  }
-}
-
-fn Importer.add_row(edit self) {
-  beat = Heartbeat {
-    viewer: u32(@number("viewer", u32.max_value())),
-    device: @number("device", max_devices - 1),
-    second: @number("second", max_seconds - 1),
-    region: @region(),
+  if input.size() is some(size) and lines.at < size {
+    importer = add_chunks(importer, Rest { file, start: lines.at, end: size, chunk_size })
   }
 
-  @encoded.put_le64(beat.word())
-  @seconds = max(@seconds, beat.second + 1)
+  event = importer.finish()
+  log_file.save_encoded(log, event, importer.encoded)
 }
 
-fn Importer.number(self, column: Str, highest: Int) -> Int {
-  @cell(column).parse_digits_max(10, highest)
-    else fail @problem("the {column} has to be a whole number from 0 to {highest}")
+fn next_lines(edit lines: streams.LineReader, edit input: io.Reader) -> Bool {
+  lines.next(() => input.next()) catch streams.LineTooLong(_) { panic("there's no limit") }
 }
 
-fn Importer.region(edit self) -> Region {
-  name = copy @cell("region")
-  if @regions.get(name) is some(known) { return known }
+// The part of a file that's still to be read. It starts just after a newline.
+type Rest { file: read io.File, start: Size, end: Size, chunk_size: Size }
+  where start > 0 and chunk_size > 0
 
-  if RegionName.of(name) is none {
-    fail @problem("the region is blank or has a control character")
+fn add_chunks(take first: Importer, rest: Rest) -> Importer {
+  template = first.template()
+  starts = List.filled_by(
+    (rest.end - rest.start).ceil_div(rest.chunk_size),
+    i => rest.start + i * rest.chunk_size,
+  )
+  cores.fold(
+    starts,
+    :in_order,
+    first,
+    start => (start, rest.with_lines(start, text => template.read(text))),
+    (edit importer, take result) => {
+      (start, found) = take result
+      if take found is some(chunk) and importer.add_chunk(chunk) { return }
+      rest.with_lines(start, text => importer.add_lines(text))
+    },
+  )
+}
+
+// Passes `f` the lines that begin in the chunk at `start`, to the end of the last of them.
+fn Rest.with_lines<R: Owned, E>(self, start: Size, f: fn([u8]) -> R fails E) -> R {
+  // A line begins after each newline, so this reads from the byte before.
+  size = min(@chunk_size, @end - start)
+  var text = @read(start - 1, size + usual_line_size)
+  first = text[..size].find('\n') else return f([])
+
+  var last = size + text[size..].find_or_end('\n')
+  while last == text.size and start - 1 + text.size < @end {
+    text.append(@read(start - 1 + text.size, text.size))
+    last += text[last..].find_or_end('\n')
   }
 
-  next = Region.of(@regions.size) else fail @problem("there are more than {max_regions} regions")
-  if @regions.is_empty() { @quick = QuickRows.of(@rows.names) }
-  if edit @quick is some(quick) { quick.add_region(name, next) }
-  @regions[name] = next
-  next
+  f(text.first_items(last + 1)[first + 1..])
 }
 
-fn Importer.cell(self, column: Str) -> Str {
-  @rows.get(column) else fail @problem("the header has no column named {column}")
-}
-
-fn Importer.problem(self, take reason: Text) -> BadCsv {
-  :bad_line(@lines_unseen + @rows.line, reason)
+fn Rest.read(self, at: Size, most: Size) -> List<u8> {
+  @file.read_exact(at, min(most, @end - at)) else fail @file.error(:busy)
 }

@@ -1,17 +1,24 @@
 import random
+import system { FakeDisk }
+import ./event { Event }
+import ./heartbeat { Heartbeat, Word, max_devices }
+import ./importer { BadCsv }
 import ./plain_csv
+
+with Fs, Disk, FileInfo, FileControl = FakeDisk.new()
 
 const header = "viewer,device,region,second\n"
 
-fn imported(text: [u8]) -> (Event, List<Heartbeat>) {
-  var chunks =
-    text.chunks(if text.size < 100 { 7 } else { 700 }).map(chunk => copy chunk).reversed()
-  (event, words) = read(() => chunks.pop())
-  (event, words.map(word => Heartbeat.of(word)))
+fn imported(text: [u8], chunk_size: Size = 7) -> (Event, List<Heartbeat>) {
+  io.save("csv", text)
+  convert("csv", "log", chunk_size)
+  (event, parts) =
+    log_file.load("log", 1, (_, _) => List<Word>(), (edit all, words) => all.extend(words))
+  (event, parts.flatten().map(word => Heartbeat.of(word)))
 }
 
-fn complaint(text: [u8]) -> Text {
-  _ = imported(text) catch e { return e.text() }
+fn complaint(text: [u8], chunk_size: Size = 7) -> Text {
+  _ = imported(text, chunk_size) catch BadCsv(problem) { return problem.text() }
   "it was accepted"
 }
 
@@ -44,6 +51,18 @@ test "a region needs a name that can be printed, and there can be 256" {
   rows = List.filled_by(256, i => "1,0,r{i},0\n").join("")
   expect imported("{header}{rows}").0.regions.size == 256
   expect complaint("{header}{rows}1,0,more,0") == "line 258: there are more than 256 regions"
+}
+
+test "a line break in a quoted cell doesn't start a row, wherever a chunk begins" {
+  text =
+    "viewer,device,region,second,note\n" + "1,0,A,0,\"\n2,0,B,9,x\n3,0,C,9,\"\"\n\"\n".repeat(3)
+  (event, beats) = imported(text, each(1..60))
+  expect event == Event { seconds: 1, regions: ["A"] } and beats.size == 3
+}
+
+test "a line can be longer than many chunks" {
+  text = "viewer,device,region,second,note\n" + "1,0,A,0,\n2,0,B,1,{"x".repeat(5000)}\n".repeat(2)
+  expect_as_plain(text[..text.size - each(0, 1)], 100)
 }
 
 test "malformed CSV is refused" {
@@ -134,18 +153,18 @@ fn any_csv(seed: Int) -> List<u8> {
   text
 }
 
-fn expect_as_plain(text: [u8]) {
+fn expect_as_plain(text: [u8], chunk_size: Size) {
   expected = plain_csv.read(text) catch problem {
-    expect complaint(text) == problem.text()
+    expect complaint(text, chunk_size) == problem.text()
     return
   }
 
-  expect imported(text) == expected
+  expect imported(text, chunk_size) == expected
 }
 
 test "any CSV is read or refused as the plain version does it" (seed: Int) {
   set_time_limit(120s)
-  for i in 0..10 { expect_as_plain(any_csv(seed +% i)) }
+  for i, chunk_size in [1, 30, 100, 300, 5000] { expect_as_plain(any_csv(seed +% i), chunk_size) }
 }
 
 test "an odd cell among usual rows is read or refused as the plain version does it" {
@@ -156,7 +175,7 @@ test "an odd cell among usual rows is read or refused as the plain version does 
       for odd in odd_cells + region_cells {
         var cells = "1,0,A,0{extra}".split(',').map(cell => copy cell)
         cells[column] = odd
-        expect_as_plain("viewer,device,region,second{extra}\n{usual}{cells.join(",")}\n{usual}")
+        expect_as_plain("viewer,device,region,second{extra}\n{usual}{cells.join(",")}\n{usual}", 50)
       }
     }
   }

@@ -64,6 +64,14 @@ pub fn save(path: Path, event: Event, heartbeats: Size, words_in: pure fn(Block)
   })
 }
 
+// Saves heartbeats that are already as a log holds them.
+pub fn save_encoded(path: Path, event: Event, encoded: [u8]) {
+  io.save_with(path, add => {
+    add(encode_header(event, encoded.size / word_size))
+    add(encoded)
+  })
+}
+
 fn encode_header(event: Event, heartbeats: Size) -> List<u8> {
   names = event.regions.join("\n")
   var header = copy magic.bytes

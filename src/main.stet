@@ -8,6 +8,7 @@ import ./compact { Format }
 import ./csv_log
 import ./figures { Window }
 import ./heartbeat { Viewer, Word, viewer_of }
+import ./importer
 import ./log_file
 import ./report
 import ./sessions { Gap }
@@ -63,9 +64,7 @@ fn generate(log: Path, options: MadeUp) {
 
 fn convert(csv: Path, log: Path) {
   protect_input(csv, log)
-  var input = io.reader(csv)
-  (event, words) = csv_log.read(() => input.next())
-  log_file.save(log, event, words.size, block => copy words[block.start..block.start + block.size])
+  csv_log.convert(csv, log)
 }
 
 fn count(log: Path, options: Count) {
@@ -121,7 +120,7 @@ fn main() -> u8 {
   run(options.command) catch e {
     return match e {
       log_file.Malformed(reason) => refuse("can't use the log: {reason}")
-      csv_log.BadCsv(reason) => refuse("can't use the CSV: {reason}")
+      importer.BadCsv(reason) => refuse("can't use the CSV: {reason}")
       WouldOverwrite(_) => io.report(2, "audience: the output would overwrite the input")
       io.Error(reason) => io.report(2, "audience: {reason}")
     }

@@ -1,8 +1,8 @@
 // The plain version of reading CSV, which gives every row to the general reader.
 import csv
-import ./csv_log { BadCsv }
 import ./event { Event, RegionName }
 import ./heartbeat { Heartbeat }
+import ./importer { BadCsv }
 
 pub fn read(text: [u8]) -> (Event, List<Heartbeat>) {
   var rows = csv.named_line_reader(','), found = List<(Heartbeat, Text)>(), names = Set<Text>()

@@ -1,0 +1,182 @@
+// Reads heartbeats from CSV that has the columns viewer, device, region and second, in any order.
+import csv
+import ./event { Event, RegionName }
+import ./heartbeat { Heartbeat, Region, max_devices, max_regions, max_seconds }
+import ./quick_rows { QuickRows, max_block_size }
+
+const field_names: List<Text> = ["viewer", "device", "region", "second"]
+
+pub type BadCsv = bad_line(line: Int, reason: Text) | no_heartbeats
+
+pub BadCsv is Shown {
+  fn text(self) -> Text {
+    match self {
+      :bad_line(line, reason) => "line {line}: {reason}"
+      :no_heartbeats => "it has no heartbeats"
+    }
+  }
+}
+
+// Regions are numbered in order of appearance, until they're sorted. `rows` is the general reader,
+// and `quick` takes what rows it can once there's been one.
+pub type Importer {
+  rows: csv.LineReader = csv.named_line_reader(','),
+  quick: QuickRows? = none,
+  lines: Size = 0,
+  lines_unseen: Size = 0,  // These are the lines that `rows` wasn't given.
+  regions: Map<Text, Region> = Map(),
+  seconds: Size = 0,
+  pub encoded: List<u8> = [],  // These are the heartbeats, as a log holds them.
+}
+
+pub fn Importer.new() -> Importer { Importer {} }
+
+pub fn Importer.has_rows(self) -> Bool { not @regions.is_empty() }
+
+// Only the last line of all may lack its ending.
+pub fn Importer.add_lines(edit self, text: [u8]) {
+  var rest = text
+  while not rest.is_empty() {
+    // A block is as many whole lines as fit, or else one line.
+    last = rest.first_items(max_block_size).find_last('\n') else rest.find_or_end('\n')
+    block = rest.first_items(last + 1)
+    rest = rest[block.size..]
+    if @add_quickly(block) { continue }
+    for line in block.split_inclusive('\n') {
+      @lines += 1
+      @handle(@rows.add_line(line))
+    }
+  }
+}
+
+fn Importer.add_quickly(edit self, block: [u8]) -> Bool {
+  if @rows.is_mid_row() { return false }
+  edit quick = @quick else return false
+  done = quick.read(block, edit @encoded) else return false
+  @lines += done.rows
+  @lines_unseen += done.rows
+  @seconds = max(@seconds, done.seconds)
+  true
+}
+
+// What another thread needs, to read lines from further on.
+pub type Template { header: Text, regions: Map<Text, Region>, quick: QuickRows? }
+
+pub fn Importer.template(self) -> Template {
+  require @has_rows()
+
+  // The other columns are only counted, so they can go without names.
+  header = @rows.names.map(name => if field_names.has(name) { name[..] } else { "" }).join(",")
+  Template { header, regions: @regions, quick: @quick }
+}
+
+// Some lines that were read apart from the rest. They have their own numbers for any new regions.
+pub type Chunk { lines: Size, regions: List<Text>, seconds: Size, encoded: List<u8> }
+
+// Reads lines, supposing that they don't begin inside a quoted cell. Returns none if they end
+// inside one, or anything is wrong with them.
+pub fn Template.read(self, text: [u8]) -> Chunk? {
+  var importer = Importer { regions: @regions, quick: @quick }
+  if importer.rows.add_line(@header) is not :need_input { return none }
+  importer.encoded.reserve(text.size / 2)
+  importer.add_lines(text) catch BadCsv(_) { return none }
+  if importer.rows.is_mid_row() { return none }
+
+  Chunk {
+    lines: importer.lines,
+    regions: importer.regions.keys(),
+    seconds: importer.seconds,
+    encoded: take importer.encoded,
+  }
+}
+
+// Adds the chunk that comes next. If it returns false it has done nothing, and needs `add_lines`.
+pub fn Importer.add_chunk(edit self, take chunk: Chunk) -> Bool {
+  new_regions = chunk.regions.count(name => not @regions.has(name))
+  if @rows.is_mid_row() or @regions.size + new_regions > max_regions { return false }
+
+  renumber(edit chunk.encoded, chunk.regions.map(name => @regions.get(name) else @add_region(name)))
+  if @encoded.is_empty() { @encoded = take chunk.encoded } else { @encoded.extend(chunk.encoded) }
+  @lines += chunk.lines
+  @lines_unseen += chunk.lines
+  @seconds = max(@seconds, chunk.seconds)
+  true
+}
+
+// The event lasts until its last heartbeat.
+pub fn Importer.finish(edit self) -> Event {
+  @handle(@rows.end())
+  if not @has_rows() { fail BadCsv.no_heartbeats }
+
+  _ = @sort_regions()
+  Event { seconds: @seconds, regions: @regions.keys().map(name => RegionName(name)) }
+}
+
+// Numbers the regions by name, since their order settles ties, and the order of the rows mustn't.
+// Returns the new number of each.
+fn Importer.sort_regions(edit self) -> List<Region> {
+  old_order = @regions.keys()
+  @regions.clear()
+  for name in old_order.sorted() { _ = @add_region(name) }
+  numbers = old_order.map(name => @regions[name])
+  renumber(edit @encoded, numbers)
+  numbers
+}
+
+fn renumber(edit encoded: [u8], numbers: [Region]) {
+  if numbers == List.filled_by(numbers.size, number => Region(number)) { return }
+  for at in 0..encoded.size by 8 { encoded[at] = u8(numbers[encoded[at]]) }
+}
+
+fn Importer.handle(edit self, outcome: csv.LineResult) {
+  match outcome {
+    :row => @add_row()
+    :need_input => {}
+    :invalid(kind) => fail BadCsv.bad_line(@lines_unseen + @rows.error_line(), "{kind.message()}")
+  }
+}
+
+fn Importer.add_row(edit self) {
+  beat = Heartbeat {
+    viewer: u32(@number("viewer", u32.max_value())),
+    device: @number("device", max_devices - 1),
+    second: @number("second", max_seconds - 1),
+    region: @region(),
+  }
+
+  @encoded.put_le64(beat.word())
+  @seconds = max(@seconds, beat.second + 1)
+}
+
+fn Importer.number(self, column: Str, highest: Int) -> Int {
+  @cell(column).parse_digits_max(10, highest)
+    else fail @problem("the {column} has to be a whole number from 0 to {highest}")
+}
+
+fn Importer.region(edit self) -> Region {
+  name = copy @cell("region")
+  if @regions.get(name) is some(known) { return known }
+
+  if RegionName.of(name) is none {
+    fail @problem("the region is blank or has a control character")
+  }
+
+  if @regions.size == max_regions { fail @problem("there are more than {max_regions} regions") }
+  @add_region(name)
+}
+
+fn Importer.add_region(edit self, name: Str) -> Region {
+  region = Region(@regions.size)
+  if region == 0 { @quick = QuickRows.of(@rows.names) }
+  if edit @quick is some(quick) { quick.add_region(name, region) }
+  @regions[copy name] = region
+  region
+}
+
+fn Importer.cell(self, column: Str) -> Str {
+  @rows.get(column) else fail @problem("the header has no column named {column}")
+}
+
+fn Importer.problem(self, take reason: Text) -> BadCsv {
+  :bad_line(@lines_unseen + @rows.line, reason)
+}
