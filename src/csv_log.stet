@@ -7,8 +7,9 @@ import cores
 import io
 import streams
 import system
+import ./drafts
 import ./importer { Importer }
-import ./log_file
+import ./log_file { Growing }
 
 const default_chunk_size = 1 << 19
 const usual_line_size = 256
@@ -17,21 +18,55 @@ pub fn convert(csv: Path, log: Path, chunk_size: Size = default_chunk_size) {
   require chunk_size > 0
 
   file = io.open(csv)
-  var input = file.reader(), importer = Importer.new()
+  is_saved = drafts.save(log, draft => {
+    var output = drafts.syncing(draft, () => read(file, chunk_size, draft))
+    numbers = output.importer.sort_regions()
+    growing = output.growing else panic("there were rows")
+    growing.finish(draft, output.importer.event(), numbers)
+  })
+
+  // Without a draft it's all held in memory, and an ordinary save does it or says why it can't.
+  if not is_saved {
+    var output = read(file, chunk_size, none)
+    _ = output.importer.sort_regions()
+    log_file.save_encoded(log, output.importer.event(), output.importer.encoded)
+  }
+}
+
+type Output { importer: Importer, growing: Growing? = none }
+
+// Moves the importer's heartbeats to the draft, if there is one.
+fn Output.flush(edit self, draft: read io.File?) {
+  if not @importer.has_rows() { return }
+  if @growing is none {
+    // Usually every region has been seen by now, and then nothing has to be numbered again.
+    _ = @importer.sort_regions()
+    @growing = Growing.new(@importer.event())
+  }
+
+  if draft is some(file) and edit @growing is some(growing) {
+    growing.add(file, @importer.encoded)
+    @importer.encoded.clear()
+  }
+}
+
+fn read(file: io.File, chunk_size: Size, draft: read io.File?) -> Output {
+  var input = file.reader(), output = Output { importer: Importer.new() }
   var lines = streams.LineReader.new_batching(system.no_limit, chunk_size)
 
   // The start of a file is read in order, to learn the columns and regions. So is all of a pipe.
-  while not (importer.has_rows() and input.size() is not none)
+  while not (output.importer.has_rows() and input.size() is not none)
       and next_lines(edit lines, edit input) {
-    importer.add_lines(lines.line_with_ending())
+    output.importer.add_lines(lines.line_with_ending())
+    output.flush(draft)
   }
 
   if input.size() is some(size) and lines.at < size {
-    importer = add_chunks(importer, Rest { file, start: lines.at, end: size, chunk_size })
+    output = add_chunks(output, Rest { file, start: lines.at, end: size, chunk_size }, draft)
   }
 
-  event = importer.finish()
-  log_file.save_encoded(log, event, importer.encoded)
+  output.importer.finish()
+  output
 }
 
 fn next_lines(edit lines: streams.LineReader, edit input: io.Reader) -> Bool {
@@ -42,8 +77,8 @@ fn next_lines(edit lines: streams.LineReader, edit input: io.Reader) -> Bool {
 type Rest { file: read io.File, start: Size, end: Size, chunk_size: Size }
   where start > 0 and chunk_size > 0
 
-fn add_chunks(take first: Importer, rest: Rest) -> Importer {
-  template = first.template()
+fn add_chunks(take first: Output, rest: Rest, draft: read io.File?) -> Output {
+  template = first.importer.template()
   starts = List.filled_by(
     (rest.end - rest.start).ceil_div(rest.chunk_size),
     i => rest.start + i * rest.chunk_size,
@@ -53,10 +88,13 @@ fn add_chunks(take first: Importer, rest: Rest) -> Importer {
     :in_order,
     first,
     start => (start, rest.with_lines(start, text => template.read(text))),
-    (edit importer, take result) => {
+    (edit output, take result) => {
       (start, found) = take result
-      if take found is some(chunk) and importer.add_chunk(chunk) { return }
-      rest.with_lines(start, text => importer.add_lines(text))
+      if not (take found is some(chunk) and output.importer.add_chunk(chunk)) {
+        rest.with_lines(start, text => output.importer.add_lines(text))
+      }
+
+      output.flush(draft)
     },
   )
 }

@@ -2,6 +2,7 @@
 import csv
 import ./event { Event, RegionName }
 import ./heartbeat { Heartbeat, Region, max_devices, max_regions, max_seconds }
+import ./log_file { renumber }
 import ./quick_rows { QuickRows, max_block_size }
 
 const field_names: List<Text> = ["viewer", "device", "region", "second"]
@@ -103,29 +104,26 @@ pub fn Importer.add_chunk(edit self, take chunk: Chunk) -> Bool {
   true
 }
 
-// The event lasts until its last heartbeat.
-pub fn Importer.finish(edit self) -> Event {
+// Ends the input.
+pub fn Importer.finish(edit self) {
   @handle(@rows.end())
   if not @has_rows() { fail BadCsv.no_heartbeats }
+}
 
-  _ = @sort_regions()
+// The event so far, which lasts until its last heartbeat. There has to have been one.
+pub fn Importer.event(self) -> Event {
   Event { seconds: @seconds, regions: @regions.keys().map(name => RegionName(name)) }
 }
 
 // Numbers the regions by name, since their order settles ties, and the order of the rows mustn't.
 // Returns the new number of each.
-fn Importer.sort_regions(edit self) -> List<Region> {
+pub fn Importer.sort_regions(edit self) -> List<Region> {
   old_order = @regions.keys()
   @regions.clear()
   for name in old_order.sorted() { _ = @add_region(name) }
   numbers = old_order.map(name => @regions[name])
   renumber(edit @encoded, numbers)
   numbers
-}
-
-fn renumber(edit encoded: [u8], numbers: [Region]) {
-  if numbers == List.filled_by(numbers.size, number => Region(number)) { return }
-  for at in 0..encoded.size by 8 { encoded[at] = u8(numbers[encoded[at]]) }
 }
 
 fn Importer.handle(edit self, outcome: csv.LineResult) {

@@ -10,7 +10,7 @@ import cores
 import io
 import masks
 import ./event { Event, Length, RegionName, Regions }
-import ./heartbeat { Word, region_of, second_of }
+import ./heartbeat { Region, Word, region_of, second_of }
 import ./turns { Threads }
 
 const magic = "AUDLOG1\n"
@@ -70,6 +70,46 @@ pub fn save_encoded(path: Path, event: Event, encoded: [u8]) {
     add(encode_header(event, encoded.size / word_size))
     add(encoded)
   })
+}
+
+// A log that's written as its heartbeats come, before its header is known. They go after the room
+// that the header seems likely to need.
+pub type Growing { start: Size, size: Size = 0 }
+
+pub fn Growing.new(likely: Event) -> Growing { Growing { start: encode_header(likely, 0).size } }
+
+pub fn Growing.add(edit self, file: io.File, encoded: [u8]) {
+  file.write_at(@start + @size, encoded)
+  @size += encoded.size
+}
+
+// Writes the header. The event has the likely one's regions, and perhaps more. If so, the
+// heartbeats have to move up, and `numbers` has the new number of each region.
+pub fn Growing.finish(
+  self,
+  file: io.File,
+  event: Event,
+  numbers: [Region],
+  block_size: Size = default_block_size,
+) {
+  header = encode_header(event, @size / word_size)
+  if header.size > @start {
+    for block in reverse blocks(@size / word_size, block_size) {
+      at = word_size * block.start
+      var encoded =
+        file.read_exact(@start + at, word_size * block.size) else fail file.error(:changed)
+      renumber(edit encoded, numbers)
+      file.write_at(header.size + at, encoded)
+    }
+  }
+
+  file.write_at(0, header)
+}
+
+// Gives each heartbeat the region `numbers[region]`.
+pub fn renumber(edit encoded: [u8], numbers: [Region]) {
+  if numbers == List.filled_by(numbers.size, number => Region(number)) { return }
+  for at in 0..encoded.size by word_size { encoded[at] = u8(numbers[encoded[at]]) }
 }
 
 fn encode_header(event: Event, heartbeats: Size) -> List<u8> {

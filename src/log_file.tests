@@ -39,6 +39,15 @@ test "what's saved is loaded, in blocks of any size" {
   expect loaded(saved(words), each(1, 3, 100)) == (match_day, words)
 }
 
+test "a growing log moves its heartbeats up if it gains a region" {
+  words = List.filled_by(7, i => word_at(i))
+  file = io.open_to_write("growing")
+  var growing = Growing.new(Event { seconds: 1, regions: ["Süd"] })
+  for part in words.chunks(4) { growing.add(file, encode_words(part)) }
+  growing.finish(file, match_day, [1], each(1, 3, 100))
+  expect io.read("growing") == saved(List.filled_by(7, i => word_at(i, 1)))
+}
+
 test "a log that's cut anywhere is refused" {
   bytes = saved([word_at(1), word_at(2)])
   for size in 0..magic.size { expect loaded(bytes[..size]) fails Malformed.not_a_log }

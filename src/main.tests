@@ -162,6 +162,14 @@ test "convert makes a log from CSV" with scenarios {
   })
 }
 
+test "whatever fails, convert leaves the old log or the new one" with scenarios {
+  set_time_limit(120s)
+  with_tool(() => {
+    write_file("in.csv", "viewer,device,region,second\n1,0,A,0\n")
+    check_all_or_nothing("convert in.csv log", reads: ["count log"])
+  })
+}
+
 test "convert saves nothing if a row is bad" with scenarios {
   with_tool(() => {
     write_file("in.csv", "viewer,device,region,second\n1,0,A,0\n1,64,A,0\n")
