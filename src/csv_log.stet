@@ -11,7 +11,7 @@ import ./drafts
 import ./importer { Importer }
 import ./log_file { Growing }
 
-const default_chunk_size = 1 << 19
+const default_chunk_size = 1 << 20
 const usual_line_size = 256
 
 pub fn convert(csv: Path, log: Path, chunk_size: Size = default_chunk_size) {

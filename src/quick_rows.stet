@@ -8,24 +8,24 @@ import hint
 import masks
 import ./heartbeat { Region, max_devices, max_seconds }
 
-pub const max_block_size = 4096
+pub const max_block_size = 2048
 const margin = 8  // A cell is loaded by its last eight bytes, which may begin before the block.
 const text_size = margin + max_block_size + 128
 const max_cells = max_block_size + 32
-const lanes = 8
-const cells_per_step = 7
+const lanes = 16
+const cells_per_step = 13
 
 // A block, and what's been found in it. Cell `i` lies between `ends[i]` and `ends[i + 1]`.
 type Cells {
   text: [u8; text_size] = [0; text_size],
   ends: [End; max_cells] = [margin - 1; max_cells],
   tails: [u64; max_cells] = [0; max_cells],  // These are the cells' last eight bytes.
-  numbers: [u64; 2 * max_block_size] = [0; 2 * max_block_size],
+  numbers: [u32; 2 * max_block_size] = [0; 2 * max_block_size],
 }
 
 type End = u16 where margin - 1 <= it < text_size - 16
 
-const not_a_number = u64.max_value()
+const not_a_number = u32.max_value()
 
 // Where each field is in a row, and how many cells it has.
 data Columns { viewer: Size, device: Size, region: Size, second: Size, count: Size }
@@ -62,7 +62,7 @@ pub fn QuickRows.add_region(edit self, name: Str, region: Region) {
   if name.has('"') { return }
   for text in [copy name, "\"{name}\""] {
     head = if text.size > 8 { text.bytes.load_le64(0) } else { 0 }
-    tail = concat([[u8(0); 8], text]).load_le64(text.size)
+    tail = zero_padded(concat([[u8(0); 8], text]).load_le64(text.size), u32(text.size))
     var place = first_place(head, tail)
     while @spellings[place] != no_spelling { place = (place + 1) % @spellings.size }
     @spellings[place] = Spelling {
@@ -149,39 +149,44 @@ simd fn Cells.find(edit self, block: [u8]) -> Found {
   found
 }
 
-const each_byte: u64 = 0x0101_0101_0101_0101
+const each_byte: u32 = 0x0101_0101
 
 // Clears what's before each cell from its tail. Each cell of one to eight digits gets its number.
 simd fn Cells.read_numbers(edit self, count: Size) {
   require count <= max_block_size
 
   for at in 0..count by lanes {
-    var sizes = [u64(0); lanes], tails = [u64(0); lanes], kept = [u64(0); lanes]
-    for k in 0..lanes { sizes[k] = u64(@ends[at + k + 1]) -% u64(@ends[at + k]) -% 1 }
-    for k in 0..lanes {
-      kept[k] = if sizes[k] < 8 {
-        ~(u64.max_value() >> Int((sizes[k] <<% 3) & 63))
-      } else {
-        u64.max_value()
-      }
-    }
-
-    for k in 0..lanes { tails[k] = @tails[at + k] & kept[k] }
+    var sizes = [u32(0); lanes], tails = [u64(0); lanes]
+    for k in 0..lanes { sizes[k] = u32(@ends[at + k + 1]) -% u32(@ends[at + k]) -% 1 }
+    for k in 0..lanes { tails[k] = zero_padded(@tails[at + k], sizes[k]) }
     for k in 0..lanes { @tails[at + k] = tails[k] }
+
+    // A vector multiplies halves several times as quickly.
+    var highs = [u32(0); lanes], lows = [u32(0); lanes]
+    for k in 0..lanes { highs[k] = u32.wrap(tails[k]) }
+    for k in 0..lanes { lows[k] = u32.wrap(tails[k] >> 32) }
     for k in 0..lanes {
-      digits = tails[k] ^ (kept[k] & (each_byte * '0'))
-      is_number =
-        ((digits | (digits +% each_byte * 0x76)) & (each_byte * 0x80) == 0) & (sizes[k] -% 1 < 8)
-      @numbers[at + k] = if is_number { number_of(digits) } else { not_a_number }
+      is_number = (non_digits(highs[k]) | non_digits(lows[k]) == 0) & (sizes[k] -% 1 < 8)
+      number = number_of(highs[k]) *% 10_000 +% number_of(lows[k])
+      @numbers[at + k] = if is_number { number } else { not_a_number }
     }
   }
 }
 
+// Turns each digit of a cell's tail into its value, and each byte before the cell into 0. An empty
+// cell's tail means nothing.
+inline fn zero_padded(tail: u64, size: u32) -> u64 {
+  (tail ^ 0x3030_3030_3030_3030) & (u64.max_value() <<% Int((64 -% 8 *% min(size, 8)) & 63))
+}
+
+inline fn non_digits(values: u32) -> u32 {
+  (values | (values +% each_byte * 0x76)) & (each_byte * 0x80)
+}
+
 // Each byte is a digit's value, with the first in the lowest. Each step joins neighbors.
-inline fn number_of(digits: u64) -> u64 {
-  twos = ((digits *% (1 + (10 << 8))) >> 8) & 0x00ff_00ff_00ff_00ff
-  fours = ((twos *% (1 + (100 << 16))) >> 16) & 0x0000_ffff_0000_ffff
-  (fours *% (1 + (10_000 << 32))) >> 32
+inline fn number_of(values: u32) -> u32 {
+  twos = ((values *% (1 + (10 << 8))) >> 8) & 0x00ff_00ff
+  (twos *% (1 + (100 << 16))) >> 16
 }
 
 // Returns whether each row's cells end with a line ending.
@@ -202,10 +207,10 @@ simd fn QuickRows.put_numbers(self, stride: Size, edit words: [u8]) -> Size? {
   viewers = @cells.numbers[@columns.viewer..][..max_block_size]
   devices = @cells.numbers[@columns.device..][..max_block_size]
   seconds = @cells.numbers[@columns.second..][..max_block_size]
-  var all_viewers: u64 = 0, all_devices: u64 = 0, last_second: u64 = 0, first = 0
+  var all_viewers: u32 = 0, all_devices: u32 = 0, last_second: u32 = 0, first: Size = 0
   for row in 0..words.size / 8 {
     (viewer, device, second) = (viewers[first], devices[first], seconds[first])
-    words.store_le64(8 * row, (viewer <<% 32) | (device <<% 26) | (second <<% 8))
+    words.store_le64(8 * row, (u64(viewer) << 32) | u64((device <<% 26) | (second <<% 8)))
     all_viewers |= viewer
     all_devices |= device
     last_second = max(last_second, second)
@@ -230,7 +235,7 @@ fn QuickRows.put_long_viewers(self, stride: Size, edit words: [u8]) -> Bool {
 }
 
 // Adds each row's region to its word, and returns whether they were all known.
-simd fn QuickRows.put_regions(self, stride: Size, edit words: [u8]) -> Bool {
+fn QuickRows.put_regions(self, stride: Size, edit words: [u8]) -> Bool {
   hint.no_inline()
   var row = 0
   loop {
@@ -242,7 +247,7 @@ simd fn QuickRows.put_regions(self, stride: Size, edit words: [u8]) -> Bool {
 }
 
 // Goes from the row `from` to the first whose region is long or isn't in its first place.
-fn put_likely_regions(
+simd fn put_likely_regions(
   cells: Cells,
   spellings: [Spelling],
   column: Size,
@@ -253,7 +258,7 @@ fn put_likely_regions(
   require spellings.size == 1 << spelling_bits
 
   hint.no_inline()
-  var cell = from * stride + column
+  var cell: Size = from * stride + column
   for row in from..words.size / 8 {
     wanted = cells.spelling(cell)
     known = spellings[first_place(wanted.head, wanted.tail)]
@@ -287,6 +292,8 @@ inline fn Spelling.looks_like(self, other: Spelling) -> Bool {
 inline fn Cells.cell(self, i: Size) -> [u8] { @text[@ends[i] + 1..@ends[i + 1]] }
 
 inline fn Cells.spelling(self, i: Size) -> Spelling {
+  require i < max_block_size
+
   size = Int(@ends[i + 1]) - @ends[i] - 1
   head = @text.load_le64(@ends[i] + 1) & (0 -% u64(Int(size > 8)))
   Spelling { head, tail: @tails[i], size }
