@@ -10,7 +10,7 @@ import tasks
 const pause_between_syncs = 5ms
 
 // A hidden file that takes its name when it's published, and is removed if it never is.
-pub type Draft { folder: OpenFile, pub readonly file: io.File }
+type Draft { folder: OpenFile, file: io.File }
 
 // Passes `fill` a draft for `path`, and publishes it if `fill` succeeds. Returns false, and doesn't
 // call `fill`, if there can't be a draft or the path is anything unusual, such as a link or a

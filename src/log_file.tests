@@ -80,6 +80,33 @@ test "a heartbeat outside the event is refused, wherever it is in a long block" 
   expect loaded(saved(words), 1000) fails Malformed.outside_event(position + 1)
 }
 
+test "threads that read together get each heartbeat once, or agree on the first bad one" {
+  words = List.filled_by(9, i => word_at(i))
+  io.save("good", saved(words))
+  io.save("bad", saved(words[..2] + [word_at(100)] + words + [word_at(101)]))
+  simulate(() => {
+    // A read may fail, but it never changes an answer.
+    (_, parts) = load(
+      "good",
+      3,
+      (_, _) => List<Word>(),
+      (edit all, more) => all.extend(more),
+      2,
+    ) catch io.Error(_) {
+      return
+    }
+
+    expect parts.flatten().sorted() == words
+
+    _ = load("bad", 3, (_, _) => 0, (edit _, _) => {}, 2) catch e {
+      expect e is io.Error(_) | Malformed(:outside_event(3))
+      return
+    }
+
+    panic("the bad log was accepted")
+  })
+}
+
 test "an invalid event is refused" {
   expect loaded(with_header(each(0, 262_145), "North")) fails Malformed.bad_header
   too_many = List.filled_by(257, i => "r{i}").join("\n")

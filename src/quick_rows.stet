@@ -4,7 +4,6 @@
 // row together. It never refuses anything. It leaves a block to the general reader if one of its
 // rows is bad or only unusual: if it's blank, has quotes anywhere but around a region, or has a
 // region that this hasn't been told of.
-import hint
 import masks
 import ./heartbeat { Region, max_devices, max_seconds }
 
@@ -203,7 +202,6 @@ fn Cells.end_rows(self, rows: Size, stride: Size, has_returns: Bool) -> Bool {
 // Writes each row's word, but for its region, and returns how many seconds they need. Returns none
 // if a number is missing or too large.
 simd fn QuickRows.put_numbers(self, stride: Size, edit words: [u8]) -> Size? {
-  hint.no_inline()
   viewers = @cells.numbers[@columns.viewer..][..max_block_size]
   devices = @cells.numbers[@columns.device..][..max_block_size]
   seconds = @cells.numbers[@columns.second..][..max_block_size]
@@ -224,7 +222,6 @@ simd fn QuickRows.put_numbers(self, stride: Size, edit words: [u8]) -> Size? {
 
 // A viewer may have more than eight digits.
 fn QuickRows.put_long_viewers(self, stride: Size, edit words: [u8]) -> Bool {
-  hint.no_inline()
   for row in 0..words.size / 8 {
     cell = @cells.cell(row * stride + @columns.viewer)
     viewer = cell.parse_digits_max(10, u32.max_value()) else return false
@@ -236,7 +233,6 @@ fn QuickRows.put_long_viewers(self, stride: Size, edit words: [u8]) -> Bool {
 
 // Adds each row's region to its word, and returns whether they were all known.
 fn QuickRows.put_regions(self, stride: Size, edit words: [u8]) -> Bool {
-  hint.no_inline()
   var row = 0
   loop {
     row = put_likely_regions(@cells, @spellings, @columns.region, stride, row, edit words)
@@ -257,7 +253,6 @@ simd fn put_likely_regions(
 ) -> Size {
   require spellings.size == 1 << spelling_bits
 
-  hint.no_inline()
   var cell: Size = from * stride + column
   for row in from..words.size / 8 {
     wanted = cells.spelling(cell)

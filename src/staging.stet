@@ -1,7 +1,5 @@
 // Deals items into a page for each shard, and hands each page on as it fills.
 
-import hint
-
 // There are enough that a shard's timelines stay in a core's own cache.
 pub const shard_bits = 11
 pub const shard_count = 1 << shard_bits
@@ -39,12 +37,16 @@ pub inline fn Stage.add<T: Plain>(edit self, shards: [Shard], items: [T], on_ful
   }
 }
 
-// Deals items until one fills its page, and returns that one's position. It makes no calls, so that
-// its loop can be unrolled and keep to registers.
-fn fill_page<T: Plain>(edit slots: [T], edit ends: [Slot], shards: [Shard], items: [T]) -> Size? {
+// Deals items until one fills its page, and returns that one's position. It makes no calls, and
+// `simd` keeps it from being inlined, so that its loop is unrolled and keeps to registers.
+simd fn fill_page<T: Plain>(
+  edit slots: [T],
+  edit ends: [Slot],
+  shards: [Shard],
+  items: [T],
+) -> Size? {
   require slots.size == slot_count, ends.size == shard_count, shards.size == items.size
 
-  hint.no_inline()
   var at = 0
   while at + lookahead + stride <= items.size {
     for k in 0..stride {

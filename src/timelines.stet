@@ -3,7 +3,6 @@
 // A *source* is one device of one viewer, in one region. Each source gets a *timeline*, which has a
 // bit for every second of the event. A heartbeat sets its bit, so a duplicate changes nothing, and
 // a session is a run of bits with no long silence in it.
-import hint
 import masks
 import ./compact { Format, Key, max_keys }
 import ./event { Length }
@@ -106,7 +105,7 @@ pub fn Timelines.add_records(
 }
 
 // Marks records from `from` up to the first that has no timeline, and returns its position.
-fn mark_records(
+simd fn mark_records(
   edit cells: [u64],
   by_key: [Start],
   keys: [Key],
@@ -116,7 +115,6 @@ fn mark_records(
 ) -> Size {
   require by_key.size == max_keys, from <= keys.size <= seconds.size
 
-  hint.no_inline()
   find_unrolled(
     from,
     keys.size,
@@ -138,7 +136,7 @@ pub fn Timelines.add_words(edit self, words: [Word], upcoming: [Word] = []) {
 }
 
 // Marks words from `from` up to the first whose source isn't recent, and returns its position.
-fn mark_words(
+simd fn mark_words(
   edit cells: [u64],
   recent: [Recent],
   words: [Word],
@@ -147,7 +145,6 @@ fn mark_words(
 ) -> Size {
   require recent.size == 1 << recent_bits, from <= words.size
 
-  hint.no_inline()
   find_unrolled(
     from,
     words.size,
