@@ -31,6 +31,7 @@
   of one are within the event, so the end of the log isn't a drop-off.
 - `convert` lists the regions in byte order of their names, and ends the event at its last heartbeat.
   It ignores other columns, and saves nothing if any row is bad or there are none.
+- `convert` writes as it reads, so a disk that fills up may be reported before a bad row further on.
 - A region's name can't be blank or have control characters.
 - A log has to be a regular file, and not a pipe. It's refused if it changes while it's being read.
 - `generate`, `convert` and `--csv` replace a file whole or not at all, and never their own input.

@@ -55,31 +55,55 @@ A heartbeat is 8 bytes, so a log holds viewers numbered below 2^32, 64 devices f
 and 262,144 seconds (72 hours). src/log_file.stet gives the format. NOTES.md has the finer rules.
 
 ## Speed
-Threads read the log in blocks and group it into 256 shards by viewer (src/shards.stet). Each then
-sorts its shards, joins and merges sessions (src/sessions.stet), and records starts and stops in its
-own difference arrays (src/sweep.stet). A parallel prefix sum turns those into audiences.
+These times are on four 2.1 GHz cores, with the input cached.
 
-On four 2.1 GHz cores, with the file cached, `count` takes 8 to 10 s for a billion heartbeats, or 30 s
-on one thread. It holds them all in memory, which comes to 8.6 GB, and up to twice that if nearly all
-are one viewer's. Each thread also needs 8 bytes for each second of each region. `generate` takes 18 s.
+| Job | Time | Memory |
+|-|-|-|
+| `count` a billion heartbeats of the made-up final, with `--csv` | 2.2 s | 3.5 GB |
+| The same on one thread | 9 s | 3.5 GB |
+| The same with viewers' numbers spread over all 32 bits | 3 s | 7.9 GB |
+| The same spread over 72 hours | 7 s | 4.1 GB |
+| A billion heartbeats from a billion viewers | 20 s | 7.9 GB |
+| `convert` 100 million rows (2.3 GB), of which the disk needs 0.45 s | 0.7 s | 35 MB |
+
+**`count`** holds every heartbeat in memory. Threads read the log in blocks and deal it into 2,048
+shards by viewer (src/shards.stet). A sample of the log chooses how few bits a heartbeat can be kept
+in, which is 28 for the final, and one that doesn't fit keeps all 64 (src/compact.stet). Each thread
+then takes a shard at a time, and marks each device's heartbeats in a bitmap of the event's seconds,
+where its sessions are runs of bits (src/timelines.stet). A shard that's too sparse for bitmaps is
+sorted instead, which takes 8 more bytes for each of its heartbeats. The thread merges each viewer's
+sessions (src/sessions.stet), and records starts and stops in its own difference arrays
+(src/sweep.stet), which take 8 bytes for each second of each region. A parallel prefix sum turns
+those into audiences.
+
+**`convert`** reads chunks of a file on all cores (src/csv_log.stet), with vector code for rows of the
+usual shape (src/quick_rows.stet), and writes the log as it goes. Rows with quotes, other than around
+the region, take about eight times as long. A pipe is read on one thread, and so is most of a file
+that has line breaks in its cells. If the log's path is a symbolic link, the log is held in memory
+until the end.
 
 ## What's proved
-- Given a viewer's heartbeats in sorted order, the stretches of time that are counted for them include
-  every second in which they were watching, exactly once, and no other second.
-- Where a session ends: it runs through every silence up to the gap, and stops at the first longer
-  one, or at its device's last heartbeat.
+- Given a viewer's sessions, the stretches of time that are counted for them include every second of
+  those sessions, exactly once, and no other second.
+- Given a viewer's heartbeats in sorted order, their sessions cover just the seconds in which they
+  were watching. A session runs through every silence up to the gap, and stops at the first longer
+  one, or at its device's last heartbeat. This covers the `sessions` command and sparse shards.
+  **`count` usually finds sessions in bitmaps, which is only tested.**
 - Recording a stretch in a difference array adds one viewer to each of its seconds, and to no other.
 - The parallel prefix sum gives the plain running totals.
 - The peak of a list of audiences is its highest, at the first second that reached it.
-- Packing a heartbeat into 8 bytes loses nothing.
+- Packing a heartbeat into a log's 8 bytes loses nothing.
 
 ## What's only tested
-- Sharding, the choice of a viewer's region, adding up the threads' arrays and the regions, and the
-  counts of viewers, sessions and duplicates. These are compared with a plain version
-  (src/model.tests).
+- Finding sessions in bitmaps, which is compared with the proved way (src/timelines.tests).
+- Sharding, keeping heartbeats in fewer bits, the choice of a viewer's region, adding up the threads'
+  arrays and the regions, and the counts of viewers, sessions and duplicates. These are compared with
+  a plain version (src/model.tests).
 - That input order and thread count never change a figure. test/same_figures.sh checks the built
   program on 20 million heartbeats, and `slow/billion.sh tmp/main` on a billion.
-- Drop-offs, minutes watched, the report, the made-up data, and reading and writing logs and CSV.
+- Reading CSV, whose heartbeats and errors are compared with a plain version's (src/plain_csv.tests),
+  and that `convert` replaces a log whole or not at all.
+- Drop-offs, minutes watched, the report, the made-up data, and reading and writing logs.
 
 A log's size, and each heartbeat's second and region, are checked as it's read. It has no checksum, so
 damage that leaves a heartbeat valid isn't noticed.

@@ -1,6 +1,6 @@
 #!/bin/sh
-# Runs test/same_figures.sh on a billion heartbeats. It needs 9 GB of memory, 8 GB of disk and about
-# two minutes.
+# Runs test/same_figures.sh on a billion heartbeats. It needs 4 GB of memory, 8 GB of disk and about
+# a minute.
 #
 #     slow/billion.sh tmp/main
 set -e
