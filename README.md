@@ -41,6 +41,9 @@ every command takes `--threads`. `generate --order 2` shuffles the same heartbea
     tmp/main convert tmp/own.csv tmp/own.log
     tmp/main count tmp/own.log
 
+A row of CSV can take up to 1 MiB (1,048,576 bytes), counting its line ending and any columns that
+are ignored. `convert` refuses a longer one, so that a quote that's never closed can't fill the memory.
+
 The exit code is 1 for a malformed log or CSV, and 2 for a bad option or a file that can't be read or
 written.
 

@@ -65,6 +65,15 @@ test "a line can be longer than many chunks" {
   expect_as_plain(text[..text.size - each(0, 1)], 100)
 }
 
+test "a row can take 1,048,576 bytes with its line ending, and no more" {
+  set_time_limit(120s)
+  start = "viewer,device,region,second,note\n1,0,A,0,\n"
+  (opening, ending) = each(("2,0,A,0,", "\n"), ("2,0,A,0,", ""), ("2,0,A,0,\"\n", "\"\r\n"))
+  note = "x".repeat(1_048_576 - opening.size - ending.size)
+  expect imported("{start}{opening}{note}{ending}", 1 << 19).1.size == 2
+  expect complaint("{start}{opening}{note}x{ending}", 1 << 19) == "line 3: a row is too long"
+}
+
 test "malformed CSV is refused" {
   expect complaint(each("", header)) == "it has no heartbeats"
   expect complaint("viewer,region,second\n1,A,0") == "line 2: the header has no column named device"
