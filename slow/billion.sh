@@ -1,14 +1,18 @@
 #!/bin/sh
-# Runs test/same_figures.sh on a billion heartbeats. It needs 4 GB of memory, 8 GB of disk and about
-# a minute.
+# Runs test/same_figures.sh and test/recount.stet on a billion heartbeats. It needs 6 GB of memory,
+# 8 GB of disk and about ten minutes.
 #
 #     slow/billion.sh tmp/main
 set -e
 PROGRAM=$(realpath "$1")
-script=$(realpath "$(dirname "$0")/../test/same_figures.sh")
+scripts=$(realpath "$(dirname "$0")/../test")
 folder=$(mktemp -d)
 trap 'rm -rf "$folder"' EXIT
+stet build "$scripts/recount.stet" -o "$folder/recount"
 
 cd "$folder"
-HEARTBEATS=1000000000 PROGRAM=$PROGRAM sh "$script"
+export HEARTBEATS=1000000000 PROGRAM
+sh "$scripts/same_figures.sh"
 echo "A billion heartbeats gave the same figures in each order and on each number of threads."
+./recount
+echo "They're the figures that a plain count gives."

@@ -1,0 +1,194 @@
+// Counts millions of heartbeats in a plain way, and compares the built program's figures with that.
+// It shares no code with src/, and has no shards, bitmaps, spans or difference arrays.
+// slow/billion.sh runs it at full size.
+import exec
+import io
+import random
+
+const heartbeats_per_pass = 100_000_000  // This keeps a billion within the memory.
+
+data Beat { viewer: Int, device: Int, second: Int, region: Int }
+
+fn Beat.of(word: u64) -> Beat {
+  Beat {
+    viewer: Int(word >> 32),
+    device: Int((word >> 26) % 64),
+    second: Int((word >> 8) % 262_144),
+    region: Int(word % 256),
+  }
+}
+
+// `audience[second][region]` is a number of viewers.
+data Figures {
+  regions: List<Text>,
+  audience: List<List<Int>>,
+  heartbeats: Int = 0,
+  duplicates: Int = 0,
+  viewers: Int = 0,
+  sessions: Int = 0,
+}
+
+fn recount(log: Path, gap: Int) -> Figures {
+  file = io.open(log)
+  header = file.read_exact(0, 24) else panic("it has a header")
+  (heartbeats, seconds) = (Int(header.load_le64(8)), Int(header.load_le32(16)))
+  names = file.read_exact(24, header.load_le32(20)) else panic("it has regions")
+  regions = names.utf8_lossy().split('\n').map(name => copy name)
+  var figures = Figures { regions, audience: List.filled(seconds, List.filled(regions.size, 0)) }
+
+  passes = heartbeats.ceil_div(heartbeats_per_pass)
+  for pass in 0..passes {
+    var by_viewer = Map<Int, List<u64>>()
+    for done in 0..heartbeats by 100_000 {
+      size = min(100_000, heartbeats - done)
+      bytes = file.read_exact(24 + names.size + 8 * done, 8 * size) else panic("it's whole")
+      for word in bytes.load_le64s(word => word) {
+        viewer = Beat.of(word).viewer
+        if viewer % passes == pass { by_viewer.get_or_insert(viewer, []).push(word) }
+      }
+    }
+
+    for _, words in by_viewer { figures.add_viewer(words.map(word => Beat.of(word)), gap) }
+  }
+
+  figures
+}
+
+fn Figures.add_viewer(edit self, take beats: List<Beat>, gap: Int) {
+  beats.sort_by(beat => (beat.second, beat.region, beat.device))
+  @viewers += 1
+  @heartbeats += beats.size
+
+  // These two lists start at the viewer's first second.
+  first = beats[0].second
+  var is_watching = List.filled(beats[beats.size - 1].second + 1 - first, false)
+  var first_region = List<Int?>.filled(is_watching.size, none)
+  var last_heard = List<Int?>.filled(64, none)
+  for i, beat in beats {
+    if i > 0 and beat == beats[i - 1] { @duplicates += 1 }
+    if first_region[beat.second - first] is none { first_region[beat.second - first] = beat.region }
+    if last_heard[beat.device] is some(earlier) and beat.second - earlier <= gap {
+      is_watching[earlier - first..beat.second - first].fill(true)
+    } else {
+      @sessions += 1
+    }
+
+    is_watching[beat.second - first] = true
+    last_heard[beat.device] = beat.second
+  }
+
+  var region = 0
+  for i in 0..is_watching.size {
+    if not is_watching[i] { continue }
+    if i == 0 or not is_watching[i - 1] { region = first_region[i] else panic("they were heard") }
+    @audience[first + i][region] += 1
+  }
+}
+
+fn Figures.csv(self) -> Text {
+  var text = "second,everywhere,{@regions.join(",")}\n"
+  for second, row in @audience {
+    text.add("{second},{row.sum()},{row.map(viewers => "{viewers}").join(",")}\n")
+  }
+
+  text
+}
+
+// Returns lines that the report has to have, with their words one space apart.
+fn Figures.lines(self, gap: Int) -> List<Text> {
+  var lines: List<Text> = [
+    "Viewers {@viewers.with_commas()}",
+    "Sessions {@sessions.with_commas()} (allowed gap: {gap} s)",
+    "Heartbeats {@heartbeats.with_commas()} (duplicates: {@duplicates.with_commas()})",
+  ]
+  lines.append(series_lines("Everywhere", @audience.map(row => row.sum())))
+  for region, name in @regions {
+    lines.append(series_lines(name, @audience.map(row => row[region])))
+  }
+
+  lines
+}
+
+// Returns the line with a region's peak and time watched, and the one with its sharpest drop-off.
+fn series_lines(name: Str, viewers: [Int]) -> List<Text> {
+  peak = viewers.max() else panic("an event has seconds")
+  at = viewers.find(peak) else panic("the peak happened")
+  watched = "{(viewers.sum() / 60).with_commas()} min {(viewers.sum() % 60).zero_pad(2)} s"
+
+  falls = List.filled_by(viewers.size - 60, start => viewers[start] - viewers[start + 60])
+  lost = falls.max() else panic("the event is over a minute long")
+  start = falls.find(lost) else panic("the fall happened")
+  numbers = [viewers[start], viewers[start + 60], lost].map(number => number.with_commas())
+  [
+    "{name} {peak.with_commas()} {clock(at)} {watched}",
+    "{name} {clock(start)} {clock(start + 60)} {numbers.join(" ")}",
+  ]
+}
+
+fn clock(second: Int) -> Text {
+  "{second / 3600}:{(second / 60 % 60).zero_pad(2)}:{(second % 60).zero_pad(2)}"
+}
+
+// Saves a log with what the made-up final lacks: devices that change region, silences of every
+// length around the gap, and many viewers who are heard just once or twice. A share of the viewers
+// are `scattered` over all 32 bits and 64 devices, so their heartbeats can't be kept in fewer bits.
+fn save_unruly_log(log: Path, viewers: Int, most_heartbeats: Int, scattered: F64) {
+  (seconds, names) = (3000, "East\nNorth\nSouth")
+  var rng = random.new(viewers), words = List<u64>()
+  for number in 0..viewers {
+    is_scattered = rng.chance(scattered)
+    viewer = if is_scattered { rng.next() >> 32 } else { u64(number) }
+    for _ in 0..1 + rng.below(3) {
+      device = u64(rng.below(if is_scattered { 64 } else { 3 }))
+      var second = max(rng.below(seconds + 100) - 100, 0), region = rng.below(3)
+      for _ in 0..1 + rng.below(most_heartbeats) {
+        if rng.chance(0.02) { region = rng.below(3) }
+        words.push((viewer << 32) | (device << 26) | (u64(second) << 8) | u64(region))
+        second = min(second + rng.below(if rng.chance(0.1) { 140 } else { 5 }), seconds - 1)
+      }
+    }
+  }
+
+  rng.shuffle(edit words)
+  var bytes = copy "AUDLOG1\n".bytes
+  bytes.put_le64(u64(words.size))
+  bytes.put_le32(u32(seconds))
+  bytes.put_le32(u32(names.size))
+  bytes.extend(names)
+  for word in words { bytes.put_le64(word) }
+  io.save(log, bytes, durable: false)
+}
+
+data Differs { what: Text }
+
+fn compare(program: Setting, title: Str, gap: Int) {
+  expected = recount("log", gap)
+  for threads in [1, 3] {
+    report = exec.output("{program} count log --gap {gap} --threads {threads} --csv seconds.csv")
+    what = "{title}, with a gap of {gap} on {threads} threads"
+    if io.read_text("seconds.csv") != expected.csv() { fail Differs { what: "{what}: the CSV" } }
+
+    lines = report.lines().map(line => line.words().list().join(" "))
+    for line in expected.lines(gap) {
+      if not lines.has(line) {
+        fail Differs { what: "{what}: expected {line} in\n{report}" }
+      }
+    }
+  }
+}
+
+fn main() {
+  program = Env.get("PROGRAM") else panic("PROGRAM is the built program")
+  heartbeats = Env.get("HEARTBEATS")?.to_int() else 10_000_003
+  _ = exec.output("{program} generate log -n {heartbeats}")
+  compare(program, "the final", 30)
+
+  save_unruly_log("log", 10_000, 300, scattered: 0.0002)
+  for gap in [0, 30, 63, 64, 100] { compare(program, "a few outliers", gap) }
+
+  save_unruly_log("log", 10_000, 300, scattered: 1.0)
+  compare(program, "scattered viewers", 30)
+
+  save_unruly_log("log", 500_000, 3, scattered: 0.0002)
+  compare(program, "sparse shards", 30)
+}
