@@ -2,6 +2,7 @@
 import ./heartbeat {
   Region, Second, Word, device_of, is_same_player, max_devices, region_of, second_of, viewer_of,
 }
+import ./rules { carries_on, is_watching }
 
 // The most seconds that may pass from one of a session's heartbeats to the next.
 pub type Gap = Int where it >= 0
@@ -135,22 +136,6 @@ fn add_session(edit stretches: List<Span>, session: Span) {
 }
 
 // The terms that the claims use.
-
-// The viewer is watching if one device has a heartbeat at or before this second and one at or after
-// it, no more than the gap apart. They may be the same heartbeat, and their order doesn't matter.
-spec fn is_watching(words: [Word], gap: Int, second: Int) -> Bool {
-  any earlier in words {
-    any later in words {
-      carries_on(earlier, later, gap) and second_of(earlier) <= second <= second_of(later)
-    }
-  }
-}
-
-spec fn carries_on(earlier: Word, later: Word, gap: Int) -> Bool {
-  viewer_of(earlier) == viewer_of(later)
-    and device_of(earlier) == device_of(later)
-    and second_of(later) <= second_of(earlier) + gap
-}
 
 spec fn covers(spans: [Span], second: Int) -> Bool {
   any span in spans { span.first <= second <= span.last }

@@ -1,0 +1,151 @@
+part of rules
+
+// A sum that has only one term.
+pub proof fn sum_of_one(size: Int, at: Int, term: fn(Int) -> Int) {
+  require 0 <= at < size, every i in 0..size { i == at or term(i) == 0 }
+  claim range_list(0, size).sum(term) == term(at)
+
+  sum_differs_at(range_list(0, size), at, term, _ => 0)
+}
+
+pub proof fn same_share(a: [Word], b: [Word], gap: Int, figure: Figure) {
+  require same_heartbeats(a, b)
+  claim share(a, gap, figure) == share(b, gap, figure)
+
+  if figure is :audience(second) { same_watching(a, b, gap, second) }
+  if figure is :audience_in(region, second) {
+    same_region(a, b, gap, region, second)
+    same_region(b, a, gap, region, second)
+  }
+
+  if a.size > 0 { prove b.has(a[0]) }
+  if b.size > 0 { prove a.has(b[0]) }
+  prove every device in 0..max_devices {
+    sessions_on(a, gap, device) == sessions_on(b, gap, device)
+  } by {
+    same_sessions(a, b, gap, device)
+  }
+
+  prove session_count(a, gap) == session_count(b, gap)
+  unfold share(a, gap, figure)
+  unfold share(b, gap, figure)
+}
+
+proof fn same_watching(a: [Word], b: [Word], gap: Int, second: Int) {
+  require same_heartbeats(a, b)
+  claim is_watching(a, gap, second) == is_watching(b, gap, second)
+}
+
+proof fn same_region(a: [Word], b: [Word], gap: Int, region: Int, second: Int) {
+  require same_heartbeats(a, b)
+  claim if is_watching_in(a, gap, region, second) { is_watching_in(b, gap, region, second) }
+
+  prove every word in a {
+    if tunes_in(a, gap, word) { tunes_in(b, gap, word) }
+  } by {
+    same_watching(a, b, gap, second_of(word) - 1)
+  }
+
+  prove every t in 0..second + 1 { is_watching(a, gap, t) == is_watching(b, gap, t) } by {
+    same_watching(a, b, gap, t)
+  }
+}
+
+proof fn same_sessions(a: [Word], b: [Word], gap: Int, device: Int) {
+  require same_heartbeats(a, b)
+  claim sessions_on(a, gap, device) == sessions_on(b, gap, device)
+
+  prove every second in 0..max_seconds {
+    starts_session(a, gap, device, second) == starts_session(b, gap, device, second)
+  }
+}
+
+// Goes back to where the viewer tuned in.
+spec fn region_at(own: [Word], gap: Int, second: Int) -> Int {
+  require gap >= 0, is_watching(own, gap, second)
+  decreases second
+  claim is_watching_in(own, gap, result, second)
+
+  if is_watching(own, gap, second - 1) { return region_at(own, gap, second - 1) }
+  heard = own.filter(word => second_of(word) == second)
+  prove any word in own { second_of(word) == second }
+  first = heard.min_by(word => region_of(word)) else never
+  prove own.has(first) and tunes_in(own, gap, first)
+  region_of(first)
+}
+
+proof fn one_region_at_a_time(own: [Word], gap: Int, a: Int, b: Int, second: Int) {
+  claim if is_watching_in(own, gap, a, second) and is_watching_in(own, gap, b, second) { a == b }
+}
+
+pub spec fn have_no_viewer_in_common(a: [Word], b: [Word]) -> Bool {
+  every x in a {
+    every y in b { viewer_of(x) != viewer_of(y) }
+  }
+}
+
+pub spec fn is_one_viewer(own: [Word]) -> Bool {
+  own.size > 0 and every word in own { viewer_of(word) == viewer_of(own[0]) }
+}
+
+proof fn no_share(own: [Word], gap: Int, figure: Figure) {
+  require own.size == 0
+  claim share(own, gap, figure) == 0
+
+  prove every device in 0..max_devices { sessions_on(own, gap, device) == 0 }
+}
+
+proof fn absent_viewer(log: [Word], gap: Int, figure: Figure, viewer: Int) {
+  require every word in log { viewer_of(word) != viewer }
+  claim heartbeats_of(log, viewer).size == 0, share(heartbeats_of(log, viewer), gap, figure) == 0
+
+  no_share(heartbeats_of(log, viewer), gap, figure)
+}
+
+pub proof fn total_of_nothing(log: [Word], gap: Int, figure: Figure) {
+  require log.size == 0
+  claim total(log, gap, figure) == 0
+
+  prove every viewer in 0..max_viewers { share(heartbeats_of(log, viewer), gap, figure) == 0 } by {
+    absent_viewer(log, gap, figure, viewer)
+  }
+}
+
+pub proof fn total_of_one_viewer(own: [Word], gap: Int, figure: Figure) {
+  require is_one_viewer(own)
+  claim total(own, gap, figure) == share(own, gap, figure)
+
+  only = Int(viewer_of(own[0]))
+  prove every viewer in 0..max_viewers {
+    if viewer != only { share(heartbeats_of(own, viewer), gap, figure) == 0 }
+  } by {
+    absent_viewer(own, gap, figure, viewer)
+  }
+
+  sum_of_one(max_viewers, only, viewer => share(heartbeats_of(own, viewer), gap, figure))
+  same_share(heartbeats_of(own, only), own, gap, figure)
+}
+
+// Logs can be counted apart, as long as no viewer is in both.
+pub proof fn totals_add_up(a: [Word], b: [Word], gap: Int, figure: Figure) {
+  require have_no_viewer_in_common(a, b)
+  claim total(a + b, gap, figure) == total(a, gap, figure) + total(b, gap, figure)
+
+  prove every viewer in 0..max_viewers {
+    share(heartbeats_of(a + b, viewer), gap, figure)
+      == share(heartbeats_of(a, viewer), gap, figure) + share(heartbeats_of(b, viewer), gap, figure)
+  } by {
+    prove heartbeats_of(a + b, viewer) == heartbeats_of(a, viewer) + heartbeats_of(b, viewer)
+    if a.any(word => viewer_of(word) == viewer) {
+      absent_viewer(b, gap, figure, viewer)
+      prove heartbeats_of(a + b, viewer) == heartbeats_of(a, viewer)
+    } else {
+      absent_viewer(a, gap, figure, viewer)
+      prove heartbeats_of(a + b, viewer) == heartbeats_of(b, viewer)
+    }
+  }
+
+  unfold total(a + b, gap, figure)
+  unfold total(a, gap, figure)
+  unfold total(b, gap, figure)
+}

@@ -1,0 +1,161 @@
+// The rules of SPEC.md and NOTES.md, in the terms that the claims use. None of this is ever run.
+//
+// A `log` is any list of heartbeats, and `own` is a list of one viewer's. Either may be in any
+// order, and may have duplicates.
+import ./heartbeat {
+  Word, device_of, max_devices, max_regions, max_seconds, region_of, second_of, viewer_of,
+}
+
+part proofs/rules
+
+pub const max_viewers = 1 << 32
+
+// Both are from one device, and the silence between them doesn't exceed the gap.
+pub spec fn carries_on(earlier: Word, later: Word, gap: Int) -> Bool {
+  viewer_of(earlier) == viewer_of(later)
+    and device_of(earlier) == device_of(later)
+    and second_of(later) <= second_of(earlier) + gap
+}
+
+// The viewer is watching if one device has a heartbeat at or before this second and one at or after
+// it, no more than the gap apart. They may be the same heartbeat, and their order doesn't matter.
+pub spec fn is_watching(own: [Word], gap: Int, second: Int) -> Bool {
+  any earlier in own {
+    any later in own {
+      carries_on(earlier, later, gap) and second_of(earlier) <= second <= second_of(later)
+    }
+  }
+}
+
+// The viewer tuned in from this region, and has been watching ever since.
+pub spec fn is_watching_in(own: [Word], gap: Int, region: Int, second: Int) -> Bool {
+  any word in own {
+    region_of(word) == region
+      and tunes_in(own, gap, word)
+      and watches_through(own, gap, second_of(word), second)
+  }
+}
+
+// The viewer wasn't watching a second earlier, and no region that's listed earlier ties with this.
+pub spec fn tunes_in(own: [Word], gap: Int, word: Word) -> Bool {
+  not is_watching(own, gap, second_of(word) - 1) and every other in own {
+    if second_of(other) == second_of(word) { region_of(word) <= region_of(other) }
+  }
+}
+
+pub spec fn watches_through(own: [Word], gap: Int, first: Int, last: Int) -> Bool {
+  first <= last and every second in first..last + 1 { is_watching(own, gap, second) }
+}
+
+// A session starts at a heartbeat if its device wasn't heard in the gap before it.
+pub spec fn starts_session(own: [Word], gap: Int, device: Int, second: Int) -> Bool {
+  is_heard(own, device, second) and not was_heard_before(own, gap, device, second)
+}
+
+pub spec fn was_heard_before(own: [Word], gap: Int, device: Int, second: Int) -> Bool {
+  any word in own {
+    device_of(word) == device and second - gap <= second_of(word) < second
+  }
+}
+
+pub spec fn is_heard(own: [Word], device: Int, second: Int) -> Bool {
+  any word in own { device_of(word) == device and second_of(word) == second }
+}
+
+pub spec fn session_count(own: [Word], gap: Int) -> Int {
+  range_list(0, max_devices).sum(device => sessions_on(own, gap, device))
+}
+
+pub spec fn sessions_on(own: [Word], gap: Int, device: Int) -> Int {
+  range_list(0, max_seconds).count(second => starts_session(own, gap, device, second))
+}
+
+// A number that's published.
+pub spec type Figure =
+  | audience(second: Int)
+  | audience_in(region: Int, second: Int)
+  | viewers
+  | sessions
+
+// What one viewer adds to a figure. It's never more than 1 for an audience.
+pub spec fn share(own: [Word], gap: Int, figure: Figure) -> Int {
+  opaque
+  match figure {
+    :audience(second) => Int(is_watching(own, gap, second))
+    :audience_in(region, second) => Int(is_watching_in(own, gap, region, second))
+    :viewers => Int(own.size > 0)
+    :sessions => session_count(own, gap)
+  }
+}
+
+pub spec fn heartbeats_of(log: [Word], viewer: Int) -> [Word] {
+  log.filter(word => viewer_of(word) == viewer)
+}
+
+// The right value of a figure, which has one share from each viewer that there could be.
+pub spec fn total(log: [Word], gap: Int, figure: Figure) -> Int {
+  opaque
+  range_list(0, max_viewers).sum(viewer => share(heartbeats_of(log, viewer), gap, figure))
+}
+
+pub spec fn same_heartbeats(a: [Word], b: [Word]) -> Bool {
+  (every word in a { b.has(word) }) and every word in b { a.has(word) }
+}
+
+// Neither the order of the heartbeats nor a duplicate changes a figure.
+pub proof fn order_changes_nothing(a: [Word], b: [Word], gap: Int, figure: Figure) {
+  require same_heartbeats(a, b)
+  claim total(a, gap, figure) == total(b, gap, figure)
+
+  prove every viewer in 0..max_viewers {
+    share(heartbeats_of(a, viewer), gap, figure) == share(heartbeats_of(b, viewer), gap, figure)
+  } by {
+    same_share(heartbeats_of(a, viewer), heartbeats_of(b, viewer), gap, figure)
+  }
+
+  unfold total(a, gap, figure)
+  unfold total(b, gap, figure)
+}
+
+// A viewer counts in just one region while they're watching, and otherwise in none.
+pub proof fn counts_in_one_region(own: [Word], gap: Int, regions: Int, second: Int) {
+  require gap >= 0, every word in own { region_of(word) < regions }
+  claim range_list(0, regions).sum(region => share(own, gap, :audience_in(region, second)))
+    == share(own, gap, :audience(second))
+
+  if is_watching(own, gap, second) {
+    region = region_at(own, gap, second)
+    prove every other in 0..regions {
+      is_watching_in(own, gap, other, second) == (other == region)
+    } by {
+      one_region_at_a_time(own, gap, region, other, second)
+    }
+
+    sum_of_one(regions, region, other => share(own, gap, :audience_in(other, second)))
+  } else {
+    prove every region in 0..regions { share(own, gap, :audience_in(region, second)) == 0 }
+  }
+}
+
+// In every second, the regions add up to the whole audience.
+pub proof fn regions_add_up(log: [Word], gap: Int, regions: Int, second: Int) {
+  require gap >= 0, every word in log { region_of(word) < regions }
+  claim range_list(0, regions).sum(region => total(log, gap, :audience_in(region, second)))
+    == total(log, gap, :audience(second))
+
+  prove every viewer in 0..max_viewers {
+    own = heartbeats_of(log, viewer)
+    range_list(0, regions).sum(region => share(own, gap, :audience_in(region, second)))
+      == share(own, gap, :audience(second))
+  } by {
+    counts_in_one_region(heartbeats_of(log, viewer), gap, regions, second)
+  }
+
+  sum_by_rows_or_columns(
+    range_list(0, regions),
+    range_list(0, max_viewers),
+    (region, viewer) => share(heartbeats_of(log, viewer), gap, :audience_in(region, second)),
+    region => total(log, gap, :audience_in(region, second)),
+    viewer => share(heartbeats_of(log, viewer), gap, :audience(second)),
+  )
+}
