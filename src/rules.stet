@@ -67,7 +67,7 @@ pub spec fn session_count(own: [Word], gap: Int) -> Int {
 }
 
 pub spec fn sessions_on(own: [Word], gap: Int, device: Int) -> Int {
-  range_list(0, max_seconds).count(second => starts_session(own, gap, device, second))
+  range_list(0, max_seconds).sum(second => Int(starts_session(own, gap, device, second)))
 }
 
 // A number that's published.

@@ -1,8 +1,14 @@
 // Turns one viewer's heartbeats into sessions, and their sessions into stretches of watching.
 import ./heartbeat {
-  Region, Second, Word, device_of, is_same_player, max_devices, region_of, second_of, viewer_of,
+  Region, Second, Word, device_of, is_same_player, max_devices, max_seconds, region_of, second_of,
+  viewer_of,
 }
-import ./rules { carries_on, is_watching }
+import ./rules {
+  carries_on, is_heard, is_one_viewer, is_watching, is_watching_in, session_count, sessions_on,
+  starts_session, tunes_in, was_heard_before, watches_through,
+}
+
+part proofs/sessions
 
 // The most seconds that may pass from one of a session's heartbeats to the next.
 pub type Gap = Int where it >= 0
@@ -22,9 +28,14 @@ pub fn follow(words: [Word], gap: Gap, edit sessions: List<Span>, edit stretches
     stretches.count(span => span.first <= second <= span.last) <= 1
   }
 
+  claim are_apart(stretches), if words.is_sorted() { account_for(stretches, words, gap) }
+  claim if words.is_sorted() and is_one_viewer(words) { sessions.size == session_count(words, gap) }
+
   proof sorting_lines_up(words)
   join(words, gap, edit sessions)
+  spec joined = sessions
   merge(edit sessions, edit stretches)
+  proof if words.is_sorted() { merged_account(joined, stretches, words, gap) }
 }
 
 // Fills `sessions` from sorted heartbeats.
@@ -33,6 +44,11 @@ pub fn join(words: [Word], gap: Gap, edit sessions: List<Span>) {
     every second: Int { covers(sessions, second) == is_watching(words, gap, second) }
   }
 
+  claim if words.is_sorted() { account_for(sessions, words, gap) }
+  claim if words.is_sorted() and is_one_viewer(words) { sessions.size == session_count(words, gap) }
+
+  proof sorting_lines_up(words)
+  proof rules.no_sessions(words[..0], gap)
   sessions.clear()
   var start = 0
   while start < words.size {
@@ -47,7 +63,17 @@ pub fn join(words: [Word], gap: Gap, edit sessions: List<Span>) {
       }
     }
 
+    invariant every span in sessions { begins_with_heartbeat(span, words) }
+    invariant if words.is_sorted() {
+      every i in 0..start { is_held(sessions, second_of(words[i]), region_of(words[i])) }
+    }
+
+    invariant if is_lined_up(words) and is_one_viewer(words) {
+      sessions.size == session_count(words[..start], gap)
+    }
+
     end = session_end(words, start, gap)
+    proof if is_lined_up(words) and is_one_viewer(words) { counts_once(words, gap, start, end) }
     session = span_of(words[start], words[end - 1])
     prove every second: Int {
       if is_lined_up(words) {
@@ -56,6 +82,12 @@ pub fn join(words: [Word], gap: Gap, edit sessions: List<Span>) {
       }
     } by {
       one_more_session(words, gap, start, end, second)
+    }
+
+    prove every i in start..end {
+      if words.is_sorted() { holds(session, second_of(words[i]), region_of(words[i])) }
+    } by {
+      session_holds(words, gap, start, end, i)
     }
 
     sessions.push(session)
@@ -111,22 +143,35 @@ pub fn merge(edit sessions: [Span], edit stretches: List<Span>) {
   claim are_apart(stretches)
   claim every second: Int { covers(stretches, second) == covers(old sessions, second) }
 
+  // A stretch begins as one of the sessions does, and has the lowest region of any that tie.
+  claim every stretch in stretches { begins_as_one_of(stretch, old sessions) }
+  claim every session in old sessions { is_enclosed(session, stretches) }
+
   sessions.sort_by(session => (session.first, session.region))
   stretches.clear()
   for i, session in sessions {
     invariant every second: Int { covers(stretches, second) == covers(sessions[..i], second) }
+    invariant every stretch in stretches { begins_as_one_of(stretch, sessions[..i]) }
+    invariant every k in 0..i { is_enclosed(sessions[k], stretches) }
 
     add_session(edit stretches, session)
   }
 }
 
 fn add_session(edit stretches: List<Span>, session: Span) {
-  proved require are_apart(stretches), every stretch in stretches { stretch.first <= session.first }
-  claim are_apart(stretches), every stretch in stretches { stretch.first <= session.first }
+  proved require are_apart(stretches), every stretch in stretches { is_no_later(stretch, session) }
+  claim are_apart(stretches), every stretch in stretches { is_no_later(stretch, session) }
   claim every second: Int {
     covers(stretches, second)
       == (covers(old stretches, second) or session.first <= second <= session.last)
   }
+
+  claim every stretch in stretches {
+    begins_as_one_of(stretch, old stretches) or stretch == session
+  }
+
+  claim every stretch in old stretches { is_enclosed(stretch, stretches) }
+  claim is_enclosed(session, stretches)
 
   if edit stretches.last() is some(latest) and session.first <= latest.last + 1 {
     latest.last = max(latest.last, session.last)
@@ -137,12 +182,48 @@ fn add_session(edit stretches: List<Span>, session: Span) {
 
 // The terms that the claims use.
 
-spec fn covers(spans: [Span], second: Int) -> Bool {
+// The spans cover just the seconds that the viewer is watching, and each has the region of a
+// heartbeat in its first second. No heartbeat is left out, or passed over for a later region.
+pub spec fn account_for(spans: [Span], own: [Word], gap: Int) -> Bool {
+  (every second: Int { covers(spans, second) == is_watching(own, gap, second) })
+    and (every span in spans { begins_with_heartbeat(span, own) })
+    and every word in own { is_held(spans, second_of(word), region_of(word)) }
+}
+
+pub spec fn begins_with_heartbeat(span: Span, own: [Word]) -> Bool {
+  any word in own {
+    second_of(word) == span.first and region_of(word) == span.region
+  }
+}
+
+pub spec fn is_held(spans: [Span], second: Int, region: Int) -> Bool {
+  any span in spans { holds(span, second, region) }
+}
+
+pub spec fn holds(span: Span, second: Int, region: Int) -> Bool {
+  span.first < second <= span.last or (second == span.first and span.region <= region)
+}
+
+pub spec fn begins_as_one_of(span: Span, others: [Span]) -> Bool {
+  any other in others { other.first == span.first and other.region == span.region }
+}
+
+pub spec fn is_enclosed(span: Span, others: [Span]) -> Bool {
+  any other in others {
+    holds(other, span.first, span.region) and span.last <= other.last
+  }
+}
+
+spec fn is_no_later(a: Span, b: Span) -> Bool {
+  a.first < b.first or (a.first == b.first and a.region <= b.region)
+}
+
+pub spec fn covers(spans: [Span], second: Int) -> Bool {
   any span in spans { span.first <= second <= span.last }
 }
 
 // They're in order, with at least one second between any two.
-spec fn are_apart(spans: [Span]) -> Bool {
+pub spec fn are_apart(spans: [Span]) -> Bool {
   every j in 0..spans.size {
     every i in 0..j { spans[i].last + 1 < spans[j].first }
   }
@@ -160,36 +241,3 @@ spec fn comes_before(a: Word, b: Word) -> Bool {
 }
 
 spec fn player(word: Word) -> Int { viewer_of(word) * max_devices + device_of(word) }
-
-// Taking in the session `words[start..end]` adds just the seconds from its first to its last.
-proof fn one_more_session(words: [Word], gap: Int, start: Int, end: Int, second: Int) {
-  require is_lined_up(words), gap >= 0, 0 <= start < end <= words.size
-  require start == 0 or not carries_on(words[start - 1], words[start], gap)
-  require every i in start + 1..end { carries_on(words[i - 1], words[i], gap) }
-  claim player(words[start]) == player(words[end - 1])
-  claim is_watching(words[..end], gap, second)
-    == (is_watching(words[..start], gap, second)
-      or second_of(words[start]) <= second <= second_of(words[end - 1]))
-
-  one_more_heartbeat(words, gap, end - 1, second)
-  if end > start + 1 { one_more_session(words, gap, start, end - 1, second) }
-}
-
-// Of the earlier heartbeats, only the one just before can add anything to a new one's own second.
-proof fn one_more_heartbeat(words: [Word], gap: Int, at: Int, second: Int) {
-  require is_lined_up(words), gap >= 0, 0 <= at < words.size
-  claim is_watching(words[..at + 1], gap, second)
-    == (is_watching(words[..at], gap, second)
-      or second == second_of(words[at])
-      or (at > 0
-        and carries_on(words[at - 1], words[at], gap)
-        and second_of(words[at - 1]) <= second <= second_of(words[at])))
-}
-
-proof fn sorting_lines_up(words: [Word]) {
-  claim if words.is_sorted() { is_lined_up(words) }
-
-  prove every a: Word, b: Word {
-    if a <= b { comes_before(a, b) }
-  }
-}

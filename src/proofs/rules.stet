@@ -74,7 +74,7 @@ spec fn region_at(own: [Word], gap: Int, second: Int) -> Int {
   region_of(first)
 }
 
-proof fn one_region_at_a_time(own: [Word], gap: Int, a: Int, b: Int, second: Int) {
+pub proof fn one_region_at_a_time(own: [Word], gap: Int, a: Int, b: Int, second: Int) {
   claim if is_watching_in(own, gap, a, second) and is_watching_in(own, gap, b, second) { a == b }
 }
 
@@ -91,6 +91,13 @@ pub spec fn is_one_viewer(own: [Word]) -> Bool {
 proof fn no_share(own: [Word], gap: Int, figure: Figure) {
   require own.size == 0
   claim share(own, gap, figure) == 0
+
+  no_sessions(own, gap)
+}
+
+pub proof fn no_sessions(own: [Word], gap: Int) {
+  require own.size == 0
+  claim session_count(own, gap) == 0
 
   prove every device in 0..max_devices { sessions_on(own, gap, device) == 0 }
 }
