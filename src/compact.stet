@@ -7,9 +7,12 @@
 import masks
 import ./event { Event }
 import ./heartbeat {
-  Heartbeat, Viewer, Word, device_of, max_devices, max_regions, max_seconds, viewer_of,
+  Heartbeat, Viewer, Word, device_of, max_devices, max_regions, max_seconds, region_of, second_of,
+  source_of, viewer_of,
 }
 import ./staging { Shard, page_size, shard_bits, shard_count }
+
+part proofs/compact
 
 const lanes = 16
 const max_width = 32
@@ -35,9 +38,53 @@ pub type Format {
   by_batches: Divisor,
   by_regions: Divisor,
 }
+  claim @second_bits <= @width
+  claim @batches * @devices * @regions <= 1 << min(@width - @second_bits, max_key_bits)
+  claim @by_batches.is_for(@batches), @by_regions.is_for(@regions)
+
+pub spec fn Format.is_for(self, event: Event) -> Bool {
+  @regions == event.regions.size and event.seconds <= 1 << @second_bits
+}
+
+// The heartbeat fits, and the format's event has its second and its region.
+pub spec fn Format.can_keep(self, word: Word) -> Bool {
+  @fits(word) and second_of(word) < 1 << @second_bits and region_of(word) < @regions
+}
+
+pub spec fn Format.record_of(self, word: Word) -> Record {
+  @record(viewer_of(word), u32.wrap(word))
+}
+
+// In this shard, the key stands for the heartbeat's viewer, device and region.
+pub spec fn Format.is_key_of(self, shard: Shard, key: Key, word: Word) -> Bool {
+  opaque
+  @can_keep(word) and shard_of(viewer_of(word)) == shard and @key(@record_of(word)) == key
+}
+
+// A heartbeat that's kept in fewer bits comes back the same.
+pub proof fn comes_back_the_same(format: Format, word: Word) {
+  require format.can_keep(word)
+
+  spec record = format.record_of(word)
+  claim format.is_in_width(record)
+  claim format.word(shard_of(viewer_of(word)), format.key(record), format.second(record)) == word
+
+  record_has_fields(format, word)
+  (shard, key) = (shard_of(viewer_of(word)), format.key(record))
+  prove format.is_key_of(shard, key, word)
+  key_has_fields(format, shard, key, word)
+  back = format.word(shard, key, format.second(record))
+  prove second_of(back) == second_of(word)
+  prove source_of(back) == source_of(word)
+  heartbeat.sources_and_seconds(back, word)
+}
+
+pub spec fn Format.is_in_width(self, record: Record) -> Bool { record < 1 << @width }
 
 // Returns a format for all of the sample, or failing that for most of it, if there is one.
 pub fn Format.choose(event: Event, sample: [Word]) -> Format? {
+  claim if result is some(format) { format.is_for(event) }
+
   if sample.is_empty() { return none }
 
   batches = sample.map(word => Int(viewer_of(word) >> shard_bits)).sorted()
@@ -52,6 +99,8 @@ pub fn Format.choose(event: Event, sample: [Word]) -> Format? {
 }
 
 fn Format.covering(event: Event, lowest: Int, highest: Int, devices: Int) -> Format? {
+  claim if result is some(format) { format.is_for(event) }
+
   second_bits = u64(event.seconds - 1).bit_width()
   regions = event.regions.size
   needed = highest - lowest + 1
@@ -87,9 +136,18 @@ pub simd fn Format.encode(
   edit records: [Record],
 ) -> Bool {
   require shards.size == words.size, records.size == words.size
+  claim result == every word in words { @fits(word) }
+  claim every i, word in words {
+    shards[i] == shard_of(viewer_of(word)) and records[i] == @record_of(word)
+  }
 
   var room = [u32(0); lanes], at = 0
   while at + lanes <= words.size {
+    invariant (every k in 0..lanes { room[k] >> 31 == 0 }) == every i in 0..at { @fits(words[i]) }
+    invariant every i in 0..at {
+      shards[i] == shard_of(viewer_of(words[i])) and records[i] == @record_of(words[i])
+    }
+
     var viewers = [u32(0); lanes], lows = [u32(0); lanes]
     for k in 0..lanes { viewers[k] = viewer_of(words[at + k]) }
     for k in 0..lanes { lows[k] = u32.wrap(words[at + k]) }
@@ -168,20 +226,35 @@ pub inline fn Format.second(self, record: Record) -> u32 { record & ((u32(1) << 
 
 // Returns the heartbeat that a record was made from.
 pub inline fn Format.word(self, shard: Shard, key: Key, second: u32) -> Word {
+  claim second_of(result) == second
+  claim every original: Word {
+    if @is_key_of(shard, key, original) { source_of(result) == source_of(original) }
+  }
+
   player = @by_regions.divide(key)
   device = @by_batches.divide(player)
   batch = player - device * @batches + @first_batch
-  Heartbeat {
-    viewer: (batch << shard_bits) | ((u32(shard) -% offset(batch)) % shard_count),
-    device,
-    second,
-    region: key - player * @regions,
-  }.word()
+  viewer = (batch << shard_bits) | ((u32(shard) -% offset(batch)) % shard_count)
+  region = key - player * @regions
+  word = Heartbeat { viewer, device, second, region }.word()
+  prove every original: Word {
+    if @is_key_of(shard, key, original) { source_of(word) == source_of(original) }
+  } by {
+    key_has_fields(self, shard, key, original)
+    prove player == @player_of(original), device == device_of(original)
+    prove batch == viewer_of(original) >> shard_bits
+    prove viewer == viewer_of(original), region == region_of(original)
+    heartbeat.sources_and_seconds(word, original)
+  }
+
+  word
 }
 
 // Divides by multiplying, which is several times quicker. It's exact for a key and a divisor that's
 // at most `max_keys`, since their product is below 2^36.
 data Divisor { factor: u64 where it <= (1 << 36) + 1 }
+
+spec fn Divisor.is_for(self, n: Int) -> Bool { 1 <= n <= max_keys and @factor == (1 << 36) / n + 1 }
 
 fn Divisor.of(n: Int) -> Divisor { Divisor { factor: u64((1 << 36) / n + 1) } }
 

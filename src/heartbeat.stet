@@ -45,6 +45,14 @@ pub inline fn region_of(word: Word) -> Region { Int(word & (max_regions - 1)) }
 // A source is a heartbeat without its second, so it's one device of one viewer, in one region.
 pub inline fn source_of(word: Word) -> Word { word & ~(u64(max_seconds - 1) << 8) }
 
+pub proof fn sources_and_seconds(a: Word, b: Word) {
+  claim (source_of(a) == source_of(b))
+    == (viewer_of(a) == viewer_of(b)
+      and device_of(a) == device_of(b)
+      and region_of(a) == region_of(b)) by bits
+  claim (a == b) == (source_of(a) == source_of(b) and second_of(a) == second_of(b)) by bits
+}
+
 // A player is one device of one viewer.
 pub inline fn player_of(word: Word) -> Int { Int(word >> 26) }
 
