@@ -12,7 +12,7 @@ import ./heartbeat {
 }
 import ./staging { Shard, page_size, shard_bits, shard_count }
 
-part proofs/compact
+part proofs/compact, proofs/packing
 
 const lanes = 16
 const max_width = 32
@@ -185,9 +185,23 @@ pub fn Format.packed_size(self) -> Size { page_size * @width / 32 }
 // Squeezes the spare bits out of a page of records. Each lane is a stream of bits of its own.
 pub simd fn Format.pack(self, records: [Record], edit packed: [u32]) {
   require records.size == page_size, packed.size == @packed_size()
+  spec are_in_width = every record in records { @is_in_width(record) }
+  claim if are_in_width { @unpacked(packed) == records }
 
   var pending = [u32(0); lanes]
+  proof nothing_pending(records, @width)
   for number in 0..page_size / lanes {
+    // The words so far hold the start of each lane's stream, and `pending` holds the rest of it.
+    invariant if are_in_width {
+      (every i in 0..number * @width / 32 * lanes {
+        has_stream(packed[i], 32, records, @width, i % lanes, i / lanes)
+      })
+        and every k in 0..lanes {
+          has_stream(pending[k], number * @width % 32, records, @width, k, number * @width / 32)
+        }
+    }
+
+    proof if are_in_width { next_row(pending, records, @width, number) }
     (at, shift) = (number * @width / 32 * lanes, number * @width % 32)
     var row = [Record(0); lanes]
     for k in 0..lanes { row[k] = records[number * lanes + k] }
@@ -198,14 +212,33 @@ pub simd fn Format.pack(self, records: [Record], edit packed: [u32]) {
       for k in 0..lanes { pending[k] = (row[k] >> 1) >> (31 - shift) }
     }
   }
+
+  proof if are_in_width { unpacks(self, packed, records) }
+}
+
+// The records that a packed page holds.
+pub spec fn Format.unpacked(self, packed: [u32]) -> [Record] {
+  opaque
+
+  claim result.size == page_size
+
+  range_list(0, page_size).map(i => record_at(packed, @width, i))
 }
 
 // Gives the key and the second of each record in a packed page.
 pub simd fn Format.unpack(self, packed: [u32], edit keys: [Key], edit seconds: [u32]) {
   require packed.size == @packed_size(), keys.size == page_size, seconds.size == page_size
+  claim every i, record in @unpacked(packed) {
+    keys[i] == @key(record) and seconds[i] == @second(record)
+  }
 
   record_mask = u32.max_value() >> (32 - @width)
   for number in 0..page_size / lanes {
+    invariant every i in 0..number * lanes {
+      keys[i] == @key(record_at(packed, @width, i))
+        and seconds[i] == @second(record_at(packed, @width, i))
+    }
+
     // A record has its first bit in `low` and its last in `high`, which may be the same.
     (first, last) = (number * @width, (number + 1) * @width - 1)
     (low, high) = (packed.chunk(first / 32, lanes), packed.chunk(last / 32, lanes))
@@ -214,6 +247,7 @@ pub simd fn Format.unpack(self, packed: [u32], edit keys: [Key], edit seconds: [
       row[k] = ((low[k] >> (first % 32)) | ((high[k] <<% 1) <<% (31 - first % 32))) & record_mask
     }
 
+    prove every k in 0..lanes { row[k] == record_at(packed, @width, number * lanes + k) }
     for k in 0..lanes { keys[number * lanes + k] = @key(row[k]) }
     for k in 0..lanes { seconds[number * lanes + k] = @second(row[k]) }
   }
