@@ -1,5 +1,5 @@
-import ./compact { Format }
 import ./model
+import ./event { Allowed }
 import ./shards { Shards }
 import ./sweep
 
@@ -26,8 +26,8 @@ test "a made-up final has the hard cases, and is counted as the plain version co
   set_time_limit(120s)
   words = made_up(6000, 3, 1)
   beats = words.map(word => Heartbeat.of(word))
-  var shards = Shards.new(Format.choose(the_final, words))
-  shards.add(words)
+  var shards = Shards.new(the_final, words)
+  shards.add(Allowed.of(the_final, words))
   audience = sweep.measure(the_final, [shards], 30, 4)
   expect audience == model.audience(the_final, beats, 30)
   expect audience.counts.duplicates > 0 and beats.any(beat => beat.device > 0)

@@ -52,7 +52,26 @@ pub spec fn Format.can_keep(self, word: Word) -> Bool {
 }
 
 pub spec fn Format.record_of(self, word: Word) -> Record {
+  opaque
   @record(viewer_of(word), u32.wrap(word))
+}
+
+pub spec fn Format.encodes(self, words: [Word], shards: [Shard], records: [Record]) -> Bool {
+  are_shards_of(words, shards)
+    and records.size == words.size
+    and every i, word in words { records[i] == @record_of(word) }
+}
+
+pub spec fn Format.stand_for(
+  self,
+  shard: Shard,
+  keys: [Key],
+  seconds: [u32],
+  words: [Word],
+) -> Bool {
+  keys.size == seconds.size == words.size and every i, word in words {
+    @is_key_of(shard, keys[i], word) and seconds[i] == second_of(word)
+  }
 }
 
 // In this shard, the key stands for the heartbeat's viewer, device and region.
@@ -137,9 +156,7 @@ pub simd fn Format.encode(
 ) -> Bool {
   require shards.size == words.size, records.size == words.size
   claim result == every word in words { @fits(word) }
-  claim every i, word in words {
-    shards[i] == shard_of(viewer_of(word)) and records[i] == @record_of(word)
-  }
+  claim @encodes(words, shards, records)
 
   var room = [u32(0); lanes], at = 0
   while at + lanes <= words.size {
@@ -296,6 +313,14 @@ inline fn Divisor.divide(self, key: Key) -> Key { Key((u64(key) * @factor) >> 36
 
 pub inline fn shard_of(viewer: Viewer) -> Shard {
   Shard((viewer +% offset(viewer >> shard_bits)) % shard_count)
+}
+
+pub spec fn are_shards_of(words: [Word], shards: [Shard]) -> Bool {
+  shards.size == words.size and every i, word in words { shards[i] == shard_of(viewer_of(word)) }
+}
+
+pub spec fn in_shard(log: [Word], shard: Int) -> [Word] {
+  log.filter(word => shard_of(viewer_of(word)) == shard)
 }
 
 // Each batch starts at another shard, so that viewers' numbers can be multiples of anything and

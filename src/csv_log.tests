@@ -13,7 +13,7 @@ fn imported(text: [u8], chunk_size: Size = 7) -> (Event, List<Heartbeat>) {
   io.save("csv", text)
   convert("csv", "log", chunk_size)
   (event, parts) =
-    log_file.load("log", 1, (_, _) => List<Word>(), (edit all, words) => all.extend(words))
+    log_file.load("log", 1, (_, _) => List<Word>(), (edit all, piece) => all.extend(piece.words))
   (event, parts.flatten().map(word => Heartbeat.of(word)))
 }
 

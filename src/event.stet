@@ -13,3 +13,13 @@ pub data Event { seconds: Length, regions: Regions }
 pub inline fn Event.allows(self, word: Word) -> Bool {
   (second_of(word) < @seconds) & (region_of(word) < @regions.size)
 }
+
+// Some heartbeats that are known to be within an event.
+pub type Allowed { pub readonly event: read Event, pub readonly words: [Word] }
+  claim every word in @words { @event.allows(word) }
+
+pub inline fn Allowed.of(event: Event, words: [Word]) -> Allowed {
+  proved require every word in words { event.allows(word) }
+
+  Allowed { event, words }
+}

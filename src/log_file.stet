@@ -9,7 +9,7 @@
 import cores
 import io
 import masks
-import ./event { Event, Length, RegionName, Regions }
+import ./event { Allowed, Event, Length, RegionName, Regions }
 import ./heartbeat { Region, Word, region_of, second_of }
 import ./turns { Threads }
 
@@ -135,7 +135,7 @@ pub fn load<S: Copy + Owned>(
   path: Path,
   threads: Threads,
   start: pure fn(Event, [Word]) -> S,
-  add: pure fn(edit S, [Word]),
+  add: pure fn(edit S, Allowed),
   block_size: Size = default_block_size,
 ) -> (Event, List<S>) {
   require block_size > 0
@@ -154,7 +154,7 @@ pub fn load<S: Copy + Owned>(
       (edit reader, number) => {
         first = number * block_size
         block = Block { start: first, size: min(block_size, header.heartbeats - first) }
-        read_block(file, header, block, edit reader.1, words => add(edit reader.0, words))
+        read_block(file, header, block, edit reader.1, piece => add(edit reader.0, piece))
       },
     )
 
@@ -201,7 +201,7 @@ fn read_sample(file: io.File, header: Header) -> List<Word> {
   sample
 }
 
-fn read_block(file: io.File, header: Header, block: Block, edit buffer: [u8], add: fn([Word])) {
+fn read_block(file: io.File, header: Header, block: Block, edit buffer: [u8], add: fn(Allowed)) {
   edit bytes = buffer[..word_size * block.size]
   at = header.size + word_size * block.start
   if file.read_at(at, edit bytes) < bytes.size { fail Malformed.cut_short }
@@ -214,18 +214,24 @@ fn read_block(file: io.File, header: Header, block: Block, edit buffer: [u8], ad
       fail Malformed.outside_event(block.start + done + i + 1)
     }
 
-    add(words)
+    add(Allowed.of(header.event, words))
   }
 }
 
 // Fills `words`, and returns whether the event allows them all.
 simd fn decode_words(bytes: [u8], event: Event, edit words: [Word]) -> Bool {
   require bytes.size >= word_size * words.size
+  claim result == every word in words { event.allows(word) }
+  claim every i, word in words { word == bytes.load_le64(word_size * i) }
 
   // The top bit of `room` is set by any second or region that's past the last.
   (last_second, last_region) = (u64(event.seconds - 1), u64(event.regions.size - 1))
   var room = [u64(0); lanes], at = 0
   while at + lanes <= words.size {
+    invariant every i in 0..at { words[i] == bytes.load_le64(word_size * i) }
+    invariant (every k in 0..lanes { room[k] >> 63 == 0 })
+      == every i in 0..at { event.allows(words[i]) }
+
     var row = [Word(0); lanes]
     for k in 0..lanes { row[k] = bytes.load_le64(word_size * (at + k)) }
     for k in 0..lanes {

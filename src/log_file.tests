@@ -17,7 +17,7 @@ fn saved(words: [Word]) -> List<u8> {
 fn loaded(bytes: [u8], block_size: Size = 2) -> (Event, List<Word>) {
   io.save("log", bytes)
   (event, parts) =
-    load("log", 1, (_, _) => List<Word>(), (edit all, words) => all.extend(words), block_size)
+    load("log", 1, (_, _) => List<Word>(), (edit all, piece) => all.extend(piece.words), block_size)
   (event, parts.flatten())
 }
 
@@ -90,7 +90,7 @@ test "threads that read together get each heartbeat once, or agree on the first 
       "good",
       3,
       (_, _) => List<Word>(),
-      (edit all, more) => all.extend(more),
+      (edit all, more) => all.extend(more.words),
       2,
     ) catch io.Error(_) {
       return

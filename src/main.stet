@@ -4,7 +4,6 @@ import cores
 import io
 import system
 import ./championship { Championship, Heartbeats }
-import ./compact { Format }
 import ./csv_log
 import ./figures { Window }
 import ./heartbeat { Viewer, Word, viewer_of }
@@ -73,8 +72,8 @@ fn count(log: Path, options: Count) {
   (event, parts) = log_file.load(
     log,
     cores.count(),
-    (event, sample) => Shards.new(Format.choose(event, sample)),
-    (edit shards, words) => shards.add(words),
+    (event, sample) => Shards.new(event, sample),
+    (edit shards, piece) => shards.add(piece),
   )
 
   audience = sweep.measure(event, parts, options.gap, cores.count())
@@ -91,7 +90,9 @@ fn show_sessions(log: Path, viewer: Viewer, gap: Gap) {
     log,
     cores.count(),
     (_, _) => List<Word>(),
-    (edit own, words) => { own.extend(words.filter(word => viewer_of(word) == viewer)) },
+    (edit own, piece) => {
+      own.extend(piece.words.filter(word => viewer_of(word) == viewer))
+    },
   )
 
   io.with_stdout(add => add(report.viewer_history(event, parts.flatten().sorted(), gap)))

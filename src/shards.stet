@@ -2,112 +2,129 @@
 //
 // Each thread deals the heartbeats that it reads into its own shards, by a hash of the viewer.
 // Later a thread reads one shard from all of them. No thread writes to another's memory.
-import ./compact { Format, Key, Record, shard_of }
-import ./heartbeat { Word, viewer_of }
-import ./pages { Pages }
-import ./staging { Shard, Stage, page_size }
+import ./compact { Format, Record, in_shard }
+import ./event { Allowed, Event }
+import ./heartbeat { Word }
+import ./kept_records { Records }
+import ./kept_words { Words }
+import ./staging { Shard }
 
 const piece_size = 256
 
 // One thread's part of every shard. A heartbeat is kept as a record if it fits the format, and
 // otherwise as a word.
 pub type Shards {
-  pub readonly format: Format?,
-  record_stage: Stage<Record> = Stage.new(0),
-  record_pages: Pages<u32>,  // These are packed.
-  word_stage: Stage<Word> = Stage.new(0),
-  word_pages: Pages<Word> = Pages.new(page_size, 0),
+  pub readonly event: Event,
+  pub readonly records: Records?,
+  pub readonly words: Words,
 
   // These are scratch space for one piece.
   chosen: List<Shard> = List.filled(piece_size, 0),
-  records: List<Record> = List.filled(piece_size, 0),
+  encoded: List<Record> = List.filled(piece_size, 0),
   misfits: List<Word> = [],
 }
+  claim every word in @words.heartbeats { @event.allows(word) }
+  claim if @records is some(records) {
+    records.format.is_for(@event) and every word in records.heartbeats { @event.allows(word) }
+  }
 
-pub fn Shards.new(format: Format?) -> Shards {
-  Shards { format, record_pages: Pages.new(format?.packed_size() else 0, 0) }
+// All that have been added, in no particular order.
+pub spec fn Shards.heartbeats(self) -> [Word] {
+  if @records is some(records) { @words.heartbeats + records.heartbeats } else { @words.heartbeats }
 }
 
-// The format's event has to allow every heartbeat.
-pub fn Shards.add(edit self, words: [Word]) {
-  for piece in words.chunks(piece_size) {
-    if @format is some(format) { @add_records(format, piece) } else { @add_words(piece) }
+pub fn Shards.format(self) -> Format? { @records?.format }
+
+// The sample only decides how few bits the heartbeats are kept in.
+pub fn Shards.new(event: Event, sample: [Word]) -> Shards {
+  claim identical(result.event, event), result.heartbeats().size == 0
+
+  records = Format.choose(event, sample).map(format => Records.new(format))
+  Shards { event, records, words: Words.new() }
+}
+
+pub fn Shards.add(edit self, allowed: Allowed) {
+  require allowed.event.seconds == @event.seconds, allowed.event.regions.size == @event.regions.size
+  claim is_permutation(@heartbeats(), (old self).heartbeats() + allowed.words)
+
+  words = allowed.words
+  var at = 0
+  while at < words.size {
+    invariant is_permutation(@heartbeats(), (old self).heartbeats() + words[..at])
+
+    end = min(at + piece_size, words.size)
+    @add_piece(words[at..end])
+    at = end
   }
 }
 
-fn Shards.add_records(edit self, format: Format, words: [Word]) {
-  var size = words.size
-  @misfits.clear()
-  if not format.encode(words, edit @chosen[..size], edit @records[..size]) {
-    size = 0
-    for i, word in words {
-      (@chosen[size], @records[size]) = (@chosen[i], @records[i])
-      if format.fits(word) { size += 1 } else { @misfits.push(word) }
-    }
-  }
+inline fn Shards.add_piece(edit self, words: [Word]) {
+  proved require every word in words { @event.allows(word) }
+  claim is_permutation(@heartbeats(), (old self).heartbeats() + words)
 
-  @record_stage.add(@chosen[..size], @records[..size], (shard, page) => {
-    @record_pages.add(shard, (edit packed) => format.pack(page, edit packed))
-  })
-
-  if not @misfits.is_empty() { @add_words(@misfits) }
-}
-
-fn Shards.add_words(edit self, words: [Word]) {
   edit chosen = @chosen[..words.size]
-  choose_shards(words, edit chosen)
-  @word_stage.add(chosen, words, (shard, page) => {
-    @word_pages.add(shard, (edit stored) => stored.copy_from(page))
-  })
+  edit records = @records else {
+    @words.add(words, edit chosen)
+    return
+  }
+
+  edit encoded = @encoded[..words.size]
+  if records.format.encode(words, edit chosen, edit encoded) {
+    records.add(chosen, encoded, proof_only(words))
+    return
+  }
+
+  size = set_misfits_aside(records.format, words, edit chosen, edit encoded, edit @misfits)
+  spec format = records.format
+  proof permutation_partition(words, word => format.fits(word), word => not format.fits(word))
+  records.add(chosen[..size], encoded[..size], proof_only(fitting(format, words)))
+  @words.add(@misfits, edit chosen[..@misfits.size])
 }
 
-simd fn choose_shards(words: [Word], edit shards: [Shard]) {
-  require shards.size == words.size
+spec fn fitting(format: Format, words: [Word]) -> [Word] { words.filter(word => format.fits(word)) }
 
-  for i, word in words { shards[i] = shard_of(viewer_of(word)) }
+// Moves the shards and records of the heartbeats that fit to the front, and returns how many do.
+fn set_misfits_aside(
+  format: Format,
+  words: [Word],
+  edit shards: [Shard],
+  edit records: [Record],
+  edit misfits: List<Word>,
+) -> Size {
+  require shards.size == words.size, records.size == words.size
+  proved require format.encodes(words, shards, records)
+  claim result <= words.size
+  claim format.encodes(fitting(format, words), shards[..result], records[..result])
+  claim misfits == words.filter(word => not format.fits(word))
+
+  var size = 0
+  misfits.clear()
+  for i, word in words {
+    invariant size <= i,
+      format.encodes(fitting(format, words[..i]), shards[..size], records[..size])
+    invariant every k in i..words.size {
+      shards[k] == (old shards)[k] and records[k] == (old records)[k]
+    }
+
+    invariant misfits == words[..i].filter(each => not format.fits(each))
+
+    (shards[size], records[size]) = (shards[i], records[i])
+    if format.fits(word) { size += 1 } else { misfits.push(word) }
+  }
+
+  size
 }
 
 pub fn Shards.size(self, shard: Shard) -> Size {
-  pages = @record_pages.numbers_in(shard).size + @word_pages.numbers_in(shard).size
-  pages * page_size + @record_stage.waiting(shard).size + @word_stage.waiting(shard).size
+  claim result == in_shard(@heartbeats(), shard).size
+
+  @words.size(shard) + (@records?.size(shard) else 0)
 }
 
-// These two pass `visit` a page of the shard at a time, and memory that it should start to fetch.
-// Records come as their keys and their seconds.
-pub fn Shards.each_record_page<E>(self, shard: Shard, visit: fn([Key], [u32], [u32]) fails E)
-    fails E {
-  format = @format else return
-  var keys = [Key(0); page_size], seconds = [u32(0); page_size]
-  @record_pages.each(shard, (packed, upcoming) => {
-    format.unpack(packed, edit keys, edit seconds)
-    visit(keys, seconds, upcoming)
-  })
+// Adds all of the shard's heartbeats to `list`.
+pub fn Shards.list(self, shard: Shard, edit list: List<Word>) {
+  claim list == old list + in_shard(@heartbeats(), shard)
 
-  waiting = @record_stage.waiting(shard)
-  for i, record in waiting {
-    (keys[i], seconds[i]) = (format.key(record), format.second(record))
-  }
-
-  visit(keys[..waiting.size], seconds[..waiting.size], [])
-}
-
-pub fn Shards.each_word_page<E>(self, shard: Shard, visit: fn([Word], [Word]) fails E) fails E {
-  @word_pages.each(shard, visit)
-  visit(@word_stage.waiting(shard), [])
-}
-
-// Adds all of the shard's heartbeats to `words`.
-pub fn Shards.list(self, shard: Shard, edit words: List<Word>) {
-  @each_word_page(shard, (page, upcoming) => {
-    for at in 0..upcoming.size by 8 { upcoming.prefetch(at) }
-    words.extend(page)
-  })
-
-  format = @format else return
-  @each_record_page(shard, (keys, seconds, upcoming) => {
-    for i, key in keys {
-      upcoming.prefetch(i)
-      words.push(format.word(shard, key, seconds[i]))
-    }
-  })
+  @words.list(shard, edit list)
+  if @records is some(records) { records.list(shard, edit list) }
 }

@@ -1,6 +1,6 @@
 import random
-import ./event { Event }
 import ./heartbeat { Heartbeat, Viewer, viewer_of }
+import ./staging { page_size }
 
 fn word_of(viewer: Viewer, second: u16) -> Word {
   Heartbeat { viewer, device: 0, second, region: 0 }.word()
@@ -9,9 +9,9 @@ fn word_of(viewer: Viewer, second: u16) -> Word {
 fn expect_grouped(blocks: [List<Word>]) {
   // There's no format, or one that has room for only some viewers, or for all of them.
   event = Event { seconds: 1 << 16, regions: ["North"] }
-  format = Format.choose(event, each([], [word_of(1 << 30, 0)], [word_of(0, 0)]))
-  var shards = Shards.new(format), groups = List<List<Word>>()
-  for block in blocks { shards.add(block) }
+  sample: List<Word> = each([], [word_of(1 << 30, 0)], [word_of(0, 0)])
+  var shards = Shards.new(event, sample), groups = List<List<Word>>()
+  for block in blocks { shards.add(Allowed.of(event, block)) }
   for shard in 0..staging.shard_count {
     var words = List<Word>()
     shards.list(Shard(shard), edit words)

@@ -4,12 +4,13 @@
 // and -1 just after it stops. A viewer is in only one shard, and the threads' arrays are combined
 // by adding integers, so it makes no difference which thread had which shard.
 import sorted/numbers
+import ./compact { Key }
 import ./event { Event }
 import ./heartbeat { Word, viewer_of }
 import ./prefix_sum
 import ./sessions { Gap, Span }
 import ./shards { Shards }
-import ./staging { Shard, shard_count }
+import ./staging { Shard, page_size, shard_count }
 import ./timelines { Timelines, TooSparse }
 import ./turns { Threads }
 
@@ -52,11 +53,17 @@ fn Sweeper.sweep(edit self, parts: [Shards], shard: Shard) {
 fn Sweeper.sweep_timelines(edit self, parts: [Shards], shard: Shard, size: Size) -> Size {
   @timelines.reset(size)
   for part in parts {
-    part.each_word_page(shard, (words, upcoming) => @timelines.add_words(words, upcoming))
-    format = part.format else continue
-    part.each_record_page(shard, (keys, seconds, upcoming) => {
-      @timelines.add_records(format, shard, keys, seconds, upcoming)
-    })
+    for number in 0..part.words.page_count(shard) {
+      @timelines.add_words(part.words.page(shard, number), part.words.upcoming(shard, number))
+    }
+
+    records = part.records else continue
+    var keys = [Key(0); page_size], seconds = [u32(0); page_size]
+    for number in 0..records.page_count(shard) {
+      count = records.read(shard, number, edit keys, edit seconds)
+      upcoming = records.upcoming(shard, number)
+      @timelines.add_records(records.format, shard, keys[..count], seconds[..count], upcoming)
+    }
   }
 
   @timelines.each_viewer(@gap, (edit found) => @tally.add_sessions(edit found))

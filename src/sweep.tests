@@ -1,5 +1,6 @@
 import random
-import ./compact { Format }
+import ./compact
+import ./event { Allowed }
 import ./heartbeat { Heartbeat, max_regions, max_seconds }
 import ./model
 
@@ -22,9 +23,10 @@ fn measured(
 ) -> Audience {
   // The sample is so small that some heartbeats usually don't fit its format.
   words = beats.map(each => each.word())
-  format = Format.choose(event, words.first_items(2))
-  var parts = List.filled_by(min(threads, 3), _ => Shards.new(format))
-  for i, block in words.chunks(block_size).list() { parts[i % parts.size].add(block) }
+  var parts = List.filled_by(min(threads, 3), _ => Shards.new(event, words.first_items(2)))
+  for i, block in words.chunks(block_size).list() {
+    parts[i % parts.size].add(Allowed.of(event, block))
+  }
 
   measure(event, parts, gap, threads)
 }
