@@ -229,6 +229,13 @@ pub spec fn are_apart(spans: [Span]) -> Bool {
   }
 }
 
+// They're in order, and the silence between any two exceeds the gap.
+pub spec fn are_separate(spans: [Span], gap: Int) -> Bool {
+  every j in 0..spans.size {
+    every i in 0..j { spans[i].last + gap < spans[j].first }
+  }
+}
+
 // Each player's heartbeats are together, and in order of time.
 spec fn is_lined_up(words: [Word]) -> Bool {
   every j in 0..words.size {

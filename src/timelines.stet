@@ -3,17 +3,12 @@
 // A *source* is one device of one viewer, in one region. Each source gets a *timeline*, which has a
 // bit for every second of the event. A heartbeat sets its bit, so a duplicate changes nothing, and
 // a session is a run of bits with no long silence in it.
-import masks
+import ./bit_runs { Silence, cell_bits, group_size }
 import ./compact { Format, Key, max_keys }
 import ./event { Length }
-import ./heartbeat {
-  Region, Word, is_same_player, player_of, region_of, second_of, source_of, viewer_of,
-}
+import ./heartbeat { Word, is_same_player, player_of, region_of, second_of, source_of, viewer_of }
 import ./sessions { Gap, Span }
 import ./staging { Shard }
-
-const cell_bits = 64   // A cell is one u64 of a timeline.
-const group_size = 16  // A timeline is searched this many cells at a time.
 
 // Past either of these, the timelines would cost more than a sort.
 const max_cells_per_heartbeat = 2
@@ -196,7 +191,8 @@ pub fn Timelines.each_viewer(edit self, gap: Gap, visit: fn(edit [Span])) -> Siz
   var found = List<Span>(), different = 0, player_start = 0, player_sessions = 0
   for i, source in sources {
     edit timeline = @cells[source.value / cell_bits - 1..][..@length + 1]
-    different += drain(edit timeline, silence, region_of(source.key), edit found)
+    different += bit_runs.find(timeline, silence, region_of(source.key), edit found)
+    timeline.fill(0)
 
     next = sources.get(i + 1)?.key
     if next is some(other) and is_same_player(other, source.key) { continue }
@@ -210,93 +206,4 @@ pub fn Timelines.each_viewer(edit self, gap: Gap, visit: fn(edit [Span])) -> Siz
   }
 
   different
-}
-
-type Shift = Int where 0 <= it < cell_bits
-
-// What it takes to see, within two cells, that a heartbeat follows another by no more than the gap.
-// `reach` is the gap, or as much of it as fits. Smearing a bit by each of `steps` in turn covers
-// that many seconds.
-data Silence { gap: Gap, reach: Shift, steps: [Shift; 6] }
-
-fn Silence.of(gap: Gap) -> Silence {
-  reach = min(gap, cell_bits - 1)
-  var steps: [Shift; 6] = [0; 6], covered = 1
-  for edit step in steps {
-    step = (reach - covered).clamp(0, covered)
-    covered += step
-  }
-
-  Silence { gap, reach, steps }
-}
-
-// Returns the bits of `cell` that have no other within reach before them. `before` is the cell that
-// comes before it.
-inline fn Silence.firsts(self, before: u64, cell: u64) -> u64 {
-  var carried_on = if @reach > 0 { cell <<% 1 } else { 0 }
-  for k in 0..6 { carried_on |= carried_on <<% @steps[k] }
-
-  // The earlier cell can only matter to this one's lowest bit.
-  lowest = cell & (0 -% cell)
-  reached = (before >> 1) >> (cell_bits - 1 - @reach)
-  cell & ~carried_on & ~(if reached >= lowest { lowest } else { 0 })
-}
-
-// Adds a timeline's sessions to `found`, clears it, and returns how many of its bits were set.
-// `cells` is an empty cell and then the timeline.
-simd fn drain(edit cells: [u64], silence: Silence, region: Region, edit found: List<Span>) -> Size {
-  var ones = [u64(0); group_size], first = -1, latest = 0, at = 0
-  while at + group_size < cells.size {
-    group = cells[at..at + group_size + 1]
-    var firsts = [u64(0); group_size]
-    for k in 0..group_size {
-      firsts[k] = silence.firsts(group[k], group[k + 1])
-      ones[k] +%= u64(group[k + 1].count_ones())
-    }
-
-    filled = u64(masks.bitmask_x16(k => group[k + 1] != 0))
-    var pending = u64(masks.bitmask_x16(k => firsts[k] != 0))
-    while pending != 0 {
-      k = masks.first_set_bit(pending)
-      pending = masks.clear_first_set_bit(pending)
-      var bits = silence.firsts(group[k], group[k + 1])
-      while bits != 0 {
-        bit = masks.first_set_bit(bits)
-        bits = masks.clear_first_set_bit(bits)
-        second = (at + k) * cell_bits + bit
-        if first < 0 {
-          first = second
-          continue
-        }
-
-        earlier = group[k + 1] & ((u64(1) << bit) - 1)
-        earlier_cells = filled & ((u64(1) << k) - 1)
-        last = if earlier != 0 {
-          last_second(at + k + 1, earlier)
-        } else {
-          position = if earlier_cells != 0 { at + earlier_cells.bit_width() } else { latest }
-          last_second(position, cells[position])
-        }
-
-        if second - last > silence.gap {
-          found.push(Span { first, last, region })
-          first = second
-        }
-      }
-    }
-
-    latest = if filled != 0 { at + filled.bit_width() } else { latest }
-    at += group_size
-  }
-
-  if first >= 0 {
-    found.push(Span { first, last: last_second(latest, cells[latest]), region })
-  }
-
-  cells[1..].fill(0)
-  Int(ones.sum())
-}
-
-inline fn last_second(position: Int, cell: u64) -> Int {
-  (position - 1) * cell_bits + cell.bit_width() - 1
 }

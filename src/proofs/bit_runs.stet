@@ -1,0 +1,398 @@
+part of bit_runs
+
+// Facts about one cell.
+
+spec fn has_bit_within(cell: u64, bit: Int, reach: Int) -> Bool {
+  any earlier in bit - reach..bit { has_bit(cell, earlier) }
+}
+
+spec fn is_smear(smear: u64, cell: u64, reach: Int) -> Bool {
+  every bit in 0..cell_bits {
+    if has_bit(smear, bit) { has_bit_within(cell, bit, reach) }
+  }
+}
+
+proof fn shifted_bit(smear: u64, step: Int, bit: Int) {
+  require 0 <= step < cell_bits, 0 <= bit < cell_bits
+  claim has_bit(smear <<% step, bit) == has_bit(smear, bit - step) by bits
+  claim has_bit(smear | (smear <<% step), bit)
+    == (has_bit(smear, bit) or has_bit(smear, bit - step)) by bits
+}
+
+proof fn smear_starts(cell: u64) {
+  claim is_smear(cell <<% 1, cell, 1)
+
+  prove every bit in 0..cell_bits { has_bit(cell <<% 1, bit) == has_bit(cell, bit - 1) } by {
+    shifted_bit(cell, 1, bit)
+  }
+}
+
+proof fn smear_grows(smear: u64, cell: u64, reach: Int, step: Int) {
+  require 0 <= step < cell_bits
+  claim if is_smear(smear, cell, reach) { is_smear(smear | (smear <<% step), cell, reach + step) }
+
+  prove every bit in 0..cell_bits {
+    has_bit(smear | (smear <<% step), bit) == (has_bit(smear, bit) or has_bit(smear, bit - step))
+  } by {
+    shifted_bit(smear, step, bit)
+  }
+}
+
+proof fn highest_bit(cell: u64) {
+  claim cell == 0 or has_bit(cell, cell.bit_width() - 1) by bits
+  claim every bit in 0..64 { bit < cell.bit_width() or not has_bit(cell, bit) } by bits
+}
+
+proof fn reaches_bit(before: u64, cell: u64, reach: Int, bit: Int) {
+  require 0 <= reach < cell_bits, 0 <= bit < cell_bits
+
+  spec lowest = cell & (0 -% cell)
+  claim if has_bit(lowest, bit) { lowest >= u64(1) << bit } by bits
+  claim if (before >> 1) >> (cell_bits - 1 - reach) >= u64(1) << bit {
+    before != 0 and before.bit_width() - 1 >= bit + cell_bits - reach
+  } by bits
+}
+
+proof fn reaches_lowest(before: u64, cell: u64, reach: Int) {
+  require 0 <= reach < cell_bits
+
+  spec lowest = cell & (0 -% cell)
+  claim every bit in 0..cell_bits {
+    if has_bit(lowest, bit) and (before >> 1) >> (cell_bits - 1 - reach) >= lowest {
+      has_bit_within(before, bit + cell_bits, reach)
+    }
+  } by {
+    reaches_bit(before, cell, reach, bit)
+    highest_bit(before)
+  }
+}
+
+proof fn without_bits(cell: u64, a: u64, b: u64) {
+  claim every bit in 0..64 {
+    has_bit(cell & ~a & ~b, bit)
+      == (has_bit(cell, bit) and not has_bit(a, bit) and not has_bit(b, bit))
+  }
+}
+
+proof fn low_bits(cell: u64, count: Int) {
+  require 0 <= count < 64
+  claim every bit in 0..64 {
+    has_bit(cell & ((u64(1) << count) - 1), bit) == (bit < count and has_bit(cell, bit))
+  }
+}
+
+// Finding the last bit before a second.
+
+// Of `cells[..at + 1]`, the last that has a bit is at `latest`, which is 0 if none has.
+spec fn is_latest(cells: [u64], latest: Int, at: Int) -> Bool {
+  0 <= latest <= at < cells.size
+    and (latest == 0 or cells[latest] != 0)
+    and every position in latest + 1..at + 1 { cells[position] == 0 }
+}
+
+spec fn are_filled(filled: u64, cells: [u64], at: Int) -> Bool {
+  every k in 0..64 {
+    has_bit(filled, k) == (k < group_size and (cells.get(at + k + 1) else 0) != 0)
+  }
+}
+
+// `last` is negative if there's none.
+spec fn is_last_before(cells: [u64], second: Int, last: Int) -> Bool {
+  opaque
+  last < second
+    and (last < 0 or is_set(cells, last))
+    and every later in last + 1..second { not is_set(cells, later) }
+}
+
+proof fn latest_in_group(cells: [u64], latest: Int, at: Int, filled: u64, size: Int) {
+  require is_latest(cells, latest, at), 0 <= size <= group_size, at + size < cells.size
+  require every k in 0..64 {
+    has_bit(filled, k) == (k < size and (cells.get(at + k + 1) else 0) != 0)
+  }
+
+  claim is_latest(cells, if filled != 0 { at + filled.bit_width() } else { latest }, at + size)
+
+  highest_bit(filled)
+  prove every position in at + filled.bit_width() + 1..at + size + 1 { cells[position] == 0 } by {
+    prove not has_bit(filled, position - at - 1)
+  }
+}
+
+proof fn last_in_cell(cells: [u64], at: Int, bit: Int, earlier: u64) {
+  require 0 <= at, at + 1 < cells.size, 0 <= bit < cell_bits, earlier != 0
+  require every j in 0..64 {
+    has_bit(earlier, j) == (j < bit and has_bit(cells[at + 1], j))
+  }
+
+  claim is_last_before(cells, at * cell_bits + bit, at * cell_bits + earlier.bit_width() - 1)
+
+  highest_bit(earlier)
+  last = at * cell_bits + earlier.bit_width() - 1
+  unfold is_set(cells, last)
+  prove every later in last + 1..at * cell_bits + bit { not is_set(cells, later) } by {
+    prove not has_bit(earlier, later % cell_bits)
+    unfold is_set(cells, later)
+  }
+}
+
+proof fn last_in_cells(cells: [u64], latest: Int, at: Int, bit: Int) {
+  require is_latest(cells, latest, at), cells[0] == 0, 0 <= bit < cell_bits
+  require every j in 0..bit { not has_bit(cells.get(at + 1) else 0, j) }
+
+  spec last = (latest - 1) * cell_bits + cells[latest].bit_width() - 1
+  claim is_last_before(cells, at * cell_bits + bit, last)
+
+  highest_bit(cells[latest])
+  zero_has_no_bits()
+  unfold is_set(cells, last)
+  prove every later in last + 1..at * cell_bits + bit { not is_set(cells, later) } by {
+    unfold is_set(cells, later)
+    cases later / cell_bits + 1 == latest, later / cell_bits == at
+  }
+}
+
+// Candidates.
+
+spec fn candidates(cells: [u64], silence: Silence, at: Int) -> u64 {
+  opaque
+  silence.firsts(cells.get(at) else 0, cells.get(at + 1) else 0)
+}
+
+proof fn candidate_is_set(cells: [u64], silence: Silence, at: Int, bit: Int) {
+  require 0 <= at, 0 <= bit < cell_bits, has_bit(candidates(cells, silence, at), bit)
+  claim is_set(cells, at * cell_bits + bit)
+
+  unfold candidates(cells, silence, at)
+  unfold is_set(cells, at * cell_bits + bit)
+}
+
+proof fn others_follow(cells: [u64], silence: Silence, second: Int) {
+  require is_set(cells, second), cells.size > 0, cells[0] == 0
+  require not has_bit(candidates(cells, silence, second / cell_bits), second % cell_bits)
+  claim follows_a_bit(cells, silence.gap, second)
+
+  (at, bit) = (second / cell_bits, second % cell_bits)
+  (before, cell) = (cells.get(at) else 0, cells.get(at + 1) else 0)
+  unfold candidates(cells, silence, at)
+  unfold is_set(cells, second)
+  zero_has_no_bits()
+  prove has_bit_within(cell, bit, silence.reach)
+    or has_bit_within(before, bit + cell_bits, silence.reach)
+  prove every j in 0..64 {
+    if has_bit(cell, j) { is_set(cells, at * cell_bits + j) }
+  }
+
+  prove every j in 0..64 {
+    if has_bit(before, j) { is_set(cells, (at - 1) * cell_bits + j) }
+  }
+}
+
+// How far the search has got.
+
+// The bits before `end` are in the `closed` sessions, or in the open one that starts at `first`.
+spec fn has_reached(
+  end: Int,
+  closed: [Span],
+  first: Int,
+  cells: [u64],
+  silence: Silence,
+  region: Int,
+) -> Bool {
+  opaque
+  if first < 0 {
+    closed.size == 0 and every second in 0..end { not is_set(cells, second) }
+  } else {
+    first < end
+      and is_set(cells, first)
+      and are_separate(closed, silence.gap)
+      and (every span in closed {
+        is_run(span, cells, silence.gap, region) and span.last + silence.gap < first
+      })
+      and (every second in 0..first {
+        if is_set(cells, second) { covers(closed, second) }
+      })
+      and every second in first + 1..end {
+        if is_set(cells, second) { follows_a_bit(cells, silence.gap, second) }
+      }
+  }
+}
+
+proof fn starts(cells: [u64], silence: Silence, region: Int) {
+  claim has_reached(0, [], -1, cells, silence, region)
+}
+
+proof fn skips(
+  from: Int,
+  to: Int,
+  closed: [Span],
+  first: Int,
+  cells: [u64],
+  silence: Silence,
+  region: Int,
+) {
+  require cells.size > 0, cells[0] == 0, 0 <= from <= to
+  require has_reached(from, closed, first, cells, silence, region)
+  require every second in from..to {
+    not has_bit(candidates(cells, silence, second / cell_bits), second % cell_bits)
+  }
+
+  claim has_reached(to, closed, first, cells, silence, region)
+
+  if to > from {
+    skips(from, to - 1, closed, first, cells, silence, region)
+    if is_set(cells, to - 1) { others_follow(cells, silence, to - 1) }
+    unfold has_reached(to - 1, closed, first, cells, silence, region)
+    unfold has_reached(to, closed, first, cells, silence, region)
+  }
+}
+
+proof fn skips_cells(
+  from: Int,
+  to: Int,
+  closed: [Span],
+  first: Int,
+  cells: [u64],
+  silence: Silence,
+  region: Int,
+) {
+  require cells.size > 0, cells[0] == 0, 0 <= from <= to
+  require has_reached(from * cell_bits, closed, first, cells, silence, region)
+  require every at in from..to { candidates(cells, silence, at) == 0 }
+  claim has_reached(to * cell_bits, closed, first, cells, silence, region)
+
+  zero_has_no_bits()
+  skips(from * cell_bits, to * cell_bits, closed, first, cells, silence, region)
+}
+
+proof fn skips_bits(
+  at: Int,
+  from: Int,
+  to: Int,
+  closed: [Span],
+  first: Int,
+  cells: [u64],
+  silence: Silence,
+  region: Int,
+) {
+  require cells.size > 0, cells[0] == 0, 0 <= at, 0 <= from <= to <= cell_bits
+  require has_reached(at * cell_bits + from, closed, first, cells, silence, region)
+  require every bit in from..to { not has_bit(candidates(cells, silence, at), bit) }
+  claim has_reached(at * cell_bits + to, closed, first, cells, silence, region)
+
+  skips(at * cell_bits + from, at * cell_bits + to, closed, first, cells, silence, region)
+}
+
+proof fn opens(
+  second: Int,
+  closed: [Span],
+  first: Int,
+  cells: [u64],
+  silence: Silence,
+  region: Int,
+) {
+  require first < 0,
+    is_set(cells, second),
+    has_reached(second, closed, first, cells, silence, region)
+  claim has_reached(second + 1, closed, second, cells, silence, region)
+}
+
+proof fn measures(
+  second: Int,
+  last: Int,
+  closed: [Span],
+  first: Int,
+  cells: [u64],
+  silence: Silence,
+  region: Int,
+) {
+  require first >= 0, has_reached(second, closed, first, cells, silence, region)
+  require is_last_before(cells, second, last)
+  claim first <= last
+  claim if second - last <= silence.gap {
+    has_reached(second + 1, closed, first, cells, silence, region)
+  }
+
+  unfold has_reached(second, closed, first, cells, silence, region)
+  unfold is_last_before(cells, second, last)
+}
+
+// A silent second in a session follows the same bit that the next set one does.
+proof fn silences_follow(cells: [u64], gap: Int, second: Int, last: Int) {
+  require second <= last, is_set(cells, last)
+  require every later in second..last + 1 {
+    if is_set(cells, later) { follows_a_bit(cells, gap, later) }
+  }
+
+  decreases last - second
+  claim follows_a_bit(cells, gap, second)
+
+  if not is_set(cells, second) { silences_follow(cells, gap, second + 1, last) }
+}
+
+proof fn is_whole(end: Int, span: Span, closed: [Span], cells: [u64], silence: Silence) {
+  require has_reached(end, closed, span.first, cells, silence, span.region)
+  require is_last_before(cells, end, span.last)
+
+  spec all = closed + [span]
+  claim are_separate(all, silence.gap)
+  claim every each in all {
+    is_run(each, cells, silence.gap, span.region) and each.last <= span.last
+  }
+
+  claim every second in 0..end {
+    if is_set(cells, second) { covers(all, second) }
+  }
+
+  unfold has_reached(end, closed, span.first, cells, silence, span.region)
+  unfold is_last_before(cells, end, span.last)
+  prove every second in span.first + 1..span.last + 1 {
+    follows_a_bit(cells, silence.gap, second)
+  } by {
+    silences_follow(cells, silence.gap, second, span.last)
+  }
+
+  prove is_run(span, cells, silence.gap, span.region)
+}
+
+proof fn closes(second: Int, span: Span, closed: [Span], cells: [u64], silence: Silence) {
+  require has_reached(second, closed, span.first, cells, silence, span.region)
+  require is_last_before(cells, second, span.last), is_set(cells, second)
+  require second - span.last > silence.gap
+  claim has_reached(second + 1, closed + [span], second, cells, silence, span.region)
+
+  is_whole(second, span, closed, cells, silence)
+  unfold has_reached(second + 1, closed + [span], second, cells, silence, span.region)
+}
+
+pub proof fn is_within(cells: [u64], second: Int) {
+  claim if is_set(cells, second) { 0 <= second < (cells.size - 1) * cell_bits }
+
+  zero_has_no_bits()
+}
+
+proof fn ends(span: Span, closed: [Span], cells: [u64], silence: Silence) {
+  spec end = (cells.size - 1) * cell_bits
+
+  require has_reached(end, closed, span.first, cells, silence, span.region)
+  require is_last_before(cells, end, span.last)
+
+  claim are_runs(closed + [span], cells, silence.gap, span.region)
+
+  is_whole(end, span, closed, cells, silence)
+  prove every second in end..cells.size * cell_bits { not is_set(cells, second) } by {
+    is_within(cells, second)
+  }
+}
+
+proof fn ends_empty(closed: [Span], first: Int, cells: [u64], silence: Silence, region: Int) {
+  spec end = (cells.size - 1) * cell_bits
+
+  require first < 0, has_reached(end, closed, first, cells, silence, region)
+
+  claim closed.size == 0, are_runs([], cells, silence.gap, region)
+
+  unfold has_reached(end, closed, first, cells, silence, region)
+  prove every second in end..cells.size * cell_bits { not is_set(cells, second) } by {
+    is_within(cells, second)
+  }
+}
