@@ -8,7 +8,7 @@ import ./rules {
   starts_session, tunes_in, was_heard_before, watches_through,
 }
 
-part proofs/sessions
+part proofs/sessions, proofs/devices
 
 // The most seconds that may pass from one of a session's heartbeats to the next.
 pub type Gap = Int where it >= 0
@@ -116,24 +116,35 @@ fn span_of(first: Word, last: Word) -> Span {
   Span { first: second_of(first), last: second_of(last), region: region_of(first) }
 }
 
-// `sessions[from..]` are one device's, found for each of its regions apart. This joins those that
-// are really one session, in the region of its first heartbeat.
-pub fn join_regions(edit sessions: List<Span>, from: Size, gap: Gap) {
-  require from < sessions.size
+// Takes one device's sessions, found for each of its regions apart, and joins those that are really
+// one, in the region of its first heartbeat. Returns how many that leaves, at the front.
+pub fn join_regions(edit sessions: [Span], gap: Gap, own: ProofOnly<List<Word>>) -> Size {
+  require sessions.size > 0
+  proved require are_unbroken(sessions, own, gap)
+  claim result <= sessions.size and are_sessions(sessions[..result], own, gap)
 
-  sessions[from..].sort_by(session => (session.first, session.region))
-  var latest = from
-  for i in from + 1..sessions.size {
+  sessions.sort_by(session => (session.first, session.region))
+  spec sorted = sessions
+  prove are_unbroken(sorted, own, gap)
+  var latest = 0
+  for i in 1..sessions.size {
+    invariant 0 <= latest < i, every k in i..sessions.size { sessions[k] == sorted[k] }
+    invariant are_joined(sessions[..latest + 1], sorted, i, own, gap)
+
     session = sessions[i]
+    spec joined = sessions[..latest + 1]
     if session.first - sessions[latest].last <= gap {
       sessions[latest].last = max(sessions[latest].last, session.last)
+      proof joins_the_latest(joined, sessions[..latest + 1], sorted, i, own, gap)
     } else {
       latest += 1
       sessions[latest] = session
+      prove sessions[..latest + 1] == joined + [session]
     }
   }
 
-  sessions.truncate(latest + 1)
+  proof all_are_joined(sessions[..latest + 1], sorted, own, gap)
+  latest + 1
 }
 
 // Fills `stretches` with a viewer's stretches, in order of time. Sessions that overlap or touch
@@ -181,6 +192,29 @@ fn add_session(edit stretches: List<Span>, session: Span) {
 }
 
 // The terms that the claims use.
+
+// The spans are exactly the sessions of one device's heartbeats. No silence within one exceeds the
+// gap, and every silence between two does.
+pub spec fn are_sessions(spans: [Span], own: [Word], gap: Int) -> Bool {
+  are_unbroken(spans, own, gap) and are_separate(spans, gap)
+}
+
+pub spec fn are_unbroken(spans: [Span], own: [Word], gap: Int) -> Bool {
+  (every span in spans { is_unbroken(span, own, gap) })
+    and every word in own { is_held(spans, second_of(word), region_of(word)) }
+}
+
+// The span goes from a heartbeat to a heartbeat, and the gap never passes without one.
+pub spec fn is_unbroken(span: Span, own: [Word], gap: Int) -> Bool {
+  opaque
+  begins_with_heartbeat(span, own)
+    and (any word in own { second_of(word) == span.last })
+    and every second in span.first + 1..span.last + 1 { follows_heartbeat(own, gap, second) }
+}
+
+pub spec fn follows_heartbeat(own: [Word], gap: Int, second: Int) -> Bool {
+  any word in own { second - gap <= second_of(word) < second }
+}
 
 // The spans cover just the seconds that the viewer is watching, and each has the region of a
 // heartbeat in its first second. No heartbeat is left out, or passed over for a later region.

@@ -33,6 +33,8 @@ pub spec fn Shards.heartbeats(self) -> [Word] {
   if @records is some(records) { @words.heartbeats + records.heartbeats } else { @words.heartbeats }
 }
 
+pub spec fn heartbeats_in(parts: [Shards]) -> [Word] { parts.flat_map(part => part.heartbeats()) }
+
 pub fn Shards.format(self) -> Format? { @records?.format }
 
 // The sample only decides how few bits the heartbeats are kept in.

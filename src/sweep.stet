@@ -4,12 +4,15 @@
 // and -1 just after it stops. A viewer is in only one shard, and the threads' arrays are combined
 // by adding integers, so it makes no difference which thread had which shard.
 import sorted/numbers
-import ./compact { Key }
+import ./compact { Key, in_shard }
 import ./event { Event }
-import ./heartbeat { Word, viewer_of }
+import ./heartbeat { Word, second_of, viewer_of }
+import ./kept_records { Records }
+import ./kept_words { Words }
+import ./pages { page_of, pages_before }
 import ./prefix_sum
 import ./sessions { Gap, Span }
-import ./shards { Shards }
+import ./shards { Shards, heartbeats_in }
 import ./staging { Shard, page_size, shard_count }
 import ./timelines { Timelines, TooSparse }
 import ./turns { Threads }
@@ -51,22 +54,52 @@ fn Sweeper.sweep(edit self, parts: [Shards], shard: Shard) {
 
 // This and `sweep_sorted` return the number of different heartbeats.
 fn Sweeper.sweep_timelines(edit self, parts: [Shards], shard: Shard, size: Size) -> Size {
-  @timelines.reset(size)
-  for part in parts {
-    for number in 0..part.words.page_count(shard) {
-      @timelines.add_words(part.words.page(shard, number), part.words.upcoming(shard, number))
-    }
-
-    records = part.records else continue
-    var keys = [Key(0); page_size], seconds = [u32(0); page_size]
-    for number in 0..records.page_count(shard) {
-      count = records.read(shard, number, edit keys, edit seconds)
-      upcoming = records.upcoming(shard, number)
-      @timelines.add_records(records.format, shard, keys[..count], seconds[..count], upcoming)
-    }
-  }
-
+  mark_shard(edit @timelines, parts, shard, size)
   @timelines.each_viewer(@gap, (edit found) => @tally.add_sessions(edit found))
+}
+
+fn mark_shard(edit timelines: Timelines, parts: [Shards], shard: Shard, size: Size) {
+  require parts.all(part => part.event.seconds == timelines.seconds)
+  claim if succeeds { timelines.marked == in_shard(heartbeats_in(parts), shard) }
+
+  timelines.reset(shard, parts[0].format(), size)
+  for done, part in parts {
+    invariant timelines.marked == in_shard(heartbeats_in(parts[..done]), shard)
+
+    mark_words(edit timelines, part.words)
+    if part.records is some(records) { mark_records(edit timelines, records) }
+    prove heartbeats_in(parts[..done + 1]) == heartbeats_in(parts[..done]) + part.heartbeats()
+  }
+}
+
+fn mark_words(edit timelines: Timelines, words: Words) {
+  proved require every word in words.heartbeats { second_of(word) < timelines.seconds }
+  spec own = in_shard(words.heartbeats, old timelines.shard)
+  claim if succeeds { timelines.marked == old timelines.marked + own }
+
+  shard = timelines.shard
+  for number in 0..words.page_count(shard) {
+    invariant timelines.marked == old timelines.marked + pages_before(own, number)
+
+    timelines.add_words(words.page(shard, number), words.upcoming(shard, number))
+  }
+}
+
+fn mark_records(edit timelines: Timelines, records: Records) {
+  require timelines.format == records.format
+  proved require every word in records.heartbeats { second_of(word) < timelines.seconds }
+  spec own = in_shard(records.heartbeats, old timelines.shard)
+  claim if succeeds { timelines.marked == old timelines.marked + own }
+
+  shard = timelines.shard
+  var keys = [Key(0); page_size], seconds = [u32(0); page_size]
+  for number in 0..records.page_count(shard) {
+    invariant timelines.marked == old timelines.marked + pages_before(own, number)
+
+    size = records.read(shard, number, edit keys, edit seconds)
+    upcoming = records.upcoming(shard, number)
+    timelines.add_records(keys[..size], seconds[..size], proof_only(page_of(own, number)), upcoming)
+  }
 }
 
 fn Sweeper.sweep_sorted(edit self, parts: [Shards], shard: Shard) -> Size {

@@ -6,9 +6,11 @@
 import ./bit_runs { Silence, cell_bits, group_size }
 import ./compact { Format, Key, max_keys }
 import ./event { Length }
-import ./heartbeat { Word, is_same_player, player_of, region_of, second_of, source_of, viewer_of }
-import ./sessions { Gap, Span }
+import ./heartbeat { Word, player_of, region_of, second_of, source_of, viewer_of }
+import ./sessions { Gap, Span, are_all_sessions, are_sessions, are_unbroken, is_one_device }
 import ./staging { Shard }
+
+part proofs/timelines
 
 // Past either of these, the timelines would cost more than a sort.
 const max_cells_per_heartbeat = 2
@@ -26,8 +28,12 @@ const no_start: Start = max_cells * cell_bits  // It's past the end of the cells
 // that has a timeline, and two quicker tables stand in front of it: `by_key` for records, and
 // `recent` for words.
 pub type Timelines {
+  pub readonly seconds: Length,
+  pub readonly shard: Shard = 0,
+  pub readonly format: Format? = none,
+  pub readonly marked: ProofOnly<List<Word>> = proof_only([]),
   length: Size,  // It's in cells, and leaves the last one empty.
-  cells: List<u64> = [],
+  cells: List<u64> = List.filled(group_size, 0),
   used: Size = group_size,  // The first timeline needs an empty cell before it too.
   limit: Size = 0,
   starts: Map<Word, Start> = Map(),
@@ -35,6 +41,15 @@ pub type Timelines {
   keys_in_use: List<Key> = [],
   recent: List<Recent> = [],
 }
+  claim @length % group_size == 0, @seconds <= (@length - 1) * cell_bits
+  claim group_size <= @used <= @cells.size <= max_cells, @limit <= max_cells
+  claim are_laid_out(@starts, @length, @used), are_sources_of(@starts, @marked)
+  claim every word in @marked { second_of(word) < @seconds }
+  // Each heartbeat's bit is set in its source's timeline, and no other bit is.
+  claim show(@cells, @used, @starts, @marked)
+  // Neither table is ever stale.
+  claim are_keys_right(@by_key, @keys_in_use, @starts, @format, @shard)
+  claim are_recent_right(@recent, @starts)
 
 // Each source has one place in `recent`, which others may share.
 data Recent { source: Word, start: Start }
@@ -47,55 +62,113 @@ inline fn recent_place(source: Word) -> Int {
 }
 
 pub fn Timelines.new(seconds: Length) -> Timelines {
-  Timelines { length: (seconds.ceil_div(cell_bits) + 1).round_up(group_size) }
+  claim result.seconds == seconds
+
+  Timelines { seconds, length: (seconds.ceil_div(cell_bits) + 1).round_up(group_size) }
 }
 
 // Drops all the timelines, and gets ready for a shard of this many heartbeats.
-pub fn Timelines.reset(edit self, heartbeats: Size) {
-  for _, start in @starts { @cells[start / cell_bits..][..@length].fill(0) }
-  @forget_sources()
-  @used = group_size
+pub fn Timelines.reset(edit self, shard: Shard, format: Format?, heartbeats: Size) {
+  claim @marked.size == 0, @shard == shard, @format == format
+
+  forget_recent(edit @recent, @starts)
+  forget_keys(edit @by_key, @keys_in_use)
+  @keys_in_use.clear()
+  @starts.clear()
+  @cells[..group_size].fill(0)
+  (@shard, @format, @used, @marked) = (shard, format, group_size, proof_only([]))
   @limit = min(max_cells_per_heartbeat * heartbeats, max_cells)
+  proof show_nothing(@cells, @starts)
 }
 
-fn Timelines.forget_sources(edit self) {
-  if not @recent.is_empty() {
-    for source, _ in @starts { @recent[recent_place(source)] = nothing_recent }
+fn forget_recent(edit recent: [Recent], starts: Map<Word, Start>) {
+  proved require are_recent_right(recent, starts)
+  claim every each in recent { each == nothing_recent }
+
+  if recent.is_empty() { return }
+  for source, _ in starts {
+    invariant every place, each in recent {
+      each == nothing_recent or (_rest.has(each.source) and recent_place(each.source) == place)
+    }
+
+    recent[recent_place(source)] = nothing_recent
+  }
+}
+
+fn forget_keys(edit by_key: [Start], keys: [Key]) {
+  claim every key, start in by_key {
+    start == no_start or (start == (old by_key)[key] and not keys.any(each => each == key))
   }
 
-  for key in @keys_in_use { @by_key[key] = no_start }
-  @starts.clear()
-  @keys_in_use.clear()
+  for key in keys { by_key[key] = no_start }
 }
 
-fn Timelines.start_of(edit self, source: Word) -> Start {
-  if @starts.get(source) is some(known) { return known }
-  if @used + @length > @limit { fail TooSparse {} }
-  start = Start(@used * cell_bits)
-  @used += @length
-  @cells.grow_to(@used, 0)
-  @starts[source] = start
+// Marks a heartbeat that the tables don't know, and returns its timeline, which may be new.
+fn Timelines.add_one(edit self, word: Word) -> Start {
+  proved require second_of(word) < @seconds
+  claim if succeeds {
+    @marked == old @marked + [word] and @starts.get(source_of(word)) == result
+  }
+
+  source = source_of(word)
+  start = @starts.get(source) else {
+    if @used + @length > @limit { fail TooSparse {} }
+    fresh = Start(@used * cell_bits)
+    @cells.grow_to(@used + @length, 0)
+    @cells[@used..@used + @length].fill(0)
+    @used += @length
+    @starts[source] = fresh
+    proof show_another(
+      old @cells,
+      @cells,
+      old @used,
+      @length,
+      old @starts,
+      @starts,
+      @marked,
+      source,
+    )
+    fresh
+  }
+
+  spec before = @cells
+  _ = mark(edit @cells, start + second_of(word))
+  proof show_more(before, @cells, @used, @starts, @marked, [word])
+  @marked = proof_only(@marked + [word])
   start
 }
 
-// Marks some of a shard's records, and meanwhile fetches `upcoming` into the cache. All of a
-// shard's records have to be in one format.
+// Marks some of the shard's records, and meanwhile fetches `upcoming` into the cache.
 pub fn Timelines.add_records(
   edit self,
-  format: Format,
-  shard: Shard,
   keys: [Key],
   seconds: [u32],
+  words: ProofOnly<List<Word>>,
   upcoming: [u32] = [],
 ) {
+  proved require @format is some(format) and format.stand_for(@shard, keys, seconds, words)
+  proved require every word in words { second_of(word) < @seconds }
+  claim if succeeds { @marked == old @marked + words }
+
   if keys.is_empty() { return }
   @by_key.grow_to(max_keys, no_start)
   var at = 0
   loop {
+    invariant 0 <= at <= words.size, @marked == old @marked + words[..at], @by_key.size == max_keys
+
+    spec (before, from) = (@cells, at)
     at = mark_records(edit @cells, @by_key, keys, seconds, at, upcoming)
+    prove every i in from..at { place_of(@starts, words[i]) == @by_key[keys[i]] + seconds[i] }
+    proof show_more(before, @cells, @used, @starts, @marked, words[from..at])
+    @marked = proof_only(@marked + words[from..at])
+
     key = keys.get(at) else return
-    @by_key[key] = @start_of(format.word(shard, key, second: 0))
+    format = @format else panic("records have a format")
+    word = format.word(@shard, key, seconds[at])
+    proof heartbeat.sources_and_seconds(word, words[at])
+    @by_key[key] = @add_one(word)
     @keys_in_use.push(key)
+    at += 1
   }
 }
 
@@ -109,24 +182,53 @@ simd fn mark_records(
   upcoming: [u32],
 ) -> Size {
   require by_key.size == max_keys, from <= keys.size <= seconds.size
+  claim from <= result <= keys.size
+  claim every i in from..result { by_key[keys[i]] + seconds[i] < cells.size * cell_bits }
+  claim every bit in 0..cells.size * cell_bits {
+    is_marked(cells, bit)
+      == (is_marked(old cells, bit)
+        or any i in from..result { by_key[keys[i]] + seconds[i] == bit })
+  }
 
   find_unrolled(
     from,
     keys.size,
     at => upcoming.prefetch(at),
-    i => { not mark(edit cells, Int(by_key[keys[i]]) + seconds[i]) },
+    next => {
+      invariant every i in from..next { by_key[keys[i]] + seconds[i] < cells.size * cell_bits }
+      invariant every bit in 0..cells.size * cell_bits {
+        is_marked(cells, bit)
+          == (is_marked(old cells, bit)
+            or any i in from..next { by_key[keys[i]] + seconds[i] == bit })
+      }
+
+      not mark(edit cells, Int(by_key[keys[next]]) + seconds[next])
+    },
   )
 }
 
-// Marks heartbeats that the event allows, and meanwhile fetches `upcoming` into the cache.
+// Marks some of the shard's words, and meanwhile fetches `upcoming` into the cache.
 pub fn Timelines.add_words(edit self, words: [Word], upcoming: [Word] = []) {
+  proved require every word in words { second_of(word) < @seconds }
+  claim if succeeds { @marked == old @marked + words }
+
   if words.is_empty() { return }
   @recent.grow_to(1 << recent_bits, nothing_recent)
   var at = 0
   loop {
+    invariant 0 <= at <= words.size, @marked == old @marked + words[..at]
+    invariant @recent.size == 1 << recent_bits
+
+    spec (before, from) = (@cells, at)
     at = mark_words(edit @cells, @recent, words, at, upcoming)
-    source = source_of(words.get(at) else return)
-    @recent[recent_place(source)] = Recent { source, start: @start_of(source) }
+    prove every i in from..at { place_of(@starts, words[i]) == recent_bit(@recent, words[i]) }
+    proof show_more(before, @cells, @used, @starts, @marked, words[from..at])
+    @marked = proof_only(@marked + words[from..at])
+
+    word = words.get(at) else return
+    source = source_of(word)
+    @recent[recent_place(source)] = Recent { source, start: @add_one(word) }
+    at += 1
   }
 }
 
@@ -139,21 +241,42 @@ simd fn mark_words(
   upcoming: [Word],
 ) -> Size {
   require recent.size == 1 << recent_bits, from <= words.size
+  claim from <= result <= words.size
+  claim every i in from..result { 0 <= recent_bit(recent, words[i]) < cells.size * cell_bits }
+  claim every bit in 0..cells.size * cell_bits {
+    is_marked(cells, bit)
+      == (is_marked(old cells, bit)
+        or any i in from..result { recent_bit(recent, words[i]) == bit })
+  }
 
   find_unrolled(
     from,
     words.size,
     at => upcoming.prefetch(at),
-    i => {
-      found = recent[recent_place(source_of(words[i]))]
-      found.source != source_of(words[i]) or not mark(edit cells, found.start + second_of(words[i]))
+    next => {
+      invariant every i in from..next { 0 <= recent_bit(recent, words[i]) < cells.size * cell_bits }
+      invariant every bit in 0..cells.size * cell_bits {
+        is_marked(cells, bit)
+          == (is_marked(old cells, bit)
+            or any i in from..next { recent_bit(recent, words[i]) == bit })
+      }
+
+      word = words[next]
+      found = recent[recent_place(source_of(word))]
+      found.source != source_of(word) or not mark(edit cells, found.start + second_of(word))
     },
   )
 }
 
 // Sets the bit, or returns false if it's past the end.
 inline fn mark(edit cells: [u64], bit: Size) -> Bool {
+  claim result == (bit < cells.size * cell_bits)
+  claim every other in 0..cells.size * cell_bits {
+    is_marked(cells, other) == (is_marked(old cells, other) or other == bit)
+  }
+
   if bit / cell_bits >= cells.size { return false }
+  proof set_bit_if(cells[bit / cell_bits], bit % cell_bits, true)
   cells[bit / cell_bits] |= u64(1) << (bit % cell_bits)
   true
 }
@@ -164,7 +287,7 @@ inline fn find_unrolled(
   from: Size,
   end: Size,
   before_eight: fn(Size),
-  stops: fn(Size) -> Bool,
+  stops: fn(Int) -> Bool,
 ) -> Size {
   var at = from
   while at + 8 <= end {
@@ -180,29 +303,159 @@ inline fn find_unrolled(
   at
 }
 
+type Source = MapEntry<Word, Start>
+
 // Calls `visit` once for each viewer, with the sessions of all their devices. Returns the number of
-// different heartbeats. It leaves no timelines.
-pub fn Timelines.each_viewer(edit self, gap: Gap, visit: fn(edit [Span])) -> Size {
+// different heartbeats.
+pub fn Timelines.each_viewer(self, gap: Gap, visit: fn(edit [Span])) -> Size {
+  sources = @sources()
+  silence = Silence.of(gap)
+  var found = List<Span>(), different = 0, at = 0
+  while at < sources.size {
+    end = viewer_end(sources, at)
+    different += @find_viewer(sources[at..end], silence, edit found)
+    visit(edit found)
+    at = end
+  }
+
+  different
+}
+
+// Lists the sources, with each viewer's together, and within those each device's.
+fn Timelines.sources(self) -> List<Source> {
+  claim are_in_order(result, @starts)
+  claim every key, _ in @starts {
+    any source in result { source.key == key }
+  }
+
   var sources = @starts.entry_list()
   sources.sort_by_int(source => player_of(source.key))
-  @forget_sources()
+  sources
+}
 
-  silence = Silence.of(gap)
-  var found = List<Span>(), different = 0, player_start = 0, player_sessions = 0
-  for i, source in sources {
-    edit timeline = @cells[source.value / cell_bits - 1..][..@length + 1]
-    different += bit_runs.find(timeline, silence, region_of(source.key), edit found)
-    timeline.fill(0)
+// These two return the position just after the sources that go with the one at `start`.
+fn viewer_end(sources: [Source], start: Size) -> Size {
+  require start < sources.size
+  claim start < result <= sources.size
+  claim every i in start..result { viewer_of(sources[i].key) == viewer_of(sources[start].key) }
+  claim result == sources.size or viewer_of(sources[result].key) != viewer_of(sources[start].key)
 
-    next = sources.get(i + 1)?.key
-    if next is some(other) and is_same_player(other, source.key) { continue }
-    if i > player_start { sessions.join_regions(edit found, player_sessions, gap) }
-    if next.map(other => viewer_of(other)) != viewer_of(source.key) {
-      visit(edit found)
-      found.clear()
+  var end = start + 1
+  while end < sources.size and viewer_of(sources[end].key) == viewer_of(sources[start].key) {
+    end += 1
+  }
+
+  end
+}
+
+fn device_end(sources: [Source], start: Size) -> Size {
+  require start < sources.size
+  claim start < result <= sources.size
+  claim every i in start..result { player_of(sources[i].key) == player_of(sources[start].key) }
+  claim result == sources.size or player_of(sources[result].key) != player_of(sources[start].key)
+
+  var end = start + 1
+  while end < sources.size and player_of(sources[end].key) == player_of(sources[start].key) {
+    end += 1
+  }
+
+  end
+}
+
+// Fills `found` with one viewer's sessions. This and the next two return how many different
+// heartbeats there were.
+fn Timelines.find_viewer(
+  self,
+  sources: [Source],
+  silence: Silence,
+  edit found: List<Span>,
+) -> Size {
+  proved require are_in_order(sources, @starts)
+  proved require every source in sources { viewer_of(source.key) == viewer_of(sources[0].key) }
+  claim are_all_sessions(found, from_sources(@marked, sources), silence.gap)
+
+  found.clear()
+  proof sessions.no_devices(silence.gap)
+  var different = 0, at = 0
+  while at < sources.size {
+    invariant 0 <= at <= sources.size
+    invariant at == 0
+      or at == sources.size
+      or player_of(sources[at - 1].key) < player_of(sources[at].key)
+    invariant are_all_sessions(found, from_sources(@marked, sources[..at]), silence.gap)
+
+    spec before = found
+    end = device_end(sources, at)
+    different += @find_device(sources[at..end], silence, edit found)
+    proof {
+      next_device(@marked, @starts, sources, at, end)
+      (own, more) = (from_sources(@marked, sources[..at]), from_sources(@marked, sources[at..end]))
+      sessions.another_device(before, own, found[before.size..], more, silence.gap)
+      prove found == before + found[before.size..]
     }
 
-    (player_start, player_sessions) = (i + 1, found.size)
+    at = end
+  }
+
+  different
+}
+
+// Adds one device's sessions to `found`.
+inline fn Timelines.find_device(
+  self,
+  sources: [Source],
+  silence: Silence,
+  edit found: List<Span>,
+) -> Size {
+  proved require sources.size > 0,
+    every source in sources { @starts.get(source.key) == source.value }
+  claim (old found).is_prefix_of(found)
+  claim are_sessions(found[(old found).size..], from_sources(@marked, sources), silence.gap)
+
+  first = found.size
+  if sources.size == 1 {
+    prove from_sources(@marked, sources) == from_source(@marked, sources[0].key)
+    return @find_source(sources[0], silence, edit found)
+  }
+
+  var different = 0
+  for i, source in sources {
+    invariant (old found).is_prefix_of(found)
+    invariant are_unbroken(found[first..], from_sources(@marked, sources[..i]), silence.gap)
+
+    spec before = found
+    different += @find_source(source, silence, edit found)
+    proof {
+      (own, more) = (from_sources(@marked, sources[..i]), from_source(@marked, source.key))
+      sessions.another_region(before[first..], own, found[before.size..], more, silence.gap)
+      prove found[first..] == before[first..] + found[before.size..]
+      prove from_sources(@marked, sources[..i + 1]) == own + more
+    }
+  }
+
+  spec own = from_sources(@marked, sources)
+  count = sessions.join_regions(edit found[first..], silence.gap, proof_only(own))
+  found.truncate(first + count)
+  different
+}
+
+// Adds the sessions that one source would have by itself to `found`.
+inline fn Timelines.find_source(
+  self,
+  source: Source,
+  silence: Silence,
+  edit found: List<Span>,
+) -> Size {
+  proved require @starts.get(source.key) == source.value
+  claim (old found).is_prefix_of(found)
+  claim are_sessions(found[(old found).size..], from_source(@marked, source.key), silence.gap)
+
+  timeline = @cells[source.value / cell_bits - 1..][..@length + 1]
+  different = bit_runs.find(timeline, silence, region_of(source.key), edit found)
+  proof {
+    shows_source(self, source.key, source.value, timeline)
+    own = from_source(@marked, source.key)
+    runs_are_sessions(found[(old found).size..], timeline, own, silence.gap, region_of(source.key))
   }
 
   different

@@ -10,15 +10,14 @@ fn in_order(spans: [Span]) -> List<(Int, Int, Int)> {
 }
 
 fn Timelines.found(edit self, words: [Word], gap: Gap) -> Found {
-  @reset(max_cells)
-
   // Every other heartbeat goes in as a record, if it can.
   event = Event { seconds: max_seconds, regions: ["A", "B", "C"] }
   format = Format.choose(event, [word_at(0, device: 1)]) else panic("one heartbeat has a format")
+  @reset(1, format, max_cells)
   for i, word in words {
     var shards = [Shard(0)], records = [u32(0)]
     if format.encode([word], edit shards, edit records) and i % 2 == 0 and shards[0] == 1 {
-      @add_records(format, 1, [format.key(records[0])], [format.second(records[0])])
+      @add_records([format.key(records[0])], [format.second(records[0])], proof_only([word]))
     } else {
       @add_words([word])
     }
@@ -86,7 +85,7 @@ test "timelines find what sorting finds, however dense they are" (seed: Int, gap
 
 test "a sparse shard is refused, and leaves nothing behind" {
   var timelines = Timelines.new(100)
-  timelines.reset(30)
+  timelines.reset(0, none, 30)
   expect timelines.add_words(List.filled_by(30, i => word_at(i, u32(i)))) fails TooSparse {}
   expect timelines.found([word_at(50)], 30) == Found { sessions: [[(50, 50, 0)]], different: 1 }
 }

@@ -1,0 +1,279 @@
+part of timelines
+
+// What the cells hold.
+
+spec fn is_marked(cells: [u64], bit: Int) -> Bool {
+  opaque
+  bit >= 0 and has_bit(cells.get(bit / cell_bits) else 0, bit % cell_bits)
+}
+
+spec fn place_of(starts: Map<Word, Start>, word: Word) -> Int {
+  if starts.get(source_of(word)) is some(start) { start + second_of(word) } else { -1 }
+}
+
+spec fn show(cells: [u64], used: Int, starts: Map<Word, Start>, marked: [Word]) -> Bool {
+  opaque
+  every bit in 0..used * cell_bits {
+    is_marked(cells, bit) == any word in marked { place_of(starts, word) == bit }
+  }
+}
+
+// The timelines are within the cells that are used, and don't overlap.
+spec fn are_laid_out(starts: Map<Word, Start>, length: Int, used: Int) -> Bool {
+  every source, start in starts {
+    start % cell_bits == 0
+      and group_size * cell_bits <= start <= (used - length) * cell_bits
+      and every other, other_start in starts {
+        other == source or (Int(start) - other_start).abs() >= length * cell_bits
+      }
+  }
+}
+
+spec fn are_sources_of(starts: Map<Word, Start>, marked: [Word]) -> Bool {
+  (every word in marked { starts.has(source_of(word)) }) and every source, _ in starts {
+    any word in marked { source_of(word) == source }
+  }
+}
+
+proof fn show_nothing(cells: [u64], starts: Map<Word, Start>) {
+  require cells.size >= group_size, every at in 0..group_size { cells[at] == 0 }
+  claim show(cells, group_size, starts, [])
+
+  zero_has_no_bits()
+  prove every bit in 0..group_size * cell_bits { not is_marked(cells, bit) }
+}
+
+proof fn show_more(
+  before: [u64],
+  after: [u64],
+  used: Int,
+  starts: Map<Word, Start>,
+  marked: [Word],
+  more: [Word],
+) {
+  require show(before, used, starts, marked)
+  require every bit in 0..used * cell_bits {
+    is_marked(after, bit)
+      == (is_marked(before, bit) or any word in more { place_of(starts, word) == bit })
+  }
+
+  claim show(after, used, starts, marked + more)
+}
+
+proof fn show_another(
+  before: [u64],
+  after: [u64],
+  used: Int,
+  length: Int,
+  old_starts: Map<Word, Start>,
+  starts: Map<Word, Start>,
+  marked: [Word],
+  source: Word,
+) {
+  require show(before, used, old_starts, marked),
+    0 <= used <= before.size,
+    0 <= length,
+    used + length <= after.size
+  require every at in 0..used { after[at] == before[at] }
+  require every at in used..used + length { after[at] == 0 }
+  require every word in marked {
+    source_of(word) != source
+      and place_of(starts, word) == place_of(old_starts, word) < used * cell_bits
+  }
+
+  claim show(after, used + length, starts, marked)
+
+  zero_has_no_bits()
+  prove every bit in 0..(used + length) * cell_bits {
+    is_marked(after, bit) == (bit < used * cell_bits and is_marked(before, bit))
+  }
+}
+
+// The two tables.
+
+spec fn are_keys_right(
+  by_key: [Start],
+  keys_in_use: [Key],
+  starts: Map<Word, Start>,
+  format: Format?,
+  shard: Shard,
+) -> Bool {
+  (by_key.size == 0 or by_key.size == max_keys) and every key, start in by_key {
+    start == no_start
+      or (keys_in_use.any(each => each == key) and every word: Word {
+        if format is some(chosen) and chosen.is_key_of(shard, Key(key), word) {
+          starts.get(source_of(word)) == start
+        }
+      })
+  }
+}
+
+spec fn are_recent_right(recent: [Recent], starts: Map<Word, Start>) -> Bool {
+  (recent.size == 0 or recent.size == 1 << recent_bits) and every place, each in recent {
+    each == nothing_recent
+      or (starts.get(each.source) == each.start and recent_place(each.source) == place)
+  }
+}
+
+// The bit that `recent` gives a heartbeat, or -1.
+spec fn recent_bit(recent: [Recent], word: Word) -> Int {
+  found = recent.get(recent_place(source_of(word))) else return -1
+  if found.source == source_of(word) { found.start + second_of(word) } else { -1 }
+}
+
+// Reading the timelines.
+
+spec fn from_source(marked: [Word], source: Word) -> [Word] {
+  marked.filter(word => source_of(word) == source)
+}
+
+spec fn from_sources(marked: [Word], sources: [Source]) -> [Word] {
+  sources.flat_map(source => from_source(marked, source.key))
+}
+
+spec fn are_in_order(sources: [Source], starts: Map<Word, Start>) -> Bool {
+  (every source in sources { starts.get(source.key) == source.value })
+    and every j in 0..sources.size {
+      every i in 0..j { player_of(sources[i].key) <= player_of(sources[j].key) }
+    }
+}
+
+proof fn source_has_fields(word: Word) {
+  claim viewer_of(source_of(word)) == viewer_of(word) by bits
+  claim player_of(source_of(word)) == player_of(word) by bits
+  claim region_of(source_of(word)) == region_of(word) by bits
+  claim player_of(word)
+    == viewer_of(word) * heartbeat.max_devices + heartbeat.device_of(word) by bits
+}
+
+proof fn members(marked: [Word], sources: [Source], word: Word) {
+  claim from_sources(marked, sources).has(word)
+    == (marked.has(word) and any source in sources { source.key == source_of(word) })
+
+  if sources.last() is some(last) {
+    earlier = sources[..sources.size - 1]
+    members(marked, earlier, word)
+    prove from_sources(marked, sources)
+      == from_sources(marked, earlier) + from_source(marked, last.key)
+  }
+}
+
+proof fn has_heartbeats(marked: [Word], starts: Map<Word, Start>, sources: [Source]) {
+  require are_sources_of(starts, marked), sources.size > 0, starts.has(sources[0].key)
+  claim from_sources(marked, sources).size > 0
+
+  prove from_source(marked, sources[0].key).size > 0
+  prove from_sources(marked, sources)
+    == from_source(marked, sources[0].key) + from_sources(marked, sources[1..])
+}
+
+// The heartbeats are from the players from the first source's to the last's.
+proof fn players_between(marked: [Word], starts: Map<Word, Start>, sources: [Source]) {
+  require are_in_order(sources, starts)
+  claim every word in from_sources(marked, sources) {
+    marked.has(word)
+      and sources.size > 0
+      and player_of(sources[0].key) <= player_of(word) <= player_of(sources[sources.size - 1].key)
+  } by {
+    members(marked, sources, word)
+    source_has_fields(word)
+  }
+}
+
+proof fn next_device(
+  marked: [Word],
+  starts: Map<Word, Start>,
+  sources: [Source],
+  at: Int,
+  end: Int,
+) {
+  require are_sources_of(starts, marked),
+    are_in_order(sources, starts),
+    0 <= at < end <= sources.size
+  require viewer_of(sources[at].key) == viewer_of(sources[0].key)
+  require at == 0 or player_of(sources[at - 1].key) < player_of(sources[at].key)
+  require player_of(sources[end - 1].key) == player_of(sources[at].key)
+
+  spec (own, more) = (from_sources(marked, sources[..at]), from_sources(marked, sources[at..end]))
+  claim from_sources(marked, sources[..end]) == own + more, is_one_device(more)
+  claim every word in own { heartbeat.device_of(word) != heartbeat.device_of(more[0]) }
+
+  prove sources[..end] == sources[..at] + sources[at..end]
+  has_heartbeats(marked, starts, sources[at..end])
+  players_between(marked, starts, sources[..at])
+  players_between(marked, starts, sources[at..end])
+  prove every word in more { player_of(word) == player_of(sources[at].key) }
+  prove every word in own {
+    player_of(sources[0].key) <= player_of(word) < player_of(more[0])
+  }
+}
+
+proof fn shows_second(
+  timelines: Timelines,
+  source: Word,
+  start: Start,
+  timeline: [u64],
+  second: Int,
+) {
+  require timelines.starts.get(source) == start
+  require timeline == timelines.cells[start / cell_bits - 1..][..timelines.length + 1]
+  claim bit_runs.is_set(timeline, second)
+    == any word in timelines.marked { source_of(word) == source and second_of(word) == second }
+
+  bit_runs.is_within(timeline, second)
+  if 0 <= second < timelines.length * cell_bits {
+    unfold bit_runs.is_set(timeline, second)
+    unfold is_marked(timelines.cells, start + second)
+    prove bit_runs.is_set(timeline, second) == is_marked(timelines.cells, start + second)
+    prove every word in timelines.marked {
+      (place_of(timelines.starts, word) == start + second)
+        == (source_of(word) == source and second_of(word) == second)
+    }
+
+    unfold show(timelines.cells, timelines.used, timelines.starts, timelines.marked)
+  }
+}
+
+proof fn shows_source(timelines: Timelines, source: Word, start: Start, timeline: [u64]) {
+  require timelines.starts.get(source) == start
+  require timeline == timelines.cells[start / cell_bits - 1..][..timelines.length + 1]
+
+  spec own = from_source(timelines.marked, source)
+  claim every word in own { region_of(word) == region_of(source) } by { source_has_fields(word) }
+  claim every second: Int {
+    bit_runs.is_set(timeline, second) == any word in own { second_of(word) == second }
+  } by {
+    shows_second(timelines, source, start, timeline, second)
+  }
+}
+
+proof fn runs_are_sessions(spans: [Span], timeline: [u64], own: [Word], gap: Int, region: Int) {
+  require bit_runs.are_runs(spans, timeline, gap, region),
+    every word in own { region_of(word) == region }
+  require every second: Int {
+    bit_runs.is_set(timeline, second) == any word in own { second_of(word) == second }
+  }
+
+  claim are_sessions(spans, own, gap)
+
+  prove every span in spans {
+    span.region == region and sessions.is_unbroken(span, own, gap)
+  } by {
+    unfold bit_runs.is_run(span, timeline, gap, region)
+    prove every second in span.first + 1..span.last + 1 {
+      sessions.follows_heartbeat(own, gap, second)
+    } by {
+      prove bit_runs.follows_a_bit(timeline, gap, second)
+      prove every earlier in second - gap..second {
+        bit_runs.is_set(timeline, earlier) == any word in own { second_of(word) == earlier }
+      } by {
+        bit_runs.is_within(timeline, earlier)
+      }
+    }
+  }
+
+  prove every word in own { sessions.covers(spans, second_of(word)) } by {
+    prove bit_runs.is_set(timeline, second_of(word))
+    bit_runs.is_within(timeline, second_of(word))
+  }
+}
