@@ -2,7 +2,7 @@
 // and one second at a time, with no sorting, shards, spans or difference arrays.
 import ./event { Event }
 import ./heartbeat { Heartbeat }
-import ./sweep { Audience, Counts }
+import ./tally { Audience, Counts }
 
 pub fn audience(event: Event, beats: [Heartbeat], gap: Int) -> Audience {
   var by_region = event.regions.map(_ => List.filled(event.seconds, 0))

@@ -7,7 +7,7 @@ import ./event { Event }
 import ./figures { Window }
 import ./heartbeat { Word, device_of, second_of }
 import ./sessions { Gap, Span }
-import ./sweep { Audience }
+import ./tally { Audience }
 
 const chart_width = 72
 const chart_height = 8

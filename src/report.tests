@@ -10,7 +10,7 @@ test "a region's name is quoted in CSV if it needs to be" {
   var written = List<u8>()
   write_csv(
     event,
-    Audience { counts: sweep.Counts {}, by_region: [[5]], everywhere: [5] },
+    Audience { counts: tally.Counts {}, by_region: [[5]], everywhere: [5] },
     bytes => written.extend(bytes),
   )
   expect written.utf8() == "second,everywhere,\"Washington, D.C.\"\n0,5,5\n"

@@ -130,3 +130,33 @@ pub fn Shards.list(self, shard: Shard, edit list: List<Word>) {
   @words.list(shard, edit list)
   if @records is some(records) { records.list(shard, edit list) }
 }
+
+// These two take every thread's part of a shard.
+pub fn size_in(parts: [Shards], shard: Shard) -> Size {
+  claim result == in_shard(heartbeats_in(parts), shard).size
+
+  var size = 0
+  for done, part in parts {
+    invariant size == in_shard(heartbeats_in(parts[..done]), shard).size
+
+    size += part.size(shard)
+  }
+
+  size
+}
+
+pub fn list_in(parts: [Shards], shard: Shard, edit list: List<Word>) {
+  claim list == in_shard(heartbeats_in(parts), shard)
+
+  list.clear()
+  for done, part in parts {
+    invariant list == in_shard(heartbeats_in(parts[..done]), shard)
+
+    part.list(shard, edit list)
+  }
+}
+
+pub proof fn all_are_allowed(parts: [Shards], event: Event) {
+  require every part in parts { part.event == event }
+  claim every word in heartbeats_in(parts) { event.allows(word) }
+}

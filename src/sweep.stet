@@ -1,61 +1,170 @@
 // Sweeps the shards on several threads, and gives the audience in every second.
 //
-// Each thread records its viewers' stretches in its own difference arrays, as +1 where one starts
-// and -1 just after it stops. A viewer is in only one shard, and the threads' arrays are combined
-// by adding integers, so it makes no difference which thread had which shard.
+// Each thread keeps its own tally. A viewer is in only one shard, and the tallies are combined by
+// adding integers, so it makes no difference which thread had which shard.
+import cores
 import sorted/numbers
-import ./compact { Key, in_shard }
+import ./compact { Key, in_shard, shard_of }
 import ./event { Event }
-import ./heartbeat { Word, second_of, viewer_of }
+import ./heartbeat { Word, region_of, second_of, viewer_of }
 import ./kept_records { Records }
 import ./kept_words { Words }
 import ./pages { page_of, pages_before }
-import ./prefix_sum
-import ./sessions { Gap, Span }
+import ./rules
+import ./sessions { Gap }
 import ./shards { Shards, heartbeats_in }
 import ./staging { Shard, page_size, shard_count }
+import ./tally { Audience, Tally, adds }
 import ./timelines { Timelines, TooSparse }
-import ./turns { Threads }
+import ./turns { Jobs, Queue, Threads }
 
-// A duplicate is a heartbeat that's the same as an earlier one in every field.
-pub data Counts { heartbeats: Int = 0, duplicates: Int = 0, viewers: Int = 0, sessions: Int = 0 }
-
-// `by_region[region][second]` and `everywhere[second]` are numbers of viewers.
-pub data Audience { counts: Counts, by_region: List<List<Int>>, everywhere: List<Int> }
-
-// The parts have to share one format, and the event has to allow all their heartbeats.
+// The parts have to be for this event, and share one format.
 pub fn measure(event: Event, parts: [Shards], gap: Gap, threads: Threads) -> Audience {
-  var sweepers = turns.share(
-    shard_count,
-    threads,
-    () => Sweeper { gap, tally: Tally.new(event), timelines: Timelines.new(event.seconds) },
-    (edit sweeper, shard) => sweeper.sweep(parts, Shard(shard)),
-  )
+  require parts.all(part => part.event == event)
 
-  Sweeper { tally, .. } = sweepers.pop() else panic("there's at least one thread")
-  var whole = take tally
-  for sweeper in take sweepers { whole.add(sweeper.tally) }
+  // Every audience, and the numbers of viewers and sessions, are what src/rules.stet says. So they
+  // don't depend on the heartbeats' order, on which part has which, or on the threads.
+  claim result.has_size(event.regions.size, event.seconds)
+  claim result.is_exact(heartbeats_in(parts), gap)
+  claim result.regions_add_up()
+  claim result.counts.heartbeats == heartbeats_in(parts).size
+
+  var sweepers = List<Sweeper>()
+  with Queue = Jobs.new(shard_count) {
+    sweepers = cores.map(turns.lanes(shard_count, threads), _ => sweep_some(event, parts, gap))
+  }
+
+  prove every sweeper in sweepers {
+    sweeper.log == heartbeats_in(parts) and sweeper.tally.is_for(event, gap)
+  }
+
+  var whole = sweepers.pop() else panic("there's at least one thread")
+  for sweeper in take sweepers {
+    invariant whole.log == heartbeats_in(parts), whole.tally.is_for(event, gap)
+
+    whole.add(sweeper)
+  }
+
   whole.into_audience()
 }
 
-// One thread's tally, and the scratch space that it keeps from one shard to the next.
-type Sweeper { gap: Gap, tally: Tally, timelines: Timelines, words: List<Word> = [] }
+// Sweeps shards for as long as the queue has any.
+fn sweep_some(event: Event, parts: [Shards], gap: Gap) -> Sweeper {
+  claim result.log == heartbeats_in(parts), result.tally.is_for(event, gap)
 
-fn Sweeper.sweep(edit self, parts: [Shards], shard: Shard) {
-  size = parts.sum(part => part.size(shard))
-  if size == 0 { return }
+  var sweeper = Sweeper.new(event, parts, gap)
+  while Queue.next() is some(shard) {
+    invariant sweeper.log == heartbeats_in(parts), sweeper.tally.is_for(event, gap)
 
-  different = @sweep_timelines(parts, shard, size) catch TooSparse(_) {
-    @sweep_sorted(parts, shard)
+    sweeper.sweep(parts, Shard(shard))
   }
 
-  @tally.counts.add(Counts { heartbeats: size, duplicates: size - different })
+  sweeper
 }
 
-// This and `sweep_sorted` return the number of different heartbeats.
-fn Sweeper.sweep_timelines(edit self, parts: [Shards], shard: Shard, size: Size) -> Size {
-  mark_shard(edit @timelines, parts, shard, size)
-  @timelines.each_viewer(@gap, (edit found) => @tally.add_sessions(edit found))
+// One thread's tally, and the scratch space that it keeps from one shard to the next.
+//
+// The proofs don't follow how threads take turns. So `is_swept` is there to check, on every run,
+// that each shard is swept exactly once.
+type Sweeper {
+  tally: Tally,
+  log: ProofOnly<List<Word>>,
+  is_swept: List<Bool> = List.filled(shard_count, false),
+  timelines: Timelines,
+  words: List<Word> = [],
+}
+  claim @is_swept.size == shard_count
+  claim every word in @log { region_of(word) < @tally.regions }
+  claim every word: Word {
+    @tally.counted.has(word) == (@log.has(word) and is_in(@is_swept, word))
+  }
+  claim @tally.counts.heartbeats == @log.count(word => is_in(@is_swept, word))
+
+spec fn is_in(shards: [Bool], word: Word) -> Bool { shards.get(shard_of(viewer_of(word))) == true }
+
+fn Sweeper.new(event: Event, parts: [Shards], gap: Gap) -> Sweeper {
+  require parts.all(part => part.event == event)
+  claim result.log == heartbeats_in(parts), result.tally.is_for(event, gap)
+
+  proof shards.all_are_allowed(parts, event)
+  Sweeper {
+    tally: Tally.new(event, gap),
+    log: proof_only(heartbeats_in(parts)),
+    timelines: Timelines.new(event.seconds),
+  }
+}
+
+fn Sweeper.sweep(edit self, parts: [Shards], shard: Shard) {
+  require not @is_swept[shard]
+  proved require @log == heartbeats_in(parts)
+
+  spec own = in_shard(@log, shard)
+  size = shards.size_in(parts, shard)
+  if size > 0 {
+    prove @tally.can_count(own)
+    different = sweep_shard(edit @tally, edit @timelines, edit @words, parts, shard, size)
+    @tally.note_heartbeats(size, different)
+  }
+
+  @is_swept[shard] = true
+  proof counts_add_up(@log, old @is_swept, @is_swept, word => shard_of(viewer_of(word)) == shard)
+}
+
+// Takes in what another thread has swept.
+fn Sweeper.add(edit self, other: Sweeper) {
+  require every shard in 0..shard_count { not (@is_swept[shard] and other.is_swept[shard]) }
+  proved require other.log == @log
+
+  @tally.add(other.tally)
+  for shard in 0..shard_count { @is_swept[shard] = @is_swept[shard] or other.is_swept[shard] }
+  proof counts_add_up(@log, old @is_swept, @is_swept, word => is_in(other.is_swept, word))
+}
+
+proof fn counts_add_up(log: [Word], before: [Bool], after: [Bool], is_new: fn(Word) -> Bool) {
+  require every word in log {
+    Int(is_in(after, word)) == Int(is_in(before, word)) + Int(is_new(word))
+  }
+
+  claim log.count(word => is_in(after, word))
+    == log.count(word => is_in(before, word)) + log.count(is_new)
+}
+
+fn Sweeper.into_audience(take self) -> Audience {
+  require @is_swept.all(is_swept => is_swept)
+  claim result.has_size(@tally.regions, @tally.row_size - 1), result.regions_add_up()
+  claim result.is_exact(@log, @tally.gap), result.counts.heartbeats == @log.size
+
+  spec (counted, log, gap) = (@tally.counted, @log, @tally.gap)
+  prove rules.same_heartbeats(counted, log)
+  Sweeper { tally, .. } = take self
+  audience = tally.into_audience()
+  proof audience.stays_exact(counted, log, gap)
+  audience
+}
+
+// Counts the shard's viewers, and returns the number of different heartbeats.
+fn sweep_shard(
+  edit tally: Tally,
+  edit timelines: Timelines,
+  edit words: List<Word>,
+  parts: [Shards],
+  shard: Shard,
+  size: Size,
+) -> Size {
+  spec own = in_shard(heartbeats_in(parts), shard)
+  proved require tally.can_count(own)
+  claim adds(tally.counted, old tally.counted, own)
+  claim tally.counts.heartbeats == old tally.counts.heartbeats
+
+  mark_shard(edit timelines, parts, shard, size) catch TooSparse(_) {
+    shards.list_in(parts, shard, edit words)
+    numbers.sort_u64s(edit words)
+    prove rules.same_heartbeats(words, own)
+    add_sorted(edit tally, words)
+    return words.size - count_repeats(words)
+  }
+
+  timelines.add_to(edit tally)
 }
 
 fn mark_shard(edit timelines: Timelines, parts: [Shards], shard: Shard, size: Size) {
@@ -102,101 +211,26 @@ fn mark_records(edit timelines: Timelines, records: Records) {
   }
 }
 
-fn Sweeper.sweep_sorted(edit self, parts: [Shards], shard: Shard) -> Size {
-  @words.clear()
-  for part in parts { part.list(shard, edit @words) }
-  numbers.sort_u64s(edit @words)
+fn add_sorted(edit tally: Tally, words: [Word]) {
+  proved require words.is_sorted(), tally.can_count(words)
+  claim tally.counted == old tally.counted + words
+  claim tally.counts.heartbeats == old tally.counts.heartbeats
 
-  var rest = @words[..]
-  while rest.first() is some(first) {
-    size = rest.find_where(word => viewer_of(word) != viewer_of(first)) else rest.size
-    @tally.add_heartbeats(rest[..size], @gap)
-    rest = rest[size..]
+  var at = 0
+  while at < words.size {
+    invariant 0 <= at <= words.size, tally.counted == old tally.counted + words[..at]
+    invariant at == 0 or at == words.size or viewer_of(words[at - 1]) < viewer_of(words[at])
+
+    (viewer, rest) = (viewer_of(words[at]), words[at..])
+    size = rest.find_where(word => viewer_of(word) != viewer) else rest.size
+    prove every i in 0..at { viewer_of(words[i]) < viewer }
+    tally.add_heartbeats(rest[..size])
+    at += size
   }
-
-  @words.size - count_repeats(@words)
-}
-
-// `changes` has a row for each region. A row has a slot for each second, and one more for those who
-// watch to the end. So every row adds up to 0, and one prefix sum can run through them all.
-type Tally {
-  row_size: Size,
-  changes: List<Int>,
-  counts: Counts = Counts {},
-  sessions: List<Span> = [],  // These two are scratch space for one viewer.
-  stretches: List<Span> = [],
-} where row_size > 1
-
-fn Tally.new(event: Event) -> Tally {
-  row_size = event.seconds + 1
-  Tally { row_size, changes: List.filled(event.regions.size * row_size, 0) }
-}
-
-// Counts a viewer from their sorted heartbeats.
-fn Tally.add_heartbeats(edit self, words: [Word], gap: Gap) {
-  sessions.follow(words, gap, edit @sessions, edit @stretches)
-  @add_viewer(@sessions.size)
-}
-
-// Counts a viewer from their sessions.
-fn Tally.add_sessions(edit self, edit found: [Span]) {
-  sessions.merge(edit found, edit @stretches)
-  @add_viewer(found.size)
-}
-
-fn Tally.add_viewer(edit self, session_count: Size) {
-  for stretch in @stretches {
-    row = stretch.region * @row_size
-    record(edit @changes[row..row + @row_size], stretch)
-  }
-
-  @counts.add(Counts { viewers: 1, sessions: session_count })
-}
-
-fn record(edit row: [Int], stretch: Span) {
-  require stretch.last + 1 < row.size
-
-  // Once it's summed, the row has one more viewer in each second of the stretch, and in no other.
-  claim every second in 0..row.size {
-    row[..second + 1].sum()
-      == (old row)[..second + 1].sum() + Int(stretch.first <= second <= stretch.last)
-  }
-
-  row[stretch.first] += 1
-  row[stretch.last + 1] -= 1
 }
 
 simd fn count_repeats(words: [Word]) -> Int {
   var repeats = 0
   for i in 1..words.size { repeats += Int(words[i] == words[i - 1]) }
   repeats
-}
-
-fn Tally.add(edit self, other: Tally) {
-  add_each(edit @changes, other.changes)
-  @counts.add(other.counts)
-}
-
-fn Tally.into_audience(take self) -> Audience {
-  var sums = take @changes
-  prefix_sum.accumulate(edit sums)
-
-  seconds = @row_size - 1
-  by_region = sums.chunks(@row_size).map(row => copy row[..seconds])
-  var everywhere = List.filled(seconds, 0)
-  for row in by_region { add_each(edit everywhere, row) }
-  Audience { counts: @counts, by_region, everywhere }
-}
-
-fn Counts.add(edit self, other: Counts) {
-  @heartbeats += other.heartbeats
-  @duplicates += other.duplicates
-  @viewers += other.viewers
-  @sessions += other.sessions
-}
-
-fn add_each(edit totals: [Int], more: [Int]) {
-  require totals.size == more.size
-
-  for i, edit total in totals { total += more[i] }
 }

@@ -3,6 +3,7 @@ import ./compact
 import ./event { Allowed }
 import ./heartbeat { Heartbeat, max_regions, max_seconds }
 import ./model
+import ./tally { Counts }
 
 const short_event = Event { seconds: 24, regions: ["North", "South", "West"] }
 

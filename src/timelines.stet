@@ -7,8 +7,10 @@ import ./bit_runs { Silence, cell_bits, group_size }
 import ./compact { Format, Key, max_keys }
 import ./event { Length }
 import ./heartbeat { Word, player_of, region_of, second_of, source_of, viewer_of }
-import ./sessions { Gap, Span, are_all_sessions, are_sessions, are_unbroken, is_one_device }
+import ./rules
+import ./sessions { Span, are_all_sessions, are_sessions, are_unbroken, is_one_device }
 import ./staging { Shard }
+import ./tally { Tally, adds }
 
 part proofs/timelines
 
@@ -305,19 +307,31 @@ inline fn find_unrolled(
 
 type Source = MapEntry<Word, Start>
 
-// Calls `visit` once for each viewer, with the sessions of all their devices. Returns the number of
-// different heartbeats.
-pub fn Timelines.each_viewer(self, gap: Gap, visit: fn(edit [Span])) -> Size {
+// Counts each viewer once, with the sessions of all their devices. Returns the number of different
+// heartbeats.
+pub fn Timelines.add_to(self, edit tally: Tally) -> Size {
+  proved require tally.can_count(@marked)
+  claim adds(tally.counted, old tally.counted, @marked)
+  claim tally.counts.heartbeats == old tally.counts.heartbeats
+
   sources = @sources()
-  silence = Silence.of(gap)
+  silence = Silence.of(tally.gap)
   var found = List<Span>(), different = 0, at = 0
   while at < sources.size {
+    invariant 0 <= at <= sources.size
+    invariant at == 0
+      or at == sources.size
+      or viewer_of(sources[at - 1].key) < viewer_of(sources[at].key)
+    invariant tally.counted == old tally.counted + from_sources(@marked, sources[..at])
+
     end = viewer_end(sources, at)
     different += @find_viewer(sources[at..end], silence, edit found)
-    visit(edit found)
+    proof next_viewer(@marked, @starts, sources, at, end)
+    tally.add_sessions(edit found, proof_only(from_sources(@marked, sources[at..end])))
     at = end
   }
 
+  proof all_sources(@marked, @starts, sources)
   different
 }
 

@@ -1,6 +1,7 @@
 import random
 import ./event { Event }
 import ./heartbeat { Heartbeat, max_seconds }
+import ./sessions { Gap }
 
 // Each viewer's sessions, and the number of different heartbeats.
 data Found { sessions: List<List<(Int, Int, Int)>>, different: Size }
@@ -23,8 +24,12 @@ fn Timelines.found(edit self, words: [Word], gap: Gap) -> Found {
     }
   }
 
-  var all = List<List<(Int, Int, Int)>>()
-  different = @each_viewer(gap, (edit spans) => all.push(in_order(spans)))
+  var all = List<List<(Int, Int, Int)>>(), spans = List<Span>(), different = 0
+  for _, sources in @sources().group_by(source => viewer_of(source.key)) {
+    different += @find_viewer(sources, Silence.of(gap), edit spans)
+    all.push(in_order(spans))
+  }
+
   Found { sessions: all, different }
 }
 

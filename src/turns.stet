@@ -4,17 +4,24 @@ import cores
 
 pub type Threads = Int where it >= 1
 
-locked port Queue = Jobs { next, stop }
+pub locked port Queue = Jobs { next, stop }
 
-type Jobs { taken: Size, count: Size }
+pub type Jobs { taken: Size, count: Size }
 
-fn Jobs.next(edit self) -> Size? {
+pub fn Jobs.new(count: Size) -> Jobs { Jobs { taken: 0, count } }
+
+pub fn Jobs.next(edit self) -> Size? {
   if @taken >= @count { return none }
   @taken += 1
   @taken - 1
 }
 
-fn Jobs.stop(edit self) { @count = @taken }
+pub fn Jobs.stop(edit self) { @count = @taken }
+
+// Returns an item for each thread that this many jobs can use, and at least one.
+pub fn lanes(count: Size, threads: Threads) -> List<Int> {
+  List.filled_by(min(threads, max(count, 1)), lane => lane)
+}
 
 type Outcome<S, E> = done(S) | failed(job: Size, failure: E)
 
@@ -26,10 +33,9 @@ pub fn share<S: Copy + Owned, E: Copy + Owned>(
   start: concurrent fn() -> S,
   work: concurrent fn(edit S, Size) fails E,
 ) -> List<S> fails E {
-  lanes = List.filled_by(min(threads, max(count, 1)), lane => lane)
   var outcomes = List<Outcome<S, E>>()
-  with Queue = Jobs { taken: 0, count } {
-    outcomes = cores.map(lanes, _ => {
+  with Queue = Jobs.new(count) {
+    outcomes = cores.map(lanes(count, threads), _ => {
       var state = start()
       while Queue.next() is some(job) {
         work(edit state, job) catch failure {

@@ -67,11 +67,26 @@ spec fn region_at(own: [Word], gap: Int, second: Int) -> Int {
   claim is_watching_in(own, gap, result, second)
 
   if is_watching(own, gap, second - 1) { return region_at(own, gap, second - 1) }
-  heard = own.filter(word => second_of(word) == second)
   prove any word in own { second_of(word) == second }
-  first = heard.min_by(word => region_of(word)) else never
-  prove own.has(first) and tunes_in(own, gap, first)
-  region_of(first)
+  region = lowest_region(own, second)
+  prove any word in own {
+    second_of(word) == second and region_of(word) == region and tunes_in(own, gap, word)
+  }
+
+  region
+}
+
+spec fn lowest_region(own: [Word], second: Int) -> Int {
+  claim every word in own {
+    if second_of(word) == second { result <= region_of(word) }
+  }
+
+  claim result == max_regions
+    or any word in own { second_of(word) == second and region_of(word) == result }
+
+  last = own.last() else return max_regions
+  earlier = lowest_region(own[..own.size - 1], second)
+  if second_of(last) == second { min(earlier, region_of(last)) } else { earlier }
 }
 
 pub proof fn one_region_at_a_time(own: [Word], gap: Int, a: Int, b: Int, second: Int) {

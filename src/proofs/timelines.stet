@@ -208,6 +208,42 @@ proof fn next_device(
   }
 }
 
+proof fn next_viewer(
+  marked: [Word],
+  starts: Map<Word, Start>,
+  sources: [Source],
+  at: Int,
+  end: Int,
+) {
+  require are_sources_of(starts, marked),
+    are_in_order(sources, starts),
+    0 <= at < end <= sources.size
+  require at == 0 or viewer_of(sources[at - 1].key) < viewer_of(sources[at].key)
+  require viewer_of(sources[end - 1].key) == viewer_of(sources[at].key)
+
+  spec (done, own) = (from_sources(marked, sources[..at]), from_sources(marked, sources[at..end]))
+  claim from_sources(marked, sources[..end]) == done + own, rules.is_one_viewer(own)
+  claim rules.have_no_viewer_in_common(done, own), every word in own { marked.has(word) }
+
+  prove sources[..end] == sources[..at] + sources[at..end]
+  has_heartbeats(marked, starts, sources[at..end])
+  players_between(marked, starts, sources[..at])
+  players_between(marked, starts, sources[at..end])
+  prove every word in own { viewer_of(word) == viewer_of(sources[at].key) }
+  prove every word in done { viewer_of(word) < viewer_of(sources[at].key) }
+}
+
+proof fn all_sources(marked: [Word], starts: Map<Word, Start>, sources: [Source]) {
+  require are_sources_of(starts, marked)
+  require every key, _ in starts {
+    any source in sources { source.key == key }
+  }
+
+  claim every word: Word { from_sources(marked, sources).has(word) == marked.has(word) } by {
+    members(marked, sources, word)
+  }
+}
+
 proof fn shows_second(
   timelines: Timelines,
   source: Word,
