@@ -9,7 +9,6 @@ pub type Records {
   pub readonly heartbeats: ProofOnly<List<Word>> = proof_only([]),
   stage: Stage<Record>,
   pages: Pages<u32>,
-  packed: List<u32>,  // This is scratch space for one page.
 }
   // Each shard has just its own viewers' records, in its pages and then on the stage.
   claim every word in @heartbeats { @format.can_keep(word) }
@@ -32,8 +31,7 @@ spec fn all_unpacked(format: Format, pages: [List<u32>]) -> [List<Record>] {
 pub fn Records.new(format: Format) -> Records {
   claim result.format == format, result.heartbeats.size == 0
 
-  size = format.packed_size()
-  Records { format, stage: Stage.new(0), pages: Pages.new(size, 0), packed: List.filled(size, 0) }
+  Records { format, stage: Stage.new(0), pages: Pages.new(format.packed_size(), 0) }
 }
 
 pub fn Records.add(edit self, shards: [Shard], records: [Record], words: ProofOnly<List<Word>>) {
@@ -69,8 +67,7 @@ inline fn Records.fill_page(
     proof are_in_width(@format, in_shard(@heartbeats, shard))
     proof are_in_width(@format, in_shard(words[..size], shard))
     prove every record in @stage.full_page(shard) { @format.is_in_width(record) }
-    @format.pack(@stage.full_page(shard), edit @packed)
-    @pages.add(shard, @packed)
+    @pages.add(shard, (edit packed) => @format.pack(@stage.full_page(shard), edit packed))
     prove all_unpacked(@format, @pages.by_shard[shard])
       == all_unpacked(@format, (old @pages).by_shard[shard]) + [@stage.full_page(shard)]
   }
@@ -159,17 +156,34 @@ pub fn Records.list(self, shard: Shard, edit list: List<Word>) {
     invariant list == old list + pages_before(in_shard(@heartbeats, shard), number)
 
     size = @read(shard, number, edit keys, edit seconds)
-    upcoming = @upcoming(shard, number)
-    spec before = list
     spec words = page_of(in_shard(@heartbeats, shard), number)
-    for i in 0..size {
-      invariant list == before + words[..i]
+    upcoming = @upcoming(shard, number)
+    restore(@format, shard, keys[..size], seconds[..size], proof_only(words), upcoming, edit list)
+  }
+}
 
-      upcoming.prefetch(i)
-      word = @format.word(shard, keys[i], seconds[i])
-      proof heartbeat.sources_and_seconds(word, words[i])
-      list.push(word)
-    }
+// Adds the heartbeats that a page was made from to `list`. `simd` keeps it from being inlined, so
+// that its loop keeps to registers.
+simd fn restore(
+  format: Format,
+  shard: Shard,
+  keys: [Key],
+  seconds: [u32],
+  words: ProofOnly<List<Word>>,
+  upcoming: [u32],
+  edit list: List<Word>,
+) {
+  require keys.size == seconds.size
+  proved require format.stand_for(shard, keys, seconds, words)
+  claim list == old list + words
+
+  for i, key in keys {
+    invariant list == old list + words[..i]
+
+    upcoming.prefetch(i)
+    word = format.word(shard, key, seconds[i])
+    proof heartbeat.sources_and_seconds(word, words[i])
+    list.push(word)
   }
 }
 

@@ -41,7 +41,7 @@ inline fn Words.fill_page(edit self, shards: [Shard], words: [Word]) -> Size {
 
   var size = words.size
   if @stage.deal(shards, words) is some(last) {
-    @pages.add(shards[last], @stage.full_page(shards[last]))
+    @pages.add(shards[last], (edit page) => page.copy_from(@stage.full_page(shards[last])))
     size = last + 1
   }
 

@@ -42,16 +42,18 @@ pub fn Pages.new<T: Plain>(page_size: Size, blank: T) -> Pages<T> {
   }
 }
 
-pub inline fn Pages.add<T: Plain>(edit self, shard: Shard, page: [T]) {
-  claim identical(@by_shard, (old @by_shard).with_item_at(shard, (old @by_shard)[shard] + [page]))
-
+// Adds a page, which `fill` writes.
+pub inline fn Pages.add<T: Plain>(edit self, shard: Shard, fill: fn(edit [T])) {
   if @count % pages_per_slab == 0 {
     @slabs.push(List.filled(pages_per_slab * @page_size, @blank))
     @numbers.grow_to(shard_count, [])
   }
 
-  @slabs[@count / pages_per_slab].chunk(@count % pages_per_slab, @page_size).copy_from(page)
-  prove identical(stored(@slabs, @page_size, @count), page)
+  edit page = @slabs[@count / pages_per_slab].chunk(@count % pages_per_slab, @page_size)
+  fill(edit page)
+  @by_shard = proof_only(@by_shard.with_item_at(shard, @by_shard[shard] + [page]))
+  spec written = page
+  prove identical(stored(@slabs, @page_size, @count), written)
   prove every number in 0..@count {
     identical(stored(@slabs, @page_size, number), stored(old @slabs, @page_size, number))
   } by {
@@ -60,7 +62,6 @@ pub inline fn Pages.add<T: Plain>(edit self, shard: Shard, page: [T]) {
 
   @numbers[shard].push(u32(@count))
   @count += 1
-  @by_shard = proof_only(@by_shard.with_item_at(shard, @by_shard[shard] + [page]))
 }
 
 proof fn pages_are_apart(a: Int, b: Int, page_size: Int) {

@@ -45,6 +45,7 @@ pub fn measure(event: Event, parts: [Shards], gap: Gap, threads: Threads) -> Aud
     whole.add(sweeper)
   }
 
+  // allow(slow-guard): it checks once, at the end, that no shard was missed.
   whole.into_audience()
 }
 
