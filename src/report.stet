@@ -4,7 +4,7 @@ import parallel
 import unicode
 import ./chart
 import ./event { Event }
-import ./figures { Window }
+import ./figures { TimeWatched, Window }
 import ./heartbeat { Word, device_of, second_of }
 import ./sessions { Gap, Span }
 import ./tally { Audience }
@@ -41,7 +41,7 @@ fn headline(audience: Audience, gap: Gap) -> Text {
   unicode.format_table(
     [
       ["Peak audience", "{peak.viewers.with_commas()} at {clock(peak.second)}"],
-      ["Watched", minutes(audience.everywhere.sum())],
+      ["Watched", minutes(figures.time_watched(audience.everywhere))],
       ["Viewers", counts.viewers.with_commas()],
       ["Sessions", "{counts.sessions.with_commas()} (allowed gap: {gap} s)"],
       [
@@ -68,7 +68,7 @@ fn regions(series: [Series]) -> Text {
       each.name,
       peak.viewers.with_commas(),
       clock(peak.second),
-      minutes(each.viewers.sum()),
+      minutes(figures.time_watched(each.viewers)),
     ])
   }
 
@@ -136,7 +136,7 @@ fn counted_stretches(event: Event, words: [Word], gap: Gap) -> Text {
       event.regions[stretch.region],
       clock(stretch.first),
       clock(stretch.last),
-      minutes(stretch.last - stretch.first + 1),
+      minutes(TimeWatched.of(stretch.last - stretch.first + 1)),
     ])
   }
 
@@ -163,6 +163,6 @@ fn clock(second: Size) -> Text {
 }
 
 // The seconds are shown too, so that nothing is rounded.
-fn minutes(seconds: Size) -> Text {
-  "{(seconds / 60).with_commas()} min {(seconds % 60).zero_pad(2)} s"
+fn minutes(time: TimeWatched) -> Text {
+  "{time.minutes.with_commas()} min {time.seconds.zero_pad(2)} s"
 }

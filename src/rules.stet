@@ -159,3 +159,33 @@ pub proof fn regions_add_up(log: [Word], gap: Int, regions: Int, second: Int) {
     viewer => share(heartbeats_of(log, viewer), gap, :audience(second)),
   )
 }
+
+// Adding up the audiences gives the time that the viewers watched, each counted by themselves.
+pub proof fn time_is_the_viewers_own(log: [Word], gap: Int, seconds: Int) {
+  claim range_list(0, seconds).sum(second => total(log, gap, :audience(second)))
+    == range_list(0, max_viewers)
+      .sum(viewer => seconds_watched(heartbeats_of(log, viewer), gap, seconds))
+
+  prove every second in 0..seconds {
+    total(log, gap, :audience(second)) == range_list(0, max_viewers)
+      .sum(viewer => Int(is_watching(heartbeats_of(log, viewer), gap, second)))
+  } by {
+    unfold total(log, gap, :audience(second))
+    prove every viewer in 0..max_viewers {
+      share(heartbeats_of(log, viewer), gap, :audience(second))
+        == Int(is_watching(heartbeats_of(log, viewer), gap, second))
+    }
+  }
+
+  sum_by_rows_or_columns(
+    range_list(0, seconds),
+    range_list(0, max_viewers),
+    (second, viewer) => Int(is_watching(heartbeats_of(log, viewer), gap, second)),
+    second => total(log, gap, :audience(second)),
+    viewer => seconds_watched(heartbeats_of(log, viewer), gap, seconds),
+  )
+}
+
+pub spec fn seconds_watched(own: [Word], gap: Int, seconds: Int) -> Int {
+  range_list(0, seconds).sum(second => Int(is_watching(own, gap, second)))
+}
