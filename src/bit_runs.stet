@@ -17,6 +17,11 @@ pub spec fn is_set(cells: [u64], second: Int) -> Bool {
   second >= 0 and has_bit(cells.get(second / cell_bits + 1) else 0, second % cell_bits)
 }
 
+pub spec fn bits_before(cells: [u64], end: Int) -> Int {
+  opaque
+  range_list(0, end).sum(second => Int(is_set(cells, second)))
+}
+
 // Each span goes from a set bit to a set bit, through silences that are allowed. Every silence
 // between them exceeds the gap, and every bit is in one.
 pub spec fn are_runs(spans: [Span], cells: [u64], gap: Int, region: Int) -> Bool {
@@ -103,6 +108,7 @@ pub simd fn find(cells: [u64], silence: Silence, region: Region, edit found: Lis
   require cells.size % group_size == 1, cells[0] == 0
   claim (old found).is_prefix_of(found)
   claim are_runs(found[(old found).size..], cells, silence.gap, region)
+  claim result == bits_before(cells, (cells.size - 1) * cell_bits)
 
   // `first` starts the session that's still open, and `latest` is the last cell that has a bit.
   var ones = [u64(0); group_size], first = -1, latest = 0, at = 0
@@ -112,12 +118,19 @@ pub simd fn find(cells: [u64], silence: Silence, region: Region, edit found: Lis
     invariant at % group_size == 0, 0 <= at < cells.size, is_latest(cells, latest, at)
     invariant found == old found + closed
     invariant has_reached(at * cell_bits, closed, first, cells, silence, region)
+    invariant ones.sum() == bits_before(cells, at * cell_bits),
+      every count in ones { count <= 4 * at }
 
     group = cells[at..at + group_size + 1]
     var firsts = [u64(0); group_size]
     for k in 0..group_size {
       invariant every j in 0..k { firsts[j] == candidates(cells, silence, at + j) }
+      invariant ones.sum() == bits_before(cells, (at + k) * cell_bits)
+      invariant every j in 0..group_size {
+        ones[j] <= 4 * at + if j < k { cell_bits } else { 0 }
+      }
 
+      proof counts_cell(cells, at + k, cell_bits)
       firsts[k] = silence.firsts(group[k], group[k + 1])
       ones[k] +%= u64(group[k + 1].count_ones())
     }

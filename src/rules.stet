@@ -6,7 +6,7 @@ import ./heartbeat {
   Word, device_of, max_devices, max_regions, max_seconds, region_of, second_of, viewer_of,
 }
 
-part proofs/rules
+part proofs/rules, proofs/duplicates
 
 pub const max_viewers = 1 << 32
 
@@ -98,6 +98,16 @@ pub spec fn total(log: [Word], gap: Int, figure: Figure) -> Int {
   range_list(0, max_viewers).sum(viewer => share(heartbeats_of(log, viewer), gap, figure))
 }
 
+// The heartbeats that aren't duplicates, which are one for each word that's in the log.
+pub spec fn different_in(log: [Word]) -> Int {
+  opaque
+  range_list(0, 1 << 64).sum(number => Int(has_word(log, number)))
+}
+
+pub spec fn has_word(log: [Word], number: Int) -> Bool {
+  any word in log { word == number }
+}
+
 pub spec fn same_heartbeats(a: [Word], b: [Word]) -> Bool {
   (every word in a { b.has(word) }) and every word in b { a.has(word) }
 }
@@ -106,6 +116,7 @@ pub spec fn same_heartbeats(a: [Word], b: [Word]) -> Bool {
 pub proof fn order_changes_nothing(a: [Word], b: [Word], gap: Int, figure: Figure) {
   require same_heartbeats(a, b)
   claim total(a, gap, figure) == total(b, gap, figure)
+  claim different_in(a) == different_in(b) by { same_different(a, b) }
 
   prove every viewer in 0..max_viewers {
     share(heartbeats_of(a, viewer), gap, figure) == share(heartbeats_of(b, viewer), gap, figure)

@@ -10,7 +10,7 @@ import ./heartbeat { Word, region_of, second_of, viewer_of }
 import ./kept_records { Records }
 import ./kept_words { Words }
 import ./pages { page_of, pages_before }
-import ./rules
+import ./rules { different_in }
 import ./sessions { Gap }
 import ./shards { Shards, heartbeats_in }
 import ./staging { Shard, page_size, shard_count }
@@ -22,12 +22,15 @@ import ./turns { Jobs, Queue, Threads }
 pub fn measure(event: Event, parts: [Shards], gap: Gap, threads: Threads) -> Audience {
   require parts.all(part => part.event == event)
 
-  // Every audience, and the numbers of viewers and sessions, are what src/rules.stet says. So they
-  // don't depend on the heartbeats' order, on which part has which, or on the threads.
+  spec log = heartbeats_in(parts)
+
+  // Every figure is what src/rules.stet says. So none depends on the heartbeats' order, on which
+  // part has which, or on the threads.
   claim result.has_size(event.regions.size, event.seconds)
-  claim result.is_exact(heartbeats_in(parts), gap)
+  claim result.is_exact(log, gap)
   claim result.regions_add_up()
-  claim result.counts.heartbeats == heartbeats_in(parts).size
+  claim result.counts.heartbeats == log.size
+  claim result.counts.duplicates == log.size - different_in(log)
 
   var sweepers = List<Sweeper>()
   with Queue = Jobs.new(shard_count) {
@@ -71,6 +74,8 @@ type Sweeper {
   tally: Tally,
   log: ProofOnly<List<Word>>,
   is_swept: List<Bool> = List.filled(shard_count, false),
+  heartbeats: Int = 0,
+  different: Int = 0,
   timelines: Timelines,
   words: List<Word> = [],
 }
@@ -79,7 +84,8 @@ type Sweeper {
   claim every word: Word {
     @tally.counted.has(word) == (@log.has(word) and is_in(@is_swept, word))
   }
-  claim @tally.counts.heartbeats == @log.count(word => is_in(@is_swept, word))
+  claim @heartbeats == @log.count(word => is_in(@is_swept, word))
+  claim @different == different_in(@tally.counted)
 
 spec fn is_in(shards: [Bool], word: Word) -> Bool { shards.get(shard_of(viewer_of(word))) == true }
 
@@ -88,6 +94,7 @@ fn Sweeper.new(event: Event, parts: [Shards], gap: Gap) -> Sweeper {
   claim result.log == heartbeats_in(parts), result.tally.is_for(event, gap)
 
   proof shards.all_are_allowed(parts, event)
+  proof rules.none_different([])
   Sweeper {
     tally: Tally.new(event, gap),
     log: proof_only(heartbeats_in(parts)),
@@ -103,8 +110,9 @@ fn Sweeper.sweep(edit self, parts: [Shards], shard: Shard) {
   size = shards.size_in(parts, shard)
   if size > 0 {
     prove @tally.can_count(own)
-    different = sweep_shard(edit @tally, edit @timelines, edit @words, parts, shard, size)
-    @tally.note_heartbeats(size, different)
+    @different += sweep_shard(edit @tally, edit @timelines, edit @words, parts, shard, size)
+    @heartbeats += size
+    proof rules.different_add_up(old @tally.counted, own, @tally.counted)
   }
 
   @is_swept[shard] = true
@@ -117,6 +125,9 @@ fn Sweeper.add(edit self, other: Sweeper) {
   proved require other.log == @log
 
   @tally.add(other.tally)
+  @heartbeats += other.heartbeats
+  @different += other.different
+  proof rules.different_add_up(old @tally.counted, other.tally.counted, @tally.counted)
   for shard in 0..shard_count { @is_swept[shard] = @is_swept[shard] or other.is_swept[shard] }
   proof counts_add_up(@log, old @is_swept, @is_swept, word => is_in(other.is_swept, word))
 }
@@ -134,11 +145,13 @@ fn Sweeper.into_audience(take self) -> Audience {
   require @is_swept.all(is_swept => is_swept)
   claim result.has_size(@tally.regions, @tally.row_size - 1), result.regions_add_up()
   claim result.is_exact(@log, @tally.gap), result.counts.heartbeats == @log.size
+  claim result.counts.duplicates == @log.size - different_in(@log)
 
   spec (counted, log, gap) = (@tally.counted, @log, @tally.gap)
   prove rules.same_heartbeats(counted, log)
-  Sweeper { tally, .. } = take self
-  audience = tally.into_audience()
+  proof rules.same_different(counted, log)
+  Sweeper { tally, heartbeats, different, .. } = take self
+  audience = tally.into_audience(heartbeats, duplicates: heartbeats - different)
   proof audience.stays_exact(counted, log, gap)
   audience
 }
@@ -155,12 +168,12 @@ fn sweep_shard(
   spec own = in_shard(heartbeats_in(parts), shard)
   proved require tally.can_count(own)
   claim adds(tally.counted, old tally.counted, own)
-  claim tally.counts.heartbeats == old tally.counts.heartbeats
+  claim result == different_in(own)
 
   mark_shard(edit timelines, parts, shard, size) catch TooSparse(_) {
     shards.list_in(parts, shard, edit words)
     numbers.sort_u64s(edit words)
-    prove rules.same_heartbeats(words, own)
+    proof rules.same_different(words, own)
     add_sorted(edit tally, words)
     return words.size - count_repeats(words)
   }
@@ -215,7 +228,6 @@ fn mark_records(edit timelines: Timelines, records: Records) {
 fn add_sorted(edit tally: Tally, words: [Word]) {
   proved require words.is_sorted(), tally.can_count(words)
   claim tally.counted == old tally.counted + words
-  claim tally.counts.heartbeats == old tally.counts.heartbeats
 
   var at = 0
   while at < words.size {
@@ -231,7 +243,19 @@ fn add_sorted(edit tally: Tally, words: [Word]) {
 }
 
 simd fn count_repeats(words: [Word]) -> Int {
+  proved require words.is_sorted()
+  claim words.size - result == different_in(words)
+
   var repeats = 0
-  for i in 1..words.size { repeats += Int(words[i] == words[i - 1]) }
+  proof if words.size > 0 { rules.one_more_word([], words[0]) }
+  proof rules.none_different([])
+  for i in 1..words.size {
+    invariant words.size == 0 or i - repeats == different_in(words[..i])
+
+    proof rules.one_more_word(words[..i], words[i])
+    prove words[..i + 1] == words[..i] + [words[i]]
+    repeats += Int(words[i] == words[i - 1])
+  }
+
   repeats
 }

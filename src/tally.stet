@@ -50,8 +50,9 @@ pub type Tally {
   pub readonly gap: Gap,
   pub readonly regions: Size,
   pub readonly row_size: Size,
-  pub readonly counts: Counts = Counts {},
   pub readonly counted: ProofOnly<List<Word>> = proof_only([]),
+  viewers: Int = 0,
+  session_total: Int = 0,
   changes: List<Int>,
   sessions: List<Span> = [],  // These two are scratch space for one viewer.
   stretches: List<Span> = [],
@@ -59,8 +60,8 @@ pub type Tally {
   // It has the right figures for the heartbeats that it has counted.
   claim @changes.size == @regions * @row_size
   claim every word in @counted { region_of(word) < @regions }
-  claim @counts.viewers == total(@counted, @gap, :viewers)
-  claim @counts.sessions == total(@counted, @gap, :sessions)
+  claim @viewers == total(@counted, @gap, :viewers)
+  claim @session_total == total(@counted, @gap, :sessions)
   claim every region in 0..@regions {
     every second in 0..@row_size {
       summed(@changes, @row_size, region, second)
@@ -80,7 +81,7 @@ pub spec fn Tally.is_for(self, event: Event, gap: Int) -> Bool {
 }
 
 pub fn Tally.new(event: Event, gap: Gap) -> Tally {
-  claim result.is_for(event, gap), result.counted.size == 0, result.counts == Counts {}
+  claim result.is_for(event, gap), result.counted.size == 0
 
   (regions, row_size) = (event.regions.size, event.seconds + 1)
   changes = List.filled(regions * row_size, 0)
@@ -91,7 +92,7 @@ pub fn Tally.new(event: Event, gap: Gap) -> Tally {
 // Counts a viewer from their sorted heartbeats.
 pub fn Tally.add_heartbeats(edit self, own: [Word]) {
   proved require own.is_sorted(), is_one_viewer(own), @can_count(own)
-  claim @counted == old @counted + own, @counts.heartbeats == old @counts.heartbeats
+  claim @counted == old @counted + own
 
   sessions.follow(own, @gap, edit @sessions, edit @stretches)
   @add_viewer(@sessions.size, proof_only(own))
@@ -100,7 +101,7 @@ pub fn Tally.add_heartbeats(edit self, own: [Word]) {
 // Counts a viewer from their sessions.
 pub fn Tally.add_sessions(edit self, edit found: [Span], own: ProofOnly<List<Word>>) {
   proved require is_one_viewer(own), @can_count(own), are_all_sessions(found, own, @gap)
-  claim @counted == old @counted + own, @counts.heartbeats == old @counts.heartbeats
+  claim @counted == old @counted + own
 
   sessions.merge(edit found, edit @stretches)
   proof sessions.merged_account(old found, @stretches, own, @gap)
@@ -119,10 +120,11 @@ pub spec fn adds(after: [Word], before: [Word], more: [Word]) -> Bool {
 fn Tally.add_viewer(edit self, found: Size, own: ProofOnly<List<Word>>) {
   proved require is_one_viewer(own), @can_count(own), found == session_count(own, @gap)
   proved require are_apart(@stretches), account_for(@stretches, own, @gap)
-  claim @counted == old @counted + own, @counts.heartbeats == old @counts.heartbeats
+  claim @counted == old @counted + own
 
   record_all(edit @changes, @regions, @row_size, @stretches)
-  @counts.add(Counts { viewers: 1, sessions: found })
+  @viewers += 1
+  @session_total += found
   proof one_more_viewer(@counted, own, @gap, @stretches, @regions, @row_size)
   @counted = proof_only(@counted + own)
 }
@@ -166,11 +168,6 @@ fn record(edit changes: [Int], row_size: Size, stretch: Span) {
   changes[row + stretch.last + 1] -= 1
 }
 
-// Notes how many heartbeats some viewers had, which their sessions don't show.
-pub fn Tally.note_heartbeats(edit self, heartbeats: Size, different: Size) {
-  @counts.add(Counts { heartbeats, duplicates: heartbeats - different })
-}
-
 // Takes in another thread's tally.
 pub fn Tally.add(edit self, other: Tally) {
   require other.gap == @gap, other.regions == @regions, other.row_size == @row_size
@@ -179,7 +176,8 @@ pub fn Tally.add(edit self, other: Tally) {
 
   spec before = @changes
   add_each(edit @changes, other.changes)
-  @counts.add(other.counts)
+  @viewers += other.viewers
+  @session_total += other.session_total
   proof {
     sums_add(before, other.changes, @changes, @regions, @row_size)
     all_totals_add_up(@counted, other.counted, @gap, @regions, @row_size)
@@ -188,13 +186,16 @@ pub fn Tally.add(edit self, other: Tally) {
   @counted = proof_only(@counted + other.counted)
 }
 
-pub fn Tally.into_audience(take self) -> Audience {
-  claim result.has_size(@regions, @row_size - 1), result.counts == @counts
+// The caller counts the heartbeats, since sessions don't show how many there were.
+pub fn Tally.into_audience(take self, heartbeats: Int, duplicates: Int) -> Audience {
+  claim result.has_size(@regions, @row_size - 1)
+  claim result.counts.heartbeats == heartbeats, result.counts.duplicates == duplicates
   claim result.is_exact(@counted, @gap), result.regions_add_up()
 
   spec (counted, gap) = (@counted, @gap)
   proof regions_always_add_up(@counted, @gap, @regions, @row_size)
-  Tally { regions, row_size, counts, changes, .. } = take self
+  counts = Counts { heartbeats, duplicates, viewers: @viewers, sessions: @session_total }
+  Tally { regions, row_size, changes, .. } = take self
   by_region = summed_rows(changes, regions, row_size)
   everywhere = add_rows(by_region, row_size - 1)
   prove every second in 0..everywhere.size {
@@ -232,13 +233,6 @@ fn add_rows(rows: [List<Int>], size: Size) -> List<Int> {
   }
 
   sums
-}
-
-fn Counts.add(edit self, other: Counts) {
-  @heartbeats += other.heartbeats
-  @duplicates += other.duplicates
-  @viewers += other.viewers
-  @sessions += other.sessions
 }
 
 fn add_each(edit sums: [Int], more: [Int]) {

@@ -7,7 +7,7 @@ import ./bit_runs { Silence, cell_bits, group_size }
 import ./compact { Format, Key, max_keys }
 import ./event { Length }
 import ./heartbeat { Word, player_of, region_of, second_of, source_of, viewer_of }
-import ./rules
+import ./rules { different_in }
 import ./sessions { Span, are_all_sessions, are_sessions, are_unbroken, is_one_device }
 import ./staging { Shard }
 import ./tally { Tally, adds }
@@ -312,7 +312,7 @@ type Source = MapEntry<Word, Start>
 pub fn Timelines.add_to(self, edit tally: Tally) -> Size {
   proved require tally.can_count(@marked)
   claim adds(tally.counted, old tally.counted, @marked)
-  claim tally.counts.heartbeats == old tally.counts.heartbeats
+  claim result == different_in(@marked)
 
   sources = @sources()
   silence = Silence.of(tally.gap)
@@ -323,6 +323,7 @@ pub fn Timelines.add_to(self, edit tally: Tally) -> Size {
       or at == sources.size
       or viewer_of(sources[at - 1].key) < viewer_of(sources[at].key)
     invariant tally.counted == old tally.counted + from_sources(@marked, sources[..at])
+    invariant different == different_from(@marked, sources[..at])
 
     end = viewer_end(sources, at)
     different += @find_viewer(sources[at..end], silence, edit found)
@@ -332,12 +333,14 @@ pub fn Timelines.add_to(self, edit tally: Tally) -> Size {
   }
 
   proof all_sources(@marked, @starts, sources)
+  proof all_different(@marked, sources)
+  proof rules.same_different(from_sources(@marked, sources), @marked)
   different
 }
 
 // Lists the sources, with each viewer's together, and within those each device's.
 fn Timelines.sources(self) -> List<Source> {
-  claim are_in_order(result, @starts)
+  claim are_in_order(result, @starts), result.all_distinct(source => source.key)
   claim every key, _ in @starts {
     any source in result { source.key == key }
   }
@@ -387,6 +390,7 @@ fn Timelines.find_viewer(
   proved require are_in_order(sources, @starts)
   proved require every source in sources { viewer_of(source.key) == viewer_of(sources[0].key) }
   claim are_all_sessions(found, from_sources(@marked, sources), silence.gap)
+  claim result == different_from(@marked, sources)
 
   found.clear()
   proof sessions.no_devices(silence.gap)
@@ -397,6 +401,7 @@ fn Timelines.find_viewer(
       or at == sources.size
       or player_of(sources[at - 1].key) < player_of(sources[at].key)
     invariant are_all_sessions(found, from_sources(@marked, sources[..at]), silence.gap)
+    invariant different == different_from(@marked, sources[..at])
 
     spec before = found
     end = device_end(sources, at)
@@ -425,6 +430,7 @@ inline fn Timelines.find_device(
     every source in sources { @starts.get(source.key) == source.value }
   claim (old found).is_prefix_of(found)
   claim are_sessions(found[(old found).size..], from_sources(@marked, sources), silence.gap)
+  claim result == different_from(@marked, sources)
 
   first = found.size
   if sources.size == 1 {
@@ -436,6 +442,7 @@ inline fn Timelines.find_device(
   for i, source in sources {
     invariant (old found).is_prefix_of(found)
     invariant are_unbroken(found[first..], from_sources(@marked, sources[..i]), silence.gap)
+    invariant different == different_from(@marked, sources[..i])
 
     spec before = found
     different += @find_source(source, silence, edit found)
@@ -463,6 +470,7 @@ inline fn Timelines.find_source(
   proved require @starts.get(source.key) == source.value
   claim (old found).is_prefix_of(found)
   claim are_sessions(found[(old found).size..], from_source(@marked, source.key), silence.gap)
+  claim result == different_in(from_source(@marked, source.key))
 
   timeline = @cells[source.value / cell_bits - 1..][..@length + 1]
   different = bit_runs.find(timeline, silence, region_of(source.key), edit found)
@@ -470,6 +478,7 @@ inline fn Timelines.find_source(
     shows_source(self, source.key, source.value, timeline)
     own = from_source(@marked, source.key)
     runs_are_sessions(found[(old found).size..], timeline, own, silence.gap, region_of(source.key))
+    bits_are_different(timeline, own, source.key, @length * cell_bits)
   }
 
   different

@@ -81,6 +81,31 @@ proof fn low_bits(cell: u64, count: Int) {
   }
 }
 
+spec fn ones_below(cell: u64, bit: Int) -> Int {
+  require 0 <= bit <= cell_bits
+
+  (if bit == cell_bits { cell } else { cell & ((u64(1) << bit) - 1) }).count_ones()
+}
+
+proof fn counts_bit(cell: u64, bit: Int) {
+  require 0 <= bit < cell_bits
+  claim ones_below(cell, bit + 1) == ones_below(cell, bit) + Int(has_bit(cell, bit)) by bits
+}
+
+proof fn counts_cell(cells: [u64], at: Int, bits: Int) {
+  require 0 <= at, at + 1 < cells.size, 0 <= bits <= cell_bits
+  claim bits_before(cells, at * cell_bits + bits)
+    == bits_before(cells, at * cell_bits) + ones_below(cells[at + 1], bits)
+
+  if bits > 0 {
+    counts_cell(cells, at, bits - 1)
+    counts_bit(cells[at + 1], bits - 1)
+    unfold is_set(cells, at * cell_bits + bits - 1)
+    unfold bits_before(cells, at * cell_bits + bits)
+    unfold bits_before(cells, at * cell_bits + bits - 1)
+  }
+}
+
 // Finding the last bit before a second.
 
 // Of `cells[..at + 1]`, the last that has a bit is at `latest`, which is 0 if none has.

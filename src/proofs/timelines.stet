@@ -313,3 +313,63 @@ proof fn runs_are_sessions(spans: [Span], timeline: [u64], own: [Word], gap: Int
     bit_runs.is_within(timeline, second_of(word))
   }
 }
+
+// Counting the different heartbeats.
+
+spec fn different_from(marked: [Word], sources: [Source]) -> Int {
+  sources.sum(source => different_in(from_source(marked, source.key)))
+}
+
+spec fn has_second(own: [Word], second: Int) -> Bool {
+  any word in own { second_of(word) == second }
+}
+
+proof fn seconds_are_different(own: [Word], source: Word, end: Int) {
+  require every word in own { source_of(word) == source and second_of(word) < end }
+  claim range_list(0, end).sum(second => Int(has_second(own, second))) == different_in(own)
+
+  if own.last() is some(last) {
+    earlier = own[..own.size - 1]
+    seconds_are_different(earlier, source, end)
+    rules.one_more_word(earlier, last)
+    prove own == earlier + [last], has_second(own, second_of(last))
+    prove every word in earlier { (word == last) == (second_of(word) == second_of(last)) } by {
+      heartbeat.sources_and_seconds(word, last)
+    }
+
+    prove earlier.has(last) == has_second(earlier, second_of(last))
+    sum_differs_at(
+      range_list(0, end),
+      second_of(last),
+      second => Int(has_second(own, second)),
+      second => Int(has_second(earlier, second)),
+    )
+  } else {
+    rules.none_different(own)
+  }
+}
+
+proof fn bits_are_different(timeline: [u64], own: [Word], source: Word, end: Int) {
+  require every word in own { source_of(word) == source and second_of(word) < end }
+  require every second in 0..end { bit_runs.is_set(timeline, second) == has_second(own, second) }
+  claim bit_runs.bits_before(timeline, end) == different_in(own)
+
+  seconds_are_different(own, source, end)
+  unfold bit_runs.bits_before(timeline, end)
+}
+
+proof fn all_different(marked: [Word], sources: [Source]) {
+  require sources.all_distinct(source => source.key)
+  claim different_from(marked, sources) == different_in(from_sources(marked, sources))
+
+  if sources.last() is some(last) {
+    earlier = sources[..sources.size - 1]
+    all_different(marked, earlier)
+    (before, more) = (from_sources(marked, earlier), from_source(marked, last.key))
+    prove from_sources(marked, sources) == before + more
+    prove every word in before { not more.has(word) } by { members(marked, earlier, word) }
+    rules.different_add_up(before, more, before + more)
+  } else {
+    rules.none_different(from_sources(marked, sources))
+  }
+}
