@@ -168,6 +168,11 @@ type Header { event: Event, heartbeats: Size, size: Size }
 
 // Each size is compared with the file's before anything is allocated for it.
 fn read_header(file: io.File) -> Header {
+  // A log that's cut short, or has extra bytes, is refused.
+  claim if succeeds {
+    any io.File.size(_) returned size { size == result.size + word_size * result.heartbeats }
+  }
+
   if file.read_exact(0, magic.size) != magic.bytes { fail Malformed.not_a_log }
   fixed = file.read_exact(0, fixed_header_size) else fail Malformed.cut_short
   (heartbeats, seconds, names_size) = (fixed.load_le64(8), fixed.load_le32(16), fixed.load_le32(20))

@@ -128,6 +128,16 @@ pub proof fn order_changes_nothing(a: [Word], b: [Word], gap: Int, figure: Figur
   unfold total(b, gap, figure)
 }
 
+// However many devices and duplicates there are, an audience is never more than the viewers.
+pub proof fn audience_is_at_most_the_viewers(log: [Word], gap: Int, second: Int) {
+  claim 0 <= total(log, gap, :audience(second)) <= total(log, gap, :viewers)
+
+  prove every viewer in 0..max_viewers {
+    own = heartbeats_of(log, viewer)
+    0 <= share(own, gap, :audience(second)) <= share(own, gap, :viewers) <= 1
+  }
+}
+
 // A viewer counts in just one region while they're watching, and otherwise in none.
 pub proof fn counts_in_one_region(own: [Word], gap: Int, regions: Int, second: Int) {
   require gap >= 0, every word in own { region_of(word) < regions }

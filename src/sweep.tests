@@ -1,4 +1,6 @@
 import random
+import sim
+import tasks
 import ./compact
 import ./event { Allowed }
 import ./heartbeat { Heartbeat, max_regions, max_seconds }
@@ -56,6 +58,45 @@ test "the order, the size of a block and the number of threads change nothing" {
     rng.shuffle(edit beats)
     expect measured(short_event, beats, gap, threads, block_size) == expected
   }
+}
+
+test "threads that take turns in any order give the plain version's figures" {
+  set_time_limit(120s)
+  beats = crowd(7, 20, 200)
+  expected = model.audience(short_event, beats, 3)
+  var part = Shards.new(short_event, [])
+  part.add(Allowed.of(short_event, beats.map(each => each.word())))
+  simulate(only: [], () => {
+    expect measure(short_event, [part], 3, threads: 3) == expected
+  })
+}
+
+// Returns whether there's still an audience, if each thread sweeps the shards in its range.
+fn gives_audience(ranges: [(Int, Int)]) -> Bool {
+  _ = tasks.isolated(() => {
+    parts = [Shards.new(short_event, [])]
+    var whole = Sweeper.new(short_event, parts, 3)
+    for (start, end) in ranges {
+      var sweeper = Sweeper.new(short_event, parts, 3)
+      for shard in start..end { sweeper.sweep(parts, Shard(shard % shard_count)) }
+      whole.add(sweeper)
+    }
+
+    whole.into_audience()
+  }) catch tasks.StopReport(_) {
+    return false
+  }
+
+  true
+}
+
+test "there's no figure if a shard is missed or swept twice" {
+  expect gives_audience([(0, 5), (5, shard_count)])
+
+  sim.allow_panics(3)
+  expect not gives_audience([(0, 5), (6, shard_count)])
+  expect not gives_audience([(0, 5), (4, shard_count)])
+  expect not gives_audience([(0, shard_count + 1)])
 }
 
 test "viewers who share a shard are kept apart, whether it's sparse or dense" {
