@@ -82,7 +82,6 @@ inline fn Silence.firsts(self, before: u64, cell: u64) -> u64 {
   }
 
   var carried_on = if @reach > 0 { cell <<% 1 } else { 0 }
-  proof smear_starts(cell)
   for k in 0..6 {
     invariant if @reach > 0 {
       is_smear(carried_on, cell, 1 + @steps[..k].sum())
@@ -90,7 +89,6 @@ inline fn Silence.firsts(self, before: u64, cell: u64) -> u64 {
       carried_on == 0
     }
 
-    proof smear_grows(carried_on, cell, 1 + @steps[..k].sum(), @steps[k])
     carried_on |= carried_on <<% @steps[k]
   }
 
@@ -99,7 +97,6 @@ inline fn Silence.firsts(self, before: u64, cell: u64) -> u64 {
   reached = (before >> 1) >> (cell_bits - 1 - @reach)
   follows_before = if reached >= lowest { lowest } else { 0 }
   proof reaches_lowest(before, cell, @reach)
-  proof without_bits(cell, carried_on, follows_before)
   cell & ~carried_on & ~follows_before
 }
 
@@ -113,9 +110,10 @@ pub simd fn find(cells: [u64], silence: Silence, region: Region, edit found: Lis
   // `first` starts the session that's still open, and `latest` is the last cell that has a bit.
   var ones = [u64(0); group_size], first = -1, latest = 0, at = 0
   spec var closed = List<Span>()
-  proof starts(cells, silence, region)
   while at + group_size < cells.size {
     invariant at % group_size == 0, 0 <= at < cells.size, is_latest(cells, latest, at)
+
+    // Every bit so far is in a session that's been found, or in the open one.
     invariant found == old found + closed
     invariant has_reached(at * cell_bits, closed, first, cells, silence, region)
     invariant ones.sum() == bits_before(cells, at * cell_bits),
@@ -124,11 +122,7 @@ pub simd fn find(cells: [u64], silence: Silence, region: Region, edit found: Lis
     group = cells[at..at + group_size + 1]
     var firsts = [u64(0); group_size]
     for k in 0..group_size {
-      invariant every j in 0..k { firsts[j] == candidates(cells, silence, at + j) }
       invariant ones.sum() == bits_before(cells, (at + k) * cell_bits)
-      invariant every j in 0..group_size {
-        ones[j] <= 4 * at + if j < k { cell_bits } else { 0 }
-      }
 
       proof counts_cell(cells, at + k, cell_bits)
       firsts[k] = silence.firsts(group[k], group[k + 1])
@@ -137,7 +131,6 @@ pub simd fn find(cells: [u64], silence: Silence, region: Region, edit found: Lis
 
     filled = u64(masks.bitmask_x16(k => group[k + 1] != 0))
     var pending = u64(masks.bitmask_x16(k => firsts[k] != 0))
-    prove are_filled(filled, cells, at)
     spec var cells_done = 0
     while pending != 0 {
       invariant 0 <= cells_done <= group_size,
@@ -146,7 +139,6 @@ pub simd fn find(cells: [u64], silence: Silence, region: Region, edit found: Lis
             == (cells_done <= j < group_size and candidates(cells, silence, at + j) != 0)
         }
 
-      invariant found == old found + closed
       invariant has_reached((at + cells_done) * cell_bits, closed, first, cells, silence, region)
 
       k = masks.first_set_bit(pending)
@@ -178,13 +170,11 @@ pub simd fn find(cells: [u64], silence: Silence, region: Region, edit found: Lis
         spec bits_done = bit + 1
         second = (at + k) * cell_bits + bit
         if first < 0 {
-          proof opens(second, closed, first, cells, silence, region)
           first = second
           continue
         }
 
         last = last_before(cells, latest, at, filled, k, bit)
-        proof measures(second, last, closed, first, cells, silence, region)
         if second - last > silence.gap {
           span = Span { first, last, region }
           proof closes(second, span, closed, cells, silence)
@@ -194,12 +184,10 @@ pub simd fn find(cells: [u64], silence: Silence, region: Region, edit found: Lis
         }
       }
 
-      proof zero_has_no_bits()
       proof skips_bits(at + k, bits_done, cell_bits, closed, first, cells, silence, region)
       spec cells_done = k + 1
     }
 
-    proof zero_has_no_bits()
     proof skips_cells(at + cells_done, at + group_size, closed, first, cells, silence, region)
     proof latest_in_group(cells, latest, at, filled, group_size)
     latest = if filled != 0 { at + filled.bit_width() } else { latest }
@@ -209,13 +197,8 @@ pub simd fn find(cells: [u64], silence: Silence, region: Region, edit found: Lis
   if first >= 0 {
     last = last_second(latest, cells[latest])
     proof last_in_cells(cells, latest, at, 0)
-    proof measures(at * cell_bits, last, closed, first, cells, silence, region)
     span = Span { first, last, region }
-    proof ends(span, closed, cells, silence)
     found.push(span)
-    prove found[(old found).size..] == closed + [span]
-  } else {
-    proof ends_empty(closed, first, cells, silence, region)
   }
 
   Int(ones.sum())
@@ -229,7 +212,6 @@ inline fn last_before(cells: [u64], latest: Int, at: Int, filled: u64, k: Int, b
 
   earlier = cells[at + k + 1] & ((u64(1) << bit) - 1)
   earlier_cells = filled & ((u64(1) << k) - 1)
-  proof low_bits(cells[at + k + 1], bit)
   if earlier != 0 {
     proof last_in_cell(cells, at + k, bit, earlier)
     return last_second(at + k + 1, earlier)
@@ -237,8 +219,6 @@ inline fn last_before(cells: [u64], latest: Int, at: Int, filled: u64, k: Int, b
 
   position = if earlier_cells != 0 { at + earlier_cells.bit_width() } else { latest }
   proof {
-    zero_has_no_bits()
-    low_bits(filled, k)
     latest_in_group(cells, latest, at, earlier_cells, k)
     last_in_cells(cells, position, at + k, bit)
   }

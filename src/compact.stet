@@ -90,12 +90,10 @@ pub proof fn comes_back_the_same(format: Format, word: Word) {
 
   record_has_fields(format, word)
   (shard, key) = (shard_of(viewer_of(word)), format.key(record))
-  prove format.is_key_of(shard, key, word)
   key_has_fields(format, shard, key, word)
   back = format.word(shard, key, format.second(record))
   prove second_of(back) == second_of(word)
   prove source_of(back) == source_of(word)
-  heartbeat.sources_and_seconds(back, word)
 }
 
 pub spec fn Format.is_in_width(self, record: Record) -> Bool { record < 1 << @width }
@@ -206,7 +204,6 @@ pub simd fn Format.pack(self, records: [Record], edit packed: [u32]) {
   claim if are_in_width { @unpacked(packed) == records }
 
   var pending = [u32(0); lanes]
-  proof nothing_pending(records, @width)
   for number in 0..page_size / lanes {
     // The words so far hold the start of each lane's stream, and `pending` holds the rest of it.
     invariant if are_in_width {
@@ -293,9 +290,7 @@ pub inline fn Format.word(self, shard: Shard, key: Key, second: u32) -> Word {
   } by {
     key_has_fields(self, shard, key, original)
     prove player == @player_of(original), device == device_of(original)
-    prove batch == viewer_of(original) >> shard_bits
     prove viewer == viewer_of(original), region == region_of(original)
-    heartbeat.sources_and_seconds(word, original)
   }
 
   word

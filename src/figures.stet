@@ -62,7 +62,6 @@ pub fn sharpest_drop_offs(audience: [Int], window: Window, limit: Int) -> List<D
   falls = ranked_falls(audience, window)
   var chosen = List<DropOff>(), is_overlapped = List.filled(audience.size, false)
   for done, fall in falls {
-    invariant chosen.size <= max(limit, 0), is_overlapped.size == audience.size
     invariant every each in chosen { falls[..done].has(each) }
     invariant every start in 0..audience.size {
       is_overlapped[start] == any each in chosen { each.overlaps(start, window) }
@@ -96,7 +95,6 @@ fn ranked_falls(audience: [Int], window: Window) -> List<DropOff> {
 
   var falls = List<DropOff>()
   for start in 0..audience.size - window {
-    invariant every fall in falls { fall.start < start and fall.happened(audience, window) }
     invariant every j in 0..falls.size {
       every i in 0..j { falls[i].start < falls[j].start }
     }

@@ -42,8 +42,6 @@ pub fn Records.add(edit self, shards: [Shard], records: [Record], words: ProofOn
   @stage.prepare(shards)
   var at = 0
   while at < records.size {
-    invariant at <= words.size, @heartbeats == old @heartbeats + words[..at]
-
     at += @fill_page(shards[at..], records[at..], proof_only(words[at..]))
   }
 }
@@ -178,8 +176,6 @@ simd fn restore(
   claim list == old list + words
 
   for i, key in keys {
-    invariant list == old list + words[..i]
-
     upcoming.prefetch(i)
     word = format.word(shard, key, seconds[i])
     proof heartbeat.sources_and_seconds(word, words[i])

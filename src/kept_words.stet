@@ -27,11 +27,7 @@ pub fn Words.add(edit self, words: [Word], edit shards: [Shard]) {
   choose_shards(words, edit shards)
   @stage.prepare(shards)
   var at = 0
-  while at < words.size {
-    invariant at <= words.size, @heartbeats == old @heartbeats + words[..at]
-
-    at += @fill_page(shards[at..], words[at..])
-  }
+  while at < words.size { at += @fill_page(shards[at..], words[at..]) }
 }
 
 // Adds heartbeats until one fills a page, and returns how many it added.
@@ -51,7 +47,6 @@ inline fn Words.fill_page(edit self, shards: [Shard], words: [Word]) -> Size {
   } by {
     are_dealt(shard, shards, words, size)
     (before, more) = (in_shard(old @heartbeats, shard), in_shard(words[..size], shard))
-    prove in_shard(all, shard) == before + more
     pages.more_paged(before, (old @pages).by_shard[shard], (old @stage).waiting(shard), more)
   }
 

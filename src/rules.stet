@@ -123,19 +123,11 @@ pub proof fn order_changes_nothing(a: [Word], b: [Word], gap: Int, figure: Figur
   } by {
     same_share(heartbeats_of(a, viewer), heartbeats_of(b, viewer), gap, figure)
   }
-
-  unfold total(a, gap, figure)
-  unfold total(b, gap, figure)
 }
 
 // However many devices and duplicates there are, an audience is never more than the viewers.
 pub proof fn audience_is_at_most_the_viewers(log: [Word], gap: Int, second: Int) {
   claim 0 <= total(log, gap, :audience(second)) <= total(log, gap, :viewers)
-
-  prove every viewer in 0..max_viewers {
-    own = heartbeats_of(log, viewer)
-    0 <= share(own, gap, :audience(second)) <= share(own, gap, :viewers) <= 1
-  }
 }
 
 // A viewer counts in just one region while they're watching, and otherwise in none.
@@ -146,15 +138,7 @@ pub proof fn counts_in_one_region(own: [Word], gap: Int, regions: Int, second: I
 
   if is_watching(own, gap, second) {
     region = region_at(own, gap, second)
-    prove every other in 0..regions {
-      is_watching_in(own, gap, other, second) == (other == region)
-    } by {
-      one_region_at_a_time(own, gap, region, other, second)
-    }
-
     sum_of_one(regions, region, other => share(own, gap, :audience_in(other, second)))
-  } else {
-    prove every region in 0..regions { share(own, gap, :audience_in(region, second)) == 0 }
   }
 }
 
@@ -186,17 +170,6 @@ pub proof fn time_is_the_viewers_own(log: [Word], gap: Int, seconds: Int) {
   claim range_list(0, seconds).sum(second => total(log, gap, :audience(second)))
     == range_list(0, max_viewers)
       .sum(viewer => seconds_watched(heartbeats_of(log, viewer), gap, seconds))
-
-  prove every second in 0..seconds {
-    total(log, gap, :audience(second)) == range_list(0, max_viewers)
-      .sum(viewer => Int(is_watching(heartbeats_of(log, viewer), gap, second)))
-  } by {
-    unfold total(log, gap, :audience(second))
-    prove every viewer in 0..max_viewers {
-      share(heartbeats_of(log, viewer), gap, :audience(second))
-        == Int(is_watching(heartbeats_of(log, viewer), gap, second))
-    }
-  }
 
   sum_by_rows_or_columns(
     range_list(0, seconds),

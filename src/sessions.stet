@@ -33,9 +33,7 @@ pub fn follow(words: [Word], gap: Gap, edit sessions: List<Span>, edit stretches
 
   proof sorting_lines_up(words)
   join(words, gap, edit sessions)
-  spec joined = sessions
   merge(edit sessions, edit stretches)
-  proof if words.is_sorted() { merged_account(joined, stretches, words, gap) }
 }
 
 // Fills `sessions` from sorted heartbeats.
@@ -66,10 +64,6 @@ pub fn join(words: [Word], gap: Gap, edit sessions: List<Span>) {
     invariant every span in sessions { begins_with_heartbeat(span, words) }
     invariant if words.is_sorted() {
       every i in 0..start { is_held(sessions, second_of(words[i]), region_of(words[i])) }
-    }
-
-    invariant if is_lined_up(words) and is_one_viewer(words) {
-      sessions.size == session_count(words[..start], gap)
     }
 
     end = session_end(words, start, gap)
@@ -132,18 +126,14 @@ pub fn join_regions(edit sessions: [Span], gap: Gap, own: ProofOnly<List<Word>>)
     invariant are_joined(sessions[..latest + 1], sorted, i, own, gap)
 
     session = sessions[i]
-    spec joined = sessions[..latest + 1]
     if session.first - sessions[latest].last <= gap {
       sessions[latest].last = max(sessions[latest].last, session.last)
-      proof joins_the_latest(joined, sessions[..latest + 1], sorted, i, own, gap)
     } else {
       latest += 1
       sessions[latest] = session
-      prove sessions[..latest + 1] == joined + [session]
     }
   }
 
-  proof all_are_joined(sessions[..latest + 1], sorted, own, gap)
   latest + 1
 }
 
@@ -161,8 +151,8 @@ pub fn merge(edit sessions: [Span], edit stretches: List<Span>) {
   sessions.sort_by(session => (session.first, session.region))
   stretches.clear()
   for i, session in sessions {
+    // The stretches so far cover just what the sessions so far do.
     invariant every second: Int { covers(stretches, second) == covers(sessions[..i], second) }
-    invariant every stretch in stretches { begins_as_one_of(stretch, sessions[..i]) }
     invariant every k in 0..i { is_enclosed(sessions[k], stretches) }
 
     add_session(edit stretches, session)

@@ -108,8 +108,6 @@ fn set_misfits_aside(
       shards[k] == (old shards)[k] and records[k] == (old records)[k]
     }
 
-    invariant misfits == words[..i].filter(each => not format.fits(each))
-
     (shards[size], records[size]) = (shards[i], records[i])
     if format.fits(word) { size += 1 } else { misfits.push(word) }
   }

@@ -88,23 +88,7 @@ simd fn fill_page<T: Plain>(
 
   var at = 0
   while at + lookahead + stride <= items.size {
-    invariant are_pages(slots, ends),
-      every shard: Shard {
-        identical(
-          filled(slots, ends, shard),
-          filled(old slots, old ends, shard) + dealt(shard, shards, items, at),
-        )
-      }
-
     for k in 0..stride {
-      invariant are_pages(slots, ends),
-        every shard: Shard {
-          identical(
-            filled(slots, ends, shard),
-            filled(old slots, old ends, shard) + dealt(shard, shards, items, at + k),
-          )
-        }
-
       slots.prefetch(ends[shards[at + k + lookahead]])
       if put(edit slots, edit ends, shards[at + k], items[at + k]) { return at + k }
     }

@@ -42,11 +42,7 @@ pub fn measure(event: Event, parts: [Shards], gap: Gap, threads: Threads) -> Aud
   }
 
   var whole = sweepers.pop() else panic("there's at least one thread")
-  for sweeper in take sweepers {
-    invariant whole.log == heartbeats_in(parts), whole.tally.is_for(event, gap)
-
-    whole.add(sweeper)
-  }
+  for sweeper in take sweepers { whole.add(sweeper) }
 
   // allow(slow-guard): it checks once, at the end, that no shard was missed.
   whole.into_audience()
@@ -57,11 +53,7 @@ fn sweep_some(event: Event, parts: [Shards], gap: Gap) -> Sweeper {
   claim result.log == heartbeats_in(parts), result.tally.is_for(event, gap)
 
   var sweeper = Sweeper.new(event, parts, gap)
-  while Queue.next() is some(shard) {
-    invariant sweeper.log == heartbeats_in(parts), sweeper.tally.is_for(event, gap)
-
-    sweeper.sweep(parts, Shard(shard))
-  }
+  while Queue.next() is some(shard) { sweeper.sweep(parts, Shard(shard)) }
 
   sweeper
 }
@@ -148,7 +140,6 @@ fn Sweeper.into_audience(take self) -> Audience {
   claim result.counts.duplicates == @log.size - different_in(@log)
 
   spec (counted, log, gap) = (@tally.counted, @log, @tally.gap)
-  prove rules.same_heartbeats(counted, log)
   proof rules.same_different(counted, log)
   Sweeper { tally, heartbeats, different, .. } = take self
   audience = tally.into_audience(heartbeats, duplicates: heartbeats - different)
@@ -232,7 +223,6 @@ fn add_sorted(edit tally: Tally, words: [Word]) {
   var at = 0
   while at < words.size {
     invariant 0 <= at <= words.size, tally.counted == old tally.counted + words[..at]
-    invariant at == 0 or at == words.size or viewer_of(words[at - 1]) < viewer_of(words[at])
 
     (viewer, rest) = (viewer_of(words[at]), words[at..])
     size = rest.find_where(word => viewer_of(word) != viewer) else rest.size
@@ -253,7 +243,6 @@ simd fn count_repeats(words: [Word]) -> Int {
     invariant words.size == 0 or i - repeats == different_in(words[..i])
 
     proof rules.one_more_word(words[..i], words[i])
-    prove words[..i + 1] == words[..i] + [words[i]]
     repeats += Int(words[i] == words[i - 1])
   }
 

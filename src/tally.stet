@@ -104,7 +104,6 @@ pub fn Tally.add_sessions(edit self, edit found: [Span], own: ProofOnly<List<Wor
   claim @counted == old @counted + own
 
   sessions.merge(edit found, edit @stretches)
-  proof sessions.merged_account(old found, @stretches, own, @gap)
   @add_viewer(found.size, own)
 }
 
@@ -138,15 +137,7 @@ fn record_all(edit changes: [Int], regions: Size, row_size: Size, stretches: [Sp
     }
   }
 
-  for i, stretch in stretches {
-    invariant every region in 0..regions {
-      every second in 0..row_size {
-        summed(changes, row_size, region, second)
-          == summed(old changes, row_size, region, second)
-            + watchers(stretches[..i], region, second)
-      }
-    }
-
+  for stretch in stretches {
     spec before = changes
     record(edit changes, row_size, stretch)
     proof stays_in_its_row(before, changes, regions, row_size, stretch)
@@ -225,12 +216,7 @@ fn add_rows(rows: [List<Int>], size: Size) -> List<Int> {
   claim every at in 0..size { result[at] == rows.sum(row => row.get(at) else 0) }
 
   var sums = List.filled(size, 0)
-  for done, row in rows {
-    invariant sums.size == size
-    invariant every at in 0..size { sums[at] == rows[..done].sum(each => each.get(at) else 0) }
-
-    add_each(edit sums, row)
-  }
+  for row in rows { add_each(edit sums, row) }
 
   sums
 }

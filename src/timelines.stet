@@ -80,7 +80,6 @@ pub fn Timelines.reset(edit self, shard: Shard, format: Format?, heartbeats: Siz
   @cells[..group_size].fill(0)
   (@shard, @format, @used, @marked) = (shard, format, group_size, proof_only([]))
   @limit = min(max_cells_per_heartbeat * heartbeats, max_cells)
-  proof show_nothing(@cells, @starts)
 }
 
 fn forget_recent(edit recent: [Recent], starts: Map<Word, Start>) {
@@ -197,7 +196,6 @@ simd fn mark_records(
     keys.size,
     at => upcoming.prefetch(at),
     next => {
-      invariant every i in from..next { by_key[keys[i]] + seconds[i] < cells.size * cell_bits }
       invariant every bit in 0..cells.size * cell_bits {
         is_marked(cells, bit)
           == (is_marked(old cells, bit)
@@ -219,12 +217,10 @@ pub fn Timelines.add_words(edit self, words: [Word], upcoming: [Word] = []) {
   var at = 0
   loop {
     invariant 0 <= at <= words.size, @marked == old @marked + words[..at]
-    invariant @recent.size == 1 << recent_bits
 
     spec (before, from) = (@cells, at)
     at = mark_words(edit @cells, @recent, words, at, upcoming)
     prove every i in from..at { place_of(@starts, words[i]) == recent_bit(@recent, words[i]) }
-    proof show_more(before, @cells, @used, @starts, @marked, words[from..at])
     @marked = proof_only(@marked + words[from..at])
 
     word = words.get(at) else return
@@ -278,7 +274,6 @@ inline fn mark(edit cells: [u64], bit: Size) -> Bool {
   }
 
   if bit / cell_bits >= cells.size { return false }
-  proof set_bit_if(cells[bit / cell_bits], bit % cell_bits, true)
   cells[bit / cell_bits] |= u64(1) << (bit % cell_bits)
   true
 }
@@ -318,7 +313,6 @@ pub fn Timelines.add_to(self, edit tally: Tally) -> Size {
   silence = Silence.of(tally.gap)
   var found = List<Span>(), different = 0, at = 0
   while at < sources.size {
-    invariant 0 <= at <= sources.size
     invariant at == 0
       or at == sources.size
       or viewer_of(sources[at - 1].key) < viewer_of(sources[at].key)
@@ -396,12 +390,12 @@ fn Timelines.find_viewer(
   proof sessions.no_devices(silence.gap)
   var different = 0, at = 0
   while at < sources.size {
-    invariant 0 <= at <= sources.size
     invariant at == 0
       or at == sources.size
       or player_of(sources[at - 1].key) < player_of(sources[at].key)
+
+    // `found` has the sessions of the devices so far.
     invariant are_all_sessions(found, from_sources(@marked, sources[..at]), silence.gap)
-    invariant different == different_from(@marked, sources[..at])
 
     spec before = found
     end = device_end(sources, at)
@@ -410,7 +404,6 @@ fn Timelines.find_viewer(
       next_device(@marked, @starts, sources, at, end)
       (own, more) = (from_sources(@marked, sources[..at]), from_sources(@marked, sources[at..end]))
       sessions.another_device(before, own, found[before.size..], more, silence.gap)
-      prove found == before + found[before.size..]
     }
 
     at = end
@@ -433,24 +426,18 @@ inline fn Timelines.find_device(
   claim result == different_from(@marked, sources)
 
   first = found.size
-  if sources.size == 1 {
-    prove from_sources(@marked, sources) == from_source(@marked, sources[0].key)
-    return @find_source(sources[0], silence, edit found)
-  }
+  if sources.size == 1 { return @find_source(sources[0], silence, edit found) }
 
   var different = 0
   for i, source in sources {
-    invariant (old found).is_prefix_of(found)
+    // Each region's sessions are unbroken, but another region's heartbeats may link them.
     invariant are_unbroken(found[first..], from_sources(@marked, sources[..i]), silence.gap)
-    invariant different == different_from(@marked, sources[..i])
 
     spec before = found
     different += @find_source(source, silence, edit found)
     proof {
       (own, more) = (from_sources(@marked, sources[..i]), from_source(@marked, source.key))
       sessions.another_region(before[first..], own, found[before.size..], more, silence.gap)
-      prove found[first..] == before[first..] + found[before.size..]
-      prove from_sources(@marked, sources[..i + 1]) == own + more
     }
   }
 

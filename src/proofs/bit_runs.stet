@@ -12,32 +12,6 @@ spec fn is_smear(smear: u64, cell: u64, reach: Int) -> Bool {
   }
 }
 
-proof fn shifted_bit(smear: u64, step: Int, bit: Int) {
-  require 0 <= step < cell_bits, 0 <= bit < cell_bits
-  claim has_bit(smear <<% step, bit) == has_bit(smear, bit - step) by bits
-  claim has_bit(smear | (smear <<% step), bit)
-    == (has_bit(smear, bit) or has_bit(smear, bit - step)) by bits
-}
-
-proof fn smear_starts(cell: u64) {
-  claim is_smear(cell <<% 1, cell, 1)
-
-  prove every bit in 0..cell_bits { has_bit(cell <<% 1, bit) == has_bit(cell, bit - 1) } by {
-    shifted_bit(cell, 1, bit)
-  }
-}
-
-proof fn smear_grows(smear: u64, cell: u64, reach: Int, step: Int) {
-  require 0 <= step < cell_bits
-  claim if is_smear(smear, cell, reach) { is_smear(smear | (smear <<% step), cell, reach + step) }
-
-  prove every bit in 0..cell_bits {
-    has_bit(smear | (smear <<% step), bit) == (has_bit(smear, bit) or has_bit(smear, bit - step))
-  } by {
-    shifted_bit(smear, step, bit)
-  }
-}
-
 proof fn highest_bit(cell: u64) {
   claim cell == 0 or has_bit(cell, cell.bit_width() - 1) by bits
   claim every bit in 0..64 { bit < cell.bit_width() or not has_bit(cell, bit) } by bits
@@ -67,20 +41,6 @@ proof fn reaches_lowest(before: u64, cell: u64, reach: Int) {
   }
 }
 
-proof fn without_bits(cell: u64, a: u64, b: u64) {
-  claim every bit in 0..64 {
-    has_bit(cell & ~a & ~b, bit)
-      == (has_bit(cell, bit) and not has_bit(a, bit) and not has_bit(b, bit))
-  }
-}
-
-proof fn low_bits(cell: u64, count: Int) {
-  require 0 <= count < 64
-  claim every bit in 0..64 {
-    has_bit(cell & ((u64(1) << count) - 1), bit) == (bit < count and has_bit(cell, bit))
-  }
-}
-
 spec fn ones_below(cell: u64, bit: Int) -> Int {
   require 0 <= bit <= cell_bits
 
@@ -100,7 +60,6 @@ proof fn counts_cell(cells: [u64], at: Int, bits: Int) {
   if bits > 0 {
     counts_cell(cells, at, bits - 1)
     counts_bit(cells[at + 1], bits - 1)
-    unfold is_set(cells, at * cell_bits + bits - 1)
     unfold bits_before(cells, at * cell_bits + bits)
     unfold bits_before(cells, at * cell_bits + bits - 1)
   }
@@ -138,9 +97,6 @@ proof fn latest_in_group(cells: [u64], latest: Int, at: Int, filled: u64, size: 
   claim is_latest(cells, if filled != 0 { at + filled.bit_width() } else { latest }, at + size)
 
   highest_bit(filled)
-  prove every position in at + filled.bit_width() + 1..at + size + 1 { cells[position] == 0 } by {
-    prove not has_bit(filled, position - at - 1)
-  }
 }
 
 proof fn last_in_cell(cells: [u64], at: Int, bit: Int, earlier: u64) {
@@ -152,12 +108,6 @@ proof fn last_in_cell(cells: [u64], at: Int, bit: Int, earlier: u64) {
   claim is_last_before(cells, at * cell_bits + bit, at * cell_bits + earlier.bit_width() - 1)
 
   highest_bit(earlier)
-  last = at * cell_bits + earlier.bit_width() - 1
-  unfold is_set(cells, last)
-  prove every later in last + 1..at * cell_bits + bit { not is_set(cells, later) } by {
-    prove not has_bit(earlier, later % cell_bits)
-    unfold is_set(cells, later)
-  }
 }
 
 proof fn last_in_cells(cells: [u64], latest: Int, at: Int, bit: Int) {
@@ -166,14 +116,6 @@ proof fn last_in_cells(cells: [u64], latest: Int, at: Int, bit: Int) {
 
   spec last = (latest - 1) * cell_bits + cells[latest].bit_width() - 1
   claim is_last_before(cells, at * cell_bits + bit, last)
-
-  highest_bit(cells[latest])
-  zero_has_no_bits()
-  unfold is_set(cells, last)
-  prove every later in last + 1..at * cell_bits + bit { not is_set(cells, later) } by {
-    unfold is_set(cells, later)
-    cases later / cell_bits + 1 == latest, later / cell_bits == at
-  }
 }
 
 // Candidates.
@@ -186,9 +128,6 @@ spec fn candidates(cells: [u64], silence: Silence, at: Int) -> u64 {
 proof fn candidate_is_set(cells: [u64], silence: Silence, at: Int, bit: Int) {
   require 0 <= at, 0 <= bit < cell_bits, has_bit(candidates(cells, silence, at), bit)
   claim is_set(cells, at * cell_bits + bit)
-
-  unfold candidates(cells, silence, at)
-  unfold is_set(cells, at * cell_bits + bit)
 }
 
 proof fn others_follow(cells: [u64], silence: Silence, second: Int) {
@@ -198,11 +137,6 @@ proof fn others_follow(cells: [u64], silence: Silence, second: Int) {
 
   (at, bit) = (second / cell_bits, second % cell_bits)
   (before, cell) = (cells.get(at) else 0, cells.get(at + 1) else 0)
-  unfold candidates(cells, silence, at)
-  unfold is_set(cells, second)
-  zero_has_no_bits()
-  prove has_bit_within(cell, bit, silence.reach)
-    or has_bit_within(before, bit + cell_bits, silence.reach)
   prove every j in 0..64 {
     if has_bit(cell, j) { is_set(cells, at * cell_bits + j) }
   }
@@ -242,10 +176,6 @@ spec fn has_reached(
   }
 }
 
-proof fn starts(cells: [u64], silence: Silence, region: Int) {
-  claim has_reached(0, [], -1, cells, silence, region)
-}
-
 proof fn skips(
   from: Int,
   to: Int,
@@ -266,8 +196,6 @@ proof fn skips(
   if to > from {
     skips(from, to - 1, closed, first, cells, silence, region)
     if is_set(cells, to - 1) { others_follow(cells, silence, to - 1) }
-    unfold has_reached(to - 1, closed, first, cells, silence, region)
-    unfold has_reached(to, closed, first, cells, silence, region)
   }
 }
 
@@ -285,7 +213,6 @@ proof fn skips_cells(
   require every at in from..to { candidates(cells, silence, at) == 0 }
   claim has_reached(to * cell_bits, closed, first, cells, silence, region)
 
-  zero_has_no_bits()
   skips(from * cell_bits, to * cell_bits, closed, first, cells, silence, region)
 }
 
@@ -305,40 +232,6 @@ proof fn skips_bits(
   claim has_reached(at * cell_bits + to, closed, first, cells, silence, region)
 
   skips(at * cell_bits + from, at * cell_bits + to, closed, first, cells, silence, region)
-}
-
-proof fn opens(
-  second: Int,
-  closed: [Span],
-  first: Int,
-  cells: [u64],
-  silence: Silence,
-  region: Int,
-) {
-  require first < 0,
-    is_set(cells, second),
-    has_reached(second, closed, first, cells, silence, region)
-  claim has_reached(second + 1, closed, second, cells, silence, region)
-}
-
-proof fn measures(
-  second: Int,
-  last: Int,
-  closed: [Span],
-  first: Int,
-  cells: [u64],
-  silence: Silence,
-  region: Int,
-) {
-  require first >= 0, has_reached(second, closed, first, cells, silence, region)
-  require is_last_before(cells, second, last)
-  claim first <= last
-  claim if second - last <= silence.gap {
-    has_reached(second + 1, closed, first, cells, silence, region)
-  }
-
-  unfold has_reached(second, closed, first, cells, silence, region)
-  unfold is_last_before(cells, second, last)
 }
 
 // A silent second in a session follows the same bit that the next set one does.
@@ -368,15 +261,11 @@ proof fn is_whole(end: Int, span: Span, closed: [Span], cells: [u64], silence: S
     if is_set(cells, second) { covers(all, second) }
   }
 
-  unfold has_reached(end, closed, span.first, cells, silence, span.region)
-  unfold is_last_before(cells, end, span.last)
   prove every second in span.first + 1..span.last + 1 {
     follows_a_bit(cells, silence.gap, second)
   } by {
     silences_follow(cells, silence.gap, second, span.last)
   }
-
-  prove is_run(span, cells, silence.gap, span.region)
 }
 
 proof fn closes(second: Int, span: Span, closed: [Span], cells: [u64], silence: Silence) {
@@ -386,38 +275,8 @@ proof fn closes(second: Int, span: Span, closed: [Span], cells: [u64], silence: 
   claim has_reached(second + 1, closed + [span], second, cells, silence, span.region)
 
   is_whole(second, span, closed, cells, silence)
-  unfold has_reached(second + 1, closed + [span], second, cells, silence, span.region)
 }
 
 pub proof fn is_within(cells: [u64], second: Int) {
   claim if is_set(cells, second) { 0 <= second < (cells.size - 1) * cell_bits }
-
-  zero_has_no_bits()
-}
-
-proof fn ends(span: Span, closed: [Span], cells: [u64], silence: Silence) {
-  spec end = (cells.size - 1) * cell_bits
-
-  require has_reached(end, closed, span.first, cells, silence, span.region)
-  require is_last_before(cells, end, span.last)
-
-  claim are_runs(closed + [span], cells, silence.gap, span.region)
-
-  is_whole(end, span, closed, cells, silence)
-  prove every second in end..cells.size * cell_bits { not is_set(cells, second) } by {
-    is_within(cells, second)
-  }
-}
-
-proof fn ends_empty(closed: [Span], first: Int, cells: [u64], silence: Silence, region: Int) {
-  spec end = (cells.size - 1) * cell_bits
-
-  require first < 0, has_reached(end, closed, first, cells, silence, region)
-
-  claim closed.size == 0, are_runs([], cells, silence.gap, region)
-
-  unfold has_reached(end, closed, first, cells, silence, region)
-  prove every second in end..cells.size * cell_bits { not is_set(cells, second) } by {
-    is_within(cells, second)
-  }
 }

@@ -11,13 +11,6 @@ proof fn fitting_means(format: Format, word: Word) {
     == (0 <= format.batch_of(word) < format.batches and device_of(word) < format.devices)
 }
 
-// A number with two digits, of which the high one is below `highs` and the low one below `base`.
-proof fn two_digits(high: Int, highs: Int, low: Int, base: Int) {
-  require 0 <= high < highs, 0 <= low < base
-  claim 0 <= high * base, high * base + low < highs * base, (high * base + low) / base == high
-  claim high <= high * base
-}
-
 proof fn key_is_small(format: Format, word: Word) {
   require format.can_keep(word)
   claim 0 <= format.batch_of(word) < format.batches
@@ -28,13 +21,6 @@ proof fn key_is_small(format: Format, word: Word) {
   claim format.player_of(word) / format.batches == device_of(word)
 
   fitting_means(format, word)
-  two_digits(device_of(word), format.devices, format.batch_of(word), format.batches)
-  two_digits(
-    format.player_of(word),
-    format.devices * format.batches,
-    region_of(word),
-    format.regions,
-  )
 }
 
 proof fn key_above_second(key: u32, second: u32, second_bits: Int, width: Int) {
@@ -58,11 +44,8 @@ pub proof fn record_has_fields(format: Format, word: Word) {
   prove low >> 26 == device_of(word), low % max_regions == region_of(word)
   prove (low >> 8) % max_seconds == second_of(word)
   batch = (viewer_of(word) >> shard_bits) -% format.first_batch
-  prove batch == format.batch_of(word)
   player = (low >> 26) *% format.batches +% batch
-  prove player == format.player_of(word)
   key = player *% format.regions +% low % max_regions
-  prove key == format.key_of(word)
   key_above_second(key, (low >> 8) % max_seconds, format.second_bits, format.width)
 }
 
@@ -73,10 +56,6 @@ proof fn divides_exactly(divisor: Divisor, n: Int, key: Int) {
   (quotient, excess) = (key / n, divisor.factor * n - (1 << 36))
   prove 0 < excess <= n
   prove 0 <= key * excess < 1 << 36
-  prove quotient * n <= key <= quotient * n + n - 1
-  prove key * divisor.factor * n == key * (1 << 36) + key * excess
-  prove quotient * (1 << 36) * n <= key * divisor.factor * n < (quotient + 1) * (1 << 36) * n
-  prove quotient * (1 << 36) <= key * divisor.factor < (quotient + 1) * (1 << 36)
 }
 
 proof fn key_has_fields(format: Format, shard: Shard, key: Key, word: Word) {

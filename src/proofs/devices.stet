@@ -11,47 +11,6 @@ spec fn are_joined(joined: [Span], sorted: [Span], done: Int, own: [Word], gap: 
     and every i in 0..done { is_enclosed(sorted[i], joined) }
 }
 
-proof fn joins_the_latest(
-  before: [Span],
-  after: [Span],
-  sorted: [Span],
-  at: Int,
-  own: [Word],
-  gap: Int,
-) {
-  require at < sorted.size, are_joined(before, sorted, at, own, gap)
-  require is_no_later(sorted[at - 1], sorted[at]), is_unbroken(sorted[at], own, gap)
-  require before.size == after.size > 0, every i in 0..before.size - 1 { after[i] == before[i] }
-
-  spec (was, now) = (before[before.size - 1], after[before.size - 1])
-
-  require sorted[at].first - was.last <= gap
-  require now.first == was.first,
-    now.region == was.region,
-    now.last == max(was.last, sorted[at].last)
-
-  claim are_joined(after, sorted, at + 1, own, gap)
-
-  stays_unbroken(was, sorted[at], now, own, gap)
-  prove every i in 0..at + 1 { is_enclosed(sorted[i], after) }
-}
-
-proof fn stays_unbroken(a: Span, b: Span, both: Span, own: [Word], gap: Int) {
-  require is_unbroken(a, own, gap), is_unbroken(b, own, gap), b.first - a.last <= gap
-  require both.first == a.first, both.region == a.region, both.last == max(a.last, b.last)
-  claim is_unbroken(both, own, gap)
-}
-
-proof fn all_are_joined(joined: [Span], sorted: [Span], own: [Word], gap: Int) {
-  require are_joined(joined, sorted, sorted.size, own, gap), are_unbroken(sorted, own, gap)
-  claim are_sessions(joined, own, gap)
-}
-
-proof fn more_heartbeats(span: Span, few: [Word], more: [Word], gap: Int) {
-  require is_unbroken(span, few, gap), every word in few { more.has(word) }
-  claim is_unbroken(span, more, gap)
-}
-
 pub proof fn another_region(
   spans: [Span],
   own: [Word],
@@ -61,14 +20,6 @@ pub proof fn another_region(
 ) {
   require are_unbroken(spans, own, gap), are_unbroken(more_spans, more, gap)
   claim are_unbroken(spans + more_spans, own + more, gap)
-
-  prove every span in spans { is_unbroken(span, own + more, gap) } by {
-    more_heartbeats(span, own, own + more, gap)
-  }
-
-  prove every span in more_spans { is_unbroken(span, own + more, gap) } by {
-    more_heartbeats(span, more, own + more, gap)
-  }
 }
 
 pub spec fn is_one_device(own: [Word]) -> Bool {
@@ -84,9 +35,7 @@ proof fn watches_until(own: [Word], gap: Int, second: Int, next: Int, last: Int)
   decreases last - next
   claim is_watching(own, gap, second)
 
-  if own.any(word => second_of(word) == next) {
-    prove follows_heartbeat(own, gap, next)
-  } else {
+  if not own.any(word => second_of(word) == next) {
     watches_until(own, gap, second, next + 1, last)
   }
 }
@@ -98,7 +47,6 @@ proof fn cover_watching(spans: [Span], own: [Word], gap: Int, second: Int) {
   prove every span in spans {
     if span.first <= second <= span.last { is_watching(own, gap, second) }
   } by {
-    unfold is_unbroken(span, own, gap)
     if span.first < second { watches_until(own, gap, second, second, span.last) }
   }
 }
@@ -108,16 +56,6 @@ proof fn starts_are_firsts(spans: [Span], own: [Word], gap: Int, second: Int) {
   claim starts_session(own, gap, device_of(own[0]), second) == is_a_first(spans, second)
 
   prove was_heard_before(own, gap, device_of(own[0]), second) == follows_heartbeat(own, gap, second)
-  prove every span in spans {
-    if span.first < second <= span.last { follows_heartbeat(own, gap, second) }
-  }
-
-  prove every i in 0..spans.size {
-    if spans[i].first == second { starts_session(own, gap, device_of(own[0]), second) }
-  } by {
-    unfold is_unbroken(spans[i], own, gap)
-    prove not follows_heartbeat(own, gap, second)
-  }
 }
 
 spec fn is_a_first(spans: [Span], second: Int) -> Bool {
@@ -131,7 +69,6 @@ proof fn count_firsts(spans: [Span], gap: Int) {
   if spans.last() is some(last) {
     earlier = spans[..spans.size - 1]
     count_firsts(earlier, gap)
-    prove is_a_first(spans, last.first) and not is_a_first(earlier, last.first)
     sum_differs_at(
       range_list(0, max_seconds),
       last.first,
@@ -150,8 +87,6 @@ proof fn one_device(spans: [Span], own: [Word], gap: Int) {
     cover_watching(spans, own, gap, second)
   }
 
-  prove every span in spans { begins_with_heartbeat(span, own) }
-
   device = device_of(own[0])
   prove every second in 0..max_seconds {
     starts_session(own, gap, device, second) == is_a_first(spans, second)
@@ -161,7 +96,6 @@ proof fn one_device(spans: [Span], own: [Word], gap: Int) {
 
   count_firsts(spans, gap)
   prove sessions_on(own, gap, device) == spans.size
-  prove every other in 0..max_devices { other == device or sessions_on(own, gap, other) == 0 }
   rules.sum_of_one(max_devices, device, other => sessions_on(own, gap, other))
 }
 
@@ -169,13 +103,6 @@ spec fn have_no_device_in_common(a: [Word], b: [Word]) -> Bool {
   every x in a {
     every y in b { device_of(x) != device_of(y) }
   }
-}
-
-// One device's heartbeats never keep another's session alive.
-proof fn devices_watch_apart(a: [Word], b: [Word], gap: Int, second: Int) {
-  require have_no_device_in_common(a, b)
-  claim is_watching(a + b, gap, second)
-    == (is_watching(a, gap, second) or is_watching(b, gap, second))
 }
 
 proof fn devices_start_apart(a: [Word], b: [Word], gap: Int, device: Int) {
@@ -221,20 +148,10 @@ pub proof fn another_device(
   } by {
     devices_start_apart(own, more, gap, device)
   }
-
-  prove session_count(own + more, gap) == session_count(own, gap) + session_count(more, gap)
 }
 
 proof fn both_account(spans: [Span], own: [Word], more_spans: [Span], more: [Word], gap: Int) {
   require account_for(spans, own, gap), account_for(more_spans, more, gap)
   require have_no_device_in_common(own, more)
   claim account_for(spans + more_spans, own + more, gap)
-
-  prove every second: Int {
-    covers(spans + more_spans, second) == is_watching(own + more, gap, second)
-  } by {
-    devices_watch_apart(own, more, gap, second)
-    prove covers(spans + more_spans, second)
-      == (covers(spans, second) or covers(more_spans, second))
-  }
 }

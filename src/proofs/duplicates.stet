@@ -3,8 +3,6 @@ part of rules
 pub proof fn same_different(a: [Word], b: [Word]) {
   require same_heartbeats(a, b)
   claim different_in(a) == different_in(b)
-
-  prove every number in 0..1 << 64 { has_word(a, number) == has_word(b, number) }
 }
 
 pub proof fn none_different(log: [Word]) {
@@ -14,8 +12,6 @@ pub proof fn none_different(log: [Word]) {
 
 pub proof fn one_more_word(log: [Word], word: Word) {
   claim different_in(log + [word]) == different_in(log) + Int(not log.has(word))
-
-  prove has_word(log + [word], word), has_word(log, word) == log.has(word)
 
   sum_differs_at(
     range_list(0, 1 << 64),

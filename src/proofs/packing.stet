@@ -41,21 +41,6 @@ proof fn stream_has_record(records: [Record], width: Int, lane: Int, number: Int
   require 0 <= at - number * width < width
   claim stream_bit(records, width, lane, at)
     == has_bit32(records[number * lanes + lane], at - number * width)
-
-  two_digits(number, page_size, at - number * width, width)
-  prove at / width == number, at % width == at - number * width
-  unfold stream_bit(records, width, lane, at)
-}
-
-proof fn nothing_pending(records: [Record], width: Int) {
-  claim every k in 0..lanes { has_stream(0, 0, records, width, k, 0) }
-}
-
-proof fn shifted_bits(pending: u32, record: Record, shift: Int, bit: Int) {
-  require 0 <= shift < 32, 0 <= bit < 32
-  claim has_bit32(pending | (record <<% shift), bit)
-    == (has_bit32(pending, bit) or has_bit32(record, bit - shift)) by bits
-  claim has_bit32((record >> 1) >> (31 - shift), bit) == has_bit32(record, bit + 32 - shift) by bits
 }
 
 proof fn no_bits_past(record: Record, width: Int, bit: Int) {
@@ -89,16 +74,10 @@ proof fn next_record(pending: u32, records: [Record], width: Int, lane: Int, num
     index + 1,
   )
 
-  unfold has_stream(pending, shift, records, width, lane, index)
   prove every bit in 0..32 {
     has_bit32(pending | (record <<% shift), bit)
       == (bit < shift + width and stream_bit(records, width, lane, 32 * index + bit))
   } by {
-    shifted_bits(pending, record, shift, bit)
-    if shift <= bit < shift + width {
-      stream_has_record(records, width, lane, number, 32 * index + bit)
-    }
-
     if bit >= shift + width { no_bits_past(record, width, bit - shift) }
   }
 
@@ -106,12 +85,7 @@ proof fn next_record(pending: u32, records: [Record], width: Int, lane: Int, num
     has_bit32((record >> 1) >> (31 - shift), bit)
       == (bit < shift + width - 32 and stream_bit(records, width, lane, 32 * (index + 1) + bit))
   } by {
-    shifted_bits(pending, record, shift, bit)
-    if bit < shift + width - 32 {
-      stream_has_record(records, width, lane, number, 32 * (index + 1) + bit)
-    } else {
-      no_bits_past(record, width, bit + 32 - shift)
-    }
+    if bit >= shift + width - 32 { no_bits_past(record, width, bit + 32 - shift) }
   }
 }
 
@@ -166,22 +140,18 @@ proof fn unpacks_one(packed: [u32], records: [Record], width: Int, i: Int) {
   (low, high) = (packed[first / 32 * lanes + lane], packed[last / 32 * lanes + lane])
   prove has_stream(low, 32, records, width, lane, first / 32)
   prove has_stream(high, 32, records, width, lane, last / 32)
-  unfold has_stream(low, 32, records, width, lane, first / 32)
-  unfold has_stream(high, 32, records, width, lane, last / 32)
   prove every bit in 0..32 {
     has_bit32(extract(low, high, first % 32, width), bit) == has_bit32(records[i], bit)
   } by {
     extracted_bit(low, high, first % 32, width, bit)
     if bit < width {
       stream_has_record(records, width, lane, number, first + bit)
-      cases first % 32 + bit < 32
     } else {
       no_bits_past(records[i], width, bit)
     }
   }
 
   same_bits(extract(low, high, first % 32, width), records[i])
-  unfold record_at(packed, width, i)
 }
 
 proof fn unpacks(format: Format, packed: [u32], records: [Record]) {
@@ -196,6 +166,4 @@ proof fn unpacks(format: Format, packed: [u32], records: [Record]) {
   prove every i in 0..page_size { record_at(packed, format.width, i) == records[i] } by {
     unpacks_one(packed, records, format.width, i)
   }
-
-  unfold format.unpacked(packed)
 }

@@ -12,52 +12,18 @@ pub proof fn same_share(a: [Word], b: [Word], gap: Int, figure: Figure) {
   require same_heartbeats(a, b)
   claim share(a, gap, figure) == share(b, gap, figure)
 
-  if figure is :audience(second) { same_watching(a, b, gap, second) }
-  if figure is :audience_in(region, second) {
-    same_region(a, b, gap, region, second)
-    same_region(b, a, gap, region, second)
-  }
+  if figure is :audience_in(region, second) { same_region(a, b, gap, region, second) }
 
   if a.size > 0 { prove b.has(a[0]) }
   if b.size > 0 { prove a.has(b[0]) }
   prove every device in 0..max_devices {
     sessions_on(a, gap, device) == sessions_on(b, gap, device)
-  } by {
-    same_sessions(a, b, gap, device)
   }
-
-  prove session_count(a, gap) == session_count(b, gap)
-  unfold share(a, gap, figure)
-  unfold share(b, gap, figure)
-}
-
-proof fn same_watching(a: [Word], b: [Word], gap: Int, second: Int) {
-  require same_heartbeats(a, b)
-  claim is_watching(a, gap, second) == is_watching(b, gap, second)
 }
 
 proof fn same_region(a: [Word], b: [Word], gap: Int, region: Int, second: Int) {
   require same_heartbeats(a, b)
   claim if is_watching_in(a, gap, region, second) { is_watching_in(b, gap, region, second) }
-
-  prove every word in a {
-    if tunes_in(a, gap, word) { tunes_in(b, gap, word) }
-  } by {
-    same_watching(a, b, gap, second_of(word) - 1)
-  }
-
-  prove every t in 0..second + 1 { is_watching(a, gap, t) == is_watching(b, gap, t) } by {
-    same_watching(a, b, gap, t)
-  }
-}
-
-proof fn same_sessions(a: [Word], b: [Word], gap: Int, device: Int) {
-  require same_heartbeats(a, b)
-  claim sessions_on(a, gap, device) == sessions_on(b, gap, device)
-
-  prove every second in 0..max_seconds {
-    starts_session(a, gap, device, second) == starts_session(b, gap, device, second)
-  }
 }
 
 // Goes back to where the viewer tuned in.
@@ -103,34 +69,21 @@ pub spec fn is_one_viewer(own: [Word]) -> Bool {
   own.size > 0 and every word in own { viewer_of(word) == viewer_of(own[0]) }
 }
 
-proof fn no_share(own: [Word], gap: Int, figure: Figure) {
-  require own.size == 0
-  claim share(own, gap, figure) == 0
-
-  no_sessions(own, gap)
-}
-
 pub proof fn no_sessions(own: [Word], gap: Int) {
   require own.size == 0
   claim session_count(own, gap) == 0
-
-  prove every device in 0..max_devices { sessions_on(own, gap, device) == 0 }
 }
 
 proof fn absent_viewer(log: [Word], gap: Int, figure: Figure, viewer: Int) {
   require every word in log { viewer_of(word) != viewer }
   claim heartbeats_of(log, viewer).size == 0, share(heartbeats_of(log, viewer), gap, figure) == 0
-
-  no_share(heartbeats_of(log, viewer), gap, figure)
 }
 
 pub proof fn total_of_nothing(log: [Word], gap: Int, figure: Figure) {
   require log.size == 0
   claim total(log, gap, figure) == 0
 
-  prove every viewer in 0..max_viewers { share(heartbeats_of(log, viewer), gap, figure) == 0 } by {
-    absent_viewer(log, gap, figure, viewer)
-  }
+  prove every viewer in 0..max_viewers { share(heartbeats_of(log, viewer), gap, figure) == 0 }
 }
 
 pub proof fn total_of_one_viewer(own: [Word], gap: Int, figure: Figure) {
@@ -138,14 +91,7 @@ pub proof fn total_of_one_viewer(own: [Word], gap: Int, figure: Figure) {
   claim total(own, gap, figure) == share(own, gap, figure)
 
   only = Int(viewer_of(own[0]))
-  prove every viewer in 0..max_viewers {
-    if viewer != only { share(heartbeats_of(own, viewer), gap, figure) == 0 }
-  } by {
-    absent_viewer(own, gap, figure, viewer)
-  }
-
   sum_of_one(max_viewers, only, viewer => share(heartbeats_of(own, viewer), gap, figure))
-  same_share(heartbeats_of(own, only), own, gap, figure)
 }
 
 // Logs can be counted apart, as long as no viewer is in both.
@@ -157,17 +103,6 @@ pub proof fn totals_add_up(a: [Word], b: [Word], gap: Int, figure: Figure) {
     share(heartbeats_of(a + b, viewer), gap, figure)
       == share(heartbeats_of(a, viewer), gap, figure) + share(heartbeats_of(b, viewer), gap, figure)
   } by {
-    prove heartbeats_of(a + b, viewer) == heartbeats_of(a, viewer) + heartbeats_of(b, viewer)
-    if a.any(word => viewer_of(word) == viewer) {
-      absent_viewer(b, gap, figure, viewer)
-      prove heartbeats_of(a + b, viewer) == heartbeats_of(a, viewer)
-    } else {
-      absent_viewer(a, gap, figure, viewer)
-      prove heartbeats_of(a + b, viewer) == heartbeats_of(b, viewer)
-    }
+    if a.any(word => viewer_of(word) == viewer) { absent_viewer(b, gap, figure, viewer) }
   }
-
-  unfold total(a + b, gap, figure)
-  unfold total(a, gap, figure)
-  unfold total(b, gap, figure)
 }

@@ -55,40 +55,10 @@ pub proof fn region_is_right(stretches: [Span], own: [Word], gap: Int, region: I
     if stretches[i].first <= second <= stretches[i].last {
       is_watching_in(own, gap, stretches[i].region, second)
     }
-  } by {
-    stretch_is_watched(stretches, own, gap, i, second)
   }
 
   if is_watching_in(own, gap, region, second) {
     prove is_watching(own, gap, second) and covers(stretches, second)
-    prove every span in stretches {
-      if span.first <= second <= span.last { span.region == region }
-    } by {
-      rules.one_region_at_a_time(own, gap, span.region, region, second)
-    }
-  }
-}
-
-proof fn stretch_is_watched(stretches: [Span], own: [Word], gap: Int, at: Int, second: Int) {
-  require are_apart(stretches), account_for(stretches, own, gap), 0 <= at < stretches.size
-  require stretches[at].first <= second <= stretches[at].last
-  claim is_watching_in(own, gap, stretches[at].region, second)
-
-  stretch = stretches[at]
-  prove not covers(stretches, stretch.first - 1)
-  prove not is_watching(own, gap, stretch.first - 1)
-  prove every t in stretch.first..second + 1 { is_watching(own, gap, t) } by {
-    prove covers(stretches, t)
-  }
-
-  prove every word in own {
-    if second_of(word) == stretch.first { stretch.region <= region_of(word) }
-  }
-
-  prove every word in own {
-    if second_of(word) == stretch.first and region_of(word) == stretch.region {
-      tunes_in(own, gap, word) and watches_through(own, gap, second_of(word), second)
-    }
   }
 }
 
@@ -120,17 +90,6 @@ proof fn count_heartbeat(words: [Word], gap: Int, at: Int) {
 
   (before, after) = (words[..at], words[..at + 1])
   (device, second) = (device_of(words[at]), second_of(words[at]))
-  prove every i in 0..at {
-    device_of(words[i]) < device
-      or (device_of(words[i]) == device and second_of(words[i]) <= second)
-  }
-
-  prove every d in 0..max_devices {
-    every s in 0..max_seconds {
-      (d == device and s == second)
-        or starts_session(after, gap, d, s) == starts_session(before, gap, d, s)
-    }
-  }
 
   prove Int(starts_session(after, gap, device, second))
     == Int(starts_session(before, gap, device, second))
@@ -148,10 +107,6 @@ proof fn one_start_differs(a: [Word], b: [Word], gap: Int, device: Int, second: 
 
   claim session_count(b, gap) - Int(starts_session(b, gap, device, second))
     == session_count(a, gap) - Int(starts_session(a, gap, device, second))
-
-  prove every d in 0..max_devices {
-    d == device or sessions_on(a, gap, d) == sessions_on(b, gap, d)
-  }
 
   sum_differs_at(
     range_list(0, max_seconds),

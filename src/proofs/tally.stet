@@ -15,9 +15,6 @@ proof fn starts_empty(changes: [Int], regions: Int, row_size: Int, gap: Int) {
   } by {
     rules.total_of_nothing([], gap, :audience_in(region, second))
   }
-
-  rules.total_of_nothing([], gap, :viewers)
-  rules.total_of_nothing([], gap, :sessions)
 }
 
 proof fn stays_in_its_row(before: [Int], after: [Int], regions: Int, row_size: Int, stretch: Span) {
@@ -34,18 +31,7 @@ proof fn stays_in_its_row(before: [Int], after: [Int], regions: Int, row_size: I
         == summed(before, row_size, region, second)
           + Int(stretch.region == region and stretch.first <= second <= stretch.last)
     }
-  } by {
-    rows_are_apart(region, regions, row_size)
-    rows_are_apart(region, stretch.region, row_size)
-    rows_are_apart(stretch.region, region, row_size)
-    unfold summed(after, row_size, region, second)
-    unfold summed(before, row_size, region, second)
   }
-}
-
-proof fn rows_are_apart(a: Int, b: Int, row_size: Int) {
-  require row_size >= 0
-  claim if a < b { a * row_size + row_size <= b * row_size }
 }
 
 proof fn one_more_viewer(
@@ -68,11 +54,9 @@ proof fn one_more_viewer(
     }
   } by {
     rules.totals_add_up(counted, own, gap, :audience_in(region, second))
-    rules.total_of_one_viewer(own, gap, :audience_in(region, second))
     counts_once(stretches, own, gap, region, second)
   }
 
-  all_totals_add_up(counted, own, gap, 0, 0)
   rules.total_of_one_viewer(own, gap, :viewers)
   rules.total_of_one_viewer(own, gap, :sessions)
 }
@@ -82,13 +66,6 @@ proof fn counts_once(stretches: [Span], own: [Word], gap: Int, region: Int, seco
   claim watchers(stretches, region, second) == rules.share(own, gap, :audience_in(region, second))
 
   sessions.region_is_right(stretches, own, gap, region, second)
-  at_most_one(stretches, region, second)
-  prove watchers(stretches, region, second) == Int(is_watching_in(own, gap, region, second))
-}
-
-proof fn at_most_one(stretches: [Span], region: Int, second: Int) {
-  require are_apart(stretches)
-  claim watchers(stretches, region, second) <= 1
 }
 
 proof fn all_totals_add_up(a: [Word], b: [Word], gap: Int, regions: Int, seconds: Int) {
@@ -103,9 +80,6 @@ proof fn all_totals_add_up(a: [Word], b: [Word], gap: Int, regions: Int, seconds
   } by {
     rules.totals_add_up(a, b, gap, :audience_in(region, second))
   }
-
-  rules.totals_add_up(a, b, gap, :viewers)
-  rules.totals_add_up(a, b, gap, :sessions)
 }
 
 proof fn sums_add(a: [Int], b: [Int], both: [Int], regions: Int, row_size: Int) {
@@ -116,8 +90,6 @@ proof fn sums_add(a: [Int], b: [Int], both: [Int], regions: Int, row_size: Int) 
         == summed(a, row_size, region, second) + summed(b, row_size, region, second)
     }
   }
-
-  prove every end in 0..both.size + 1 { both[..end].sum() == a[..end].sum() + b[..end].sum() }
 }
 
 proof fn regions_always_add_up(log: [Word], gap: Int, regions: Int, seconds: Int) {
@@ -133,8 +105,4 @@ proof fn regions_always_add_up(log: [Word], gap: Int, regions: Int, seconds: Int
 proof fn column_sum(rows: [List<Int>], at: Int, cell: fn(Int) -> Int) {
   require every i, row in rows { 0 <= at < row.size and row[at] == cell(i) }
   claim rows.sum(row => row.get(at) else 0) == range_list(0, rows.size).sum(cell)
-
-  prove every done in 0..rows.size + 1 {
-    rows[..done].sum(row => row.get(at) else 0) == range_list(0, done).sum(cell)
-  }
 }

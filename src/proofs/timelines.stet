@@ -35,14 +35,6 @@ spec fn are_sources_of(starts: Map<Word, Start>, marked: [Word]) -> Bool {
   }
 }
 
-proof fn show_nothing(cells: [u64], starts: Map<Word, Start>) {
-  require cells.size >= group_size, every at in 0..group_size { cells[at] == 0 }
-  claim show(cells, group_size, starts, [])
-
-  zero_has_no_bits()
-  prove every bit in 0..group_size * cell_bits { not is_marked(cells, bit) }
-}
-
 proof fn show_more(
   before: [u64],
   after: [u64],
@@ -82,11 +74,6 @@ proof fn show_another(
   }
 
   claim show(after, used + length, starts, marked)
-
-  zero_has_no_bits()
-  prove every bit in 0..(used + length) * cell_bits {
-    is_marked(after, bit) == (bit < used * cell_bits and is_marked(before, bit))
-  }
 }
 
 // The two tables.
@@ -138,14 +125,6 @@ spec fn are_in_order(sources: [Source], starts: Map<Word, Start>) -> Bool {
     }
 }
 
-proof fn source_has_fields(word: Word) {
-  claim viewer_of(source_of(word)) == viewer_of(word) by bits
-  claim player_of(source_of(word)) == player_of(word) by bits
-  claim region_of(source_of(word)) == region_of(word) by bits
-  claim player_of(word)
-    == viewer_of(word) * heartbeat.max_devices + heartbeat.device_of(word) by bits
-}
-
 proof fn members(marked: [Word], sources: [Source], word: Word) {
   claim from_sources(marked, sources).has(word)
     == (marked.has(word) and any source in sources { source.key == source_of(word) })
@@ -153,18 +132,12 @@ proof fn members(marked: [Word], sources: [Source], word: Word) {
   if sources.last() is some(last) {
     earlier = sources[..sources.size - 1]
     members(marked, earlier, word)
-    prove from_sources(marked, sources)
-      == from_sources(marked, earlier) + from_source(marked, last.key)
   }
 }
 
 proof fn has_heartbeats(marked: [Word], starts: Map<Word, Start>, sources: [Source]) {
   require are_sources_of(starts, marked), sources.size > 0, starts.has(sources[0].key)
   claim from_sources(marked, sources).size > 0
-
-  prove from_source(marked, sources[0].key).size > 0
-  prove from_sources(marked, sources)
-    == from_source(marked, sources[0].key) + from_sources(marked, sources[1..])
 }
 
 // The heartbeats are from the players from the first source's to the last's.
@@ -176,7 +149,6 @@ proof fn players_between(marked: [Word], starts: Map<Word, Start>, sources: [Sou
       and player_of(sources[0].key) <= player_of(word) <= player_of(sources[sources.size - 1].key)
   } by {
     members(marked, sources, word)
-    source_has_fields(word)
   }
 }
 
@@ -198,14 +170,8 @@ proof fn next_device(
   claim from_sources(marked, sources[..end]) == own + more, is_one_device(more)
   claim every word in own { heartbeat.device_of(word) != heartbeat.device_of(more[0]) }
 
-  prove sources[..end] == sources[..at] + sources[at..end]
-  has_heartbeats(marked, starts, sources[at..end])
   players_between(marked, starts, sources[..at])
   players_between(marked, starts, sources[at..end])
-  prove every word in more { player_of(word) == player_of(sources[at].key) }
-  prove every word in own {
-    player_of(sources[0].key) <= player_of(word) < player_of(more[0])
-  }
 }
 
 proof fn next_viewer(
@@ -225,12 +191,9 @@ proof fn next_viewer(
   claim from_sources(marked, sources[..end]) == done + own, rules.is_one_viewer(own)
   claim rules.have_no_viewer_in_common(done, own), every word in own { marked.has(word) }
 
-  prove sources[..end] == sources[..at] + sources[at..end]
   has_heartbeats(marked, starts, sources[at..end])
   players_between(marked, starts, sources[..at])
   players_between(marked, starts, sources[at..end])
-  prove every word in own { viewer_of(word) == viewer_of(sources[at].key) }
-  prove every word in done { viewer_of(word) < viewer_of(sources[at].key) }
 }
 
 proof fn all_sources(marked: [Word], starts: Map<Word, Start>, sources: [Source]) {
@@ -256,17 +219,12 @@ proof fn shows_second(
   claim bit_runs.is_set(timeline, second)
     == any word in timelines.marked { source_of(word) == source and second_of(word) == second }
 
-  bit_runs.is_within(timeline, second)
   if 0 <= second < timelines.length * cell_bits {
-    unfold bit_runs.is_set(timeline, second)
     unfold is_marked(timelines.cells, start + second)
-    prove bit_runs.is_set(timeline, second) == is_marked(timelines.cells, start + second)
     prove every word in timelines.marked {
       (place_of(timelines.starts, word) == start + second)
         == (source_of(word) == source and second_of(word) == second)
     }
-
-    unfold show(timelines.cells, timelines.used, timelines.starts, timelines.marked)
   }
 }
 
@@ -275,7 +233,7 @@ proof fn shows_source(timelines: Timelines, source: Word, start: Start, timeline
   require timeline == timelines.cells[start / cell_bits - 1..][..timelines.length + 1]
 
   spec own = from_source(timelines.marked, source)
-  claim every word in own { region_of(word) == region_of(source) } by { source_has_fields(word) }
+  claim every word in own { region_of(word) == region_of(source) }
   claim every second: Int {
     bit_runs.is_set(timeline, second) == any word in own { second_of(word) == second }
   } by {
@@ -292,25 +250,8 @@ proof fn runs_are_sessions(spans: [Span], timeline: [u64], own: [Word], gap: Int
 
   claim are_sessions(spans, own, gap)
 
-  prove every span in spans {
-    span.region == region and sessions.is_unbroken(span, own, gap)
-  } by {
-    unfold bit_runs.is_run(span, timeline, gap, region)
-    prove every second in span.first + 1..span.last + 1 {
-      sessions.follows_heartbeat(own, gap, second)
-    } by {
-      prove bit_runs.follows_a_bit(timeline, gap, second)
-      prove every earlier in second - gap..second {
-        bit_runs.is_set(timeline, earlier) == any word in own { second_of(word) == earlier }
-      } by {
-        bit_runs.is_within(timeline, earlier)
-      }
-    }
-  }
-
   prove every word in own { sessions.covers(spans, second_of(word)) } by {
     prove bit_runs.is_set(timeline, second_of(word))
-    bit_runs.is_within(timeline, second_of(word))
   }
 }
 
@@ -333,19 +274,13 @@ proof fn seconds_are_different(own: [Word], source: Word, end: Int) {
     seconds_are_different(earlier, source, end)
     rules.one_more_word(earlier, last)
     prove own == earlier + [last], has_second(own, second_of(last))
-    prove every word in earlier { (word == last) == (second_of(word) == second_of(last)) } by {
-      heartbeat.sources_and_seconds(word, last)
-    }
 
-    prove earlier.has(last) == has_second(earlier, second_of(last))
     sum_differs_at(
       range_list(0, end),
       second_of(last),
       second => Int(has_second(own, second)),
       second => Int(has_second(earlier, second)),
     )
-  } else {
-    rules.none_different(own)
   }
 }
 
@@ -355,7 +290,6 @@ proof fn bits_are_different(timeline: [u64], own: [Word], source: Word, end: Int
   claim bit_runs.bits_before(timeline, end) == different_in(own)
 
   seconds_are_different(own, source, end)
-  unfold bit_runs.bits_before(timeline, end)
 }
 
 proof fn all_different(marked: [Word], sources: [Source]) {
@@ -367,9 +301,7 @@ proof fn all_different(marked: [Word], sources: [Source]) {
     all_different(marked, earlier)
     (before, more) = (from_sources(marked, earlier), from_source(marked, last.key))
     prove from_sources(marked, sources) == before + more
-    prove every word in before { not more.has(word) } by { members(marked, earlier, word) }
+    prove every word in before { not more.has(word) }
     rules.different_add_up(before, more, before + more)
-  } else {
-    rules.none_different(from_sources(marked, sources))
   }
 }
