@@ -41,8 +41,8 @@ every command takes `--threads`. `generate --order 2` shuffles the same heartbea
     tmp/main convert tmp/own.csv tmp/own.log
     tmp/main count tmp/own.log
 
-A row of CSV can take up to 1 MiB (1,048,576 bytes), counting its line ending and any columns that
-are ignored. `convert` refuses a longer one, so that a quote that's never closed can't fill the memory.
+A row of CSV can take up to 1 MiB (1,048,576 bytes), counting its line ending and any ignored columns.
+`convert` refuses a longer one, so that a quote that's never closed can't fill the memory.
 
 The exit code is 1 for a malformed log or CSV, and 2 for a bad option or a file that can't be read or
 written.
@@ -72,12 +72,12 @@ These times are on four 2.1 GHz cores, with the input cached.
 **`count`** holds every heartbeat in memory. Threads read the log in blocks and deal it into 2,048
 shards by viewer (src/shards.stet). A sample of the log chooses how few bits a heartbeat can be kept
 in, which is 28 for the final, and one that doesn't fit keeps all 64 (src/compact.stet). Each thread
-then takes a shard at a time, and marks each device's heartbeats in a bitmap of the event's seconds,
-where its sessions are runs of bits (src/timelines.stet). A shard that's too sparse for bitmaps is
-sorted instead, which takes 8 more bytes for each of its heartbeats. The thread merges each viewer's
-sessions (src/sessions.stet), and records starts and stops in its own difference arrays
-(src/sweep.stet), which take 8 bytes for each second of each region. A parallel prefix sum turns
-those into audiences.
+then takes a shard at a time (src/sweep.stet), and marks each device's heartbeats in a bitmap of the
+event's seconds (src/timelines.stet), where its sessions are runs of bits (src/bit_runs.stet). A shard
+that's too sparse for bitmaps is sorted instead, which takes 8 more bytes for each of its heartbeats.
+The thread merges each viewer's sessions (src/sessions.stet), and records starts and stops in its own
+difference arrays (src/tally.stet), which take 8 bytes for each second of each region. A parallel
+prefix sum turns those into audiences.
 
 **`convert`** reads chunks of a file on all cores (src/csv_log.stet), with vector code for rows of the
 usual shape (src/quick_rows.stet), and writes the log as it goes. Rows with quotes, other than around
@@ -86,27 +86,54 @@ that has line breaks in its cells. If the log's path is a symbolic link, the log
 until the end.
 
 ## What's proved
-- Given a viewer's sessions, the stretches of time that are counted for them include every second of
-  those sessions, exactly once, and no other second.
-- Given a viewer's heartbeats in sorted order, their sessions cover just the seconds in which they
-  were watching. A session runs through every silence up to the gap, and stops at the first longer
-  one, or at its device's last heartbeat. This covers the `sessions` command and sparse shards.
-  **`count` usually finds sessions in bitmaps, which is only tested.**
-- Recording a stretch in a difference array adds one viewer to each of its seconds, and to no other.
-- The parallel prefix sum gives the plain running totals.
-- The peak of a list of audiences is its highest, at the first second that reached it.
+src/rules.stet defines each figure from a plain list of heartbeats. The proofs show that `count` works
+out exactly those, on the code that it runs: in fewer bits or whole, in bitmaps or by sorting. **They
+start at the heartbeats that the log's reader hands over (`Shards.add`), and stop at the numbers that
+the report is given (`sweep.measure`).** Between those two points:
+
+- A viewer counts once in every second of their sessions, and in no other, however many devices or
+  duplicates they have.
+- A session ends exactly when the silence exceeds the gap, even if its device changes region.
+- A viewer counts in the region where they tuned in, and in every second the regions add up to the
+  whole audience.
+- The numbers of viewers, sessions, heartbeats and duplicates are exact.
+- A heartbeat that's kept in fewer bits comes back the same, and all of a viewer's heartbeats reach
+  one shard.
+- The order of the heartbeats, and which thread has which, never change a figure. This rests on the
+  first check in the next section.
+
+These are proved too:
+- The reader only hands over heartbeats that are within the event's seconds and regions, and refuses
+  a log whose size isn't what its header says.
+- Given each second's audience, the peak is the highest, at the first second that reached it. The time
+  watched is their sum, with nothing rounded, which is the sum of each viewer's own time.
+- Given each second's audience, the drop-offs really happened, don't overlap, and come sharpest first
+  and earliest in a tie. One is only left out if it overlaps one that ranks above it, or if the list is
+  full of those that do.
+- Given a viewer's heartbeats in sorted order, the sessions and stretches that the `sessions` command
+  works out cover just the seconds in which they were watching.
 - Packing a heartbeat into a log's 8 bytes loses nothing.
 
+The proofs are about runs that finish. They rule out a wrong number, and not a crash.
+
+## What's checked on every run
+- That each shard was swept exactly once, and that the threads agree on the event and on how
+  heartbeats are kept. The proofs don't follow how threads take turns, so `count` checks this, and
+  would crash before it gave a figure.
+- A log's header and size, and each heartbeat's second and region. A log has no checksum, so damage
+  that leaves a heartbeat valid isn't noticed.
+
 ## What's only tested
-- Finding sessions in bitmaps, which is compared with the proved way (src/timelines.tests).
-- Sharding, keeping heartbeats in fewer bits, the choice of a viewer's region, adding up the threads'
-  arrays and the regions, and the counts of viewers, sessions and duplicates. These are compared with
-  a plain version (src/model.tests).
-- That input order and thread count never change a figure. test/same_figures.sh checks the built
-  program on 20 million heartbeats, and `slow/billion.sh tmp/main` on a billion.
+- That the reader hands over each of a log's heartbeats exactly once, on any number of threads, and
+  reads the header rightly (src/log_file.tests, src/turns.tests).
+- That the options reach the count, and that the report, its chart, the CSV and the `sessions` command
+  show the right numbers in the right places (src/main.tests).
+- That a valid log is counted without a crash.
 - Reading CSV, whose heartbeats and errors are compared with a plain version's (src/plain_csv.tests),
   and that `convert` replaces a log whole or not at all.
-- Drop-offs, minutes watched, the report, the made-up data, and reading and writing logs.
+- The made-up data, and writing logs.
 
-A log's size, and each heartbeat's second and region, are checked as it's read. It has no checksum, so
-damage that leaves a heartbeat valid isn't noticed.
+Two scripts try the built program from the log to the report. test/recount.stet compares it with a
+plain count that shares none of its code, on 10 million heartbeats of the final and on three unruly
+logs of 2 to 3 million. test/same_figures.sh compares orders and thread counts on 20 million.
+`slow/billion.sh tmp/main` runs both on a billion.
