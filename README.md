@@ -1,7 +1,7 @@
 # Exact Peak Audience
 
-Turns a live event's shuffled player heartbeats into viewing sessions and the exact audience in every
-second, with peaks, minutes watched and the sharpest drop-offs by region.
+Turns a live event's shuffled player heartbeats into viewing sessions and the exact audience in
+every second, with peaks, minutes watched and the sharpest drop-offs by region.
 
     stet build
     tmp/main generate tmp/final.log --heartbeats 1000000000   # makes up a final, in an 8 GB file
@@ -41,11 +41,11 @@ every command takes `--threads`. `generate --order 2` shuffles the same heartbea
     tmp/main convert tmp/own.csv tmp/own.log
     tmp/main count tmp/own.log
 
-A row of CSV can take up to 1 MiB (1,048,576 bytes), counting its line ending and any ignored columns.
-`convert` refuses a longer one, so that a quote that's never closed can't fill the memory.
+A row of CSV can take up to 1 MiB (1,048,576 bytes), counting its line ending and any ignored
+columns. `convert` refuses a longer one, so that a quote that's never closed can't fill the memory.
 
-The exit code is 1 for a malformed log or CSV, and 2 for a bad option or a file that can't be read or
-written.
+The exit code is 1 for a malformed log or CSV, and 2 for a bad option or a file that can't be read
+or written.
 
 ## How it counts
 - A **session** is one device's heartbeats, each at most the gap after the one before. It covers the
@@ -73,23 +73,23 @@ These times are on four 2.1 GHz cores, with the input cached.
 shards by viewer (src/shards.stet). A sample of the log chooses how few bits a heartbeat can be kept
 in, which is 28 for the final, and one that doesn't fit keeps all 64 (src/compact.stet). Each thread
 then takes a shard at a time (src/sweep.stet), and marks each device's heartbeats in a bitmap of the
-event's seconds (src/timelines.stet), where its sessions are runs of bits (src/bit_runs.stet). A shard
-that's too sparse for bitmaps is sorted instead, which takes 8 more bytes for each of its heartbeats.
-The thread merges each viewer's sessions (src/sessions.stet), and records starts and stops in its own
-difference arrays (src/tally.stet), which take 8 bytes for each second of each region. A parallel
-prefix sum turns those into audiences.
+event's seconds (src/timelines.stet), where its sessions are runs of bits (src/bit_runs.stet). A
+shard that's too sparse for bitmaps is sorted instead, which takes 8 more bytes for each of its
+heartbeats. The thread merges each viewer's sessions (src/sessions.stet), and records starts and
+stops in its own difference arrays (src/tally.stet), which take 8 bytes for each second of each
+region. A parallel prefix sum turns those into audiences.
 
-**`convert`** reads chunks of a file on all cores (src/csv_log.stet), with vector code for rows of the
-usual shape (src/quick_rows.stet), and writes the log as it goes. Rows with quotes, other than around
-the region, take about eight times as long. A pipe is read on one thread, and so is most of a file
-that has line breaks in its cells. If the log's path is a symbolic link, the log is held in memory
-until the end.
+**`convert`** reads chunks of a file on all cores (src/csv_log.stet), with vector code for rows of
+the usual shape (src/quick_rows.stet), and writes the log as it goes. Rows with quotes, other than
+around the region, take about eight times as long. A pipe is read on one thread, and so is most of a
+file that has line breaks in its cells. If the log's path is a symbolic link, the log is held in
+memory until the end.
 
 ## What's proved
-src/rules.stet defines each figure from a plain list of heartbeats. The proofs show that `count` works
-out exactly those, on the code that it runs: in fewer bits or whole, in bitmaps or by sorting. **They
-start at the heartbeats that the log's reader hands over (`Shards.add`), and stop at the numbers that
-the report is given (`sweep.measure`).** Between those two points:
+src/rules.stet defines each figure from a plain list of heartbeats. The proofs show that `count`
+works out exactly those, on the code that it runs: in fewer bits or whole, in bitmaps or by sorting.
+**They start at the heartbeats that the log's reader hands over (`Shards.add`), and stop at the
+numbers that the report is given (`sweep.measure`).** Between those two points:
 
 - A viewer counts once in every second of their sessions, and in no other, however many devices or
   duplicates they have.
@@ -105,13 +105,13 @@ the report is given (`sweep.measure`).** Between those two points:
 These are proved too:
 - The reader only hands over heartbeats that are within the event's seconds and regions, and refuses
   a log whose size isn't what its header says.
-- Given each second's audience, the peak is the highest, at the first second that reached it. The time
-  watched is their sum, with nothing rounded, which is the sum of each viewer's own time.
-- Given each second's audience, the drop-offs really happened, don't overlap, and come sharpest first
-  and earliest in a tie. One is only left out if it overlaps one that ranks above it, or if the list is
-  full of those that do.
-- Given a viewer's heartbeats in sorted order, the sessions and stretches that the `sessions` command
-  works out cover just the seconds in which they were watching.
+- Given each second's audience, the peak is the highest, at the first second that reached it. The
+  time watched is their sum, with nothing rounded, which is the sum of each viewer's own time.
+- Given each second's audience, the drop-offs really happened, don't overlap, and come sharpest
+  first and earliest in a tie. One is only left out if it overlaps one that ranks above it, or if
+  the list is full of those that do.
+- Given a viewer's heartbeats in sorted order, the sessions and stretches that the `sessions`
+  command works out cover just the seconds in which they were watching.
 - Packing a heartbeat into a log's 8 bytes loses nothing.
 
 The proofs are about runs that finish. They rule out a wrong number, and not a crash.
@@ -126,11 +126,11 @@ The proofs are about runs that finish. They rule out a wrong number, and not a c
 ## What's only tested
 - That the reader hands over each of a log's heartbeats exactly once, on any number of threads, and
   reads the header rightly (src/log_file.tests, src/turns.tests).
-- That the options reach the count, and that the report, its chart, the CSV and the `sessions` command
-  show the right numbers in the right places (src/main.tests).
+- That the options reach the count, and that the report, its chart, the CSV and the `sessions`
+  command show the right numbers in the right places (src/main.tests).
 - That a valid log is counted without a crash.
-- Reading CSV, whose heartbeats and errors are compared with a plain version's (src/plain_csv.tests),
-  and that `convert` replaces a log whole or not at all.
+- Reading CSV, whose heartbeats and errors are compared with a plain version's
+  (src/plain_csv.tests), and that `convert` replaces a log whole or not at all.
 - The made-up data, and writing logs.
 
 Two scripts try the built program from the log to the report. test/recount.stet compares it with a
