@@ -2,6 +2,8 @@
 import server/scenarios {
   CommandResult, check_all_or_nothing, run_command, start_command, write_file,
 }
+import sim
+import tasks
 import ./heartbeat { Heartbeat }
 
 // Viewer 1 watches from 0 to 70 on two devices. Viewer 2 watches from 10 to 40, is silent for 31
@@ -176,6 +178,37 @@ test "convert saves nothing if a row is bad" with scenarios {
     expect run_command("convert in.csv log")
       == refusal(1, "can't use the CSV: line 3: the device has to be a whole number from 0 to 63")
     expect scenarios.read_file_bytes("log") == sample_log()
+  })
+}
+
+// Runs the command, and writes over the file "in" just before its nth file operation. Returns none
+// if it has fewer.
+fn run_while_changing(command: Str, operation: Int, contents: [u8]) -> CommandResult? {
+  (outcome, change) = sim.pause_at_file_operation(
+    operation,
+    1m,
+    () => run_command(command),
+    _ => {
+      _ = tasks.sleep(1s)
+      write_file("in", contents)
+    },
+  )
+
+  change.map(_ => outcome)
+}
+
+test "convert doesn't mix the rows of a CSV with those that replace them" with scenarios {
+  with_tool(() => {
+    for operation in 1..100 {
+      write_file("in", "viewer,device,region,second\n1,0,A,0\n1,0,A,30")
+      replacement = "viewer,device,region,second\n2,0,A,0\n2,0,A,30"
+      outcome = run_while_changing("convert in out", operation, replacement) else break
+      if outcome.exit_code == 0 {
+        expect run_command("count out").stdout.contains("Viewers        1\n")
+      } else {
+        expect outcome == refusal(2, "\"in\": it has changed since it was read")
+      }
+    }
   })
 }
 
