@@ -2,6 +2,7 @@
 import server/scenarios {
   CommandResult, check_all_or_nothing, run_command, start_command, write_file,
 }
+import file_details
 import sim
 import tasks
 import ./heartbeat { Heartbeat }
@@ -209,6 +210,52 @@ test "convert doesn't mix the rows of a CSV with those that replace them" with s
         expect outcome == refusal(2, "\"in\": it has changed since it was read")
       }
     }
+  })
+}
+
+// Returns a command's input, in which one viewer is heard every 20 seconds.
+fn input_for(command: Str, viewer: Int, heartbeats: Int) -> List<u8> {
+  rows = List.filled_by(heartbeats, i => "\n{viewer},0,A,{20 * i}").join("")
+  csv = concat(["viewer,device,region,second", rows])
+  if command.starts_with("convert") { return csv }
+
+  write_file("in.csv", csv)
+  expect run_command("convert in.csv in.log") == CommandResult {}
+  scenarios.read_file_bytes("in.log") else panic("it was just saved")
+}
+
+// What a command printed, and what it left in the file "out".
+data Answer { outcome: CommandResult, saved: List<u8>? }
+
+fn Answer.of(outcome: CommandResult) -> Answer {
+  Answer { outcome, saved: scenarios.read_file_bytes("out") }
+}
+
+test "a command answers for one version of a file that changes, or not at all" with scenarios {
+  set_time_limit(120s)
+  command = each("count in --csv out", "sessions in 1", "convert in out", "convert in link")
+  heartbeats_after = each(2, 3, 4)
+  with_tool(() => {
+    file_details.make_symlink("out", "link")
+    versions = [input_for(command, 1, 3), input_for(command, 2, heartbeats_after)]
+    answers = versions.map(version => {
+      write_file("in", version)
+      write_file("out", "old")
+      Answer.of(run_command(command))
+    })
+
+    for operation in 1..100 {
+      write_file("in", versions[0])
+      write_file("out", "old")
+      outcome = run_while_changing(command, operation, versions[1]) else return
+      if outcome.exit_code is 1 | 2 {
+        expect outcome.stdout == "" and scenarios.read_file("out") == "old"
+      } else {
+        expect answers.has(Answer.of(outcome))
+      }
+    }
+
+    panic("some operations were left out")
   })
 }
 
