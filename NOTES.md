@@ -33,5 +33,6 @@
   It ignores other columns, and saves nothing if any row is bad or there are none.
 - `convert` writes as it reads, so a disk that fills up may be reported before a bad row further on.
 - A region's name can't be blank or have control characters.
-- A log has to be a regular file, and not a pipe. It's refused if it changes while it's being read.
+- A log has to be a regular file, and not a pipe. CSV can be either.
+- A log or a CSV file is refused if its size or modification time changes while it's being read.
 - `generate`, `convert` and `--csv` replace a file whole or not at all, and never their own input.

@@ -50,7 +50,14 @@ fn Output.flush(edit self, draft: read io.File?) {
   }
 }
 
+// A file that changes meanwhile is refused, since its rows could be a mix of old and new.
 fn read(file: io.File, chunk_size: Size, draft: read io.File?) -> Output {
+  if file.stat().kind is not :file { return read_rows(file, chunk_size, draft) }
+
+  file.fail_if_changed(() => read_rows(file, chunk_size, draft))
+}
+
+fn read_rows(file: io.File, chunk_size: Size, draft: read io.File?) -> Output {
   var input = file.reader(), output = Output { importer: Importer.new() }
   var lines = streams.LineReader.new_batching(system.no_limit, chunk_size)
 
@@ -116,5 +123,5 @@ fn Rest.with_lines<R: Owned, E>(self, start: Size, f: fn([u8]) -> R fails E) -> 
 }
 
 fn Rest.read(self, at: Size, most: Size) -> List<u8> {
-  @file.read_exact(at, min(most, @end - at)) else fail @file.error(:busy)
+  @file.read_exact(at, min(most, @end - at)) else fail @file.error(:changed)
 }
