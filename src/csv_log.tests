@@ -74,6 +74,17 @@ test "a row can take 1,048,576 bytes with its line ending, and no more" {
   expect complaint("{start}{opening}{note}x{ending}", 1 << 19) == "line 3: a row is too long"
 }
 
+fn bytes_read() -> Int {
+  Disk.read_at.calls.sum(call => if call.result is :ok(size) { size } else { 0 })
+}
+
+test "a file that ends in zeros is refused without being read into memory" {
+  set_time_limit(120s)
+  expect complaint(concat([header, "1,0,A,0\n", List.filled(12 << 20, u8(0))]), 1 << 16)
+    == "line 3: a row is too long"
+  expect bytes_read() < 6 << 20
+}
+
 test "malformed CSV is refused" {
   expect complaint(each("", header)) == "it has no heartbeats"
   expect complaint("viewer,region,second\n1,A,0") == "line 2: the header has no column named device"
