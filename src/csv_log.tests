@@ -76,6 +76,7 @@ test "a row can take 1,048,576 bytes with its line ending, and no more" {
 
 fn bytes_read() -> Int {
   Disk.read_at.calls.sum(call => if call.result is :ok(size) { size } else { 0 })
+    + Disk.read_at_yielding.calls.sum(call => if call.result is :ok(size) { size } else { 0 })
 }
 
 test "a file that ends in zeros is refused without being read into memory" {
@@ -83,6 +84,14 @@ test "a file that ends in zeros is refused without being read into memory" {
   expect complaint(concat([header, "1,0,A,0\n", List.filled(12 << 20, u8(0))]), 1 << 16)
     == "line 3: a row is too long"
   expect bytes_read() < 6 << 20
+}
+
+test "a row that never ends is refused after a few MiB, whatever it holds and wherever it is" {
+  set_time_limit(120s)
+  start = each("", "\u{feff}", header, "{header}1,0,A,0\n", "{header}1,0,A,0\n1,0,\"\n")
+  filler = each("x", "€", ",", "1,0,A,0\r", "\"\"")
+  expect_as_plain(concat([start, filler.repeat((12 << 20) / filler.size)]), 1 << 16)
+  expect 1 << 20 < bytes_read() < 6 << 20
 }
 
 test "malformed CSV is refused" {
