@@ -42,7 +42,8 @@ every command takes `--threads`. `generate --order 2` shuffles the same heartbea
     tmp/main count tmp/own.log
 
 A row of CSV can take up to 1 MiB (1,048,576 bytes), counting its line ending and any ignored
-columns. `convert` refuses a longer one, so that a quote that's never closed can't fill the memory.
+columns. `convert` refuses a longer one, so that a line or a quote that never ends can't fill the
+memory.
 
 The exit code is 1 for a malformed log or CSV, and 2 for a bad option or a file that can't be read
 or written.

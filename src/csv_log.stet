@@ -5,10 +5,8 @@
 // it has an error. So the log and any error are just what one thread would give.
 import cores
 import io
-import streams
-import system
 import ./drafts
-import ./importer { Importer }
+import ./importer { Importer, first_lines, max_row_size }
 import ./log_file { Growing }
 
 const default_chunk_size = 1 << 20
@@ -59,25 +57,33 @@ fn read(file: io.File, chunk_size: Size, draft: read io.File?) -> Output {
 
 fn read_rows(file: io.File, chunk_size: Size, draft: read io.File?) -> Output {
   var input = file.reader(), output = Output { importer: Importer.new() }
-  var lines = streams.LineReader.new_batching(system.no_limit, chunk_size)
 
   // The start of a file is read in order, to learn the columns and regions. So is all of a pipe.
-  while not (output.importer.has_rows() and input.size() is not none)
-      and next_lines(edit lines, edit input) {
-    output.importer.add_lines(lines.line_with_ending())
+  while not (output.importer.has_rows() and input.size() is not none) and fill_line(edit input) {
+    lines = first_lines(input.buffered(), chunk_size)
+    output.importer.add_lines(lines)
+    input.skip(lines.size)
     output.flush(draft)
   }
 
-  if input.size() is some(size) and lines.at < size {
-    output = add_chunks(output, Rest { file, start: lines.at, end: size, chunk_size }, draft)
+  if input.size() is some(size) and input.position() < size {
+    rest = Rest { file, start: input.position(), end: size, chunk_size }
+    output = add_chunks(output, rest, draft)
   }
 
   output.importer.finish()
   output
 }
 
-fn next_lines(edit lines: streams.LineReader, edit input: io.Reader) -> Bool {
-  lines.next(() => input.next()) catch streams.LineTooLong(_) { panic("there's no limit") }
+// Buffers a whole line, or enough to show that it's too long. Returns false if nothing is left.
+fn fill_line(edit input: io.Reader) -> Bool {
+  var searched = 0
+  while searched <= max_row_size and input.fill(searched + 1) > searched {
+    if input.buffered()[searched..].has('\n') { return true }
+    searched = input.buffered().size
+  }
+
+  searched > 0
 }
 
 // The part of a file that's still to be read. It starts just after a newline.
@@ -106,7 +112,8 @@ fn add_chunks(take first: Output, rest: Rest, draft: read io.File?) -> Output {
   )
 }
 
-// Passes `f` the lines that begin in the chunk at `start`, to the end of the last of them.
+// Passes `f` the lines that begin in the chunk at `start`, to the end of the last of them, or until
+// that one is known to be too long.
 fn Rest.with_lines<R: Owned, E>(self, start: Size, f: fn([u8]) -> R fails E) -> R {
   // A line begins after each newline, so this reads from the byte before.
   size = min(@chunk_size, @end - start)
@@ -114,7 +121,7 @@ fn Rest.with_lines<R: Owned, E>(self, start: Size, f: fn([u8]) -> R fails E) -> 
   first = text[..size].find('\n') else return f([])
 
   var last = size + text[size..].find_or_end('\n')
-  while last == text.size and start - 1 + text.size < @end {
+  while last == text.size and last - size <= max_row_size and start - 1 + text.size < @end {
     text.append(@read(start - 1 + text.size, text.size))
     last += text[last..].find_or_end('\n')
   }

@@ -7,6 +7,9 @@ import ./quick_rows { QuickRows, max_block_size }
 
 const field_names: List<Text> = ["viewer", "device", "region", "second"]
 
+// It's in bytes, and includes the line ending.
+pub const max_row_size = 1 << 20
+
 pub type BadCsv = bad_line(line: Int, reason: Text) | no_heartbeats
 
 pub BadCsv is Shown {
@@ -21,7 +24,7 @@ pub BadCsv is Shown {
 // Regions are numbered in order of appearance, until they're sorted. `rows` is the general reader,
 // and `quick` takes what rows it can once there's been one.
 pub type Importer {
-  rows: csv.LineReader = csv.named_line_reader(','),
+  rows: csv.LineReader = csv.named_line_reader_with(csv.Options { max_row_bytes: max_row_size }),
   quick: QuickRows? = none,
   lines: Size = 0,
   lines_unseen: Size = 0,  // These are the lines that `rows` wasn't given.
@@ -34,13 +37,17 @@ pub fn Importer.new() -> Importer { Importer {} }
 
 pub fn Importer.has_rows(self) -> Bool { not @regions.is_empty() }
 
-// Only the last line of all may lack its ending.
+// Returns as many whole lines as fit in `most` bytes, or else one line.
+pub fn first_lines(text: [u8], most: Size) -> [u8] {
+  last = text.first_items(most).find_last('\n') else text.find_or_end('\n')
+  text.first_items(last + 1)
+}
+
+// A line may lack its ending only if it's the last of all, or is already over `max_row_size`.
 pub fn Importer.add_lines(edit self, text: [u8]) {
   var rest = text
   while not rest.is_empty() {
-    // A block is as many whole lines as fit, or else one line.
-    last = rest.first_items(max_block_size).find_last('\n') else rest.find_or_end('\n')
-    block = rest.first_items(last + 1)
+    block = first_lines(rest, max_block_size)
     rest = rest[block.size..]
     if @add_quickly(block) { continue }
     for line in block.split_inclusive('\n') {
