@@ -36,6 +36,11 @@ test "columns go by name, and cells may be quoted" {
   expect beats == [Heartbeat { viewer: u32.max_value(), device: 63, second: 262_143, region: 0 }]
 }
 
+test "two ignored columns can have the same name" {
+  expect imported("id,viewer,device,id,region,second\n7,1,2,8,A,3\n").1
+    == [Heartbeat { viewer: 1, device: 2, second: 3, region: 0 }]
+}
+
 test "a number that doesn't fit is refused, with its line" {
   expect complaint("{header}1,0,A,0\n{each("4294967296", "-1", "", "x", "1.0")},0,A,0\n")
     == "line 3: the viewer has to be a whole number from 0 to 4294967295"
