@@ -1,3 +1,4 @@
+import csv
 import random
 import system { FakeDisk }
 import ./event { Event }
@@ -39,6 +40,45 @@ test "columns go by name, and cells may be quoted" {
 test "two ignored columns can have the same name" {
   expect imported("id,viewer,device,id,region,second\n7,1,2,8,A,3\n").1
     == [Heartbeat { viewer: 1, device: 2, second: 3, region: 0 }]
+}
+
+// Another column, which has this cell in every row. Names are few, so that they often repeat.
+data Other { place: u8, name: OtherName, cell: Text }
+
+table OtherName | title: Str {
+  id            | "id"
+  blank         | ""
+  capital       | "Viewer"
+  longer        | "seconds"
+  with_comma    | "viewer,device"
+}
+
+test "other columns never change the log, whatever their names and cells" (others: List<Other>) {
+  var rows = ["viewer,device,region,second", "1,2,B,3", "4,5,A,6", "7,8,B,9"].map(
+    row => row.split(',').map(cell => copy cell)
+  )
+  expected = imported(as_csv(rows))
+  for other in others {
+    for i, edit row in rows {
+      row.insert(
+        Int(other.place) % (row.size + 1),
+        if i == 0 { other.name.title } else { other.cell },
+      )
+    }
+  }
+
+  expect imported(as_csv(rows)) == expected
+}
+
+fn as_csv(rows: [List<Text>]) -> Text {
+  var writer = csv.Writer.for_programs(',')
+  for row in rows { writer.write_row(row) }
+  writer.take_text()
+}
+
+test "a column that's read can't be there twice" {
+  name = each("viewer", "device", "region", "second")
+  expect complaint("viewer,device,region,second,{name}\n1,2,3,4,5\n").contains("two columns")
 }
 
 test "a number that doesn't fit is refused, with its line" {
