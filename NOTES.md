@@ -30,7 +30,9 @@
 - A region's drop-offs don't overlap: the sharpest is taken first, and the earliest in a tie. Both ends
   of one are within the event, so the end of the log isn't a drop-off.
 - `convert` lists the regions in byte order of their names, and ends the event at its last heartbeat.
-  It ignores other columns, and saves nothing if any row is bad or there are none.
+  It saves nothing if any row is bad or there are none.
+- `convert` ignores other columns, even two with one name, though they too have to be valid CSV and
+  UTF-8. It refuses a header that has viewer, device, region or second twice.
 - `convert` writes as it reads, so a disk that fills up may be reported before a bad row further on.
 - A region's name can't be blank or have control characters.
 - A log has to be a regular file, and not a pipe. CSV can be either.

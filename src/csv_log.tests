@@ -78,7 +78,8 @@ fn as_csv(rows: [List<Text>]) -> Text {
 
 test "a column that's read can't be there twice" {
   name = each("viewer", "device", "region", "second")
-  expect complaint("viewer,device,region,second,{name}\n1,2,3,4,5\n").contains("two columns")
+  expect complaint("viewer,device,region,second,{name}\n1,2,3,4,5\n")
+    == "line 2: the header has two columns named {name}"
 }
 
 test "a number that doesn't fit is refused, with its line" {

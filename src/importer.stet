@@ -10,6 +10,12 @@ const field_names: List<Text> = ["viewer", "device", "region", "second"]
 // It's in bytes, and includes the line ending.
 pub const max_row_size = 1 << 20
 
+// Other columns may share a name. `Importer.cell` refuses a second column for one of the fields.
+const csv_options = csv.Options {
+  max_row_bytes: max_row_size,
+  header_rules: csv.HeaderRules { duplicate_names: :first },
+}
+
 pub type BadCsv = bad_line(line: Int, reason: Text) | no_heartbeats
 
 pub BadCsv is Shown {
@@ -24,7 +30,7 @@ pub BadCsv is Shown {
 // Regions are numbered in order of appearance, until they're sorted. `rows` is the general reader,
 // and `quick` takes what rows it can once there's been one.
 pub type Importer {
-  rows: csv.LineReader = csv.named_line_reader_with(csv.Options { max_row_bytes: max_row_size }),
+  rows: csv.LineReader = csv.named_line_reader_with(csv_options),
   quick: QuickRows? = none,
   lines: Size = 0,
   lines_unseen: Size = 0,  // These are the lines that `rows` wasn't given.
@@ -179,6 +185,10 @@ fn Importer.add_region(edit self, name: Str) -> Region {
 }
 
 fn Importer.cell(self, column: Str) -> Str {
+  if not @has_rows() and @rows.get_all(column).size > 1 {
+    fail @problem("the header has two columns named {column}")
+  }
+
   @rows.get(column) else fail @problem("the header has no column named {column}")
 }
 

@@ -5,7 +5,9 @@ import ./heartbeat { Heartbeat }
 import ./importer { BadCsv }
 
 pub fn read(text: [u8]) -> (Event, List<Heartbeat>) {
-  var rows = csv.named_line_reader(','), found = List<(Heartbeat, Text)>(), names = Set<Text>()
+  options = csv.Options { header_rules: csv.HeaderRules { duplicate_names: :last } }
+  var rows = csv.named_line_reader_with(options)
+  var found = List<(Heartbeat, Text)>(), names = Set<Text>()
   for line in text.split_inclusive('\n') {
     match rows.add_line(line) {
       :row => {
@@ -45,6 +47,9 @@ fn number(rows: csv.LineReader, column: Str, highest: Int) -> Int {
 }
 
 fn cell(rows: csv.LineReader, column: Str) -> Text {
-  copy (rows.get(column)
-    else fail BadCsv.bad_line(rows.line, "the header has no column named {column}"))
+  match rows.get_all(column) {
+    [] => fail BadCsv.bad_line(rows.line, "the header has no column named {column}")
+    [only] => only
+    else => fail BadCsv.bad_line(rows.line, "the header has two columns named {column}")
+  }
 }
