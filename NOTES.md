@@ -7,7 +7,19 @@
   the gap to the end of every session, and raise the figures.
 - **Where does a viewer count, if their devices are in different regions?** We count them in the
   region where they tuned in, until they stop watching on every device. If they tune in from two
-  regions in the same second, the one that the log lists first gets them.
+  regions in the same second, the one that's first in the log's list of regions gets them. So a
+  device that moves from North to South without a break adds nothing to South.
+- **Should a log have a checksum?** It has none, so damage that leaves heartbeats valid changes the
+  figures without warning. Zeros are a valid heartbeat, so that includes a copy that has its full
+  size but was never finished: zeroing half of a made-up log took its peak from 1,457 to 928. A
+  checksum would need a new version of the format.
+- **Should CSV have to end with a line ending?** We accept a last row without one, as CSV allows. So
+  a file or a pipe that's cut off in its last cell can turn second 12345 into 12. Requiring one
+  would catch that, though not a cut between rows, and would refuse some valid files.
+- **Should confusing region names be refused?** We take names exactly as they're written. `North`
+  with a space after it is a second region that looks the same in the report. A region called
+  `everywhere` or `second` gives `--csv` two columns of that name, and a spreadsheet may run one
+  that begins with `=` as a formula.
 
 ## Rules that must always hold
 1. A viewer counts at most once in any second, however many devices or duplicate signals they have.
@@ -38,3 +50,5 @@
 - A log has to be a regular file, and not a pipe. CSV can be either.
 - A log or a CSV file is refused if its size or modification time changes while it's being read.
 - `generate`, `convert` and `--csv` replace a file whole or not at all, and never their own input.
+- A run that's killed as it saves, even by Ctrl-C, leaves a hidden `.NAME.….saving~` file beside its
+  output. The next save to that name removes it.
