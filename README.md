@@ -113,7 +113,8 @@ These are proved too:
   the list is full of those that do.
 - Given a viewer's heartbeats in sorted order, the sessions and stretches that the `sessions`
   command works out cover just the seconds in which they were watching.
-- Packing a heartbeat into a log's 8 bytes loses nothing.
+- A log's 8 bytes can hold any heartbeat with nothing lost. That `convert` fills them rightly is
+  only tested, since its vector code packs them in its own way.
 
 The proofs are about runs that finish. They rule out a wrong number, and not a crash.
 
@@ -122,7 +123,8 @@ The proofs are about runs that finish. They rule out a wrong number, and not a c
   heartbeats are kept. The proofs don't follow how threads take turns, so `count` checks this, and
   would crash before it gave a figure.
 - A log's header and size, and each heartbeat's second and region. A log has no checksum, so damage
-  that leaves a heartbeat valid isn't noticed.
+  that leaves a heartbeat valid isn't noticed, and a stretch of zeros is valid.
+- That a log or a CSV file kept its size and modification time while it was read.
 
 ## What's only tested
 - That the reader hands over each of a log's heartbeats exactly once, on any number of threads, and
@@ -131,7 +133,8 @@ The proofs are about runs that finish. They rule out a wrong number, and not a c
   command show the right numbers in the right places (src/main.tests).
 - That a valid log is counted without a crash.
 - Reading CSV, whose heartbeats and errors are compared with a plain version's
-  (src/plain_csv.tests), and that `convert` replaces a log whole or not at all.
+  (src/plain_csv.tests), and that `convert` replaces a log whole or not at all. That includes
+  putting the regions in order, so that the order of the rows doesn't settle a tie.
 - The made-up data, and writing logs.
 
 Two scripts try the built program from the log to the report. test/recount.stet compares it with a
