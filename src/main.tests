@@ -277,3 +277,17 @@ test "sessions shows one viewer's sessions, and where they count" with scenarios
       == CommandResult { stdout: "That viewer has no heartbeats\n" }
   })
 }
+
+const damaged = refusal(1, "can't use the log: it's damaged, since it doesn't match its checksum")
+
+test "a log whose second half is zeros, or a copy of its first, is refused" with scenarios {
+  with_tool(() => {
+    expect run_command("generate a -n 1000") == CommandResult {}
+    log = scenarios.read_file_bytes("a") else panic("it was just saved")
+    start = log[..log.size - 4000]
+    for end in [List.filled(4000, u8(0)), copy start.last_items(4000)] {
+      write_file("a", start + end)
+      expect run_command("count a") == damaged
+    }
+  })
+}
