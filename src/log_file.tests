@@ -123,3 +123,12 @@ test "a damaged log is refused, or holds only what its event allows" (position: 
   expect words.size == 2 and words.all(word => heartbeat.second_of(word) < event.seconds)
   expect words.all(word => heartbeat.region_of(word) < event.regions.size)
 }
+
+test "one flipped bit is refused, wherever it is" {
+  whole = saved(List.filled_by(each(0, 5), i => word_at(i, i % 2)))
+  for bit in 0..8 * whole.size {
+    var bytes = copy whole
+    bytes[bit / 8] ^= u8(1) << (bit % 8)
+    expect loaded(bytes) fails Malformed
+  }
+}

@@ -3,6 +3,7 @@ import server/scenarios {
   CommandResult, check_all_or_nothing, run_command, start_command, write_file,
 }
 import file_details
+import random
 import sim
 import tasks
 import ./heartbeat { Heartbeat }
@@ -288,6 +289,52 @@ test "a log whose second half is zeros, or a copy of its first, is refused" with
     for end in [List.filled(4000, u8(0)), copy start.last_items(4000)] {
       write_file("a", start + end)
       expect run_command("count a") == damaged
+    }
+  })
+}
+
+type Damage = flip | zero | repeat | swap | cut_out | cut_off | add_zeros | old_first_line
+
+fn Damage.apply(self, edit log: List<u8>, edit rng: random.Rng) {
+  size = 1 + rng.below(min(log.size, 1 << rng.below(8)))
+  (at, other) = (rng.below(log.size - size + 1), rng.below(log.size - size + 1))
+  match self {
+    :flip => log[at] ^= u8(1) << rng.below(8)
+    :zero => log[at..at + size].fill(0)
+    :repeat => for i in 0..size { log[at + i] = log[other + i] }
+    :swap => {
+      (first, second) = (8 * rng.below(log.size / 8), 8 * rng.below(log.size / 8))
+      for i in 1..=8 { log.swap(log.size - first - i, log.size - second - i) }
+    }
+    :cut_out => log.remove_range(at, at + size)
+    :cut_off => log.truncate(log.size - size)
+    :add_zeros => log.grow_by(size, 0)
+    :old_first_line => log[..8].copy_from("AUDLOG1\n")
+  }
+}
+
+test "any damage to a new log gets an error, and no figure" with scenarios {
+  set_time_limit(120s)
+  saving = each("generate new -n 20", "convert in.csv new", "convert in.csv link")
+  command = each("count new --csv out", "sessions new 1")
+  with_tool(() => {
+    write_file("in.csv", "viewer,device,region,second\n1,0,B,0\n1,0,B,30\n2,1,A,200\n3,0,B,7\n")
+    file_details.make_symlink("new", "link")
+    expect run_command(saving) == CommandResult {}
+    expect run_command(command) is CommandResult { exit_code: 0, stderr: "", .. }
+    whole = scenarios.read_file_bytes("new") else panic("it was just saved")
+    write_file("out", "old")
+
+    var rng = random.new(1)
+    for turn in 0..12 * Damage.all.size {
+      var log = copy whole
+      Damage.all[turn % Damage.all.size].apply(edit log, edit rng)
+      if log == whole { continue }
+      write_file("new", log)
+      outcome = run_command(command)
+      expect outcome.exit_code == 1 and outcome.stdout == ""
+      expect outcome.stderr.starts_with("audience: can't use the log: ")
+      expect scenarios.read_file("out") == "old"
     }
   })
 }
