@@ -9,10 +9,6 @@
   region where they tuned in, until they stop watching on every device. If they tune in from two
   regions in the same second, the one that's first in the log's list of regions gets them. So a
   device that moves from North to South without a break adds nothing to South.
-- **Should a log have a checksum?** It has none, so damage that leaves heartbeats valid changes the
-  figures without warning. Zeros are a valid heartbeat, so that includes a copy that has its full
-  size but was never finished: zeroing half of a made-up log took its peak from 1,457 to 928. A
-  checksum would need a new version of the format.
 - **Should CSV have to end with a line ending?** We accept a last row without one, as CSV allows. So
   a file or a pipe that's cut off in its last cell can turn second 12345 into 12. Requiring one
   would catch that, though not a cut between rows, and would refuse some valid files.
@@ -28,6 +24,9 @@
 4. Input order and thread count never change a figure.
 5. In every second, the regions add up to the whole audience.
 6. A log that's cut short or malformed gets an error, and never a figure.
+7. A log with a checksum that's been damaged gets an error, and never a changed figure. Damage never
+   makes it pass for an old log, which has none.
+8. An undamaged log is never called damaged, whatever the threads that wrote or read it.
 
 ## Other rules
 - Silence is measured from one heartbeat's second to the next's. With a gap of 30, heartbeats at 0
@@ -47,6 +46,8 @@
   UTF-8. It refuses a header that has viewer, device, region or second twice.
 - `convert` writes as it reads, so a disk that fills up may be reported before a bad row further on.
 - A region's name can't be blank or have control characters.
+- Damage that also makes a log malformed is reported as that: it isn't a log, it's cut short, it has
+  extra bytes, its header is invalid, or a heartbeat is outside the event.
 - A log has to be a regular file, and not a pipe. CSV can be either.
 - A log or a CSV file is refused if its size or modification time changes while it's being read.
 - `generate`, `convert` and `--csv` replace a file whole or not at all, and never their own input.

@@ -45,8 +45,13 @@ A row of CSV can take up to 1 MiB (1,048,576 bytes), counting its line ending an
 columns. `convert` refuses a longer one, so that a line or a quote that never ends can't fill the
 memory.
 
-The exit code is 1 for a malformed log or CSV, and 2 for a bad option or a file that can't be read
-or written.
+Every log that `generate` or `convert` saves ends with a checksum of its header and heartbeats, which
+guards against accidents and not forgery. `count` and `sessions` refuse a log that doesn't match it,
+and print and save no figures. A log from before there were checksums still gives its figures, with
+a line on standard error that says it has no checksum.
+
+The exit code is 1 for a damaged log or a malformed log or CSV, and 2 for a bad option or a file
+that can't be read or written.
 
 ## How it counts
 - A **session** is one device's heartbeats, each at most the gap after the one before. It covers the
@@ -122,13 +127,16 @@ The proofs are about runs that finish. They rule out a wrong number, and not a c
 - That each shard was swept exactly once, and that the threads agree on the event and on how
   heartbeats are kept. The proofs don't follow how threads take turns, so `count` checks this, and
   would crash before it gave a figure.
-- A log's header and size, and each heartbeat's second and region. A log has no checksum, so damage
-  that leaves a heartbeat valid isn't noticed, and a stretch of zeros is valid.
+- A log's header and size, and each heartbeat's second and region.
+- A log's checksum, a CRC-64. In an old log that has none, damage that leaves a heartbeat valid isn't
+  noticed, and a stretch of zeros is valid.
 - That a log or a CSV file kept its size and modification time while it was read.
 
 ## What's only tested
 - That the reader hands over each of a log's heartbeats exactly once, on any number of threads, and
   reads the header rightly (src/log_file.tests, src/turns.tests).
+- That a damaged log is refused and a whole one isn't, however it was saved and on any number of
+  threads (src/main.tests, src/log_file.tests, test/damaged.sh).
 - That the options reach the count, and that the report, its chart, the CSV and the `sessions`
   command show the right numbers in the right places (src/main.tests).
 - That a valid log is counted without a crash.

@@ -13,9 +13,13 @@ const header = "viewer,device,region,second\n"
 fn imported(text: [u8], chunk_size: Size = 7) -> (Event, List<Heartbeat>) {
   io.save("csv", text)
   convert("csv", "log", chunk_size)
-  (event, parts) =
-    log_file.load("log", 1, (_, _) => List<Word>(), (edit all, piece) => all.extend(piece.words))
-  (event, parts.flatten().map(word => Heartbeat.of(word)))
+  log = log_file.load(
+    "log",
+    1,
+    (_, _) => List<Word>(),
+    (edit all, piece) => all.extend(piece.words),
+  )
+  (log.event, log.parts.flatten().map(word => Heartbeat.of(word)))
 }
 
 fn complaint(text: [u8], chunk_size: Size = 7) -> Text {

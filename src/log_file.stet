@@ -1,21 +1,29 @@
 // Reads and writes a log of heartbeats, a block at a time, on all cores. Numbers are little-endian.
 //
-//     8 bytes  "AUDLOG1\n"
+//     8 bytes  "audsum2\n"
 //     8 bytes  how many heartbeats there are
 //     4 bytes  how many seconds the event lasts
 //     4 bytes  the size of the next field
 //              the regions' names in UTF-8, with a newline between each two
 //     8 bytes  for each heartbeat, as src/heartbeat.stet lays it out
+//     8 bytes  the CRC-64 of everything before it
+//
+// An old log begins with "AUDLOG1\n", and has no checksum. A new one can't pass for that by
+// accident, since seven of those bytes would have to change, and its size would still be wrong.
 import cores
+import crc
 import io
 import masks
+import ./checksum
 import ./event { Allowed, Event, Length, RegionName, Regions }
 import ./heartbeat { Region, Word, region_of, second_of }
 import ./turns { Threads }
 
-const magic = "AUDLOG1\n"
+const magic = "audsum2\n"
+const old_magic = "AUDLOG1\n"
 const fixed_header_size = 24
 const word_size = 8
+const checksum_size = 8
 const default_block_size = 1 << 14  // A block leaves room for other things in a core's own cache.
 const piece_size = 256              // A piece of a block stays in the nearest cache.
 const sample_runs = 64
@@ -29,6 +37,7 @@ pub type Malformed =
   | cut_short
   | extra_bytes
   | outside_event(position: Int)  // The first heartbeat is at position 1.
+  | damaged
 
 pub Malformed is Shown {
   fn text(self) -> Text {
@@ -38,6 +47,7 @@ pub Malformed is Shown {
       :cut_short => "it's cut short"
       :extra_bytes => "it has extra bytes after its last heartbeat"
       :outside_event(position) => "heartbeat {position} is outside the event's seconds or regions"
+      :damaged => "it's damaged, since it doesn't match its checksum"
     }
   }
 }
@@ -54,37 +64,57 @@ pub fn blocks(heartbeats: Size, block_size: Size = default_block_size) -> List<B
   })
 }
 
+// Returns the block's share of its log's checksum.
+fn Block.share(self, encoded: [u8], heartbeats: Size) -> u64 {
+  checksum.share(encoded, word_size * (heartbeats - @start - @size))
+}
+
 // Saves the whole log or none of it. `words_in` supplies each block.
 pub fn save(path: Path, event: Event, heartbeats: Size, words_in: pure fn(Block) -> List<Word>) {
   io.save_with(path, add => {
-    add(encode_header(event, heartbeats))
+    header = encode_header(event, heartbeats)
+    add(header)
+    var sum = checksum.share(header, word_size * heartbeats)
     for group in blocks(heartbeats).chunks(blocks_per_write) {
-      for bytes in cores.map(group, block => encode_words(words_in(block))) { add(bytes) }
+      parts = cores.map(group, block => {
+        encoded = encode_words(words_in(block))
+        (block.share(encoded, heartbeats), encoded)
+      })
+
+      for (share, encoded) in parts {
+        add(encoded)
+        sum ^= share
+      }
     }
+
+    add(sum.le_bytes())
   })
 }
 
 // Saves heartbeats that are already as a log holds them.
 pub fn save_encoded(path: Path, event: Event, encoded: [u8]) {
   io.save_with(path, add => {
-    add(encode_header(event, encoded.size / word_size))
+    header = encode_header(event, encoded.size / word_size)
+    add(header)
     add(encoded)
+    add(crc.crc64(crc.crc64(0, header), encoded).le_bytes())
   })
 }
 
 // A log that's written as its heartbeats come, before its header is known. They go after the room
-// that the header seems likely to need.
-pub type Growing { start: Size, size: Size = 0 }
+// that the header seems likely to need. `sum` is their checksum so far.
+pub type Growing { start: Size, size: Size = 0, sum: u64 = 0 }
 
 pub fn Growing.new(likely: Event) -> Growing { Growing { start: encode_header(likely, 0).size } }
 
 pub fn Growing.add(edit self, file: io.File, encoded: [u8]) {
   file.write_at(@start + @size, encoded)
   @size += encoded.size
+  @sum = crc.crc64(@sum, encoded)
 }
 
-// Writes the header. The event has the likely one's regions, and perhaps more. If so, the
-// heartbeats have to move up, and `numbers` has the new number of each region.
+// Writes the header and the checksum. The event has the likely one's regions, and perhaps more. If
+// so, the heartbeats have to move up, and `numbers` has the new number of each region.
 pub fn Growing.finish(
   self,
   file: io.File,
@@ -92,18 +122,23 @@ pub fn Growing.finish(
   numbers: [Region],
   block_size: Size = default_block_size,
 ) {
-  header = encode_header(event, @size / word_size)
+  heartbeats = @size / word_size
+  header = encode_header(event, heartbeats)
+  var sum = @sum
   if header.size > @start {
-    for block in reverse blocks(@size / word_size, block_size) {
+    sum = 0
+    for block in reverse blocks(heartbeats, block_size) {
       at = word_size * block.start
       var encoded =
         file.read_exact(@start + at, word_size * block.size) else fail file.error(:changed)
       renumber(edit encoded, numbers)
       file.write_at(header.size + at, encoded)
+      sum ^= block.share(encoded, heartbeats)
     }
   }
 
   file.write_at(0, header)
+  file.write_at(header.size + @size, (checksum.share(header, @size) ^ sum).le_bytes())
 }
 
 // Gives each heartbeat the region `numbers[region]`.
@@ -128,20 +163,23 @@ fn encode_words(words: [Word]) -> List<u8> {
   bytes
 }
 
-// Reads a log on several threads, and returns its event and each thread's state. Every heartbeat is
-// passed to `add` on one of them, and only if the event allows it. `start` gets a sample of them,
-// from all through the log, which hasn't been checked.
+// `parts` has each thread's state.
+pub data Loaded<S> { event: Event, parts: List<S>, has_checksum: Bool }
+
+// Reads a log on several threads. Every heartbeat is passed to `add` on one of them, and only if
+// the event allows it. `start` gets a sample of them, from all through the log, which hasn't been
+// checked. The checksum is worked out from the very bytes that those heartbeats came from.
 pub fn load<S: Copy + Owned>(
   path: Path,
   threads: Threads,
   start: pure fn(Event, [Word]) -> S,
   add: pure fn(edit S, Allowed),
   block_size: Size = default_block_size,
-) -> (Event, List<S>) {
+) -> Loaded<S> {
   require block_size > 0
 
   file = io.open(path)
-  file.fail_if_changed(() => {
+  (loaded, is_damaged) = file.fail_if_changed(() => {
     header = read_header(file)
     sample = read_sample(file, header)
     readers = turns.share(
@@ -150,41 +188,67 @@ pub fn load<S: Copy + Owned>(
       () => (
         start(header.event, sample),
         List.filled(word_size * min(block_size, header.heartbeats), u8(0)),
+        u64(0),
       ),
       (edit reader, number) => {
         first = number * block_size
         block = Block { start: first, size: min(block_size, header.heartbeats - first) }
-        read_block(file, header, block, edit reader.1, piece => add(edit reader.0, piece))
+        share = read_block(file, header, block, edit reader.1, piece => add(edit reader.0, piece))
+        reader.2 ^= share
       },
     )
 
-    var states = List<S>()
-    for (state, _) in take readers { states.push(state) }
-    (header.event, states)
+    var parts = List<S>(), sum = header.share
+    for (state, _, shares) in take readers {
+      parts.push(state)
+      sum ^= shares
+    }
+
+    (
+      Loaded { event: header.event, parts, has_checksum: header.has_checksum },
+      header.has_checksum and read_checksum(file, header) != sum,
+    )
   })
+
+  // This comes last, so that a log that was only being replaced isn't called damaged.
+  if is_damaged { fail Malformed.damaged }
+  loaded
 }
 
-type Header { event: Event, heartbeats: Size, size: Size }
+// `share` is the header's share of the checksum.
+type Header { event: Event, heartbeats: Size, size: Size, has_checksum: Bool, share: u64 }
 
 // Each size is compared with the file's before anything is allocated for it.
 fn read_header(file: io.File) -> Header {
   // A log that's cut short, or has extra bytes, is refused.
   claim if succeeds {
-    any io.File.size(_) returned size { size == result.size + word_size * result.heartbeats }
+    any io.File.size(_) returned size {
+      size == result.size + word_size * result.heartbeats + checksum_size * Int(result.has_checksum)
+    }
   }
 
-  if file.read_exact(0, magic.size) != magic.bytes { fail Malformed.not_a_log }
+  first_line = file.read_exact(0, magic.size)
+  has_checksum = first_line == magic.bytes
+  if not has_checksum and first_line != old_magic.bytes { fail Malformed.not_a_log }
   fixed = file.read_exact(0, fixed_header_size) else fail Malformed.cut_short
   (heartbeats, seconds, names_size) = (fixed.load_le64(8), fixed.load_le32(16), fixed.load_le32(20))
 
   size = fixed_header_size + Int(names_size)
-  surplus = i128(file.size()) - size - word_size * i128(heartbeats)
+  surplus =
+    i128(file.size()) - size - word_size * i128(heartbeats) - checksum_size * Int(has_checksum)
   if surplus < 0 { fail Malformed.cut_short }
   if surplus > 0 { fail Malformed.extra_bytes }
 
   names = file.read_exact(fixed_header_size, names_size) else fail Malformed.cut_short
   event = decode_event(seconds, names) else fail Malformed.bad_header
-  Header { event, heartbeats: Int(heartbeats), size }
+  share = checksum.share(fixed + names, word_size * Int(heartbeats))
+  Header { event, heartbeats: Int(heartbeats), size, has_checksum, share }
+}
+
+fn read_checksum(file: io.File, header: Header) -> u64 {
+  at = header.size + word_size * header.heartbeats
+  bytes = file.read_exact(at, checksum_size) else fail Malformed.cut_short
+  bytes.load_le64(0)
 }
 
 fn decode_event(seconds: Int, names: [u8]) -> Event? {
@@ -206,7 +270,14 @@ fn read_sample(file: io.File, header: Header) -> List<Word> {
   sample
 }
 
-fn read_block(file: io.File, header: Header, block: Block, edit buffer: [u8], add: fn(Allowed)) {
+// Returns the block's share of the checksum.
+fn read_block(
+  file: io.File,
+  header: Header,
+  block: Block,
+  edit buffer: [u8],
+  add: fn(Allowed),
+) -> u64 {
   edit bytes = buffer[..word_size * block.size]
   at = header.size + word_size * block.start
   if file.read_at(at, edit bytes) < bytes.size { fail Malformed.cut_short }
@@ -221,6 +292,8 @@ fn read_block(file: io.File, header: Header, block: Block, edit buffer: [u8], ad
 
     add(Allowed.of(header.event, words))
   }
+
+  block.share(bytes, header.heartbeats)
 }
 
 // Fills `words`, and returns whether the event allows them all.

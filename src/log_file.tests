@@ -16,27 +16,50 @@ fn saved(words: [Word]) -> List<u8> {
 
 fn loaded(bytes: [u8], block_size: Size = 2) -> (Event, List<Word>) {
   io.save("log", bytes)
-  (event, parts) =
-    load("log", 1, (_, _) => List<Word>(), (edit all, piece) => all.extend(piece.words), block_size)
-  (event, parts.flatten())
+  log = load(
+    "log",
+    1,
+    (_, _) => List<Word>(),
+    (edit all, piece) => all.extend(piece.words),
+    block_size,
+  )
+  (log.event, log.parts.flatten())
 }
 
+fn with_checksum(bytes: [u8]) -> List<u8> { concat([bytes, crc.crc64(0, bytes).le_bytes()]) }
+
+// Returns a log as it was saved before there were checksums.
+fn as_old(log: [u8]) -> List<u8> { concat(["AUDLOG1\n", log[8..log.size - 8]]) }
+
 fn with_header(seconds: u32, names: [u8]) -> List<u8> {
-  concat([magic, u64(0).le_bytes(), seconds.le_bytes(), u32(names.size).le_bytes(), names])
+  log = with_checksum(concat([
+    magic,
+    u64(0).le_bytes(),
+    seconds.le_bytes(),
+    u32(names.size).le_bytes(),
+    names,
+  ]))
+  if each(false, true) { as_old(log) } else { log }
 }
 
 test "the bytes are as the format says" {
-  expect saved([word_at(3, 1)]) == concat([
-    "AUDLOG1\n",
+  expect saved([word_at(3, 1)]) == with_checksum(concat([
+    "audsum2\n",
     [1, 0, 0, 0, 0, 0, 0, 0, 100, 0, 0, 0, 10, 0, 0, 0],
     "North\nSüd",
     [1, 3, 0, 8, 1, 0, 0, 0],
-  ])
+  ]))
 }
 
 test "what's saved is loaded, in blocks of any size" {
   words = List.filled_by(each(0, 1, 6, 7), i => word_at(99 - i, i % 2))
-  expect loaded(saved(words), each(1, 3, 100)) == (match_day, words)
+  log = saved(words)
+  expect loaded(each(copy log, as_old(log)), each(1, 3, 100)) == (match_day, words)
+}
+
+test "a log of several blocks ends with the checksum of all the rest" {
+  log = saved(List.filled_by(2 * default_block_size + 1, i => word_at(i % 100)))
+  expect log == with_checksum(log[..log.size - 8])
 }
 
 test "a growing log moves its heartbeats up if it gains a region" {
@@ -49,13 +72,16 @@ test "a growing log moves its heartbeats up if it gains a region" {
 }
 
 test "a log that's cut anywhere is refused" {
-  bytes = saved([word_at(1), word_at(2)])
+  log = saved([word_at(1), word_at(2)])
+  bytes = each(copy log, as_old(log))
   for size in 0..magic.size { expect loaded(bytes[..size]) fails Malformed.not_a_log }
   for size in magic.size..bytes.size { expect loaded(bytes[..size]) fails Malformed.cut_short }
 }
 
 test "extra bytes are refused" {
-  expect loaded(saved([]) + List.filled(each(1, 8), u8(0))) fails Malformed.extra_bytes
+  expect loaded(
+    each(saved([]), as_old(saved([]))) + List.filled(each(1, 8), u8(0))
+  ) fails Malformed.extra_bytes
 }
 
 test "a count that would overflow is refused" {
@@ -86,7 +112,7 @@ test "threads that read together get each heartbeat once, or agree on the first 
   io.save("bad", saved(words[..2] + [word_at(100)] + words + [word_at(101)]))
   simulate(() => {
     // A read may fail, but it never changes an answer.
-    (_, parts) = load(
+    log = load(
       "good",
       3,
       (_, _) => List<Word>(),
@@ -96,7 +122,7 @@ test "threads that read together get each heartbeat once, or agree on the first 
       return
     }
 
-    expect parts.flatten().sorted() == words
+    expect log.parts.flatten().sorted() == words
 
     _ = load("bad", 3, (_, _) => 0, (edit _, _) => {}, 2) catch e {
       expect e is io.Error(_) | Malformed(:outside_event(3))
@@ -116,8 +142,8 @@ test "an invalid event is refused" {
   expect loaded(with_header(9, [0xff])) fails Malformed.bad_header
 }
 
-test "a damaged log is refused, or holds only what its event allows" (position: u8, byte: u8) {
-  var bytes = saved([word_at(1), word_at(99, 1)])
+test "a damaged old log is refused, or holds only what its event allows" (position: u8, byte: u8) {
+  var bytes = as_old(saved([word_at(1), word_at(99, 1)]))
   bytes[Int(position) % bytes.size] = byte
   (event, words) = loaded(bytes) catch Malformed(_) { return }
   expect words.size == 2 and words.all(word => heartbeat.second_of(word) < event.seconds)

@@ -5,6 +5,7 @@ import io
 import system
 import ./championship { Championship, Heartbeats }
 import ./csv_log
+import ./event { Allowed, Event }
 import ./figures { Window }
 import ./heartbeat { Viewer, Word, viewer_of }
 import ./importer
@@ -66,12 +67,25 @@ fn convert(csv: Path, log: Path) {
   csv_log.convert(csv, log)
 }
 
+// Reads a log on all cores, and warns if it can't be checked for damage.
+fn load<S: Copy + Owned>(
+  log: Path,
+  start: pure fn(Event, [Word]) -> S,
+  add: pure fn(edit S, Allowed),
+) -> (Event, List<S>) {
+  log_file.Loaded { event, parts, has_checksum } = log_file.load(log, cores.count(), start, add)
+  if not has_checksum {
+    Log.line("audience: this log is an old one with no checksum, so it can't be fully checked")
+  }
+
+  (event, parts)
+}
+
 fn count(log: Path, options: Count) {
   csv = options.csv?.path()
   if csv is some(output) { protect_input(log, output) }
-  (event, parts) = log_file.load(
+  (event, parts) = load(
     log,
-    cores.count(),
     (event, sample) => Shards.new(event, sample),
     (edit shards, piece) => shards.add(piece),
   )
@@ -86,9 +100,8 @@ fn count(log: Path, options: Count) {
 }
 
 fn show_sessions(log: Path, viewer: Viewer, gap: Gap) {
-  (event, parts) = log_file.load(
+  (event, parts) = load(
     log,
-    cores.count(),
     (_, _) => List<Word>(),
     (edit own, piece) => {
       own.extend(piece.words.filter(word => viewer_of(word) == viewer))

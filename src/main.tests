@@ -2,6 +2,7 @@
 import server/scenarios {
   CommandResult, check_all_or_nothing, run_command, start_command, write_file,
 }
+import crc
 import file_details
 import random
 import sim
@@ -23,7 +24,13 @@ const beats = [
 ]
 
 fn sample_log() -> List<u8> {
-  var log = concat(["AUDLOG1\n", u64(9).le_bytes(), [72, 0, 0, 0, 11, 0, 0, 0], "North\nSouth"])
+  var log = without_checksum("audsum2\n")
+  log.put_le64(crc.crc64(0, log))
+  log
+}
+
+fn without_checksum(first_line: Str) -> List<u8> {
+  var log = concat([first_line, u64(9).le_bytes(), [72, 0, 0, 0, 11, 0, 0, 0], "North\nSouth"])
   for (viewer, device, second, region) in beats {
     log.put_le64(Heartbeat { viewer: u32(viewer), device, second, region }.word())
   }
@@ -250,6 +257,7 @@ test "a command answers for one version of a file that changes, or not at all" w
       write_file("out", "old")
       outcome = run_while_changing(command, operation, versions[1]) else return
       if outcome.exit_code is 1 | 2 {
+        expect not outcome.stderr.contains("damaged")
         expect outcome.stdout == "" and scenarios.read_file("out") == "old"
       } else {
         expect answers.has(Answer.of(outcome))
@@ -276,6 +284,18 @@ test "sessions shows one viewer's sessions, and where they count" with scenarios
     expect run_command("sessions log 2 --gap 31").stdout.ends_with("0:00:10  0:01:11  1 min 02 s\n")
     expect run_command("sessions log 3")
       == CommandResult { stdout: "That viewer has no heartbeats\n" }
+  })
+}
+
+test "an old log gives the same figures, and one line of warning" with scenarios {
+  stderr = "audience: this log is an old one with no checksum, so it can't be fully checked\n"
+  with_tool(() => {
+    write_file("old", without_checksum("AUDLOG1\n"))
+    expect run_command("count old --csv a")
+      == CommandResult { ..run_command("count log --csv b"), stderr }
+    expect scenarios.read_file("a") == scenarios.read_file("b")
+    expect run_command("sessions old 1")
+      == CommandResult { ..run_command("sessions log 1"), stderr }
   })
 }
 

@@ -132,6 +132,7 @@ fn clock(second: Int) -> Text {
 // Saves a log with what the made-up final lacks: devices that change region, silences of every
 // length around the gap, and many viewers who are heard just once or twice. A share of the viewers
 // are `scattered` over all 32 bits and 64 devices, so their heartbeats can't be kept in fewer bits.
+// It's in the old format, with no checksum, so that both formats are counted.
 fn save_unruly_log(log: Path, viewers: Int, most_heartbeats: Int, scattered: F64) {
   (seconds, names) = (3000, "East\nNorth\nSouth")
   var rng = random.new(viewers), words = List<u64>()
