@@ -190,6 +190,18 @@ test "convert saves nothing if a row is bad" with scenarios {
   })
 }
 
+const cut_short =
+  "this line has no ending, so the file may be cut short. If it's whole, add a line ending"
+
+test "convert saves nothing if the last row is cut off" with scenarios {
+  text = "viewer,device,region,second\n1,0,North,12330\n1,0,North,12"
+  with_tool(() => {
+    write_file("in.csv", text)
+    expect run_command("convert in.csv log") == refusal(1, "can't use the CSV: line 3: {cut_short}")
+    expect scenarios.read_file_bytes("log") == sample_log()
+  })
+}
+
 // Runs the command, and writes over the file "in" just before its nth file operation. Returns none
 // if it has fewer.
 fn run_while_changing(command: Str, operation: Int, contents: [u8]) -> CommandResult? {
