@@ -150,6 +150,43 @@ test "malformed CSV is refused" {
   expect complaint("{header}1,0,A,0\n{each("1,0,A", "1,0,\"A,0\n")}").starts_with("line 3: ")
 }
 
+fn is_cut_short(message: Str, line: Int) -> Bool {
+  message.starts_with("line {line}: ") and message.contains("cut short")
+}
+
+test "CSV that's cut anywhere gives just its whole rows, or is refused" {
+  set_time_limit(120s)
+  (ending, chunk_size) = (each("\n", "\r\n"), each(1, 40, 5000))
+  (titles, row) = each(
+    ("viewer,device,region,second", "123,45,Süd,6789"),
+    ("second,viewer,device,region", "6789,123,45,Süd"),
+    ("\u{feff}region,second,device,viewer", "\"Süd\",6789,45,\"123\""),
+    ("viewer,device,region,second,note", "123,45,Süd,6789,\"two\nlines\""),
+  )
+
+  (start, whole_row) = ("{titles}{ending}", "{row}{ending}")
+  text = concat([start, whole_row.repeat(4)])
+  beat = Heartbeat { viewer: 123, device: 45, second: 6789, region: 0 }
+  for size in 1..=text.size {
+    kept = text[..size]
+    if not kept.ends_with("\n") {
+      expect is_cut_short(complaint(kept, chunk_size), kept.count(byte => byte == '\n') + 1)
+    } else if size > start.size and (size - start.size) % whole_row.size == 0 {
+      rows = (size - start.size) / whole_row.size
+      expect imported(kept, chunk_size)
+        == (Event { seconds: 6790, regions: ["Süd"] }, List.filled(rows, beat))
+    } else {
+      expect imported(kept, chunk_size) fails BadCsv
+    }
+  }
+}
+
+test "a bad row is reported before a cut that comes after it" {
+  text = "{header}1,0,A,0\n{each("1,64,A,0", "1,0,A", "1,0,a\"b,0")}\n1,0,A,0\n1,0,A,1"
+  expect complaint(text, each(1, 5000)) == complaint("{text}\n")
+  expect complaint(text).starts_with("line 3: ")
+}
+
 const odd_cells: List<Text> = [
   "",
   "0",

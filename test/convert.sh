@@ -36,9 +36,20 @@ test "$(ls -l target | cut -c 1-10)" = -rw-r-----
 "$PROGRAM" convert in.csv /dev/null
 test -c /dev/null
 
-# A bad row at the end is reported by its line, and leaves nothing behind.
-echo 1,64,r0,0 >> in.csv
+# A cut in the last row is reported by its line, from a file or a pipe, and leaves nothing behind.
 mkdir empty
+head -c $(($(wc -c < in.csv) - 3)) in.csv > cut.csv
+cat cut.csv > pipe &
+for input in pipe cut.csv; do
+  code=0
+  "$PROGRAM" convert "$input" empty/log 2> err || code=$?
+  test "$code" = 1
+  grep -q 'line 1000002: .*cut short' err
+done
+wait
+
+# So is a bad row at the end.
+echo 1,64,r0,0 >> in.csv
 if "$PROGRAM" convert in.csv empty/log 2> err; then exit 1; fi
 grep -q 'line 1000003: the device' err
 rmdir empty
