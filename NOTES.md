@@ -9,9 +9,6 @@
   region where they tuned in, until they stop watching on every device. If they tune in from two
   regions in the same second, the one that's first in the log's list of regions gets them. So a
   device that moves from North to South without a break adds nothing to South.
-- **Should CSV have to end with a line ending?** We accept a last row without one, as CSV allows. So
-  a file or a pipe that's cut off in its last cell can turn second 12345 into 12. Requiring one
-  would catch that, though not a cut between rows, and would refuse some valid files.
 - **Should confusing region names be refused?** We take names exactly as they're written. `North`
   with a space after it is a second region that looks the same in the report. A region called
   `everywhere` or `second` gives `--csv` two columns of that name, and a spreadsheet may run one
@@ -27,6 +24,7 @@
 7. A log with a checksum that's been damaged gets an error, and never a changed figure. Damage never
    makes it pass for an old log, which has none.
 8. An undamaged log is never called damaged, whatever the threads that wrote or read it.
+9. `convert` saves every row exactly as written, or saves nothing.
 
 ## Other rules
 - Silence is measured from one heartbeat's second to the next's. With a gap of 30, heartbeats at 0
@@ -44,6 +42,9 @@
   It saves nothing if any row is bad or there are none.
 - `convert` ignores other columns, even two with one name, though they too have to be valid CSV and
   UTF-8. It refuses a header that has viewer, device, region or second twice.
+- A last line with no ending is reported as cut short whatever it holds, even if it's the header or
+  is inside a quoted cell. But one of over 1 MiB is reported as too long, since it isn't read to its
+  end.
 - `convert` writes as it reads, so a disk that fills up may be reported before a bad row further on.
 - A region's name can't be blank or have control characters.
 - Damage that also makes a log malformed is reported as that: it isn't a log, it's cut short, it has

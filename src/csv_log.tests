@@ -28,7 +28,7 @@ fn complaint(text: [u8], chunk_size: Size = 7) -> Text {
 }
 
 test "regions are numbered by name, and not by where they first appear" {
-  (event, beats) = imported("{header}1,2,West,9\n3,4,East,5\n5,6,North,0\n7,8,West,1")
+  (event, beats) = imported("{header}1,2,West,9\n3,4,East,5\n5,6,North,0\n7,8,West,1\n")
   expect event == Event { seconds: 10, regions: ["East", "North", "West"] }
   expect beats.map(beat => beat.region) == [2, 0, 1, 2]
   expect beats[0] == Heartbeat { viewer: 1, device: 2, second: 9, region: 2 }
@@ -89,18 +89,19 @@ test "a column that's read can't be there twice" {
 test "a number that doesn't fit is refused, with its line" {
   expect complaint("{header}1,0,A,0\n{each("4294967296", "-1", "", "x", "1.0")},0,A,0\n")
     == "line 3: the viewer has to be a whole number from 0 to 4294967295"
-  expect complaint("{header}1,64,A,0") == "line 2: the device has to be a whole number from 0 to 63"
-  expect complaint("{header}1,0,A,262144")
+  expect complaint("{header}1,64,A,0\n")
+    == "line 2: the device has to be a whole number from 0 to 63"
+  expect complaint("{header}1,0,A,262144\n")
     == "line 2: the second has to be a whole number from 0 to 262143"
 }
 
 test "a region needs a name that can be printed, and there can be 256" {
-  expect complaint("{header}1,0,{each("", " ", "\"a\nb\"")},0")
+  expect complaint("{header}1,0,{each("", " ", "\"a\nb\"")},0\n")
     == "line 2: the region is blank or has a control character"
 
   rows = List.filled_by(256, i => "1,0,r{i},0\n").join("")
   expect imported("{header}{rows}").0.regions.size == 256
-  expect complaint("{header}{rows}1,0,more,0") == "line 258: there are more than 256 regions"
+  expect complaint("{header}{rows}1,0,more,0\n") == "line 258: there are more than 256 regions"
 }
 
 test "a line break in a quoted cell doesn't start a row, wherever a chunk begins" {
@@ -118,10 +119,17 @@ test "a line can be longer than many chunks" {
 test "a row can take 1,048,576 bytes with its line ending, and no more" {
   set_time_limit(120s)
   start = "viewer,device,region,second,note\n1,0,A,0,\n"
-  (opening, ending) = each(("2,0,A,0,", "\n"), ("2,0,A,0,", ""), ("2,0,A,0,\"\n", "\"\r\n"))
+  (opening, ending) = each(("2,0,A,0,", "\n"), ("2,0,A,0,\"\n", "\"\r\n"))
   note = "x".repeat(1_048_576 - opening.size - ending.size)
   expect imported("{start}{opening}{note}{ending}", 1 << 19).1.size == 2
   expect complaint("{start}{opening}{note}x{ending}", 1 << 19) == "line 3: a row is too long"
+}
+
+test "a last line with no ending is cut short up to 1,048,576 bytes, and then too long" {
+  set_time_limit(120s)
+  text = "viewer,device,region,second,note\n1,0,A,0,\n{"2,0,A,0,".pad_end(1_048_576, 'x')}"
+  expect is_cut_short(complaint(text, 1 << 19), 3)
+  expect complaint("{text}x", 1 << 19) == "line 3: a row is too long"
 }
 
 fn bytes_read() -> Int {
@@ -146,8 +154,10 @@ test "a row that never ends is refused after a few MiB, whatever it holds and wh
 
 test "malformed CSV is refused" {
   expect complaint(each("", header)) == "it has no heartbeats"
-  expect complaint("viewer,region,second\n1,A,0") == "line 2: the header has no column named device"
-  expect complaint("{header}1,0,A,0\n{each("1,0,A", "1,0,\"A,0\n")}").starts_with("line 3: ")
+  expect complaint("viewer,region,second\n1,A,0\n")
+    == "line 2: the header has no column named device"
+  expect complaint("{header}1,0,A,0\n{each("1,0,A", "1,0,A\n", "1,0,\"A,0\n")}")
+    .starts_with("line 3: ")
 }
 
 fn is_cut_short(message: Str, line: Int) -> Bool {

@@ -16,12 +16,14 @@ const csv_options = csv.Options {
   header_rules: csv.HeaderRules { duplicate_names: :first },
 }
 
-pub type BadCsv = bad_line(line: Int, reason: Text) | no_heartbeats
+pub type BadCsv = bad_line(line: Int, reason: Text) | cut_short(line: Int) | no_heartbeats
 
 pub BadCsv is Shown {
   fn text(self) -> Text {
     match self {
       :bad_line(line, reason) => "line {line}: {reason}"
+      :cut_short(line) => "line {line}: this line has no ending, so the file may be cut short. "
+        + "If it's whole, add a line ending"
       :no_heartbeats => "it has no heartbeats"
     }
   }
@@ -50,6 +52,7 @@ pub fn first_lines(text: [u8], most: Size) -> [u8] {
 }
 
 // A line may lack its ending only if it's the last of all, or is already over `max_row_size`.
+// Either way it's refused.
 pub fn Importer.add_lines(edit self, text: [u8]) {
   var rest = text
   while not rest.is_empty() {
@@ -58,6 +61,7 @@ pub fn Importer.add_lines(edit self, text: [u8]) {
     if @add_quickly(block) { continue }
     for line in block.split_inclusive('\n') {
       @lines += 1
+      if not line.ends_with("\n") and line.size <= max_row_size { fail BadCsv.cut_short(@lines) }
       @handle(@rows.add_line(line))
     }
   }

@@ -221,8 +221,8 @@ fn run_while_changing(command: Str, operation: Int, contents: [u8]) -> CommandRe
 test "convert doesn't mix the rows of a CSV with those that replace them" with scenarios {
   with_tool(() => {
     for operation in 1..100 {
-      write_file("in", "viewer,device,region,second\n1,0,A,0\n1,0,A,30")
-      replacement = "viewer,device,region,second\n2,0,A,0\n2,0,A,30"
+      write_file("in", "viewer,device,region,second\n1,0,A,0\n1,0,A,30\n")
+      replacement = "viewer,device,region,second\n2,0,A,0\n2,0,A,30\n"
       outcome = run_while_changing("convert in out", operation, replacement) else break
       if outcome.exit_code == 0 {
         expect run_command("count out").stdout.contains("Viewers        1\n")
@@ -235,8 +235,8 @@ test "convert doesn't mix the rows of a CSV with those that replace them" with s
 
 // Returns a command's input, in which one viewer is heard every 20 seconds.
 fn input_for(command: Str, viewer: Int, heartbeats: Int) -> List<u8> {
-  rows = List.filled_by(heartbeats, i => "\n{viewer},0,A,{20 * i}").join("")
-  csv = concat(["viewer,device,region,second", rows])
+  rows = List.filled_by(heartbeats, i => "{viewer},0,A,{20 * i}\n").join("")
+  csv = concat(["viewer,device,region,second\n", rows])
   if command.starts_with("convert") { return csv }
 
   write_file("in.csv", csv)

@@ -8,7 +8,8 @@ pub fn read(text: [u8]) -> (Event, List<Heartbeat>) {
   options = csv.Options { header_rules: csv.HeaderRules { duplicate_names: :last } }
   var rows = csv.named_line_reader_with(options)
   var found = List<(Heartbeat, Text)>(), names = Set<Text>()
-  for line in text.split_inclusive('\n') {
+  for i, line in text.split_inclusive('\n').list() {
+    if line.last() != '\n' and line.size <= 1_048_576 { fail BadCsv.cut_short(i + 1) }
     match rows.add_line(line) {
       :row => {
         viewer = u32(number(rows, "viewer", 4_294_967_295))
