@@ -370,3 +370,29 @@ test "any damage to a new log gets an error, and no figure" with scenarios {
     }
   })
 }
+
+test "convert refuses a region that looks like another, or like a column of --csv" with scenarios {
+  (name, problem) = each(
+    ("North ", "begins or ends with white space"),
+    ("EveryWhere", "has a name that --csv uses for another column"),
+  )
+  with_tool(() => {
+    write_file(
+      "in.csv",
+      "viewer,device,region,second\n1,0,North,0\n2,0,Second City,0\n3,0,Everywhere else,0\n4,0,{name},0\n",
+    )
+    expect run_command("convert in.csv log")
+      == refusal(1, "can't use the CSV: line 5: the region \"{name}\" {problem}")
+    expect scenarios.read_file_bytes("log") == sample_log()
+  })
+}
+
+test "a region that looks like a formula gets an apostrophe, in --csv alone" with scenarios {
+  with_tool(() => {
+    write_file("in.csv", "viewer,device,region,second\n1,0,=1+1,0\n")
+    expect run_command("convert in.csv log") == CommandResult {}
+    expect run_command("count log --csv out").stdout.contains("\n=1+1 ")
+    expect scenarios.read_file("out") == "second,everywhere,'=1+1\n0,1,1\n"
+    expect run_command("sessions log 1").stdout.contains("\n=1+1 ")
+  })
+}
