@@ -104,6 +104,44 @@ test "a region needs a name that can be printed, and there can be 256" {
   expect complaint("{header}{rows}1,0,more,0\n") == "line 258: there are more than 256 regions"
 }
 
+// Converts a row of this region, after one of North, and expects a refusal that shows its name.
+fn expect_refused(name: Str) {
+  message = complaint(concat([header, "1,0,North,0\n", as_csv([["2", "0", name, "0"]])]))
+  expect message.starts_with("line 3: the region \"{name}\" ")
+}
+
+fn expect_kept(name: Str) {
+  expect imported(concat([header, as_csv([["2", "0", name, "0"]])])).0.regions == [name]
+}
+
+test "white space of any kind can be inside a region's name, but not at either end" {
+  // These are all of Unicode's, apart from the line breaks and tabs that can't be printed.
+  spaces = [0x20, 0xa0, 0x1680, 0x202f, 0x205f, 0x3000] + List.filled_by(11, i => 0x2000 + i)
+  for code in spaces {
+    space = Char.of(u32(code)) else panic("it's a character")
+    expect_refused("{space}North")
+    expect_refused("North{space}")
+    expect_kept("North{space}East")
+  }
+}
+
+test "a region can't be named for a column of --csv, in any mix of capitals" {
+  set_time_limit(120s)
+  title = each("second", "everywhere")
+  for capitals in 0..1 << title.size {
+    var name = ""
+    for i, letter in title.bytes {
+      name.push_char(Char(if (capitals >> i) & 1 == 1 { letter.upper_ascii() } else { letter }))
+    }
+
+    expect_refused(name)
+  }
+
+  for name in ["{title}s", "a {title}", title.replace("e", "é"), "\u{17f}econd"] {
+    expect_kept(name)
+  }
+}
+
 test "a line break in a quoted cell doesn't start a row, wherever a chunk begins" {
   text =
     "viewer,device,region,second,note\n" + "1,0,A,0,\"\n2,0,B,9,x\n3,0,C,9,\"\"\n\"\n".repeat(3)
@@ -231,6 +269,11 @@ const odd_cells: List<Text> = [
   "\u{0}",
   "é",
   "\u{feff}1",
+  " A",
+  "A\u{a0}",
+  "\"A \"",
+  "Second",
+  "everywhere",
 ]
 
 // Some differ only in their middles, or by a quote.

@@ -158,3 +158,8 @@ test "one flipped bit is refused, wherever it is" {
     expect loaded(bytes) fails Malformed
   }
 }
+
+test "a log can have the names that convert now refuses" {
+  expect loaded(with_header(9, "North\nNorth \neverywhere\nSecond")).0.regions
+    == ["North", "North ", "everywhere", "Second"]
+}
