@@ -9,10 +9,6 @@
   region where they tuned in, until they stop watching on every device. If they tune in from two
   regions in the same second, the one that's first in the log's list of regions gets them. So a
   device that moves from North to South without a break adds nothing to South.
-- **Should confusing region names be refused?** We take names exactly as they're written. `North`
-  with a space after it is a second region that looks the same in the report. A region called
-  `everywhere` or `second` gives `--csv` two columns of that name, and a spreadsheet may run one
-  that begins with `=` as a formula.
 
 ## Rules that must always hold
 1. A viewer counts at most once in any second, however many devices or duplicate signals they have.
@@ -47,6 +43,9 @@
   end.
 - `convert` writes as it reads, so a disk that fills up may be reported before a bad row further on.
 - A region's name can't be blank or have control characters.
+- White space at either end of a name means any of Unicode's, such as a no-break space. Characters of no
+  width aren't among them, since some scripts end words with one.
+- Regions called `=a` and `'=a` are both headed `'=a` in `--csv`.
 - Damage that also makes a log malformed is reported as that: it isn't a log, it's cut short, it has
   extra bytes, its header is invalid, or a heartbeat is outside the event.
 - A log has to be a regular file, and not a pipe. CSV can be either.

@@ -44,6 +44,11 @@ every command takes `--threads`. `generate --order 2` shuffles the same heartbea
 The last line has to end in LF or CRLF, in a file or a pipe, or `convert` says that the file may be
 cut short and saves nothing. A cut exactly between rows can't be noticed.
 
+`convert` refuses a region whose name begins or ends with white space, or is `everywhere` or `second`
+in any mix of ASCII capitals, though an old log with such names still opens. In the header of
+`--csv`, a name that begins with `=`, `+`, `-` or `@` gets an apostrophe before it, so that no
+spreadsheet runs it.
+
 A row of CSV can take up to 1 MiB (1,048,576 bytes), counting its line ending and any ignored
 columns. `convert` refuses a longer one, so that a line or a quote that never ends can't fill the
 memory.
@@ -144,8 +149,8 @@ The proofs are about runs that finish. They rule out a wrong number, and not a c
   command show the right numbers in the right places (src/main.tests).
 - That a valid log is counted without a crash.
 - Reading CSV, whose heartbeats and errors are compared with a plain version's
-  (src/plain_csv.tests). That includes refusing a last line that's cut off, and putting the regions
-  in order, so that the order of the rows doesn't settle a tie.
+  (src/plain_csv.tests). That includes refusing a last line that's cut off or a confusing name, and
+  putting the regions in order, so that the order of the rows doesn't settle a tie.
 - That `convert` replaces a log whole or not at all.
 - The made-up data, and writing logs.
 

@@ -1,9 +1,11 @@
 // Reads heartbeats from CSV that has the columns viewer, device, region and second, in any order.
 import csv
+import unicode
 import ./event { Event, RegionName }
 import ./heartbeat { Heartbeat, Region, max_devices, max_regions, max_seconds }
 import ./log_file { renumber }
 import ./quick_rows { QuickRows, max_block_size }
+import ./report
 
 const field_names: List<Text> = ["viewer", "device", "region", "second"]
 
@@ -174,6 +176,15 @@ fn Importer.region(edit self) -> Region {
 
   if RegionName.of(name) is none {
     fail @problem("the region is blank or has a control character")
+  }
+
+  // These aren't part of RegionName, since an old log may have such names.
+  if unicode.trim(name) != name {
+    fail @problem("the region \"{name}\" begins or ends with white space")
+  }
+
+  if report.csv_titles.has(name.lower_ascii()) {
+    fail @problem("the region \"{name}\" has a name that --csv uses for another column")
   }
 
   if @regions.size == max_regions { fail @problem("there are more than {max_regions} regions") }

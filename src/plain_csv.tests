@@ -19,6 +19,10 @@ pub fn read(text: [u8]) -> (Event, List<Heartbeat>) {
           fail BadCsv.bad_line(rows.line, "the region is blank or has a control character")
         }
 
+        if confusion(name) is some(reason) {
+          fail BadCsv.bad_line(rows.line, "the region \"{name}\" {reason}")
+        }
+
         names.add(copy name)
         if names.size > 256 {
           fail BadCsv.bad_line(rows.line, "there are more than 256 regions")
@@ -38,6 +42,19 @@ pub fn read(text: [u8]) -> (Event, List<Heartbeat>) {
   beats =
     found.map(((beat, name)) => Heartbeat { ..beat, region: sorted.count(each => each < name) })
   (Event { seconds: last + 1, regions: sorted.map(name => RegionName(name)) }, beats)
+}
+
+fn confusion(name: Str) -> Text? {
+  chars = name.char_list()
+  if chars[0].is_space() or chars[chars.size - 1].is_space() {
+    return "begins or ends with white space"
+  }
+
+  if name.equals_no_case_ascii("everywhere") or name.equals_no_case_ascii("second") {
+    return "has a name that --csv uses for another column"
+  }
+
+  none
 }
 
 fn number(rows: csv.LineReader, column: Str, highest: Int) -> Int {

@@ -3,7 +3,7 @@ import csv
 import parallel
 import unicode
 import ./chart
-import ./event { Event }
+import ./event { Event, RegionName }
 import ./figures { TimeWatched, Window }
 import ./heartbeat { Word, device_of, second_of }
 import ./sessions { Gap, Span }
@@ -11,6 +11,11 @@ import ./tally { Audience }
 
 const chart_width = 72
 const chart_height = 8
+
+// The CSV has these columns before the regions'.
+pub const csv_titles: List<Text> = ["second", "everywhere"]
+
+const formula_starts = ascii_set("=+-@")
 
 pub data Choices { gap: Gap, window: Window, drops: Int }
 
@@ -146,8 +151,8 @@ fn counted_stretches(event: Event, words: [Word], gap: Gap) -> Text {
 // Passes `add` a row for each second, with a column for each region.
 pub fn write_csv<E>(event: Event, audience: Audience, add: fn([u8]) fails E) {
   var writer = csv.Writer.for_programs(',', line_ending: :lf)
-  for title in ["second", "everywhere"] { writer.write_cell(title) }
-  for name in event.regions { writer.write_cell(name) }
+  for title in csv_titles { writer.write_cell(title) }
+  for name in event.regions { writer.write_cell(csv_title(name)) }
   add(writer.take_text())
 
   for second, viewers in audience.everywhere {
@@ -156,6 +161,11 @@ pub fn write_csv<E>(event: Event, audience: Audience, add: fn([u8]) fails E) {
     row.push('\n')
     add(row)
   }
+}
+
+// An apostrophe stops a spreadsheet from running a name as a formula.
+fn csv_title(name: RegionName) -> Text {
+  if formula_starts.has(name[0]) { "'{name}" } else { name }
 }
 
 fn clock(second: Size) -> Text {

@@ -1,5 +1,3 @@
-import ./event { RegionName }
-
 expect clock(0) == "0:00:00"
 expect clock(3599) == "0:59:59"
 expect clock(262_143) == "72:49:03"
