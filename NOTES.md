@@ -1,14 +1,7 @@
 # Notes
 
 ## Open questions
-- **Is the silence that ends a session counted as watching?** The spec says that a session ends when
-  the silence exceeds the gap. We take that to decide *whether* it has ended, and count it only up to
-  its last heartbeat, since nothing shows that anyone watched after that. The other reading would add
-  the gap to the end of every session, and raise the figures.
-- **Where does a viewer count, if their devices are in different regions?** We count them in the
-  region where they tuned in, until they stop watching on every device. If they tune in from two
-  regions in the same second, the one that's first in the log's list of regions gets them. So a
-  device that moves from North to South without a break adds nothing to South.
+None.
 
 ## Rules that must always hold
 1. A viewer counts at most once in any second, however many devices or duplicate signals they have.
@@ -25,6 +18,10 @@
 ## Other rules
 - Silence is measured from one heartbeat's second to the next's. With a gap of 30, heartbeats at 0
   and 30 share a session, and those at 0 and 31 don't.
+- A session counts only up to its last heartbeat. The silence that ends it isn't watching.
+- A viewer counts in the region where they tuned in, until they stop watching on every device. So a
+  device that moves from North to South without a break adds nothing to South. If they tune in from
+  two regions in the same second, the one that's first in the log's list of regions gets them.
 - One device's heartbeats never keep another's session alive.
 - A viewer whose next session starts in the very next second hasn't stopped watching, and keeps their
   region.
