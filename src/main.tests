@@ -396,3 +396,36 @@ test "a region that looks like a formula gets an apostrophe, in --csv alone" wit
     expect run_command("sessions log 1").stdout.contains("\n=1+1 ")
   })
 }
+
+// These rows are enough for the quick reader to take the one that comes after them.
+fn after_usual_rows(region: Str, last_row: Str) -> Text {
+  "viewer,device,region,second\n{"1,0,{region},0\n".repeat(300)}{last_row}\n"
+}
+
+test "a viewer that isn't a number is refused after many good rows" with scenarios {
+  with_tool(() => {
+    write_file("in.csv", after_usual_rows("North", "u12345,0,North,0"))
+    expect run_command("convert in.csv out") == refusal(
+      1,
+      "can't use the CSV: line 302: the viewer has to be a whole number from 0 to 4294967295",
+    )
+  })
+}
+
+test "a region isn't taken for a common one that it resembles" with scenarios {
+  (common, rare) =
+    each(("Central A Eastern", "Central B Eastern"), ("145 District", "301 District"))
+  expected = """
+    Session on  {"Region".pad_end(rare.size)}    First     Last  Heartbeats
+    device 0    {rare}  0:00:00  0:00:00           1
+
+    {"Counted in".pad_end(rare.size)}    First     Last     Watched
+    {rare}  0:00:00  0:00:00  0 min 01 s
+
+    """
+  with_tool(() => {
+    write_file("in.csv", after_usual_rows(common, "2,0,{rare},0"))
+    expect run_command("convert in.csv out") == CommandResult {}
+    expect run_command("sessions out 2") == CommandResult { stdout: expected }
+  })
+}
