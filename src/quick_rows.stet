@@ -7,6 +7,8 @@
 import masks
 import ./heartbeat { Region, max_devices, max_seconds }
 
+part proofs/quick_rows
+
 pub const max_block_size = 2048
 const margin = 8  // A cell is loaded by its last eight bytes, which may begin before the block.
 const text_size = margin + max_block_size + 128
@@ -23,6 +25,31 @@ type Cells {
 }
 
 type End = u16 where margin - 1 <= it < text_size - 16
+
+spec fn is_separator(byte: u8) -> Bool { byte is ',' | '\r' | '\n' }
+
+spec fn has_no_separator(text: [u8], from: Int, to: Int) -> Bool {
+  every at in max(from, 0)..min(to, text.size) { not is_separator(text[at]) }
+}
+
+// The first `count` cells are all those that end before `to`. Each goes to the next separator.
+spec fn Cells.is_split(self, count: Int, to: Int) -> Bool {
+  0 <= count < max_cells
+    and @ends[0] == margin - 1
+    and (every i in 0..count {
+      @ends[i] < @ends[i + 1]
+        and is_separator(@text[@ends[i + 1]])
+        and has_no_separator(@text, @ends[i] + 1, @ends[i + 1])
+    })
+    and @ends[count] < to
+    and has_no_separator(@text, @ends[count] + 1, to)
+}
+
+spec fn Cells.has_tails(self, count: Int) -> Bool {
+  count < max_cells and every i in 0..count {
+    @ends[i + 1] >= 8 and @tails[i] == @text.load_le64(@ends[i + 1] - 8)
+  }
+}
 
 const not_a_number = u32.max_value()
 
@@ -42,6 +69,7 @@ pub type QuickRows {
   texts: List<Text> = [],
   cells: Box<Cells> = Box.of(Cells {}),
 }
+  claim @cells.ends[0] == margin - 1
 
 // Returns none if the header lacks a column.
 pub fn QuickRows.of(header: [Text]) -> QuickRows? {
@@ -114,12 +142,18 @@ data Found { cells: Size = 0, lines: Size = 0, returns: Size = 0 }
 // Takes in a block, and fills `ends` and `tails`.
 simd fn Cells.find(edit self, block: [u8]) -> Found {
   require block.size <= max_block_size
+  proved require @ends[0] == margin - 1
+  claim @text[margin..margin + block.size] == block
+  claim @is_split(result.cells, margin + block.size) and @has_tails(result.cells)
 
   @text[margin..][..block.size].copy_from(block)
   @text[margin + block.size..][..64].fill(0)
 
+  prove has_no_separator(@text, margin + block.size, margin + block.size + 64)
   var found = Found {}
   for at in margin..margin + block.size by 64 {
+    invariant @is_split(found.cells, min(at, margin + block.size)) and @has_tails(found.cells)
+
     var row = [u8(0); 64]
     for k in 0..64 { row[k] = @text[at + k] }
     newlines = masks.bitmask_x64(k => row[k] == '\n')
@@ -132,12 +166,28 @@ simd fn Cells.find(edit self, block: [u8]) -> Found {
     }
 
     // It may list more than there are, which is quicker than stopping at the last.
+    spec var listed = next, from = at
     while left != 0 {
+      invariant left == 0 or listed == next,
+        listed <= next,
+        listed + left.count_ones() == found.cells
+      invariant from <= margin + block.size, are_left(left, @text, at, from)
+      invariant @is_split(listed, from) and @has_tails(listed)
+
       edit ends = @ends[next + 1..][..cells_per_step]
       edit tails = @tails[next..][..cells_per_step]
       for k in 0..cells_per_step {
+        invariant left == 0 or listed == next + k,
+          listed <= next + k,
+          listed + left.count_ones() == found.cells
+        invariant from <= margin + block.size, are_left(left, @text, at, from)
+        invariant @is_split(listed, from) and @has_tails(listed)
+
         end = at + masks.first_set_bit(left)
         (ends[k], tails[k]) = (End(end), @text.load_le64(end - 8))
+        proof takes_first(left, @text, at, from)
+        spec listed += Int(left != 0)
+        spec from = if left != 0 { end + 1 } else { from }
         left = masks.clear_first_set_bit(left)
       }
 
