@@ -198,26 +198,60 @@ simd fn Cells.find(edit self, block: [u8]) -> Found {
   found
 }
 
+// This is `zero_padded` of the cell's last eight bytes.
+spec fn is_tail_of(tail: u64, cell: [u8]) -> Bool {
+  cell.size == 0 or every k in 0..8 {
+    byte_of(tail, k) == if cell.size + k >= 8 { cell[cell.size + k - 8] ^ '0' } else { 0 }
+  }
+}
+
+spec fn short_number(cell: [u8]) -> Int {
+  opaque
+  if cell.size <= 8 and cell.parse_digits(10) is some(number) { number } else { not_a_number }
+}
+
+spec fn Cells.are_read(self, count: Int) -> Bool {
+  count <= max_block_size and every i in 0..count {
+    @ends[i] < @ends[i + 1]
+      and is_tail_of(@tails[i], @cell(i))
+      and @numbers[i] == short_number(@cell(i))
+  }
+}
+
 const each_byte: u32 = 0x0101_0101
 
 // Clears what's before each cell from its tail. Each cell of one to eight digits gets its number.
 simd fn Cells.read_numbers(edit self, count: Size) {
   require count <= max_block_size
+  proved require @has_tails(count), every i in 0..count { @ends[i] < @ends[i + 1] }
+  claim @are_read(count)
 
   for at in 0..count by lanes {
+    invariant @are_read(min(at, count))
+    invariant every i in at..count { @tails[i] == (old @tails)[i] }
+
     var sizes = [u32(0); lanes], tails = [u64(0); lanes]
     for k in 0..lanes { sizes[k] = u32(@ends[at + k + 1]) -% u32(@ends[at + k]) -% 1 }
     for k in 0..lanes { tails[k] = zero_padded(@tails[at + k], sizes[k]) }
     for k in 0..lanes { @tails[at + k] = tails[k] }
+    prove every k in 0..min(lanes, count - at) { sizes[k] == @cell(at + k).size }
+    prove every k in 0..min(lanes, count - at) { is_tail_of(tails[k], @cell(at + k)) } by {
+      pads_cell(@text, @ends[at + k] + 1, @ends[at + k + 1])
+    }
 
     // A vector multiplies halves several times as quickly.
     var highs = [u32(0); lanes], lows = [u32(0); lanes]
     for k in 0..lanes { highs[k] = u32.wrap(tails[k]) }
     for k in 0..lanes { lows[k] = u32.wrap(tails[k] >> 32) }
     for k in 0..lanes {
+      invariant every i in 0..min(at + k, count) { @numbers[i] == short_number(@cell(i)) }
+
       is_number = (non_digits(highs[k]) | non_digits(lows[k]) == 0) & (sizes[k] -% 1 < 8)
       number = number_of(highs[k]) *% 10_000 +% number_of(lows[k])
       @numbers[at + k] = if is_number { number } else { not_a_number }
+      prove if at + k < count { @numbers[at + k] == short_number(@cell(at + k)) } by {
+        reads_digits(tails[k], @cell(at + k))
+      }
     }
   }
 }

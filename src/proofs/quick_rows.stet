@@ -28,3 +28,100 @@ proof fn takes_first(mask: u64, text: [u8], at: Int, from: Int) {
 
   one_bit_fewer(mask)
 }
+
+// Reading numbers.
+
+proof fn pads_bytes(tail: u64, size: u32) {
+  require size > 0
+  claim every k in 0..8 {
+    byte_of(zero_padded(tail, size), k) == if size + k >= 8 { byte_of(tail, k) ^ '0' } else { 0 }
+  } by bits
+}
+
+proof fn pads_cell(text: [u8], start: Int, end: Int) {
+  require 0 <= start <= end <= text.size <= text_size, end >= 8
+  claim is_tail_of(zero_padded(text.load_le64(end - 8), u32(end - start)), text[start..end])
+
+  loaded_word_has_bytes(text, end - 8)
+  if start < end { pads_bytes(text.load_le64(end - 8), u32(end - start)) }
+}
+
+spec fn digit_at(values: u64, k: Int) -> Int {
+  require 0 <= k < 8
+
+  Int(byte_of(values, k))
+}
+
+proof fn checks_digits(values: u64) {
+  claim (non_digits(u32.wrap(values)) | non_digits(u32.wrap(values >> 32)) == 0)
+    == every k in 0..8 { byte_of(values, k) < 10 } by bits
+}
+
+proof fn joins_digits(values: u64) {
+  require every k in 0..8 { byte_of(values, k) < 10 }
+  claim number_of(u32.wrap(values))
+    == 1000 * digit_at(values, 0)
+      + 100 * digit_at(values, 1)
+      + 10 * digit_at(values, 2)
+      + digit_at(values, 3) by bits
+  claim number_of(u32.wrap(values >> 32))
+    == 1000 * digit_at(values, 4)
+      + 100 * digit_at(values, 5)
+      + 10 * digit_at(values, 6)
+      + digit_at(values, 7) by bits
+}
+
+proof fn digit_values(byte: u8) {
+  claim (byte ^ '0' < 10) == (digit_of(byte) < 10)
+  claim if digit_of(byte) < 10 { byte ^ '0' == digit_of(byte) }
+}
+
+// The number that the first `count` bytes make.
+spec fn value_before(values: u64, count: Int) -> Int {
+  require 0 <= count <= 8
+
+  if count == 0 {
+    0
+  } else {
+    10 * value_before(values, count - 1) + digit_at(values, count - 1)
+  }
+}
+
+proof fn same_value(tail: u64, cell: [u8], count: Int) {
+  require is_tail_of(tail, cell), 1 <= cell.size <= 8, 0 <= count <= 8
+  require every byte in cell { digit_of(byte) < 10 }
+  claim value_before(tail, count) == value_of_digits(cell[..max(cell.size + count - 8, 0)], 10)
+
+  if count > 0 { same_value(tail, cell, count - 1) }
+  if cell.size + count > 8 { digit_values(cell[cell.size + count - 9]) }
+}
+
+proof fn reads_digits(tail: u64, cell: [u8]) {
+  require is_tail_of(tail, cell)
+
+  spec high = u32.wrap(tail)
+  spec low = u32.wrap(tail >> 32)
+  claim short_number(cell)
+    == if 1 <= cell.size <= 8 and non_digits(high) | non_digits(low) == 0 {
+      number_of(high) * 10_000 + number_of(low)
+    } else {
+      not_a_number
+    }
+
+  if not 1 <= cell.size <= 8 { return }
+  checks_digits(tail)
+  prove every i, byte in cell {
+    (byte_of(tail, i + 8 - cell.size) < 10) == (digit_of(byte) < 10)
+  } by {
+    digit_values(byte)
+  }
+
+  prove (every k in 0..8 { byte_of(tail, k) < 10 }) == every byte in cell { digit_of(byte) < 10 }
+  if every byte in cell { digit_of(byte) < 10 } {
+    joins_digits(tail)
+    same_value(tail, cell, 8)
+    prove value_before(tail, 8) == number_of(high) * 10_000 + number_of(low) by {
+      unfold value_before(tail, 8) 9
+    }
+  }
+}
