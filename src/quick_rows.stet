@@ -5,7 +5,9 @@
 // rows is bad or only unusual: if it's blank, has quotes anywhere but around a region, or has a
 // region that this hasn't been told of.
 import masks
-import ./heartbeat { Region, max_devices, max_seconds }
+import ./heartbeat {
+  Heartbeat, Region, Word, device_of, max_devices, max_seconds, second_of, viewer_of,
+}
 
 part proofs/quick_rows
 
@@ -45,6 +47,23 @@ spec fn Cells.is_split(self, count: Int, to: Int) -> Bool {
     and has_no_separator(@text, @ends[count] + 1, to)
 }
 
+spec fn Cells.holds(self, block: [u8], count: Int) -> Bool {
+  block.size <= max_block_size
+    and @text[margin..margin + block.size] == block
+    and @is_split(count, margin + block.size)
+}
+
+// This is `cell`, for any index.
+spec fn Cells.written(self, i: Int) -> [u8] {
+  if 0 <= i < max_cells - 1 and @ends[i] < @ends[i + 1] {
+    @text[@ends[i] + 1..@ends[i + 1]]
+  } else {
+    []
+  }
+}
+
+spec fn Cells.number(self, i: Int) -> Int? { @written(i).parse_digits(10) }
+
 spec fn Cells.has_tails(self, count: Int) -> Bool {
   count < max_cells and every i in 0..count {
     @ends[i + 1] >= 8 and @tails[i] == @text.load_le64(@ends[i + 1] - 8)
@@ -55,6 +74,7 @@ const not_a_number = u32.max_value()
 
 // Where each field is in a row, and how many cells it has.
 data Columns { viewer: Size, device: Size, region: Size, second: Size, count: Size }
+  where viewer < count and device < count and region < count and second < count
 
 // A region's cell, as it's written. Its first and last eight bytes are all of a short one.
 data Spelling { head: u64, tail: u64, size: Int, region: u8 = 0, text: u16 = 0 }
@@ -110,8 +130,38 @@ inline fn first_place(head: u64, tail: u64) -> Int {
 
 pub data Progress { rows: Size, seconds: Size }
 
+// This is how many cells each of the block's rows takes up.
+spec fn QuickRows.stride_of(self, block: [u8]) -> Int {
+  @columns.count + Int(block.ends_with("\r\n"))
+}
+
+// The word is just what's written in the row that begins at cell `first`, and is within `seconds`.
+spec fn QuickRows.is_row(self, first: Int, word: Word, seconds: Int) -> Bool {
+  beat = Heartbeat.of(word)
+  word == beat.word()
+    and @cells.number(first + @columns.viewer) == Int(beat.viewer)
+    and @cells.number(first + @columns.device) == beat.device
+    and @cells.number(first + @columns.second) == beat.second
+    and beat.second < seconds
+}
+
 // Reads a block of whole lines, and adds their words to `encoded`. Or else it adds nothing.
 pub fn QuickRows.read(edit self, block: [u8], edit encoded: List<u8>) -> Progress? {
+  claim if result is some(done) {
+    (old encoded).is_prefix_of(encoded)
+      and encoded.size == (old encoded).size + 8 * done.rows
+      and @cells.holds(block, done.rows * @stride_of(block))
+      and every row in 0..done.rows {
+        @is_row(
+          row * @stride_of(block),
+          encoded.load_le64((old encoded).size + 8 * row),
+          done.seconds,
+        )
+      }
+  } else {
+    encoded == old encoded
+  }
+
   if block.size > max_block_size or not block.ends_with("\n") { return none }
 
   // A carriage return counts as one more cell's end. Every line has to end as the last one does.
@@ -143,8 +193,7 @@ data Found { cells: Size = 0, lines: Size = 0, returns: Size = 0 }
 simd fn Cells.find(edit self, block: [u8]) -> Found {
   require block.size <= max_block_size
   proved require @ends[0] == margin - 1
-  claim @text[margin..margin + block.size] == block
-  claim @is_split(result.cells, margin + block.size) and @has_tails(result.cells)
+  claim @holds(block, result.cells) and @has_tails(result.cells)
 
   @text[margin..][..block.size].copy_from(block)
   @text[margin + block.size..][..64].fill(0)
@@ -283,14 +332,42 @@ fn Cells.end_rows(self, rows: Size, stride: Size, has_returns: Bool) -> Bool {
   if has_returns { wrong == 0 } else { wrong >> 8 == 0 }
 }
 
+// The row that begins at cell `first` has the word's numbers.
+spec fn Cells.has_numbers(self, columns: Columns, first: Int, word: Word) -> Bool {
+  @number(first + columns.viewer) == Int(viewer_of(word))
+    and @number(first + columns.device) == device_of(word)
+    and @number(first + columns.second) == second_of(word)
+}
+
 // Writes each row's word, but for its region, and returns how many seconds they need. Returns none
 // if a number is missing or too large.
 simd fn QuickRows.put_numbers(self, stride: Size, edit words: [u8]) -> Size? {
+  proved require @columns.count <= stride, @cells.are_read(words.size / 8 * stride)
+  claim if result is some(length) {
+    every row in 0..words.size / 8 {
+      @cells.has_numbers(@columns, row * stride, words.load_le64(8 * row))
+        and second_of(words.load_le64(8 * row)) < length
+    }
+  }
+
   viewers = @cells.numbers[@columns.viewer..][..max_block_size]
   devices = @cells.numbers[@columns.device..][..max_block_size]
   seconds = @cells.numbers[@columns.second..][..max_block_size]
   var all_viewers: u32 = 0, all_devices: u32 = 0, last_second: u32 = 0, first: Size = 0
   for row in 0..words.size / 8 {
+    invariant first == row * stride
+    invariant every done in 0..row {
+      is_packed(
+        words.load_le64(8 * done),
+        viewers[done * stride],
+        devices[done * stride],
+        seconds[done * stride],
+      )
+        and devices[done * stride] <= all_devices
+        and seconds[done * stride] <= last_second
+        and (viewers[done * stride] != not_a_number or all_viewers == not_a_number)
+    }
+
     (viewer, device, second) = (viewers[first], devices[first], seconds[first])
     words.store_le64(8 * row, (u64(viewer) << 32) | u64((device <<% 26) | (second <<% 8)))
     all_viewers |= viewer
@@ -306,7 +383,20 @@ simd fn QuickRows.put_numbers(self, stride: Size, edit words: [u8]) -> Size? {
 
 // A viewer may have more than eight digits.
 fn QuickRows.put_long_viewers(self, stride: Size, edit words: [u8]) -> Bool {
+  claim if result {
+    every row in 0..words.size / 8 {
+      @cells.number(row * stride + @columns.viewer) == Int(viewer_of(words.load_le64(8 * row)))
+        and u32.wrap(words.load_le64(8 * row)) == u32.wrap((old words).load_le64(8 * row))
+    }
+  }
+
   for row in 0..words.size / 8 {
+    invariant every at in 8 * row..words.size { words[at] == (old words)[at] }
+    invariant every done in 0..row {
+      @cells.number(done * stride + @columns.viewer) == Int(viewer_of(words.load_le64(8 * done)))
+        and u32.wrap(words.load_le64(8 * done)) == u32.wrap((old words).load_le64(8 * done))
+    }
+
     cell = @cells.cell(row * stride + @columns.viewer)
     viewer = cell.parse_digits_max(10, u32.max_value()) else return false
     words.store_le32(8 * row + 4, u32(viewer))
@@ -315,10 +405,19 @@ fn QuickRows.put_long_viewers(self, stride: Size, edit words: [u8]) -> Bool {
   true
 }
 
+// Only the regions differ, which are the first byte of each word.
+spec fn has_same_numbers(words: [u8], before: [u8]) -> Bool {
+  words.size == before.size and every at, byte in words { at % 8 == 0 or byte == before[at] }
+}
+
 // Adds each row's region to its word, and returns whether they were all known.
 fn QuickRows.put_regions(self, stride: Size, edit words: [u8]) -> Bool {
+  claim has_same_numbers(words, old words)
+
   var row = 0
   loop {
+    invariant has_same_numbers(words, old words)
+
     row = put_likely_regions(@cells, @spellings, @columns.region, stride, row, edit words)
     if row >= words.size / 8 { return true }
     words[8 * row] = @find_region(row * stride + @columns.region) else return false
@@ -336,9 +435,12 @@ simd fn put_likely_regions(
   edit words: [u8],
 ) -> Size {
   require spellings.size == 1 << spelling_bits
+  claim has_same_numbers(words, old words)
 
   var cell: Size = from * stride + column
   for row in from..words.size / 8 {
+    invariant has_same_numbers(words, old words)
+
     wanted = cells.spelling(cell)
     known = spellings[first_place(wanted.head, wanted.tail)]
     if not known.looks_like(wanted) or wanted.size > 16 { return row }

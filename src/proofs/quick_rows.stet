@@ -125,3 +125,13 @@ proof fn reads_digits(tail: u64, cell: [u8]) {
     }
   }
 }
+
+// Putting words together.
+
+// The word has these numbers, if they're small enough.
+spec fn is_packed(word: Word, viewer: u32, device: u32, second: u32) -> Bool {
+  viewer_of(word) == viewer
+    and if device < max_devices and second < max_seconds {
+      device_of(word) == device and second_of(word) == second
+    }
+}
