@@ -82,13 +82,39 @@ data Spelling { head: u64, tail: u64, size: Int, region: u8 = 0, text: u16 = 0 }
 const spelling_bits = 10
 const no_spelling = Spelling { head: 0, tail: 0, size: -1 }
 
+spec fn Spelling.is_of(self, cell: [u8]) -> Bool {
+  @size == cell.size and is_tail_of(@tail, cell) and (cell.size <= 8 or @head == cell.load_le64(0))
+}
+
+data Named { name: Text, region: Region }
+
+// The cell is the name of this region, with or without quotes around it.
+spec fn is_name(cell: [u8], region: Int, known: [Named]) -> Bool {
+  any named in known {
+    named.region == region
+      and not named.name.has('"')
+      and (cell == named.name.bytes or cell == ['"'] + named.name.bytes + ['"'])
+  }
+}
+
+spec fn are_spellings(spellings: [Spelling], texts: [Text], known: [Named]) -> Bool {
+  every spelling in spellings {
+    spelling == no_spelling
+      or (spelling.text < texts.size
+        and spelling.is_of(texts[spelling.text].bytes)
+        and is_name(texts[spelling.text].bytes, spelling.region, known))
+  }
+}
+
 // `spellings` is a hash table, which is at most half full.
 pub type QuickRows {
   columns: Columns,
   spellings: List<Spelling> = List.filled(1 << spelling_bits, no_spelling),
   texts: List<Text> = [],
   cells: Box<Cells> = Box.of(Cells {}),
+  known: ProofOnly<List<Named>> = proof_only([]),  // These are the regions that it's been told of.
 }
+  claim are_spellings(@spellings, @texts, @known)
   claim @cells.ends[0] == margin - 1
 
 // Returns none if the header lacks a column.
@@ -106,10 +132,16 @@ pub fn QuickRows.of(header: [Text]) -> QuickRows? {
 
 // Tells it of a new region.
 pub fn QuickRows.add_region(edit self, name: Str, region: Region) {
+  claim @known == old @known + [Named { name, region }]
+
+  @known = proof_only(@known + [Named { name, region }])
   if name.has('"') { return }
   for text in [copy name, "\"{name}\""] {
+    invariant are_spellings(@spellings, @texts, @known)
+
     head = if text.size > 8 { text.bytes.load_le64(0) } else { 0 }
     tail = zero_padded(concat([[u8(0); 8], text]).load_le64(text.size), u32(text.size))
+    proof pads_name(text.bytes)
     var place = first_place(head, tail)
     while @spellings[place] != no_spelling { place = (place + 1) % @spellings.size }
     @spellings[place] = Spelling {
@@ -142,6 +174,7 @@ spec fn QuickRows.is_row(self, first: Int, word: Word, seconds: Int) -> Bool {
     and @cells.number(first + @columns.viewer) == Int(beat.viewer)
     and @cells.number(first + @columns.device) == beat.device
     and @cells.number(first + @columns.second) == beat.second
+    and is_name(@cells.written(first + @columns.region), beat.region, @known)
     and beat.second < seconds
 }
 
@@ -412,13 +445,26 @@ spec fn has_same_numbers(words: [u8], before: [u8]) -> Bool {
 
 // Adds each row's region to its word, and returns whether they were all known.
 fn QuickRows.put_regions(self, stride: Size, edit words: [u8]) -> Bool {
+  proved require @columns.count <= stride, @cells.are_read(words.size / 8 * stride)
   claim has_same_numbers(words, old words)
+  claim if result {
+    every row in 0..words.size / 8 {
+      is_name(@cells.written(row * stride + @columns.region), words[8 * row], @known)
+    }
+  }
 
   var row = 0
   loop {
-    invariant has_same_numbers(words, old words)
+    invariant has_same_numbers(words, old words), 0 <= row <= words.size / 8
+    invariant every done in 0..row {
+      is_name(@cells.written(done * stride + @columns.region), words[8 * done], @known)
+    }
 
     row = put_likely_regions(@cells, @spellings, @columns.region, stride, row, edit words)
+    prove every done in 0..row {
+      is_name(@cells.written(done * stride + @columns.region), words[8 * done], @known)
+    }
+
     if row >= words.size / 8 { return true }
     words[8 * row] = @find_region(row * stride + @columns.region) else return false
     row += 1
@@ -435,11 +481,20 @@ simd fn put_likely_regions(
   edit words: [u8],
 ) -> Size {
   require spellings.size == 1 << spelling_bits
-  claim has_same_numbers(words, old words)
+  proved require column < stride, from <= words.size / 8, cells.are_read(words.size / 8 * stride)
+  claim has_same_numbers(words, old words), from <= result <= words.size / 8
+  claim every row in 0..from { words[8 * row] == (old words)[8 * row] }
+  claim every row in from..result {
+    is_short_match(cells.written(row * stride + column), words[8 * row], spellings)
+  }
 
   var cell: Size = from * stride + column
   for row in from..words.size / 8 {
-    invariant has_same_numbers(words, old words)
+    invariant has_same_numbers(words, old words), cell == row * stride + column
+    invariant every done in 0..from { words[8 * done] == (old words)[8 * done] }
+    invariant every done in from..row {
+      is_short_match(cells.written(done * stride + column), words[8 * done], spellings)
+    }
 
     wanted = cells.spelling(cell)
     known = spellings[first_place(wanted.head, wanted.tail)]
@@ -452,6 +507,8 @@ simd fn put_likely_regions(
 }
 
 fn QuickRows.find_region(self, cell: Size) -> u8? {
+  claim if result is some(region) { is_name(@cells.written(cell), region, @known) }
+
   wanted = @cells.spelling(cell)
   var place = first_place(wanted.head, wanted.tail)
   while @spellings[place] != no_spelling {

@@ -135,3 +135,51 @@ spec fn is_packed(word: Word, viewer: u32, device: u32, second: u32) -> Bool {
       device_of(word) == device and second_of(word) == second
     }
 }
+
+// Looking up regions.
+
+proof fn pads_name(text: [u8]) {
+  require text.size <= u32.max_value()
+  claim is_tail_of(zero_padded(([u8(0); 8] + text).load_le64(text.size), u32(text.size)), text)
+
+  spec padded = [u8(0); 8] + text
+  loaded_word_has_bytes(padded, text.size)
+  if text.size > 0 { pads_bytes(padded.load_le64(text.size), u32(text.size)) }
+}
+
+spec fn is_short_match(cell: [u8], region: Int, spellings: [Spelling]) -> Bool {
+  cell.size <= 16
+    and any spelling in spellings { spelling.region == region and spelling.is_of(cell) }
+}
+
+proof fn one_short_spelling(spelling: Spelling, a: [u8], b: [u8]) {
+  require spelling.is_of(a), spelling.is_of(b), a.size <= 16
+  claim a == b
+
+  if a.size > 8 { loads_same(a, 0, b, 0) }
+  prove every at in max(a.size - 8, 0)..a.size { a[at] == b[at] } by {
+    prove byte_of(spelling.tail, at + 8 - a.size) == a[at] ^ '0'
+    prove byte_of(spelling.tail, at + 8 - a.size) == b[at] ^ '0'
+  }
+}
+
+proof fn match_is_name(
+  cell: [u8],
+  region: Int,
+  spellings: [Spelling],
+  texts: [Text],
+  known: [Named],
+) {
+  about is_short_match(cell, region, spellings), are_spellings(spellings, texts, known)
+  claim if is_short_match(cell, region, spellings) and are_spellings(spellings, texts, known) {
+    is_name(cell, region, known)
+  }
+
+  if not (is_short_match(cell, region, spellings) and are_spellings(spellings, texts, known)) {
+    return
+  }
+
+  if spellings.first_where(each => each.region == region and each.is_of(cell)) is some(spelling) {
+    one_short_spelling(spelling, cell, texts[spelling.text].bytes)
+  }
+}
