@@ -47,6 +47,7 @@ spec fn Cells.is_split(self, count: Int, to: Int) -> Bool {
     and has_no_separator(@text, @ends[count] + 1, to)
 }
 
+// It has this block, split into `count` cells.
 spec fn Cells.holds(self, block: [u8], count: Int) -> Bool {
   block.size <= max_block_size
     and @text[margin..margin + block.size] == block
@@ -64,12 +65,6 @@ spec fn Cells.written(self, i: Int) -> [u8] {
 
 spec fn Cells.number(self, i: Int) -> Int? { @written(i).parse_digits(10) }
 
-spec fn Cells.has_tails(self, count: Int) -> Bool {
-  count < max_cells and every i in 0..count {
-    @ends[i + 1] >= 8 and @tails[i] == @text.load_le64(@ends[i + 1] - 8)
-  }
-}
-
 const not_a_number = u32.max_value()
 
 // Where each field is in a row, and how many cells it has.
@@ -82,27 +77,14 @@ data Spelling { head: u64, tail: u64, size: Int, region: u8 = 0, text: u16 = 0 }
 const spelling_bits = 10
 const no_spelling = Spelling { head: 0, tail: 0, size: -1 }
 
-spec fn Spelling.is_of(self, cell: [u8]) -> Bool {
-  @size == cell.size and is_tail_of(@tail, cell) and (cell.size <= 8 or @head == cell.load_le64(0))
-}
-
 data Named { name: Text, region: Region }
 
 // The cell is the name of this region, with or without quotes around it.
-spec fn is_name(cell: [u8], region: Int, known: [Named]) -> Bool {
-  any named in known {
+spec fn is_name(cell: [u8], region: Int, regions: [Named]) -> Bool {
+  any named in regions {
     named.region == region
       and not named.name.has('"')
       and (cell == named.name.bytes or cell == ['"'] + named.name.bytes + ['"'])
-  }
-}
-
-spec fn are_spellings(spellings: [Spelling], texts: [Text], known: [Named]) -> Bool {
-  every spelling in spellings {
-    spelling == no_spelling
-      or (spelling.text < texts.size
-        and spelling.is_of(texts[spelling.text].bytes)
-        and is_name(texts[spelling.text].bytes, spelling.region, known))
   }
 }
 
@@ -112,9 +94,9 @@ pub type QuickRows {
   spellings: List<Spelling> = List.filled(1 << spelling_bits, no_spelling),
   texts: List<Text> = [],
   cells: Box<Cells> = Box.of(Cells {}),
-  known: ProofOnly<List<Named>> = proof_only([]),  // These are the regions that it's been told of.
+  regions: ProofOnly<List<Named>> = proof_only([]),  // These are the ones that it's been told of.
 }
-  claim are_spellings(@spellings, @texts, @known)
+  claim are_spellings(@spellings, @texts, @regions)
   claim @cells.ends[0] == margin - 1
 
 // Returns none if the header lacks a column.
@@ -132,12 +114,12 @@ pub fn QuickRows.of(header: [Text]) -> QuickRows? {
 
 // Tells it of a new region.
 pub fn QuickRows.add_region(edit self, name: Str, region: Region) {
-  claim @known == old @known + [Named { name, region }]
+  claim @regions == old @regions + [Named { name, region }]
 
-  @known = proof_only(@known + [Named { name, region }])
+  @regions = proof_only(@regions + [Named { name, region }])
   if name.has('"') { return }
   for text in [copy name, "\"{name}\""] {
-    invariant are_spellings(@spellings, @texts, @known)
+    invariant are_spellings(@spellings, @texts, @regions)
 
     head = if text.size > 8 { text.bytes.load_le64(0) } else { 0 }
     tail = zero_padded(concat([[u8(0); 8], text]).load_le64(text.size), u32(text.size))
@@ -174,12 +156,13 @@ spec fn QuickRows.is_row(self, first: Int, word: Word, seconds: Int) -> Bool {
     and @cells.number(first + @columns.viewer) == Int(beat.viewer)
     and @cells.number(first + @columns.device) == beat.device
     and @cells.number(first + @columns.second) == beat.second
-    and is_name(@cells.written(first + @columns.region), beat.region, @known)
+    and is_name(@cells.written(first + @columns.region), beat.region, @regions)
     and beat.second < seconds
 }
 
 // Reads a block of whole lines, and adds their words to `encoded`. Or else it adds nothing.
 pub fn QuickRows.read(edit self, block: [u8], edit encoded: List<u8>) -> Progress? {
+  // Each word is exactly what its row says. That each row is one line is only tested.
   claim if result is some(done) {
     (old encoded).is_prefix_of(encoded)
       and encoded.size == (old encoded).size + 8 * done.rows
@@ -231,7 +214,6 @@ simd fn Cells.find(edit self, block: [u8]) -> Found {
   @text[margin..][..block.size].copy_from(block)
   @text[margin + block.size..][..64].fill(0)
 
-  prove has_no_separator(@text, margin + block.size, margin + block.size + 64)
   var found = Found {}
   for at in margin..margin + block.size by 64 {
     invariant @is_split(found.cells, min(at, margin + block.size)) and @has_tails(found.cells)
@@ -262,7 +244,6 @@ simd fn Cells.find(edit self, block: [u8]) -> Found {
         invariant left == 0 or listed == next + k,
           listed <= next + k,
           listed + left.count_ones() == found.cells
-        invariant from <= margin + block.size, are_left(left, @text, at, from)
         invariant @is_split(listed, from) and @has_tails(listed)
 
         end = at + masks.first_set_bit(left)
@@ -280,26 +261,6 @@ simd fn Cells.find(edit self, block: [u8]) -> Found {
   found
 }
 
-// This is `zero_padded` of the cell's last eight bytes.
-spec fn is_tail_of(tail: u64, cell: [u8]) -> Bool {
-  cell.size == 0 or every k in 0..8 {
-    byte_of(tail, k) == if cell.size + k >= 8 { cell[cell.size + k - 8] ^ '0' } else { 0 }
-  }
-}
-
-spec fn short_number(cell: [u8]) -> Int {
-  opaque
-  if cell.size <= 8 and cell.parse_digits(10) is some(number) { number } else { not_a_number }
-}
-
-spec fn Cells.are_read(self, count: Int) -> Bool {
-  count <= max_block_size and every i in 0..count {
-    @ends[i] < @ends[i + 1]
-      and is_tail_of(@tails[i], @cell(i))
-      and @numbers[i] == short_number(@cell(i))
-  }
-}
-
 const each_byte: u32 = 0x0101_0101
 
 // Clears what's before each cell from its tail. Each cell of one to eight digits gets its number.
@@ -309,7 +270,6 @@ simd fn Cells.read_numbers(edit self, count: Size) {
   claim @are_read(count)
 
   for at in 0..count by lanes {
-    invariant @are_read(min(at, count))
     invariant every i in at..count { @tails[i] == (old @tails)[i] }
 
     var sizes = [u32(0); lanes], tails = [u64(0); lanes]
@@ -363,13 +323,6 @@ fn Cells.end_rows(self, rows: Size, stride: Size, has_returns: Bool) -> Bool {
   }
 
   if has_returns { wrong == 0 } else { wrong >> 8 == 0 }
-}
-
-// The row that begins at cell `first` has the word's numbers.
-spec fn Cells.has_numbers(self, columns: Columns, first: Int, word: Word) -> Bool {
-  @number(first + columns.viewer) == Int(viewer_of(word))
-    and @number(first + columns.device) == device_of(word)
-    and @number(first + columns.second) == second_of(word)
 }
 
 // Writes each row's word, but for its region, and returns how many seconds they need. Returns none
@@ -438,18 +391,13 @@ fn QuickRows.put_long_viewers(self, stride: Size, edit words: [u8]) -> Bool {
   true
 }
 
-// Only the regions differ, which are the first byte of each word.
-spec fn has_same_numbers(words: [u8], before: [u8]) -> Bool {
-  words.size == before.size and every at, byte in words { at % 8 == 0 or byte == before[at] }
-}
-
 // Adds each row's region to its word, and returns whether they were all known.
 fn QuickRows.put_regions(self, stride: Size, edit words: [u8]) -> Bool {
   proved require @columns.count <= stride, @cells.are_read(words.size / 8 * stride)
   claim has_same_numbers(words, old words)
   claim if result {
     every row in 0..words.size / 8 {
-      is_name(@cells.written(row * stride + @columns.region), words[8 * row], @known)
+      is_name(@cells.written(row * stride + @columns.region), words[8 * row], @regions)
     }
   }
 
@@ -457,14 +405,10 @@ fn QuickRows.put_regions(self, stride: Size, edit words: [u8]) -> Bool {
   loop {
     invariant has_same_numbers(words, old words), 0 <= row <= words.size / 8
     invariant every done in 0..row {
-      is_name(@cells.written(done * stride + @columns.region), words[8 * done], @known)
+      is_name(@cells.written(done * stride + @columns.region), words[8 * done], @regions)
     }
 
     row = put_likely_regions(@cells, @spellings, @columns.region, stride, row, edit words)
-    prove every done in 0..row {
-      is_name(@cells.written(done * stride + @columns.region), words[8 * done], @known)
-    }
-
     if row >= words.size / 8 { return true }
     words[8 * row] = @find_region(row * stride + @columns.region) else return false
     row += 1
@@ -491,10 +435,6 @@ simd fn put_likely_regions(
   var cell: Size = from * stride + column
   for row in from..words.size / 8 {
     invariant has_same_numbers(words, old words), cell == row * stride + column
-    invariant every done in 0..from { words[8 * done] == (old words)[8 * done] }
-    invariant every done in from..row {
-      is_short_match(cells.written(done * stride + column), words[8 * done], spellings)
-    }
 
     wanted = cells.spelling(cell)
     known = spellings[first_place(wanted.head, wanted.tail)]
@@ -507,7 +447,7 @@ simd fn put_likely_regions(
 }
 
 fn QuickRows.find_region(self, cell: Size) -> u8? {
-  claim if result is some(region) { is_name(@cells.written(cell), region, @known) }
+  claim if result is some(region) { is_name(@cells.written(cell), region, @regions) }
 
   wanted = @cells.spelling(cell)
   var place = first_place(wanted.head, wanted.tail)

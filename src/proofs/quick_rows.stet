@@ -2,6 +2,12 @@ part of quick_rows
 
 // Finding cells.
 
+spec fn Cells.has_tails(self, count: Int) -> Bool {
+  count < max_cells and every i in 0..count {
+    @ends[i + 1] >= 8 and @tails[i] == @text.load_le64(@ends[i + 1] - 8)
+  }
+}
+
 // The mask has the separators among the 64 bytes at `at`, apart from those before `from`.
 spec fn are_left(mask: u64, text: [u8], at: Int, from: Int) -> Bool {
   0 <= at <= from <= at + 64 <= text.size and every k in 0..64 {
@@ -31,19 +37,29 @@ proof fn takes_first(mask: u64, text: [u8], at: Int, from: Int) {
 
 // Reading numbers.
 
-proof fn pads_bytes(tail: u64, size: u32) {
-  require size > 0
-  claim every k in 0..8 {
-    byte_of(zero_padded(tail, size), k) == if size + k >= 8 { byte_of(tail, k) ^ '0' } else { 0 }
-  } by bits
+// This is `zero_padded` of the cell's last eight bytes.
+spec fn is_tail_of(tail: u64, cell: [u8]) -> Bool {
+  cell.size == 0 or every k in 0..8 {
+    byte_of(tail, k) == if cell.size + k >= 8 { cell[cell.size + k - 8] ^ '0' } else { 0 }
+  }
+}
+
+spec fn short_number(cell: [u8]) -> Int {
+  opaque
+  if cell.size <= 8 and cell.parse_digits(10) is some(number) { number } else { not_a_number }
+}
+
+spec fn Cells.are_read(self, count: Int) -> Bool {
+  count <= max_block_size and every i in 0..count {
+    @ends[i] < @ends[i + 1]
+      and is_tail_of(@tails[i], @cell(i))
+      and @numbers[i] == short_number(@cell(i))
+  }
 }
 
 proof fn pads_cell(text: [u8], start: Int, end: Int) {
   require 0 <= start <= end <= text.size <= text_size, end >= 8
   claim is_tail_of(zero_padded(text.load_le64(end - 8), u32(end - start)), text[start..end])
-
-  loaded_word_has_bytes(text, end - 8)
-  if start < end { pads_bytes(text.load_le64(end - 8), u32(end - start)) }
 }
 
 spec fn digit_at(values: u64, k: Int) -> Int {
@@ -93,7 +109,6 @@ proof fn same_value(tail: u64, cell: [u8], count: Int) {
   claim value_before(tail, count) == value_of_digits(cell[..max(cell.size + count - 8, 0)], 10)
 
   if count > 0 { same_value(tail, cell, count - 1) }
-  if cell.size + count > 8 { digit_values(cell[cell.size + count - 9]) }
 }
 
 proof fn reads_digits(tail: u64, cell: [u8]) {
@@ -116,17 +131,26 @@ proof fn reads_digits(tail: u64, cell: [u8]) {
     digit_values(byte)
   }
 
-  prove (every k in 0..8 { byte_of(tail, k) < 10 }) == every byte in cell { digit_of(byte) < 10 }
   if every byte in cell { digit_of(byte) < 10 } {
     joins_digits(tail)
     same_value(tail, cell, 8)
-    prove value_before(tail, 8) == number_of(high) * 10_000 + number_of(low) by {
-      unfold value_before(tail, 8) 9
-    }
+    prove value_before(tail, 8) == number_of(high) * 10_000 + number_of(low)
   }
 }
 
 // Putting words together.
+
+// The row that begins at cell `first` has the word's numbers.
+spec fn Cells.has_numbers(self, columns: Columns, first: Int, word: Word) -> Bool {
+  @number(first + columns.viewer) == Int(viewer_of(word))
+    and @number(first + columns.device) == device_of(word)
+    and @number(first + columns.second) == second_of(word)
+}
+
+// Only the regions differ, which are the first byte of each word.
+spec fn has_same_numbers(words: [u8], before: [u8]) -> Bool {
+  words.size == before.size and every at, byte in words { at % 8 == 0 or byte == before[at] }
+}
 
 // The word has these numbers, if they're small enough.
 spec fn is_packed(word: Word, viewer: u32, device: u32, second: u32) -> Bool {
@@ -138,13 +162,22 @@ spec fn is_packed(word: Word, viewer: u32, device: u32, second: u32) -> Bool {
 
 // Looking up regions.
 
+spec fn Spelling.is_of(self, cell: [u8]) -> Bool {
+  @size == cell.size and is_tail_of(@tail, cell) and (cell.size <= 8 or @head == cell.load_le64(0))
+}
+
+spec fn are_spellings(spellings: [Spelling], texts: [Text], regions: [Named]) -> Bool {
+  every spelling in spellings {
+    spelling == no_spelling
+      or (spelling.text < texts.size
+        and spelling.is_of(texts[spelling.text].bytes)
+        and is_name(texts[spelling.text].bytes, spelling.region, regions))
+  }
+}
+
 proof fn pads_name(text: [u8]) {
   require text.size <= u32.max_value()
   claim is_tail_of(zero_padded(([u8(0); 8] + text).load_le64(text.size), u32(text.size)), text)
-
-  spec padded = [u8(0); 8] + text
-  loaded_word_has_bytes(padded, text.size)
-  if text.size > 0 { pads_bytes(padded.load_le64(text.size), u32(text.size)) }
 }
 
 spec fn is_short_match(cell: [u8], region: Int, spellings: [Spelling]) -> Bool {
@@ -168,14 +201,14 @@ proof fn match_is_name(
   region: Int,
   spellings: [Spelling],
   texts: [Text],
-  known: [Named],
+  regions: [Named],
 ) {
-  about is_short_match(cell, region, spellings), are_spellings(spellings, texts, known)
-  claim if is_short_match(cell, region, spellings) and are_spellings(spellings, texts, known) {
-    is_name(cell, region, known)
+  about is_short_match(cell, region, spellings), are_spellings(spellings, texts, regions)
+  claim if is_short_match(cell, region, spellings) and are_spellings(spellings, texts, regions) {
+    is_name(cell, region, regions)
   }
 
-  if not (is_short_match(cell, region, spellings) and are_spellings(spellings, texts, known)) {
+  if not (is_short_match(cell, region, spellings) and are_spellings(spellings, texts, regions)) {
     return
   }
 
