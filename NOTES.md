@@ -10,8 +10,8 @@ None.
 4. Input order and thread count never change a figure.
 5. In every second, the regions add up to the whole audience.
 6. A log that's cut short or malformed gets an error, and never a figure.
-7. A log with a checksum that's been damaged gets an error, and never a changed figure. Damage never
-   makes it pass for an old log, which has none.
+7. A newly saved log that's been damaged gets an error, and never a changed figure. Damage never
+   makes it pass for an old log, which has no checksum.
 8. An undamaged log is never called damaged, whatever the threads that wrote or read it.
 9. `convert` saves every row exactly as written, or saves nothing.
 
@@ -40,8 +40,8 @@ None.
   end.
 - `convert` writes as it reads, so a disk that fills up may be reported before a bad row further on.
 - A region's name can't be blank or have control characters.
-- White space at either end of a name means any of Unicode's, such as a no-break space. Characters of no
-  width aren't among them, since some scripts end words with one.
+- White space at either end of a name means any of Unicode's, such as a no-break space. Characters of
+  no width aren't among them, since some scripts end words with one.
 - Regions called `=a` and `'=a` are both headed `'=a` in `--csv`.
 - Damage that also makes a log malformed is reported as that: it isn't a log, it's cut short, it has
   extra bytes, its header is invalid, or a heartbeat is outside the event.

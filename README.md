@@ -44,19 +44,19 @@ every command takes `--threads`. `generate --order 2` shuffles the same heartbea
 The last line has to end in LF or CRLF, in a file or a pipe, or `convert` says that the file may be
 cut short and saves nothing. A cut exactly between rows can't be noticed.
 
-`convert` refuses a region whose name begins or ends with white space, or is `everywhere` or `second`
-in any mix of ASCII capitals, though an old log with such names still opens. In the header of
-`--csv`, a name that begins with `=`, `+`, `-` or `@` gets an apostrophe before it, so that no
+`convert` refuses a region whose name begins or ends with white space, or is `everywhere` or
+`second` in any mix of ASCII capitals, though an old log with such names still opens. In the header
+of `--csv`, a name that begins with `=`, `+`, `-` or `@` gets an apostrophe before it, so that no
 spreadsheet runs it.
 
 A row of CSV can take up to 1 MiB (1,048,576 bytes), counting its line ending and any ignored
 columns. `convert` refuses a longer one, so that a line or a quote that never ends can't fill the
 memory.
 
-Every log that `generate` or `convert` saves ends with a checksum of its header and heartbeats, which
-guards against accidents and not forgery. `count` and `sessions` refuse a log that doesn't match it,
-and print and save no figures. A log from before there were checksums still gives its figures, with
-a line on standard error that says it has no checksum.
+Every log that `generate` or `convert` saves ends with a checksum of its header and heartbeats,
+which guards against accidents and not forgery. `count` and `sessions` refuse a log that doesn't
+match it, and print and save no figures. A log from before there were checksums still gives its
+figures, with a line on standard error that says it has no checksum.
 
 The exit code is 1 for a damaged log or a malformed log or CSV, and 2 for a bad option or a file
 that can't be read or written.
@@ -72,16 +72,17 @@ A heartbeat is 8 bytes, so a log holds viewers numbered below 2^32, 64 devices f
 and 262,144 seconds (72 hours). src/log_file.stet gives the format. NOTES.md has the finer rules.
 
 ## Speed
-These times are on four 2.1 GHz cores, with the input cached.
+These are median times on four 2.7 GHz cores, with the input cached. They include the checksum,
+which adds about 0.1 s to reading a billion heartbeats on four threads.
 
 | Job | Time | Memory |
 |-|-|-|
-| `count` a billion heartbeats of the made-up final, with `--csv` | 2.2 s | 3.5 GB |
-| The same on one thread | 9 s | 3.5 GB |
-| The same with viewers' numbers spread over all 32 bits | 3 s | 7.9 GB |
-| The same spread over 72 hours | 7 s | 4.1 GB |
-| A billion heartbeats from a billion viewers | 20 s | 7.9 GB |
-| `convert` 100 million rows (2.3 GB), of which the disk needs 0.45 s | 0.7 s | 35 MB |
+| `count` a billion heartbeats of the made-up final, with `--csv` | 2.5 s | 3.6 GB |
+| The same on one thread | 9.7 s | 3.6 GB |
+| The same with viewers' numbers spread over all 32 bits | 3.7 s | 8.1 GB |
+| The same spread over 72 hours | 6.2 s | 4.2 GB |
+| A billion heartbeats from a billion viewers | 15 s | 8.1 GB |
+| `convert` 100 million rows (2.3 GB), of which the disk needs 0.55 s | 0.8 s | 36 MB |
 
 **`count`** holds every heartbeat in memory. Threads read the log in blocks and deal it into 2,048
 shards by viewer (src/shards.stet). A sample of the log chooses how few bits a heartbeat can be kept
@@ -126,8 +127,12 @@ These are proved too:
   the list is full of those that do.
 - Given a viewer's heartbeats in sorted order, the sessions and stretches that the `sessions`
   command works out cover just the seconds in which they were watching.
-- A log's 8 bytes can hold any heartbeat with nothing lost. That `convert` fills them rightly is
-  only tested, since its vector code packs them in its own way.
+- A log's 8 bytes can hold any heartbeat with nothing lost.
+- When `convert`'s vector code takes a block of CSV, it splits it into cells at just its commas and
+  line endings. Each heartbeat that it makes has exactly the numbers that `parse_digits` reads in
+  that row's cells, and the region whose name is written there, packed as `Heartbeat.word` packs
+  them. That each row is one line, that the columns are the header's, and that it takes the usual
+  rows at all, are only tested.
 
 The proofs are about runs that finish. They rule out a wrong number, and not a crash.
 
@@ -136,8 +141,8 @@ The proofs are about runs that finish. They rule out a wrong number, and not a c
   heartbeats are kept. The proofs don't follow how threads take turns, so `count` checks this, and
   would crash before it gave a figure.
 - A log's header and size, and each heartbeat's second and region.
-- A log's checksum, a CRC-64. In an old log that has none, damage that leaves a heartbeat valid isn't
-  noticed, and a stretch of zeros is valid.
+- A log's checksum, a CRC-64. In an old log that has none, damage that leaves a heartbeat valid
+  isn't noticed, and a stretch of zeros is valid.
 - That a log or a CSV file kept its size and modification time while it was read.
 
 ## What's only tested
@@ -148,7 +153,7 @@ The proofs are about runs that finish. They rule out a wrong number, and not a c
 - That the options reach the count, and that the report, its chart, the CSV and the `sessions`
   command show the right numbers in the right places (src/main.tests).
 - That a valid log is counted without a crash.
-- Reading CSV, whose heartbeats and errors are compared with a plain version's
+- The rest of reading CSV, whose heartbeats and errors are compared with a plain version's
   (src/plain_csv.tests). That includes refusing a last line that's cut off or a confusing name, and
   putting the regions in order, so that the order of the rows doesn't settle a tie.
 - That `convert` replaces a log whole or not at all.
