@@ -14,6 +14,11 @@ None.
    makes it pass for an old log, which has no checksum.
 8. An undamaged log is never called damaged, whatever the threads that wrote or read it.
 9. `convert` saves every row exactly as written, or saves nothing.
+10. A viewer counts once in a period's Reach if they watched enough of it, and otherwise not at all.
+    The regions' Reach, Throughout and Watched add up to Everywhere's.
+11. A period's Peak and Watched agree with `count`'s audience in those same seconds.
+12. No figure of `ratings` depends on how a period is split into rows, the other periods, the order
+    of rows or heartbeats, or the threads.
 
 ## Other rules
 - Silence is measured from one heartbeat's second to the next's. With a gap of 30, heartbeats at 0
@@ -50,3 +55,14 @@ None.
 - `generate`, `convert` and `--csv` replace a file whole or not at all, and never their own input.
 - A run that's killed as it saves, even by Ctrl-C, leaves a hidden `.NAME.….saving~` file beside its
   output. The next save to that name removes it.
+- `ratings` reads and checks the whole log before the schedule, since only a sound log can say when
+  the event ends. So if both are bad, it's the log that's reported.
+- In a schedule's H:MM:SS, the hours are one or more digits, and the minutes and seconds are two
+  each, below 60. A time may begin with zeros, and can't have a sign, a fraction or spaces.
+- A schedule's header that lacks `period`, `from` or `to`, or has one twice, is itself the first bad
+  line. With too many rows, that's the 10,001st. The header and empty lines aren't rows.
+- A row that ends after the event is refused for that, even if its `from` isn't before its `to`.
+- Periods' names are compared byte for byte, so `Match` and `match` are two periods.
+- The first line of `ratings` shows `--least` and `--gap` without commas, as `count` shows its
+  options.
+- In `ratings --csv`, the apostrophe goes before periods' names as well as regions'.
