@@ -5,8 +5,9 @@
 // it has an error. So the log and any error are just what one thread would give.
 import cores
 import io
+import ./csv_input { fill_line, max_row_size }
 import ./drafts
-import ./importer { Importer, first_lines, max_row_size }
+import ./importer { Importer, first_lines }
 import ./log_file { Growing }
 
 const default_chunk_size = 1 << 20
@@ -48,11 +49,8 @@ fn Output.flush(edit self, draft: read io.File?) {
   }
 }
 
-// A file that changes meanwhile is refused, since its rows could be a mix of old and new.
 fn read(file: io.File, chunk_size: Size, draft: read io.File?) -> Output {
-  if file.stat().kind is not :file { return read_rows(file, chunk_size, draft) }
-
-  file.fail_if_changed(() => read_rows(file, chunk_size, draft))
+  csv_input.unless_changed(file, () => read_rows(file, chunk_size, draft))
 }
 
 fn read_rows(file: io.File, chunk_size: Size, draft: read io.File?) -> Output {
@@ -73,17 +71,6 @@ fn read_rows(file: io.File, chunk_size: Size, draft: read io.File?) -> Output {
 
   output.importer.finish()
   output
-}
-
-// Buffers a whole line, or enough to show that it's too long. Returns false if nothing is left.
-fn fill_line(edit input: io.Reader) -> Bool {
-  var searched = 0
-  while searched <= max_row_size and input.fill(searched + 1) > searched {
-    if input.buffered()[searched..].has('\n') { return true }
-    searched = input.buffered().size
-  }
-
-  searched > 0
 }
 
 // The part of a file that's still to be read. It starts just after a newline.

@@ -1,6 +1,7 @@
 // Reads heartbeats from CSV that has the columns viewer, device, region and second, in any order.
 import csv
 import unicode
+import ./csv_input { csv_options, cut_short_reason }
 import ./event { Event, RegionName }
 import ./heartbeat { Heartbeat, Region, max_devices, max_regions, max_seconds }
 import ./log_file { renumber }
@@ -9,23 +10,13 @@ import ./report
 
 const field_names: List<Text> = ["viewer", "device", "region", "second"]
 
-// It's in bytes, and includes the line ending.
-pub const max_row_size = 1 << 20
-
-// Other columns may share a name. `Importer.cell` refuses a second column for one of the fields.
-const csv_options = csv.Options {
-  max_row_bytes: max_row_size,
-  header_rules: csv.HeaderRules { duplicate_names: :first },
-}
-
 pub type BadCsv = bad_line(line: Int, reason: Text) | cut_short(line: Int) | no_heartbeats
 
 pub BadCsv is Shown {
   fn text(self) -> Text {
     match self {
       :bad_line(line, reason) => "line {line}: {reason}"
-      :cut_short(line) => "line {line}: this line has no ending, so the file may be cut short. "
-        + "If it's whole, add a line ending"
+      :cut_short(line) => "line {line}: {cut_short_reason}"
       :no_heartbeats => "it has no heartbeats"
     }
   }
@@ -63,7 +54,7 @@ pub fn Importer.add_lines(edit self, text: [u8]) {
     if @add_quickly(block) { continue }
     for line in block.split_inclusive('\n') {
       @lines += 1
-      if not line.ends_with("\n") and line.size <= max_row_size { fail BadCsv.cut_short(@lines) }
+      if csv_input.is_cut_short(line) { fail BadCsv.cut_short(@lines) }
       @handle(@rows.add_line(line))
     }
   }
