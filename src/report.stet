@@ -168,7 +168,7 @@ fn csv_title(name: RegionName) -> Text {
   if formula_starts.has(name[0]) { "'{name}" } else { name }
 }
 
-fn clock(second: Size) -> Text {
+pub fn clock(second: Size) -> Text {
   "{second / 3600}:{(second / 60 % 60).zero_pad(2)}:{(second % 60).zero_pad(2)}"
 }
 
