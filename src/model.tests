@@ -2,6 +2,8 @@
 // and one second at a time, with no sorting, shards, spans or difference arrays.
 import ./event { Event }
 import ./heartbeat { Heartbeat }
+import ./period { Interval }
+import ./reach { Reached }
 import ./tally { Audience, Counts }
 
 pub fn audience(event: Event, beats: [Heartbeat], gap: Int) -> Audience {
@@ -9,18 +11,9 @@ pub fn audience(event: Event, beats: [Heartbeat], gap: Int) -> Audience {
   var everywhere = List.filled(event.seconds, 0), sessions = 0
   by_viewer = beats.group_by(beat => beat.viewer)
   for _, own in by_viewer {
-    var region: Int? = none
-    for second in 0..event.seconds {
-      if not is_watching(own, second, gap) {
-        region = none
-        continue
-      }
-
-      if region is none {
-        region = own.filter(beat => beat.second == second).map(beat => beat.region).min()
-      }
-
-      by_region[region else panic("watching starts with a heartbeat")][second] += 1
+    for second, counted in regions_by_second(event, own, gap) {
+      region = counted else continue
+      by_region[region][second] += 1
       everywhere[second] += 1
     }
 
@@ -34,6 +27,50 @@ pub fn audience(event: Event, beats: [Heartbeat], gap: Int) -> Audience {
   duplicates = beats.size - Set.of(beats).size
   counts = Counts { heartbeats: beats.size, duplicates, viewers: by_viewer.size, sessions }
   Audience { counts, by_region, everywhere }
+}
+
+// Returns the Reach and Throughout in each region, of the period that has these rows.
+pub fn reached(
+  event: Event,
+  beats: [Heartbeat],
+  gap: Int,
+  rows: [Interval],
+  least: Int,
+) -> List<Reached> {
+  seconds = seconds_of(event, rows)
+  var by_region = event.regions.map(_ => Reached {})
+  for _, own in beats.group_by(beat => beat.viewer) {
+    counted = regions_by_second(event, own, gap)
+    watched = seconds.filter_map(second => counted[second])
+    times = List.filled_by(by_region.size, region => watched.count(each => each == region))
+    home = times.find_where(time => time == times.max()) else panic("there are regions")
+    if watched.size >= least or watched.size == seconds.size { by_region[home].reach += 1 }
+    if watched.size == seconds.size { by_region[home].throughout += 1 }
+  }
+
+  by_region
+}
+
+fn seconds_of(event: Event, rows: [Interval]) -> List<Int> {
+  all = List.filled_by(event.seconds, second => second)
+  all.filter(second => rows.any(row => row.from <= second < row.to))
+}
+
+// Returns where the viewer counts in each second, if they're watching.
+fn regions_by_second(event: Event, own: [Heartbeat], gap: Int) -> List<Int?> {
+  var regions = List<Int?>(), region: Int? = none
+  for second in 0..event.seconds {
+    if not is_watching(own, second, gap) {
+      region = none
+    } else if region is none {
+      heard_in = own.filter(beat => beat.second == second).map(beat => beat.region)
+      region = heard_in.min() else panic("watching starts with a heartbeat")
+    }
+
+    regions.push(region)
+  }
+
+  regions
 }
 
 // Some device has a heartbeat at or before this second and one at or after it, within the gap.

@@ -10,6 +10,7 @@ import ./heartbeat { Word, region_of, second_of, viewer_of }
 import ./kept_records { Records }
 import ./kept_words { Words }
 import ./pages { page_of, pages_before }
+import ./reach { Plan }
 import ./rules { different_in }
 import ./sessions { Gap }
 import ./shards { Shards, heartbeats_in }
@@ -19,7 +20,13 @@ import ./timelines { Timelines, TooSparse }
 import ./turns { Jobs, Queue, Threads }
 
 // The parts have to be for this event, and share one format.
-pub fn measure(event: Event, parts: [Shards], gap: Gap, threads: Threads) -> Audience {
+pub fn measure(
+  event: Event,
+  parts: [Shards],
+  gap: Gap,
+  threads: Threads,
+  plan: Plan = Plan.empty(),
+) -> Audience {
   require parts.all(part => part.event == event)
 
   spec log = heartbeats_in(parts)
@@ -32,9 +39,11 @@ pub fn measure(event: Event, parts: [Shards], gap: Gap, threads: Threads) -> Aud
   claim result.counts.heartbeats == log.size
   claim result.counts.duplicates == log.size - different_in(log)
 
+  common = Frozen.of(plan)
   var sweepers = List<Sweeper>()
   with Queue = Jobs.new(shard_count) {
-    sweepers = cores.map(turns.lanes(shard_count, threads), _ => sweep_some(event, parts, gap))
+    sweepers =
+      cores.map(turns.lanes(shard_count, threads), _ => sweep_some(event, parts, gap, common))
   }
 
   prove every sweeper in sweepers {
@@ -49,10 +58,10 @@ pub fn measure(event: Event, parts: [Shards], gap: Gap, threads: Threads) -> Aud
 }
 
 // Sweeps shards for as long as the queue has any.
-fn sweep_some(event: Event, parts: [Shards], gap: Gap) -> Sweeper {
+fn sweep_some(event: Event, parts: [Shards], gap: Gap, plan: Frozen<Plan>) -> Sweeper {
   claim result.log == heartbeats_in(parts), result.tally.is_for(event, gap)
 
-  var sweeper = Sweeper.new(event, parts, gap)
+  var sweeper = Sweeper.new(event, parts, gap, plan)
   while Queue.next() is some(shard) { sweeper.sweep(parts, Shard(shard)) }
 
   sweeper
@@ -81,14 +90,14 @@ type Sweeper {
 
 spec fn is_in(shards: [Bool], word: Word) -> Bool { shards.get(shard_of(viewer_of(word))) == true }
 
-fn Sweeper.new(event: Event, parts: [Shards], gap: Gap) -> Sweeper {
+fn Sweeper.new(event: Event, parts: [Shards], gap: Gap, plan: Frozen<Plan>) -> Sweeper {
   require parts.all(part => part.event == event)
   claim result.log == heartbeats_in(parts), result.tally.is_for(event, gap)
 
   proof shards.all_are_allowed(parts, event)
   proof rules.none_different([])
   Sweeper {
-    tally: Tally.new(event, gap),
+    tally: Tally.new(event, gap, plan),
     log: proof_only(heartbeats_in(parts)),
     timelines: Timelines.new(event.seconds),
   }

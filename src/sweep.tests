@@ -74,10 +74,10 @@ test "threads that take turns in any order give the plain version's figures" {
 // Returns whether there's still an audience, if each thread sweeps the shards in its range.
 fn gives_audience(ranges: [(Int, Int)]) -> Bool {
   _ = tasks.isolated(() => {
-    parts = [Shards.new(short_event, [])]
-    var whole = Sweeper.new(short_event, parts, 3)
+    (parts, plan) = ([Shards.new(short_event, [])], Frozen.of(Plan.empty()))
+    var whole = Sweeper.new(short_event, parts, 3, plan)
     for (start, end) in ranges {
-      var sweeper = Sweeper.new(short_event, parts, 3)
+      var sweeper = Sweeper.new(short_event, parts, 3, plan)
       for shard in start..end { sweeper.sweep(parts, Shard(shard % shard_count)) }
       whole.add(sweeper)
     }

@@ -2,6 +2,7 @@
 import ./event { Event }
 import ./heartbeat { Word, region_of }
 import ./prefix_sum
+import ./reach { Corrections, Plan, Reached }
 import ./rules {
   Figure, have_no_viewer_in_common, is_one_viewer, is_watching_in, session_count, total,
 }
@@ -13,7 +14,13 @@ part proofs/tally
 pub data Counts { heartbeats: Int = 0, duplicates: Int = 0, viewers: Int = 0, sessions: Int = 0 }
 
 // `by_region[region][second]` and `everywhere[second]` are numbers of viewers.
-pub data Audience { counts: Counts, by_region: List<List<Int>>, everywhere: List<Int> }
+// `by_period[period][region]` is for the periods of the plan, if there are any.
+pub data Audience {
+  counts: Counts,
+  by_region: List<List<Int>>,
+  everywhere: List<Int>,
+  by_period: List<List<Reached>> = [],
+}
 
 // The audiences, and the counts of viewers and sessions, are what the rules give for this log.
 pub spec fn Audience.is_exact(self, log: [Word], gap: Int) -> Bool {
@@ -51,6 +58,7 @@ pub type Tally {
   pub readonly regions: Size,
   pub readonly row_size: Size,
   pub readonly counted: ProofOnly<List<Word>> = proof_only([]),
+  pub readonly corrections: Corrections,
   viewers: Int = 0,
   session_total: Int = 0,
   changes: List<Int>,
@@ -80,13 +88,13 @@ pub spec fn Tally.is_for(self, event: Event, gap: Int) -> Bool {
   @gap == gap and @regions == event.regions.size and @row_size == event.seconds + 1
 }
 
-pub fn Tally.new(event: Event, gap: Gap) -> Tally {
+pub fn Tally.new(event: Event, gap: Gap, plan: Frozen<Plan>) -> Tally {
   claim result.is_for(event, gap), result.counted.size == 0
 
   (regions, row_size) = (event.regions.size, event.seconds + 1)
   changes = List.filled(regions * row_size, 0)
   proof starts_empty(changes, regions, row_size, gap)
-  Tally { gap, regions, row_size, changes }
+  Tally { gap, regions, row_size, corrections: Corrections.new(plan, regions), changes }
 }
 
 // Counts a viewer from their sorted heartbeats.
@@ -122,6 +130,7 @@ fn Tally.add_viewer(edit self, found: Size, own: ProofOnly<List<Word>>) {
   claim @counted == old @counted + own
 
   record_all(edit @changes, @regions, @row_size, @stretches)
+  @corrections.add_viewer(@stretches)
   @viewers += 1
   @session_total += found
   proof one_more_viewer(@counted, own, @gap, @stretches, @regions, @row_size)
@@ -167,6 +176,7 @@ pub fn Tally.add(edit self, other: Tally) {
 
   spec before = @changes
   add_each(edit @changes, other.changes)
+  @corrections.add(other.corrections)
   @viewers += other.viewers
   @session_total += other.session_total
   proof {
@@ -186,7 +196,7 @@ pub fn Tally.into_audience(take self, heartbeats: Int, duplicates: Int) -> Audie
   spec (counted, gap) = (@counted, @gap)
   proof regions_always_add_up(@counted, @gap, @regions, @row_size)
   counts = Counts { heartbeats, duplicates, viewers: @viewers, sessions: @session_total }
-  Tally { regions, row_size, changes, .. } = take self
+  Tally { regions, row_size, corrections, changes, .. } = take self
   by_region = summed_rows(changes, regions, row_size)
   everywhere = add_rows(by_region, row_size - 1)
   prove every second in 0..everywhere.size {
@@ -195,7 +205,8 @@ pub fn Tally.into_audience(take self, heartbeats: Int, duplicates: Int) -> Audie
     column_sum(by_region, second, region => total(counted, gap, :audience_in(region, second)))
   }
 
-  Audience { counts, by_region, everywhere }
+  by_period = corrections.applied_to(by_region)
+  Audience { counts, by_region, everywhere, by_period }
 }
 
 // Returns each region's audience in each second.
