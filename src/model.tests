@@ -1,8 +1,10 @@
 // The plain version of the count, from the words of SPEC.md and NOTES.md. It looks at one viewer
 // and one second at a time, with no sorting, shards, spans or difference arrays.
 import ./event { Event }
+import ./figures { Peak }
 import ./heartbeat { Heartbeat }
 import ./period { Interval }
+import ./ratings { Average, Rating, Ratings }
 import ./reach { Reached }
 import ./tally { Audience, Counts }
 
@@ -27,6 +29,33 @@ pub fn audience(event: Event, beats: [Heartbeat], gap: Int) -> Audience {
   duplicates = beats.size - Set.of(beats).size
   counts = Counts { heartbeats: beats.size, duplicates, viewers: by_viewer.size, sessions }
   Audience { counts, by_region, everywhere }
+}
+
+pub fn rated(event: Event, beats: [Heartbeat], gap: Int, rows: [Interval], least: Int) -> Ratings {
+  (counted, seconds) = (audience(event, beats, gap), seconds_of(event, rows))
+  by_region = reached(event, beats, gap, rows, least)
+
+  // The whole audience is what one region's would be, if it had every heartbeat.
+  all = reached(event, beats.map(beat => Heartbeat { ..beat, region: 0 }), gap, rows, least)[0]
+  Ratings {
+    everywhere: rating(all, counted.everywhere, seconds),
+    by_region: List.filled_by(by_region.size, region => {
+      rating(by_region[region], counted.by_region[region], seconds)
+    }),
+  }
+}
+
+fn rating(found: Reached, viewers: [Int], seconds: [Int]) -> Rating {
+  watched = seconds.sum(second => viewers[second])
+  at = seconds.min_by(second => (-viewers[second], second)) else panic("a period has seconds")
+  (hundredths, left) = (100 * watched / seconds.size, 100 * watched % seconds.size)
+  Rating {
+    reach: found.reach,
+    throughout: found.throughout,
+    average: Average.units(hundredths + Int(2 * left >= seconds.size)),
+    peak: Peak { second: at, viewers: viewers[at] },
+    watched,
+  }
 }
 
 // Returns the Reach and Throughout in each region, of the period that has these rows.
