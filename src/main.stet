@@ -10,7 +10,10 @@ import ./figures { Window }
 import ./heartbeat { Viewer, Word, viewer_of }
 import ./importer
 import ./log_file
+import ./ratings
+import ./reach { Least }
 import ./report
+import ./schedule
 import ./sessions { Gap }
 import ./shards { Shards }
 import ./sweep
@@ -28,6 +31,7 @@ Options is cli.Cli { threads as "-j --threads N", command as "COMMAND" }
 
 type Command =
   | count(log: cli.File, Count)  // report a log's peaks, minutes watched and drop-offs
+  | ratings(log: cli.File, schedule: cli.File, Rate)  // rate each period in CSV of period, from, to
   | sessions(log: cli.File, viewer: Viewer, History)  // show how one viewer is counted
   | generate(log: cli.File, MadeUp)  // save a made-up championship final as a log
   | convert(csv: cli.File, log: cli.File)  // save CSV of viewer, device, region and second as a log
@@ -42,6 +46,13 @@ data Count {
 Count is cli.Cli {
   gap as "--gap SECONDS", window as "--window SECONDS", drops as "--drops N", csv as "--csv FILE"
 }
+
+data Rate {
+  gap: Gap = default_gap,  // the longest silence within a session
+  least: Least = 1,        // how much of a period a viewer has to watch to be in its reach
+}
+
+Rate is cli.Cli { gap as "--gap SECONDS", least as "--least SECONDS" }
 
 data History {
   gap: Gap = default_gap,  // the longest silence within a session
@@ -81,14 +92,14 @@ fn load<S: Copy + Owned>(
   (event, parts)
 }
 
+fn load_shards(log: Path) -> (Event, List<Shards>) {
+  load(log, (event, sample) => Shards.new(event, sample), (edit shards, piece) => shards.add(piece))
+}
+
 fn count(log: Path, options: Count) {
   csv = options.csv?.path()
   if csv is some(output) { protect_input(log, output) }
-  (event, parts) = load(
-    log,
-    (event, sample) => Shards.new(event, sample),
-    (edit shards, piece) => shards.add(piece),
-  )
+  (event, parts) = load_shards(log)
 
   audience = sweep.measure(event, parts, options.gap, cores.count())
   if csv is some(output) {
@@ -97,6 +108,17 @@ fn count(log: Path, options: Count) {
 
   choices = report.Choices { gap: options.gap, window: options.window, drops: options.drops }
   io.with_stdout(add => add(report.summary(event, audience, choices)))
+}
+
+fn rate(log: Path, schedule_file: Path, options: Rate) {
+  // The log comes first, since a damaged one could be wrong about when the event ends.
+  (event, parts) = load_shards(log)
+  periods = schedule.read(schedule_file, event.seconds)
+
+  rated = ratings.measure(event, parts, options.gap, cores.count(), periods, options.least)
+  io.with_stdout(add => {
+    report.write_ratings(event, periods, rated, options.least, options.gap, add)
+  })
 }
 
 fn show_sessions(log: Path, viewer: Viewer, gap: Gap) {
@@ -120,6 +142,7 @@ fn protect_input(input: Path, output: Path) {
 fn run(command: Command) {
   match command {
     :count(log, options) => count(log.path(), options)
+    :ratings(log, schedule_file, options) => rate(log.path(), schedule_file.path(), options)
     :sessions(log, viewer, options) => show_sessions(log.path(), viewer, options.gap)
     :generate(log, options) => generate(log.path(), options)
     :convert(csv, log) => convert(csv.path(), log.path())
@@ -135,6 +158,7 @@ fn main() -> u8 {
     return match e {
       log_file.Malformed(reason) => refuse("can't use the log: {reason}")
       importer.BadCsv(reason) => refuse("can't use the CSV: {reason}")
+      schedule.BadSchedule(reason) => refuse("can't use the schedule: {reason}")
       WouldOverwrite(_) => io.report(2, "audience: the output would overwrite the input")
       io.Error(reason) => io.report(2, "audience: {reason}")
     }

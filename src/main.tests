@@ -41,6 +41,7 @@ fn without_checksum(first_line: Str) -> List<u8> {
 fn with_tool(scene: fn()) {
   scenarios.run(main, autostart: false, () => {
     write_file("log", sample_log())
+    write_file("plan", "period,from,to\nStart,0,20\n")
     scene()
   })
 }
@@ -308,6 +309,8 @@ test "an old log gives the same figures, and one line of warning" with scenarios
     expect scenarios.read_file("a") == scenarios.read_file("b")
     expect run_command("sessions old 1")
       == CommandResult { ..run_command("sessions log 1"), stderr }
+    expect run_command("ratings old plan")
+      == CommandResult { ..run_command("ratings log plan"), stderr }
   })
 }
 
@@ -348,7 +351,7 @@ fn Damage.apply(self, edit log: List<u8>, edit rng: random.Rng) {
 test "any damage to a new log gets an error, and no figure" with scenarios {
   set_time_limit(120s)
   saving = each("generate new -n 20", "convert in.csv new", "convert in.csv link")
-  command = each("count new --csv out", "sessions new 1")
+  command = each("count new --csv out", "sessions new 1", "ratings new plan")
   with_tool(() => {
     write_file("in.csv", "viewer,device,region,second\n1,0,B,0\n1,0,B,30\n2,1,A,200\n3,0,B,7\n")
     file_details.make_symlink("new", "link")
@@ -427,5 +430,128 @@ test "a region isn't taken for a common one that it resembles" with scenarios {
     write_file("in.csv", after_usual_rows(common, "2,0,{rare},0"))
     expect run_command("convert in.csv out") == CommandResult {}
     expect run_command("sessions out 2") == CommandResult { stdout: expected }
+  })
+}
+
+const match_rows: List<Text> = [
+  "1,0,North,60", "4,0,South,65", "2,0,North,10", "1,0,North,0", "3,0,South,0",
+  "1,1,South,40", "2,1,South,79", "1,0,North,119", "3,0,North,104", "5,0,North,40",
+  "1,0,North,30", "2,0,North,19", "1,1,South,50", "3,0,South,4", "4,0,South,35",
+  "1,0,North,90", "2,1,South,60", "3,0,North,100", "1,0,North,30",
+]
+
+fn with_match(scene: fn()) {
+  with_tool(() => {
+    write_file("in.csv", "viewer,device,region,second\n{match_rows.join("\n")}\n")
+    expect run_command("convert in.csv log") == CommandResult {}
+    write_file("plan", "period,from,to\nMatch,0,40\nBreak,0:00:40,0:01:00\nMatch,60,0:02:00\n")
+    scene()
+  })
+}
+
+test "ratings reports each period's figures" with scenarios {
+  expected = """
+    Reach needs 1 s (allowed gap: 30 s)
+
+    Match (1 min 40 s)
+    Region      Reach  Throughout  Average  Peak       At     Watched
+    Everywhere      4           1     1.51     3  0:01:00  2 min 31 s
+    North           2           1     1.15     2  0:00:10  1 min 55 s
+    South           2           0     0.36     2  0:01:00  0 min 36 s
+
+    Break (0 min 20 s)
+    Region      Reach  Throughout  Average  Peak       At     Watched
+    Everywhere      3           2     2.05     3  0:00:40  0 min 41 s
+    North           2           1     1.05     2  0:00:40  0 min 21 s
+    South           1           1     1.00     1  0:00:40  0 min 20 s
+
+    """
+  with_match(() => {
+    expect run_command("ratings log plan") == CommandResult { stdout: expected }
+  })
+}
+
+test "--least changes only Reach" with scenarios {
+  expected = """
+    Reach needs 30 s (allowed gap: 30 s)
+
+    Match (1 min 40 s)
+    Region      Reach  Throughout  Average  Peak       At     Watched
+    Everywhere      2           1     1.51     3  0:01:00  2 min 31 s
+    North           1           1     1.15     2  0:00:10  1 min 55 s
+    South           1           0     0.36     2  0:01:00  0 min 36 s
+
+    Break (0 min 20 s)
+    Region      Reach  Throughout  Average  Peak       At     Watched
+    Everywhere      2           2     2.05     3  0:00:40  0 min 41 s
+    North           1           1     1.05     2  0:00:40  0 min 21 s
+    South           1           1     1.00     1  0:00:40  0 min 20 s
+
+    """
+  with_match(() => {
+    expect run_command("ratings log plan --least 30") == CommandResult { stdout: expected }
+  })
+}
+
+test "ratings takes a gap, and rows that overlap" with scenarios {
+  rows: List<Text> = [
+    `68,x,"Sponsor, Inc.",62`,
+    `41,x,"Edge",33`,
+    `20,x,"Sponsor, Inc.",15`,
+    `65,x,"Sponsor, Inc.",60`,
+    `120,x,"Last",119`,
+  ]
+  expected = """
+    Reach needs 1 s (allowed gap: 29 s)
+
+    Sponsor, Inc. (0 min 13 s)
+    Region      Reach  Throughout  Average  Peak       At     Watched
+    Everywhere      3           1     1.15     2  0:01:00  0 min 15 s
+    North           1           0     0.46     1  0:00:15  0 min 06 s
+    South           2           1     0.69     2  0:01:05  0 min 09 s
+
+    Edge (0 min 08 s)
+    Region      Reach  Throughout  Average  Peak       At     Watched
+    Everywhere      3           0     0.38     2  0:00:40  0 min 03 s
+    North           1           0     0.13     1  0:00:40  0 min 01 s
+    South           2           0     0.25     1  0:00:35  0 min 02 s
+
+    Last (0 min 01 s)
+    Region      Reach  Throughout  Average  Peak       At     Watched
+    Everywhere      1           1     1.00     1  0:01:59  0 min 01 s
+    North           1           1     1.00     1  0:01:59  0 min 01 s
+    South           0           0     0.00     0  0:01:59  0 min 00 s
+
+    """
+  with_match(() => {
+    write_file("ads", "to,note,period,from\r\n{rows.join("\r\n")}\r\n")
+    expect run_command("ratings log ads --gap 29") == CommandResult { stdout: expected }
+  })
+}
+
+test "a bad schedule gets its first bad line, and no figure" with scenarios {
+  (rows, problem) = each(
+    ("Match,0,120\nTrophy,100,121\n", `line 3: "to" is too late, since the event ends at 0:02:00`),
+    ("Match,0,40\nSpot,0:00:50,50\nSpot,x,60\n", `line 3: "from" has to be before "to"`),
+    (
+      "Match,0,40\nBreak,40,60\nMatch,0:00:60,120\n",
+      `line 4: "from" has to be whole seconds or H:MM:SS`,
+    ),
+    ("Match,0,12", "line 2: {cut_short}"),
+    ("", "it has no rows"),
+  )
+  with_match(() => {
+    write_file("bad", "period,from,to\n{rows}")
+    expect run_command("ratings log bad") == refusal(1, "can't use the schedule: {problem}")
+  })
+}
+
+test "ratings exits with 2 for a missing schedule or a bad option" with scenarios {
+  with_match(() => {
+    expect run_command("ratings log x") == refusal(2, "\"x\": no such file or folder")
+    for option in ["--least 0", "--least -1", "--gap -1"] {
+      expect run_command("ratings log plan {option}")
+        is CommandResult { exit_code: 2, stdout: "", .. }
+    }
   })
 }

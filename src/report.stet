@@ -6,6 +6,9 @@ import ./chart
 import ./event { Event, RegionName }
 import ./figures { TimeWatched, Window }
 import ./heartbeat { Word, device_of, second_of }
+import ./period { Period }
+import ./ratings { Rating, Ratings }
+import ./reach { Least }
 import ./sessions { Gap, Span }
 import ./tally { Audience }
 
@@ -146,6 +149,44 @@ fn counted_stretches(event: Event, words: [Word], gap: Gap) -> Text {
   }
 
   unicode.format_table(rows, [:left, :right, :right, :right])
+}
+
+// Passes `add` a table for each period.
+pub fn write_ratings<E>(
+  event: Event,
+  periods: [Period],
+  rated: [Ratings],
+  least: Least,
+  gap: Gap,
+  add: fn([u8]) fails E,
+) {
+  add("Reach needs {least} s (allowed gap: {gap} s)\n")
+  for number, period in periods {
+    add("\n{period.name} ({minutes(TimeWatched.of(period.length))})\n")
+    add(ratings_table(event, rated[number]))
+  }
+}
+
+fn ratings_table(event: Event, rated: Ratings) -> Text {
+  var rows: List<List<Text>> = [
+    ["Region", "Reach", "Throughout", "Average", "Peak", "At", "Watched"],
+    rating_row("Everywhere", rated.everywhere),
+  ]
+  for region, name in event.regions { rows.push(rating_row(name, rated.by_region[region])) }
+
+  unicode.format_table(rows, [:left, :right, :right, :right, :right, :right, :right])
+}
+
+fn rating_row(region: Str, rating: Rating) -> List<Text> {
+  [
+    region,
+    rating.reach.with_commas(),
+    rating.throughout.with_commas(),
+    rating.average.text().with_commas(),
+    rating.peak.viewers.with_commas(),
+    clock(rating.peak.second),
+    minutes(TimeWatched.of(rating.watched)),
+  ]
 }
 
 // Passes `add` a row for each second, with a column for each region.

@@ -34,3 +34,30 @@ test "a name in CSV only changes if a spreadsheet would run it, whatever it begi
     }
   }
 }
+
+const large_rating = Rating {
+  reach: 1_234_567,
+  throughout: 2000,
+  average: 3000.5,
+  peak: figures.Peak { second: 3723, viewers: 4000 },
+  watched: 180_030_000,
+}
+
+const large_ratings = [Ratings { everywhere: large_rating, by_region: [large_rating] }]
+const thousand_minutes = [period.Interval { from: 0, to: 60_000 }]
+
+test "a rating's thousands have commas" {
+  event = Event { seconds: 60_000, regions: ["=North"] }
+  periods = [Period.new("+1", thousand_minutes)]
+  var written = List<u8>()
+  write_ratings(event, periods, large_ratings, 1800, 3600, bytes => written.extend(bytes))
+  expect written.utf8() == """
+    Reach needs 1800 s (allowed gap: 3600 s)
+
+    +1 (1,000 min 00 s)
+    Region          Reach  Throughout   Average   Peak       At             Watched
+    Everywhere  1,234,567       2,000  3,000.50  4,000  1:02:03  3,000,500 min 00 s
+    =North      1,234,567       2,000  3,000.50  4,000  1:02:03  3,000,500 min 00 s
+
+    """
+}
