@@ -50,9 +50,12 @@ Count is cli.Cli {
 data Rate {
   gap: Gap = default_gap,  // the longest silence within a session
   least: Least = 1,        // how much of a period a viewer has to watch to be in its reach
+  csv: cli.File?,          // save the figures of every period and region here
 }
 
-Rate is cli.Cli { gap as "--gap SECONDS", least as "--least SECONDS" }
+Rate is cli.Cli {
+  gap as "--gap SECONDS", least as "--least SECONDS", csv as "--csv FILE"
+}
 
 data History {
   gap: Gap = default_gap,  // the longest silence within a session
@@ -111,11 +114,21 @@ fn count(log: Path, options: Count) {
 }
 
 fn rate(log: Path, schedule_file: Path, options: Rate) {
+  csv = options.csv?.path()
+  if csv is some(output) {
+    protect_input(log, output)
+    protect_input(schedule_file, output)
+  }
+
   // The log comes first, since a damaged one could be wrong about when the event ends.
   (event, parts) = load_shards(log)
   periods = schedule.read(schedule_file, event.seconds)
 
   rated = ratings.measure(event, parts, options.gap, cores.count(), periods, options.least)
+  if csv is some(output) {
+    io.save_or_print(output, add => report.write_ratings_csv(event, periods, rated, add))
+  }
+
   io.with_stdout(add => {
     report.write_ratings(event, periods, rated, options.least, options.gap, add)
   })

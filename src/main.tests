@@ -351,7 +351,7 @@ fn Damage.apply(self, edit log: List<u8>, edit rng: random.Rng) {
 test "any damage to a new log gets an error, and no figure" with scenarios {
   set_time_limit(120s)
   saving = each("generate new -n 20", "convert in.csv new", "convert in.csv link")
-  command = each("count new --csv out", "sessions new 1", "ratings new plan")
+  command = each("count new --csv out", "sessions new 1", "ratings new plan --csv out")
   with_tool(() => {
     write_file("in.csv", "viewer,device,region,second\n1,0,B,0\n1,0,B,30\n2,1,A,200\n3,0,B,7\n")
     file_details.make_symlink("new", "link")
@@ -489,7 +489,8 @@ test "--least changes only Reach" with scenarios {
 
     """
   with_match(() => {
-    expect run_command("ratings log plan --least 30") == CommandResult { stdout: expected }
+    expect run_command("ratings log plan --least 30 --csv out")
+      == CommandResult { stdout: expected }
   })
 }
 
@@ -542,7 +543,9 @@ test "a bad schedule gets its first bad line, and no figure" with scenarios {
   )
   with_match(() => {
     write_file("bad", "period,from,to\n{rows}")
-    expect run_command("ratings log bad") == refusal(1, "can't use the schedule: {problem}")
+    expect run_command("ratings log bad --csv out")
+      == refusal(1, "can't use the schedule: {problem}")
+    expect scenarios.read_file("out") is none
   })
 }
 
@@ -553,5 +556,65 @@ test "ratings exits with 2 for a missing schedule or a bad option" with scenario
       expect run_command("ratings log plan {option}")
         is CommandResult { exit_code: 2, stdout: "", .. }
     }
+  })
+}
+
+test "ratings --csv saves the same rows" with scenarios {
+  expected = """
+    period,region,seconds,reach,throughout,average,peak,peak_second,watched_seconds
+    Match,everywhere,100,4,1,1.51,3,60,151
+    Match,North,100,2,1,1.15,2,10,115
+    Match,South,100,2,0,0.36,2,60,36
+    Break,everywhere,20,3,2,2.05,3,40,41
+    Break,North,20,2,1,1.05,2,40,21
+    Break,South,20,1,1,1.00,1,40,20
+
+    """
+  with_match(() => {
+    expect run_command("ratings log plan --csv out") == run_command("ratings log plan")
+    expect scenarios.read_file("out") == expected
+  })
+}
+
+test "ratings --csv never replaces either input" with scenarios {
+  input = each("log", "plan")
+  with_match(() => {
+    before = scenarios.read_file_bytes(input)
+    file_details.make_symlink("log", "to_log")
+    file_details.make_symlink("plan", "to_plan")
+    for output in ["./{input}", "to_{input}"] {
+      expect run_command("ratings log plan --csv {output}")
+        == refusal(2, "the output would overwrite the input")
+    }
+
+    expect scenarios.read_file_bytes(input) == before
+  })
+}
+
+test "whatever fails, ratings leaves the old CSV or the new one" with scenarios {
+  set_time_limit(120s)
+  with_tool(() => {
+    write_file("out", "old")
+    check_all_or_nothing("ratings log plan --csv out")
+  })
+}
+
+test "ratings answers for one version of a schedule that changes, or not at all" with scenarios {
+  set_time_limit(120s)
+  versions = ["period,from,to\nA,0,20\n", "period,from,to\nB,5,30\nB,40,50\n"]
+  with_tool(() => {
+    var answers: List<CommandResult> = [refusal(2, "\"in\": it has changed since it was read")]
+    for version in versions {
+      write_file("in", version)
+      answers.push(run_command("ratings log in"))
+    }
+
+    for operation in 1..100 {
+      write_file("in", versions[0])
+      outcome = run_while_changing("ratings log in", operation, versions[1]) else return
+      expect answers.has(outcome)
+    }
+
+    panic("some operations were left out")
   })
 }

@@ -3,7 +3,7 @@ import csv
 import parallel
 import unicode
 import ./chart
-import ./event { Event, RegionName }
+import ./event { Event }
 import ./figures { TimeWatched, Window }
 import ./heartbeat { Word, device_of, second_of }
 import ./period { Period }
@@ -193,7 +193,7 @@ fn rating_row(region: Str, rating: Rating) -> List<Text> {
 pub fn write_csv<E>(event: Event, audience: Audience, add: fn([u8]) fails E) {
   var writer = csv.Writer.for_programs(',', line_ending: :lf)
   for title in csv_titles { writer.write_cell(title) }
-  for name in event.regions { writer.write_cell(csv_title(name)) }
+  for name in event.regions { writer.write_cell(csv_name(name)) }
   add(writer.take_text())
 
   for second, viewers in audience.everywhere {
@@ -204,8 +204,41 @@ pub fn write_csv<E>(event: Event, audience: Audience, add: fn([u8]) fails E) {
   }
 }
 
+// Passes `add` the rows of each period's table.
+pub fn write_ratings_csv<E>(
+  event: Event,
+  periods: [Period],
+  rated: [Ratings],
+  add: fn([u8]) fails E,
+) {
+  add("period,region,seconds,reach,throughout,average,peak,peak_second,watched_seconds\n")
+  var writer = csv.Writer.for_programs(',', line_ending: :lf)
+  for number, period in periods {
+    writer.write_row(rating_cells(period, "everywhere", rated[number].everywhere))
+    for region, name in event.regions {
+      writer.write_row(rating_cells(period, name, rated[number].by_region[region]))
+    }
+
+    add(writer.take_text())
+  }
+}
+
+fn rating_cells(period: Period, region: Str, rating: Rating) -> List<Text> {
+  [
+    csv_name(period.name),
+    csv_name(region),
+    "{period.length}",
+    "{rating.reach}",
+    "{rating.throughout}",
+    rating.average.text(),
+    "{rating.peak.viewers}",
+    "{rating.peak.second}",
+    "{rating.watched}",
+  ]
+}
+
 // An apostrophe stops a spreadsheet from running a name as a formula.
-fn csv_title(name: RegionName) -> Text {
+fn csv_name(name: Str) -> Text {
   if formula_starts.has(name[0]) { "'{name}" } else { name }
 }
 

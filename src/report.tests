@@ -1,3 +1,5 @@
+import ./event { RegionName }
+
 expect clock(0) == "0:00:00"
 expect clock(3599) == "0:59:59"
 expect clock(262_143) == "72:49:03"
@@ -58,6 +60,20 @@ test "a rating's thousands have commas" {
     Region          Reach  Throughout   Average   Peak       At             Watched
     Everywhere  1,234,567       2,000  3,000.50  4,000  1:02:03  3,000,500 min 00 s
     =North      1,234,567       2,000  3,000.50  4,000  1:02:03  3,000,500 min 00 s
+
+    """
+}
+
+test "a rating in CSV has plain numbers, and no name that a spreadsheet would run" {
+  first = each("=", "+", "-", "@")
+  event = Event { seconds: 60_000, regions: [RegionName("{first}North")] }
+  periods = [Period.new("{first}1, Inc.", thousand_minutes)]
+  var written = List<u8>()
+  write_ratings_csv(event, periods, large_ratings, bytes => written.extend(bytes))
+  expect written.utf8() == """
+    period,region,seconds,reach,throughout,average,peak,peak_second,watched_seconds
+    "'{first}1, Inc.",everywhere,60000,1234567,2000,3000.50,4000,3723,180030000
+    "'{first}1, Inc.",'{first}North,60000,1234567,2000,3000.50,4000,3723,180030000
 
     """
 }
