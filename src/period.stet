@@ -43,8 +43,13 @@ fn joined(rows: [Interval]) -> List<Interval> {
   intervals
 }
 
-// Returns how many of the period's seconds come before this one.
-pub fn Period.seconds_before(self, second: Size) -> Size {
+// Returns how many of the period's seconds are from `from` up to `to`.
+pub inline fn Period.seconds_in(self, from: Size, to: Size) -> Int {
+  if @intervals.size == 1 { return max(min(to, @extent.to) - max(from, @extent.from), 0) }
+  @seconds_before(to) - @seconds_before(from)
+}
+
+fn Period.seconds_before(self, second: Size) -> Size {
   next = @intervals.partition_point(interval => interval.to <= second)
   interval = @intervals.get(next) else return @length
   @earlier[next] + max(second - interval.from, 0)

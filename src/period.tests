@@ -16,7 +16,8 @@ test "each second of the rows counts once" (first: (Small, Small), rest: List<(S
   period = Period.new("Ads", rows)
   var seconds = 0
   for second in 0..30 {
-    expect period.seconds_before(second) == seconds
+    expect period.seconds_before(second) == seconds and period.seconds_in(0, second) == seconds
+    expect period.seconds_in(second, 30) == period.length - seconds
     seconds += Int(rows.any(row => row.from <= second < row.to))
   }
 

@@ -2,8 +2,7 @@
 //
 // Someone who neither starts nor stops within a period's extent sees all of it in one region, or
 // none of it, so the audience of its first second already counts them rightly. Each figure is that
-// audience plus a correction, and a viewer is only rated for the periods that they start or stop
-// in.
+// audience plus a correction, for just the viewers who do start or stop.
 import ./event { Length }
 import ./heartbeat { Region }
 import ./period { Period }
@@ -17,21 +16,30 @@ pub type Least = Int where it >= 1
 pub data Reached { reach: Int = 0, throughout: Int = 0 }
 
 // The periods to rate. The event is cut into slots of equal size, and `by_slot` has the numbers of
-// the periods whose extent meets each.
+// the periods whose extent meets each. No period starts from a second up to its `next_start`.
 pub type Plan {
   pub readonly periods: List<Period>,
   pub readonly least: Least,
   slot_size: Size,
   by_slot: List<List<Size>>,
+  next_start: List<Size>,
 } where slot_size > 0
 
 pub fn Plan.new(take periods: List<Period>, least: Least, seconds: Length) -> Plan {
   slot_size = seconds / slot_count + 1
   by_slot = List.filled_by(slot_count, slot => meeting(periods, slot * slot_size, slot_size))
-  Plan { periods, least, slot_size, by_slot }
+  next_start = next_starts(periods, seconds)
+  Plan { periods, least, slot_size, by_slot, next_start }
 }
 
 pub fn Plan.empty() -> Plan { Plan.new([], least: 1, seconds: 1) }
+
+fn next_starts(periods: [Period], seconds: Length) -> List<Size> {
+  var next = List<Size>.filled(seconds + 1, seconds)
+  for period in periods { next[period.extent.from] = period.extent.from }
+  for second in reverse 0..seconds { next[second] = min(next[second], next[second + 1]) }
+  next
+}
 
 fn meeting(periods: [Period], from: Size, size: Size) -> List<Size> {
   var numbers = List<Size>()
@@ -69,7 +77,14 @@ pub fn Corrections.add_viewer(edit self, stretches: [Span]) {
 
 // The viewer starts or stops at `change`. From `since` until then they counted in the region
 // `was_in`, or weren't watching. This rates the periods that began in that time, and aren't over.
-fn Corrections.add_change(edit self, since: Size, change: Size, was_in: Region?, rest: [Span]) {
+inline fn Corrections.add_change(
+  edit self,
+  since: Size,
+  change: Size,
+  was_in: Region?,
+  rest: [Span],
+) {
+  if @plan.next_start[since] >= change { return }
   for number in @plan.by_slot[change / @plan.slot_size] {
     period = @plan.periods[number]
     if not (since <= period.extent.from < change < period.extent.to) { continue }
@@ -87,11 +102,27 @@ fn Corrections.add_change(edit self, since: Size, change: Size, was_in: Region?,
 // How many of a period's seconds a viewer watched, and the region where they counted for the most.
 data Viewing { seconds: Int, region: Region }
 
-fn viewing_of(period: Period, stretches: [Span], edit in_region: [Int]) -> Viewing {
+// Most viewers stay in one region, and need no scratch space.
+inline fn viewing_of(period: Period, stretches: [Span], edit in_region: [Int]) -> Viewing {
+  region = stretches[0].region
+  var seconds = 0
+  for stretch in stretches {
+    if stretch.first >= period.extent.to { break }
+    if stretch.region != region {
+      return viewing_across_regions(period, stretches, edit in_region)
+    }
+
+    seconds += period.seconds_in(stretch.first, stretch.last + 1)
+  }
+
+  Viewing { seconds, region }
+}
+
+fn viewing_across_regions(period: Period, stretches: [Span], edit in_region: [Int]) -> Viewing {
   end = stretches.find_where(stretch => stretch.first >= period.extent.to) else stretches.size
   var seconds = 0, best: Region = 0
   for stretch in stretches[..end] {
-    watched = period.seconds_before(stretch.last + 1) - period.seconds_before(stretch.first)
+    watched = period.seconds_in(stretch.first, stretch.last + 1)
     seconds += watched
     in_region[stretch.region] += watched
     lead = in_region[stretch.region] - in_region[best]
