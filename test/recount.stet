@@ -6,6 +6,7 @@ import io
 import random
 
 const heartbeats_per_pass = 100_000_000  // This keeps a billion within the memory.
+const least = 45
 
 data Beat { viewer: Int, device: Int, second: Int, region: Int }
 
@@ -18,10 +19,68 @@ fn Beat.of(word: u64) -> Beat {
   }
 }
 
+// One period of the schedule. `reach` and `throughout` have a number for each region.
+data Period {
+  name: Text,
+  rows: List<(Int, Int)>,
+  seconds: List<Int>,
+  reach: List<Int>,
+  throughout: List<Int>,
+}
+
+// Returns two halves, every minute, 100 spots, and a campaign of them all.
+fn schedule(length: Int, regions: Size) -> List<Period> {
+  var by_name = Map<Text, List<(Int, Int)>>()
+  by_name["Match"] = [(length / 2, length * 4 / 5), (length / 6, length * 2 / 5)]
+  for minute in 0..length / 60 {
+    by_name["Minute {minute}"] = [(60 * minute, 60 * minute + 60)]
+  }
+
+  for spot in 0..100 {
+    from = spot * (length - 30) / 99
+    by_name["Spot {spot}"] = [(from, from + 30)]
+    by_name.get_or_insert("Campaign", []).push((from, from + 30))
+  }
+
+  all = List.filled_by(length, second => second)
+  by_name.map((name, rows) => {
+    seconds = all.filter(second => rows.any(((from, to)) => from <= second < to))
+    Period {
+      name,
+      rows,
+      seconds,
+      reach: List.filled(regions, 0),
+      throughout: List.filled(regions, 0),
+    }
+  })
+}
+
+// `counted_in` has the viewer's region in each second that they're watching.
+fn Period.add_viewer(edit self, counted_in: [Int?]) {
+  var times = List.filled(@reach.size, 0)
+  for second in @seconds {
+    if counted_in[second] is some(region) { times[region] += 1 }
+  }
+
+  most = times.max() else panic("there are regions")
+  home = times.find(most) else panic("one has the most")
+  if times.sum() >= min(least, @seconds.size) { @reach[home] += 1 }
+  if times.sum() == @seconds.size { @throughout[home] += 1 }
+}
+
+fn Period.csv_row(self, region: Str, reach: Int, throughout: Int, viewers: [Int]) -> Text {
+  peak = viewers.max() else panic("a period has seconds")
+  at = @seconds[viewers.find(peak) else panic("the peak happened")]
+  hundredths = (1000 * viewers.sum() / viewers.size + 5) / 10
+  average = "{hundredths / 100}.{(hundredths % 100).zero_pad(2)}"
+  "{@name},{region},{viewers.size},{reach},{throughout},{average},{peak},{at},{viewers.sum()}\n"
+}
+
 // `audience[second][region]` is a number of viewers.
 data Figures {
   regions: List<Text>,
   audience: List<List<Int>>,
+  periods: List<Period>,
   heartbeats: Int = 0,
   duplicates: Int = 0,
   viewers: Int = 0,
@@ -34,7 +93,11 @@ fn recount(log: Path, gap: Int) -> Figures {
   (heartbeats, seconds) = (Int(header.load_le64(8)), Int(header.load_le32(16)))
   names = file.read_exact(24, header.load_le32(20)) else panic("it has regions")
   regions = names.utf8_lossy().split('\n').map(name => copy name)
-  var figures = Figures { regions, audience: List.filled(seconds, List.filled(regions.size, 0)) }
+  var figures = Figures {
+    regions,
+    audience: List.filled(seconds, List.filled(regions.size, 0)),
+    periods: schedule(seconds, regions.size),
+  }
 
   passes = heartbeats.ceil_div(heartbeats_per_pass)
   for pass in 0..passes {
@@ -77,12 +140,38 @@ fn Figures.add_viewer(edit self, take beats: List<Beat>, gap: Int) {
     last_heard[beat.device] = beat.second
   }
 
-  var region = 0
+  var region = 0, counted_in = List<Int?>.filled(@audience.size, none)
   for i in 0..is_watching.size {
     if not is_watching[i] { continue }
     if i == 0 or not is_watching[i - 1] { region = first_region[i] else panic("they were heard") }
     @audience[first + i][region] += 1
+    counted_in[first + i] = region
   }
+
+  for edit period in @periods { period.add_viewer(counted_in) }
+}
+
+fn Figures.schedule_csv(self) -> Text {
+  var text = "period,from,to\n"
+  for period in @periods {
+    for (from, to) in period.rows { text.add("{period.name},{from},{clock(to)}\n") }
+  }
+
+  text
+}
+
+fn Figures.ratings_csv(self) -> Text {
+  var text = "period,region,seconds,reach,throughout,average,peak,peak_second,watched_seconds\n"
+  for period in @periods {
+    everywhere = period.seconds.map(second => @audience[second].sum())
+    text.add(period.csv_row("everywhere", period.reach.sum(), period.throughout.sum(), everywhere))
+    for region, name in @regions {
+      viewers = period.seconds.map(second => @audience[second][region])
+      text.add(period.csv_row(name, period.reach[region], period.throughout[region], viewers))
+    }
+  }
+
+  text
 }
 
 fn Figures.csv(self) -> Text {
@@ -164,6 +253,7 @@ data Differs { what: Text }
 
 fn compare(program: Setting, title: Str, gap: Int) {
   expected = recount("log", gap)
+  io.save("schedule.csv", expected.schedule_csv(), durable: false)
   for threads in [1, 3] {
     report = exec.output("{program} count log --gap {gap} --threads {threads} --csv seconds.csv")
     what = "{title}, with a gap of {gap} on {threads} threads"
@@ -174,6 +264,13 @@ fn compare(program: Setting, title: Str, gap: Int) {
       if not lines.has(line) {
         fail Differs { what: "{what}: expected {line} in\n{report}" }
       }
+    }
+
+    _ = exec.output(
+      "{program} ratings log schedule.csv --gap {gap} --least {least} -j {threads} --csv rated.csv"
+    )
+    if io.read_text("rated.csv") != expected.ratings_csv() {
+      fail Differs { what: "{what}: the ratings" }
     }
   }
 }
