@@ -44,6 +44,12 @@ pub fn Period.new(take name: Text, rows: [Interval]) -> Period {
   Period { name, intervals, extent, length, earlier }
 }
 
+// How a period is split into rows, and their order, change nothing about it.
+pub proof fn splitting_changes_nothing(a: Period, b: Period) {
+  require same_seconds(a.intervals, b.intervals)
+  claim a.intervals == b.intervals by { one_way_to_join(a.intervals, b.intervals) }
+}
+
 fn joined(rows: [Interval]) -> List<Interval> {
   claim are_apart(result), same_seconds(result, rows)
 

@@ -5,8 +5,9 @@
 import ./heartbeat {
   Word, device_of, max_devices, max_regions, max_seconds, region_of, second_of, viewer_of,
 }
+import ./period { Interval, includes, length_of, same_seconds }
 
-part proofs/rules, proofs/duplicates
+part proofs/rules, proofs/duplicates, proofs/belonging
 
 pub const max_viewers = 1 << 32
 
@@ -70,14 +71,46 @@ pub spec fn sessions_on(own: [Word], gap: Int, device: Int) -> Int {
   range_list(0, max_seconds).sum(second => Int(starts_session(own, gap, device, second)))
 }
 
+// These two count the seconds that the viewer watched, of the period that has these rows.
+pub spec fn seconds_seen(own: [Word], gap: Int, rows: [Interval]) -> Int {
+  opaque
+  range_list(0, max_seconds)
+    .sum(second => Int(includes(rows, second) and is_watching(own, gap, second)))
+}
+
+pub spec fn seconds_seen_in(own: [Word], gap: Int, rows: [Interval], region: Int) -> Int {
+  opaque
+  range_list(0, max_seconds)
+    .sum(second => Int(includes(rows, second) and is_watching_in(own, gap, region, second)))
+}
+
+// It's at least `least` of the period's seconds, or all of them if it's shorter.
+pub spec fn is_enough(seconds: Int, rows: [Interval], least: Int) -> Bool {
+  seconds > 0 and seconds >= min(least, length_of(rows))
+}
+
+// Throughout is Reach with this for `least`, since no period is longer.
+pub const all_of_it = max_seconds
+
+// The viewer counted here for most of the period's seconds, and no region that's listed earlier
+// ties.
+pub spec fn belongs_to(own: [Word], gap: Int, rows: [Interval], region: Int) -> Bool {
+  0 <= region < max_regions and every other in 0..max_regions {
+    lead = seconds_seen_in(own, gap, rows, region) - seconds_seen_in(own, gap, rows, other)
+    lead > 0 or (lead == 0 and region <= other)
+  }
+}
+
 // A number that's published.
 pub spec type Figure =
   | audience(second: Int)
   | audience_in(region: Int, second: Int)
   | viewers
   | sessions
+  | reach(rows: [Interval], least: Int)
+  | reach_in(region: Int, rows: [Interval], least: Int)
 
-// What one viewer adds to a figure. It's never more than 1 for an audience.
+// What one viewer adds to a figure. It's never more than 1 for an audience or a reach.
 pub spec fn share(own: [Word], gap: Int, figure: Figure) -> Int {
   opaque
   match figure {
@@ -85,6 +118,12 @@ pub spec fn share(own: [Word], gap: Int, figure: Figure) -> Int {
     :audience_in(region, second) => Int(is_watching_in(own, gap, region, second))
     :viewers => Int(own.size > 0)
     :sessions => session_count(own, gap)
+    :reach(rows, least) => Int(is_enough(seconds_seen(own, gap, rows), rows, least))
+    :reach_in(region, rows, least) => {
+      Int(
+        is_enough(seconds_seen(own, gap, rows), rows, least) and belongs_to(own, gap, rows, region)
+      )
+    }
   }
 }
 
@@ -182,4 +221,38 @@ pub proof fn time_is_the_viewers_own(log: [Word], gap: Int, seconds: Int) {
 
 pub spec fn seconds_watched(own: [Word], gap: Int, seconds: Int) -> Int {
   range_list(0, seconds).sum(second => Int(is_watching(own, gap, second)))
+}
+
+// A viewer is in Throughout just if they missed none of the period's seconds.
+pub proof fn throughout_misses_nothing(own: [Word], gap: Int, rows: [Interval]) {
+  require rows.size > 0
+  claim share(own, gap, :reach(rows, all_of_it)) == Int(every second in 0..max_seconds {
+    if includes(rows, second) { is_watching(own, gap, second) }
+  })
+
+  sees_it_all(own, gap, rows)
+  period.has_seconds(rows)
+}
+
+// The regions' Reach adds up to the whole, and so does their Throughout.
+pub proof fn reach_adds_up(log: [Word], gap: Int, regions: Int, rows: [Interval], least: Int) {
+  require 0 < regions <= max_regions, every word in log { region_of(word) < regions }
+  claim range_list(0, regions).sum(region => total(log, gap, :reach_in(region, rows, least)))
+    == total(log, gap, :reach(rows, least))
+
+  prove every viewer in 0..max_viewers {
+    own = heartbeats_of(log, viewer)
+    range_list(0, regions).sum(region => share(own, gap, :reach_in(region, rows, least)))
+      == share(own, gap, :reach(rows, least))
+  } by {
+    is_reached_in_one_region(heartbeats_of(log, viewer), gap, regions, rows, least)
+  }
+
+  sum_by_rows_or_columns(
+    range_list(0, regions),
+    range_list(0, max_viewers),
+    (region, viewer) => share(heartbeats_of(log, viewer), gap, :reach_in(region, rows, least)),
+    region => total(log, gap, :reach_in(region, rows, least)),
+    viewer => share(heartbeats_of(log, viewer), gap, :reach(rows, least)),
+  )
 }

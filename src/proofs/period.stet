@@ -42,3 +42,37 @@ pub proof fn Period.outside_extent(self, second: Int) {
   seconds_between(@intervals, 0, second)
   seconds_between(@intervals, min(second, max_seconds), max(second, max_seconds))
 }
+
+pub proof fn has_seconds(rows: [Interval]) {
+  require rows.size > 0
+  claim length_of(rows) > 0
+
+  one_more_second(rows, rows[0].from)
+  seconds_between(rows, rows[0].from + 1, max_seconds)
+}
+
+proof fn one_way_to_join(a: [Interval], b: [Interval]) {
+  require are_apart(a), are_apart(b), same_seconds(a, b)
+  claim a == b
+
+  if a.size > 0 {
+    prove includes(a, a[0].from), includes(b, a[0].from), not includes(a, a[0].to)
+  }
+
+  if b.size > 0 {
+    prove includes(b, b[0].from), includes(a, b[0].from), not includes(b, b[0].to)
+  }
+
+  if a.size > 0 {
+    prove a[0] == b[0]
+    prove every second: Int {
+      includes(a[1..], second) == (includes(a, second) and second > a[0].to)
+    }
+
+    prove every second: Int {
+      includes(b[1..], second) == (includes(b, second) and second > b[0].to)
+    }
+
+    one_way_to_join(a[1..], b[1..])
+  }
+}

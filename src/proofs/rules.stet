@@ -13,6 +13,8 @@ pub proof fn same_share(a: [Word], b: [Word], gap: Int, figure: Figure) {
   claim share(a, gap, figure) == share(b, gap, figure)
 
   if figure is :audience_in(region, second) { same_region(a, b, gap, region, second) }
+  if figure is :reach(rows, _) { same_seen(a, b, gap, rows) }
+  if figure is :reach_in(_, rows, _) { same_seen(a, b, gap, rows) }
 
   if a.size > 0 { prove b.has(a[0]) }
   if b.size > 0 { prove a.has(b[0]) }
@@ -77,6 +79,9 @@ pub proof fn no_sessions(own: [Word], gap: Int) {
 proof fn absent_viewer(log: [Word], gap: Int, figure: Figure, viewer: Int) {
   require every word in log { viewer_of(word) != viewer }
   claim heartbeats_of(log, viewer).size == 0, share(heartbeats_of(log, viewer), gap, figure) == 0
+
+  if figure is :reach(rows, _) { nothing_seen(heartbeats_of(log, viewer), gap, rows) }
+  if figure is :reach_in(_, rows, _) { nothing_seen(heartbeats_of(log, viewer), gap, rows) }
 }
 
 pub proof fn total_of_nothing(log: [Word], gap: Int, figure: Figure) {
