@@ -4,9 +4,15 @@
 // none of it, so the audience of its first second already counts them rightly. Each figure is that
 // audience plus a correction, for just the viewers who do start or stop.
 import ./event { Length }
-import ./heartbeat { Region }
-import ./period { Period }
-import ./sessions { Span }
+import ./heartbeat { Region, Word, max_regions, max_seconds }
+import ./period { Interval, Period, includes, seconds_until }
+import ./rules {
+  all_of_it, have_no_viewer_in_common, is_enough, is_one_viewer, is_watching, is_watching_in,
+  seconds_seen, seconds_seen_in, share, total,
+}
+import ./sessions { Span, account_for, are_apart }
+
+part proofs/reach
 
 const slot_count = 256
 
@@ -14,6 +20,19 @@ const slot_count = 256
 pub type Least = Int where it >= 1
 
 pub data Reached { reach: Int = 0, throughout: Int = 0 }
+
+// Both figures are what the rules give for this period and region.
+pub spec fn Reached.is_exact(
+  self,
+  log: [Word],
+  gap: Int,
+  rows: [Interval],
+  least: Int,
+  region: Int,
+) -> Bool {
+  @reach == total(log, gap, :reach_in(region, rows, least))
+    and @throughout == total(log, gap, :reach_in(region, rows, all_of_it))
+}
 
 // The periods to rate. The event is cut into slots of equal size, and `by_slot` has the numbers of
 // the periods whose extent meets each. No period starts from a second up to its `next_start`.
@@ -24,24 +43,55 @@ pub type Plan {
   by_slot: List<List<Size>>,
   next_start: List<Size>,
 } where slot_size > 0
+  claim every slot, numbers in @by_slot { lists(numbers, @periods, slot * @slot_size, @slot_size) }
+  claim every second, next in @next_start { none_start(@periods, second, next) }
 
 pub fn Plan.new(take periods: List<Period>, least: Least, seconds: Length) -> Plan {
+  claim result.periods == periods, result.least == least
+
   slot_size = seconds / slot_count + 1
   by_slot = List.filled_by(slot_count, slot => meeting(periods, slot * slot_size, slot_size))
   next_start = next_starts(periods, seconds)
   Plan { periods, least, slot_size, by_slot, next_start }
 }
 
+// `found[period][region]` is what the rules give for this log.
+pub spec fn Plan.is_answered(
+  self,
+  found: [List<Reached>],
+  regions: Int,
+  log: [Word],
+  gap: Int,
+) -> Bool {
+  opaque
+  found.size == @periods.size and every number, row in found {
+    row.size == regions and every region, reached in row {
+      reached.is_exact(log, gap, @periods[number].intervals, @least, region)
+    }
+  }
+}
+
 pub fn Plan.empty() -> Plan { Plan.new([], least: 1, seconds: 1) }
 
 fn next_starts(periods: [Period], seconds: Length) -> List<Size> {
+  require periods.all(period => period.extent.to <= seconds)
+  claim every second, start in result { none_start(periods, second, start) }
+
   var next = List<Size>.filled(seconds + 1, seconds)
   for period in periods { next[period.extent.from] = period.extent.from }
-  for second in reverse 0..seconds { next[second] = min(next[second], next[second + 1]) }
+  for second in reverse 0..seconds {
+    invariant every period in periods { next[period.extent.from] <= period.extent.from }
+    invariant every later in second..next.size { none_start(periods, later, next[later]) }
+
+    next[second] = min(next[second], next[second + 1])
+  }
+
   next
 }
 
 fn meeting(periods: [Period], from: Size, size: Size) -> List<Size> {
+  claim lists(result, periods, from, size)
+
   var numbers = List<Size>()
   for number, period in periods {
     if period.extent.from < from + size and from < period.extent.to { numbers.push(number) }
@@ -57,46 +107,105 @@ pub type Corrections {
   by_period: List<List<Reached>>,
   in_region: List<Int>,  // This is scratch space for one viewer, and is left all zeros.
 }
+  claim @by_period.size == @plan.periods.size, every row in @by_period { row.size == @regions }
+  claim every seconds in @in_region { seconds == 0 }
+
+// They're the right ones for this log.
+pub spec fn Corrections.are_for(self, log: [Word], gap: Int) -> Bool {
+  opaque
+  every number, period in @plan.periods {
+    corrects(@by_period[number], log, gap, period, @plan.least)
+  }
+}
+
+spec fn corrects(row: [Reached], log: [Word], gap: Int, period: Period, least: Int) -> Bool {
+  opaque
+  every region, reached in row {
+    at_start = total(log, gap, :audience_in(region, period.extent.from))
+    at_start + reached.reach == total(log, gap, :reach_in(region, period.intervals, least))
+      and at_start + reached.throughout
+        == total(log, gap, :reach_in(region, period.intervals, all_of_it))
+  }
+}
 
 pub fn Corrections.new(plan: Frozen<Plan>, regions: Size) -> Corrections {
+  claim result.plan == plan, result.regions == regions
+  claim every gap: Int { result.are_for([], gap) } by { result.start_right(gap) }
+
   by_period = List.filled(plan.periods.size, List.filled(regions, Reached {}))
   Corrections { plan, regions, by_period, in_region: List.filled(regions, 0) }
 }
 
 // Takes all of a viewer's stretches, and rates each period at their first start or stop within it.
 pub fn Corrections.add_viewer(edit self, stretches: [Span]) {
+  proved require are_apart(stretches)
+  claim @took_in(old self, stretches, 0, max_seconds)
+
   if @plan.periods.is_empty() { return }
 
   var since = 0
   for i, stretch in stretches {
-    @add_change(since, stretch.first, none, stretches[i..])
-    @add_change(stretch.first, stretch.last + 1, stretch.region, stretches[i..])
+    invariant since == if i == 0 { 0 } else { stretches[i - 1].last + 1 }
+    invariant @took_in(old self, stretches, 0, since)
+
+    @add_change(since, stretch.first, none, stretches, i)
+    @add_change(stretch.first, stretch.last + 1, stretch.region, stretches, i)
     since = stretch.last + 1
   }
+
+  proof steady_viewer(@plan, stretches, since, max_seconds, none)
 }
 
-// The viewer starts or stops at `change`. From `since` until then they counted in the region
-// `was_in`, or weren't watching. This rates the periods that began in that time, and aren't over.
+// The viewer starts or stops the `current` stretch at `change`. From `since` until then they were
+// in the region `was_in`, or weren't watching. This rates the periods that began meanwhile and go
+// on.
 inline fn Corrections.add_change(
   edit self,
   since: Size,
   change: Size,
   was_in: Region?,
-  rest: [Span],
+  stretches: [Span],
+  current: Size,
 ) {
-  if @plan.next_start[since] >= change { return }
-  for number in @plan.by_slot[change / @plan.slot_size] {
-    period = @plan.periods[number]
-    if not (since <= period.extent.from < change < period.extent.to) { continue }
+  proved require are_apart(stretches), is_steady(stretches, since, change, was_in)
+  proved require current < stretches.size, every i in 0..current { stretches[i].last < since }
+  claim @took_in(old self, stretches, since, change)
 
-    viewing = viewing_of(period, rest, edit @in_region)
+  if @plan.next_start[since] >= change { return }
+  near = @plan.by_slot[change / @plan.slot_size]
+  proof steady_viewer(@plan, stretches, since, change, was_in)
+  prove every number, period in @plan.periods {
+    if goes_on(period, since, change) { near.any(each => each == number) }
+  }
+
+  for done, number in near {
+    invariant every other, each in @plan.periods {
+      if goes_on(each, since, change) and (done == near.size or other < near[done]) {
+        is_corrected(@by_period[other], (old @by_period)[other], each, @plan.least, stretches)
+      } else {
+        @by_period[other] == (old @by_period)[other]
+      }
+    }
+
+    period = @plan.periods[number]
+    if not goes_on(period, since, change) { continue }
+
+    viewing = viewing_of(period, stretches[current..], edit @in_region)
+    proof trim(period, stretches, current, stretches.size)
+    spec before = @by_period[number]
     edit row = @by_period[number]
     if was_in is some(region) { row[region].add(Reached { reach: -1, throughout: -1 }) }
     row[viewing.region].add(Reached {
       reach: Int(viewing.seconds >= min(@plan.least, period.length)),
       throughout: Int(viewing.seconds >= period.length),
     })
+
+    proof rated_rightly(row, before, period, @plan.least, stretches, viewing, was_in)
   }
+}
+
+inline fn goes_on(period: Period, since: Size, change: Size) -> Bool {
+  since <= period.extent.from < change < period.extent.to
 }
 
 // How many of a period's seconds a viewer watched, and the region where they counted for the most.
@@ -104,32 +213,64 @@ data Viewing { seconds: Int, region: Region }
 
 // Most viewers stay in one region, and need no scratch space.
 inline fn viewing_of(period: Period, stretches: [Span], edit in_region: [Int]) -> Viewing {
+  proved require are_apart(stretches), every each in in_region { each == 0 }
+  claim result.is_right(period.intervals, stretches), every each in in_region { each == 0 }
+
   region = stretches[0].region
   var seconds = 0
-  for stretch in stretches {
-    if stretch.first >= period.extent.to { break }
+  for i, stretch in stretches {
+    invariant seconds == seen(period.intervals, stretches[..i])
+    invariant every k in 0..i { stretches[k].region == region }
+
+    if stretch.first >= period.extent.to {
+      proof trim(period, stretches, 0, i)
+      proof one_region(period.intervals, stretches[..i], region)
+      break
+    }
+
     if stretch.region != region {
       return viewing_across_regions(period, stretches, edit in_region)
     }
 
     seconds += period.seconds_in(stretch.first, stretch.last + 1)
+    proof one_more_stretch(period.intervals, stretches, i)
   }
 
+  proof one_region(period.intervals, stretches, region)
   Viewing { seconds, region }
 }
 
 fn viewing_across_regions(period: Period, stretches: [Span], edit in_region: [Int]) -> Viewing {
+  proved require are_apart(stretches), every each in in_region { each == 0 }
+  claim result.is_right(period.intervals, stretches), every each in in_region { each == 0 }
+
+  spec rows = period.intervals
   end = stretches.find_where(stretch => stretch.first >= period.extent.to) else stretches.size
   var seconds = 0, best: Region = 0
-  for stretch in stretches[..end] {
+  for i, stretch in stretches[..end] {
+    invariant seconds == seen(rows, stretches[..i]), is_home(rows, stretches[..i], best)
+    invariant every region, each in in_region { each == seen_in(rows, stretches[..i], region) }
+    invariant every region, each in in_region {
+      each == 0 or any k in 0..i { stretches[k].region == region }
+    }
+
     watched = period.seconds_in(stretch.first, stretch.last + 1)
     seconds += watched
     in_region[stretch.region] += watched
     lead = in_region[stretch.region] - in_region[best]
     if lead > 0 or (lead == 0 and stretch.region < best) { best = stretch.region }
+    proof one_more_stretch(rows, stretches, i)
   }
 
-  for stretch in stretches[..end] { in_region[stretch.region] = 0 }
+  for i, stretch in stretches[..end] {
+    invariant every region, each in in_region {
+      each == 0 or any k in i..end { stretches[k].region == region }
+    }
+
+    in_region[stretch.region] = 0
+  }
+
+  proof trim(period, stretches, 0, end)
   Viewing { seconds, region: best }
 }
 
@@ -140,13 +281,23 @@ pub fn Reached.add(edit self, other: Reached) {
 
 // Takes in another thread's viewers.
 pub fn Corrections.add(edit self, other: Corrections) {
-  for number, edit row in @by_period {
-    for region, edit reached in row { reached.add(other.by_period[number][region]) }
-  }
+  proved require other.plan == @plan, other.regions == @regions
+  claim @are_sums_of(old self, other)
+
+  for number, edit row in @by_period { add_row(edit row, other.by_period[number]) }
+}
+
+fn add_row(edit row: [Reached], more: [Reached]) {
+  require row.size == more.size
+  claim is_sum(row, old row, more)
+
+  for region, edit reached in row { reached.add(more[region]) }
 }
 
 // Returns the figures of each period in each region, given each region's audience in each second.
 pub fn Corrections.applied_to(self, by_region: [List<Int>]) -> List<List<Reached>> {
+  claim @give(result, by_region)
+
   List.filled_by(@by_period.size, number => List.filled_by(@regions, region => {
     at_start = by_region[region][@plan.periods[number].extent.from]
     Reached { reach, throughout } = @by_period[number][region]

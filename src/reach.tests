@@ -1,8 +1,7 @@
 import random
 import ./event { Allowed, Event }
-import ./heartbeat { Heartbeat, max_seconds }
+import ./heartbeat { Heartbeat }
 import ./model
-import ./period { Interval }
 import ./shards { Shards }
 import ./sweep
 

@@ -36,6 +36,7 @@ pub fn measure(
   claim result.has_size(event.regions.size, event.seconds)
   claim result.is_exact(log, gap)
   claim result.regions_add_up()
+  claim plan.is_answered(result.by_period, event.regions.size, log, gap)
   claim result.counts.heartbeats == log.size
   claim result.counts.duplicates == log.size - different_in(log)
 
@@ -47,7 +48,7 @@ pub fn measure(
   }
 
   prove every sweeper in sweepers {
-    sweeper.log == heartbeats_in(parts) and sweeper.tally.is_for(event, gap)
+    sweeper.log == heartbeats_in(parts) and sweeper.tally.is_for(event, gap, plan)
   }
 
   var whole = sweepers.pop() else panic("there's at least one thread")
@@ -59,7 +60,7 @@ pub fn measure(
 
 // Sweeps shards for as long as the queue has any.
 fn sweep_some(event: Event, parts: [Shards], gap: Gap, plan: Frozen<Plan>) -> Sweeper {
-  claim result.log == heartbeats_in(parts), result.tally.is_for(event, gap)
+  claim result.log == heartbeats_in(parts), result.tally.is_for(event, gap, plan.value)
 
   var sweeper = Sweeper.new(event, parts, gap, plan)
   while Queue.next() is some(shard) { sweeper.sweep(parts, Shard(shard)) }
@@ -92,7 +93,7 @@ spec fn is_in(shards: [Bool], word: Word) -> Bool { shards.get(shard_of(viewer_o
 
 fn Sweeper.new(event: Event, parts: [Shards], gap: Gap, plan: Frozen<Plan>) -> Sweeper {
   require parts.all(part => part.event == event)
-  claim result.log == heartbeats_in(parts), result.tally.is_for(event, gap)
+  claim result.log == heartbeats_in(parts), result.tally.is_for(event, gap, plan.value)
 
   proof shards.all_are_allowed(parts, event)
   proof rules.none_different([])
@@ -123,7 +124,7 @@ fn Sweeper.sweep(edit self, parts: [Shards], shard: Shard) {
 // Takes in what another thread has swept.
 fn Sweeper.add(edit self, other: Sweeper) {
   require every shard in 0..shard_count { not (@is_swept[shard] and other.is_swept[shard]) }
-  proved require other.log == @log
+  proved require other.log == @log, other.tally.corrections.plan == @tally.corrections.plan
 
   @tally.add(other.tally)
   @heartbeats += other.heartbeats
@@ -147,12 +148,15 @@ fn Sweeper.into_audience(take self) -> Audience {
   claim result.has_size(@tally.regions, @tally.row_size - 1), result.regions_add_up()
   claim result.is_exact(@log, @tally.gap), result.counts.heartbeats == @log.size
   claim result.counts.duplicates == @log.size - different_in(@log)
+  claim @tally.corrections.plan.is_answered(result.by_period, @tally.regions, @log, @tally.gap)
 
   spec (counted, log, gap) = (@tally.counted, @log, @tally.gap)
+  spec (plan, regions) = (@tally.corrections.plan.value, @tally.regions)
   proof rules.same_different(counted, log)
   Sweeper { tally, heartbeats, different, .. } = take self
   audience = tally.into_audience(heartbeats, duplicates: heartbeats - different)
   proof audience.stays_exact(counted, log, gap)
+  proof plan.stays_answered(audience.by_period, regions, counted, log, gap)
   audience
 }
 

@@ -68,6 +68,7 @@ pub type Tally {
   // It has the right figures for the heartbeats that it has counted.
   claim @changes.size == @regions * @row_size
   claim every word in @counted { region_of(word) < @regions }
+  claim @corrections.regions == @regions, @corrections.are_for(@counted, @gap)
   claim @viewers == total(@counted, @gap, :viewers)
   claim @session_total == total(@counted, @gap, :sessions)
   claim every region in 0..@regions {
@@ -84,12 +85,15 @@ spec fn summed(changes: [Int], row_size: Int, region: Int, second: Int) -> Int {
   if 0 <= at < changes.size { changes[..at + 1].sum() } else { 0 }
 }
 
-pub spec fn Tally.is_for(self, event: Event, gap: Int) -> Bool {
-  @gap == gap and @regions == event.regions.size and @row_size == event.seconds + 1
+pub spec fn Tally.is_for(self, event: Event, gap: Int, plan: Plan) -> Bool {
+  @gap == gap
+    and @corrections.plan.value == plan
+    and @regions == event.regions.size
+    and @row_size == event.seconds + 1
 }
 
 pub fn Tally.new(event: Event, gap: Gap, plan: Frozen<Plan>) -> Tally {
-  claim result.is_for(event, gap), result.counted.size == 0
+  claim result.is_for(event, gap, plan.value), result.counted.size == 0
 
   (regions, row_size) = (event.regions.size, event.seconds + 1)
   changes = List.filled(regions * row_size, 0)
@@ -134,6 +138,7 @@ fn Tally.add_viewer(edit self, found: Size, own: ProofOnly<List<Word>>) {
   @viewers += 1
   @session_total += found
   proof one_more_viewer(@counted, own, @gap, @stretches, @regions, @row_size)
+  proof @corrections.one_more_viewer(old @corrections, @stretches, @counted, own, @gap)
   @counted = proof_only(@counted + own)
 }
 
@@ -172,6 +177,7 @@ fn record(edit changes: [Int], row_size: Size, stretch: Span) {
 pub fn Tally.add(edit self, other: Tally) {
   require other.gap == @gap, other.regions == @regions, other.row_size == @row_size
   proved require have_no_viewer_in_common(@counted, other.counted)
+  proved require other.corrections.plan == @corrections.plan
   claim @counted == old @counted + other.counted
 
   spec before = @changes
@@ -180,6 +186,7 @@ pub fn Tally.add(edit self, other: Tally) {
   @viewers += other.viewers
   @session_total += other.session_total
   proof {
+    @corrections.add_up(old @corrections, other.corrections, @counted, other.counted, @gap)
     sums_add(before, other.changes, @changes, @regions, @row_size)
     all_totals_add_up(@counted, other.counted, @gap, @regions, @row_size)
   }
@@ -192,6 +199,7 @@ pub fn Tally.into_audience(take self, heartbeats: Int, duplicates: Int) -> Audie
   claim result.has_size(@regions, @row_size - 1)
   claim result.counts.heartbeats == heartbeats, result.counts.duplicates == duplicates
   claim result.is_exact(@counted, @gap), result.regions_add_up()
+  claim @corrections.plan.is_answered(result.by_period, @regions, @counted, @gap)
 
   spec (counted, gap) = (@counted, @gap)
   proof regions_always_add_up(@counted, @gap, @regions, @row_size)
@@ -206,6 +214,7 @@ pub fn Tally.into_audience(take self, heartbeats: Int, duplicates: Int) -> Audie
   }
 
   by_period = corrections.applied_to(by_region)
+  proof corrections.give_exactly(by_period, by_region, counted, gap)
   Audience { counts, by_region, everywhere, by_period }
 }
 
