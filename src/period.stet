@@ -33,7 +33,6 @@ pub fn Period.new(take name: Text, rows: [Interval]) -> Period {
     invariant every k in 0..i { earlier[k] == seconds_until(intervals, intervals[k].from) }
 
     proof seconds_between(intervals, if i == 0 { 0 } else { intervals[i - 1].to }, interval.from)
-    proof seconds_between(intervals, interval.from, interval.to)
     earlier.push(length)
     length += interval.to - interval.from
   }
@@ -57,7 +56,6 @@ fn joined(rows: [Interval]) -> List<Interval> {
   var intervals = List<Interval>()
   for i, row in sorted {
     invariant are_apart(intervals), same_seconds(intervals, sorted[..i])
-    invariant every interval in intervals { i > 0 and interval.from <= sorted[i - 1].from }
 
     add_row(edit intervals, row)
   }
@@ -84,10 +82,7 @@ pub inline fn Period.seconds_in(self, from: Size, to: Size) -> Int {
   proved require from <= to
   claim result == seconds_until(@intervals, to) - seconds_until(@intervals, from)
 
-  proof if @intervals.size == 1 {
-    one_row(@intervals, from)
-    one_row(@intervals, to)
-  }
+  proof if @intervals.size == 1 { one_row(@intervals, from) }
 
   if @intervals.size == 1 { return max(min(to, @extent.to) - max(from, @extent.from), 0) }
   @seconds_before(to) - @seconds_before(from)

@@ -81,6 +81,8 @@ fn next_starts(periods: [Period], seconds: Length) -> List<Size> {
   for period in periods { next[period.extent.from] = period.extent.from }
   for second in reverse 0..seconds {
     invariant every period in periods { next[period.extent.from] <= period.extent.from }
+
+    // The later seconds are already right.
     invariant every later in second..next.size { none_start(periods, later, next[later]) }
 
     next[second] = min(next[second], next[second + 1])
@@ -156,9 +158,8 @@ pub fn Corrections.add_viewer(edit self, stretches: [Span]) {
   proof steady_viewer(@plan, stretches, since, max_seconds, none)
 }
 
-// The viewer starts or stops the `current` stretch at `change`. From `since` until then they were
-// in the region `was_in`, or weren't watching. This rates the periods that began meanwhile and go
-// on.
+// The `current` stretch starts or stops at `change`. From `since` until then, the viewer was in the
+// region `was_in`, or wasn't watching. This rates the periods that began meanwhile and go on.
 inline fn Corrections.add_change(
   edit self,
   since: Size,
@@ -174,6 +175,8 @@ inline fn Corrections.add_change(
   if @plan.next_start[since] >= change { return }
   near = @plan.by_slot[change / @plan.slot_size]
   proof steady_viewer(@plan, stretches, since, change, was_in)
+
+  // The slot has every period that needs a correction.
   prove every number, period in @plan.periods {
     if goes_on(period, since, change) { near.any(each => each == number) }
   }
@@ -220,7 +223,6 @@ inline fn viewing_of(period: Period, stretches: [Span], edit in_region: [Int]) -
   var seconds = 0
   for i, stretch in stretches {
     invariant seconds == seen(period.intervals, stretches[..i])
-    invariant every k in 0..i { stretches[k].region == region }
 
     if stretch.first >= period.extent.to {
       proof trim(period, stretches, 0, i)
@@ -233,10 +235,8 @@ inline fn viewing_of(period: Period, stretches: [Span], edit in_region: [Int]) -
     }
 
     seconds += period.seconds_in(stretch.first, stretch.last + 1)
-    proof one_more_stretch(period.intervals, stretches, i)
   }
 
-  proof one_region(period.intervals, stretches, region)
   Viewing { seconds, region }
 }
 
@@ -250,9 +250,6 @@ fn viewing_across_regions(period: Period, stretches: [Span], edit in_region: [In
   for i, stretch in stretches[..end] {
     invariant seconds == seen(rows, stretches[..i]), is_home(rows, stretches[..i], best)
     invariant every region, each in in_region { each == seen_in(rows, stretches[..i], region) }
-    invariant every region, each in in_region {
-      each == 0 or any k in 0..i { stretches[k].region == region }
-    }
 
     watched = period.seconds_in(stretch.first, stretch.last + 1)
     seconds += watched

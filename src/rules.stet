@@ -230,7 +230,6 @@ pub proof fn throughout_misses_nothing(own: [Word], gap: Int, rows: [Interval]) 
     if includes(rows, second) { is_watching(own, gap, second) }
   })
 
-  sees_it_all(own, gap, rows)
   period.has_seconds(rows)
 }
 

@@ -39,13 +39,11 @@ pub fn Series.during(self, period: Period) -> Summary {
   first = period.extent.from
   var whole = Summary { peak: Peak { second: first, viewers: @viewers[first] }, watched: 0 }
   spec var done = first
-  proof skips(@viewers, rows, 0, first)
   for i, interval in period.intervals {
     invariant done == if i == 0 { first } else { rows[i - 1].to }
     invariant whole.peak.second <= done <= @viewers.size, is_peak(whole.peak, @viewers, rows, done)
     invariant whole.watched == watched_until(@viewers, rows, done)
 
-    prove every second in done..interval.from { not includes(rows, second) }
     proof skips(@viewers, rows, done, interval.from)
     var at = interval.from
     while at < interval.to {

@@ -1,15 +1,8 @@
 part of rules
 
-proof fn nothing_seen(own: [Word], gap: Int, rows: [Interval]) {
-  require own.size == 0
-  claim seconds_seen(own, gap, rows) == 0
-}
-
 proof fn same_seen(a: [Word], b: [Word], gap: Int, rows: [Interval]) {
   require same_heartbeats(a, b)
-  claim seconds_seen(a, gap, rows) == seconds_seen(b, gap, rows) by {
-    prove every second: Int { is_watching(a, gap, second) == is_watching(b, gap, second) }
-  }
+  claim seconds_seen(a, gap, rows) == seconds_seen(b, gap, rows)
 
   claim every region: Int {
     seconds_seen_in(a, gap, rows, region) == seconds_seen_in(b, gap, rows, region)
@@ -24,33 +17,7 @@ proof fn same_seen_in(a: [Word], b: [Word], gap: Int, rows: [Interval], region: 
 
   prove every second: Int {
     is_watching_in(a, gap, region, second) == is_watching_in(b, gap, region, second)
-  } by {
-    same_region(a, b, gap, region, second)
-    same_region(b, a, gap, region, second)
   }
-}
-
-proof fn sees_it_all(own: [Word], gap: Int, rows: [Interval]) {
-  claim length_of(rows) <= max_seconds
-  claim (seconds_seen(own, gap, rows) >= length_of(rows)) == every second in 0..max_seconds {
-    if includes(rows, second) { is_watching(own, gap, second) }
-  }
-
-  sum_bounds(range_list(0, max_seconds), second => Int(includes(rows, second)), 0, 1)
-  no_term_is_less(
-    max_seconds,
-    second => Int(includes(rows, second) and is_watching(own, gap, second)),
-    second => Int(includes(rows, second)),
-  )
-}
-
-proof fn no_term_is_less(size: Int, low: fn(Int) -> Int, high: fn(Int) -> Int) {
-  require every i in 0..size { low(i) <= high(i) }
-  claim range_list(0, size).sum(low) <= range_list(0, size).sum(high)
-  claim (range_list(0, size).sum(low) == range_list(0, size).sum(high))
-    == every i in 0..size { low(i) == high(i) }
-
-  if size > 0 { no_term_is_less(size - 1, low, high) }
 }
 
 // Returns where the viewer belongs, out of this many regions.

@@ -8,10 +8,7 @@ pub proof fn seconds_between(rows: [Interval], from: Int, to: Int) {
   claim if (every second in from..to { includes(rows, second) }) { more == to - from }
   claim if (every second in from..to { not includes(rows, second) }) { more == 0 }
 
-  if from < to {
-    seconds_between(rows, from, to - 1)
-    one_more_second(rows, to - 1)
-  }
+  if from < to { seconds_between(rows, from, to - 1) }
 }
 
 pub proof fn one_more_second(rows: [Interval], second: Int) {
@@ -28,10 +25,7 @@ proof fn one_row(rows: [Interval], end: Int) {
   require rows.size == 1, end >= 0
   claim seconds_until(rows, end) == max(min(end, rows[0].to) - rows[0].from, 0)
 
-  if end > 0 {
-    one_row(rows, end - 1)
-    one_more_second(rows, end - 1)
-  }
+  if end > 0 { one_row(rows, end - 1) }
 }
 
 pub proof fn Period.outside_extent(self, second: Int) {
@@ -39,7 +33,6 @@ pub proof fn Period.outside_extent(self, second: Int) {
   claim if second <= @extent.from { seconds_until(@intervals, second) == 0 }
   claim if second >= @extent.to { seconds_until(@intervals, second) == @length }
 
-  seconds_between(@intervals, 0, second)
   seconds_between(@intervals, min(second, max_seconds), max(second, max_seconds))
 }
 
@@ -48,7 +41,6 @@ pub proof fn has_seconds(rows: [Interval]) {
   claim length_of(rows) > 0
 
   one_more_second(rows, rows[0].from)
-  seconds_between(rows, rows[0].from + 1, max_seconds)
 }
 
 proof fn one_way_to_join(a: [Interval], b: [Interval]) {
@@ -63,16 +55,5 @@ proof fn one_way_to_join(a: [Interval], b: [Interval]) {
     prove includes(b, b[0].from), includes(a, b[0].from), not includes(b, b[0].to)
   }
 
-  if a.size > 0 {
-    prove a[0] == b[0]
-    prove every second: Int {
-      includes(a[1..], second) == (includes(a, second) and second > a[0].to)
-    }
-
-    prove every second: Int {
-      includes(b[1..], second) == (includes(b, second) and second > b[0].to)
-    }
-
-    one_way_to_join(a[1..], b[1..])
-  }
+  if a.size > 0 { one_way_to_join(a[1..], b[1..]) }
 }

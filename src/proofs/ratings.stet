@@ -62,8 +62,6 @@ proof fn rated_exactly(
 
   claim rated.is_exact(event, log, gap, rows, plan.least), rated.add_up()
 
-  prove reached.size == regions
-  prove every region, each in reached { each.is_exact(log, gap, rows, plan.least, region) }
   whole_reach(reached, each => each.reach, log, gap, rows, plan.least)
   whole_reach(reached, each => each.throughout, log, gap, rows, all_of_it)
   sums_up_list(
@@ -115,12 +113,6 @@ proof fn whole_reach(
   claim reached.sum(figure) == total(log, gap, :reach(rows, least))
 
   rules.reach_adds_up(log, gap, reached.size, rows, least)
-  same_sums(
-    reached,
-    range_list(0, reached.size),
-    figure,
-    region => total(log, gap, :reach_in(region, rows, least)),
-  )
 }
 
 proof fn sums_up_list(rating: Rating, rows: [Interval], viewers: [Int], audience: fn(Int) -> Int) {

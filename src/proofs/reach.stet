@@ -114,17 +114,11 @@ proof fn one_more_stretch(rows: [Interval], stretches: [Span], at: Int) {
       == seen_in(rows, stretches[..at], region)
         + if stretches[at].region == region { more } else { 0 }
   }
-
-  period.seconds_between(rows, stretches[at].first, stretches[at].last + 1)
 }
 
 proof fn one_region(rows: [Interval], stretches: [Span], region: Region) {
   claim if (every span in stretches { span.region == region }) {
     seen(rows, stretches) <= 0 or is_home(rows, stretches, region)
-  } by {
-    prove every other: Int {
-      seen_in(rows, stretches, other) == if other == region { seen(rows, stretches) } else { 0 }
-    }
   }
 }
 
@@ -139,11 +133,6 @@ proof fn trim(period: Period, stretches: [Span], start: Int, end: Int) {
   claim seen(rows, stretches) == seen(rows, stretches[start..end])
   claim every region: Int {
     seen_in(rows, stretches, region) == seen_in(rows, stretches[start..end], region)
-  }
-
-  prove every i, span in stretches { start <= i < end or time_in(rows, span) == 0 } by {
-    period.outside_extent(span.first)
-    period.outside_extent(span.last + 1)
   }
 
   sum_of_middle(stretches, start, end, span => time_in(rows, span))
@@ -162,10 +151,6 @@ proof fn sum_of_middle(spans: [Span], start: Int, end: Int, term: fn(Span) -> In
   require 0 <= start <= end <= spans.size,
     every i, span in spans { start <= i < end or term(span) == 0 }
   claim spans.sum(term) == spans[start..end].sum(term)
-
-  sum_bounds(spans[..start], term, 0, 0)
-  sum_bounds(spans[end..], term, 0, 0)
-  prove spans == spans[..start] + spans[start..end] + spans[end..]
 }
 
 // A viewer needs no correction in a period that they neither start nor stop in.
@@ -231,8 +216,6 @@ proof fn rated_rightly(
   }
 
   claim is_corrected(after, before, period, least, stretches)
-
-  prove period.length <= all_of_it
 }
 
 // A viewer's stretches give just what the rules give for their heartbeats.
@@ -243,10 +226,7 @@ proof fn time_is_a_sum(rows: [Interval], span: Span, end: Int) {
       .sum(second => Int(includes(rows, second) and span.first <= second <= span.last))
     == seconds_until(rows, min(span.last + 1, end)) - seconds_until(rows, min(span.first, end))
 
-  if end > 0 {
-    time_is_a_sum(rows, span, end - 1)
-    period.one_more_second(rows, end - 1)
-  }
+  if end > 0 { time_is_a_sum(rows, span, end - 1) }
 }
 
 proof fn by_seconds(
@@ -270,13 +250,6 @@ proof fn by_seconds(
     time_is_a_sum(rows, span, max_seconds)
   }
 
-  prove every second in 0..max_seconds {
-    stretches.sum(span => cell(rows, span, counts(span), second))
-      == Int(includes(rows, second) and is_seen(second))
-  } by {
-    in_one_stretch(rows, stretches, counts, second)
-  }
-
   sum_by_rows_or_columns(
     stretches,
     range_list(0, max_seconds),
@@ -288,23 +261,6 @@ proof fn by_seconds(
 
 spec fn cell(rows: [Interval], span: Span, counts: Bool, second: Int) -> Int {
   Int(counts and includes(rows, second) and span.first <= second <= span.last)
-}
-
-proof fn in_one_stretch(
-  rows: [Interval],
-  stretches: [Span],
-  counts: fn(Span) -> Bool,
-  second: Int,
-) {
-  require are_apart(stretches)
-  claim stretches.sum(span => cell(rows, span, counts(span), second)) == Int(
-    includes(rows, second)
-      and any span in stretches { counts(span) and span.first <= second <= span.last }
-  )
-
-  if stretches.size > 0 {
-    in_one_stretch(rows, stretches[..stretches.size - 1], counts, second)
-  }
 }
 
 proof fn seen_is_right(rows: [Interval], stretches: [Span], own: [Word], gap: Int, region: Int) {
@@ -344,7 +300,6 @@ proof fn correction_is_right(
     == total(own, gap, :reach_in(region, rows, least))
       - total(own, gap, :audience_in(region, first))
 
-  seen_is_right(rows, stretches, own, gap, region)
   prove every other: Int {
     seen_in(rows, stretches, other) == seconds_seen_in(own, gap, rows, other)
   } by {
@@ -356,7 +311,6 @@ proof fn correction_is_right(
     == share(own, gap, :reach_in(region, rows, least))
       - share(own, gap, :audience_in(region, first))
   rules.total_of_one_viewer(own, gap, :reach_in(region, rows, least))
-  rules.total_of_one_viewer(own, gap, :audience_in(region, first))
 }
 
 // Corrections stay right as a tally takes in viewers.

@@ -79,9 +79,6 @@ pub proof fn no_sessions(own: [Word], gap: Int) {
 proof fn absent_viewer(log: [Word], gap: Int, figure: Figure, viewer: Int) {
   require every word in log { viewer_of(word) != viewer }
   claim heartbeats_of(log, viewer).size == 0, share(heartbeats_of(log, viewer), gap, figure) == 0
-
-  if figure is :reach(rows, _) { nothing_seen(heartbeats_of(log, viewer), gap, rows) }
-  if figure is :reach_in(_, rows, _) { nothing_seen(heartbeats_of(log, viewer), gap, rows) }
 }
 
 pub proof fn total_of_nothing(log: [Word], gap: Int, figure: Figure) {

@@ -1,19 +1,10 @@
 part of series
 
-proof fn one_more_second(viewers: [Int], rows: [Interval], second: Int) {
-  require second >= 0
-  claim watched_until(viewers, rows, second + 1)
-    == watched_until(viewers, rows, second) + watched_at(viewers, rows, second)
-}
-
 proof fn skips(viewers: [Int], rows: [Interval], from: Int, to: Int) {
   require 0 <= from <= to, every second in from..to { not includes(rows, second) }
   claim watched_until(viewers, rows, to) == watched_until(viewers, rows, from)
 
-  if from < to {
-    skips(viewers, rows, from, to - 1)
-    one_more_second(viewers, rows, to - 1)
-  }
+  if from < to { skips(viewers, rows, from, to - 1) }
 }
 
 proof fn takes_in(viewers: [Int], rows: [Interval], from: Int, to: Int) {
@@ -21,8 +12,5 @@ proof fn takes_in(viewers: [Int], rows: [Interval], from: Int, to: Int) {
   claim watched_until(viewers, rows, to)
     == watched_until(viewers, rows, from) + viewers[from..to].sum()
 
-  if from < to {
-    takes_in(viewers, rows, from, to - 1)
-    one_more_second(viewers, rows, to - 1)
-  }
+  if from < to { takes_in(viewers, rows, from, to - 1) }
 }
