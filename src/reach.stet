@@ -138,12 +138,18 @@ pub fn Corrections.new(plan: Frozen<Plan>, regions: Size) -> Corrections {
   Corrections { plan, regions, by_period, in_region: List.filled(regions, 0) }
 }
 
-// Takes all of a viewer's stretches, and rates each period at their first start or stop within it.
-pub fn Corrections.add_viewer(edit self, stretches: [Span]) {
+// Takes all of a viewer's stretches. It's inline so that `count`, with no periods, makes no call.
+pub inline fn Corrections.add_viewer(edit self, stretches: [Span]) {
   proved require are_apart(stretches)
   claim @took_in(old self, stretches, 0, max_seconds)
 
-  if @plan.periods.is_empty() { return }
+  if not @plan.periods.is_empty() { @add_changes(stretches) }
+}
+
+// Rates each period at the viewer's first start or stop within it.
+fn Corrections.add_changes(edit self, stretches: [Span]) {
+  proved require are_apart(stretches)
+  claim @took_in(old self, stretches, 0, max_seconds)
 
   var since = 0
   for i, stretch in stretches {
