@@ -54,12 +54,45 @@ columns. `convert` refuses a longer one, so that a line or a quote that never en
 memory.
 
 Every log that `generate` or `convert` saves ends with a checksum of its header and heartbeats,
-which guards against accidents and not forgery. `count` and `sessions` refuse a log that doesn't
-match it, and print and save no figures. A log from before there were checksums still gives its
-figures, with a line on standard error that says it has no checksum.
+which guards against accidents and not forgery. `count`, `ratings` and `sessions` refuse a log that
+doesn't match it, and print and save no figures. A log from before there were checksums still gives
+its figures, with a line on standard error that says it has no checksum.
 
-The exit code is 1 for a damaged log or a malformed log or CSV, and 2 for a bad option or a file
-that can't be read or written.
+The exit code is 1 for a damaged log or a malformed log, CSV or schedule, and 2 for a bad option or
+a file that can't be read or written.
+
+## Rating parts of the event
+`ratings` gives the figures of each period in a schedule, such as the match or an ad campaign:
+
+    printf 'period,from,to\nMatch,0:30:00,1:17:00\nMatch,1:32:00,2:22:00\nSpot,4800,4830\n' > tmp/plan.csv
+    tmp/main ratings tmp/final.log tmp/plan.csv --least 60 --csv tmp/rated.csv
+
+The report begins:
+
+```
+Reach needs 60 s (allowed gap: 30 s)
+
+Match (97 min 00 s)
+Region             Reach  Throughout       Average       Peak       At               Watched
+Everywhere     1,719,897     471,804  1,253,147.11  1,459,289  2:21:50  121,555,269 min 14 s
+Africa           206,703      65,994    151,737.20    175,748  2:21:50   14,718,508 min 30 s
+Asia             343,807      32,881    244,048.68    291,722  2:21:50   23,672,721 min 49 s
+```
+
+- **Reach** is the viewers who watched at least `--least` of the period's seconds (1 by default), or
+  all of them if it's shorter. **Throughout** is those who watched all of them. For these two, a
+  viewer belongs to the region where they counted for most of those seconds, or the first in a tie.
+- **Average** is the time watched divided by the period's length, with an exact half of a hundredth
+  rounded up.
+- **Peak**, **At** and **Watched** are as in `count`, over just the period's seconds.
+
+Sessions come from the whole log, with `--gap` as in `count`. `--csv` saves the same rows with plain
+numbers, and an apostrophe before any name that could run as a formula.
+
+A schedule is read as `convert` reads CSV, and has 1 to 10,000 rows. A time is whole seconds or
+H:MM:SS. A row includes `from` and excludes `to`, which can't be after the event's end. Rows with the
+same name make one period, in which each second counts once, and different periods may overlap. A
+name can't be blank, have control characters, or begin or end with white space.
 
 ## How it counts
 - A **session** is one device's heartbeats, each at most the gap after the one before. It covers the
@@ -82,6 +115,10 @@ which adds about 0.1 s to reading a billion heartbeats on four threads.
 | The same with viewers' numbers spread over all 32 bits | 3.7 s | 8.1 GB |
 | The same spread over 72 hours | 6.2 s | 4.2 GB |
 | A billion heartbeats from a billion viewers | 15 s | 8.1 GB |
+| `ratings` of the final's match, every minute and 100 spots, with `--csv` | 2.4 s | 3.6 GB |
+| The same with `--gap 0`, for which `count` takes 4.1 s | 7.8 s | 3.6 GB |
+| `ratings` of 10,000 of the final's seconds, each by itself | 2.5 s | 3.6 GB |
+| `ratings` of 10,000 periods that each cover nearly all of the final (one run) | 52 s | 3.6 GB |
 | `convert` 100 million rows (2.3 GB), of which the disk needs 0.55 s | 0.8 s | 36 MB |
 
 **`count`** holds every heartbeat in memory. Threads read the log in blocks and deal it into 2,048
@@ -93,6 +130,12 @@ shard that's too sparse for bitmaps is sorted instead, which takes 8 more bytes 
 heartbeats. The thread merges each viewer's sessions (src/sessions.stet), and records starts and
 stops in its own difference arrays (src/tally.stet), which take 8 bytes for each second of each
 region. A parallel prefix sum turns those into audiences.
+
+**`ratings`** makes the same sweep, and is within 0.1 s of `count` on the first of those schedules.
+A period's Reach and Throughout start from the audience of its first second, and are corrected for
+just the viewers who start or stop between its first second and its last (src/reach.stet). So many
+short periods cost little, and many long ones cost time for each viewer. A thread takes 16 bytes for
+each period in each region. The other figures come from each second's audience (src/series.stet).
 
 **`convert`** reads chunks of a file on all cores (src/csv_log.stet), with vector code for rows of
 the usual shape (src/quick_rows.stet), and writes the log as it goes. Rows with quotes, other than
@@ -117,6 +160,19 @@ numbers that the report is given (`sweep.measure`).** Between those two points:
 - The order of the heartbeats, and which thread has which, never change a figure. This rests on the
   first check in the next section.
 
+For `ratings`, the proofs start at those heartbeats and at a period's rows (`Period.new`), and stop
+at the numbers that the report is given (`ratings.measure`):
+
+- A period has just the seconds of its rows, each once, however they're split or ordered.
+- A viewer counts once in Reach if they watched enough of those seconds, and in Throughout if they
+  missed none, and otherwise not at all. That's in the region where they counted for the most, or
+  the first in a tie.
+- Peak, At and Watched are those of `count`'s audience in the same seconds, and Average is the
+  nearest hundredth, with a half rounded up.
+- The regions' Reach, Throughout and Watched add up to Everywhere's.
+- No figure depends on the other periods, the order of the heartbeats or the threads. The last rests
+  on the same check as in `count`.
+
 These are proved too:
 - The reader only hands over heartbeats that are within the event's seconds and regions, and refuses
   a log whose size isn't what its header says.
@@ -138,8 +194,8 @@ The proofs are about runs that finish. They rule out a wrong number, and not a c
 
 ## What's checked on every run
 - That each shard was swept exactly once, and that the threads agree on the event and on how
-  heartbeats are kept. The proofs don't follow how threads take turns, so `count` checks this, and
-  would crash before it gave a figure.
+  heartbeats are kept. The proofs don't follow how threads take turns, so `count` and `ratings`
+  check this, and would crash before they gave a figure.
 - A log's header and size, and each heartbeat's second and region.
 - A log's checksum, a CRC-64. In an old log that has none, damage that leaves a heartbeat valid
   isn't noticed, and a stretch of zeros is valid.
@@ -152,14 +208,19 @@ The proofs are about runs that finish. They rule out a wrong number, and not a c
   threads (src/main.tests, src/log_file.tests, test/damaged.sh).
 - That the options reach the count, and that the report, its chart, the CSV and the `sessions`
   command show the right numbers in the right places (src/main.tests).
-- That a valid log is counted without a crash.
+- Reading a schedule: its times, which rows make each period, and what's refused
+  (src/schedule.tests).
+- That the periods and options reach `ratings.measure`, that its numbers are shown and saved in the
+  right places, and that `--csv` is replaced whole and never over an input (src/main.tests,
+  src/report.tests).
+- That a valid log is counted and rated without a crash.
 - The rest of reading CSV, whose heartbeats and errors are compared with a plain version's
   (src/plain_csv.tests). That includes refusing a last line that's cut off or a confusing name, and
   putting the regions in order, so that the order of the rows doesn't settle a tie.
 - That `convert` replaces a log whole or not at all.
 - The made-up data, and writing logs.
 
-Two scripts try the built program from the log to the report. test/recount.stet compares it with a
-plain count that shares none of its code, on 10 million heartbeats of the final and on three unruly
-logs of 2 to 3 million. test/same_figures.sh compares orders and thread counts on 20 million.
-`slow/billion.sh tmp/main` runs both on a billion.
+Two scripts try the built program from the log to the report. test/recount.stet compares `count`
+and `ratings` with a plain count that shares none of their code, on 10 million heartbeats of the
+final and on three unruly logs of 2 to 3 million. test/same_figures.sh compares `count` across
+orders and thread counts on 20 million. `slow/billion.sh tmp/main` runs both on a billion.
