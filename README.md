@@ -115,7 +115,7 @@ which adds about 0.1 s to reading a billion heartbeats on four threads.
 | The same with viewers' numbers spread over all 32 bits | 3.7 s | 8.1 GB |
 | The same spread over 72 hours | 6.2 s | 4.2 GB |
 | A billion heartbeats from a billion viewers | 15 s | 8.1 GB |
-| `ratings` of the final's match, every minute and 100 spots, with `--csv` | 2.4 s | 3.6 GB |
+| `ratings` of the final's match, every minute and 100 spots, with `--csv` | 2.5 s | 3.6 GB |
 | The same with `--gap 0`, for which `count` takes 4.1 s | 7.8 s | 3.6 GB |
 | `ratings` of 10,000 of the final's seconds, each by itself | 2.5 s | 3.6 GB |
 | `ratings` of 10,000 periods that each cover nearly all of the final (one run) | 52 s | 3.6 GB |
