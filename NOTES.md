@@ -1,13 +1,16 @@
 # Notes
 
 ## Open questions
-None.
+- With `--also`, should the order of the logs settle a tie between regions? The ticket lists regions
+  in the order that the logs give them, and in one log a tie goes to the first that's listed. Together
+  those would let `a --also b` and `b --also a` give different figures, against rule 4. So the rows
+  and columns follow the ticket, and ties follow the names, as below.
 
 ## Rules that must always hold
 1. A viewer counts at most once in any second, however many devices or duplicate signals they have.
 2. A session ends exactly when the silence exceeds the allowed gap.
 3. A viewer counts in every second of their sessions, and in no other.
-4. Input order and thread count never change a figure.
+4. Input order and thread count never change a figure. That includes the order of the logs.
 5. In every second, the regions add up to the whole audience.
 6. A log that's cut short or malformed gets an error, and never a figure.
 7. A newly saved log that's been damaged gets an error, and never a changed figure. Damage never
@@ -19,6 +22,8 @@ None.
 11. A period's Peak and Watched agree with `count`'s audience in those same seconds.
 12. No figure of `ratings` depends on how a period is split into rows, the other periods, the order
     of rows or heartbeats, or the threads.
+13. Every heartbeat of every log given is counted, or there are no figures.
+14. Without `--also`, every answer and its speed are as they were before there was that option.
 
 ## Other rules
 - Silence is measured from one heartbeat's second to the next's. With a gap of 30, heartbeats at 0
@@ -27,6 +32,9 @@ None.
 - A viewer counts in the region where they tuned in, until they stop watching on every device. So a
   device that moves from North to South without a break adds nothing to South. If they tune in from
   two regions in the same second, the one that's first in the log's list of regions gets them.
+- With `--also`, a tie between regions, there or in `ratings`, goes to the first name in byte order,
+  as it would if the logs were joined as CSV and converted. But if every log has the same list of
+  regions, it goes to the first in that list.
 - One device's heartbeats never keep another's session alive.
 - A viewer whose next session starts in the very next second hasn't stopped watching, and keeps their
   region.
@@ -66,3 +74,10 @@ None.
 - The first line of `ratings` shows `--least` and `--gap` without commas, as `count` shows its
   options.
 - In `ratings --csv`, the apostrophe goes before periods' names as well as regions'.
+- With `--also`, a heartbeat has to be within its own log's seconds and regions. A region that a log
+  lists is shown, and is one of the 256, even if it has no heartbeats.
+- With `--also`, only one refusal is reported. Every log's header and size are checked, in the order
+  given, before any heartbeats. "More than 256 regions" is only said of logs that are all sound.
+- With `--also`, a message about a log begins with its name in quotes, and so does the refusal of a
+  `--csv` that would replace it. An old log that's given twice gets two warnings.
+- All the logs are open at once, so more than the system lets a program open exit with 2.
