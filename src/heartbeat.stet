@@ -42,6 +42,10 @@ pub inline fn device_of(word: Word) -> Device { Int((word >> 26) & (max_devices 
 pub inline fn second_of(word: Word) -> Second { Int((word >> 8) & (max_seconds - 1)) }
 pub inline fn region_of(word: Word) -> Region { Int(word & (max_regions - 1)) }
 
+pub inline fn with_region(word: Word, region: Region) -> Word {
+  (word & ~u64(max_regions - 1)) | u64(region)
+}
+
 // A source is a heartbeat without its second, so it's one device of one viewer, in one region.
 pub inline fn source_of(word: Word) -> Word { word & ~(u64(max_seconds - 1) << 8) }
 

@@ -1,3 +1,5 @@
+import ./heartbeat { Heartbeat }
+
 fn event_of(seconds: Length, names: Str) -> Event {
   Event { seconds, regions: Regions(names.words().map(name => RegionName(name))) }
 }
@@ -39,4 +41,14 @@ test "there can be 256 regions in all, and no more" {
   most = event_of(1, List.filled_by(255, i => "r{i}").join(" "))
   expect joined([most, event_of(1, "r7 x"), most]).listed.size == 256
   expect Joint.of([most, event_of(1, "r7 x"), event_of(1, "y")]) is none
+}
+
+test "a heartbeat keeps all but its region's number" (beat: Heartbeat) {
+  own = event_of(262_144, "North South West")
+  joint = event_of(262_144, each("North South West Z", "East North South West", "North West South"))
+  var words = [Heartbeat { ..beat, region: beat.region % 3 }.word()]
+  Renumbering.new(own, joint).apply(edit words)
+  after = Heartbeat.of(words[0])
+  expect after == Heartbeat { ..beat, region: after.region }
+  expect joint.regions[after.region] == own.regions[beat.region % 3]
 }
