@@ -14,12 +14,12 @@ fn imported(text: [u8], chunk_size: Size = 7) -> (Event, List<Heartbeat>) {
   io.save("csv", text)
   convert("csv", "log", chunk_size)
   log = log_file.load(
-    "log",
+    ["log"],
     1,
     (_, _) => List<Word>(),
     (edit all, piece) => all.extend(piece.words),
   )
-  (log.event, log.parts.flatten().map(word => Heartbeat.of(word)))
+  (log.joint.event, log.parts.flatten().map(word => Heartbeat.of(word)))
 }
 
 fn complaint(text: [u8], chunk_size: Size = 7) -> Text {

@@ -17,6 +17,7 @@ import masks
 import ./checksum
 import ./event { Allowed, Event, Length, RegionName, Regions }
 import ./heartbeat { Region, Word, region_of, second_of }
+import ./joint { Joint, Renumbering }
 import ./turns { Threads }
 
 const magic = "audsum2\n"
@@ -163,56 +164,118 @@ fn encode_words(words: [Word]) -> List<u8> {
   bytes
 }
 
-// `parts` has each thread's state.
-pub data Loaded<S> { event: Event, parts: List<S>, has_checksum: Bool }
+// `parts` has each thread's state, and `unchecked` has the paths of the logs with no checksum.
+pub data Loaded<S> { joint: Joint, parts: List<S>, unchecked: List<Text> }
 
-// Reads a log on several threads. Every heartbeat is passed to `add` on one of them, and only if
-// the event allows it. `start` gets a sample of them, from all through the log, which hasn't been
-// checked. The checksum is worked out from the very bytes that those heartbeats came from.
+pub data BadLog { path: Text, reason: Malformed }
+
+pub type TooManyRegions {}
+
+// Reads logs on several threads, as if they were one. Every heartbeat is passed to `add` on one of
+// them, with the joint event's number for its region, and only if its own log's event allows it.
+// `start` gets a sample of them, from all through the logs, which hasn't been checked or
+// renumbered. Each checksum is worked out from the very bytes that those heartbeats came from.
 pub fn load<S: Copy + Owned>(
-  path: Path,
+  paths: [Path],
   threads: Threads,
   start: pure fn(Event, [Word]) -> S,
   add: pure fn(edit S, Allowed),
   block_size: Size = default_block_size,
 ) -> Loaded<S> {
-  require block_size > 0
+  require not paths.is_empty(), block_size > 0
 
-  file = io.open(path)
-  (loaded, is_damaged) = file.fail_if_changed(() => {
-    header = read_header(file)
-    sample = read_sample(file, header)
+  files = paths.map(path => io.open(path))
+  read_logs(files, threads, start, add, block_size) catch TooManyRegions(failure) {
+    // Damage can change a region's name, so only sound logs are said to have too many.
+    for log in 0..files.size {
+      _ = read_logs(files[log..log + 1], threads, (_, _) => 0, (edit _, _) => {}, block_size)
+    }
+
+    fail failure
+  }
+}
+
+fn read_logs<S: Copy + Owned>(
+  files: [io.File],
+  threads: Threads,
+  start: pure fn(Event, [Word]) -> S,
+  add: pure fn(edit S, Allowed),
+  block_size: Size,
+) -> Loaded<S> {
+  (loaded, damaged) = fail_if_any_changed(files, () => {
+    headers = files.map(file => blaming(file, () => read_header(file)))
+    joint = Joint.of(headers.map(header => header.event)) else fail TooManyRegions {}
+    renumberings = headers.map(header => Renumbering.new(header.event, joint.event))
+    sample = read_samples(files, headers)
+    jobs = blocks_of_all(headers, block_size)
+    buffer_size = word_size * min(block_size, headers.sum(header => header.heartbeats))
     readers = turns.share(
-      header.heartbeats.ceil_div(block_size),
+      jobs.size,
       threads,
       () => (
-        start(header.event, sample),
-        List.filled(word_size * min(block_size, header.heartbeats), u8(0)),
-        u64(0),
+        start(joint.event, sample),
+        List.filled(buffer_size, u8(0)),
+        List.filled(files.size, u64(0)),
       ),
       (edit reader, number) => {
-        first = number * block_size
-        block = Block { start: first, size: min(block_size, header.heartbeats - first) }
-        share = read_block(file, header, block, edit reader.1, piece => add(edit reader.0, piece))
-        reader.2 ^= share
+        (log, block) = jobs[number]
+        share = blaming(files[log], () => {
+          read_block(
+            files[log],
+            headers[log],
+            renumberings[log],
+            block,
+            edit reader.1,
+            piece => add(edit reader.0, piece),
+          )
+        })
+
+        reader.2[log] ^= share
       },
     )
 
-    var parts = List<S>(), sum = header.share
+    var parts = List<S>(), sums = headers.map(header => header.share)
     for (state, _, shares) in take readers {
       parts.push(state)
-      sum ^= shares
+      for log, share in shares { sums[log] ^= share }
     }
 
-    (
-      Loaded { event: header.event, parts, has_checksum: header.has_checksum },
-      header.has_checksum and read_checksum(file, header) != sum,
-    )
+    var unchecked = List<Text>(), mismatched = List<Text>()
+    for log, file in files {
+      if not headers[log].has_checksum {
+        unchecked.push(file.name)
+      } else if blaming(file, () => read_checksum(file, headers[log])) != sums[log] {
+        mismatched.push(file.name)
+      }
+    }
+
+    (Loaded { joint, parts, unchecked }, mismatched)
   })
 
   // This comes last, so that a log that was only being replaced isn't called damaged.
-  if is_damaged { fail Malformed.damaged }
+  if damaged.first() is some(path) { fail BadLog { path, reason: :damaged } }
   loaded
+}
+
+fn fail_if_any_changed<T: Owned, E>(files: [io.File], read: fn() -> T fails E | io.Error) -> T
+    fails E | io.Error {
+  first = files.first() else return read()
+  first.fail_if_changed(() => fail_if_any_changed(files[1..], read))
+}
+
+// Says which log it was, if `read` finds that it's malformed.
+fn blaming<T: Owned>(file: io.File, read: fn() -> T fails Malformed | io.Error) -> T {
+  read() catch Malformed(reason) { fail BadLog { path: file.name, reason } }
+}
+
+// Returns every block of every log, with that log's position.
+fn blocks_of_all(headers: [Header], block_size: Size) -> List<(Size, Block)> {
+  var all = List<(Size, Block)>()
+  for log, header in headers {
+    for block in blocks(header.heartbeats, block_size) { all.push((log, block)) }
+  }
+
+  all
 }
 
 // `share` is the header's share of the checksum.
@@ -257,6 +320,21 @@ fn decode_event(seconds: Int, names: [u8]) -> Event? {
   Event { seconds: try Length.of(seconds), regions: try Regions.of(regions) }
 }
 
+// Each log has as much of the sample as it has of the heartbeats, so that a small and unusual one
+// doesn't decide how all the rest are kept.
+fn read_samples(files: [io.File], headers: [Header]) -> List<Word> {
+  total = headers.sum(header => header.heartbeats)
+  var sample = List<Word>()
+  for log, header in headers {
+    if header.heartbeats == 0 { continue }
+    own = blaming(files[log], () => read_sample(files[log], header))
+    size = (own.size * header.heartbeats).ceil_div(total)
+    for i in 0..size { sample.push(own[i * own.size / size]) }
+  }
+
+  sample
+}
+
 fn read_sample(file: io.File, header: Header) -> List<Word> {
   size = min(sample_run_size, header.heartbeats)
   runs = min(sample_runs, header.heartbeats.ceil_div(sample_run_size))
@@ -274,6 +352,7 @@ fn read_sample(file: io.File, header: Header) -> List<Word> {
 fn read_block(
   file: io.File,
   header: Header,
+  renumbering: Renumbering,
   block: Block,
   edit buffer: [u8],
   add: fn(Allowed),
@@ -285,12 +364,13 @@ fn read_block(
   var piece = [Word(0); piece_size]
   for done in 0..block.size by piece_size {
     edit words = piece[..min(piece_size, block.size - done)]
-    if not decode_words(bytes[word_size * done..], header.event, edit words) {
-      i = words.find_where(word => not header.event.allows(word)) else panic("one isn't allowed")
+    if not decode_words(bytes[word_size * done..], renumbering.own, edit words) {
+      i = words.find_where(word => not renumbering.own.allows(word)) else panic("one isn't allowed")
       fail Malformed.outside_event(block.start + done + i + 1)
     }
 
-    add(Allowed.of(header.event, words))
+    renumbering.apply(edit words)
+    add(Allowed.of(renumbering.joint, words))
   }
 
   block.share(bytes, header.heartbeats)

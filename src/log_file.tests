@@ -17,13 +17,16 @@ fn saved(words: [Word]) -> List<u8> {
 fn loaded(bytes: [u8], block_size: Size = 2) -> (Event, List<Word>) {
   io.save("log", bytes)
   log = load(
-    "log",
+    ["log"],
     1,
     (_, _) => List<Word>(),
     (edit all, piece) => all.extend(piece.words),
     block_size,
-  )
-  (log.event, log.parts.flatten())
+  ) catch BadLog(bad) {
+    fail bad.reason
+  }
+
+  (log.joint.event, log.parts.flatten())
 }
 
 fn with_checksum(bytes: [u8]) -> List<u8> { concat([bytes, crc.crc64(0, bytes).le_bytes()]) }
@@ -113,7 +116,7 @@ test "threads that read together get each heartbeat once, or agree on the first 
   simulate(() => {
     // A read may fail, but it never changes an answer.
     log = load(
-      "good",
+      ["good"],
       3,
       (_, _) => List<Word>(),
       (edit all, more) => all.extend(more.words),
@@ -124,8 +127,8 @@ test "threads that read together get each heartbeat once, or agree on the first 
 
     expect log.parts.flatten().sorted() == words
 
-    _ = load("bad", 3, (_, _) => 0, (edit _, _) => {}, 2) catch e {
-      expect e is io.Error(_) | Malformed(:outside_event(3))
+    _ = load(["bad"], 3, (_, _) => 0, (edit _, _) => {}, 2) catch e {
+      expect e is io.Error(_) | BadLog { path: "bad", reason: :outside_event(3) }
       return
     }
 
@@ -162,4 +165,61 @@ test "one flipped bit is refused, wherever it is" {
 test "a log can have the names that convert now refuses" {
   expect loaded(with_header(9, "North\nNorth \neverywhere\nSecond")).0.regions
     == ["North", "North ", "everywhere", "Second"]
+}
+
+const late_day = Event { seconds: 200, regions: ["Süd", "East", "West"] }
+
+fn save_words(path: Path, event: Event, words: [Word]) {
+  save_encoded(path, event, encode_words(words))
+}
+
+fn load_words(paths: [Path], threads: Threads = 1) -> Loaded<List<Word>> {
+  load(paths, threads, (_, _) => List<Word>(), (edit all, piece) => all.extend(piece.words), 2)
+}
+
+test "threads that read several logs get each heartbeat once, in the region of the same name" {
+  save_words("a", match_day, [word_at(0, 0), word_at(1, 1), word_at(2, 0)])
+  save_words("empty", match_day, [])
+  save_words("b", late_day, [word_at(1, 0), word_at(150, 1), word_at(199, 2)])
+  simulate(() => {
+    log = load_words(["a", "empty", "b", "a"], 3) catch io.Error(_) { return }
+    beats = log.parts.flatten().sorted().map(word => Heartbeat.of(word))
+    expect beats.map(beat => "{beat.second} {log.joint.event.regions[beat.region]}").join(", ")
+      == "0 North, 0 North, 1 Süd, 1 Süd, 1 Süd, 2 North, 2 North, 150 East, 199 West"
+  })
+}
+
+test "a heartbeat has to be within its own log's event" {
+  save_words("a", match_day, [word_at(0), word_at(1), each(word_at(100), word_at(0, 2))])
+  save_words("b", late_day, [word_at(199, 2)])
+  expect load_words(["b", "a", "b"]) fails BadLog { path: "a", reason: :outside_event(3) }
+}
+
+test "each log has to match its own checksum, even if two have the same damage" {
+  var bytes = saved([word_at(1)])
+  bytes[bytes.size - 9] ^= 1
+  io.save("a", bytes)
+  io.save("b", bytes)
+  expect load_words(["log", "a", "b"]) fails BadLog { path: "a", reason: :damaged }
+  expect load_words(["b", "b"]) fails BadLog { path: "b", reason: :damaged }
+}
+
+test "only sound logs are said to have too many regions" {
+  full = Event { seconds: 1, regions: Regions(List.filled_by(256, i => RegionName("r{i}"))) }
+  save_words("full", full, [])
+  save_words("more", match_day, [])
+  expect load_words(["full", "more"]) fails TooManyRegions
+
+  var bytes = io.read("full")
+  bytes[fixed_header_size] = 's'
+  io.save("renamed", bytes)
+  expect load_words(["full", "renamed"]) fails BadLog { path: "renamed", reason: :damaged }
+}
+
+test "each log has its share of the sample" {
+  save_words("small", match_day, List.filled(200, word_at(1)))
+  save_words("large", match_day, List.filled(19_800, word_at(2)))
+  sample = load(["small", "large"], 1, (_, words) => copy words, (edit _, _) => {}).parts[0]
+  expect sample.count(word => word == word_at(1)) == 3
+  expect sample.count(word => word == word_at(2)) == 8111
 }

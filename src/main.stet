@@ -7,7 +7,7 @@ import ./championship { Championship, Heartbeats }
 import ./csv_log
 import ./event { Allowed, Event }
 import ./figures { Window }
-import ./heartbeat { Viewer, Word, viewer_of }
+import ./heartbeat { Viewer, Word, max_regions, viewer_of }
 import ./importer
 import ./log_file
 import ./ratings
@@ -87,12 +87,12 @@ fn load<S: Copy + Owned>(
   start: pure fn(Event, [Word]) -> S,
   add: pure fn(edit S, Allowed),
 ) -> (Event, List<S>) {
-  log_file.Loaded { event, parts, has_checksum } = log_file.load(log, cores.count(), start, add)
-  if not has_checksum {
+  log_file.Loaded { joint, parts, unchecked } = log_file.load([log], cores.count(), start, add)
+  if not unchecked.is_empty() {
     Log.line("audience: this log is an old one with no checksum, so it can't be fully checked")
   }
 
-  (event, parts)
+  (joint.event, parts)
 }
 
 fn load_shards(log: Path) -> (Event, List<Shards>) {
@@ -169,7 +169,8 @@ fn main() -> u8 {
 
   run(options.command) catch e {
     return match e {
-      log_file.Malformed(reason) => refuse("can't use the log: {reason}")
+      log_file.BadLog(bad) => refuse("can't use the log: {bad.reason}")
+      log_file.TooManyRegions(_) => refuse("the logs have more than {max_regions} regions in all")
       importer.BadCsv(reason) => refuse("can't use the CSV: {reason}")
       schedule.BadSchedule(reason) => refuse("can't use the schedule: {reason}")
       WouldOverwrite(_) => io.report(2, "audience: the output would overwrite the input")
