@@ -24,6 +24,8 @@ pub fn Joint.of(events: [Event]) -> Joint? {
   Joint { event: Event { seconds, regions }, listed: numbers_of(names, regions) }
 }
 
+pub fn Joint.name(self, region: Region) -> Str { @event.regions[region] }
+
 fn numbers_of(names: [RegionName], regions: Regions) -> List<Region> {
   names.map(name => Region(regions.find(name) else panic("the joint event has every region")))
 }

@@ -6,7 +6,7 @@ fn event_of(seconds: Length, names: Str) -> Event {
 
 fn joined(events: [Event]) -> Joint { Joint.of(events) else panic("there are few regions") }
 
-fn Joint.listed_names(self) -> Text { @listed.map(region => @event.regions[region]).join(" ") }
+fn Joint.listed_names(self) -> Text { @listed.map(region => @name(region)).join(" ") }
 
 test "the event is as long as the longest log's" {
   for (first, second) in [(5, 9), (9, 5), (9, 9)] {

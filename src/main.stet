@@ -9,6 +9,7 @@ import ./event { Allowed, Event }
 import ./figures { Window }
 import ./heartbeat { Viewer, Word, max_regions, viewer_of }
 import ./importer
+import ./joint { Joint }
 import ./log_file
 import ./ratings
 import ./reach { Least }
@@ -86,31 +87,31 @@ fn load<S: Copy + Owned>(
   log: Path,
   start: pure fn(Event, [Word]) -> S,
   add: pure fn(edit S, Allowed),
-) -> (Event, List<S>) {
+) -> (Joint, List<S>) {
   log_file.Loaded { joint, parts, unchecked } = log_file.load([log], cores.count(), start, add)
   if not unchecked.is_empty() {
     Log.line("audience: this log is an old one with no checksum, so it can't be fully checked")
   }
 
-  (joint.event, parts)
+  (joint, parts)
 }
 
-fn load_shards(log: Path) -> (Event, List<Shards>) {
+fn load_shards(log: Path) -> (Joint, List<Shards>) {
   load(log, (event, sample) => Shards.new(event, sample), (edit shards, piece) => shards.add(piece))
 }
 
 fn count(log: Path, options: Count) {
   csv = options.csv?.path()
   if csv is some(output) { protect_input(log, output) }
-  (event, parts) = load_shards(log)
+  (joint, parts) = load_shards(log)
 
-  audience = sweep.measure(event, parts, options.gap, cores.count())
+  audience = sweep.measure(joint.event, parts, options.gap, cores.count())
   if csv is some(output) {
-    io.save_or_print(output, add => report.write_csv(event, audience, add))
+    io.save_or_print(output, add => report.write_csv(joint, audience, add))
   }
 
   choices = report.Choices { gap: options.gap, window: options.window, drops: options.drops }
-  io.with_stdout(add => add(report.summary(event, audience, choices)))
+  io.with_stdout(add => add(report.summary(joint, audience, choices)))
 }
 
 fn rate(log: Path, schedule_file: Path, options: Rate) {
@@ -121,21 +122,21 @@ fn rate(log: Path, schedule_file: Path, options: Rate) {
   }
 
   // The log comes first, since a damaged one could be wrong about when the event ends.
-  (event, parts) = load_shards(log)
-  periods = schedule.read(schedule_file, event.seconds)
+  (joint, parts) = load_shards(log)
+  periods = schedule.read(schedule_file, joint.event.seconds)
 
-  rated = ratings.measure(event, parts, options.gap, cores.count(), periods, options.least)
+  rated = ratings.measure(joint.event, parts, options.gap, cores.count(), periods, options.least)
   if csv is some(output) {
-    io.save_or_print(output, add => report.write_ratings_csv(event, periods, rated, add))
+    io.save_or_print(output, add => report.write_ratings_csv(joint, periods, rated, add))
   }
 
   io.with_stdout(add => {
-    report.write_ratings(event, periods, rated, options.least, options.gap, add)
+    report.write_ratings(joint, periods, rated, options.least, options.gap, add)
   })
 }
 
 fn show_sessions(log: Path, viewer: Viewer, gap: Gap) {
-  (event, parts) = load(
+  (joint, parts) = load(
     log,
     (_, _) => List<Word>(),
     (edit own, piece) => {
@@ -143,7 +144,7 @@ fn show_sessions(log: Path, viewer: Viewer, gap: Gap) {
     },
   )
 
-  io.with_stdout(add => add(report.viewer_history(event, parts.flatten().sorted(), gap)))
+  io.with_stdout(add => add(report.viewer_history(joint.event, parts.flatten().sorted(), gap)))
 }
 
 type WouldOverwrite {}

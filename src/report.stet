@@ -6,6 +6,7 @@ import ./chart
 import ./event { Event }
 import ./figures { TimeWatched, Window }
 import ./heartbeat { Word, device_of, second_of }
+import ./joint { Joint }
 import ./period { Period }
 import ./ratings { Rating, Ratings }
 import ./reach { Least }
@@ -25,10 +26,10 @@ pub data Choices { gap: Gap, window: Window, drops: Int }
 // The audience of one region, or of all of them.
 type Series { name: Str, viewers: [Int] }
 
-pub fn summary(event: Event, audience: Audience, choices: Choices) -> Text {
+pub fn summary(joint: Joint, audience: Audience, choices: Choices) -> Text {
   var series: List<Series> = [Series { name: "Everywhere", viewers: audience.everywhere }]
-  for region, name in event.regions {
-    series.push(Series { name, viewers: audience.by_region[region] })
+  for region in joint.listed {
+    series.push(Series { name: joint.name(region), viewers: audience.by_region[region] })
   }
 
   var sections: List<Text> = [
@@ -153,7 +154,7 @@ fn counted_stretches(event: Event, words: [Word], gap: Gap) -> Text {
 
 // Passes `add` a table for each period.
 pub fn write_ratings<E>(
-  event: Event,
+  joint: Joint,
   periods: [Period],
   rated: [Ratings],
   least: Least,
@@ -163,16 +164,18 @@ pub fn write_ratings<E>(
   add("Reach needs {least} s (allowed gap: {gap} s)\n")
   for number, period in periods {
     add("\n{period.name} ({minutes(TimeWatched.of(period.length))})\n")
-    add(ratings_table(event, rated[number]))
+    add(ratings_table(joint, rated[number]))
   }
 }
 
-fn ratings_table(event: Event, rated: Ratings) -> Text {
+fn ratings_table(joint: Joint, rated: Ratings) -> Text {
   var rows: List<List<Text>> = [
     ["Region", "Reach", "Throughout", "Average", "Peak", "At", "Watched"],
     rating_row("Everywhere", rated.everywhere),
   ]
-  for region, name in event.regions { rows.push(rating_row(name, rated.by_region[region])) }
+  for region in joint.listed {
+    rows.push(rating_row(joint.name(region), rated.by_region[region]))
+  }
 
   unicode.format_table(rows, [:left, :right, :right, :right, :right, :right, :right])
 }
@@ -190,15 +193,15 @@ fn rating_row(region: Str, rating: Rating) -> List<Text> {
 }
 
 // Passes `add` a row for each second, with a column for each region.
-pub fn write_csv<E>(event: Event, audience: Audience, add: fn([u8]) fails E) {
+pub fn write_csv<E>(joint: Joint, audience: Audience, add: fn([u8]) fails E) {
   var writer = csv.Writer.for_programs(',', line_ending: :lf)
   for title in csv_titles { writer.write_cell(title) }
-  for name in event.regions { writer.write_cell(csv_name(name)) }
+  for region in joint.listed { writer.write_cell(csv_name(joint.name(region))) }
   add(writer.take_text())
 
   for second, viewers in audience.everywhere {
     var row = "{second},{viewers}"
-    for region in audience.by_region { row.add(",{region[second]}") }
+    for region in joint.listed { row.add(",{audience.by_region[region][second]}") }
     row.push('\n')
     add(row)
   }
@@ -206,7 +209,7 @@ pub fn write_csv<E>(event: Event, audience: Audience, add: fn([u8]) fails E) {
 
 // Passes `add` the rows of each period's table.
 pub fn write_ratings_csv<E>(
-  event: Event,
+  joint: Joint,
   periods: [Period],
   rated: [Ratings],
   add: fn([u8]) fails E,
@@ -215,8 +218,8 @@ pub fn write_ratings_csv<E>(
   var writer = csv.Writer.for_programs(',', line_ending: :lf)
   for number, period in periods {
     writer.write_row(rating_cells(period, "everywhere", rated[number].everywhere))
-    for region, name in event.regions {
-      writer.write_row(rating_cells(period, name, rated[number].by_region[region]))
+    for region in joint.listed {
+      writer.write_row(rating_cells(period, joint.name(region), rated[number].by_region[region]))
     }
 
     add(writer.take_text())

@@ -1,5 +1,7 @@
 import ./event { RegionName }
 
+fn alone(event: Event) -> Joint { Joint.of([event]) else panic("one event's regions fit") }
+
 expect clock(0) == "0:00:00"
 expect clock(3599) == "0:59:59"
 expect clock(262_143) == "72:49:03"
@@ -8,10 +10,10 @@ expect minutes(TimeWatched.of(59)) == "0 min 59 s"
 expect minutes(TimeWatched.of(60_001)) == "1,000 min 01 s"
 
 test "a region's name is quoted in CSV if it needs to be" {
-  event = Event { seconds: 1, regions: ["Washington, D.C."] }
+  joint = alone(Event { seconds: 1, regions: ["Washington, D.C."] })
   var written = List<u8>()
   write_csv(
-    event,
+    joint,
     Audience { counts: tally.Counts {}, by_region: [[5]], everywhere: [5] },
     bytes => written.extend(bytes),
   )
@@ -24,7 +26,7 @@ test "a name in CSV only changes if a spreadsheet would run it, whatever it begi
       name = "{Char(first)}{rest}"
       var written = List<u8>()
       write_csv(
-        Event { seconds: 1, regions: ["North", RegionName(name)] },
+        alone(Event { seconds: 1, regions: ["North", RegionName(name)] }),
         Audience { counts: tally.Counts {}, by_region: [[2], [3]], everywhere: [5] },
         bytes => written.extend(bytes),
       )
@@ -52,7 +54,7 @@ test "a rating's thousands have commas" {
   event = Event { seconds: 60_000, regions: ["=North"] }
   periods = [Period.new("+1", thousand_minutes)]
   var written = List<u8>()
-  write_ratings(event, periods, large_ratings, 1800, 3600, bytes => written.extend(bytes))
+  write_ratings(alone(event), periods, large_ratings, 1800, 3600, bytes => written.extend(bytes))
   expect written.utf8() == """
     Reach needs 1800 s (allowed gap: 3600 s)
 
@@ -69,11 +71,23 @@ test "a rating in CSV has plain numbers, and no name that a spreadsheet would ru
   event = Event { seconds: 60_000, regions: [RegionName("{first}North")] }
   periods = [Period.new("{first}1, Inc.", thousand_minutes)]
   var written = List<u8>()
-  write_ratings_csv(event, periods, large_ratings, bytes => written.extend(bytes))
+  write_ratings_csv(alone(event), periods, large_ratings, bytes => written.extend(bytes))
   expect written.utf8() == """
     period,region,seconds,reach,throughout,average,peak,peak_second,watched_seconds
     "'{first}1, Inc.",everywhere,60000,1234567,2000,3000.50,4000,3723,180030000
     "'{first}1, Inc.",'{first}North,60000,1234567,2000,3000.50,4000,3723,180030000
 
     """
+}
+
+test "a region's figures move with its name, when it's listed out of its number's order" {
+  joint = Joint { event: Event { seconds: 1, regions: ["A", "B", "C"] }, listed: [1, 2, 0] }
+  audience = Audience { counts: tally.Counts {}, by_region: [[1], [2], [3]], everywhere: [6] }
+  var written = List<u8>()
+  write_csv(joint, audience, bytes => written.extend(bytes))
+  expect written.utf8() == "second,everywhere,B,C,A\n0,6,2,3,1\n"
+
+  rows =
+    summary(joint, audience, Choices { gap: 0, window: 1, drops: 0 }).lines().map(line => copy line)
+  expect rows.last_items(3).map(row => row.words().list()[..2].join(" ")) == ["B 2", "C 3", "A 1"]
 }
