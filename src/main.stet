@@ -42,27 +42,34 @@ data Count {
   window: Window = 60,     // the time over which a drop-off is measured
   drops: Size = 3,         // how many drop-offs to list for each region
   csv: cli.File?,          // save the audience of every second and region here
+  also: List<cli.File>,    // count this log too, and repeat it for more
 }
 
 Count is cli.Cli {
-  gap as "--gap SECONDS", window as "--window SECONDS", drops as "--drops N", csv as "--csv FILE"
+  gap as "--gap SECONDS",
+  window as "--window SECONDS",
+  drops as "--drops N",
+  csv as "--csv FILE",
+  also as "--also LOG"
 }
 
 data Rate {
   gap: Gap = default_gap,  // the longest silence within a session
   least: Least = 1,        // how much of a period a viewer has to watch to be in its reach
   csv: cli.File?,          // save the figures of every period and region here
+  also: List<cli.File>,    // count this log too, and repeat it for more
 }
 
 Rate is cli.Cli {
-  gap as "--gap SECONDS", least as "--least SECONDS", csv as "--csv FILE"
+  gap as "--gap SECONDS", least as "--least SECONDS", csv as "--csv FILE", also as "--also LOG"
 }
 
 data History {
   gap: Gap = default_gap,  // the longest silence within a session
+  also: List<cli.File>,    // count this log too, and repeat it for more
 }
 
-History is cli.Cli { gap as "--gap SECONDS" }
+History is cli.Cli { gap as "--gap SECONDS", also as "--also LOG" }
 
 data MadeUp {
   heartbeats: Heartbeats = 10_000_000,  // how many heartbeats to make up
@@ -72,38 +79,71 @@ data MadeUp {
 
 MadeUp is cli.Cli { heartbeats as "-n --heartbeats N" }
 
+// The logs that a command counts together.
+type Logs { given: List<cli.File> }
+
+fn Command.logs(self) -> Logs {
+  given: List<cli.File> = match self {
+    :count(log, options) => [log] + options.also
+    :ratings(log, _, options) => [log] + options.also
+    :sessions(log, _, options) => [log] + options.also
+    :generate(_, _) | :convert(_, _) => []
+  }
+
+  Logs { given }
+}
+
+fn Logs.paths(self) -> List<Path> { @given.map(log => log.path()) }
+
+// Returns how a path was given, if it's one of several logs. A path's own text may be tidier.
+fn Logs.name_of(self, path: Str) -> Str? {
+  if @given.size == 1 { return none }
+  @given.first_where(log => log.path().display() == path)?.text()
+}
+
+// Begins a message with the name of the log that it's about, if that's one of several.
+fn Logs.about(self, path: Str, message: Str) -> Text {
+  if @name_of(path) is some(name) { "\"{name}\": {message}" } else { message }
+}
+
 fn generate(log: Path, options: MadeUp) {
   crowd = Championship.new(options.heartbeats, options.seed, options.order)
   log_file.save(log, championship.the_final, options.heartbeats, block => crowd.words_in(block))
 }
 
 fn convert(csv: Path, log: Path) {
-  protect_input(csv, log)
+  protect_inputs([csv], log)
   csv_log.convert(csv, log)
 }
 
-// Reads a log on all cores, and warns if it can't be checked for damage.
+// Reads the logs on all cores, and warns of each that can't be checked for damage.
 fn load<S: Copy + Owned>(
-  log: Path,
+  logs: Logs,
   start: pure fn(Event, [Word]) -> S,
   add: pure fn(edit S, Allowed),
 ) -> (Joint, List<S>) {
-  log_file.Loaded { joint, parts, unchecked } = log_file.load([log], cores.count(), start, add)
-  if not unchecked.is_empty() {
-    Log.line("audience: this log is an old one with no checksum, so it can't be fully checked")
+  log_file.Loaded { joint, parts, unchecked } =
+    log_file.load(logs.paths(), cores.count(), start, add)
+  for path in unchecked {
+    warning = "this log is an old one with no checksum, so it can't be fully checked"
+    Log.line("audience: {system.unquoted_line(logs.about(path, warning))}")
   }
 
   (joint, parts)
 }
 
-fn load_shards(log: Path) -> (Joint, List<Shards>) {
-  load(log, (event, sample) => Shards.new(event, sample), (edit shards, piece) => shards.add(piece))
+fn load_shards(logs: Logs) -> (Joint, List<Shards>) {
+  load(
+    logs,
+    (event, sample) => Shards.new(event, sample),
+    (edit shards, piece) => shards.add(piece),
+  )
 }
 
-fn count(log: Path, options: Count) {
+fn count(logs: Logs, options: Count) {
   csv = options.csv?.path()
-  if csv is some(output) { protect_input(log, output) }
-  (joint, parts) = load_shards(log)
+  if csv is some(output) { protect_inputs(logs.paths(), output) }
+  (joint, parts) = load_shards(logs)
 
   audience = sweep.measure(joint.event, parts, options.gap, cores.count())
   if csv is some(output) {
@@ -114,15 +154,12 @@ fn count(log: Path, options: Count) {
   io.with_stdout(add => add(report.summary(joint, audience, choices)))
 }
 
-fn rate(log: Path, schedule_file: Path, options: Rate) {
+fn rate(logs: Logs, schedule_file: Path, options: Rate) {
   csv = options.csv?.path()
-  if csv is some(output) {
-    protect_input(log, output)
-    protect_input(schedule_file, output)
-  }
+  if csv is some(output) { protect_inputs(logs.paths() + [schedule_file], output) }
 
-  // The log comes first, since a damaged one could be wrong about when the event ends.
-  (joint, parts) = load_shards(log)
+  // The logs come first, since a damaged one could be wrong about when the event ends.
+  (joint, parts) = load_shards(logs)
   periods = schedule.read(schedule_file, joint.event.seconds)
 
   rated = ratings.measure(joint.event, parts, options.gap, cores.count(), periods, options.least)
@@ -135,9 +172,9 @@ fn rate(log: Path, schedule_file: Path, options: Rate) {
   })
 }
 
-fn show_sessions(log: Path, viewer: Viewer, gap: Gap) {
+fn show_sessions(logs: Logs, viewer: Viewer, gap: Gap) {
   (joint, parts) = load(
-    log,
+    logs,
     (_, _) => List<Word>(),
     (edit own, piece) => {
       own.extend(piece.words.filter(word => viewer_of(word) == viewer))
@@ -147,17 +184,19 @@ fn show_sessions(log: Path, viewer: Viewer, gap: Gap) {
   io.with_stdout(add => add(report.viewer_history(joint.event, parts.flatten().sorted(), gap)))
 }
 
-type WouldOverwrite {}
+type WouldOverwrite { path: Text }
 
-fn protect_input(input: Path, output: Path) {
-  if io.is_same_file(input, output) { fail WouldOverwrite {} }
+fn protect_inputs(inputs: [Path], output: Path) {
+  for input in inputs {
+    if io.is_same_file(input, output) { fail WouldOverwrite { path: input.display() } }
+  }
 }
 
-fn run(command: Command) {
+fn run(command: Command, logs: Logs) {
   match command {
-    :count(log, options) => count(log.path(), options)
-    :ratings(log, schedule_file, options) => rate(log.path(), schedule_file.path(), options)
-    :sessions(log, viewer, options) => show_sessions(log.path(), viewer, options.gap)
+    :count(_, options) => count(logs, options)
+    :ratings(_, schedule_file, options) => rate(logs, schedule_file.path(), options)
+    :sessions(_, viewer, options) => show_sessions(logs, viewer, options.gap)
     :generate(log, options) => generate(log.path(), options)
     :convert(csv, log) => convert(csv.path(), log.path())
   }
@@ -168,18 +207,25 @@ fn main() -> u8 {
   if options.threads is some(threads) { cores.at_most(threads) }
   cores.use_huge_pages()
 
-  run(options.command) catch e {
+  logs = options.command.logs()
+  run(options.command, logs) catch e {
     return match e {
-      log_file.BadLog(bad) => refuse("can't use the log: {bad.reason}")
+      log_file.BadLog(bad) => refuse(logs.about(bad.path, "can't use the log: {bad.reason}"))
       log_file.TooManyRegions(_) => refuse("the logs have more than {max_regions} regions in all")
       importer.BadCsv(reason) => refuse("can't use the CSV: {reason}")
       schedule.BadSchedule(reason) => refuse("can't use the schedule: {reason}")
-      WouldOverwrite(_) => io.report(2, "audience: the output would overwrite the input")
-      io.Error(reason) => io.report(2, "audience: {reason}")
+      WouldOverwrite(input) =>
+        refuse(logs.about(input.path, "the output would overwrite the input"), exit_code: 2)
+      io.Error(reason) => {
+        named = io.Error { ..reason, path: logs.name_of(reason.path) else reason.path }
+        io.report(2, "audience: {named}")
+      }
     }
   }
 
   0
 }
 
-fn refuse(message: Str) -> u8 { io.report(1, "audience: {system.unquoted_line(message)}") }
+fn refuse(message: Str, exit_code: u8 = 1) -> u8 {
+  io.report(exit_code, "audience: {system.unquoted_line(message)}")
+}

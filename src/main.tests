@@ -618,3 +618,187 @@ test "ratings answers for one version of a schedule that changes, or not at all"
     panic("some operations were left out")
   })
 }
+
+// Converts rows of viewer, device, region and second, which have spaces between them.
+fn save_log(name: Str, rows: Str) {
+  write_file("{name}.csv", "viewer,device,region,second\n{rows.replace(" ", "\n")}\n")
+  expect run_command("convert {name}.csv {name}.log") == CommandResult {}
+}
+
+const main_rows =
+  "1,0,North,60 2,0,South,10 1,0,North,0 3,0,South,50 2,0,South,40 4,0,North,20 3,0,South,70"
+
+const late_rows = "1,0,North,30 5,0,East,45 2,1,East,25 1,0,North,60 2,1,East,55 "
+  + "5,0,East,75 4,0,North,51 5,0,East,99 1,0,North,80"
+
+fn with_late_batch(scene: fn()) {
+  with_tool(() => {
+    save_log("main", main_rows)
+    save_log("late", late_rows)
+    write_file("plan.csv", "period,from,to\nMatch,0,50\nTrophy,70,100\n")
+    scene()
+  })
+}
+
+test "count --also counts the logs together, and a second copy as duplicates" with scenarios {
+  expected = """
+    Peak audience  5 at 0:00:51
+    Watched        3 min 25 s
+    Viewers        5
+    Sessions       7 (allowed gap: 30 s)
+    Heartbeats     16 (duplicates: 1)
+
+                                         █
+                                        ▄█▄▄▄
+                                        █████
+                   ▇                 ▇▇▇█████▇▇▇▇▇▇▇▇▇▇▇
+           ▂▂▂▂▂▂▂▂█▂▂▂▂▂▂▂▂▂▂▂▂▂▂▂▂▂███████████████████▂▂▂▂▂▂▂
+           ████████████████████████████████████████████████████
+    ▅▅▅▅▅▅▅████████████████████████████████████████████████████▅▅▅▅▅▅▅▅▅▅▅▅▅
+    ████████████████████████████████████████████████████████████████████████
+    0:00:00                                                          0:01:39
+
+    Region      Peak       At     Watched
+    Everywhere     5  0:00:51  3 min 25 s
+    North          2  0:00:20  1 min 23 s
+    South          2  0:00:50  1 min 07 s
+    East           1  0:00:45  0 min 55 s
+
+    Drop-offs over 60 s     From       To  Before  After  Lost
+    Everywhere           0:00:20  0:01:20       3      2     1
+    North                0:00:20  0:01:20       2      1     1
+    South                0:00:11  0:01:11       1      0     1
+
+    """
+  repeated = expected.cut_text("\nDrop-offs").0.replace("16 (duplicates: 1)", "23 (duplicates: 8)")
+  with_late_batch(() => {
+    expect run_command("count main.log --also late.log") == CommandResult { stdout: expected }
+    expect run_command("count main.log --also main.log --also late.log --drops 0")
+      == CommandResult { stdout: repeated }
+  })
+}
+
+test "sessions --also joins a session across the logs" with scenarios {
+  expected = """
+    Session on  Region    First     Last  Heartbeats
+    device 0    North   0:00:00  0:01:20           5
+
+    Counted in    First     Last     Watched
+    North       0:00:00  0:01:20  1 min 21 s
+
+    """
+  with_late_batch(() => {
+    expect run_command("sessions main.log 1 --also late.log") == CommandResult { stdout: expected }
+  })
+}
+
+test "ratings --also checks the schedule against the longest log" with scenarios {
+  expected = """
+    Reach needs 1 s (allowed gap: 30 s)
+
+    Match (0 min 50 s)
+    Region      Reach  Throughout  Average  Peak       At     Watched
+    Everywhere      4           1     1.92     3  0:00:20  1 min 36 s
+    North           2           1     1.02     2  0:00:20  0 min 51 s
+    South           1           0     0.80     1  0:00:10  0 min 40 s
+    East            1           0     0.10     1  0:00:45  0 min 05 s
+
+    Trophy (0 min 30 s)
+    Region      Reach  Throughout  Average  Peak       At     Watched
+    Everywhere      3           1     1.40     3  0:01:10  0 min 42 s
+    North           1           0     0.37     1  0:01:10  0 min 11 s
+    South           1           0     0.03     1  0:01:10  0 min 01 s
+    East            1           1     1.00     1  0:01:10  0 min 30 s
+
+    """
+  with_late_batch(() => {
+    expect run_command("ratings main.log plan.csv --also late.log")
+      == CommandResult { stdout: expected }
+
+    write_file("long", "period,from,to\nTrophy,70,101\n")
+    problem = `line 2: "to" is too late, since the event ends at 0:01:40`
+    expect run_command("ratings late.log long --also main.log")
+      == refusal(1, "can't use the schedule: {problem}")
+  })
+}
+
+test "a late batch's new region comes last in --csv" with scenarios {
+  with_late_batch(() => {
+    expect run_command("count main.log --also late.log --csv out").exit_code == 0
+    seconds = scenarios.read_file("out") else panic("it was just saved")
+    expect seconds.starts_with("second,everywhere,North,South,East\n0,1,1,0,0\n")
+    expect seconds.ends_with("\n99,1,0,0,1\n")
+
+    expect run_command("ratings main.log plan.csv --also late.log --csv out").exit_code == 0
+    rated = scenarios.read_file("out") else panic("it was just saved")
+    expect rated.lines()[2..5] == [
+      "Match,North,50,2,1,1.02,2,20,51",
+      "Match,South,50,1,0,0.80,1,10,40",
+      "Match,East,50,1,0,0.10,1,45,5",
+    ]
+  })
+}
+
+test "a log that's refused is named as it was given, and there are no figures" with scenarios {
+  command = each("count LOGS --csv out", "sessions LOGS 1", "ratings LOGS plan.csv --csv out")
+  with_late_batch(() => {
+    var flipped = sample_log()
+    flipped[flipped.size - 1] ^= 1
+    io.make_folders("d")
+    write_file("d/flipped", flipped)
+    write_file("short", sample_log()[..50])
+    for (name, exit_code, problem) in [
+      ("late.csv", 1, "can't use the log: it isn't a heartbeat log"),
+      ("./short", 1, "can't use the log: it's cut short"),
+      ("d/./flipped", 1, "can't use the log: it's damaged, since it doesn't match its checksum"),
+      ("d/./x", 2, "no such file or folder"),
+      ("d", 2, "it's a folder"),
+    ] {
+      for logs in ["main.log --also late.log --also {name}", "{name} --also late.log"] {
+        expect run_command(command.replace("LOGS", logs))
+          == refusal(exit_code, "\"{name}\": {problem}")
+        expect scenarios.read_file("out") is none
+      }
+    }
+  })
+}
+
+test "with --also, the warning names each old log" with scenarios {
+  warning = "this log is an old one with no checksum, so it can't be fully checked"
+  stderr = "audience: \"old\": {warning}\naudience: \"./older\": {warning}\n"
+  with_tool(() => {
+    for name in ["old", "older"] { write_file("./{name}", without_checksum("AUDLOG1\n")) }
+    expect run_command("count old --also log --also ./older")
+      == CommandResult { ..run_command("count log --also log --also log"), stderr }
+  })
+}
+
+test "--csv never replaces any of the logs" with scenarios {
+  command = each("count main.log", "ratings main.log plan.csv")
+  input = each("main.log", "log", "late.log")
+  with_late_batch(() => {
+    before = scenarios.read_file_bytes(input)
+    file_details.make_symlink("main.log", "to_main.log")
+    file_details.make_symlink("log", "to_log")
+    file_details.make_symlink("late.log", "to_late.log")
+    for output in ["./{input}", "to_{input}"] {
+      expect run_command("{command} --also log --also late.log --csv {output}")
+        == refusal(2, "\"{input}\": the output would overwrite the input")
+    }
+
+    expect scenarios.read_file_bytes(input) == before
+  })
+}
+
+test "the logs can have 256 regions in all, and no more" with scenarios {
+  with_tool(() => {
+    save_log("a", List.filled_by(255, i => "{i},0,r{i},0").join(" "))
+    save_log("b", "300,0,r7,0 301,0,East,0")
+    save_log("c", "302,0,West,0")
+    expect run_command("count a.log --also b.log").stdout.starts_with("Peak audience  257 at")
+    for command in ["count a.log", "sessions a.log 1", "ratings a.log plan"] {
+      expect run_command("{command} --also b.log --also c.log")
+        == refusal(1, "the logs have more than 256 regions in all")
+    }
+  })
+}
