@@ -254,7 +254,14 @@ fn Answer.of(outcome: CommandResult) -> Answer {
 
 test "a command answers for one version of a file that changes, or not at all" with scenarios {
   set_time_limit(120s)
-  command = each("count in --csv out", "sessions in 1", "convert in out", "convert in link")
+  command = each(
+    "count in --csv out",
+    "count in --also log --csv out",
+    "count log --also in --also in --csv out",
+    "sessions in 1",
+    "convert in out",
+    "convert in link",
+  )
   heartbeats_after = each(2, 3, 4)
   with_tool(() => {
     file_details.make_symlink("out", "link")
@@ -800,5 +807,63 @@ test "the logs can have 256 regions in all, and no more" with scenarios {
       expect run_command("{command} --also b.log --also c.log")
         == refusal(1, "the logs have more than 256 regions in all")
     }
+  })
+}
+
+test "the order of the logs doesn't settle a tie between regions" with scenarios {
+  logs = each("south.log --also east.log", "east.log --also south.log")
+  with_tool(() => {
+    // Viewer 1 tunes in from both at once, and viewer 2 watches for as long in each.
+    save_log("south", "1,0,South,0 1,0,South,9 2,0,South,2")
+    save_log("east", "1,1,East,0 2,1,East,6")
+    write_file("plan", "period,from,to\nAll,0,10\n")
+    expect run_command("sessions {logs} 1").stdout
+      .ends_with("\nEast        0:00:00  0:00:09  0 min 10 s\n")
+    expect run_command("ratings {logs} plan --csv out").exit_code == 0
+    rated = scenarios.read_file("out") else panic("it was just saved")
+    expect rated.lines()[2..].sorted()
+      == ["All,East,10,2,1,1.10,2,6,11", "All,South,10,0,0,0.10,1,2,1"]
+  })
+}
+
+// Returns a report's lines in sorted order, so that the order of its regions makes no difference.
+fn sorted_lines(command: Str) -> List<Text> {
+  outcome = run_command(command)
+  expect outcome.exit_code == 0 and outcome.stderr == ""
+  outcome.stdout.lines().map(line => copy line).sorted()
+}
+
+test "logs give the figures that their rows would, if they were converted together" with scenarios {
+  set_time_limit(120s)
+  var rng = random.new(each(0..8))
+  names = ["Alps", "East", "North", "South", "West"]
+  batches = List.filled_by(3, _ => {
+    (seconds, own) = (4 + rng.below(12), List.filled_by(3, _ => names[rng.below(names.size)]))
+    List
+        .filled_by(1 + rng.below(25), _ => {
+          "{rng.below(4)},{rng.below(2)},{own[rng.below(3)]},{rng.below(seconds)}"
+        })
+        .join(" ")
+      + " 0,0,{own[0]},{seconds}"
+  })
+
+  with_tool(() => {
+    for i, rows in batches { save_log("{i}", rows) }
+    save_log("all", batches.join(" "))
+    write_file("plan", "period,from,to\nA,0,5\nB,1,3\n")
+    for command in ["count LOGS --window 1", "ratings LOGS plan", "sessions LOGS 0"] {
+      expected = sorted_lines("{command.replace("LOGS", "all.log")} --gap 2")
+      for logs in ["0.log --also 1.log --also 2.log", "2.log --also 0.log --also 1.log -j 3"] {
+        expect sorted_lines("{command.replace("LOGS", logs)} --gap 2") == expected
+      }
+    }
+  })
+}
+
+test "whatever fails, count --also saves the figures of all the logs or none" with scenarios {
+  set_time_limit(120s)
+  with_late_batch(() => {
+    write_file("out", "old")
+    check_all_or_nothing("count main.log --also late.log --csv out")
   })
 }
