@@ -1,6 +1,7 @@
 // Counts millions of heartbeats in a plain way, and compares the built program's figures with that.
 // It shares no code with src/, and has no shards, bitmaps, spans or difference arrays.
 // slow/billion.sh runs it at full size.
+import crc
 import exec
 import io
 import random
@@ -249,14 +250,49 @@ fn save_unruly_log(log: Path, viewers: Int, most_heartbeats: Int, scattered: F64
   io.save(log, bytes, durable: false)
 }
 
+// Deals a log's heartbeats into log0, log1 and log2, each of which numbers the regions another way.
+fn split(log: Path, whole: Figures) {
+  file = io.open(log)
+  regions = whole.regions.size
+  for part in 0..3 {
+    (first, end) = (whole.heartbeats * part / 3, whole.heartbeats * (part + 1) / 3)
+    names = List.filled_by(regions, i => whole.regions[(i + part) % regions]).join("\n")
+    var header = copy "audsum2\n".bytes
+    header.put_le64(u64(end - first))
+    header.put_le32(u32(whole.audience.size))
+    header.put_le32(u32(names.size))
+    header.extend(names)
+    io.save_with("./log{part}", add => {
+      add(header)
+      var sum = crc.crc64(0, header)
+      for done in first..end by 100_000 {
+        size = min(100_000, end - done)
+        var bytes = file.read_exact(header.size + 8 * done, 8 * size) else panic("it's whole")
+        for at in 0..bytes.size by 8 { bytes[at] = u8((Int(bytes[at]) - part).floor_mod(regions)) }
+        add(bytes)
+        sum = crc.crc64(sum, bytes)
+      }
+
+      add(sum.le_bytes())
+    }, durable: false)
+  }
+}
+
 data Differs { what: Text }
 
 fn compare(program: Setting, title: Str, gap: Int) {
   expected = recount("log", gap)
   io.save("schedule.csv", expected.schedule_csv(), durable: false)
-  for threads in [1, 3] {
-    report = exec.output("{program} count log --gap {gap} --threads {threads} --csv seconds.csv")
-    what = "{title}, with a gap of {gap} on {threads} threads"
+  split("log", expected)
+  for (threads, is_split) in [(1, false), (3, false), (3, true)] {
+    report = exec.output(
+      if is_split {
+        "{program} count log0 --also log1 --also log2 --gap {gap} -j {threads} --csv seconds.csv"
+      } else {
+        "{program} count log --gap {gap} --threads {threads} --csv seconds.csv"
+      }
+    )
+    what = "{title}{if is_split { " in three logs" } else { "" }}, with a gap of {gap} on {threads} threads"
     if io.read_text("seconds.csv") != expected.csv() { fail Differs { what: "{what}: the CSV" } }
 
     lines = report.lines().map(line => line.words().list().join(" "))
@@ -267,7 +303,11 @@ fn compare(program: Setting, title: Str, gap: Int) {
     }
 
     _ = exec.output(
-      "{program} ratings log schedule.csv --gap {gap} --least {least} -j {threads} --csv rated.csv"
+      if is_split {
+        "{program} ratings log0 schedule.csv --also log1 --also log2 --gap {gap} --least {least} -j {threads} --csv rated.csv"
+      } else {
+        "{program} ratings log schedule.csv --gap {gap} --least {least} -j {threads} --csv rated.csv"
+      }
     )
     if io.read_text("rated.csv") != expected.ratings_csv() {
       fail Differs { what: "{what}: the ratings" }
