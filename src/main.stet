@@ -42,7 +42,7 @@ data Count {
   window: Window = 60,     // the time over which a drop-off is measured
   drops: Size = 3,         // how many drop-offs to list for each region
   csv: cli.File?,          // save the audience of every second and region here
-  also: List<cli.File>,    // count this log too, and repeat it for more
+  also: List<cli.File>,    // count this log's heartbeats too
 }
 
 Count is cli.Cli {
@@ -57,7 +57,7 @@ data Rate {
   gap: Gap = default_gap,  // the longest silence within a session
   least: Least = 1,        // how much of a period a viewer has to watch to be in its reach
   csv: cli.File?,          // save the figures of every period and region here
-  also: List<cli.File>,    // count this log too, and repeat it for more
+  also: List<cli.File>,    // count this log's heartbeats too
 }
 
 Rate is cli.Cli {
@@ -66,7 +66,7 @@ Rate is cli.Cli {
 
 data History {
   gap: Gap = default_gap,  // the longest silence within a session
-  also: List<cli.File>,    // count this log too, and repeat it for more
+  also: List<cli.File>,    // count this log's heartbeats too
 }
 
 History is cli.Cli { gap as "--gap SECONDS", also as "--also LOG" }
