@@ -43,6 +43,9 @@ pub inline fn second_of(word: Word) -> Second { Int((word >> 8) & (max_seconds -
 pub inline fn region_of(word: Word) -> Region { Int(word & (max_regions - 1)) }
 
 pub inline fn with_region(word: Word, region: Region) -> Word {
+  claim viewer_of(result) == viewer_of(word) and device_of(result) == device_of(word) by bits
+  claim second_of(result) == second_of(word) and region_of(result) == region by bits
+
   (word & ~u64(max_regions - 1)) | u64(region)
 }
 
