@@ -64,7 +64,6 @@ fn numbers_of(names: [RegionName], regions: Regions) -> List<Region> {
     if names.has(name) { result.has(region) }
   }
 
-  proof are_distinct(regions)
   names.map(name => Region(regions.find(name) else panic("the joint event has every region")))
 }
 
@@ -141,7 +140,6 @@ pub proof fn order_changes_nothing(events: [Event], reordered: [Event]) {
 
   if Joint.of(events) is some(a) and Joint.of(reordered) is some(b) {
     permutation_has_same_items(events, reordered)
-    prove every name: RegionName { has_region(events, name) == has_region(reordered, name) }
     if a.event.regions.is_sorted() and b.event.regions.is_sorted() {
       same_if_sorted(a.event.regions, b.event.regions)
     }
