@@ -2,9 +2,9 @@
 
 ## Open questions
 - With `--also`, should the order of the logs settle a tie between regions? The ticket lists regions
-  in the order that the logs give them, and in one log a tie goes to the first that's listed. Together
-  those would let `a --also b` and `b --also a` give different figures, against rule 4. So the rows
-  and columns follow the ticket, and ties follow the names, as below.
+  in the order that the logs give them, and in one log a tie goes to the first that's listed.
+  Together those would let `a --also b` and `b --also a` give different figures, against rule 4. So
+  the rows and columns follow the ticket, and ties follow the names, as below.
 
 ## Rules that must always hold
 1. A viewer counts at most once in any second, however many devices or duplicate signals they have.

@@ -58,8 +58,25 @@ which guards against accidents and not forgery. `count`, `ratings` and `sessions
 doesn't match it, and print and save no figures. A log from before there were checksums still gives
 its figures, with a line on standard error that says it has no checksum.
 
-The exit code is 1 for a damaged log or a malformed log, CSV or schedule, and 2 for a bad option or
-a file that can't be read or written.
+The exit code is 1 for a damaged log, a malformed log, CSV or schedule, or logs with too many
+regions between them, and 2 for a bad option or a file that can't be read or written.
+
+## Counting several logs together
+`count`, `ratings` and `sessions` take `--also LOG`, once for each other collector or late batch:
+
+    printf 'viewer,device,region,second\n1,0,North,60\n2,0,East,45\n' > tmp/late.csv
+    tmp/main convert tmp/late.csv tmp/late.log
+    tmp/main count tmp/own.log --also tmp/late.log
+
+- A viewer's number, a device's number and a second mean the same in each log, so a session can run
+  through several, and a heartbeat that's in two is a duplicate. The event is as long as the
+  longest.
+- Regions with exactly the same name are one, and there can be 256 in all. The first log's are
+  listed first, and then each new name as it's met, so here it's North, South, East.
+- The order of the logs changes only that list, and never a figure. A tie between regions goes to
+  the first name in byte order, as it does in one log that `convert` saved.
+- Each log is checked as it would be alone. If one is refused, the error names it, and no figures
+  are printed or saved. `--csv` never replaces any of them.
 
 ## Rating parts of the event
 `ratings` gives the figures of each period in a schedule, such as the match or an ad campaign:
@@ -131,6 +148,11 @@ heartbeats. The thread merges each viewer's sessions (src/sessions.stet), and re
 stops in its own difference arrays (src/tally.stet), which take 8 bytes for each second of each
 region. A parallel prefix sum turns those into audiences.
 
+**`--also`** puts all the logs' blocks in one queue, and deals them into the same shards
+(src/log_file.stet), with one numbering of the regions (src/joint.stet). So the final in four
+logs that number their regions differently takes the same memory as in one, and up to 0.2 s more.
+With a seventh region it takes 4.1 GB, whether that comes in a late batch or in the one log.
+
 **`ratings`** makes the same sweep, and is within 0.1 s of `count` on the first of those schedules.
 A period's Reach and Throughout start from the audience of its first second, and are corrected for
 just the viewers who start or stop between its first second and its last (src/reach.stet). So many
@@ -173,6 +195,14 @@ at the numbers that the report is given (`ratings.measure`):
 - No figure depends on the other periods, the order of the heartbeats or the threads. The last rests
   on the same check as in `count`.
 
+For `--also`, given what each log's header says:
+
+- The event is as long as the longest log, and has just the logs' regions, each listed once. It's
+  refused for its regions just when they have more than 256 names.
+- Renumbering a heartbeat's region keeps its viewer, its device, its second and the region's name.
+- The order of the logs doesn't change the event's length, or the regions' numbers, which settle
+  ties.
+
 These are proved too:
 - The reader only hands over heartbeats that are within the event's seconds and regions, and refuses
   a log whose size isn't what its header says.
@@ -204,6 +234,9 @@ The proofs are about runs that finish. They rule out a wrong number, and not a c
 ## What's only tested
 - That the reader hands over each of a log's heartbeats exactly once, on any number of threads, and
   reads the header rightly (src/log_file.tests, src/turns.tests).
+- With `--also`, that it does so for every log, each renumbered by its own header, and that one bad
+  log stops all the figures. Also the order in which regions are listed, and which log an error
+  names (src/log_file.tests, src/joint.tests, src/main.tests).
 - That a damaged log is refused and a whole one isn't, however it was saved and on any number of
   threads (src/main.tests, src/log_file.tests, test/damaged.sh).
 - That the options reach the count, and that the report, its chart, the CSV and the `sessions`
@@ -222,5 +255,6 @@ The proofs are about runs that finish. They rule out a wrong number, and not a c
 
 Two scripts try the built program from the log to the report. test/recount.stet compares `count`
 and `ratings` with a plain count that shares none of their code, on 10 million heartbeats of the
-final and on three unruly logs of 2 to 3 million. test/same_figures.sh compares `count` across
-orders and thread counts on 20 million. `slow/billion.sh tmp/main` runs both on a billion.
+final and on three unruly logs of 2 to 3 million, each whole and dealt into three.
+test/same_figures.sh compares `count` across orders and thread counts on 20 million.
+`slow/billion.sh tmp/main` runs both on a billion.

@@ -1,6 +1,6 @@
 #!/bin/sh
 # Runs test/same_figures.sh and test/recount.stet on a billion heartbeats. It needs 4 GB of memory,
-# 8 GB of disk and about seven minutes.
+# 16 GB of disk and about 14 minutes.
 #
 #     slow/billion.sh tmp/main
 set -e
