@@ -166,10 +166,13 @@ file that has line breaks in its cells. If the log's path is a symbolic link, th
 memory until the end.
 
 ## What's proved
-src/rules.stet defines each figure from a plain list of heartbeats. The proofs show that `count`
-works out exactly those, on the code that it runs: in fewer bits or whole, in bitmaps or by sorting.
-**They start at the heartbeats that the log's reader hands over (`Shards.add`), and stop at the
-numbers that the report is given (`sweep.measure`).** Between those two points:
+The proofs cover the counting, on the code that really runs, against the definitions in
+src/rules.stet. **They start at the heartbeats that have been read, and stop at the numbers that the
+report is given.** Reading files and showing the numbers are only tested, apart from the few points
+listed here. The proofs rule out a wrong number, and not a crash. They also rely on the threads
+sharing out the work rightly, which is checked on every run.
+
+For `count` (from `Shards.add` to `sweep.measure`):
 
 - A viewer counts once in every second of their sessions, and in no other, however many devices or
   duplicates they have.
@@ -177,50 +180,51 @@ numbers that the report is given (`sweep.measure`).** Between those two points:
 - A viewer counts in the region where they tuned in, and in every second the regions add up to the
   whole audience.
 - The numbers of viewers, sessions, heartbeats and duplicates are exact.
-- A heartbeat that's kept in fewer bits comes back the same, and all of a viewer's heartbeats reach
-  one shard.
-- The order of the heartbeats, and which thread has which, never change a figure. This rests on the
-  first check in the next section.
+- No heartbeat is lost or changed while it's held in memory.
+- The order of the heartbeats, and which thread has which, never change a figure.
 
-For `ratings`, the proofs start at those heartbeats and at a period's rows (`Period.new`), and stop
-at the numbers that the report is given (`ratings.measure`):
+Given each second's audience:
+
+- The peak is the highest, at the first second that reached it.
+- The time watched is the sum of each viewer's own time, with nothing rounded.
+- The drop-offs really happened, don't overlap, and come sharpest first and earliest in a tie. One
+  is only left out if it overlaps one that ranks above it, or if the list is full of those that do.
+
+For `ratings`, given each period's rows (from `Period.new` to `ratings.measure`):
 
 - A period has just the seconds of its rows, each once, however they're split or ordered.
 - A viewer counts once in Reach if they watched enough of those seconds, and in Throughout if they
-  missed none, and otherwise not at all. That's in the region where they counted for the most, or
-  the first in a tie.
+  missed none, and otherwise not at all. That's in the region where they counted for the most.
 - Peak, At and Watched are those of `count`'s audience in the same seconds, and Average is the
   nearest hundredth, with a half rounded up.
 - The regions' Reach, Throughout and Watched add up to Everywhere's.
-- No figure depends on the other periods, the order of the heartbeats or the threads. The last rests
-  on the same check as in `count`.
+- No figure depends on the other periods, the order of the heartbeats or the threads.
+
+In both commands, a tie between regions goes to the first in the log's list. With `--also` and logs
+whose lists differ, it goes to the first name in byte order, which may not be the first one shown.
 
 For `--also`, given what each log's header says:
 
-- The event is as long as the longest log, and has just the logs' regions, each listed once. It's
-  refused for its regions just when they have more than 256 names.
-- Renumbering a heartbeat's region keeps its viewer, its device, its second and the region's name.
-- The order of the logs doesn't change the event's length, or the regions' numbers, which settle
-  ties.
+- The event is as long as the longest log, and has just the logs' regions, each listed once. The
+  logs have too many regions exactly when there are more than 256 names.
+- Matching up the logs' regions keeps each heartbeat's viewer, device, second and region's name.
+- The order of the logs doesn't change the event's length, or which region wins a tie.
 
-These are proved too:
-- The reader only hands over heartbeats that are within the event's seconds and regions, and refuses
-  a log whose size isn't what its header says.
-- Given each second's audience, the peak is the highest, at the first second that reached it. The
-  time watched is their sum, with nothing rounded, which is the sum of each viewer's own time.
-- Given each second's audience, the drop-offs really happened, don't overlap, and come sharpest
-  first and earliest in a tie. One is only left out if it overlaps one that ranks above it, or if
-  the list is full of those that do.
-- Given a viewer's heartbeats in sorted order, the sessions and stretches that the `sessions`
-  command works out cover just the seconds in which they were watching.
-- A log's 8 bytes can hold any heartbeat with nothing lost.
-- When `convert`'s vector code takes a block of CSV, it splits it into cells at just its commas and
-  line endings. Each heartbeat that it makes has exactly the numbers that `parse_digits` reads in
-  that row's cells, and the region whose name is written there, packed as `Heartbeat.word` packs
-  them. That each row is one line, that the columns are the header's, and that it takes the usual
-  rows at all, are only tested.
+That every heartbeat of every log is counted is only tested.
 
-The proofs are about runs that finish. They rule out a wrong number, and not a crash.
+For `sessions`, the sessions and stretches cover just the seconds in which the viewer was watching.
+Finding that viewer's heartbeats, putting them in order, and counting those in each session are only
+tested.
+
+For reading and converting:
+
+- A log is refused if its size isn't what its header says.
+- A heartbeat that's outside the event's seconds or regions is never counted.
+- A log's 8 bytes hold a heartbeat with nothing lost, within the limits under "How it counts".
+- `convert`'s fast reader, for rows of the usual shape, splits them at just their commas and line
+  endings, and reads each number and region exactly as written. **That the saved log matches the
+  CSV is only tested.** That includes taking each line as one row, using the header's columns,
+  reading unusual rows, and keeping each heartbeat's region when the regions are put in order.
 
 ## What's checked on every run
 - That each shard was swept exactly once, and that the threads agree on the event and on how
