@@ -1,10 +1,7 @@
 # Notes
 
 ## Open questions
-- With `--also`, should the order of the logs settle a tie between regions? The ticket lists regions
-  in the order that the logs give them, and in one log a tie goes to the first that's listed.
-  Together those would let `a --also b` and `b --also a` give different figures, against rule 4. So
-  the rows and columns follow the ticket, and ties follow the names, as below.
+None.
 
 ## Rules that must always hold
 1. A viewer counts at most once in any second, however many devices or duplicate signals they have.
@@ -34,7 +31,7 @@
   two regions in the same second, the one that's first in the log's list of regions gets them.
 - With `--also`, a tie between regions, there or in `ratings`, goes to the first name in byte order,
   as it would if the logs were joined as CSV and converted. But if every log has the same list of
-  regions, it goes to the first in that list.
+  regions, it goes to the first in that list. The order of the logs never decides it.
 - One device's heartbeats never keep another's session alive.
 - A viewer whose next session starts in the very next second hasn't stopped watching, and keeps their
   region.
