@@ -797,6 +797,17 @@ test "--csv never replaces any of the logs" with scenarios {
   })
 }
 
+const overwrites_log = refusal(2, "--csv would overwrite a heartbeat log")
+
+test "--csv, typed for --also, doesn't replace that log" with scenarios {
+  command = each("count main.log", "ratings main.log plan")
+  with_late_batch(() => {
+    before = scenarios.read_file_bytes("late.log")
+    expect run_command("{command} --csv late.log") == overwrites_log
+    expect scenarios.read_file_bytes("late.log") == before
+  })
+}
+
 test "the logs can have 256 regions in all, and no more" with scenarios {
   with_tool(() => {
     save_log("a", List.filled_by(255, i => "{i},0,r{i},0").join(" "))
