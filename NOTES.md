@@ -21,6 +21,7 @@ None.
     of rows or heartbeats, or the threads.
 13. Every heartbeat of every log given is counted, or there are no figures.
 14. Without `--also`, every answer and its speed are as they were before there was that option.
+15. `--csv` never replaces a log.
 
 ## Other rules
 - Silence is measured from one heartbeat's second to the next's. With a gap of 30, heartbeats at 0

@@ -808,6 +808,33 @@ test "--csv, typed for --also, doesn't replace that log" with scenarios {
   })
 }
 
+test "--csv replaces a file just if it doesn't begin as a log does" with scenarios {
+  set_time_limit(120s)
+  command = each("count log", "count log --also log", "ratings log plan")
+  output = each("out", "link")
+  var files: List<List<u8>> = [[], concat(["second,everywhere\n"])], rng = random.new(1)
+  for whole in [sample_log(), without_checksum("AUDLOG1\n")] {
+    files.extend([whole, copy whole[..7], copy whole[..8], concat(["\n", whole])])
+    for turn in 0..3 * Damage.all.size {
+      var log = copy whole
+      Damage.all[turn % Damage.all.size].apply(edit log, edit rng)
+      files.push(log)
+    }
+  }
+
+  with_tool(() => {
+    file_details.make_symlink("out", "link")
+    replaced = Answer.of(run_command("{command} --csv out"))
+    expect replaced.outcome.exit_code == 0
+    for file in files {
+      write_file("out", file)
+      is_log = file.starts_with("audsum2\n") or file.starts_with("AUDLOG1\n")
+      expect Answer.of(run_command("{command} --csv {output}"))
+        == if is_log { Answer { outcome: overwrites_log, saved: file } } else { replaced }
+    }
+  })
+}
+
 test "the logs can have 256 regions in all, and no more" with scenarios {
   with_tool(() => {
     save_log("a", List.filled_by(255, i => "{i},0,r{i},0").join(" "))
