@@ -59,6 +59,9 @@ None.
 - A log has to be a regular file, and not a pipe. CSV can be either.
 - A log or a CSV file is refused if its size or modification time changes while it's being read.
 - `generate`, `convert` and `--csv` replace a file whole or not at all, and never their own input.
+- A file begins as a log does if it has all eight bytes of a new or an old log's first line. `--csv`
+  looks before it reads any input, and again as it begins to save. It exits 2 for a file of eight
+  bytes or more that it may not read, since that could be a log.
 - A run that's killed as it saves, even by Ctrl-C, leaves a hidden `.NAME.….saving~` file beside its
   output. The next save to that name removes it.
 - `ratings` reads and checks the whole log before the schedule, since only a sound log can say when

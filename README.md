@@ -58,6 +58,9 @@ which guards against accidents and not forgery. `count`, `ratings` and `sessions
 doesn't match it, and print and save no figures. A log from before there were checksums still gives
 its figures, with a line on standard error that says it has no checksum.
 
+`--csv` refuses to overwrite a file that begins as a log does, old or new, sound or damaged, even
+through a link. It exits 2 and prints no figures. `generate` and `convert` do replace a log.
+
 The exit code is 1 for a damaged log, a malformed log, CSV or schedule, or logs with too many
 regions between them, and 2 for a bad option or a file that can't be read or written.
 
@@ -250,6 +253,7 @@ For reading and converting:
 - That the periods and options reach `ratings.measure`, that its numbers are shown and saved in the
   right places, and that `--csv` is replaced whole and never over an input (src/main.tests,
   src/report.tests).
+- That `--csv` never replaces a log (src/main.tests, test/run.sh).
 - That a valid log is counted and rated without a crash.
 - The rest of reading CSV, whose heartbeats and errors are compared with a plain version's
   (src/plain_csv.tests). That includes refusing a last line that's cut off or a confusing name, and

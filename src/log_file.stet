@@ -278,6 +278,16 @@ fn blocks_of_all(headers: [Header], block_size: Size) -> List<(Size, Block)> {
   all
 }
 
+// Returns whether there's a file here that begins as a log does, whatever follows. A pipe or a
+// device is never a log, and isn't opened.
+pub fn is_at(path: Path) -> Bool {
+  stat = io.stat(path) else return false
+  if stat.kind is not :file or stat.size < magic.size { return false }
+
+  first_line = io.open(path).read_exact(0, magic.size)
+  first_line == magic.bytes or first_line == old_magic.bytes
+}
+
 // `share` is the header's share of the checksum.
 type Header { event: Event, heartbeats: Size, size: Size, has_checksum: Bool, share: u64 }
 

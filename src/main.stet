@@ -142,12 +142,12 @@ fn load_shards(logs: Logs) -> (Joint, List<Shards>) {
 
 fn count(logs: Logs, options: Count) {
   csv = options.csv?.path()
-  if csv is some(output) { protect_inputs(logs.paths(), output) }
+  if csv is some(output) { check_csv(logs.paths(), output) }
   (joint, parts) = load_shards(logs)
 
   audience = sweep.measure(joint.event, parts, options.gap, cores.count())
   if csv is some(output) {
-    io.save_or_print(output, add => report.write_csv(joint, audience, add))
+    save_csv(output, add => report.write_csv(joint, audience, add))
   }
 
   choices = report.Choices { gap: options.gap, window: options.window, drops: options.drops }
@@ -156,7 +156,7 @@ fn count(logs: Logs, options: Count) {
 
 fn rate(logs: Logs, schedule_file: Path, options: Rate) {
   csv = options.csv?.path()
-  if csv is some(output) { protect_inputs(logs.paths() + [schedule_file], output) }
+  if csv is some(output) { check_csv(logs.paths() + [schedule_file], output) }
 
   // The logs come first, since a damaged one could be wrong about when the event ends.
   (joint, parts) = load_shards(logs)
@@ -164,7 +164,7 @@ fn rate(logs: Logs, schedule_file: Path, options: Rate) {
 
   rated = ratings.measure(joint.event, parts, options.gap, cores.count(), periods, options.least)
   if csv is some(output) {
-    io.save_or_print(output, add => report.write_ratings_csv(joint, periods, rated, add))
+    save_csv(output, add => report.write_ratings_csv(joint, periods, rated, add))
   }
 
   io.with_stdout(add => {
@@ -192,6 +192,19 @@ fn protect_inputs(inputs: [Path], output: Path) {
   }
 }
 
+type WouldOverwriteLog {}
+
+fn check_csv(inputs: [Path], output: Path) {
+  protect_inputs(inputs, output)
+  if log_file.is_at(output) { fail WouldOverwriteLog {} }
+}
+
+// It looks again, since a log may have arrived during the count.
+fn save_csv(output: Path, write: fn(fn([u8]) fails io.Error) fails io.Error) {
+  if log_file.is_at(output) { fail WouldOverwriteLog {} }
+  io.save_or_print(output, write)
+}
+
 fn run(command: Command, logs: Logs) {
   match command {
     :count(_, options) => count(logs, options)
@@ -216,6 +229,7 @@ fn main() -> u8 {
       schedule.BadSchedule(reason) => refuse("can't use the schedule: {reason}")
       WouldOverwrite(input) =>
         refuse(logs.about(input.path, "the output would overwrite the input"), exit_code: 2)
+      WouldOverwriteLog(_) => refuse("--csv would overwrite a heartbeat log", exit_code: 2)
       io.Error(reason) => {
         named = io.Error { ..reason, path: logs.name_of(reason.path) else reason.path }
         io.report(2, "audience: {named}")

@@ -28,3 +28,27 @@ expect_text err 'no such file or folder'
 
 expect_exit 0 "$PROGRAM" --help
 expect_text out usage
+
+# Looking for a log where --csv goes doesn't disturb a pipe, a device or standard output.
+"$PROGRAM" generate log -n 1000
+expect_exit 0 "$PROGRAM" count log --csv seconds.csv
+mkfifo pipe
+cat pipe > piped.csv &
+expect_exit 0 "$PROGRAM" count log --csv pipe
+wait
+cmp seconds.csv piped.csv
+expect_exit 0 "$PROGRAM" count log --csv /dev/null
+expect_exit 0 "$PROGRAM" count log --csv /dev/stdout
+expect_text out second,everywhere
+expect_exit 0 "$PROGRAM" count log --csv /dev/stderr
+cmp seconds.csv err
+expect_exit 0 "$PROGRAM" count log --csv /dev/fd/3 3> third.csv
+cmp seconds.csv third.csv
+
+# A log that arrives there during the count is kept. The schedule's pipe is opened part way through.
+{ cp log late; printf 'period,from,to\nA,0,1\n'; } > pipe &
+expect_exit 2 "$PROGRAM" ratings log pipe --csv late
+wait
+expect_text err overwrite
+test ! -s out
+cmp log late
