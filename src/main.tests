@@ -905,3 +905,18 @@ test "whatever fails, count --also saves the figures of all the logs or none" wi
     check_all_or_nothing("count main.log --also late.log --csv out")
   })
 }
+
+test "a zeroed block in an ignored cell is a bad line, in heartbeats or a schedule" with scenarios {
+  zeros = "\u{0}".repeat(20)
+  rows = "1,0,North,0,Firefox\n2,0,North,0,Fire{zeros}fox\n4,0,North,0,Firefox\n"
+  problem = "this row has a zero byte, so the file may be damaged"
+  with_tool(() => {
+    write_file("in.csv", "viewer,device,region,second,browser\n{rows}")
+    expect run_command("convert in.csv out") == refusal(1, "can't use the CSV: line 3: {problem}")
+
+    write_file("plan", "period,from,to,note\nMatch,0,10,\"first{zeros} half\"\nSpot,10,20,ad\n")
+    expect run_command("ratings log plan --csv out")
+      == refusal(1, "can't use the schedule: line 2: {problem}")
+    expect scenarios.read_file_bytes("out") is none
+  })
+}
