@@ -22,6 +22,7 @@ None.
 13. Every heartbeat of every log given is counted, or there are no figures.
 14. Without `--also`, every answer and its speed are as they were before there was that option.
 15. `--csv` never replaces a log.
+16. CSV with a zero byte in it never gives a log or a figure.
 
 ## Other rules
 - Silence is measured from one heartbeat's second to the next's. With a gap of 30, heartbeats at 0

@@ -229,6 +229,27 @@ test "CSV that's cut anywhere gives just its whole rows, or is refused" {
   }
 }
 
+test "CSV that's zeroed anywhere is refused, at the row where that begins" {
+  set_time_limit(120s)
+  (size, chunk_size) = (each(1, 18, 36), each(7, 60, 5000))
+  (titles, row) = each(
+    (header, "1234,5,North,6789\n"),
+    ("viewer,device,region,second,browser\n", "1,0,North,0,Opera\n"),
+    ("browser,viewer,device,region,second\r\n", "Edge,1,0,North,0\r\n"),
+    ("viewer,device,\"note\",region,second\n", "1,0,\"a\nb\",North,0\n"),
+  )
+
+  whole = concat([titles, row.repeat(8)])
+  for at in 0..whole.size - size {
+    var text = copy whole
+    text[at..at + size].fill(0)
+    line = if at < titles.size { 1 } else { 2 + (at - titles.size) / row.size * row.count("\n") }
+    expect complaint(text, chunk_size)
+      == "line {line}: this row has a zero byte, so the file may be damaged"
+    expect not io.exists("log")
+  }
+}
+
 test "a bad row is reported before a cut that comes after it" {
   text = "{header}1,0,A,0\n{each("1,64,A,0", "1,0,A", "1,0,a\"b,0")}\n1,0,A,0\n1,0,A,1"
   expect complaint(text, each(1, 5000)) == complaint("{text}\n")

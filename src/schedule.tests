@@ -101,6 +101,23 @@ test "a schedule that's cut within a line is refused" {
   }
 }
 
+test "a schedule that's zeroed anywhere is refused, at the row where that begins" {
+  size = each(1, 12, 24)
+  (titles, row) = each(
+    (header, "Match,10,20\n"),
+    ("note,period,from,to\r\n", "spot,A,0,1\r\n"),
+    ("period,from,to,\"note\"\n", "A,0,1,\"a\nb\"\n"),
+  )
+
+  whole = concat([titles, row.repeat(4)])
+  for at in 0..whole.size - size {
+    var text = copy whole
+    text[at..at + size].fill(0)
+    line = if at < titles.size { 1 } else { 2 + (at - titles.size) / row.size * row.count("\n") }
+    expect outcome(text) == "line {line}: this row has a zero byte, so the file may be damaged"
+  }
+}
+
 test "a row can take 1,048,576 bytes with its line ending, and no more" {
   set_time_limit(120s)
   text = "period,from,to,note\n{"A,0,1,".pad_end(1_048_575, 'x')}"
