@@ -50,6 +50,8 @@ None.
 - A last line with no ending is reported as cut short whatever it holds, even if it's the header or
   is inside a quoted cell. But one of over 1 MiB is reported as too long, since it isn't read to its
   end.
+- A zero byte is reported at the line where its row begins. A line that's cut short or over 1 MiB is
+  reported as that, even if it has zeros.
 - `convert` writes as it reads, so a disk that fills up may be reported before a bad row further on.
 - A region's name can't be blank or have control characters.
 - White space at either end of a name means any of Unicode's, such as a no-break space. Characters of

@@ -42,7 +42,8 @@ every command takes `--threads`. `generate --order 2` shuffles the same heartbea
     tmp/main count tmp/own.log
 
 The last line has to end in LF or CRLF, in a file or a pipe, or `convert` says that the file may be
-cut short and saves nothing. A cut exactly between rows can't be noticed.
+cut short and saves nothing. A cut exactly between rows can't be noticed. A header or row with a zero
+byte is a bad line, even if that's quoted or in an ignored column, since a zeroed block can hide rows.
 
 `convert` refuses a region whose name begins or ends with white space, or is `everywhere` or
 `second` in any mix of ASCII capitals, though an old log with such names still opens. In the header
@@ -258,6 +259,7 @@ For reading and converting:
 - The rest of reading CSV, whose heartbeats and errors are compared with a plain version's
   (src/plain_csv.tests). That includes refusing a last line that's cut off or a confusing name, and
   putting the regions in order, so that the order of the rows doesn't settle a tie.
+- That CSV with a zero byte never gives a log or a figure (src/csv_log.tests, src/schedule.tests).
 - That `convert` replaces a log whole or not at all.
 - The made-up data, and writing logs.
 

@@ -17,6 +17,11 @@ pub const cut_short_reason =
 // A longer line isn't read to its end, and is refused for its size.
 pub fn is_cut_short(line: [u8]) -> Bool { not line.ends_with("\n") and line.size <= max_row_size }
 
+pub const zeroed_reason = "this row has a zero byte, so the file may be damaged"
+
+// A block of zeros could hide whole rows inside one cell. A longer line is refused for its size.
+pub fn is_zeroed(line: [u8]) -> Bool { line.has(0) and line.size <= max_row_size }
+
 // Buffers a whole line, or enough to show that it's too long. Returns false if nothing is left.
 pub fn fill_line(edit input: io.Reader) -> Bool {
   var searched = 0

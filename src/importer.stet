@@ -1,7 +1,7 @@
 // Reads heartbeats from CSV that has the columns viewer, device, region and second, in any order.
 import csv
 import unicode
-import ./csv_input { csv_options, cut_short_reason }
+import ./csv_input { csv_options, cut_short_reason, zeroed_reason }
 import ./event { Event, RegionName }
 import ./heartbeat { Heartbeat, Region, max_devices, max_regions, max_seconds }
 import ./log_file { renumber }
@@ -55,7 +55,9 @@ pub fn Importer.add_lines(edit self, text: [u8]) {
     for line in block.split_inclusive('\n') {
       @lines += 1
       if csv_input.is_cut_short(line) { fail BadCsv.cut_short(@lines) }
-      @handle(@rows.add_line(line))
+      outcome = @rows.add_line(line)
+      if csv_input.is_zeroed(line) { fail @problem(zeroed_reason) }
+      @handle(outcome)
     }
   }
 }

@@ -10,6 +10,11 @@ pub fn read(text: [u8]) -> (Event, List<Heartbeat>) {
   var found = List<(Heartbeat, Text)>(), names = Set<Text>()
   for i, line in text.split_inclusive('\n').list() {
     if line.last() != '\n' and line.size <= 1_048_576 { fail BadCsv.cut_short(i + 1) }
+    if line.has(0) and line.size <= 1_048_576 {
+      first_line = i + 1 - rows.unfinished_lines().count(byte => byte == '\n')
+      fail BadCsv.bad_line(first_line, "this row has a zero byte, so the file may be damaged")
+    }
+
     match rows.add_line(line) {
       :row => {
         viewer = u32(number(rows, "viewer", 4_294_967_295))

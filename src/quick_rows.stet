@@ -187,7 +187,7 @@ pub fn QuickRows.read(edit self, block: [u8], edit encoded: List<u8>) -> Progres
   if found.cells != found.lines * stride or found.returns != found.lines * returns { return none }
 
   // Nothing else looks at what's in any other columns.
-  if @columns.count > 4 and (block.has('"') or block.utf8() is none) { return none }
+  if @columns.count > 4 and (block.has('"') or block.has(0) or block.utf8() is none) { return none }
 
   if not @cells.end_rows(found.lines, stride, returns == 1) { return none }
   @cells.read_numbers(found.cells)

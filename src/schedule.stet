@@ -2,7 +2,7 @@
 import csv
 import io
 import unicode
-import ./csv_input { csv_options, cut_short_reason }
+import ./csv_input { csv_options, cut_short_reason, zeroed_reason }
 import ./event { Length }
 import ./period { Interval, Period }
 import ./report { clock }
@@ -49,7 +49,9 @@ fn Reader.add_line(edit self, line: [u8]) {
   if csv_input.is_cut_short(line) { fail BadSchedule.bad_line(@line_count, cut_short_reason) }
 
   had_header = not @rows.names.is_empty()
-  @handle(@rows.add_line(line))
+  outcome = @rows.add_line(line)
+  if csv_input.is_zeroed(line) { fail @problem(zeroed_reason) }
+  @handle(outcome)
   if not had_header and not @rows.names.is_empty() { @check_header() }
 }
 
