@@ -920,3 +920,13 @@ test "a zeroed block in an ignored cell is a bad line, in heartbeats or a schedu
     expect scenarios.read_file_bytes("out") is none
   })
 }
+
+test "convert refuses a region that differs from another by a zero-width space" with scenarios {
+  rows = "1,0,North,0\n2,0,South\u{200d},0\n3,0,North\u{200b},0\n"
+  problem = "the region \"North\u{200b}\" begins or ends with the invisible character U+200B"
+  with_tool(() => {
+    write_file("in.csv", "viewer,device,region,second\n{rows}")
+    expect run_command("convert in.csv out") == refusal(1, "can't use the CSV: line 4: {problem}")
+    expect scenarios.read_file_bytes("out") is none
+  })
+}
