@@ -125,6 +125,22 @@ test "white space of any kind can be inside a region's name, but not at either e
   }
 }
 
+test "a character of no width can be inside a region's name, but only a joiner at either end" {
+  for mark in ["\u{200b}", "\u{2060}", "\u{feff}", "\u{200c}", "\u{200d}"] {
+    expect_kept("North{mark}East")
+    for name in ["{mark}North", "North{mark}", "North {mark}", "{mark}"] {
+      if mark is "\u{200c}" | "\u{200d}" { expect_kept(name) } else { expect_refused(name) }
+    }
+  }
+}
+
+test "a byte-order mark can begin the file, but not a region that begins a chunk" {
+  text = "\u{feff}region,viewer,device,second\n{"North,1,0,0\n".repeat(3)}"
+  expect imported(text).0.regions == ["North"]
+  expect complaint("{text}\u{feff}North,2,0,0\n", each(1..40))
+    == "line 5: the region \"\u{feff}North\" begins or ends with the invisible character U+FEFF"
+}
+
 test "a region can't be named for a column of --csv, in any mix of capitals" {
   set_time_limit(120s)
   title = each("second", "everywhere")

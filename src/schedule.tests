@@ -65,6 +65,19 @@ test "a name can't begin or end with white space" {
     == "line 2: the period \"{name}\" begins or ends with white space"
 }
 
+test "a character of no width can be inside a name, but only a joiner at either end" {
+  mark = each("\u{200b}", "\u{2060}", "\u{feff}", "\u{200c}", "\u{200d}")
+  expect outcome("{header}A{mark}B,0,1\n") == "A{mark}B [(0, 1)]"
+  for name in ["{mark}A", "A{mark}", "A {mark}", "{mark}"] {
+    found = outcome("{header}{name},0,1\n")
+    if mark is "\u{200c}" | "\u{200d}" {
+      expect found == "{name} [(0, 1)]"
+    } else {
+      expect found.starts_with("line 2: the period \"{name}\" begins or ends with the invisible ")
+    }
+  }
+}
+
 test "the header needs each column once" {
   rows = each("", "A,0,1,1\n")
   expect outcome("period,From,to,x\n{rows}") == "line 1: the header has no column named from"
