@@ -42,9 +42,10 @@ None.
 - Times are from the start of the event. A peak that's reached more than once is shown at its first.
 - Time watched is shown in minutes and seconds, and is never rounded.
 - A region's drop-offs don't overlap: the sharpest is taken first, and the earliest in a tie. Both ends
-  of one are within the event, so the end of the log isn't a drop-off.
-- `convert` lists the regions in byte order of their names, and ends the event at its last heartbeat.
-  It saves nothing if any row is bad or there are none.
+  of one are within the event, so the event's end isn't a drop-off. The fall after the last
+  heartbeat can be one, if the event goes on.
+- `convert` lists the regions in byte order of their names, and ends the event at its last heartbeat
+  unless it has `--seconds`. Either way, it saves nothing if any row is bad or there are none.
 - `convert` ignores other columns, even two with one name, though they too have to be valid CSV and
   UTF-8. It refuses a header that has viewer, device, region or second twice.
 - A last line with no ending is reported as cut short whatever it holds, even if it's the header or
@@ -54,8 +55,8 @@ None.
   reported as that, even if it has zeros.
 - `convert` writes as it reads, so a disk that fills up may be reported before a bad row further on.
 - A region's name can't be blank or have control characters.
-- White space at either end of a name means any of Unicode's, such as a no-break space. Characters of
-  no width aren't among them, since some scripts end words with one.
+- White space at either end of a name means any of Unicode's, such as a no-break space. Only a name's
+  first and last characters are looked at, for that and for invisible ones.
 - Regions called `=a` and `'=a` are both headed `'=a` in `--csv`.
 - Damage that also makes a log malformed is reported as that: it isn't a log, it's cut short, it has
   extra bytes, its header is invalid, or a heartbeat is outside the event.

@@ -41,14 +41,20 @@ every command takes `--threads`. `generate --order 2` shuffles the same heartbea
     tmp/main convert tmp/own.csv tmp/own.log
     tmp/main count tmp/own.log
 
+The event ends at its last heartbeat, unless `convert --seconds N` gives its length, from 1 to
+262,144. Then a row whose second is N or more is a bad line. The seconds after the last heartbeat
+have no audience, and are part of the event in the chart, the drop-offs, `--csv` and `ratings`.
+
 The last line has to end in LF or CRLF, in a file or a pipe, or `convert` says that the file may be
 cut short and saves nothing. A cut exactly between rows can't be noticed. A header or row with a zero
 byte is a bad line, even if that's quoted or in an ignored column, since a zeroed block can hide rows.
 
-`convert` refuses a region whose name begins or ends with white space, or is `everywhere` or
-`second` in any mix of ASCII capitals, though an old log with such names still opens. In the header
-of `--csv`, a name that begins with `=`, `+`, `-` or `@` gets an apostrophe before it, so that no
-spreadsheet runs it.
+`convert` refuses a region whose name begins or ends with white space or the invisible U+200B,
+U+2060 or U+FEFF, or is `everywhere` or `second` in any mix of ASCII capitals, though a saved log
+with such names still opens. The joiners U+200C and U+200D are allowed, and so is a byte-order mark
+at the start of a file. **Other names that look alike are still different names,** such as `North`
+with a Latin or a Cyrillic `o`. In the header of `--csv`, a name that begins with `=`, `+`, `-` or
+`@` gets an apostrophe before it, so that no spreadsheet runs it.
 
 A row of CSV can take up to 1 MiB (1,048,576 bytes), counting its line ending and any ignored
 columns. `convert` refuses a longer one, so that a line or a quote that never ends can't fill the
@@ -113,7 +119,8 @@ numbers, and an apostrophe before any name that could run as a formula.
 A schedule is read as `convert` reads CSV, and has 1 to 10,000 rows. A time is whole seconds or
 H:MM:SS. A row includes `from` and excludes `to`, which can't be after the event's end. Rows with the
 same name make one period, in which each second counts once, and different periods may overlap. A
-name can't be blank, have control characters, or begin or end with white space.
+name can't be blank, have control characters, or begin or end with white space, U+200B, U+2060 or
+U+FEFF.
 
 ## How it counts
 - A **session** is one device's heartbeats, each at most the gap after the one before. It covers the

@@ -1,6 +1,7 @@
 // The rules that every CSV input is read by, whatever its columns.
 import csv
 import io
+import unicode
 
 // It's in bytes, and includes the line ending.
 pub const max_row_size = 1 << 20
@@ -21,6 +22,19 @@ pub const zeroed_reason = "this row has a zero byte, so the file may be damaged"
 
 // A block of zeros could hide whole rows inside one cell. A longer line is refused for its size.
 pub fn is_zeroed(line: [u8]) -> Bool { line.has(0) and line.size <= max_row_size }
+
+// The joiners U+200C and U+200D aren't here, since some scripts end words with one.
+const invisible = [("\u{200b}", "U+200B"), ("\u{2060}", "U+2060"), ("\u{feff}", "U+FEFF")]
+
+// Describes what a name begins or ends with, if nobody could see that it's there.
+pub fn unseen_end(name: Str) -> Text? {
+  if unicode.trim(name) != name { return "white space" }
+  for (mark, code) in invisible {
+    if name.starts_with(mark) or name.ends_with(mark) { return "the invisible character {code}" }
+  }
+
+  none
+}
 
 // Buffers a whole line, or enough to show that it's too long. Returns false if nothing is left.
 pub fn fill_line(edit input: io.Reader) -> Bool {

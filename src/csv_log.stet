@@ -7,18 +7,20 @@ import cores
 import io
 import ./csv_input { fill_line, max_row_size }
 import ./drafts
+import ./event { Length }
 import ./importer { Importer, first_lines }
 import ./log_file { Growing }
 
 const default_chunk_size = 1 << 20
 const usual_line_size = 256
 
-pub fn convert(csv: Path, log: Path, chunk_size: Size = default_chunk_size) {
+// With no `length`, the event ends at its last heartbeat.
+pub fn convert(csv: Path, log: Path, length: Length?, chunk_size: Size = default_chunk_size) {
   require chunk_size > 0
 
   file = io.open(csv)
   is_saved = drafts.save(log, draft => {
-    var output = drafts.syncing(draft, () => read(file, chunk_size, draft))
+    var output = drafts.syncing(draft, () => read(file, length, chunk_size, draft))
     numbers = output.importer.sort_regions()
     growing = output.growing else panic("there were rows")
     growing.finish(draft, output.importer.event(), numbers)
@@ -26,7 +28,7 @@ pub fn convert(csv: Path, log: Path, chunk_size: Size = default_chunk_size) {
 
   // Without a draft it's all held in memory, and an ordinary save does it or says why it can't.
   if not is_saved {
-    var output = read(file, chunk_size, none)
+    var output = read(file, length, chunk_size, none)
     _ = output.importer.sort_regions()
     log_file.save_encoded(log, output.importer.event(), output.importer.encoded)
   }
@@ -49,12 +51,12 @@ fn Output.flush(edit self, draft: read io.File?) {
   }
 }
 
-fn read(file: io.File, chunk_size: Size, draft: read io.File?) -> Output {
-  csv_input.unless_changed(file, () => read_rows(file, chunk_size, draft))
+fn read(file: io.File, length: Length?, chunk_size: Size, draft: read io.File?) -> Output {
+  csv_input.unless_changed(file, () => read_rows(file, length, chunk_size, draft))
 }
 
-fn read_rows(file: io.File, chunk_size: Size, draft: read io.File?) -> Output {
-  var input = file.reader(), output = Output { importer: Importer.new() }
+fn read_rows(file: io.File, length: Length?, chunk_size: Size, draft: read io.File?) -> Output {
+  var input = file.reader(), output = Output { importer: Importer.new(length) }
 
   // The start of a file is read in order, to learn the columns and regions. So is all of a pipe.
   while not (output.importer.has_rows() and input.size() is not none) and fill_line(edit input) {

@@ -10,9 +10,9 @@ with Fs, Disk, FileInfo, FileControl = FakeDisk.new()
 
 const header = "viewer,device,region,second\n"
 
-fn imported(text: [u8], chunk_size: Size = 7) -> (Event, List<Heartbeat>) {
+fn imported(text: [u8], chunk_size: Size = 7, length: Length? = none) -> (Event, List<Heartbeat>) {
   io.save("csv", text)
-  convert("csv", "log", chunk_size)
+  convert("csv", "log", length, chunk_size)
   log = log_file.load(
     ["log"],
     1,
@@ -22,8 +22,8 @@ fn imported(text: [u8], chunk_size: Size = 7) -> (Event, List<Heartbeat>) {
   (log.joint.event, log.parts.flatten().map(word => Heartbeat.of(word)))
 }
 
-fn complaint(text: [u8], chunk_size: Size = 7) -> Text {
-  _ = imported(text, chunk_size) catch BadCsv(problem) { return problem.text() }
+fn complaint(text: [u8], chunk_size: Size = 7, length: Length? = none) -> Text {
+  _ = imported(text, chunk_size, length) catch BadCsv(problem) { return problem.text() }
   "it was accepted"
 }
 
@@ -128,7 +128,8 @@ test "white space of any kind can be inside a region's name, but not at either e
 test "a character of no width can be inside a region's name, but only a joiner at either end" {
   for mark in ["\u{200b}", "\u{2060}", "\u{feff}", "\u{200c}", "\u{200d}"] {
     expect_kept("North{mark}East")
-    for name in ["{mark}North", "North{mark}", "North {mark}", "{mark}"] {
+    expect complaint("{header}1,0,{mark},0\n").starts_with("line 2: the region is blank ")
+    for name in ["{mark}North", "North{mark}", "North {mark}"] {
       if mark is "\u{200c}" | "\u{200d}" { expect_kept(name) } else { expect_refused(name) }
     }
   }
@@ -308,6 +309,8 @@ const odd_cells: List<Text> = [
   "\u{feff}1",
   " A",
   "A\u{a0}",
+  "A\u{200b}",
+  "A\u{200d}",
   "\"A \"",
   "Second",
   "everywhere",
@@ -359,13 +362,13 @@ fn any_csv(seed: Int) -> List<u8> {
   text
 }
 
-fn expect_as_plain(text: [u8], chunk_size: Size) {
-  expected = plain_csv.read(text) catch problem {
-    expect complaint(text, chunk_size) == problem.text()
+fn expect_as_plain(text: [u8], chunk_size: Size, length: Length? = none) {
+  expected = plain_csv.read(text, length) catch problem {
+    expect complaint(text, chunk_size, length) == problem.text()
     return
   }
 
-  expect imported(text, chunk_size) == expected
+  expect imported(text, chunk_size, length) == expected
 }
 
 test "any CSV is read or refused as the plain version does it" (seed: Int) {
@@ -385,4 +388,21 @@ test "an odd cell among usual rows is read or refused as the plain version does 
       }
     }
   }
+}
+
+test "with a length, any CSV is read or refused as the plain version does it" (seed: Int) {
+  set_time_limit(120s)
+  for length in [1, 60_000, 200_000, 262_144] { expect_as_plain(any_csv(seed), 100, length) }
+}
+
+test "a row can be in the event's last second but not after it, wherever the row is" {
+  (before, chunk_size) = (each(0, 1, 5, 300), each(7, 100, 5000))
+  text = "{header}{"1,0,A,0\n".repeat(before)}2,0,A,59\n{"1,0,A,0\n".repeat(5)}"
+  for length in [60, 61] {
+    (event, beats) = imported(text, chunk_size, length)
+    expect event.seconds == length and beats == imported(text, chunk_size).1
+  }
+
+  expect complaint(text, chunk_size, length: 59)
+    == "line {before + 2}: the second has to be a whole number from 0 to 58"
 }

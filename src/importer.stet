@@ -1,8 +1,7 @@
 // Reads heartbeats from CSV that has the columns viewer, device, region and second, in any order.
 import csv
-import unicode
 import ./csv_input { csv_options, cut_short_reason, zeroed_reason }
-import ./event { Event, RegionName }
+import ./event { Event, Length, RegionName }
 import ./heartbeat { Heartbeat, Region, max_devices, max_regions, max_seconds }
 import ./log_file { renumber }
 import ./quick_rows { QuickRows, max_block_size }
@@ -25,6 +24,7 @@ pub BadCsv is Shown {
 // Regions are numbered in order of appearance, until they're sorted. `rows` is the general reader,
 // and `quick` takes what rows it can once there's been one.
 pub type Importer {
+  length: Length?,  // This is the event's, if it was given.
   rows: csv.LineReader = csv.named_line_reader_with(csv_options),
   quick: QuickRows? = none,
   lines: Size = 0,
@@ -34,9 +34,11 @@ pub type Importer {
   pub encoded: List<u8> = [],  // These are the heartbeats, as a log holds them.
 }
 
-pub fn Importer.new() -> Importer { Importer {} }
+pub fn Importer.new(length: Length?) -> Importer { Importer { length } }
 
 pub fn Importer.has_rows(self) -> Bool { not @regions.is_empty() }
+
+fn Importer.most_seconds(self) -> Length { @length else max_seconds }
 
 // Returns as many whole lines as fit in `most` bytes, or else one line.
 pub fn first_lines(text: [u8], most: Size) -> [u8] {
@@ -65,7 +67,13 @@ pub fn Importer.add_lines(edit self, text: [u8]) {
 fn Importer.add_quickly(edit self, block: [u8]) -> Bool {
   if @rows.is_mid_row() { return false }
   edit quick = @quick else return false
+  start = @encoded.size
   done = quick.read(block, edit @encoded) else return false
+  if done.seconds > @most_seconds() {
+    @encoded.truncate(start)
+    return false
+  }
+
   @lines += done.rows
   @lines_unseen += done.rows
   @seconds = max(@seconds, done.seconds)
@@ -73,14 +81,14 @@ fn Importer.add_quickly(edit self, block: [u8]) -> Bool {
 }
 
 // What another thread needs, to read lines from further on.
-pub type Template { header: Text, regions: Map<Text, Region>, quick: QuickRows? }
+pub type Template { header: Text, length: Length?, regions: Map<Text, Region>, quick: QuickRows? }
 
 pub fn Importer.template(self) -> Template {
   require @has_rows()
 
   // The other columns are only counted, so they can go without names.
   header = @rows.names.map(name => if field_names.has(name) { name[..] } else { "" }).join(",")
-  Template { header, regions: @regions, quick: @quick }
+  Template { header, length: @length, regions: @regions, quick: @quick }
 }
 
 // Some lines that were read apart from the rest. They have their own numbers for any new regions.
@@ -89,7 +97,7 @@ pub type Chunk { lines: Size, regions: List<Text>, seconds: Size, encoded: List<
 // Reads lines, supposing that they don't begin inside a quoted cell. Returns none if they end
 // inside one, or anything is wrong with them.
 pub fn Template.read(self, text: [u8]) -> Chunk? {
-  var importer = Importer { regions: @regions, quick: @quick }
+  var importer = Importer { length: @length, regions: @regions, quick: @quick }
   if importer.rows.add_line(@header) is not :need_input { return none }
   importer.encoded.reserve(text.size / 2)
   importer.add_lines(text) catch BadCsv(_) { return none }
@@ -122,9 +130,9 @@ pub fn Importer.finish(edit self) {
   if not @has_rows() { fail BadCsv.no_heartbeats }
 }
 
-// The event so far, which lasts until its last heartbeat. There has to have been one.
+// The event so far. There has to have been a heartbeat.
 pub fn Importer.event(self) -> Event {
-  Event { seconds: @seconds, regions: @regions.keys().map(name => RegionName(name)) }
+  Event { seconds: @length else @seconds, regions: @regions.keys().map(name => RegionName(name)) }
 }
 
 // Numbers the regions by name, since their order settles ties, and the order of the rows mustn't.
@@ -150,7 +158,7 @@ fn Importer.add_row(edit self) {
   beat = Heartbeat {
     viewer: u32(@number("viewer", u32.max_value())),
     device: @number("device", max_devices - 1),
-    second: @number("second", max_seconds - 1),
+    second: @number("second", @most_seconds() - 1),
     region: @region(),
   }
 
@@ -172,8 +180,8 @@ fn Importer.region(edit self) -> Region {
   }
 
   // These aren't part of RegionName, since an old log may have such names.
-  if unicode.trim(name) != name {
-    fail @problem("the region \"{name}\" begins or ends with white space")
+  if csv_input.unseen_end(name) is some(unseen) {
+    fail @problem("the region \"{name}\" begins or ends with {unseen}")
   }
 
   if report.csv_titles.has(name.lower_ascii()) {

@@ -5,7 +5,7 @@ import io
 import system
 import ./championship { Championship, Heartbeats }
 import ./csv_log
-import ./event { Allowed, Event }
+import ./event { Allowed, Event, Length }
 import ./figures { Window }
 import ./heartbeat { Viewer, Word, max_regions, viewer_of }
 import ./importer
@@ -35,7 +35,8 @@ type Command =
   | ratings(log: cli.File, schedule: cli.File, Rate)  // rate each period in CSV of period, from, to
   | sessions(log: cli.File, viewer: Viewer, History)  // show how one viewer is counted
   | generate(log: cli.File, MadeUp)  // save a made-up championship final as a log
-  | convert(csv: cli.File, log: cli.File)  // save CSV of viewer, device, region and second as a log
+  // save CSV of viewer, device, region and second as a log
+  | convert(csv: cli.File, log: cli.File, Convert)
 
 data Count {
   gap: Gap = default_gap,  // the longest silence within a session
@@ -79,6 +80,12 @@ data MadeUp {
 
 MadeUp is cli.Cli { heartbeats as "-n --heartbeats N" }
 
+data Convert {
+  seconds: Length?,  // how long the event lasts, if it doesn't end at its last heartbeat
+}
+
+Convert is cli.Cli { seconds as "--seconds N" }
+
 // The logs that a command counts together.
 type Logs { given: List<cli.File> }
 
@@ -87,7 +94,7 @@ fn Command.logs(self) -> Logs {
     :count(log, options) => [log] + options.also
     :ratings(log, _, options) => [log] + options.also
     :sessions(log, _, options) => [log] + options.also
-    :generate(_, _) | :convert(_, _) => []
+    :generate(_, _) | :convert(_, _, _) => []
   }
 
   Logs { given }
@@ -111,9 +118,9 @@ fn generate(log: Path, options: MadeUp) {
   log_file.save(log, championship.the_final, options.heartbeats, block => crowd.words_in(block))
 }
 
-fn convert(csv: Path, log: Path) {
+fn convert(csv: Path, log: Path, options: Convert) {
   protect_inputs([csv], log)
-  csv_log.convert(csv, log)
+  csv_log.convert(csv, log, options.seconds)
 }
 
 // Reads the logs on all cores, and warns of each that can't be checked for damage.
@@ -211,7 +218,7 @@ fn run(command: Command, logs: Logs) {
     :ratings(_, schedule_file, options) => rate(logs, schedule_file.path(), options)
     :sessions(_, viewer, options) => show_sessions(logs, viewer, options.gap)
     :generate(log, options) => generate(log.path(), options)
-    :convert(csv, log) => convert(csv.path(), log.path())
+    :convert(csv, log, options) => convert(csv.path(), log.path(), options)
   }
 }
 

@@ -930,3 +930,81 @@ test "convert refuses a region that differs from another by a zero-width space" 
     expect scenarios.read_file_bytes("out") is none
   })
 }
+
+test "a saved log still opens if its regions have invisible ends" with scenarios {
+  event = Event { seconds: 1, regions: ["North", "North\u{200b}", "\u{feff}North", "A\u{2060}"] }
+  with_tool(() => {
+    log_file.save_encoded("saved", event, [])
+    expect run_command("count saved --csv out").exit_code == 0
+    expect scenarios.read_file("out")
+      == "second,everywhere,North,North\u{200b},\"\u{feff}North\",A\u{2060}\n0,0,0,0,0,0\n"
+  })
+}
+
+// The event lasts a minute, and its last heartbeat is half way through.
+fn with_quiet_ending(scene: fn()) {
+  with_tool(() => {
+    write_file("own.csv", "viewer,device,region,second\n1,0,North,0\n1,0,North,30\n")
+    expect run_command("convert own.csv a.log --seconds 60") == CommandResult {}
+    scene()
+  })
+}
+
+test "with --seconds, an event can be rated to its real end" with scenarios {
+  expected = """
+    Reach needs 1 s (allowed gap: 30 s)
+
+    Whole (1 min 00 s)
+    Region      Reach  Throughout  Average  Peak       At     Watched
+    Everywhere      2           0     0.68     2  0:00:10  0 min 41 s
+    North           1           0     0.52     1  0:00:00  0 min 31 s
+    South           1           0     0.17     1  0:00:10  0 min 10 s
+
+    Credits (0 min 20 s)
+    Region      Reach  Throughout  Average  Peak       At     Watched
+    Everywhere      0           0     0.00     0  0:00:40  0 min 00 s
+    North           0           0     0.00     0  0:00:40  0 min 00 s
+    South           0           0     0.00     0  0:00:40  0 min 00 s
+
+    """
+  with_quiet_ending(() => {
+    save_log("b", "2,0,South,10 2,0,South,19")
+    write_file("plan", "period,from,to\nWhole,0,60\nCredits,40,60\n")
+    expect run_command("ratings a.log plan --also b.log") == CommandResult { stdout: expected }
+  })
+}
+
+test "the seconds after the last heartbeat are in the chart, drop-offs and --csv" with scenarios {
+  rows = List.filled_by(60, second => "{second},{Int(second <= 30)},{Int(second <= 30)}\n")
+  with_quiet_ending(() => {
+    printed = run_command("count a.log --window 1 --csv out").stdout
+    expect printed.contains(" 0:00:59\n")
+    expect printed.ends_with("0:00:30  0:00:31       1      0     1\n")
+    expect scenarios.read_file("out") == "second,everywhere,North\n{rows.join("")}"
+  })
+}
+
+test "--seconds is from 1 to 262,144, and has to be after every row" with scenarios {
+  problem = "line 3: the second has to be a whole number from 0 to 29"
+  with_quiet_ending(() => {
+    expect run_command("convert own.csv out --seconds 30")
+      == refusal(1, "can't use the CSV: {problem}")
+    for value in ["0", "-1", "262145", "1.5", "0:01:00", "99999999999999999999"] {
+      expect run_command("convert own.csv out --seconds {value}").exit_code == 2
+    }
+
+    expect scenarios.read_file_bytes("out") is none
+    write_file("one.csv", "viewer,device,region,second\n1,0,North,0\n")
+    for value in [1, 262_144] {
+      expect run_command("convert one.csv out --seconds {value}") == CommandResult {}
+    }
+  })
+}
+
+test "--seconds gives the same log through a link" with scenarios {
+  with_quiet_ending(() => {
+    file_details.make_symlink("out", "link")
+    expect run_command("convert own.csv link --seconds 60") == CommandResult {}
+    expect scenarios.read_file_bytes("out") == scenarios.read_file_bytes("a.log")
+  })
+}

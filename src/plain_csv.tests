@@ -4,7 +4,7 @@ import ./event { Event, RegionName }
 import ./heartbeat { Heartbeat }
 import ./importer { BadCsv }
 
-pub fn read(text: [u8]) -> (Event, List<Heartbeat>) {
+pub fn read(text: [u8], length: Int?) -> (Event, List<Heartbeat>) {
   options = csv.Options { header_rules: csv.HeaderRules { duplicate_names: :last } }
   var rows = csv.named_line_reader_with(options)
   var found = List<(Heartbeat, Text)>(), names = Set<Text>()
@@ -18,7 +18,8 @@ pub fn read(text: [u8]) -> (Event, List<Heartbeat>) {
     match rows.add_line(line) {
       :row => {
         viewer = u32(number(rows, "viewer", 4_294_967_295))
-        (device, second) = (number(rows, "device", 63), number(rows, "second", 262_143))
+        device = number(rows, "device", 63)
+        second = number(rows, "second", (length else 262_144) - 1)
         name = cell(rows, "region")
         if RegionName.of(name) is none {
           fail BadCsv.bad_line(rows.line, "the region is blank or has a control character")
@@ -46,13 +47,19 @@ pub fn read(text: [u8]) -> (Event, List<Heartbeat>) {
   sorted = names.keys().sorted()
   beats =
     found.map(((beat, name)) => Heartbeat { ..beat, region: sorted.count(each => each < name) })
-  (Event { seconds: last + 1, regions: sorted.map(name => RegionName(name)) }, beats)
+  (Event { seconds: length else (last + 1), regions: sorted.map(name => RegionName(name)) }, beats)
 }
 
 fn confusion(name: Str) -> Text? {
   chars = name.char_list()
   if chars[0].is_space() or chars[chars.size - 1].is_space() {
     return "begins or ends with white space"
+  }
+
+  for code in [0x200b, 0x2060, 0xfeff] {
+    if Int(chars[0]) == code or Int(chars[chars.size - 1]) == code {
+      return "begins or ends with the invisible character U+{code.hex(4).upper_ascii()}"
+    }
   }
 
   if name.equals_no_case_ascii("everywhere") or name.equals_no_case_ascii("second") {

@@ -1,7 +1,6 @@
 // Reads periods from CSV that has the columns period, from and to, in any order.
 import csv
 import io
-import unicode
 import ./csv_input { csv_options, cut_short_reason, zeroed_reason }
 import ./event { Length }
 import ./period { Interval, Period }
@@ -102,8 +101,8 @@ fn Reader.name(self) -> Text {
     fail @problem("the period is blank or has a control character")
   }
 
-  if unicode.trim(name) != name {
-    fail @problem("the period \"{name}\" begins or ends with white space")
+  if csv_input.unseen_end(name) is some(unseen) {
+    fail @problem("the period \"{name}\" begins or ends with {unseen}")
   }
 
   name

@@ -68,7 +68,8 @@ test "a name can't begin or end with white space" {
 test "a character of no width can be inside a name, but only a joiner at either end" {
   mark = each("\u{200b}", "\u{2060}", "\u{feff}", "\u{200c}", "\u{200d}")
   expect outcome("{header}A{mark}B,0,1\n") == "A{mark}B [(0, 1)]"
-  for name in ["{mark}A", "A{mark}", "A {mark}", "{mark}"] {
+  expect outcome("{header}{mark},0,1\n") == "line 2: the period is blank or has a control character"
+  for name in ["{mark}A", "A{mark}", "A {mark}"] {
     found = outcome("{header}{name},0,1\n")
     if mark is "\u{200c}" | "\u{200d}" {
       expect found == "{name} [(0, 1)]"
