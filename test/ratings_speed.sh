@@ -28,3 +28,13 @@ count_took=$took
 expect_quick '--gap 10' \
   'for (c = 0; c < 500; c++) for (s = c % 18 * 30; s < 10800; s += 540) row(c, s, s + 30)'
 expect_quick '--gap 0' 'for (s = 0; s < 10000; s++) row(s, s, s + 60)'
+
+# The most rows that there can be, at random times, short or long, in few periods or many.
+for options in '--gap 0 --least 20' '--gap 10' '--gap 30 --least 300'; do
+  for periods in 10 500 5000 10000; do
+    for longest in 60 10000; do
+      expect_quick "$options" "for (i = 0; i < 10000; i++) {
+        size = 1 + below($longest); s = below(10800 - size); row(i % $periods, s, s + size) }"
+    done
+  done
+done
