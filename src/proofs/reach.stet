@@ -31,7 +31,7 @@ spec fn seen(rows: [Interval], stretches: [Span]) -> Int {
   stretches.sum(span => time_in(rows, span))
 }
 
-spec fn seen_in(rows: [Interval], stretches: [Span], region: Int) -> Int {
+pub spec fn seen_in(rows: [Interval], stretches: [Span], region: Int) -> Int {
   opaque
 
   claim if stretches.size == 0 { result == 0 }
@@ -46,7 +46,7 @@ spec fn is_home(rows: [Interval], stretches: [Span], region: Int) -> Bool {
   }
 }
 
-spec fn is_in(stretches: [Span], region: Int, second: Int) -> Bool {
+pub spec fn is_in(stretches: [Span], region: Int, second: Int) -> Bool {
   any span in stretches { span.region == region and span.first <= second <= span.last }
 }
 
