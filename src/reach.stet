@@ -3,8 +3,13 @@
 // Someone who neither starts nor stops within a period's extent sees all of it in one region, or
 // none of it, so the audience of its first second already counts them rightly. Each figure is that
 // audience plus a correction, for just the viewers who do start or stop.
+//
+// That's worked out one period at a time, unless the viewer starts and stops in so many that it's
+// quicker to put them through a meter (src/metered.stet). Either way gives the same correction.
+import masks
 import ./event { Length }
 import ./heartbeat { Region, Word, max_regions, max_seconds }
+import ./meter { Edges, Lanes, Meter, Track, lanes }
 import ./period { Interval, Period, includes, seconds_until }
 import ./rules {
   all_of_it, have_no_viewer_in_common, is_enough, is_one_viewer, is_watching, is_watching_in,
@@ -12,7 +17,7 @@ import ./rules {
 }
 import ./sessions { Span, account_for, are_apart }
 
-part proofs/reach
+part metered, proofs/reach, proofs/metered
 
 const slot_count = 256
 
@@ -42,7 +47,10 @@ pub type Plan {
   slot_size: Size,
   by_slot: List<List<Size>>,
   next_start: List<Size>,
+  edges: Edges,
+  meter_cost: Size,
 } where slot_size > 0
+  claim @edges.periods == @periods
   claim every slot, numbers in @by_slot { lists(numbers, @periods, slot * @slot_size, @slot_size) }
   claim every second, next in @next_start { none_start(@periods, second, next) }
 
@@ -52,7 +60,9 @@ pub fn Plan.new(take periods: List<Period>, least: Least, seconds: Length) -> Pl
   slot_size = seconds / slot_count + 1
   by_slot = List.filled_by(slot_count, slot => meeting(periods, slot * slot_size, slot_size))
   next_start = next_starts(periods, seconds)
-  Plan { periods, least, slot_size, by_slot, next_start }
+  edges = Edges.new(periods, seconds)
+  meter_cost = cost_of_meter(periods, edges)
+  Plan { periods, least, slot_size, by_slot, next_start, edges, meter_cost }
 }
 
 // `found[period][region]` is what the rules give for this log.
@@ -102,30 +112,42 @@ fn meeting(periods: [Period], from: Size, size: Size) -> List<Size> {
   numbers
 }
 
-// `by_period[period][region]` is what to add to the audience of the period's first second.
+// `by_period[period][region]` is what to add to the audience of the period's first second, apart
+// from the viewers who are still `waiting` in that region's batch.
 pub type Corrections {
   pub readonly plan: Frozen<Plan>,
   pub readonly regions: Size,
   by_period: List<List<Reached>>,
+  waiting: List<Batch>,
+  meter: Meter = Meter.new(),
   in_region: List<Int>,  // This is scratch space for one viewer, and is left all zeros.
 }
   claim @by_period.size == @plan.periods.size, every row in @by_period { row.size == @regions }
+  claim @waiting.size == @regions, every region, batch in @waiting { batch.region == region }
   claim every seconds in @in_region { seconds == 0 }
 
 // They're the right ones for this log.
 pub spec fn Corrections.are_for(self, log: [Word], gap: Int) -> Bool {
   opaque
   every number, period in @plan.periods {
-    corrects(@by_period[number], log, gap, period, @plan.least)
+    corrects(@by_period[number], @waiting, log, gap, period, @plan.least)
   }
 }
 
-spec fn corrects(row: [Reached], log: [Word], gap: Int, period: Period, least: Int) -> Bool {
+spec fn corrects(
+  row: [Reached],
+  waiting: [Batch],
+  log: [Word],
+  gap: Int,
+  period: Period,
+  least: Int,
+) -> Bool {
   opaque
   every region, reached in row {
     at_start = total(log, gap, :audience_in(region, period.extent.from))
-    at_start + reached.reach == total(log, gap, :reach_in(region, period.intervals, least))
-      and at_start + reached.throughout
+    at_start + reached.reach + owed_in(waiting, region, period, least)
+        == total(log, gap, :reach_in(region, period.intervals, least))
+      and at_start + reached.throughout + owed_in(waiting, region, period, all_of_it)
         == total(log, gap, :reach_in(region, period.intervals, all_of_it))
   }
 }
@@ -135,15 +157,26 @@ pub fn Corrections.new(plan: Frozen<Plan>, regions: Size) -> Corrections {
   claim every gap: Int { result.are_for([], gap) } by { result.start_right(gap) }
 
   by_period = List.filled(plan.periods.size, List.filled(regions, Reached {}))
-  Corrections { plan, regions, by_period, in_region: List.filled(regions, 0) }
+  waiting = List.filled_by(regions, region => Batch { region })
+  Corrections { plan, regions, by_period, waiting, in_region: List.filled(regions, 0) }
 }
 
 // Takes all of a viewer's stretches. It's inline so that `count`, with no periods, makes no call.
 pub inline fn Corrections.add_viewer(edit self, stretches: [Span]) {
   proved require are_apart(stretches)
-  claim @took_in(old self, stretches, 0, max_seconds)
+  claim @gained(old self, stretches)
 
-  if not @plan.periods.is_empty() { @add_changes(stretches) }
+  if not @plan.periods.is_empty() { @add_quickest_way(stretches) }
+}
+
+fn Corrections.add_quickest_way(edit self, stretches: [Span]) {
+  proved require are_apart(stretches)
+  claim @gained(old self, stretches)
+
+  if not @plan.is_worth_metering(stretches, viewers: lanes) { return @add_changes(stretches) }
+
+  regions = regions_of(stretches)
+  if regions.size == 1 { @add_to_batch(stretches, regions[0]) } else { @add_changes(stretches) }
 }
 
 // Rates each period at the viewer's first start or stop within it.
@@ -288,6 +321,7 @@ pub fn Corrections.add(edit self, other: Corrections) {
   claim @are_sums_of(old self, other)
 
   for number, edit row in @by_period { add_row(edit row, other.by_period[number]) }
+  add_batches(edit @by_period, @plan, edit @meter, other.waiting)
 }
 
 fn add_row(edit row: [Reached], more: [Reached]) {
@@ -298,9 +332,10 @@ fn add_row(edit row: [Reached], more: [Reached]) {
 }
 
 // Returns the figures of each period in each region, given each region's audience in each second.
-pub fn Corrections.applied_to(self, by_region: [List<Int>]) -> List<List<Reached>> {
+pub fn Corrections.applied_to(take self, by_region: [List<Int>]) -> List<List<Reached>> {
   claim @give(result, by_region)
 
+  add_batches(edit @by_period, @plan, edit @meter, @waiting)
   List.filled_by(@by_period.size, number => List.filled_by(@regions, region => {
     at_start = by_region[region][@plan.periods[number].extent.from]
     Reached { reach, throughout } = @by_period[number][region]

@@ -92,3 +92,32 @@ test "the last second of the longest event can be rated" {
   expect swept(lasting(max_seconds), [beat], 30, schedule, 1).map(regions => regions[0])
     == [Reached { reach: 1, throughout: 0 }, Reached { reach: 1, throughout: 1 }]
 }
+
+// Some viewers are heard once or twice, and the rest start and stop all the time.
+test "matches the plain version, however many viewers share a meter or are left waiting" {
+  set_time_limit(120s)
+  (viewers, threads) = each((1, 1), (20, 1), (90, 1), (90, 3))
+  (gap, least) = each((0, 1), (2, 5))
+  var rng = random.new(viewers + gap), beats = List<Heartbeat>()
+  for viewer in 0..viewers {
+    region = min(rng.below(5), 2)
+    for _ in 0..if viewer % 5 == 4 { 2 } else { 12 } {
+      beats.push(Heartbeat { viewer: u32(viewer), device: 0, second: rng.below(40), region })
+    }
+  }
+
+  schedule = List.filled_by(12, _ => random_rows(40, edit rng))
+  expect swept(lasting(40), beats, gap, schedule, least, threads)
+    == schedule.map(rows => model.reached(lasting(40), beats, gap, rows, least))
+}
+
+test "a batch doesn't wait for more viewers once it has its share of the stretches" {
+  plan = Plan.new([Period.new("A", [Interval { from: 1, to: 6000 }])], 1, 6000)
+  stretches = List.filled_by(3000, i => Span { first: 2 * i, last: 2 * i, region: 7 })
+  var corrections = Corrections.new(Frozen.of(plan), max_regions)
+  for added in 1..=5 {
+    corrections.add_viewer(stretches)
+    expect corrections.waiting[7].tracks.size == added % 2
+    expect corrections.by_period[0][7] == Reached { reach: added - added % 2 }
+  }
+}

@@ -213,8 +213,9 @@ pub fn Tally.into_audience(take self, heartbeats: Int, duplicates: Int) -> Audie
     column_sum(by_region, second, region => total(counted, gap, :audience_in(region, second)))
   }
 
+  spec applied = corrections
   by_period = corrections.applied_to(by_region)
-  proof corrections.give_exactly(by_period, by_region, counted, gap)
+  proof applied.give_exactly(by_period, by_region, counted, gap)
   Audience { counts, by_region, everywhere, by_period }
 }
 

@@ -93,6 +93,32 @@ pub spec fn Corrections.took_in(
   }
 }
 
+// These two are the whole corrections, with those of the viewers who are waiting.
+spec fn Corrections.reach(self, number: Int, region: Int) -> Int {
+  require 0 <= number < @by_period.size, 0 <= region < @regions
+
+  @by_period[number][region].reach + owed_in(@waiting, region, @plan.periods[number], @plan.least)
+}
+
+spec fn Corrections.throughout(self, number: Int, region: Int) -> Int {
+  require 0 <= number < @by_period.size, 0 <= region < @regions
+
+  @by_period[number][region].throughout
+    + owed_in(@waiting, region, @plan.periods[number], all_of_it)
+}
+
+// The viewer has been added to every period, or is waiting to be.
+pub spec fn Corrections.gained(self, before: Corrections, stretches: [Span]) -> Bool {
+  @plan == before.plan and @regions == before.regions and every number, period in @plan.periods {
+    every region in 0..@regions {
+      @reach(number, region)
+          == before.reach(number, region) + correction(period, @plan.least, stretches, region)
+        and @throughout(number, region)
+          == before.throughout(number, region) + correction(period, all_of_it, stretches, region)
+    }
+  }
+}
+
 // All through `from..to`, the viewer is in one stretch in this region, or isn't watching.
 spec fn is_steady(stretches: [Span], from: Int, to: Int, was_in: Region?) -> Bool {
   if was_in is some(region) {
@@ -320,6 +346,7 @@ proof fn Corrections.start_right(self, gap: Int) {
     every each in row { each == Reached {} }
   }
 
+  require every batch in @waiting { batch.tracks.size == 0 }
   claim @are_for([], gap)
 
   prove every figure: rules.Figure { total([], gap, figure) == 0 } by {
@@ -346,13 +373,13 @@ pub proof fn Corrections.one_more_viewer(
 ) {
   require is_one_viewer(own), have_no_viewer_in_common(counted, own)
   require are_apart(stretches), account_for(stretches, own, gap)
-  require before.are_for(counted, gap), @took_in(before, stretches, 0, max_seconds)
+  require before.are_for(counted, gap), @gained(before, stretches)
   claim @are_for(counted + own, gap)
 
   prove every number, period in @plan.periods {
-    corrects(@by_period[number], counted + own, gap, period, @plan.least)
+    corrects(@by_period[number], @waiting, counted + own, gap, period, @plan.least)
   } by {
-    prove corrects(before.by_period[number], counted, gap, period, @plan.least)
+    prove corrects(before.by_period[number], before.waiting, counted, gap, period, @plan.least)
     all_add_up(counted, own, gap)
     prove every least: Int, region: Int {
       correction(period, least, stretches, region)
@@ -375,7 +402,14 @@ pub spec fn Corrections.are_sums_of(self, a: Corrections, b: Corrections) -> Boo
   @plan == a.plan
     and @plan == b.plan
     and @regions == a.regions
-    and every number, row in @by_period { is_sum(row, a.by_period[number], b.by_period[number]) }
+    and @regions == b.regions
+    and every number in 0..@by_period.size {
+      every region in 0..@regions {
+        @reach(number, region) == a.reach(number, region) + b.reach(number, region)
+          and @throughout(number, region)
+            == a.throughout(number, region) + b.throughout(number, region)
+      }
+    }
 }
 
 pub proof fn Corrections.add_up(
@@ -398,8 +432,8 @@ pub spec fn Corrections.give(self, found: [List<Reached>], by_region: [List<Int>
     row.size == @regions and every region, each in row {
       at_start = by_region.get(region)?.get(@plan.periods[number].extent.from)
       at_start is some(viewers)
-        and each.reach == viewers + @by_period[number][region].reach
-        and each.throughout == viewers + @by_period[number][region].throughout
+        and each.reach == viewers + @reach(number, region)
+        and each.throughout == viewers + @throughout(number, region)
     }
   }
 }

@@ -1,0 +1,125 @@
+// Corrects every period at once, for viewers who start and stop in many of them.
+//
+// A viewer who stays in one region waits in that region's batch, until it has enough to fill the
+// meter's lanes.
+part of reach
+
+// A thread's batches share these stretches equally, so that many regions don't take more memory.
+const max_waiting_stretches = 1 << 20
+
+// Costs were measured, and are in units of looking at one period at one start or stop. They only
+// choose between ways to get the same answer.
+const cost_of_track = 20
+
+fn cost_of_meter(periods: [Period], edges: Edges) -> Size {
+  periods.size + (edges.count + periods.sum(period => period.intervals.size)) / 2
+}
+
+// Returns whether the meter is quicker for these stretches, if so many viewers share it.
+inline fn Plan.is_worth_metering(self, stretches: [Span], viewers: Size) -> Bool {
+  var allowance = cost_of_track + @meter_cost / viewers
+  for stretch in stretches {
+    allowance -= @by_slot[stretch.first / @slot_size].size
+    allowance -= @by_slot[(stretch.last + 1) / @slot_size].size
+    if allowance < 0 { return true }
+  }
+
+  false
+}
+
+// Lists each of a viewer's regions once.
+fn regions_of(stretches: [Span]) -> List<Region> {
+  claim every stretch in stretches { result.has(stretch.region) }
+
+  var regions = List<Region>()
+  for stretch in stretches { regions.push_unique(stretch.region) }
+  regions
+}
+
+// Viewers who only ever count in this region.
+type Batch { region: Region, tracks: List<Track> = [], stretch_count: Size = 0 }
+  claim every track in @tracks { stays_in(track, @region) }
+
+fn Batch.add(edit self, stretches: [Span]) {
+  proved require are_apart(stretches), every stretch in stretches { stretch.region == @region }
+  claim every period: Period, least: Int {
+    @owed(period, least)
+      == (old self).owed(period, least) + correction(period, least, stretches, @region)
+  }
+
+  @tracks.push(Track.new(stretches, @region))
+  @stretch_count += stretches.size
+}
+
+fn Corrections.add_to_batch(edit self, stretches: [Span], region: Region) {
+  proved require are_apart(stretches), every stretch in stretches { stretch.region == region }
+  claim @gained(old self, stretches)
+
+  @waiting[region].add(stretches)
+  proof none_elsewhere(stretches, region)
+  batch = @waiting[region]
+  if batch.tracks.size == lanes or batch.stretch_count * @regions > max_waiting_stretches {
+    add_batch(edit @by_period, @plan, edit @meter, batch)
+    @waiting[region] = Batch { region }
+  }
+}
+
+fn add_batches(edit by_period: [List<Reached>], plan: Plan, edit gauge: Meter, batches: [Batch]) {
+  proved require by_period.size == plan.periods.size
+  proved require every region, batch in batches { batch.region == region }
+  claim every number, period in plan.periods {
+    has_more(
+      by_period[number],
+      (old by_period)[number],
+      plan.least,
+      (region, least) => owed_in(batches, region, period, least),
+    )
+  }
+
+  for done, batch in batches {
+    invariant every number, period in plan.periods {
+      has_more(by_period[number], (old by_period)[number], plan.least, (region, least) => {
+        if region < done { owed_in(batches, region, period, least) } else { 0 }
+      })
+    }
+
+    if not batch.tracks.is_empty() { add_batch(edit by_period, plan, edit gauge, batch) }
+  }
+}
+
+simd fn add_batch(edit by_period: [List<Reached>], plan: Plan, edit gauge: Meter, batch: Batch) {
+  proved require by_period.size == plan.periods.size
+  claim every number, period in plan.periods {
+    has_batch(by_period[number], (old by_period)[number], period, plan.least, batch)
+  }
+
+  gauge.load(plan.edges, batch.tracks)
+  viewers = batch.tracks.size
+  for number, period in plan.periods {
+    invariant every other, each in plan.periods {
+      if other < number {
+        has_batch(by_period[other], (old by_period)[other], each, plan.least, batch)
+      } else {
+        by_period[other] == (old by_period)[other]
+      }
+    }
+
+    seconds = gauge.seconds_in(plan.edges, number, proof_only(batch.tracks))
+    watching = gauge.at_start(plan.edges, number, proof_only(batch.tracks))
+    at_start = count_lanes(watching, viewers, 1)
+    proof batch.counts_up(period, plan.least, seconds, watching)
+    proof batch.counts_up(period, all_of_it, seconds, watching)
+    by_period[number][batch.region].add(Reached {
+      reach: count_lanes(seconds, viewers, i32(min(plan.least, period.length))) - at_start,
+      throughout: count_lanes(seconds, viewers, i32(period.length)) - at_start,
+    })
+  }
+}
+
+// Returns how many of the first `size` lanes have at least `least`.
+inline fn count_lanes(numbers: Lanes, size: Size, least: i32) -> Int {
+  require size <= lanes
+  claim result == at_least(numbers, size, least) by { cases size }
+
+  masks.bitmask_x16(k => (k < size) & (numbers[k] >= least)).count_ones()
+}
