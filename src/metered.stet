@@ -1,7 +1,7 @@
 // Corrects every period at once, for viewers who start and stop in many of them.
 //
 // A viewer who stays in one region waits in that region's batch, until it has enough to fill the
-// meter's lanes.
+// meter's lanes. A traveler, who has several regions, gets the meter alone, with a lane for each.
 part of reach
 
 // A thread's batches share these stretches equally, so that many regions don't take more memory.
@@ -29,7 +29,7 @@ inline fn Plan.is_worth_metering(self, stretches: [Span], viewers: Size) -> Bool
 
 // Lists each of a viewer's regions once.
 fn regions_of(stretches: [Span]) -> List<Region> {
-  claim every stretch in stretches { result.has(stretch.region) }
+  claim are_regions_of(result, stretches)
 
   var regions = List<Region>()
   for stretch in stretches { regions.push_unique(stretch.region) }
@@ -122,4 +122,58 @@ inline fn count_lanes(numbers: Lanes, size: Size, least: i32) -> Int {
   claim result == at_least(numbers, size, least) by { cases size }
 
   masks.bitmask_x16(k => (k < size) & (numbers[k] >= least)).count_ones()
+}
+
+simd fn add_traveler(
+  edit by_period: [List<Reached>],
+  plan: Plan,
+  edit gauge: Meter,
+  stretches: [Span],
+  regions: [Region],
+) {
+  require 0 < regions.size <= lanes
+  proved require by_period.size == plan.periods.size
+  proved require are_apart(stretches), are_regions_of(regions, stretches)
+  claim every number, period in plan.periods {
+    is_corrected(by_period[number], (old by_period)[number], period, plan.least, stretches)
+  }
+
+  tracks = List.filled_by(regions.size, lane => Track.new(stretches, regions[lane]))
+  gauge.load(plan.edges, tracks)
+  for number, period in plan.periods {
+    invariant every other, each in plan.periods {
+      if other < number {
+        is_corrected(by_period[other], (old by_period)[other], each, plan.least, stretches)
+      } else {
+        by_period[other] == (old by_period)[other]
+      }
+    }
+
+    seconds = gauge.seconds_in(plan.edges, number, proof_only(tracks))
+    watching = gauge.at_start(plan.edges, number, proof_only(tracks))
+    viewing = viewing_of_lanes(seconds, regions)
+    was_in = regions.get(masks.first_set_bit(masks.bitmask_x16(k => watching[k] == 1)))
+    proof lanes_are_right(viewing, seconds, regions, period.intervals, stretches)
+    spec before = by_period[number]
+    edit row = by_period[number]
+    add_viewing(edit row, period, plan.least, viewing, was_in)
+    proof rated_rightly(row, before, period, plan.least, stretches, viewing, was_in)
+  }
+}
+
+// Takes a traveler's seconds in each of their regions.
+inline fn viewing_of_lanes(in_region: Lanes, regions: [Region]) -> Viewing {
+  require 0 < regions.size <= lanes
+  claim result.sums_up(in_region, regions)
+
+  var seconds = 0, best = 0
+  for lane, region in regions {
+    invariant seconds == first_lanes(in_region, lane), is_best(in_region, regions, lane, best)
+
+    seconds += in_region[lane]
+    lead = Int(in_region[lane]) - in_region[best]
+    if lead > 0 or (lead == 0 and region < regions[best]) { best = lane }
+  }
+
+  Viewing { seconds, region: regions[best] }
 }

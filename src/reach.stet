@@ -176,7 +176,13 @@ fn Corrections.add_quickest_way(edit self, stretches: [Span]) {
   if not @plan.is_worth_metering(stretches, viewers: lanes) { return @add_changes(stretches) }
 
   regions = regions_of(stretches)
-  if regions.size == 1 { @add_to_batch(stretches, regions[0]) } else { @add_changes(stretches) }
+  if regions.size == 1 {
+    @add_to_batch(stretches, regions[0])
+  } else if regions.size <= lanes and @plan.is_worth_metering(stretches, viewers: 1) {
+    add_traveler(edit @by_period, @plan, edit @meter, stretches, regions)
+  } else {
+    @add_changes(stretches)
+  }
 }
 
 // Rates each period at the viewer's first start or stop within it.
@@ -236,12 +242,7 @@ inline fn Corrections.add_change(
     proof trim(period, stretches, current, stretches.size)
     spec before = @by_period[number]
     edit row = @by_period[number]
-    if was_in is some(region) { row[region].add(Reached { reach: -1, throughout: -1 }) }
-    row[viewing.region].add(Reached {
-      reach: Int(viewing.seconds >= min(@plan.least, period.length)),
-      throughout: Int(viewing.seconds >= period.length),
-    })
-
+    add_viewing(edit row, period, @plan.least, viewing, was_in)
     proof rated_rightly(row, before, period, @plan.least, stretches, viewing, was_in)
   }
 }
@@ -252,6 +253,21 @@ inline fn goes_on(period: Period, since: Size, change: Size) -> Bool {
 
 // How many of a period's seconds a viewer watched, and the region where they counted for the most.
 data Viewing { seconds: Int, region: Region }
+
+// Counts a viewer rightly, in place of how the audience of the period's first second counts them.
+inline fn add_viewing(
+  edit row: [Reached],
+  period: Period,
+  least: Least,
+  viewing: Viewing,
+  was_in: Region?,
+) {
+  if was_in is some(region) { row[region].add(Reached { reach: -1, throughout: -1 }) }
+  row[viewing.region].add(Reached {
+    reach: Int(viewing.seconds >= min(least, period.length)),
+    throughout: Int(viewing.seconds >= period.length),
+  })
+}
 
 // Most viewers stay in one region, and need no scratch space.
 inline fn viewing_of(period: Period, stretches: [Span], edit in_region: [Int]) -> Viewing {

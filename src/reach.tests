@@ -1,5 +1,5 @@
 import random
-import ./event { Allowed, Event }
+import ./event { Allowed, Event, RegionName }
 import ./heartbeat { Heartbeat }
 import ./model
 import ./shards { Shards }
@@ -120,4 +120,23 @@ test "a batch doesn't wait for more viewers once it has its share of the stretch
     expect corrections.waiting[7].tracks.size == added % 2
     expect corrections.by_period[0][7] == Reached { reach: added - added % 2 }
   }
+}
+
+test "matches the plain version for travelers, with as many regions as lanes or more" {
+  set_time_limit(120s)
+  (regions, least) = (each(2, 3, lanes, lanes + 1), each(1, 4))
+  event = Event { seconds: 60, regions: List.filled_by(regions, i => RegionName("r{i}")) }
+  var rng = random.new(regions), beats = List<Heartbeat>()
+  for viewer in 0..4 {
+    for turn in 0..20 {
+      region = if viewer < 2 { (20 + viewer - turn) % regions } else { rng.below(regions) }
+      for second in [3 * turn, 3 * turn + rng.below(2)] {
+        beats.push(Heartbeat { viewer: u32(viewer), device: 0, second, region })
+      }
+    }
+  }
+
+  schedule = List.filled_by(20, _ => random_rows(60, edit rng))
+  expect swept(event, beats, 0, schedule, least)
+    == schedule.map(rows => model.reached(event, beats, 0, rows, least))
 }

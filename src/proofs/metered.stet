@@ -100,3 +100,64 @@ proof fn correction_at_home(period: Period, least: Least, stretches: [Span], reg
 
   one_region(period.intervals, stretches, region)
 }
+
+// A traveler's lanes give their seconds, and the region where they counted for the most.
+
+spec fn are_regions_of(regions: [Region], stretches: [Span]) -> Bool {
+  regions.all_distinct(region => region)
+    and every stretch in stretches { regions.has(stretch.region) }
+}
+
+spec fn first_lanes(numbers: Lanes, size: Int) -> Int {
+  claim result <= 0 or any k in 0..min(size, lanes) { numbers[k] > 0 }
+
+  if 0 < size <= lanes { first_lanes(numbers, size - 1) + numbers[size - 1] } else { 0 }
+}
+
+spec fn is_best(in_region: Lanes, regions: [Region], size: Int, best: Int) -> Bool {
+  size <= regions.size <= lanes and 0 <= best < regions.size and every k in 0..size {
+    in_region[k] < in_region[best]
+      or (in_region[k] == in_region[best] and regions[best] <= regions[k])
+  }
+}
+
+spec fn Viewing.sums_up(self, in_region: Lanes, regions: [Region]) -> Bool {
+  @seconds == first_lanes(in_region, regions.size) and any best, region in regions {
+    region == @region and is_best(in_region, regions, regions.size, best)
+  }
+}
+
+proof fn lanes_add_up(
+  in_region: Lanes,
+  regions: [Region],
+  rows: [Interval],
+  stretches: [Span],
+  size: Int,
+) {
+  require 0 <= size <= regions.size <= lanes, are_regions_of(regions, stretches)
+  require every k, region in regions { in_region[k] == seen_in(rows, stretches, region) }
+  claim first_lanes(in_region, size)
+    == stretches.sum(span => if regions[..size].has(span.region) { time_in(rows, span) } else { 0 })
+
+  if size > 0 { lanes_add_up(in_region, regions, rows, stretches, size - 1) }
+}
+
+proof fn lanes_are_right(
+  viewing: Viewing,
+  in_region: Lanes,
+  regions: [Region],
+  rows: [Interval],
+  stretches: [Span],
+) {
+  require regions.size <= lanes,
+    are_regions_of(regions, stretches),
+    viewing.sums_up(in_region, regions)
+  require every k, region in regions { in_region[k] == seen_in(rows, stretches, region) }
+  claim viewing.is_right(rows, stretches)
+
+  lanes_add_up(in_region, regions, rows, stretches, regions.size)
+  prove viewing.seconds == seen(rows, stretches)
+  prove every region in 0..max_regions {
+    regions.has(region) or seen_in(rows, stretches, region) == 0
+  }
+}
