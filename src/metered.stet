@@ -7,32 +7,64 @@ part of reach
 // A thread's batches share these stretches equally, so that many regions don't take more memory.
 const max_waiting_stretches = 1 << 20
 
-// Costs were measured, and are in units of looking at one period at one start or stop. They only
-// choose between ways to get the same answer.
-const cost_of_track = 20
+// These were measured, in units of looking at one period at one start or stop. They only choose
+// between ways to get the same answer.
+const cost_of_viewer = 20
+const cost_of_stretch = 4
 
-fn cost_of_meter(periods: [Period], edges: Edges) -> Size {
-  periods.size + (edges.count + periods.sum(period => period.intervals.size)) / 2
+// `of_change` is for a start or stop in each second, without the meter. `of_meter` is for loading
+// it and reading every period, whoever is in it.
+type Costs { of_change: List<u32>, of_worst_change: Size, of_meter: Size }
+
+fn Costs.new(periods: [Period], edges: Edges, take of_change: List<u32>) -> Costs {
+  of_worst_change = of_change.max() else panic("an event has seconds")
+  of_meter = periods.size + (edges.count + periods.sum(period => period.intervals.size)) / 2
+  Costs { of_change, of_worst_change, of_meter }
 }
 
-// Returns whether the meter is quicker for these stretches, if so many viewers share it.
-inline fn Plan.is_worth_metering(self, stretches: [Span], viewers: Size) -> Bool {
-  var allowance = cost_of_track + @meter_cost / viewers
+// Returns whether the meter is quicker for a viewer who has these stretches, in so many regions.
+inline fn Costs.favor_meter(self, stretches: [Span], regions: Size) -> Bool {
+  part_of_meter = if regions == 1 { @of_meter / lanes } else { @of_meter }
+  var left = cost_of_viewer + part_of_meter + cost_of_stretch * regions * stretches.size
+  if 2 * @of_worst_change * stretches.size <= left { return false }
+
   for stretch in stretches {
-    allowance -= @by_slot[stretch.first / @slot_size].size
-    allowance -= @by_slot[(stretch.last + 1) / @slot_size].size
-    if allowance < 0 { return true }
+    left -= Int(@of_change[stretch.first]) + @of_change[stretch.last + 1]
+    if left < 0 { return true }
   }
 
   false
+}
+
+// A traveler may turn out to have too many regions for the meter, and is rated without it.
+fn Corrections.add_by_meter(edit self, stretches: [Span]) {
+  proved require are_apart(stretches)
+  claim @gained(old self, stretches)
+
+  regions = regions_of(stretches)
+  if regions.size == 1 {
+    @add_to_batch(stretches, regions[0])
+  } else if regions.size <= lanes and @plan.costs.favor_meter(stretches, regions.size) {
+    add_traveler(edit @by_period, @plan, edit @meter, stretches, regions)
+  } else {
+    @add_changes(stretches)
+  }
 }
 
 // Lists each of a viewer's regions once.
 fn regions_of(stretches: [Span]) -> List<Region> {
   claim are_regions_of(result, stretches)
 
-  var regions = List<Region>()
-  for stretch in stretches { regions.push_unique(stretch.region) }
+  var regions = List<Region>(), is_listed = [false; max_regions]
+  for i, stretch in stretches {
+    invariant every region in 0..max_regions { is_listed[region] == regions.has(region) }
+    invariant are_regions_of(regions, stretches[..i])
+
+    if is_listed[stretch.region] { continue }
+    is_listed[stretch.region] = true
+    regions.push(stretch.region)
+  }
+
   regions
 }
 

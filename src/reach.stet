@@ -48,7 +48,7 @@ pub type Plan {
   by_slot: List<List<Size>>,
   next_start: List<Size>,
   edges: Edges,
-  meter_cost: Size,
+  costs: Costs,
 } where slot_size > 0
   claim @edges.periods == @periods
   claim every slot, numbers in @by_slot { lists(numbers, @periods, slot * @slot_size, @slot_size) }
@@ -61,8 +61,9 @@ pub fn Plan.new(take periods: List<Period>, least: Least, seconds: Length) -> Pl
   by_slot = List.filled_by(slot_count, slot => meeting(periods, slot * slot_size, slot_size))
   next_start = next_starts(periods, seconds)
   edges = Edges.new(periods, seconds)
-  meter_cost = cost_of_meter(periods, edges)
-  Plan { periods, least, slot_size, by_slot, next_start, edges, meter_cost }
+  near = List.filled_by(seconds + 1, second => u32(by_slot[second / slot_size].size))
+  costs = Costs.new(periods, edges, near)
+  Plan { periods, least, slot_size, by_slot, next_start, edges, costs }
 }
 
 // `found[period][region]` is what the rules give for this log.
@@ -166,20 +167,9 @@ pub inline fn Corrections.add_viewer(edit self, stretches: [Span]) {
   proved require are_apart(stretches)
   claim @gained(old self, stretches)
 
-  if not @plan.periods.is_empty() { @add_quickest_way(stretches) }
-}
-
-fn Corrections.add_quickest_way(edit self, stretches: [Span]) {
-  proved require are_apart(stretches)
-  claim @gained(old self, stretches)
-
-  if not @plan.is_worth_metering(stretches, viewers: lanes) { return @add_changes(stretches) }
-
-  regions = regions_of(stretches)
-  if regions.size == 1 {
-    @add_to_batch(stretches, regions[0])
-  } else if regions.size <= lanes and @plan.is_worth_metering(stretches, viewers: 1) {
-    add_traveler(edit @by_period, @plan, edit @meter, stretches, regions)
+  if @plan.periods.is_empty() { return }
+  if @plan.costs.favor_meter(stretches, regions: 1) {
+    @add_by_meter(stretches)
   } else {
     @add_changes(stretches)
   }

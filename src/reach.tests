@@ -116,7 +116,7 @@ test "a batch doesn't wait for more viewers once it has its share of the stretch
   stretches = List.filled_by(3000, i => Span { first: 2 * i, last: 2 * i, region: 7 })
   var corrections = Corrections.new(Frozen.of(plan), max_regions)
   for added in 1..=5 {
-    corrections.add_viewer(stretches)
+    corrections.add_by_meter(stretches)
     expect corrections.waiting[7].tracks.size == added % 2
     expect corrections.by_period[0][7] == Reached { reach: added - added % 2 }
   }
