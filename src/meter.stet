@@ -54,11 +54,7 @@ fn mark_edges(periods: [Period], seconds: Length) -> List<Bool> {
   claim every period in periods { are_marked(period.intervals, result) }
 
   var is_edge = List.filled(seconds + 1, false)
-  for done, period in periods {
-    invariant every i in 0..done { are_marked(periods[i].intervals, is_edge) }
-
-    mark_rows(edit is_edge, period.intervals)
-  }
+  for period in periods { mark_rows(edit is_edge, period.intervals) }
 
   is_edge
 }
@@ -79,6 +75,8 @@ fn number_edges(is_edge: [Bool]) -> List<u32> {
   var next = List<u32>(), count: u32 = 0
   for second, each in is_edge {
     invariant next.size == second, every i in 0..second { next[i] + Int(is_edge[i]) <= count }
+
+    // The numbers never fall, and they rise just after each edge.
     invariant every j in 0..second {
       every i in 0..j { next[i] + Int(is_edge[i]) <= next[j] }
     }
@@ -101,7 +99,7 @@ fn rows_of(intervals: [Interval], next: [u32]) -> List<Row> {
 }
 
 // `by_edge` has a state for each lane. A stretch takes twice its first second from the state, and
-// later adds twice its end, and the lowest bit is set in between. So `reading` can get the time
+// later adds twice its end, and the lowest bit is set in between. So `readings` can get the time
 // watched from a state and its second, and all the states come from one prefix sum.
 pub type Meter { by_edge: List<Lanes> = [] }
 
@@ -115,7 +113,6 @@ pub fn Meter.load(edit self, edges: Edges, tracks: [Track]) {
   // There's one more, for whatever comes after the last edge.
   @by_edge.clear()
   @by_edge.grow_by(edges.count + 1, [0; lanes])
-  proof starts_empty(@by_edge)
   for lane, track in tracks {
     invariant every number in 0..@by_edge.size {
       every k in 0..lanes {
@@ -143,15 +140,7 @@ fn record(edit changes: [Lanes], next: [u32], lane: Size, track: Track) {
     number => recorded(track.stretches, track.region, next, number),
   )
 
-  for i, stretch in track.stretches {
-    invariant gains(
-      changes,
-      old changes,
-      lane,
-      number => recorded(track.stretches[..i], track.region, next, number),
-    )
-
-    proof one_more_recorded(track.stretches, track.region, next, i)
+  for stretch in track.stretches {
     if stretch.region != track.region { continue }
     end = stretch.last + 1
     change(edit changes, next[stretch.first], lane, i32(1 - 2 * stretch.first))
@@ -175,9 +164,6 @@ simd fn accumulate(edit changes: [Lanes]) {
   for number in 0..changes.size {
     invariant every k in 0..lanes { states[k] == summed(old changes, number, k) }
     invariant every later in number..changes.size { changes[later] == (old changes)[later] }
-    invariant every done in 0..number {
-      every k in 0..lanes { changes[done][k] == summed(old changes, done + 1, k) }
-    }
 
     more = changes[number]
     for k in 0..lanes { states[k] += more[k] }

@@ -56,10 +56,7 @@ fn regions_of(stretches: [Span]) -> List<Region> {
   claim are_regions_of(result, stretches)
 
   var regions = List<Region>(), is_listed = [false; max_regions]
-  for i, stretch in stretches {
-    invariant every region in 0..max_regions { is_listed[region] == regions.has(region) }
-    invariant are_regions_of(regions, stretches[..i])
-
+  for stretch in stretches {
     if is_listed[stretch.region] { continue }
     is_listed[stretch.region] = true
     regions.push(stretch.region)

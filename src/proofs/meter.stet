@@ -49,11 +49,6 @@ spec fn gains(after: [Lanes], before: [Lanes], lane: Int, more: fn(Int) -> Int) 
   }
 }
 
-proof fn starts_empty(changes: [Lanes]) {
-  require every each in changes { each == [0; lanes] }
-  claim every end: Int, lane: Int { summed(changes, end, lane) == 0 }
-}
-
 proof fn one_more_summed(changes: [Lanes], at: Int) {
   require 0 <= at < changes.size
   claim every k in 0..lanes {
@@ -78,15 +73,6 @@ spec fn part_of(span: Span, region: Int, next: [u32], number: Int) -> Int {
 
 spec fn has_come(next: [u32], second: Int, number: Int) -> Bool {
   0 <= second < next.size and next[second] <= number
-}
-
-proof fn one_more_recorded(stretches: [Span], region: Int, next: [u32], at: Int) {
-  require 0 <= at < stretches.size
-  claim every number: Int {
-    recorded(stretches[..at + 1], region, next, number)
-      == recorded(stretches[..at], region, next, number)
-        + part_of(stretches[at], region, next, number)
-  }
 }
 
 // These are the tracks that it was last given.
@@ -164,9 +150,6 @@ proof fn next_row(rows: [Interval], at: Int, second: Int) {
   spec (done, from, to) =
     (min(second, end_of(rows, at)), min(second, rows[at].from), min(second, rows[at].to))
   claim seconds_until(rows, to) == seconds_until(rows, done) + to - from
-
-  period.seconds_between(rows, done, from)
-  period.seconds_between(rows, from, to)
 }
 
 proof fn one_more_row(stretches: [Span], region: Int, rows: [Interval], at: Int) {
@@ -177,6 +160,7 @@ proof fn one_more_row(stretches: [Span], region: Int, rows: [Interval], at: Int)
       - watched_before(stretches, region, rows[at].from)
 
   if stretches.last() is some(span) {
+    // A stretch's time is the difference between its two ends.
     next_row(rows, at, span.first)
     next_row(rows, at, span.last + 1)
     one_more_row(stretches[..stretches.size - 1], region, rows, at)
@@ -202,7 +186,5 @@ proof fn rows_add_up(track: Track, rows: [Interval]) {
   first_rows_add_up(track, rows, rows.size)
   prove every second in 0..max_seconds + 1 {
     seconds_until(rows, min(second, end)) == seconds_until(rows, second)
-  } by {
-    period.seconds_between(rows, min(second, end), second)
   }
 }

@@ -97,8 +97,6 @@ proof fn correction_at_home(period: Period, least: Least, stretches: [Span], reg
   claim correction(period, least, stretches, region)
     == Int(seen_in(period.intervals, stretches, region) >= min(least, period.length))
       - Int(is_in(stretches, region, period.extent.from))
-
-  one_region(period.intervals, stretches, region)
 }
 
 // A traveler's lanes give their seconds, and the region where they counted for the most.
@@ -156,7 +154,6 @@ proof fn lanes_are_right(
   claim viewing.is_right(rows, stretches)
 
   lanes_add_up(in_region, regions, rows, stretches, regions.size)
-  prove viewing.seconds == seen(rows, stretches)
   prove every region in 0..max_regions {
     regions.has(region) or seen_in(rows, stretches, region) == 0
   }
