@@ -46,8 +46,9 @@ The event ends at its last heartbeat, unless `convert --seconds N` gives its len
 have no audience, and are part of the event in the chart, the drop-offs, `--csv` and `ratings`.
 
 The last line has to end in LF or CRLF, in a file or a pipe, or `convert` says that the file may be
-cut short and saves nothing. A cut exactly between rows can't be noticed. A header or row with a zero
-byte is a bad line, even if that's quoted or in an ignored column, since a zeroed block can hide rows.
+cut short and saves nothing. A cut exactly between rows can't be noticed. A header or row with a
+zero byte is a bad line, even if that's quoted or in an ignored column, since a zeroed block can
+hide rows.
 
 `convert` refuses a region whose name begins or ends with white space or the invisible U+200B,
 U+2060 or U+FEFF, or is `everywhere` or `second` in any mix of ASCII capitals, though a saved log
@@ -143,10 +144,6 @@ which adds about 0.1 s to reading a billion heartbeats on four threads.
 | The same with viewers' numbers spread over all 32 bits | 3.7 s | 8.1 GB |
 | The same spread over 72 hours | 6.2 s | 4.2 GB |
 | A billion heartbeats from a billion viewers | 15 s | 8.1 GB |
-| `ratings` of the final's match, every minute and 100 spots, with `--csv` | 2.5 s | 3.6 GB |
-| The same with `--gap 0`, for which `count` takes 4.1 s | 7.8 s | 3.6 GB |
-| `ratings` of 10,000 of the final's seconds, each by itself | 2.5 s | 3.6 GB |
-| `ratings` of 10,000 periods that each cover nearly all of the final (one run) | 52 s | 3.6 GB |
 | `convert` 100 million rows (2.3 GB), of which the disk needs 0.55 s | 0.8 s | 36 MB |
 
 **`count`** holds every heartbeat in memory. Threads read the log in blocks and deal it into 2,048
@@ -164,11 +161,33 @@ region. A parallel prefix sum turns those into audiences.
 logs that number their regions differently takes the same memory as in one, and up to 0.2 s more.
 With a seventh region it takes 4.1 GB, whether that comes in a late batch or in the one log.
 
-**`ratings`** makes the same sweep, and is within 0.1 s of `count` on the first of those schedules.
+**`ratings`** makes the same sweep. These are medians of five runs on the billion-heartbeat final, on
+four shared cores, where the best runs took about half as long. None took over 3.6 GB, and `--least`
+doesn't change the work.
+
+| Schedule | Default gap | `--gap 10` | `--gap 0` |
+|-|-|-|-|
+| None, with `count` in the same runs | 2.9 s | 4.7 s | 4.4 s |
+| The match, every minute and 100 spots | 2.5 s | 4.3 s | 7.7 s |
+| 500 campaigns of twenty 30-second spots, 540 s apart | 3.2 s | 5.5 s | 8.8 s |
+| The same with the spots at random times | 3.6 s | 6.8 s | 9.8 s |
+| 10,000 periods of a minute, one starting each second | 4.5 s | 9.1 s | 12.6 s |
+| 10,000 periods that each cover nearly all of the final | 6.3 s | 8.4 s | 10.2 s |
+| 10,000 periods between random times | 6.2 s | 9.6 s | 13.5 s |
+
+**The slowest kind of schedule is the last:** thousands of separate periods that overlap, in no order
+of time. Its cost goes by the viewers times the rows, so it can still take minutes on a log that's
+unlike the final. In one run each with `--gap 0`, it took 13 s for ten million viewers of one
+heartbeat, 15 s for 200,000 who each hop 500 times among 6 regions, and 10 s for just 4,000 who hop
+among 256.
+
 A period's Reach and Throughout start from the audience of its first second, and are corrected for
-just the viewers who start or stop between its first second and its last (src/reach.stet). So many
-short periods cost little, and many long ones cost time for each viewer. A thread takes 16 bytes for
-each period in each region. The other figures come from each second's audience (src/series.stet).
+just the viewers who start or stop between its first second and its last (src/reach.stet). Where a
+viewer would need many corrections, their time so far is read at the two ends of every row instead,
+for 16 viewers at once (src/meter.stet, src/metered.stet). A viewer with several regions takes a
+whole turn of that alone, and one with more than 16 can't use it. A thread takes 16 bytes for each
+period in each region, and some tens of MB at most for the viewers who await their turn. The other
+figures come from each second's audience (src/series.stet).
 
 **`convert`** reads chunks of a file on all cores (src/csv_log.stet), with vector code for rows of
 the usual shape (src/quick_rows.stet), and writes the log as it goes. Rows with quotes, other than
@@ -267,6 +286,7 @@ For reading and converting:
   (src/plain_csv.tests). That includes refusing a last line that's cut off or a confusing name, and
   putting the regions in order, so that the order of the rows doesn't settle a tie.
 - That CSV with a zero byte never gives a log or a figure (src/csv_log.tests, src/schedule.tests).
+- That `convert --seconds` sets the event's length, and refuses any later row (src/csv_log.tests).
 - That `convert` replaces a log whole or not at all.
 - The made-up data, and writing logs.
 
@@ -274,4 +294,5 @@ Two scripts try the built program from the log to the report. test/recount.stet 
 and `ratings` with a plain count that shares none of their code, on 10 million heartbeats of the
 final and on three unruly logs of 2 to 3 million, each whole and dealt into three.
 test/same_figures.sh compares `count` across orders and thread counts on 20 million.
-`slow/billion.sh tmp/main` runs both on a billion.
+`slow/billion.sh tmp/main` runs both on a billion. test/ratings_speed.sh checks that `ratings` takes
+at most 15 times as long as `count --gap 0`, on 20 million and with 26 of the largest schedules.

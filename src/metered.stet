@@ -4,7 +4,7 @@
 // meter's lanes. A traveler, who has several regions, gets the meter alone, with a lane for each.
 part of reach
 
-// A thread's batches share these stretches equally, so that many regions don't take more memory.
+// A thread's batches share these stretches equally, so that many regions don't take much memory.
 const max_waiting_stretches = 1 << 20
 
 // These were measured, in units of looking at one period at one start or stop. They only choose
