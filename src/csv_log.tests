@@ -57,7 +57,7 @@ table OtherName | title: Str {
   with_comma    | "viewer,device"
 }
 
-test "other columns never change the log, whatever their names and cells" (others: List<Other>) {
+test "other columns never change the log, unless a zero byte stops it" (others: List<Other>) {
   var rows = ["viewer,device,region,second", "1,2,B,3", "4,5,A,6", "7,8,B,9"].map(
     row => row.split(',').map(cell => copy cell)
   )
@@ -71,7 +71,11 @@ test "other columns never change the log, whatever their names and cells" (other
     }
   }
 
-  expect imported(as_csv(rows)) == expected
+  if others.any(other => other.cell.bytes.has(0)) {
+    expect complaint(as_csv(rows)) == "line 2: this row has a zero byte, so the file may be damaged"
+  } else {
+    expect imported(as_csv(rows)) == expected
+  }
 }
 
 fn as_csv(rows: [List<Text>]) -> Text {
