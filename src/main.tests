@@ -127,9 +127,38 @@ test "generate saves a log whose figures don't depend on its order" with scenari
 }
 
 test "a log with no heartbeats has no audience" with scenarios {
+  expected = """
+    Peak audience  0 at 0:00:00
+    Watched        0 min 00 s
+    Viewers        0
+    Sessions       0 (allowed gap: 30 s)
+    Heartbeats     0 (duplicates: 0)
+
+
+
+
+
+
+
+
+
+    0:00:00                                                          2:59:59
+
+    Region         Peak       At     Watched
+    Everywhere        0  0:00:00  0 min 00 s
+    Africa            0  0:00:00  0 min 00 s
+    Asia              0  0:00:00  0 min 00 s
+    Europe            0  0:00:00  0 min 00 s
+    North America     0  0:00:00  0 min 00 s
+    Oceania           0  0:00:00  0 min 00 s
+    South America     0  0:00:00  0 min 00 s
+
+    No drop-offs over 60 s
+
+    """
   with_tool(() => {
     expect run_command("generate a -n 0") == CommandResult {}
-    expect run_command("count a").stdout.starts_with("Peak audience  0 at 0:00:00\n")
+    expect run_command("count a") == CommandResult { stdout: expected }
   })
 }
 
@@ -1006,5 +1035,91 @@ test "--seconds gives the same log through a link" with scenarios {
     file_details.make_symlink("out", "link")
     expect run_command("convert own.csv link --seconds 60") == CommandResult {}
     expect scenarios.read_file_bytes("out") == scenarios.read_file_bytes("a.log")
+  })
+}
+
+// Viewer 1 watches in South from 0 to 10, and in North from 40 to 50. Viewer 4 is silent for 11
+// seconds.
+const four_viewers = "3,0,South,30 1,0,South,0 2,0,North,25 1,1,North,50 4,0,North,71 2,0,North,5 "
+  + "1,0,South,10 3,0,South,20 2,0,North,15 4,0,North,60 1,1,North,40 2,0,North,30 2,0,North,15"
+
+test "a region's drop-offs are listed under its name, sharpest first" with scenarios {
+  expected = """
+    Peak audience  2 at 0:00:05
+    Watched        1 min 01 s
+    Viewers        4
+    Sessions       6 (allowed gap: 10 s)
+    Heartbeats     13 (duplicates: 1)
+
+         ██████         ███████████
+         ██████         ███████████
+         ██████         ███████████
+         ██████         ███████████
+    ███████████████████████████████         ███████████         █          █
+    ███████████████████████████████         ███████████         █          █
+    ███████████████████████████████         ███████████         █          █
+    ███████████████████████████████         ███████████         █          █
+    0:00:00                                                          0:01:11
+
+    Region      Peak       At     Watched
+    Everywhere     2  0:00:05  1 min 01 s
+    North          1  0:00:05  0 min 39 s
+    South          1  0:00:00  0 min 22 s
+
+    Drop-offs over 5 s     From       To  Before  After  Lost
+    Everywhere          0:00:26  0:00:31       2      0     2
+                        0:00:06  0:00:11       2      1     1
+    North               0:00:26  0:00:31       1      0     1
+                        0:00:46  0:00:51       1      0     1
+    South               0:00:06  0:00:11       1      0     1
+                        0:00:26  0:00:31       1      0     1
+
+    """
+  with_tool(() => {
+    save_log("own", four_viewers)
+    expect run_command("count own.log --gap 10 --window 5 --drops 2")
+      == CommandResult { stdout: expected }
+  })
+}
+
+test "a viewer who watched as long in two regions is in the first one's Reach" with scenarios {
+  expected = """
+    Reach needs 1 s (allowed gap: 30 s)
+
+    Spots (0 min 10 s)
+    Region      Reach  Throughout  Average  Peak       At     Watched
+    Everywhere      1           1     1.00     1  0:00:00  0 min 10 s
+    North           1           1     0.50     1  0:00:45  0 min 05 s
+    South           0           0     0.50     1  0:00:00  0 min 05 s
+
+    """
+  with_tool(() => {
+    save_log("own", four_viewers)
+    write_file("plan", "period,from,to\nSpots,0,5\nSpots,45,50\n")
+    expect run_command("ratings own.log plan") == CommandResult { stdout: expected }
+  })
+}
+
+test "sessions says so if a converted log doesn't have the viewer" with scenarios {
+  with_tool(() => {
+    save_log("own", four_viewers)
+    expect run_command("sessions own.log 9")
+      == CommandResult { stdout: "That viewer has no heartbeats\n" }
+  })
+}
+
+test "a column that a schedule lacks is reported at its header" with scenarios {
+  with_tool(() => {
+    write_file("plan", "period,from,end\nMatch,0,60\n")
+    expect run_command("ratings log plan")
+      == refusal(1, "can't use the schedule: line 1: the header has no column named to")
+  })
+}
+
+test "a column that convert's CSV lacks is reported at its first row" with scenarios {
+  with_tool(() => {
+    write_file("in.csv", "viewer,region,second\n1,North,0\n")
+    expect run_command("convert in.csv out")
+      == refusal(1, "can't use the CSV: line 2: the header has no column named device")
   })
 }
