@@ -46,6 +46,13 @@ fn with_tool(scene: fn()) {
   })
 }
 
+// Saves rows of viewer, device, region and second as NAME.csv, and converts that to NAME.log. The
+// rows have spaces between them.
+fn save_log(name: Str, rows: Str, options: Str = "") {
+  write_file("{name}.csv", "viewer,device,region,second\n{rows.replace(" ", "\n")}\n")
+  expect run_command("convert {name}.csv {name}.log {options}") == CommandResult {}
+}
+
 fn refusal(exit_code: Int, message: Str) -> CommandResult {
   CommandResult { exit_code, stderr: "audience: {message}\n" }
 }
@@ -263,17 +270,6 @@ test "convert doesn't mix the rows of a CSV with those that replace them" with s
   })
 }
 
-// Returns a command's input, in which one viewer is heard every 20 seconds.
-fn input_for(command: Str, viewer: Int, heartbeats: Int) -> List<u8> {
-  rows = List.filled_by(heartbeats, i => "{viewer},0,A,{20 * i}\n").join("")
-  csv = concat(["viewer,device,region,second\n", rows])
-  if command.starts_with("convert") { return csv }
-
-  write_file("in.csv", csv)
-  expect run_command("convert in.csv in.log") == CommandResult {}
-  scenarios.read_file_bytes("in.log") else panic("it was just saved")
-}
-
 // What a command printed, and what it left in the file "out".
 data Answer { outcome: CommandResult, saved: List<u8>? }
 
@@ -294,7 +290,12 @@ test "a command answers for one version of a file that changes, or not at all" w
   heartbeats_after = each(2, 3, 4)
   with_tool(() => {
     file_details.make_symlink("out", "link")
-    versions = [input_for(command, 1, 3), input_for(command, 2, heartbeats_after)]
+    versions = [(1, 3), (2, heartbeats_after)].map(((viewer, heartbeats)) => {
+      save_log("version", List.filled_by(heartbeats, i => "{viewer},0,A,{20 * i}").join(" "))
+      input = if command.starts_with("convert") { "version.csv" } else { "version.log" }
+      scenarios.read_file_bytes(input) else panic("it was just saved")
+    })
+
     answers = versions.map(version => {
       write_file("in", version)
       write_file("out", "old")
@@ -469,17 +470,14 @@ test "a region isn't taken for a common one that it resembles" with scenarios {
   })
 }
 
-const match_rows: List<Text> = [
-  "1,0,North,60", "4,0,South,65", "2,0,North,10", "1,0,North,0", "3,0,South,0",
-  "1,1,South,40", "2,1,South,79", "1,0,North,119", "3,0,North,104", "5,0,North,40",
-  "1,0,North,30", "2,0,North,19", "1,1,South,50", "3,0,South,4", "4,0,South,35",
-  "1,0,North,90", "2,1,South,60", "3,0,North,100", "1,0,North,30",
-]
+const match_rows = "1,0,North,60 4,0,South,65 2,0,North,10 1,0,North,0 3,0,South,0 "
+  + "1,1,South,40 2,1,South,79 1,0,North,119 3,0,North,104 5,0,North,40 "
+  + "1,0,North,30 2,0,North,19 1,1,South,50 3,0,South,4 4,0,South,35 "
+  + "1,0,North,90 2,1,South,60 3,0,North,100 1,0,North,30"
 
 fn with_match(scene: fn()) {
   with_tool(() => {
-    write_file("in.csv", "viewer,device,region,second\n{match_rows.join("\n")}\n")
-    expect run_command("convert in.csv log") == CommandResult {}
+    save_log("match", match_rows)
     write_file("plan", "period,from,to\nMatch,0,40\nBreak,0:00:40,0:01:00\nMatch,60,0:02:00\n")
     scene()
   })
@@ -503,7 +501,7 @@ test "ratings reports each period's figures" with scenarios {
 
     """
   with_match(() => {
-    expect run_command("ratings log plan") == CommandResult { stdout: expected }
+    expect run_command("ratings match.log plan") == CommandResult { stdout: expected }
   })
 }
 
@@ -525,7 +523,7 @@ test "--least changes only Reach" with scenarios {
 
     """
   with_match(() => {
-    expect run_command("ratings log plan --least 30 --csv out")
+    expect run_command("ratings match.log plan --least 30 --csv out")
       == CommandResult { stdout: expected }
   })
 }
@@ -562,7 +560,7 @@ test "ratings takes a gap, and rows that overlap" with scenarios {
     """
   with_match(() => {
     write_file("ads", "to,note,period,from\r\n{rows.join("\r\n")}\r\n")
-    expect run_command("ratings log ads --gap 29") == CommandResult { stdout: expected }
+    expect run_command("ratings match.log ads --gap 29") == CommandResult { stdout: expected }
   })
 }
 
@@ -579,7 +577,7 @@ test "a bad schedule gets its first bad line, and no figure" with scenarios {
   )
   with_match(() => {
     write_file("bad", "period,from,to\n{rows}")
-    expect run_command("ratings log bad --csv out")
+    expect run_command("ratings match.log bad --csv out")
       == refusal(1, "can't use the schedule: {problem}")
     expect scenarios.read_file("out") is none
   })
@@ -587,9 +585,9 @@ test "a bad schedule gets its first bad line, and no figure" with scenarios {
 
 test "ratings exits with 2 for a missing schedule or a bad option" with scenarios {
   with_match(() => {
-    expect run_command("ratings log x") == refusal(2, "\"x\": no such file or folder")
+    expect run_command("ratings match.log x") == refusal(2, "\"x\": no such file or folder")
     for option in ["--least 0", "--least -1", "--gap -1"] {
-      expect run_command("ratings log plan {option}")
+      expect run_command("ratings match.log plan {option}")
         is CommandResult { exit_code: 2, stdout: "", .. }
     }
   })
@@ -607,19 +605,19 @@ test "ratings --csv saves the same rows" with scenarios {
 
     """
   with_match(() => {
-    expect run_command("ratings log plan --csv out") == run_command("ratings log plan")
+    expect run_command("ratings match.log plan --csv out") == run_command("ratings match.log plan")
     expect scenarios.read_file("out") == expected
   })
 }
 
 test "ratings --csv never replaces either input" with scenarios {
-  input = each("log", "plan")
+  input = each("match.log", "plan")
   with_match(() => {
     before = scenarios.read_file_bytes(input)
-    file_details.make_symlink("log", "to_log")
+    file_details.make_symlink("match.log", "to_match.log")
     file_details.make_symlink("plan", "to_plan")
     for output in ["./{input}", "to_{input}"] {
-      expect run_command("ratings log plan --csv {output}")
+      expect run_command("ratings match.log plan --csv {output}")
         == refusal(2, "the output would overwrite the input")
     }
 
@@ -653,12 +651,6 @@ test "ratings answers for one version of a schedule that changes, or not at all"
 
     panic("some operations were left out")
   })
-}
-
-// Converts rows of viewer, device, region and second, which have spaces between them.
-fn save_log(name: Str, rows: Str) {
-  write_file("{name}.csv", "viewer,device,region,second\n{rows.replace(" ", "\n")}\n")
-  expect run_command("convert {name}.csv {name}.log") == CommandResult {}
 }
 
 const main_rows =
@@ -973,8 +965,7 @@ test "a saved log still opens if its regions have invisible ends" with scenarios
 // The event lasts a minute, and its last heartbeat is half way through.
 fn with_quiet_ending(scene: fn()) {
   with_tool(() => {
-    write_file("own.csv", "viewer,device,region,second\n1,0,North,0\n1,0,North,30\n")
-    expect run_command("convert own.csv a.log --seconds 60") == CommandResult {}
+    save_log("quiet", "1,0,North,0 1,0,North,30", options: "--seconds 60")
     scene()
   })
 }
@@ -999,14 +990,14 @@ test "with --seconds, an event can be rated to its real end" with scenarios {
   with_quiet_ending(() => {
     save_log("b", "2,0,South,10 2,0,South,19")
     write_file("plan", "period,from,to\nWhole,0,60\nCredits,40,60\n")
-    expect run_command("ratings a.log plan --also b.log") == CommandResult { stdout: expected }
+    expect run_command("ratings quiet.log plan --also b.log") == CommandResult { stdout: expected }
   })
 }
 
 test "the seconds after the last heartbeat are in the chart, drop-offs and --csv" with scenarios {
   rows = List.filled_by(60, second => "{second},{Int(second <= 30)},{Int(second <= 30)}\n")
   with_quiet_ending(() => {
-    printed = run_command("count a.log --window 1 --csv out").stdout
+    printed = run_command("count quiet.log --window 1 --csv out").stdout
     expect printed.contains(" 0:00:59\n")
     expect printed.ends_with("0:00:30  0:00:31       1      0     1\n")
     expect scenarios.read_file("out") == "second,everywhere,North\n{rows.join("")}"
@@ -1016,10 +1007,10 @@ test "the seconds after the last heartbeat are in the chart, drop-offs and --csv
 test "--seconds is from 1 to 262,144, and has to be after every row" with scenarios {
   problem = "line 3: the second has to be a whole number from 0 to 29"
   with_quiet_ending(() => {
-    expect run_command("convert own.csv out --seconds 30")
+    expect run_command("convert quiet.csv out --seconds 30")
       == refusal(1, "can't use the CSV: {problem}")
     for value in ["0", "-1", "262145", "1.5", "0:01:00", "99999999999999999999"] {
-      expect run_command("convert own.csv out --seconds {value}").exit_code == 2
+      expect run_command("convert quiet.csv out --seconds {value}").exit_code == 2
     }
 
     expect scenarios.read_file_bytes("out") is none
@@ -1033,8 +1024,8 @@ test "--seconds is from 1 to 262,144, and has to be after every row" with scenar
 test "--seconds gives the same log through a link" with scenarios {
   with_quiet_ending(() => {
     file_details.make_symlink("out", "link")
-    expect run_command("convert own.csv link --seconds 60") == CommandResult {}
-    expect scenarios.read_file_bytes("out") == scenarios.read_file_bytes("a.log")
+    expect run_command("convert quiet.csv link --seconds 60") == CommandResult {}
+    expect scenarios.read_file_bytes("out") == scenarios.read_file_bytes("quiet.log")
   })
 }
 
