@@ -9,9 +9,38 @@ import sim
 import tasks
 import ./heartbeat { Heartbeat }
 
+pub fn with_tool(scene: fn()) {
+  scenarios.run(main, autostart: false, () => {
+    write_file("log", sample_log())
+    write_file("plan", "period,from,to\nStart,0,20\n")
+    scene()
+  })
+}
+
+// Saves rows of viewer, device, region and second as NAME.csv, and converts that to NAME.log. The
+// rows have spaces between them.
+pub fn save_log(name: Str, rows: Str, options: Str = "") {
+  write_file("{name}.csv", "viewer,device,region,second\n{rows.replace(" ", "\n")}\n")
+  expect run_command("convert {name}.csv {name}.log {options}") == CommandResult {}
+}
+
+pub fn refusal(exit_code: Int, message: Str) -> CommandResult {
+  CommandResult { exit_code, stderr: "audience: {message}\n" }
+}
+
+pub const cut_short =
+  "this line has no ending, so the file may be cut short. If it's whole, add a line ending"
+
+// What a command printed, and what it left in the file "out".
+pub data Answer { outcome: CommandResult, saved: List<u8>? }
+
+pub fn Answer.of(outcome: CommandResult) -> Answer {
+  Answer { outcome, saved: scenarios.read_file_bytes("out") }
+}
+
 // Viewer 1 watches from 0 to 70 on two devices. Viewer 2 watches from 10 to 40, is silent for 31
 // seconds, and is heard once more.
-const beats = [
+pub const beats = [
   (2, 0, 40, 1),
   (1, 1, 70, 1),
   (1, 0, 30, 0),
@@ -23,13 +52,13 @@ const beats = [
   (2, 0, 10, 1),
 ]
 
-fn sample_log() -> List<u8> {
+pub fn sample_log() -> List<u8> {
   var log = without_checksum("audsum2\n")
   log.put_le64(crc.crc64(0, log))
   log
 }
 
-fn without_checksum(first_line: Str) -> List<u8> {
+pub fn without_checksum(first_line: Str) -> List<u8> {
   var log = concat([first_line, u64(9).le_bytes(), [72, 0, 0, 0, 11, 0, 0, 0], "North\nSouth"])
   for (viewer, device, second, region) in beats {
     log.put_le64(Heartbeat { viewer: u32(viewer), device, second, region }.word())
@@ -38,23 +67,58 @@ fn without_checksum(first_line: Str) -> List<u8> {
   log
 }
 
-fn with_tool(scene: fn()) {
-  scenarios.run(main, autostart: false, () => {
-    write_file("log", sample_log())
-    write_file("plan", "period,from,to\nStart,0,20\n")
+// Viewer 1 watches in South from 0 to 10, and in North from 40 to 50. Viewer 4 is silent for 11
+// seconds.
+pub const four_viewers =
+  "3,0,South,30 1,0,South,0 2,0,North,25 1,1,North,50 4,0,North,71 2,0,North,5 "
+    + "1,0,South,10 3,0,South,20 2,0,North,15 4,0,North,60 1,1,North,40 2,0,North,30 2,0,North,15"
+
+const match_rows = "1,0,North,60 4,0,South,65 2,0,North,10 1,0,North,0 3,0,South,0 "
+  + "1,1,South,40 2,1,South,79 1,0,North,119 3,0,North,104 5,0,North,40 "
+  + "1,0,North,30 2,0,North,19 1,1,South,50 3,0,South,4 4,0,South,35 "
+  + "1,0,North,90 2,1,South,60 3,0,North,100 1,0,North,30"
+
+pub fn with_match(scene: fn()) {
+  with_tool(() => {
+    save_log("match", match_rows)
+    write_file("plan", "period,from,to\nMatch,0,40\nBreak,0:00:40,0:01:00\nMatch,60,0:02:00\n")
     scene()
   })
 }
 
-// Saves rows of viewer, device, region and second as NAME.csv, and converts that to NAME.log. The
-// rows have spaces between them.
-fn save_log(name: Str, rows: Str, options: Str = "") {
-  write_file("{name}.csv", "viewer,device,region,second\n{rows.replace(" ", "\n")}\n")
-  expect run_command("convert {name}.csv {name}.log {options}") == CommandResult {}
+const main_rows =
+  "1,0,North,60 2,0,South,10 1,0,North,0 3,0,South,50 2,0,South,40 4,0,North,20 3,0,South,70"
+
+const late_rows = "1,0,North,30 5,0,East,45 2,1,East,25 1,0,North,60 2,1,East,55 "
+  + "5,0,East,75 4,0,North,51 5,0,East,99 1,0,North,80"
+
+pub fn with_late_batch(scene: fn()) {
+  with_tool(() => {
+    save_log("main", main_rows)
+    save_log("late", late_rows)
+    write_file("plan.csv", "period,from,to\nMatch,0,50\nTrophy,70,100\n")
+    scene()
+  })
 }
 
-fn refusal(exit_code: Int, message: Str) -> CommandResult {
-  CommandResult { exit_code, stderr: "audience: {message}\n" }
+pub type Damage = flip | zero | repeat | swap | cut_out | cut_off | add_zeros | old_first_line
+
+pub fn Damage.apply(self, edit log: List<u8>, edit rng: random.Rng) {
+  size = 1 + rng.below(min(log.size, 1 << rng.below(8)))
+  (at, other) = (rng.below(log.size - size + 1), rng.below(log.size - size + 1))
+  match self {
+    :flip => log[at] ^= u8(1) << rng.below(8)
+    :zero => log[at..at + size].fill(0)
+    :repeat => for i in 0..size { log[at + i] = log[other + i] }
+    :swap => {
+      (first, second) = (8 * rng.below(log.size / 8), 8 * rng.below(log.size / 8))
+      for i in 1..=8 { log.swap(log.size - first - i, log.size - second - i) }
+    }
+    :cut_out => log.remove_range(at, at + size)
+    :cut_off => log.truncate(log.size - size)
+    :add_zeros => log.grow_by(size, 0)
+    :old_first_line => log[..8].copy_from("AUDLOG1\n")
+  }
 }
 
 test "count reports the figures" with scenarios {
@@ -187,14 +251,6 @@ test "--csv saves the audience of every second" with scenarios {
   })
 }
 
-test "--csv never replaces the log" with scenarios {
-  with_tool(() => {
-    expect run_command("count log --csv ./log")
-      == refusal(2, "the output would overwrite the input")
-    expect scenarios.read_file_bytes("log") == sample_log()
-  })
-}
-
 test "convert makes a log from CSV" with scenarios {
   var text = "viewer,device,second,region\n"
   for (viewer, device, second, region) in beats {
@@ -226,9 +282,6 @@ test "convert saves nothing if a row is bad" with scenarios {
     expect scenarios.read_file_bytes("log") == sample_log()
   })
 }
-
-const cut_short =
-  "this line has no ending, so the file may be cut short. If it's whole, add a line ending"
 
 test "convert saves nothing if the last row is cut off" with scenarios {
   text = "viewer,device,region,second\n1,0,North,12330\n1,0,North,12"
@@ -268,13 +321,6 @@ test "convert doesn't mix the rows of a CSV with those that replace them" with s
       }
     }
   })
-}
-
-// What a command printed, and what it left in the file "out".
-data Answer { outcome: CommandResult, saved: List<u8>? }
-
-fn Answer.of(outcome: CommandResult) -> Answer {
-  Answer { outcome, saved: scenarios.read_file_bytes("out") }
 }
 
 test "a command answers for one version of a file that changes, or not at all" with scenarios {
@@ -365,26 +411,6 @@ test "a log whose second half is zeros, or a copy of its first, is refused" with
   })
 }
 
-type Damage = flip | zero | repeat | swap | cut_out | cut_off | add_zeros | old_first_line
-
-fn Damage.apply(self, edit log: List<u8>, edit rng: random.Rng) {
-  size = 1 + rng.below(min(log.size, 1 << rng.below(8)))
-  (at, other) = (rng.below(log.size - size + 1), rng.below(log.size - size + 1))
-  match self {
-    :flip => log[at] ^= u8(1) << rng.below(8)
-    :zero => log[at..at + size].fill(0)
-    :repeat => for i in 0..size { log[at + i] = log[other + i] }
-    :swap => {
-      (first, second) = (8 * rng.below(log.size / 8), 8 * rng.below(log.size / 8))
-      for i in 1..=8 { log.swap(log.size - first - i, log.size - second - i) }
-    }
-    :cut_out => log.remove_range(at, at + size)
-    :cut_off => log.truncate(log.size - size)
-    :add_zeros => log.grow_by(size, 0)
-    :old_first_line => log[..8].copy_from("AUDLOG1\n")
-  }
-}
-
 test "any damage to a new log gets an error, and no figure" with scenarios {
   set_time_limit(120s)
   saving = each("generate new -n 20", "convert in.csv new", "convert in.csv link")
@@ -467,19 +493,6 @@ test "a region isn't taken for a common one that it resembles" with scenarios {
     write_file("in.csv", after_usual_rows(common, "2,0,{rare},0"))
     expect run_command("convert in.csv out") == CommandResult {}
     expect run_command("sessions out 2") == CommandResult { stdout: expected }
-  })
-}
-
-const match_rows = "1,0,North,60 4,0,South,65 2,0,North,10 1,0,North,0 3,0,South,0 "
-  + "1,1,South,40 2,1,South,79 1,0,North,119 3,0,North,104 5,0,North,40 "
-  + "1,0,North,30 2,0,North,19 1,1,South,50 3,0,South,4 4,0,South,35 "
-  + "1,0,North,90 2,1,South,60 3,0,North,100 1,0,North,30"
-
-fn with_match(scene: fn()) {
-  with_tool(() => {
-    save_log("match", match_rows)
-    write_file("plan", "period,from,to\nMatch,0,40\nBreak,0:00:40,0:01:00\nMatch,60,0:02:00\n")
-    scene()
   })
 }
 
@@ -610,21 +623,6 @@ test "ratings --csv saves the same rows" with scenarios {
   })
 }
 
-test "ratings --csv never replaces either input" with scenarios {
-  input = each("match.log", "plan")
-  with_match(() => {
-    before = scenarios.read_file_bytes(input)
-    file_details.make_symlink("match.log", "to_match.log")
-    file_details.make_symlink("plan", "to_plan")
-    for output in ["./{input}", "to_{input}"] {
-      expect run_command("ratings match.log plan --csv {output}")
-        == refusal(2, "the output would overwrite the input")
-    }
-
-    expect scenarios.read_file_bytes(input) == before
-  })
-}
-
 test "whatever fails, ratings leaves the old CSV or the new one" with scenarios {
   set_time_limit(120s)
   with_tool(() => {
@@ -650,21 +648,6 @@ test "ratings answers for one version of a schedule that changes, or not at all"
     }
 
     panic("some operations were left out")
-  })
-}
-
-const main_rows =
-  "1,0,North,60 2,0,South,10 1,0,North,0 3,0,South,50 2,0,South,40 4,0,North,20 3,0,South,70"
-
-const late_rows = "1,0,North,30 5,0,East,45 2,1,East,25 1,0,North,60 2,1,East,55 "
-  + "5,0,East,75 4,0,North,51 5,0,East,99 1,0,North,80"
-
-fn with_late_batch(scene: fn()) {
-  with_tool(() => {
-    save_log("main", main_rows)
-    save_log("late", late_rows)
-    write_file("plan.csv", "period,from,to\nMatch,0,50\nTrophy,70,100\n")
-    scene()
   })
 }
 
@@ -798,61 +781,6 @@ test "with --also, the warning names each old log" with scenarios {
     for name in ["old", "older"] { write_file("./{name}", without_checksum("AUDLOG1\n")) }
     expect run_command("count old --also log --also ./older")
       == CommandResult { ..run_command("count log --also log --also log"), stderr }
-  })
-}
-
-test "--csv never replaces any of the logs" with scenarios {
-  command = each("count main.log", "ratings main.log plan.csv")
-  input = each("main.log", "log", "late.log")
-  with_late_batch(() => {
-    before = scenarios.read_file_bytes(input)
-    file_details.make_symlink("main.log", "to_main.log")
-    file_details.make_symlink("log", "to_log")
-    file_details.make_symlink("late.log", "to_late.log")
-    for output in ["./{input}", "to_{input}"] {
-      expect run_command("{command} --also log --also late.log --csv {output}")
-        == refusal(2, "\"{input}\": the output would overwrite the input")
-    }
-
-    expect scenarios.read_file_bytes(input) == before
-  })
-}
-
-const overwrites_log = refusal(2, "--csv would overwrite a heartbeat log")
-
-test "--csv, typed for --also, doesn't replace that log" with scenarios {
-  command = each("count main.log", "ratings main.log plan")
-  with_late_batch(() => {
-    before = scenarios.read_file_bytes("late.log")
-    expect run_command("{command} --csv late.log") == overwrites_log
-    expect scenarios.read_file_bytes("late.log") == before
-  })
-}
-
-test "--csv replaces a file just if it doesn't begin as a log does" with scenarios {
-  set_time_limit(120s)
-  command = each("count log", "count log --also log", "ratings log plan")
-  output = each("out", "link")
-  var files: List<List<u8>> = [[], concat(["second,everywhere\n"])], rng = random.new(1)
-  for whole in [sample_log(), without_checksum("AUDLOG1\n")] {
-    files.extend([whole, copy whole[..7], copy whole[..8], concat(["\n", whole])])
-    for turn in 0..3 * Damage.all.size {
-      var log = copy whole
-      Damage.all[turn % Damage.all.size].apply(edit log, edit rng)
-      files.push(log)
-    }
-  }
-
-  with_tool(() => {
-    file_details.make_symlink("out", "link")
-    replaced = Answer.of(run_command("{command} --csv out"))
-    expect replaced.outcome.exit_code == 0
-    for file in files {
-      write_file("out", file)
-      is_log = file.starts_with("audsum2\n") or file.starts_with("AUDLOG1\n")
-      expect Answer.of(run_command("{command} --csv {output}"))
-        == if is_log { Answer { outcome: overwrites_log, saved: file } } else { replaced }
-    }
   })
 }
 
@@ -1028,11 +956,6 @@ test "--seconds gives the same log through a link" with scenarios {
     expect scenarios.read_file_bytes("out") == scenarios.read_file_bytes("quiet.log")
   })
 }
-
-// Viewer 1 watches in South from 0 to 10, and in North from 40 to 50. Viewer 4 is silent for 11
-// seconds.
-const four_viewers = "3,0,South,30 1,0,South,0 2,0,North,25 1,1,North,50 4,0,North,71 2,0,North,5 "
-  + "1,0,South,10 3,0,South,20 2,0,North,15 4,0,North,60 1,1,North,40 2,0,North,30 2,0,North,15"
 
 test "a region's drop-offs are listed under its name, sharpest first" with scenarios {
   expected = """
