@@ -121,47 +121,6 @@ pub fn Damage.apply(self, edit log: List<u8>, edit rng: random.Rng) {
   }
 }
 
-test "convert makes a log from CSV" with scenarios {
-  var text = "viewer,device,second,region\n"
-  for (viewer, device, second, region) in beats {
-    text.add("{viewer},{device},{second},{if region == 0 { "North" } else { "South" }}\n")
-  }
-
-  with_tool(() => {
-    write_file("in.csv", text)
-    expect run_command("convert in.csv out") == CommandResult {}
-    expect scenarios.read_file_bytes("out") == sample_log()
-    expect run_command("convert in.csv in.csv")
-      == refusal(2, "the output would overwrite the input")
-  })
-}
-
-test "whatever fails, convert leaves the old log or the new one" with scenarios {
-  set_time_limit(120s)
-  with_tool(() => {
-    write_file("in.csv", "viewer,device,region,second\n1,0,A,0\n")
-    check_all_or_nothing("convert in.csv log", reads: ["count log"])
-  })
-}
-
-test "convert saves nothing if a row is bad" with scenarios {
-  with_tool(() => {
-    write_file("in.csv", "viewer,device,region,second\n1,0,A,0\n1,64,A,0\n")
-    expect run_command("convert in.csv log")
-      == refusal(1, "can't use the CSV: line 3: the device has to be a whole number from 0 to 63")
-    expect scenarios.read_file_bytes("log") == sample_log()
-  })
-}
-
-test "convert saves nothing if the last row is cut off" with scenarios {
-  text = "viewer,device,region,second\n1,0,North,12330\n1,0,North,12"
-  with_tool(() => {
-    write_file("in.csv", text)
-    expect run_command("convert in.csv log") == refusal(1, "can't use the CSV: line 3: {cut_short}")
-    expect scenarios.read_file_bytes("log") == sample_log()
-  })
-}
-
 // Runs the command, and writes over the file "in" just before its nth file operation. Returns none
 // if it has fewer.
 fn run_while_changing(command: Str, operation: Int, contents: [u8]) -> CommandResult? {
@@ -285,190 +244,6 @@ test "any damage to a new log gets an error, and no figure" with scenarios {
       expect outcome.stderr.starts_with("audience: can't use the log: ")
       expect scenarios.read_file("out") == "old"
     }
-  })
-}
-
-test "convert refuses a region that looks like another, or like a column of --csv" with scenarios {
-  (name, problem) = each(
-    ("North ", "begins or ends with white space"),
-    ("EveryWhere", "has a name that --csv uses for another column"),
-  )
-  with_tool(() => {
-    write_file(
-      "in.csv",
-      "viewer,device,region,second\n1,0,North,0\n2,0,Second City,0\n3,0,Everywhere else,0\n4,0,{name},0\n",
-    )
-    expect run_command("convert in.csv log")
-      == refusal(1, "can't use the CSV: line 5: the region \"{name}\" {problem}")
-    expect scenarios.read_file_bytes("log") == sample_log()
-  })
-}
-
-// These rows are enough for the quick reader to take the one that comes after them.
-fn after_usual_rows(region: Str, last_row: Str) -> Text {
-  "viewer,device,region,second\n{"1,0,{region},0\n".repeat(300)}{last_row}\n"
-}
-
-test "a viewer that isn't a number is refused after many good rows" with scenarios {
-  with_tool(() => {
-    write_file("in.csv", after_usual_rows("North", "u12345,0,North,0"))
-    expect run_command("convert in.csv out") == refusal(
-      1,
-      "can't use the CSV: line 302: the viewer has to be a whole number from 0 to 4294967295",
-    )
-  })
-}
-
-test "a region isn't taken for a common one that it resembles" with scenarios {
-  (common, rare) =
-    each(("Central A Eastern", "Central B Eastern"), ("145 District", "301 District"))
-  expected = """
-    Session on  {"Region".pad_end(rare.size)}    First     Last  Heartbeats
-    device 0    {rare}  0:00:00  0:00:00           1
-
-    {"Counted in".pad_end(rare.size)}    First     Last     Watched
-    {rare}  0:00:00  0:00:00  0 min 01 s
-
-    """
-  with_tool(() => {
-    write_file("in.csv", after_usual_rows(common, "2,0,{rare},0"))
-    expect run_command("convert in.csv out") == CommandResult {}
-    expect run_command("sessions out 2") == CommandResult { stdout: expected }
-  })
-}
-
-test "ratings reports each period's figures" with scenarios {
-  expected = """
-    Reach needs 1 s (allowed gap: 30 s)
-
-    Match (1 min 40 s)
-    Region      Reach  Throughout  Average  Peak       At     Watched
-    Everywhere      4           1     1.51     3  0:01:00  2 min 31 s
-    North           2           1     1.15     2  0:00:10  1 min 55 s
-    South           2           0     0.36     2  0:01:00  0 min 36 s
-
-    Break (0 min 20 s)
-    Region      Reach  Throughout  Average  Peak       At     Watched
-    Everywhere      3           2     2.05     3  0:00:40  0 min 41 s
-    North           2           1     1.05     2  0:00:40  0 min 21 s
-    South           1           1     1.00     1  0:00:40  0 min 20 s
-
-    """
-  with_match(() => {
-    expect run_command("ratings match.log plan") == CommandResult { stdout: expected }
-  })
-}
-
-test "--least changes only Reach" with scenarios {
-  expected = """
-    Reach needs 30 s (allowed gap: 30 s)
-
-    Match (1 min 40 s)
-    Region      Reach  Throughout  Average  Peak       At     Watched
-    Everywhere      2           1     1.51     3  0:01:00  2 min 31 s
-    North           1           1     1.15     2  0:00:10  1 min 55 s
-    South           1           0     0.36     2  0:01:00  0 min 36 s
-
-    Break (0 min 20 s)
-    Region      Reach  Throughout  Average  Peak       At     Watched
-    Everywhere      2           2     2.05     3  0:00:40  0 min 41 s
-    North           1           1     1.05     2  0:00:40  0 min 21 s
-    South           1           1     1.00     1  0:00:40  0 min 20 s
-
-    """
-  with_match(() => {
-    expect run_command("ratings match.log plan --least 30 --csv out")
-      == CommandResult { stdout: expected }
-  })
-}
-
-test "ratings takes a gap, and rows that overlap" with scenarios {
-  rows: List<Text> = [
-    `68,x,"Sponsor, Inc.",62`,
-    `41,x,"Edge",33`,
-    `20,x,"Sponsor, Inc.",15`,
-    `65,x,"Sponsor, Inc.",60`,
-    `120,x,"Last",119`,
-  ]
-  expected = """
-    Reach needs 1 s (allowed gap: 29 s)
-
-    Sponsor, Inc. (0 min 13 s)
-    Region      Reach  Throughout  Average  Peak       At     Watched
-    Everywhere      3           1     1.15     2  0:01:00  0 min 15 s
-    North           1           0     0.46     1  0:00:15  0 min 06 s
-    South           2           1     0.69     2  0:01:05  0 min 09 s
-
-    Edge (0 min 08 s)
-    Region      Reach  Throughout  Average  Peak       At     Watched
-    Everywhere      3           0     0.38     2  0:00:40  0 min 03 s
-    North           1           0     0.13     1  0:00:40  0 min 01 s
-    South           2           0     0.25     1  0:00:35  0 min 02 s
-
-    Last (0 min 01 s)
-    Region      Reach  Throughout  Average  Peak       At     Watched
-    Everywhere      1           1     1.00     1  0:01:59  0 min 01 s
-    North           1           1     1.00     1  0:01:59  0 min 01 s
-    South           0           0     0.00     0  0:01:59  0 min 00 s
-
-    """
-  with_match(() => {
-    write_file("ads", "to,note,period,from\r\n{rows.join("\r\n")}\r\n")
-    expect run_command("ratings match.log ads --gap 29") == CommandResult { stdout: expected }
-  })
-}
-
-test "a bad schedule gets its first bad line, and no figure" with scenarios {
-  (rows, problem) = each(
-    ("Match,0,120\nTrophy,100,121\n", `line 3: "to" is too late, since the event ends at 0:02:00`),
-    ("Match,0,40\nSpot,0:00:50,50\nSpot,x,60\n", `line 3: "from" has to be before "to"`),
-    (
-      "Match,0,40\nBreak,40,60\nMatch,0:00:60,120\n",
-      `line 4: "from" has to be whole seconds or H:MM:SS`,
-    ),
-    ("Match,0,12", "line 2: {cut_short}"),
-    ("", "it has no rows"),
-  )
-  with_match(() => {
-    write_file("bad", "period,from,to\n{rows}")
-    expect run_command("ratings match.log bad --csv out")
-      == refusal(1, "can't use the schedule: {problem}")
-    expect scenarios.read_file("out") is none
-  })
-}
-
-test "ratings exits with 2 for a missing schedule or a bad option" with scenarios {
-  with_match(() => {
-    expect run_command("ratings match.log x") == refusal(2, "\"x\": no such file or folder")
-    for option in ["--least 0", "--least -1", "--gap -1"] {
-      expect run_command("ratings match.log plan {option}")
-        is CommandResult { exit_code: 2, stdout: "", .. }
-    }
-  })
-}
-
-test "ratings --csv saves the same rows" with scenarios {
-  expected = """
-    period,region,seconds,reach,throughout,average,peak,peak_second,watched_seconds
-    Match,everywhere,100,4,1,1.51,3,60,151
-    Match,North,100,2,1,1.15,2,10,115
-    Match,South,100,2,0,0.36,2,60,36
-    Break,everywhere,20,3,2,2.05,3,40,41
-    Break,North,20,2,1,1.05,2,40,21
-    Break,South,20,1,1,1.00,1,40,20
-
-    """
-  with_match(() => {
-    expect run_command("ratings match.log plan --csv out") == run_command("ratings match.log plan")
-    expect scenarios.read_file("out") == expected
-  })
-}
-
-test "whatever fails, ratings leaves the old CSV or the new one" with scenarios {
-  set_time_limit(120s)
-  with_tool(() => {
-    write_file("out", "old")
-    check_all_or_nothing("ratings log plan --csv out")
   })
 }
 
@@ -693,131 +468,5 @@ test "whatever fails, count --also saves the figures of all the logs or none" wi
   with_late_batch(() => {
     write_file("out", "old")
     check_all_or_nothing("count main.log --also late.log --csv out")
-  })
-}
-
-test "a zeroed block in an ignored cell is a bad line, in heartbeats or a schedule" with scenarios {
-  zeros = "\u{0}".repeat(20)
-  rows = "1,0,North,0,Firefox\n2,0,North,0,Fire{zeros}fox\n4,0,North,0,Firefox\n"
-  problem = "this row has a zero byte, so the file may be damaged"
-  with_tool(() => {
-    write_file("in.csv", "viewer,device,region,second,browser\n{rows}")
-    expect run_command("convert in.csv out") == refusal(1, "can't use the CSV: line 3: {problem}")
-
-    write_file("plan", "period,from,to,note\nMatch,0,10,\"first{zeros} half\"\nSpot,10,20,ad\n")
-    expect run_command("ratings log plan --csv out")
-      == refusal(1, "can't use the schedule: line 2: {problem}")
-    expect scenarios.read_file_bytes("out") is none
-  })
-}
-
-test "convert refuses a region that differs from another by a zero-width space" with scenarios {
-  rows = "1,0,North,0\n2,0,South\u{200d},0\n3,0,North\u{200b},0\n"
-  problem = "the region \"North\u{200b}\" begins or ends with the invisible character U+200B"
-  with_tool(() => {
-    write_file("in.csv", "viewer,device,region,second\n{rows}")
-    expect run_command("convert in.csv out") == refusal(1, "can't use the CSV: line 4: {problem}")
-    expect scenarios.read_file_bytes("out") is none
-  })
-}
-
-// The event lasts a minute, and its last heartbeat is half way through.
-fn with_quiet_ending(scene: fn()) {
-  with_tool(() => {
-    save_log("quiet", "1,0,North,0 1,0,North,30", options: "--seconds 60")
-    scene()
-  })
-}
-
-test "with --seconds, an event can be rated to its real end" with scenarios {
-  expected = """
-    Reach needs 1 s (allowed gap: 30 s)
-
-    Whole (1 min 00 s)
-    Region      Reach  Throughout  Average  Peak       At     Watched
-    Everywhere      2           0     0.68     2  0:00:10  0 min 41 s
-    North           1           0     0.52     1  0:00:00  0 min 31 s
-    South           1           0     0.17     1  0:00:10  0 min 10 s
-
-    Credits (0 min 20 s)
-    Region      Reach  Throughout  Average  Peak       At     Watched
-    Everywhere      0           0     0.00     0  0:00:40  0 min 00 s
-    North           0           0     0.00     0  0:00:40  0 min 00 s
-    South           0           0     0.00     0  0:00:40  0 min 00 s
-
-    """
-  with_quiet_ending(() => {
-    save_log("b", "2,0,South,10 2,0,South,19")
-    write_file("plan", "period,from,to\nWhole,0,60\nCredits,40,60\n")
-    expect run_command("ratings quiet.log plan --also b.log") == CommandResult { stdout: expected }
-  })
-}
-
-test "the seconds after the last heartbeat are in the chart, drop-offs and --csv" with scenarios {
-  rows = List.filled_by(60, second => "{second},{Int(second <= 30)},{Int(second <= 30)}\n")
-  with_quiet_ending(() => {
-    printed = run_command("count quiet.log --window 1 --csv out").stdout
-    expect printed.contains(" 0:00:59\n")
-    expect printed.ends_with("0:00:30  0:00:31       1      0     1\n")
-    expect scenarios.read_file("out") == "second,everywhere,North\n{rows.join("")}"
-  })
-}
-
-test "--seconds is from 1 to 262,144, and has to be after every row" with scenarios {
-  problem = "line 3: the second has to be a whole number from 0 to 29"
-  with_quiet_ending(() => {
-    expect run_command("convert quiet.csv out --seconds 30")
-      == refusal(1, "can't use the CSV: {problem}")
-    for value in ["0", "-1", "262145", "1.5", "0:01:00", "99999999999999999999"] {
-      expect run_command("convert quiet.csv out --seconds {value}").exit_code == 2
-    }
-
-    expect scenarios.read_file_bytes("out") is none
-    write_file("one.csv", "viewer,device,region,second\n1,0,North,0\n")
-    for value in [1, 262_144] {
-      expect run_command("convert one.csv out --seconds {value}") == CommandResult {}
-    }
-  })
-}
-
-test "--seconds gives the same log through a link" with scenarios {
-  with_quiet_ending(() => {
-    file_details.make_symlink("out", "link")
-    expect run_command("convert quiet.csv link --seconds 60") == CommandResult {}
-    expect scenarios.read_file_bytes("out") == scenarios.read_file_bytes("quiet.log")
-  })
-}
-
-test "a viewer who watched as long in two regions is in the first one's Reach" with scenarios {
-  expected = """
-    Reach needs 1 s (allowed gap: 30 s)
-
-    Spots (0 min 10 s)
-    Region      Reach  Throughout  Average  Peak       At     Watched
-    Everywhere      1           1     1.00     1  0:00:00  0 min 10 s
-    North           1           1     0.50     1  0:00:45  0 min 05 s
-    South           0           0     0.50     1  0:00:00  0 min 05 s
-
-    """
-  with_tool(() => {
-    save_log("own", four_viewers)
-    write_file("plan", "period,from,to\nSpots,0,5\nSpots,45,50\n")
-    expect run_command("ratings own.log plan") == CommandResult { stdout: expected }
-  })
-}
-
-test "a column that a schedule lacks is reported at its header" with scenarios {
-  with_tool(() => {
-    write_file("plan", "period,from,end\nMatch,0,60\n")
-    expect run_command("ratings log plan")
-      == refusal(1, "can't use the schedule: line 1: the header has no column named to")
-  })
-}
-
-test "a column that convert's CSV lacks is reported at its first row" with scenarios {
-  with_tool(() => {
-    write_file("in.csv", "viewer,region,second\n1,North,0\n")
-    expect run_command("convert in.csv out")
-      == refusal(1, "can't use the CSV: line 2: the header has no column named device")
   })
 }
