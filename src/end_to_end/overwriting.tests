@@ -6,6 +6,8 @@ import /src/main {
   Answer, Damage, refusal, sample_log, with_late_batch, with_match, with_tool, without_checksum,
 }
 
+const overwrites_log = refusal(2, "--csv would overwrite a heartbeat log")
+
 test "--csv never replaces the log" with scenarios {
   with_tool(() => {
     expect run_command("count log --csv ./log")
@@ -45,8 +47,6 @@ test "--csv never replaces any of the logs" with scenarios {
     expect scenarios.read_file_bytes(input) == before
   })
 }
-
-const overwrites_log = refusal(2, "--csv would overwrite a heartbeat log")
 
 test "--csv, typed for --also, doesn't replace that log" with scenarios {
   command = each("count main.log", "ratings main.log plan")
