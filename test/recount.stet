@@ -280,19 +280,18 @@ fn split(log: Path, whole: Figures) {
 
 data Differs { what: Text }
 
+// Tries `count` and `ratings` on the whole log, and on the three that it's dealt into.
 fn compare(program: Setting, title: Str, gap: Int) {
   expected = recount("log", gap)
   io.save("schedule.csv", expected.schedule_csv(), durable: false)
   split("log", expected)
-  for (threads, is_split) in [(1, false), (3, false), (3, true)] {
+  runs: List<(Int, List<Text>)> = [(1, ["log"]), (3, ["log"]), (3, ["log0", "log1", "log2"])]
+  for (threads, logs) in runs {
+    (log, others) = (exec.any_argument(logs[0]), exec.any_argument(logs[1..]))
     report = exec.output(
-      if is_split {
-        "{program} count log0 --also log1 --also log2 --gap {gap} -j {threads} --csv seconds.csv"
-      } else {
-        "{program} count log --gap {gap} --threads {threads} --csv seconds.csv"
-      }
+      "{program} count {log} --also={others} --gap {gap} --threads {threads} --csv seconds.csv"
     )
-    what = "{title}{if is_split { " in three logs" } else { "" }}, with a gap of {gap} on {threads} threads"
+    what = "{title} in {logs.join(", ")}, with a gap of {gap} on {threads} threads"
     if io.read_text("seconds.csv") != expected.csv() { fail Differs { what: "{what}: the CSV" } }
 
     lines = report.lines().map(line => line.words().list().join(" "))
@@ -303,11 +302,7 @@ fn compare(program: Setting, title: Str, gap: Int) {
     }
 
     _ = exec.output(
-      if is_split {
-        "{program} ratings log0 schedule.csv --also log1 --also log2 --gap {gap} --least {least} -j {threads} --csv rated.csv"
-      } else {
-        "{program} ratings log schedule.csv --gap {gap} --least {least} -j {threads} --csv rated.csv"
-      }
+      "{program} ratings {log} schedule.csv --also={others} --gap {gap} --least {least} -j {threads} --csv rated.csv"
     )
     if io.read_text("rated.csv") != expected.ratings_csv() {
       fail Differs { what: "{what}: the ratings" }
