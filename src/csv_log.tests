@@ -1,9 +1,9 @@
 import csv
 import random
 import system { FakeDisk }
+import ./csv_input { BadCsv }
 import ./event { Event }
 import ./heartbeat { Heartbeat, Word, max_devices }
-import ./importer { BadCsv }
 import ./plain_csv
 
 with Fs, Disk, FileInfo, FileControl = FakeDisk.new()

@@ -3,7 +3,12 @@ import ./heartbeat { Word, max_regions, max_seconds, region_of, second_of }
 
 pub type Length = Int where 1 <= it <= max_seconds
 
-pub type RegionName = Text where not it.is_blank() and not it.chars.any(c => c.is_unsafe_to_print())
+pub fn is_printable_name(name: Str) -> Bool {
+  not name.is_blank() and not name.chars.any(c => c.is_unsafe_to_print())
+}
+
+// `convert` refuses some more names, which a log that was saved earlier may still have.
+pub type RegionName = Text where is_printable_name(it)
 
 pub type Regions = List<RegionName> where 1 <= it.size <= max_regions and Set.of(it).size == it.size
 

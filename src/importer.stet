@@ -1,6 +1,5 @@
 // Reads heartbeats from CSV that has the columns viewer, device, region and second, in any order.
-import csv
-import ./csv_input { csv_options, cut_short_reason, zeroed_reason }
+import ./csv_input { BadCsv, Rows }
 import ./event { Event, Length, RegionName }
 import ./heartbeat { Heartbeat, Region, max_devices, max_regions, max_seconds }
 import ./log_file { renumber }
@@ -9,26 +8,12 @@ import ./report
 
 const field_names: List<Text> = ["viewer", "device", "region", "second"]
 
-pub type BadCsv = bad_line(line: Int, reason: Text) | cut_short(line: Int) | no_heartbeats
-
-pub BadCsv is Shown {
-  fn text(self) -> Text {
-    match self {
-      :bad_line(line, reason) => "line {line}: {reason}"
-      :cut_short(line) => "line {line}: {cut_short_reason}"
-      :no_heartbeats => "it has no heartbeats"
-    }
-  }
-}
-
 // Regions are numbered in order of appearance, until they're sorted. `rows` is the general reader,
 // and `quick` takes what rows it can once there's been one.
 pub type Importer {
   length: Length?,  // This is the event's, if it was given.
-  rows: csv.LineReader = csv.named_line_reader_with(csv_options),
+  rows: Rows = Rows.new(),
   quick: QuickRows? = none,
-  lines: Size = 0,
-  lines_unseen: Size = 0,  // These are the lines that `rows` wasn't given.
   regions: Map<Text, Region> = Map(),
   seconds: Size = 0,
   pub encoded: List<u8> = [],  // These are the heartbeats, as a log holds them.
@@ -46,8 +31,6 @@ pub fn first_lines(text: [u8], most: Size) -> [u8] {
   text.first_items(last + 1)
 }
 
-// A line may lack its ending only if it's the last of all, or is already over `max_row_size`.
-// Either way it's refused.
 pub fn Importer.add_lines(edit self, text: [u8]) {
   var rest = text
   while not rest.is_empty() {
@@ -55,11 +38,7 @@ pub fn Importer.add_lines(edit self, text: [u8]) {
     rest = rest[block.size..]
     if @add_quickly(block) { continue }
     for line in block.split_inclusive('\n') {
-      @lines += 1
-      if csv_input.is_cut_short(line) { fail BadCsv.cut_short(@lines) }
-      outcome = @rows.add_line(line)
-      if csv_input.is_zeroed(line) { fail @problem(zeroed_reason) }
-      @handle(outcome)
+      if @rows.add_line(line) { @add_row() }
     }
   }
 }
@@ -74,8 +53,7 @@ fn Importer.add_quickly(edit self, block: [u8]) -> Bool {
     return false
   }
 
-  @lines += done.rows
-  @lines_unseen += done.rows
+  @rows.skip_lines(done.rows)
   @seconds = max(@seconds, done.seconds)
   true
 }
@@ -87,8 +65,8 @@ pub fn Importer.template(self) -> Template {
   require @has_rows()
 
   // The other columns are only counted, so they can go without names.
-  header = @rows.names.map(name => if field_names.has(name) { name[..] } else { "" }).join(",")
-  Template { header, length: @length, regions: @regions, quick: @quick }
+  names = @rows.columns().map(name => if field_names.has(name) { name[..] } else { "" })
+  Template { header: "{names.join(",")}\n", length: @length, regions: @regions, quick: @quick }
 }
 
 // Some lines that were read apart from the rest. They have their own numbers for any new regions.
@@ -98,13 +76,13 @@ pub type Chunk { lines: Size, regions: List<Text>, seconds: Size, encoded: List<
 // inside one, or anything is wrong with them.
 pub fn Template.read(self, text: [u8]) -> Chunk? {
   var importer = Importer { length: @length, regions: @regions, quick: @quick }
-  if importer.rows.add_line(@header) is not :need_input { return none }
+  _ = importer.rows.add_line(@header) catch BadCsv(_) { return none }
   importer.encoded.reserve(text.size / 2)
   importer.add_lines(text) catch BadCsv(_) { return none }
   if importer.rows.is_mid_row() { return none }
 
   Chunk {
-    lines: importer.lines,
+    lines: importer.rows.lines - 1,  // The header isn't one of the chunk's.
     regions: importer.regions.keys(),
     seconds: importer.seconds,
     encoded: take importer.encoded,
@@ -118,16 +96,15 @@ pub fn Importer.add_chunk(edit self, take chunk: Chunk) -> Bool {
 
   renumber(edit chunk.encoded, chunk.regions.map(name => @regions.get(name) else @add_region(name)))
   if @encoded.is_empty() { @encoded = take chunk.encoded } else { @encoded.extend(chunk.encoded) }
-  @lines += chunk.lines
-  @lines_unseen += chunk.lines
+  @rows.skip_lines(chunk.lines)
   @seconds = max(@seconds, chunk.seconds)
   true
 }
 
 // Ends the input.
 pub fn Importer.finish(edit self) {
-  @handle(@rows.end())
-  if not @has_rows() { fail BadCsv.no_heartbeats }
+  if @rows.end() { @add_row() }
+  if not @has_rows() { fail BadCsv.has_no("heartbeats") }
 }
 
 // The event so far. There has to have been a heartbeat.
@@ -146,14 +123,6 @@ pub fn Importer.sort_regions(edit self) -> List<Region> {
   numbers
 }
 
-fn Importer.handle(edit self, outcome: csv.LineResult) {
-  match outcome {
-    :row => @add_row()
-    :need_input => {}
-    :invalid(kind) => fail BadCsv.bad_line(@lines_unseen + @rows.error_line(), "{kind.message()}")
-  }
-}
-
 fn Importer.add_row(edit self) {
   beat = Heartbeat {
     viewer: u32(@number("viewer", u32.max_value())),
@@ -168,46 +137,34 @@ fn Importer.add_row(edit self) {
 
 fn Importer.number(self, column: Str, highest: Int) -> Int {
   @cell(column).parse_digits_max(10, highest)
-    else fail @problem("the {column} has to be a whole number from 0 to {highest}")
+    else fail @rows.problem("the {column} has to be a whole number from 0 to {highest}")
 }
 
 fn Importer.region(edit self) -> Region {
-  name = copy @cell("region")
-  if @regions.get(name) is some(known) { return known }
+  if @regions.get(@cell("region")) is some(known) { return known }
 
-  if RegionName.of(name) is none {
-    fail @problem("the region is blank or has a control character")
-  }
-
-  // These aren't part of RegionName, since an old log may have such names.
-  if csv_input.unseen_end(name) is some(unseen) {
-    fail @problem("the region \"{name}\" begins or ends with {unseen}")
-  }
-
+  name = @rows.name("region")
   if report.csv_titles.has(name.lower_ascii()) {
-    fail @problem("the region \"{name}\" has a name that --csv uses for another column")
+    fail @rows.problem("the region \"{name}\" has a name that --csv uses for another column")
   }
 
-  if @regions.size == max_regions { fail @problem("there are more than {max_regions} regions") }
+  if @regions.size == max_regions {
+    fail @rows.problem("there are more than {max_regions} regions")
+  }
+
   @add_region(name)
 }
 
 fn Importer.add_region(edit self, name: Str) -> Region {
   region = Region(@regions.size)
-  if region == 0 { @quick = QuickRows.of(@rows.names) }
+  if region == 0 { @quick = QuickRows.of(@rows.columns()) }
   if edit @quick is some(quick) { quick.add_region(name, region) }
   @regions[copy name] = region
   region
 }
 
+// The header is checked as the first row is read, so its faults are reported at that row.
 fn Importer.cell(self, column: Str) -> Str {
-  if not @has_rows() and @rows.get_all(column).size > 1 {
-    fail @problem("the header has two columns named {column}")
-  }
-
-  @rows.get(column) else fail @problem("the header has no column named {column}")
-}
-
-fn Importer.problem(self, take reason: Text) -> BadCsv {
-  :bad_line(@lines_unseen + @rows.line, reason)
+  if not @has_rows() { @rows.check_column(column) }
+  @rows.cell(column)
 }

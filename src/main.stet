@@ -4,11 +4,11 @@ import cores
 import io
 import system
 import ./championship { Championship, Heartbeats }
+import ./csv_input
 import ./csv_log
 import ./event { Allowed, Event, Length }
 import ./figures { Window }
 import ./heartbeat { Viewer, Word, max_regions, viewer_of }
-import ./importer
 import ./joint { Joint }
 import ./log_file
 import ./ratings
@@ -232,8 +232,8 @@ fn main() -> u8 {
     return match e {
       log_file.BadLog(bad) => refuse(logs.about(bad.path, "can't use the log: {bad.reason}"))
       log_file.TooManyRegions(_) => refuse("the logs have more than {max_regions} regions in all")
-      importer.BadCsv(reason) => refuse("can't use the CSV: {reason}")
-      schedule.BadSchedule(reason) => refuse("can't use the schedule: {reason}")
+      csv_input.BadCsv(reason) => refuse("can't use the CSV: {reason}")
+      schedule.BadSchedule(bad) => refuse("can't use the schedule: {bad.reason}")
       WouldOverwrite(input) =>
         refuse(logs.about(input.path, "the output would overwrite the input"), exit_code: 2)
       WouldOverwriteLog(_) => refuse("--csv would overwrite a heartbeat log", exit_code: 2)

@@ -1,15 +1,21 @@
 // The plain version of reading CSV, which gives every row to the general reader.
 import csv
+import ./csv_input { BadCsv }
 import ./event { Event, RegionName }
 import ./heartbeat { Heartbeat }
-import ./importer { BadCsv }
 
 pub fn read(text: [u8], length: Int?) -> (Event, List<Heartbeat>) {
   options = csv.Options { header_rules: csv.HeaderRules { duplicate_names: :last } }
   var rows = csv.named_line_reader_with(options)
   var found = List<(Heartbeat, Text)>(), names = Set<Text>()
   for i, line in text.split_inclusive('\n').list() {
-    if line.last() != '\n' and line.size <= 1_048_576 { fail BadCsv.cut_short(i + 1) }
+    if line.last() != '\n' and line.size <= 1_048_576 {
+      fail BadCsv.bad_line(
+        i + 1,
+        "this line has no ending, so the file may be cut short. If it's whole, add a line ending",
+      )
+    }
+
     if line.has(0) and line.size <= 1_048_576 {
       first_line = i + 1 - rows.unfinished_lines().count(byte => byte == '\n')
       fail BadCsv.bad_line(first_line, "this row has a zero byte, so the file may be damaged")
@@ -43,7 +49,7 @@ pub fn read(text: [u8], length: Int?) -> (Event, List<Heartbeat>) {
 
   if rows.end() is :invalid(kind) { fail BadCsv.bad_line(rows.error_line(), "{kind.message()}") }
 
-  last = found.map(((beat, _)) => beat.second).max() else fail BadCsv.no_heartbeats
+  last = found.map(((beat, _)) => beat.second).max() else fail BadCsv.has_no("heartbeats")
   sorted = names.keys().sorted()
   beats =
     found.map(((beat, name)) => Heartbeat { ..beat, region: sorted.count(each => each < name) })

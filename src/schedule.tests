@@ -7,7 +7,7 @@ const header = "period,from,to\n"
 // Returns each period's name and intervals, or why there are none. The event lasts two hours.
 fn outcome(text: [u8]) -> Text {
   io.save("csv", text)
-  periods = read("csv", 7200) catch BadSchedule(problem) { return problem.text() }
+  periods = read("csv", 7200) catch BadSchedule(bad) { return bad.reason.text() }
   periods.map(each => "{each.name} {each.intervals.map(part => (part.from, part.to))}").join("; ")
 }
 
@@ -107,11 +107,12 @@ test "a schedule has 1 to 10,000 rows" {
 }
 
 test "a schedule that's cut within a line is refused" {
+  reason = "this line has no ending, so the file may be cut short. If it's whole, add a line ending"
   text = "period,from,to,note\r\nSüd,0,120,\"two\nlines\"\nB,5,60,\n".bytes
   for size in 1..text.size {
     kept = text[..size]
     if kept.ends_with("\n") { continue }
-    expect outcome(kept) == "line {kept.count(byte => byte == '\n') + 1}: {cut_short_reason}"
+    expect outcome(kept) == "line {kept.count(byte => byte == '\n') + 1}: {reason}"
   }
 }
 
