@@ -9,7 +9,7 @@ import ./csv_input { fill_line, max_row_size }
 import ./drafts
 import ./event { Length }
 import ./importer { Importer, first_lines }
-import ./log_file { Growing }
+import ./log_writer { Growing }
 
 const default_chunk_size = 1 << 20
 const usual_line_size = 256
@@ -30,7 +30,7 @@ pub fn convert(csv: Path, log: Path, length: Length?, chunk_size: Size = default
   if not is_saved {
     var output = read(file, length, chunk_size, none)
     _ = output.importer.sort_regions()
-    log_file.save_encoded(log, output.importer.event(), output.importer.encoded)
+    log_writer.save_encoded(log, output.importer.event(), output.importer.encoded)
   }
 }
 

@@ -5,6 +5,7 @@ import ./csv_input { BadCsv }
 import ./event { Event }
 import ./heartbeat { Heartbeat, Word, max_devices }
 import ./plain_csv
+import ./log_file
 
 with Fs, Disk, FileInfo, FileControl = FakeDisk.new()
 

@@ -1,4 +1,4 @@
-// Reads and writes a log of heartbeats, a block at a time, on all cores. Numbers are little-endian.
+// Reads a log of heartbeats, a block at a time, on all cores. Numbers are little-endian.
 //
 //     8 bytes  "audsum2\n"
 //     8 bytes  how many heartbeats there are
@@ -10,8 +10,6 @@
 //
 // An old log begins with "AUDLOG1\n", and has no checksum. A new one can't pass for that by
 // accident, since seven of those bytes would have to change, and its size would still be wrong.
-import cores
-import crc
 import io
 import masks
 import ./checksum
@@ -23,14 +21,15 @@ import ./turns { Threads }
 const magic = "audsum2\n"
 const old_magic = "AUDLOG1\n"
 const fixed_header_size = 24
-const word_size = 8
+pub const word_size = 8
 const checksum_size = 8
-const default_block_size = 1 << 14  // A block leaves room for other things in a core's own cache.
-const piece_size = 256              // A piece of a block stays in the nearest cache.
+
+// A block leaves room for other things in a core's own cache.
+pub const default_block_size = 1 << 14
+const piece_size = 256  // A piece of a block stays in the nearest cache.
 const sample_runs = 64
 const sample_run_size = 128
 const lanes = 16
-const blocks_per_write = 1024
 
 pub type Malformed =
   | not_a_log
@@ -66,80 +65,8 @@ pub fn blocks(heartbeats: Size, block_size: Size = default_block_size) -> List<B
 }
 
 // Returns the block's share of its log's checksum.
-fn Block.share(self, encoded: [u8], heartbeats: Size) -> u64 {
+pub fn Block.share(self, encoded: [u8], heartbeats: Size) -> u64 {
   checksum.share(encoded, word_size * (heartbeats - @start - @size))
-}
-
-// Saves the whole log or none of it. `words_in` supplies each block.
-pub fn save(path: Path, event: Event, heartbeats: Size, words_in: pure fn(Block) -> List<Word>) {
-  io.save_with(path, add => {
-    header = encode_header(event, heartbeats)
-    add(header)
-    var sum = checksum.share(header, word_size * heartbeats)
-    for group in blocks(heartbeats).chunks(blocks_per_write) {
-      parts = cores.map(group, block => {
-        encoded = encode_words(words_in(block))
-        (block.share(encoded, heartbeats), encoded)
-      })
-
-      for (share, encoded) in parts {
-        add(encoded)
-        sum ^= share
-      }
-    }
-
-    add(sum.le_bytes())
-  })
-}
-
-// Saves heartbeats that are already as a log holds them.
-pub fn save_encoded(path: Path, event: Event, encoded: [u8]) {
-  io.save_with(path, add => {
-    header = encode_header(event, encoded.size / word_size)
-    add(header)
-    add(encoded)
-    add(crc.crc64(crc.crc64(0, header), encoded).le_bytes())
-  })
-}
-
-// A log that's written as its heartbeats come, before its header is known. They go after the room
-// that the header seems likely to need. `sum` is their checksum so far.
-pub type Growing { start: Size, size: Size = 0, sum: u64 = 0 }
-
-pub fn Growing.new(likely: Event) -> Growing { Growing { start: encode_header(likely, 0).size } }
-
-pub fn Growing.add(edit self, file: io.File, encoded: [u8]) {
-  file.write_at(@start + @size, encoded)
-  @size += encoded.size
-  @sum = crc.crc64(@sum, encoded)
-}
-
-// Writes the header and the checksum. The event has the likely one's regions, and perhaps more. If
-// so, the heartbeats have to move up, and `numbers` has the new number of each region.
-pub fn Growing.finish(
-  self,
-  file: io.File,
-  event: Event,
-  numbers: [Region],
-  block_size: Size = default_block_size,
-) {
-  heartbeats = @size / word_size
-  header = encode_header(event, heartbeats)
-  var sum = @sum
-  if header.size > @start {
-    sum = 0
-    for block in reverse blocks(heartbeats, block_size) {
-      at = word_size * block.start
-      var encoded =
-        file.read_exact(@start + at, word_size * block.size) else fail file.error(:changed)
-      renumber(edit encoded, numbers)
-      file.write_at(header.size + at, encoded)
-      sum ^= block.share(encoded, heartbeats)
-    }
-  }
-
-  file.write_at(0, header)
-  file.write_at(header.size + @size, (checksum.share(header, @size) ^ sum).le_bytes())
 }
 
 // Gives each heartbeat the region `numbers[region]`.
@@ -148,7 +75,7 @@ pub fn renumber(edit encoded: [u8], numbers: [Region]) {
   for at in 0..encoded.size by word_size { encoded[at] = u8(numbers[encoded[at]]) }
 }
 
-fn encode_header(event: Event, heartbeats: Size) -> List<u8> {
+pub fn encode_header(event: Event, heartbeats: Size) -> List<u8> {
   names = event.regions.join("\n")
   var header = copy magic.bytes
   header.put_le64(u64(heartbeats))
@@ -158,7 +85,7 @@ fn encode_header(event: Event, heartbeats: Size) -> List<u8> {
   header
 }
 
-fn encode_words(words: [Word]) -> List<u8> {
+pub fn encode_words(words: [Word]) -> List<u8> {
   var bytes = List.filled(word_size * words.size, u8(0))
   for i, word in words { bytes.store_le64(word_size * i, word) }
   bytes

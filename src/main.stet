@@ -11,6 +11,7 @@ import ./figures { Window }
 import ./heartbeat { Viewer, Word, max_regions, viewer_of }
 import ./joint { Joint }
 import ./log_file
+import ./log_writer
 import ./ratings
 import ./reach { Least }
 import ./report
@@ -115,7 +116,7 @@ fn Logs.about(self, path: Str, message: Str) -> Text {
 
 fn generate(log: Path, options: MadeUp) {
   crowd = Championship.new(options.heartbeats, options.seed, options.order)
-  log_file.save(log, championship.the_final, options.heartbeats, block => crowd.words_in(block))
+  log_writer.save(log, championship.the_final, options.heartbeats, block => crowd.words_in(block))
 }
 
 fn convert(csv: Path, log: Path, options: Convert) {

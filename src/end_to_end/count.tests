@@ -1,7 +1,7 @@
 // What `count` reports and saves, for one log.
 import server/scenarios { CommandResult, run_command, start_command, write_file }
 import /src/event { Event }
-import /src/log_file
+import /src/log_writer
 import /src/main { four_viewers, refusal, sample_log, save_log, with_tool }
 
 test "count reports the figures" with scenarios {
@@ -152,7 +152,7 @@ test "a region that looks like a formula gets an apostrophe, in --csv alone" wit
 test "a saved log still opens if its regions have invisible ends" with scenarios {
   event = Event { seconds: 1, regions: ["North", "North\u{200b}", "\u{feff}North", "A\u{2060}"] }
   with_tool(() => {
-    log_file.save_encoded("saved", event, [])
+    log_writer.save_encoded("saved", event, [])
     expect run_command("count saved --csv out").exit_code == 0
     expect scenarios.read_file("out")
       == "second,everywhere,North,North\u{200b},\"\u{feff}North\",A\u{2060}\n0,0,0,0,0,0\n"
