@@ -18,8 +18,7 @@ import ./heartbeat { Region, Word, region_of, second_of }
 import ./joint { Joint, Renumbering }
 import ./turns { Threads }
 
-const magic = "audsum2\n"
-const old_magic = "AUDLOG1\n"
+const first_line_size = 8
 const fixed_header_size = 24
 pub const word_size = 8
 const checksum_size = 8
@@ -30,6 +29,11 @@ const piece_size = 256  // A piece of a block stays in the nearest cache.
 const sample_runs = 64
 const sample_run_size = 128
 const lanes = 16
+
+table Version | first_line: Str | has_checksum: Bool {
+  current     | "audsum2\n"     | true
+  original    | "AUDLOG1\n"     | false
+}
 
 pub type Malformed =
   | not_a_log
@@ -77,7 +81,7 @@ pub fn renumber(edit encoded: [u8], numbers: [Region]) {
 
 pub fn encode_header(event: Event, heartbeats: Size) -> List<u8> {
   names = event.regions.join("\n")
-  var header = copy magic.bytes
+  var header = copy Version.current.first_line.bytes
   header.put_le64(u64(heartbeats))
   header.put_le32(u32(event.seconds))
   header.put_le32(u32(names.size))
@@ -209,10 +213,13 @@ fn blocks_of_all(headers: [Header], block_size: Size) -> List<(Size, Block)> {
 // device is never a log, and isn't opened.
 pub fn is_at(path: Path) -> Bool {
   stat = io.stat(path) else return false
-  if stat.kind is not :file or stat.size < magic.size { return false }
+  stat.kind is :file and stat.size >= first_line_size and read_version(io.open(path)) is not none
+}
 
-  first_line = io.open(path).read_exact(0, magic.size)
-  first_line == magic.bytes or first_line == old_magic.bytes
+// Returns none if the file doesn't begin as a log does.
+fn read_version(file: io.File) -> Version? {
+  first_line = try file.read_exact(0, first_line_size)
+  Version.all.first_where(version => version.first_line.bytes == first_line)
 }
 
 // `share` is the header's share of the checksum.
@@ -227,9 +234,8 @@ fn read_header(file: io.File) -> Header {
     }
   }
 
-  first_line = file.read_exact(0, magic.size)
-  has_checksum = first_line == magic.bytes
-  if not has_checksum and first_line != old_magic.bytes { fail Malformed.not_a_log }
+  version = read_version(file) else fail Malformed.not_a_log
+  has_checksum = version.has_checksum
   fixed = file.read_exact(0, fixed_header_size) else fail Malformed.cut_short
   (heartbeats, seconds, names_size) = (fixed.load_le64(8), fixed.load_le32(16), fixed.load_le32(20))
 

@@ -24,7 +24,7 @@ fn as_old(log: [u8]) -> List<u8> { concat(["AUDLOG1\n", log[8..log.size - 8]]) }
 
 fn with_header(seconds: u32, names: [u8]) -> List<u8> {
   log = with_checksum(concat([
-    magic,
+    "audsum2\n",
     u64(0).le_bytes(),
     seconds.le_bytes(),
     u32(names.size).le_bytes(),
@@ -42,8 +42,8 @@ test "what's saved is loaded, in blocks of any size" {
 test "a log that's cut anywhere is refused" {
   log = saved([word_at(1), word_at(2)])
   bytes = each(copy log, as_old(log))
-  for size in 0..magic.size { expect loaded(bytes[..size]) fails Malformed.not_a_log }
-  for size in magic.size..bytes.size { expect loaded(bytes[..size]) fails Malformed.cut_short }
+  for size in 0..8 { expect loaded(bytes[..size]) fails Malformed.not_a_log }
+  for size in 8..bytes.size { expect loaded(bytes[..size]) fails Malformed.cut_short }
 }
 
 test "extra bytes are refused" {
