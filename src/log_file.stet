@@ -134,52 +134,16 @@ fn read_logs<S: Copy + Owned>(
   block_size: Size,
 ) -> Loaded<S> {
   (loaded, damaged) = fail_if_any_changed(files, () => {
-    headers = files.map(file => blaming(file, () => read_header(file)))
-    joint = Joint.of(headers.map(header => header.event)) else fail TooManyRegions {}
-    renumberings = headers.map(header => Renumbering.new(header.event, joint.event))
-    sample = read_samples(files, headers)
-    jobs = blocks_of_all(headers, block_size)
-    buffer_size = word_size * min(block_size, headers.sum(header => header.heartbeats))
-    readers = turns.share(
-      jobs.size,
-      threads,
-      () => (
-        start(joint.event, sample),
-        List.filled(buffer_size, u8(0)),
-        List.filled(files.size, u64(0)),
-      ),
-      (edit reader, number) => {
-        (log, block) = jobs[number]
-        share = blaming(files[log], () => {
-          read_block(
-            files[log],
-            headers[log],
-            renumberings[log],
-            block,
-            edit reader.1,
-            piece => add(edit reader.0, piece),
-          )
-        })
+    logs = files.map(file => OpenLog.of(file))
+    joint = Joint.of(logs.map(log => log.header.event)) else fail TooManyRegions {}
+    sample = read_samples(logs)
+    members = logs.map(log => Member.of(log, joint.event))
+    workers = read_blocks(members, threads, block_size, () => start(joint.event, sample), add)
 
-        reader.2[log] ^= share
-      },
-    )
-
-    var parts = List<S>(), sums = headers.map(header => header.share)
-    for (state, _, shares) in take readers {
-      parts.push(state)
-      for log, share in shares { sums[log] ^= share }
-    }
-
-    var unchecked = List<Text>(), mismatched = List<Text>()
-    for log, file in files {
-      if not headers[log].has_checksum {
-        unchecked.push(file.name)
-      } else if blaming(file, () => read_checksum(file, headers[log])) != sums[log] {
-        mismatched.push(file.name)
-      }
-    }
-
+    mismatched = damaged_paths(logs, workers)
+    unchecked = logs.filter(log => not log.header.has_checksum).map(log => log.file.name)
+    var parts = List<S>()
+    for worker in take workers { parts.push(take worker.state) }
     (Loaded { joint, parts, unchecked }, mismatched)
   })
 
@@ -194,19 +158,94 @@ fn fail_if_any_changed<T: Owned, E>(files: [io.File], read: fn() -> T fails E | 
   first.fail_if_changed(() => fail_if_any_changed(files[1..], read))
 }
 
-// Says which log it was, if `read` finds that it's malformed.
-fn blaming<T: Owned>(file: io.File, read: fn() -> T fails Malformed | io.Error) -> T {
-  read() catch Malformed(reason) { fail BadLog { path: file.name, reason } }
+// One of the logs that are read together.
+type Member { log: OpenLog, renumbering: Renumbering }
+
+fn Member.of(log: OpenLog, joint: Event) -> Member {
+  Member { log, renumbering: Renumbering.new(log.header.event, joint) }
 }
 
-// Returns every block of every log, with that log's position.
-fn blocks_of_all(headers: [Header], block_size: Size) -> List<(Size, Block)> {
-  var all = List<(Size, Block)>()
-  for log, header in headers {
-    for block in blocks(header.heartbeats, block_size) { all.push((log, block)) }
+// What one thread keeps. `shares` has its blocks' share of each log's checksum.
+type Worker<S> { state: S, buffer: List<u8>, shares: List<u64> }
+
+// Shares out the blocks of all the logs from one queue, so that no thread waits for a log to end.
+fn read_blocks<S: Copy + Owned>(
+  members: [Member],
+  threads: Threads,
+  block_size: Size,
+  start: pure fn() -> S,
+  add: pure fn(edit S, Allowed),
+) -> List<Worker<S>> {
+  jobs = jobs_for(members, block_size)
+  buffer_size = word_size * min(block_size, jobs.sum(job => job.block.size))
+  turns.share(
+    jobs.size,
+    threads,
+    () => Worker<S> {
+      state: start(),
+      buffer: List.filled(buffer_size, u8(0)),
+      shares: List.filled(members.size, u64(0)),
+    },
+    (edit worker, number) => worker.run(jobs[number], members, add),
+  )
+}
+
+// A block to read, and the position of the member that has it.
+data Job { member: Size, block: Block }
+
+fn jobs_for(members: [Member], block_size: Size) -> List<Job> {
+  var jobs = List<Job>()
+  for position, member in members {
+    for block in blocks(member.log.header.heartbeats, block_size) {
+      jobs.push(Job { member: position, block })
+    }
   }
 
-  all
+  jobs
+}
+
+fn Worker.run(edit self, job: Job, members: [Member], add: pure fn(edit S, Allowed)) {
+  Member { log, renumbering } = members[job.member]
+  share = log.read_block(job.block, renumbering, edit @buffer, piece => add(edit @state, piece))
+  @shares[job.member] ^= share
+}
+
+// Returns the paths of the logs whose checksums don't match what the workers read.
+fn damaged_paths<S>(logs: [OpenLog], workers: [Worker<S>]) -> List<Text> {
+  var paths = List<Text>()
+  for position, log in logs {
+    var sum = log.header.share
+    for worker in workers { sum ^= worker.shares[position] }
+    if log.header.has_checksum and log.read_checksum() != sum { paths.push(log.file.name) }
+  }
+
+  paths
+}
+
+// A log whose header has been read and checked.
+type OpenLog { file: read io.File, header: Header }
+
+fn OpenLog.of(file: io.File) -> OpenLog {
+  header = read_header(file) catch Malformed(reason) { fail BadLog { path: file.name, reason } }
+  OpenLog { file, header }
+}
+
+fn OpenLog.refusal(self, reason: Malformed) -> BadLog { BadLog { path: @file.name, reason } }
+
+// Returns where in the file the heartbeat at this position begins.
+fn OpenLog.offset_of(self, position: Size) -> Size { @header.size + word_size * position }
+
+// Returns a block's heartbeats as they are in the file, with nothing checked.
+fn OpenLog.read_unchecked(self, block: Block) -> List<Word> {
+  bytes =
+    @file.read_exact(@offset_of(block.start), word_size * block.size) else fail @refusal(:cut_short)
+  bytes.load_le64s(word => word)
+}
+
+fn OpenLog.read_checksum(self) -> u64 {
+  bytes =
+    @file.read_exact(@offset_of(@header.heartbeats), checksum_size) else fail @refusal(:cut_short)
+  bytes.load_le64(0)
 }
 
 // Returns whether there's a file here that begins as a log does, whatever follows. A pipe or a
@@ -251,12 +290,6 @@ fn read_header(file: io.File) -> Header {
   Header { event, heartbeats: Int(heartbeats), size, has_checksum, share }
 }
 
-fn read_checksum(file: io.File, header: Header) -> u64 {
-  at = header.size + word_size * header.heartbeats
-  bytes = file.read_exact(at, checksum_size) else fail Malformed.cut_short
-  bytes.load_le64(0)
-}
-
 fn decode_event(seconds: Int, names: [u8]) -> Event? {
   var regions = List<RegionName>()
   for name in names.split('\n') { regions.push(try RegionName.of(try name.utf8())) }
@@ -265,58 +298,58 @@ fn decode_event(seconds: Int, names: [u8]) -> Event? {
 
 // Each log has as much of the sample as it has of the heartbeats, so that a small and unusual one
 // doesn't decide how all the rest are kept.
-fn read_samples(files: [io.File], headers: [Header]) -> List<Word> {
-  total = headers.sum(header => header.heartbeats)
+fn read_samples(logs: [OpenLog]) -> List<Word> {
+  total = logs.sum(log => log.header.heartbeats)
   var sample = List<Word>()
-  for log, header in headers {
-    if header.heartbeats == 0 { continue }
-    own = blaming(files[log], () => read_sample(files[log], header))
-    size = (own.size * header.heartbeats).ceil_div(total)
+  for log in logs {
+    if log.header.heartbeats == 0 { continue }
+    own = read_runs(log)
+    size = (own.size * log.header.heartbeats).ceil_div(total)
     for i in 0..size { sample.push(own[i * own.size / size]) }
   }
 
   sample
 }
 
-fn read_sample(file: io.File, header: Header) -> List<Word> {
-  size = min(sample_run_size, header.heartbeats)
-  runs = min(sample_runs, header.heartbeats.ceil_div(sample_run_size))
-  var sample = List<Word>()
+// Returns short runs of heartbeats, evenly spaced from the log's start to its end.
+fn read_runs(log: OpenLog) -> List<Word> {
+  heartbeats = log.header.heartbeats
+  size = min(sample_run_size, heartbeats)
+  runs = min(sample_runs, heartbeats.ceil_div(sample_run_size))
+  var words = List<Word>()
   for run in 0..runs {
-    at = header.size + word_size * ((header.heartbeats - size) * run / max(runs - 1, 1))
-    bytes = file.read_exact(at, word_size * size) else fail Malformed.cut_short
-    sample.append(bytes.load_le64s(word => word))
+    start = (heartbeats - size) * run / max(runs - 1, 1)
+    words.append(log.read_unchecked(Block { start, size }))
   }
 
-  sample
+  words
 }
 
-// Returns the block's share of the checksum.
-fn read_block(
-  file: io.File,
-  header: Header,
-  renumbering: Renumbering,
+// Checks and renumbers a block's heartbeats, and passes them to `add` a piece at a time. Returns
+// the block's share of the checksum.
+fn OpenLog.read_block(
+  self,
   block: Block,
+  renumbering: Renumbering,
   edit buffer: [u8],
   add: fn(Allowed),
 ) -> u64 {
   edit bytes = buffer[..word_size * block.size]
-  at = header.size + word_size * block.start
-  if file.read_at(at, edit bytes) < bytes.size { fail Malformed.cut_short }
+  if @file.read_at(@offset_of(block.start), edit bytes) < bytes.size { fail @refusal(:cut_short) }
 
   var piece = [Word(0); piece_size]
   for done in 0..block.size by piece_size {
     edit words = piece[..min(piece_size, block.size - done)]
     if not decode_words(bytes[word_size * done..], renumbering.own, edit words) {
       i = words.find_where(word => not renumbering.own.allows(word)) else panic("one isn't allowed")
-      fail Malformed.outside_event(block.start + done + i + 1)
+      fail @refusal(:outside_event(block.start + done + i + 1))
     }
 
     renumbering.apply(edit words)
     add(Allowed.of(renumbering.joint, words))
   }
 
-  block.share(bytes, header.heartbeats)
+  block.share(bytes, @header.heartbeats)
 }
 
 // Fills `words`, and returns whether the event allows them all.
