@@ -5,7 +5,7 @@ import ./csv_input { BadCsv }
 import ./event { Event }
 import ./heartbeat { Heartbeat, Word, max_devices }
 import ./plain_csv
-import ./log_file
+import ./log_loader
 
 with Fs, Disk, FileInfo, FileControl = FakeDisk.new()
 
@@ -14,7 +14,7 @@ const header = "viewer,device,region,second\n"
 fn imported(text: [u8], chunk_size: Size = 7, length: Length? = none) -> (Event, List<Heartbeat>) {
   io.save("csv", text)
   convert("csv", "log", length, chunk_size)
-  log = log_file.load(
+  log = log_loader.load(
     ["log"],
     1,
     (_, _) => List<Word>(),

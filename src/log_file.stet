@@ -1,4 +1,4 @@
-// Reads a log of heartbeats, a block at a time, on all cores. Numbers are little-endian.
+// The bytes of a log of heartbeats. Numbers are little-endian.
 //
 //     8 bytes  "audsum2\n"
 //     8 bytes  how many heartbeats there are
@@ -13,21 +13,16 @@
 import io
 import masks
 import ./checksum
-import ./event { Allowed, Event, Length, RegionName, Regions }
+import ./event { Event, Length, RegionName, Regions }
 import ./heartbeat { Region, Word, region_of, second_of }
-import ./joint { Joint, Renumbering }
-import ./turns { Threads }
 
 const first_line_size = 8
 const fixed_header_size = 24
 pub const word_size = 8
-const checksum_size = 8
+pub const checksum_size = 8
 
 // A block leaves room for other things in a core's own cache.
 pub const default_block_size = 1 << 14
-const piece_size = 256  // A piece of a block stays in the nearest cache.
-const sample_runs = 64
-const sample_run_size = 128
 const lanes = 16
 
 table Version | first_line: Str | has_checksum: Bool {
@@ -95,159 +90,6 @@ pub fn encode_words(words: [Word]) -> List<u8> {
   bytes
 }
 
-// `parts` has each thread's state, and `unchecked` has the paths of the logs with no checksum.
-pub data Loaded<S> { joint: Joint, parts: List<S>, unchecked: List<Text> }
-
-pub data BadLog { path: Text, reason: Malformed }
-
-pub type TooManyRegions {}
-
-// Reads logs on several threads, as if they were one. Every heartbeat is passed to `add` on one of
-// them, with the joint event's number for its region, and only if its own log's event allows it.
-// `start` gets a sample of them, from all through the logs, which hasn't been checked or
-// renumbered. Each checksum is worked out from the very bytes that those heartbeats came from.
-pub fn load<S: Copy + Owned>(
-  paths: [Path],
-  threads: Threads,
-  start: pure fn(Event, [Word]) -> S,
-  add: pure fn(edit S, Allowed),
-  block_size: Size = default_block_size,
-) -> Loaded<S> {
-  require not paths.is_empty(), block_size > 0
-
-  files = paths.map(path => io.open(path))
-  read_logs(files, threads, start, add, block_size) catch TooManyRegions(failure) {
-    // Damage can change a region's name, so only sound logs are said to have too many.
-    for log in 0..files.size {
-      _ = read_logs(files[log..log + 1], threads, (_, _) => 0, (edit _, _) => {}, block_size)
-    }
-
-    fail failure
-  }
-}
-
-fn read_logs<S: Copy + Owned>(
-  files: [io.File],
-  threads: Threads,
-  start: pure fn(Event, [Word]) -> S,
-  add: pure fn(edit S, Allowed),
-  block_size: Size,
-) -> Loaded<S> {
-  (loaded, damaged) = fail_if_any_changed(files, () => {
-    logs = files.map(file => OpenLog.of(file))
-    joint = Joint.of(logs.map(log => log.header.event)) else fail TooManyRegions {}
-    sample = read_samples(logs)
-    members = logs.map(log => Member.of(log, joint.event))
-    workers = read_blocks(members, threads, block_size, () => start(joint.event, sample), add)
-
-    mismatched = damaged_paths(logs, workers)
-    unchecked = logs.filter(log => not log.header.has_checksum).map(log => log.file.name)
-    var parts = List<S>()
-    for worker in take workers { parts.push(take worker.state) }
-    (Loaded { joint, parts, unchecked }, mismatched)
-  })
-
-  // This comes last, so that a log that was only being replaced isn't called damaged.
-  if damaged.first() is some(path) { fail BadLog { path, reason: :damaged } }
-  loaded
-}
-
-fn fail_if_any_changed<T: Owned, E>(files: [io.File], read: fn() -> T fails E | io.Error) -> T
-    fails E | io.Error {
-  first = files.first() else return read()
-  first.fail_if_changed(() => fail_if_any_changed(files[1..], read))
-}
-
-// One of the logs that are read together.
-type Member { log: OpenLog, renumbering: Renumbering }
-
-fn Member.of(log: OpenLog, joint: Event) -> Member {
-  Member { log, renumbering: Renumbering.new(log.header.event, joint) }
-}
-
-// What one thread keeps. `shares` has its blocks' share of each log's checksum.
-type Worker<S> { state: S, buffer: List<u8>, shares: List<u64> }
-
-// Shares out the blocks of all the logs from one queue, so that no thread waits for a log to end.
-fn read_blocks<S: Copy + Owned>(
-  members: [Member],
-  threads: Threads,
-  block_size: Size,
-  start: pure fn() -> S,
-  add: pure fn(edit S, Allowed),
-) -> List<Worker<S>> {
-  jobs = jobs_for(members, block_size)
-  buffer_size = word_size * min(block_size, jobs.sum(job => job.block.size))
-  turns.share(
-    jobs.size,
-    threads,
-    () => Worker<S> {
-      state: start(),
-      buffer: List.filled(buffer_size, u8(0)),
-      shares: List.filled(members.size, u64(0)),
-    },
-    (edit worker, number) => worker.run(jobs[number], members, add),
-  )
-}
-
-// A block to read, and the position of the member that has it.
-data Job { member: Size, block: Block }
-
-fn jobs_for(members: [Member], block_size: Size) -> List<Job> {
-  var jobs = List<Job>()
-  for position, member in members {
-    for block in blocks(member.log.header.heartbeats, block_size) {
-      jobs.push(Job { member: position, block })
-    }
-  }
-
-  jobs
-}
-
-fn Worker.run(edit self, job: Job, members: [Member], add: pure fn(edit S, Allowed)) {
-  Member { log, renumbering } = members[job.member]
-  share = log.read_block(job.block, renumbering, edit @buffer, piece => add(edit @state, piece))
-  @shares[job.member] ^= share
-}
-
-// Returns the paths of the logs whose checksums don't match what the workers read.
-fn damaged_paths<S>(logs: [OpenLog], workers: [Worker<S>]) -> List<Text> {
-  var paths = List<Text>()
-  for position, log in logs {
-    var sum = log.header.share
-    for worker in workers { sum ^= worker.shares[position] }
-    if log.header.has_checksum and log.read_checksum() != sum { paths.push(log.file.name) }
-  }
-
-  paths
-}
-
-// A log whose header has been read and checked.
-type OpenLog { file: read io.File, header: Header }
-
-fn OpenLog.of(file: io.File) -> OpenLog {
-  header = read_header(file) catch Malformed(reason) { fail BadLog { path: file.name, reason } }
-  OpenLog { file, header }
-}
-
-fn OpenLog.refusal(self, reason: Malformed) -> BadLog { BadLog { path: @file.name, reason } }
-
-// Returns where in the file the heartbeat at this position begins.
-fn OpenLog.offset_of(self, position: Size) -> Size { @header.size + word_size * position }
-
-// Returns a block's heartbeats as they are in the file, with nothing checked.
-fn OpenLog.read_unchecked(self, block: Block) -> List<Word> {
-  bytes =
-    @file.read_exact(@offset_of(block.start), word_size * block.size) else fail @refusal(:cut_short)
-  bytes.load_le64s(word => word)
-}
-
-fn OpenLog.read_checksum(self) -> u64 {
-  bytes =
-    @file.read_exact(@offset_of(@header.heartbeats), checksum_size) else fail @refusal(:cut_short)
-  bytes.load_le64(0)
-}
-
 // Returns whether there's a file here that begins as a log does, whatever follows. A pipe or a
 // device is never a log, and isn't opened.
 pub fn is_at(path: Path) -> Bool {
@@ -262,10 +104,10 @@ fn read_version(file: io.File) -> Version? {
 }
 
 // `share` is the header's share of the checksum.
-type Header { event: Event, heartbeats: Size, size: Size, has_checksum: Bool, share: u64 }
+pub data Header { event: Event, heartbeats: Size, size: Size, has_checksum: Bool, share: u64 }
 
 // Each size is compared with the file's before anything is allocated for it.
-fn read_header(file: io.File) -> Header {
+pub fn read_header(file: io.File) -> Header {
   // A log that's cut short, or has extra bytes, is refused.
   claim if succeeds {
     any io.File.size(_) returned size {
@@ -296,64 +138,8 @@ fn decode_event(seconds: Int, names: [u8]) -> Event? {
   Event { seconds: try Length.of(seconds), regions: try Regions.of(regions) }
 }
 
-// Each log has as much of the sample as it has of the heartbeats, so that a small and unusual one
-// doesn't decide how all the rest are kept.
-fn read_samples(logs: [OpenLog]) -> List<Word> {
-  total = logs.sum(log => log.header.heartbeats)
-  var sample = List<Word>()
-  for log in logs {
-    if log.header.heartbeats == 0 { continue }
-    own = read_runs(log)
-    size = (own.size * log.header.heartbeats).ceil_div(total)
-    for i in 0..size { sample.push(own[i * own.size / size]) }
-  }
-
-  sample
-}
-
-// Returns short runs of heartbeats, evenly spaced from the log's start to its end.
-fn read_runs(log: OpenLog) -> List<Word> {
-  heartbeats = log.header.heartbeats
-  size = min(sample_run_size, heartbeats)
-  runs = min(sample_runs, heartbeats.ceil_div(sample_run_size))
-  var words = List<Word>()
-  for run in 0..runs {
-    start = (heartbeats - size) * run / max(runs - 1, 1)
-    words.append(log.read_unchecked(Block { start, size }))
-  }
-
-  words
-}
-
-// Checks and renumbers a block's heartbeats, and passes them to `add` a piece at a time. Returns
-// the block's share of the checksum.
-fn OpenLog.read_block(
-  self,
-  block: Block,
-  renumbering: Renumbering,
-  edit buffer: [u8],
-  add: fn(Allowed),
-) -> u64 {
-  edit bytes = buffer[..word_size * block.size]
-  if @file.read_at(@offset_of(block.start), edit bytes) < bytes.size { fail @refusal(:cut_short) }
-
-  var piece = [Word(0); piece_size]
-  for done in 0..block.size by piece_size {
-    edit words = piece[..min(piece_size, block.size - done)]
-    if not decode_words(bytes[word_size * done..], renumbering.own, edit words) {
-      i = words.find_where(word => not renumbering.own.allows(word)) else panic("one isn't allowed")
-      fail @refusal(:outside_event(block.start + done + i + 1))
-    }
-
-    renumbering.apply(edit words)
-    add(Allowed.of(renumbering.joint, words))
-  }
-
-  block.share(bytes, @header.heartbeats)
-}
-
 // Fills `words`, and returns whether the event allows them all.
-simd fn decode_words(bytes: [u8], event: Event, edit words: [Word]) -> Bool {
+pub simd fn decode_words(bytes: [u8], event: Event, edit words: [Word]) -> Bool {
   require bytes.size >= word_size * words.size
   claim result == every word in words { event.allows(word) }
   claim every i, word in words { word == bytes.load_le64(word_size * i) }

@@ -11,6 +11,8 @@ import ./figures { Window }
 import ./heartbeat { Viewer, Word, max_regions, viewer_of }
 import ./joint { Joint }
 import ./log_file
+import ./log_loader
+import ./log_reader
 import ./log_writer
 import ./ratings
 import ./reach { Least }
@@ -130,8 +132,8 @@ fn load<S: Copy + Owned>(
   start: pure fn(Event, [Word]) -> S,
   add: pure fn(edit S, Allowed),
 ) -> (Joint, List<S>) {
-  log_file.Loaded { joint, parts, unchecked } =
-    log_file.load(logs.paths(), cores.count(), start, add)
+  log_loader.Loaded { joint, parts, unchecked } =
+    log_loader.load(logs.paths(), cores.count(), start, add)
   for path in unchecked {
     warning = "this log is an old one with no checksum, so it can't be fully checked"
     Log.line("audience: {system.unquoted_line(logs.about(path, warning))}")
@@ -231,8 +233,8 @@ fn main() -> u8 {
   logs = options.command.logs()
   run(options.command, logs) catch e {
     return match e {
-      log_file.BadLog(bad) => refuse(logs.about(bad.path, "can't use the log: {bad.reason}"))
-      log_file.TooManyRegions(_) => refuse("the logs have more than {max_regions} regions in all")
+      log_reader.BadLog(bad) => refuse(logs.about(bad.path, "can't use the log: {bad.reason}"))
+      log_loader.TooManyRegions(_) => refuse("the logs have more than {max_regions} regions in all")
       csv_input.BadCsv(reason) => refuse("can't use the CSV: {reason}")
       schedule.BadSchedule(bad) => refuse("can't use the schedule: {bad.reason}")
       WouldOverwrite(input) =>

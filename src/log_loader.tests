@@ -1,5 +1,7 @@
 import system { FakeDisk }
+import ./event { RegionName, Regions }
 import ./heartbeat { Heartbeat }
+import ./log_file { Malformed, encode_words }
 import ./log_writer { match_day, save_encoded, saved, with_checksum, word_at }
 
 with Fs, Disk, FileInfo, FileControl = FakeDisk.new()
@@ -31,6 +33,16 @@ fn with_header(seconds: u32, names: [u8]) -> List<u8> {
     names,
   ]))
   if each(false, true) { as_old(log) } else { log }
+}
+
+const late_day = Event { seconds: 200, regions: ["Süd", "East", "West"] }
+
+fn save_words(path: Path, event: Event, words: [Word]) {
+  save_encoded(path, event, encode_words(words))
+}
+
+fn load_words(paths: [Path], threads: Threads = 1) -> Loaded<List<Word>> {
+  load(paths, threads, (_, _) => List<Word>(), (edit all, piece) => all.extend(piece.words), 2)
 }
 
 test "what's saved is loaded, in blocks of any size" {
@@ -132,16 +144,6 @@ test "a log can have the names that convert now refuses" {
     == ["North", "North ", "everywhere", "Second"]
 }
 
-const late_day = Event { seconds: 200, regions: ["Süd", "East", "West"] }
-
-fn save_words(path: Path, event: Event, words: [Word]) {
-  save_encoded(path, event, encode_words(words))
-}
-
-fn load_words(paths: [Path], threads: Threads = 1) -> Loaded<List<Word>> {
-  load(paths, threads, (_, _) => List<Word>(), (edit all, piece) => all.extend(piece.words), 2)
-}
-
 test "threads that read several logs get each heartbeat once, in the region of the same name" {
   save_words("a", match_day, [word_at(0, 0), word_at(1, 1), word_at(2, 0)])
   save_words("empty", match_day, [])
@@ -176,7 +178,7 @@ test "only sound logs are said to have too many regions" {
   expect load_words(["full", "more"]) fails TooManyRegions
 
   var bytes = io.read("full")
-  bytes[fixed_header_size] = 's'
+  bytes[24] = 's'  // The regions' names begin here.
   io.save("renamed", bytes)
   expect load_words(["full", "renamed"]) fails BadLog { path: "renamed", reason: :damaged }
 }
