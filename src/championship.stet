@@ -5,7 +5,7 @@
 import random { Rng }
 import ./event { Event }
 import ./heartbeat { Device, Heartbeat, Region, Second, Viewer, Word }
-import ./log_file { Block }
+import ./log_format { Block }
 import ./shuffle { Shuffle }
 
 // A viewer sends some hundreds of heartbeats, so any more could use up the viewers' numbers.

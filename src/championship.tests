@@ -5,7 +5,7 @@ import ./sweep
 
 fn made_up(heartbeats: Heartbeats, seed: Int, order: Int, block_size: Size = 1000) -> List<Word> {
   crowd = Championship.new(heartbeats, seed, order)
-  log_file.blocks(heartbeats, block_size).flat_map(block => crowd.words_in(block))
+  log_format.blocks(heartbeats, block_size).flat_map(block => crowd.words_in(block))
 }
 
 test "there are exactly as many heartbeats as were asked for, all within the event" {

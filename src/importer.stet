@@ -2,7 +2,7 @@
 import ./csv_input { BadCsv, Rows }
 import ./event { Event, Length, RegionName }
 import ./heartbeat { Heartbeat, Region, max_devices, max_regions, max_seconds }
-import ./log_file { renumber }
+import ./log_format { renumber }
 import ./quick_rows { QuickRows, max_block_size }
 import ./report
 

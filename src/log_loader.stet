@@ -3,7 +3,7 @@ import io
 import ./event { Allowed, Event }
 import ./heartbeat { Word }
 import ./joint { Joint, Renumbering }
-import ./log_file { Block, blocks, default_block_size, word_size }
+import ./log_format { Block, blocks, default_block_size, word_size }
 import ./log_reader { BadLog, OpenLog }
 import ./log_sample
 import ./turns { Threads }

@@ -1,7 +1,7 @@
 import system { FakeDisk }
 import ./event { RegionName, Regions }
 import ./heartbeat { Heartbeat }
-import ./log_file { Malformed, encode_words }
+import ./log_format { Malformed, encode_words }
 import ./log_writer { match_day, save_encoded, saved, with_checksum, word_at }
 
 with Fs, Disk, FileInfo, FileControl = FakeDisk.new()

@@ -3,7 +3,9 @@ import io
 import ./event { Allowed }
 import ./heartbeat { Word }
 import ./joint { Renumbering }
-import ./log_file { Block, Header, Malformed, checksum_size, decode_words, read_header, word_size }
+import ./log_format {
+  Block, Header, Malformed, checksum_size, decode_words, read_header, word_size,
+}
 
 const piece_size = 256  // A piece of a block stays in the nearest cache.
 

@@ -1,6 +1,6 @@
 // Takes a small sample of heartbeats, from which src/compact.stet chooses how to keep them all.
 import ./heartbeat { Word }
-import ./log_file { Block }
+import ./log_format { Block }
 import ./log_reader { OpenLog }
 
 const max_runs = 64

@@ -7,7 +7,7 @@ import io
 import ./checksum
 import ./event { Event }
 import ./heartbeat { Region, Word }
-import ./log_file {
+import ./log_format {
   Block, blocks, default_block_size, encode_header, encode_words, renumber, word_size,
 }
 

@@ -10,7 +10,7 @@ import ./event { Allowed, Event, Length }
 import ./figures { Window }
 import ./heartbeat { Viewer, Word, max_regions, viewer_of }
 import ./joint { Joint }
-import ./log_file
+import ./log_format
 import ./log_loader
 import ./log_reader
 import ./log_writer
@@ -206,12 +206,12 @@ type WouldOverwriteLog {}
 
 fn check_csv(inputs: [Path], output: Path) {
   protect_inputs(inputs, output)
-  if log_file.is_at(output) { fail WouldOverwriteLog {} }
+  if log_format.begins_as_log(output) { fail WouldOverwriteLog {} }
 }
 
 // It looks again, since a log may have arrived during the count.
 fn save_csv(output: Path, write: fn(fn([u8]) fails io.Error) fails io.Error) {
-  if log_file.is_at(output) { fail WouldOverwriteLog {} }
+  if log_format.begins_as_log(output) { fail WouldOverwriteLog {} }
   io.save_or_print(output, write)
 }
 

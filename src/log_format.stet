@@ -92,7 +92,7 @@ pub fn encode_words(words: [Word]) -> List<u8> {
 
 // Returns whether there's a file here that begins as a log does, whatever follows. A pipe or a
 // device is never a log, and isn't opened.
-pub fn is_at(path: Path) -> Bool {
+pub fn begins_as_log(path: Path) -> Bool {
   stat = io.stat(path) else return false
   stat.kind is :file and stat.size >= first_line_size and read_version(io.open(path)) is not none
 }
