@@ -10,10 +10,10 @@ import ./event { Allowed, Event, Length }
 import ./figures { Window }
 import ./heartbeat { Viewer, Word, max_regions, viewer_of }
 import ./joint { Joint }
-import ./log_format
 import ./log_loader
 import ./log_reader
 import ./log_writer
+import ./outputs { CsvOutput }
 import ./ratings
 import ./reach { Least }
 import ./report
@@ -122,7 +122,7 @@ fn generate(log: Path, options: MadeUp) {
 }
 
 fn convert(csv: Path, log: Path, options: Convert) {
-  protect_inputs([csv], log)
+  outputs.protect_inputs([csv], log)
   csv_log.convert(csv, log, options.seconds)
 }
 
@@ -151,31 +151,25 @@ fn load_shards(logs: Logs) -> (Joint, List<Shards>) {
 }
 
 fn count(logs: Logs, options: Count) {
-  csv = options.csv?.path()
-  if csv is some(output) { check_csv(logs.paths(), output) }
+  csv = CsvOutput.new(options.csv?.path(), inputs: logs.paths())
   (joint, parts) = load_shards(logs)
 
   audience = sweep.measure(joint.event, parts, options.gap, cores.count())
-  if csv is some(output) {
-    save_csv(output, add => report.write_csv(joint, audience, add))
-  }
+  csv.save(add => report.write_csv(joint, audience, add))
 
   choices = report.Choices { gap: options.gap, window: options.window, drops: options.drops }
   io.with_stdout(add => add(report.summary(joint, audience, choices)))
 }
 
 fn rate(logs: Logs, schedule_file: Path, options: Rate) {
-  csv = options.csv?.path()
-  if csv is some(output) { check_csv(logs.paths() + [schedule_file], output) }
+  csv = CsvOutput.new(options.csv?.path(), inputs: logs.paths() + [schedule_file])
 
   // The logs come first, since a damaged one could be wrong about when the event ends.
   (joint, parts) = load_shards(logs)
   periods = schedule.read(schedule_file, joint.event.seconds)
 
   rated = ratings.measure(joint.event, parts, options.gap, cores.count(), periods, options.least)
-  if csv is some(output) {
-    save_csv(output, add => report.write_ratings_csv(joint, periods, rated, add))
-  }
+  csv.save(add => report.write_ratings_csv(joint, periods, rated, add))
 
   io.with_stdout(add => {
     report.write_ratings(joint, periods, rated, options.least, options.gap, add)
@@ -192,27 +186,6 @@ fn show_sessions(logs: Logs, viewer: Viewer, gap: Gap) {
   )
 
   io.with_stdout(add => add(report.viewer_history(joint.event, parts.flatten().sorted(), gap)))
-}
-
-type WouldOverwrite { path: Text }
-
-fn protect_inputs(inputs: [Path], output: Path) {
-  for input in inputs {
-    if io.is_same_file(input, output) { fail WouldOverwrite { path: input.display() } }
-  }
-}
-
-type WouldOverwriteLog {}
-
-fn check_csv(inputs: [Path], output: Path) {
-  protect_inputs(inputs, output)
-  if log_format.begins_as_log(output) { fail WouldOverwriteLog {} }
-}
-
-// It looks again, since a log may have arrived during the count.
-fn save_csv(output: Path, write: fn(fn([u8]) fails io.Error) fails io.Error) {
-  if log_format.begins_as_log(output) { fail WouldOverwriteLog {} }
-  io.save_or_print(output, write)
 }
 
 fn run(command: Command, logs: Logs) {
@@ -237,9 +210,9 @@ fn main() -> u8 {
       log_loader.TooManyRegions(_) => refuse("the logs have more than {max_regions} regions in all")
       csv_input.BadCsv(reason) => refuse("can't use the CSV: {reason}")
       schedule.BadSchedule(bad) => refuse("can't use the schedule: {bad.reason}")
-      WouldOverwrite(input) =>
-        refuse(logs.about(input.path, "the output would overwrite the input"), exit_code: 2)
-      WouldOverwriteLog(_) => refuse("--csv would overwrite a heartbeat log", exit_code: 2)
+      outputs.WouldOverwriteInput(input) =>
+        refuse(logs.about(input.path, input.text()), exit_code: 2)
+      outputs.WouldOverwriteLog(_) => refuse("--csv would overwrite a heartbeat log", exit_code: 2)
       io.Error(reason) => {
         named = io.Error { ..reason, path: logs.name_of(reason.path) else reason.path }
         io.report(2, "audience: {named}")
