@@ -1,4 +1,5 @@
-// The command line. Everything that it computes is in the other modules.
+// The command line: its options, the steps of each command, and the messages and exit codes. Each
+// step is carried out by another module.
 import cli
 import cores
 import io
@@ -8,12 +9,13 @@ import ./csv_input
 import ./csv_log
 import ./event { Allowed, Event, Length }
 import ./figures { Window }
+import ./given_logs { GivenLogs }
 import ./heartbeat { Viewer, Word, max_regions, viewer_of }
 import ./joint { Joint }
 import ./log_loader
-import ./log_reader
+import ./log_reader { BadLog }
 import ./log_writer
-import ./outputs { CsvOutput }
+import ./outputs { CsvOutput, WouldOverwriteInput }
 import ./ratings
 import ./reach { Least }
 import ./report
@@ -89,33 +91,6 @@ data Convert {
 
 Convert is cli.Cli { seconds as "--seconds N" }
 
-// The logs that a command counts together.
-type Logs { given: List<cli.File> }
-
-fn Command.logs(self) -> Logs {
-  given: List<cli.File> = match self {
-    :count(log, options) => [log] + options.also
-    :ratings(log, _, options) => [log] + options.also
-    :sessions(log, _, options) => [log] + options.also
-    :generate(_, _) | :convert(_, _, _) => []
-  }
-
-  Logs { given }
-}
-
-fn Logs.paths(self) -> List<Path> { @given.map(log => log.path()) }
-
-// Returns how a path was given, if it's one of several logs. A path's own text may be tidier.
-fn Logs.name_of(self, path: Str) -> Str? {
-  if @given.size == 1 { return none }
-  @given.first_where(log => log.path().display() == path)?.text()
-}
-
-// Begins a message with the name of the log that it's about, if that's one of several.
-fn Logs.about(self, path: Str, message: Str) -> Text {
-  if @name_of(path) is some(name) { "\"{name}\": {message}" } else { message }
-}
-
 fn generate(log: Path, options: MadeUp) {
   crowd = Championship.new(options.heartbeats, options.seed, options.order)
   log_writer.save(log, championship.the_final, options.heartbeats, block => crowd.words_in(block))
@@ -128,7 +103,7 @@ fn convert(csv: Path, log: Path, options: Convert) {
 
 // Reads the logs on all cores, and warns of each that can't be checked for damage.
 fn load<S: Copy + Owned>(
-  logs: Logs,
+  logs: GivenLogs,
   start: pure fn(Event, [Word]) -> S,
   add: pure fn(edit S, Allowed),
 ) -> (Joint, List<S>) {
@@ -142,7 +117,7 @@ fn load<S: Copy + Owned>(
   (joint, parts)
 }
 
-fn load_shards(logs: Logs) -> (Joint, List<Shards>) {
+fn load_shards(logs: GivenLogs) -> (Joint, List<Shards>) {
   load(
     logs,
     (event, sample) => Shards.new(event, sample),
@@ -150,7 +125,7 @@ fn load_shards(logs: Logs) -> (Joint, List<Shards>) {
   )
 }
 
-fn count(logs: Logs, options: Count) {
+fn count(logs: GivenLogs, options: Count) {
   csv = CsvOutput.new(options.csv?.path(), inputs: logs.paths())
   (joint, parts) = load_shards(logs)
 
@@ -161,7 +136,7 @@ fn count(logs: Logs, options: Count) {
   io.with_stdout(add => add(report.summary(joint, audience, choices)))
 }
 
-fn rate(logs: Logs, schedule_file: Path, options: Rate) {
+fn rate(logs: GivenLogs, schedule_file: Path, options: Rate) {
   csv = CsvOutput.new(options.csv?.path(), inputs: logs.paths() + [schedule_file])
 
   // The logs come first, since a damaged one could be wrong about when the event ends.
@@ -176,7 +151,7 @@ fn rate(logs: Logs, schedule_file: Path, options: Rate) {
   })
 }
 
-fn show_sessions(logs: Logs, viewer: Viewer, gap: Gap) {
+fn show_sessions(logs: GivenLogs, viewer: Viewer, gap: Gap) {
   (joint, parts) = load(
     logs,
     (_, _) => List<Word>(),
@@ -188,11 +163,41 @@ fn show_sessions(logs: Logs, viewer: Viewer, gap: Gap) {
   io.with_stdout(add => add(report.viewer_history(joint.event, parts.flatten().sorted(), gap)))
 }
 
-fn run(command: Command, logs: Logs) {
+data Refusal { message: Text, exit_code: u8 }
+
+// Runs a command that reads logs. A failure that's about one of several names it as it was given.
+fn with_logs<E>(
+  first: cli.File,
+  also: [cli.File],
+  command: fn(GivenLogs) fails E | BadLog | WouldOverwriteInput | io.Error,
+) {
+  logs = GivenLogs.new(first, also)
+  command(logs) catch e {
+    match e {
+      BadLog(bad) => {
+        message = logs.about(bad.path, "can't use the log: {bad.reason}")
+        fail Refusal { message, exit_code: 1 }
+      }
+      WouldOverwriteInput(input) => fail Refusal {
+        message: logs.about(input.path, input.text()),
+        exit_code: 2,
+      }
+      io.Error(reason) => fail io.Error {
+        ..reason,
+        path: logs.name_of(reason.path) else reason.path,
+      }
+      else => fail e
+    }
+  }
+}
+
+fn run(command: Command) {
   match command {
-    :count(_, options) => count(logs, options)
-    :ratings(_, schedule_file, options) => rate(logs, schedule_file.path(), options)
-    :sessions(_, viewer, options) => show_sessions(logs, viewer, options.gap)
+    :count(log, options) => with_logs(log, options.also, logs => count(logs, options))
+    :ratings(log, schedule_file, options) =>
+      with_logs(log, options.also, logs => rate(logs, schedule_file.path(), options))
+    :sessions(log, viewer, options) =>
+      with_logs(log, options.also, logs => show_sessions(logs, viewer, options.gap))
     :generate(log, options) => generate(log.path(), options)
     :convert(csv, log, options) => convert(csv.path(), log.path(), options)
   }
@@ -203,20 +208,15 @@ fn main() -> u8 {
   if options.threads is some(threads) { cores.at_most(threads) }
   cores.use_huge_pages()
 
-  logs = options.command.logs()
-  run(options.command, logs) catch e {
+  run(options.command) catch e {
     return match e {
-      log_reader.BadLog(bad) => refuse(logs.about(bad.path, "can't use the log: {bad.reason}"))
+      Refusal(refusal) => refuse(refusal.message, refusal.exit_code)
       log_loader.TooManyRegions(_) => refuse("the logs have more than {max_regions} regions in all")
       csv_input.BadCsv(reason) => refuse("can't use the CSV: {reason}")
       schedule.BadSchedule(bad) => refuse("can't use the schedule: {bad.reason}")
-      outputs.WouldOverwriteInput(input) =>
-        refuse(logs.about(input.path, input.text()), exit_code: 2)
+      WouldOverwriteInput(input) => refuse(input.text(), exit_code: 2)
       outputs.WouldOverwriteLog(_) => refuse("--csv would overwrite a heartbeat log", exit_code: 2)
-      io.Error(reason) => {
-        named = io.Error { ..reason, path: logs.name_of(reason.path) else reason.path }
-        io.report(2, "audience: {named}")
-      }
+      io.Error(reason) => io.report(2, "audience: {reason}")
     }
   }
 
