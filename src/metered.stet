@@ -39,7 +39,7 @@ inline fn Costs.favor_meter(self, stretches: [Span], regions: Size) -> Bool {
 // A traveler may turn out to have too many regions for the meter, and is rated without it.
 fn Corrections.add_by_meter(edit self, stretches: [Span]) {
   proved require are_apart(stretches)
-  claim @gained(old self, stretches)
+  claim @added_to_all_periods(old self, stretches)
 
   regions = regions_of(stretches)
   if regions.size == 1 {
@@ -82,7 +82,7 @@ fn Batch.add(edit self, stretches: [Span]) {
 
 fn Corrections.add_to_batch(edit self, stretches: [Span], region: Region) {
   proved require are_apart(stretches), every stretch in stretches { stretch.region == region }
-  claim @gained(old self, stretches)
+  claim @added_to_all_periods(old self, stretches)
 
   @waiting[region].add(stretches)
   proof none_elsewhere(stretches, region)
@@ -201,7 +201,7 @@ inline fn viewing_of_lanes(in_region: Lanes, regions: [Region]) -> Viewing {
 
     seconds += in_region[lane]
     lead = Int(in_region[lane]) - in_region[best]
-    if lead > 0 or (lead == 0 and region < regions[best]) { best = lane }
+    if outranks(region, regions[best], lead) { best = lane }
   }
 
   Viewing { seconds, region: regions[best] }

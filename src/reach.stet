@@ -165,7 +165,7 @@ pub fn Corrections.new(plan: Frozen<Plan>, regions: Size) -> Corrections {
 // Takes all of a viewer's stretches. It's inline so that `count`, with no periods, makes no call.
 pub inline fn Corrections.add_viewer(edit self, stretches: [Span]) {
   proved require are_apart(stretches)
-  claim @gained(old self, stretches)
+  claim @added_to_all_periods(old self, stretches)
 
   if @plan.periods.is_empty() { return }
   if @plan.costs.favor_meter(stretches, regions: 1) {
@@ -178,12 +178,12 @@ pub inline fn Corrections.add_viewer(edit self, stretches: [Span]) {
 // Rates each period at the viewer's first start or stop within it.
 fn Corrections.add_changes(edit self, stretches: [Span]) {
   proved require are_apart(stretches)
-  claim @took_in(old self, stretches, 0, max_seconds)
+  claim @added_to_some_periods(old self, stretches, 0, max_seconds)
 
   var since = 0
   for i, stretch in stretches {
     invariant since == if i == 0 { 0 } else { stretches[i - 1].last + 1 }
-    invariant @took_in(old self, stretches, 0, since)
+    invariant @added_to_some_periods(old self, stretches, 0, since)
 
     @add_change(since, stretch.first, none, stretches, i)
     @add_change(stretch.first, stretch.last + 1, stretch.region, stretches, i)
@@ -205,7 +205,7 @@ inline fn Corrections.add_change(
 ) {
   proved require are_apart(stretches), is_steady(stretches, since, change, was_in)
   proved require current < stretches.size, every i in 0..current { stretches[i].last < since }
-  claim @took_in(old self, stretches, since, change)
+  claim @added_to_some_periods(old self, stretches, since, change)
 
   if @plan.next_start[since] >= change { return }
   near = @plan.by_slot[change / @plan.slot_size]
@@ -243,6 +243,12 @@ inline fn goes_on(period: Period, since: Size, change: Size) -> Bool {
 
 // How many of a period's seconds a viewer watched, and the region where they counted for the most.
 data Viewing { seconds: Int, region: Region }
+
+// Returns whether a viewer belongs to `region` more than to `other`, if they counted there for
+// `lead` more seconds. A tie goes to the lower number.
+inline fn outranks(region: Region, other: Region, lead: Int) -> Bool {
+  lead > 0 or (lead == 0 and region < other)
+}
 
 // Counts a viewer rightly, in place of how the audience of the period's first second counts them.
 inline fn add_viewing(
@@ -300,7 +306,7 @@ fn viewing_across_regions(period: Period, stretches: [Span], edit in_region: [In
     seconds += watched
     in_region[stretch.region] += watched
     lead = in_region[stretch.region] - in_region[best]
-    if lead > 0 or (lead == 0 and stretch.region < best) { best = stretch.region }
+    if outranks(stretch.region, best, lead) { best = stretch.region }
     proof one_more_stretch(rows, stretches, i)
   }
 

@@ -77,7 +77,7 @@ spec fn is_corrected(
 }
 
 // The viewer has been added to just the periods that begin in `from..to`.
-pub spec fn Corrections.took_in(
+pub spec fn Corrections.added_to_some_periods(
   self,
   before: Corrections,
   stretches: [Span],
@@ -108,7 +108,7 @@ spec fn Corrections.throughout(self, number: Int, region: Int) -> Int {
 }
 
 // The viewer has been added to every period, or is waiting to be.
-pub spec fn Corrections.gained(self, before: Corrections, stretches: [Span]) -> Bool {
+pub spec fn Corrections.added_to_all_periods(self, before: Corrections, stretches: [Span]) -> Bool {
   @plan == before.plan and @regions == before.regions and every number, period in @plan.periods {
     every region in 0..@regions {
       @reach(number, region)
@@ -373,7 +373,7 @@ pub proof fn Corrections.one_more_viewer(
 ) {
   require is_one_viewer(own), have_no_viewer_in_common(counted, own)
   require are_apart(stretches), account_for(stretches, own, gap)
-  require before.are_for(counted, gap), @gained(before, stretches)
+  require before.are_for(counted, gap), @added_to_all_periods(before, stretches)
   claim @are_for(counted + own, gap)
 
   prove every number, period in @plan.periods {
