@@ -45,7 +45,7 @@ fn Corrections.add_by_meter(edit self, stretches: [Span]) {
   if regions.size == 1 {
     @add_to_batch(stretches, regions[0])
   } else if regions.size <= lanes and @plan.costs.favor_meter(stretches, regions.size) {
-    add_traveler(edit @by_period, @plan, edit @meter, stretches, regions)
+    @add_traveler(stretches, regions)
   } else {
     @add_changes(stretches)
   }
@@ -69,6 +69,10 @@ fn regions_of(stretches: [Span]) -> List<Region> {
 type Batch { region: Region, tracks: List<Track> = [], stretch_count: Size = 0 }
   claim every track in @tracks { stays_in(track, @region) }
 
+fn empty_batches(regions: Size) -> List<Batch> {
+  List.filled_by(regions, region => Batch { region })
+}
+
 fn Batch.add(edit self, stretches: [Span]) {
   proved require are_apart(stretches), every stretch in stretches { stretch.region == @region }
   claim every period: Period, least: Int {
@@ -88,58 +92,58 @@ fn Corrections.add_to_batch(edit self, stretches: [Span], region: Region) {
   proof none_elsewhere(stretches, region)
   batch = @waiting[region]
   if batch.tracks.size == lanes or batch.stretch_count * @regions > max_waiting_stretches {
-    add_batch(edit @by_period, @plan, edit @meter, batch)
-    @waiting[region] = Batch { region }
+    full = replace(edit @waiting[region], Batch { region })
+    @add_batch(full)
   }
 }
 
-fn add_batches(edit by_period: [List<Reached>], plan: Plan, edit gauge: Meter, batches: [Batch]) {
-  proved require by_period.size == plan.periods.size
+// Takes a batch for each region, however few viewers they have.
+fn Corrections.add_batches(edit self, batches: [Batch]) {
   proved require every region, batch in batches { batch.region == region }
-  claim every number, period in plan.periods {
+  claim every number, period in @plan.periods {
     has_more(
-      by_period[number],
-      (old by_period)[number],
-      plan.least,
+      @by_period[number],
+      (old @by_period)[number],
+      @plan.least,
       (region, least) => owed_in(batches, region, period, least),
     )
   }
 
   for done, batch in batches {
-    invariant every number, period in plan.periods {
-      has_more(by_period[number], (old by_period)[number], plan.least, (region, least) => {
+    invariant every number, period in @plan.periods {
+      has_more(@by_period[number], (old @by_period)[number], @plan.least, (region, least) => {
         if region < done { owed_in(batches, region, period, least) } else { 0 }
       })
     }
 
-    if not batch.tracks.is_empty() { add_batch(edit by_period, plan, edit gauge, batch) }
+    if not batch.tracks.is_empty() { @add_batch(batch) }
   }
 }
 
-simd fn add_batch(edit by_period: [List<Reached>], plan: Plan, edit gauge: Meter, batch: Batch) {
-  proved require by_period.size == plan.periods.size
-  claim every number, period in plan.periods {
-    has_batch(by_period[number], (old by_period)[number], period, plan.least, batch)
+// The batch mustn't still be in `waiting`, or its viewers would count twice.
+simd fn Corrections.add_batch(edit self, batch: Batch) {
+  claim every number, period in @plan.periods {
+    has_batch(@by_period[number], (old @by_period)[number], period, @plan.least, batch)
   }
 
-  gauge.load(plan.edges, batch.tracks)
+  @meter.load(@plan.edges, batch.tracks)
   viewers = batch.tracks.size
-  for number, period in plan.periods {
-    invariant every other, each in plan.periods {
+  for number, period in @plan.periods {
+    invariant every other, each in @plan.periods {
       if other < number {
-        has_batch(by_period[other], (old by_period)[other], each, plan.least, batch)
+        has_batch(@by_period[other], (old @by_period)[other], each, @plan.least, batch)
       } else {
-        by_period[other] == (old by_period)[other]
+        @by_period[other] == (old @by_period)[other]
       }
     }
 
-    seconds = gauge.seconds_in(plan.edges, number, proof_only(batch.tracks))
-    watching = gauge.at_start(plan.edges, number, proof_only(batch.tracks))
+    seconds = @meter.seconds_in(@plan.edges, number, proof_only(batch.tracks))
+    watching = @meter.at_start(@plan.edges, number, proof_only(batch.tracks))
     at_start = count_lanes(watching, viewers, 1)
-    proof batch.counts_up(period, plan.least, seconds, watching)
+    proof batch.counts_up(period, @plan.least, seconds, watching)
     proof batch.counts_up(period, all_of_it, seconds, watching)
-    by_period[number][batch.region].add(Reached {
-      reach: count_lanes(seconds, viewers, i32(min(plan.least, period.length))) - at_start,
+    @by_period[number][batch.region].add(Reached {
+      reach: count_lanes(seconds, viewers, i32(min(@plan.least, period.length))) - at_start,
       throughout: count_lanes(seconds, viewers, i32(period.length)) - at_start,
     })
   }
@@ -153,40 +157,33 @@ inline fn count_lanes(numbers: Lanes, size: Size, least: i32) -> Int {
   masks.bitmask_x16(k => (k < size) & (numbers[k] >= least)).count_ones()
 }
 
-simd fn add_traveler(
-  edit by_period: [List<Reached>],
-  plan: Plan,
-  edit gauge: Meter,
-  stretches: [Span],
-  regions: [Region],
-) {
+simd fn Corrections.add_traveler(edit self, stretches: [Span], regions: [Region]) {
   require 0 < regions.size <= lanes
-  proved require by_period.size == plan.periods.size
   proved require are_apart(stretches), are_regions_of(regions, stretches)
-  claim every number, period in plan.periods {
-    is_corrected(by_period[number], (old by_period)[number], period, plan.least, stretches)
+  claim every number, period in @plan.periods {
+    is_corrected(@by_period[number], (old @by_period)[number], period, @plan.least, stretches)
   }
 
   tracks = List.filled_by(regions.size, lane => Track.new(stretches, regions[lane]))
-  gauge.load(plan.edges, tracks)
-  for number, period in plan.periods {
-    invariant every other, each in plan.periods {
+  @meter.load(@plan.edges, tracks)
+  for number, period in @plan.periods {
+    invariant every other, each in @plan.periods {
       if other < number {
-        is_corrected(by_period[other], (old by_period)[other], each, plan.least, stretches)
+        is_corrected(@by_period[other], (old @by_period)[other], each, @plan.least, stretches)
       } else {
-        by_period[other] == (old by_period)[other]
+        @by_period[other] == (old @by_period)[other]
       }
     }
 
-    seconds = gauge.seconds_in(plan.edges, number, proof_only(tracks))
-    watching = gauge.at_start(plan.edges, number, proof_only(tracks))
+    seconds = @meter.seconds_in(@plan.edges, number, proof_only(tracks))
+    watching = @meter.at_start(@plan.edges, number, proof_only(tracks))
     viewing = viewing_of_lanes(seconds, regions)
     was_in = regions.get(masks.first_set_bit(masks.bitmask_x16(k => watching[k] == 1)))
     proof lanes_are_right(viewing, seconds, regions, period.intervals, stretches)
-    spec before = by_period[number]
-    edit row = by_period[number]
-    add_viewing(edit row, period, plan.least, viewing, was_in)
-    proof rated_rightly(row, before, period, plan.least, stretches, viewing, was_in)
+    spec before = @by_period[number]
+    edit row = @by_period[number]
+    add_viewing(edit row, period, @plan.least, viewing, was_in)
+    proof rated_rightly(row, before, period, @plan.least, stretches, viewing, was_in)
   }
 }
 

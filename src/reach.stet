@@ -158,7 +158,7 @@ pub fn Corrections.new(plan: Frozen<Plan>, regions: Size) -> Corrections {
   claim every gap: Int { result.are_for([], gap) } by { result.start_right(gap) }
 
   by_period = List.filled(plan.periods.size, List.filled(regions, Reached {}))
-  waiting = List.filled_by(regions, region => Batch { region })
+  waiting = empty_batches(regions)
   Corrections { plan, regions, by_period, waiting, in_region: List.filled(regions, 0) }
 }
 
@@ -333,7 +333,7 @@ pub fn Corrections.add(edit self, other: Corrections) {
   claim @are_sums_of(old self, other)
 
   for number, edit row in @by_period { add_row(edit row, other.by_period[number]) }
-  add_batches(edit @by_period, @plan, edit @meter, other.waiting)
+  @add_batches(other.waiting)
 }
 
 fn add_row(edit row: [Reached], more: [Reached]) {
@@ -347,7 +347,8 @@ fn add_row(edit row: [Reached], more: [Reached]) {
 pub fn Corrections.applied_to(take self, by_region: [List<Int>]) -> List<List<Reached>> {
   claim @give(result, by_region)
 
-  add_batches(edit @by_period, @plan, edit @meter, @waiting)
+  left = replace(edit @waiting, empty_batches(@regions))
+  @add_batches(left)
   List.filled_by(@by_period.size, number => List.filled_by(@regions, region => {
     at_start = by_region[region][@plan.periods[number].extent.from]
     Reached { reach, throughout } = @by_period[number][region]
