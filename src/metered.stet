@@ -7,64 +7,6 @@ part of reach
 // A thread's batches share these stretches equally, so that many regions don't take much memory.
 const max_waiting_stretches = 1 << 20
 
-// These were measured, in units of looking at one period at one start or stop. They only choose
-// between ways to get the same answer.
-const cost_of_viewer = 20
-const cost_of_stretch = 4
-
-// `of_change` is for a start or stop in each second, without the meter. `of_meter` is for loading
-// it and reading every period, whoever is in it.
-type Costs { of_change: List<u32>, of_worst_change: Size, of_meter: Size }
-
-fn Costs.new(periods: [Period], edges: Edges, take of_change: List<u32>) -> Costs {
-  of_worst_change = of_change.max() else panic("an event has seconds")
-  of_meter = periods.size + (edges.count + periods.sum(period => period.intervals.size)) / 2
-  Costs { of_change, of_worst_change, of_meter }
-}
-
-// Returns whether the meter is quicker for a viewer who has these stretches, in so many regions.
-inline fn Costs.favor_meter(self, stretches: [Span], regions: Size) -> Bool {
-  part_of_meter = if regions == 1 { @of_meter / lanes } else { @of_meter }
-  var left = cost_of_viewer + part_of_meter + cost_of_stretch * regions * stretches.size
-  if 2 * @of_worst_change * stretches.size <= left { return false }
-
-  for stretch in stretches {
-    left -= Int(@of_change[stretch.first]) + @of_change[stretch.last + 1]
-    if left < 0 { return true }
-  }
-
-  false
-}
-
-// A traveler may turn out to have too many regions for the meter, and is rated without it.
-fn Corrections.add_by_meter(edit self, stretches: [Span]) {
-  proved require are_apart(stretches)
-  claim @added_to_all_periods(old self, stretches)
-
-  regions = regions_of(stretches)
-  if regions.size == 1 {
-    @add_to_batch(stretches, regions[0])
-  } else if regions.size <= lanes and @plan.costs.favor_meter(stretches, regions.size) {
-    @add_traveler(stretches, regions)
-  } else {
-    @add_changes(stretches)
-  }
-}
-
-// Lists each of a viewer's regions once.
-fn regions_of(stretches: [Span]) -> List<Region> {
-  claim are_regions_of(result, stretches)
-
-  var regions = List<Region>(), is_listed = [false; max_regions]
-  for stretch in stretches {
-    if is_listed[stretch.region] { continue }
-    is_listed[stretch.region] = true
-    regions.push(stretch.region)
-  }
-
-  regions
-}
-
 // Viewers who only ever count in this region.
 type Batch { region: Region, tracks: List<Track> = [], stretch_count: Size = 0 }
   claim every track in @tracks { stays_in(track, @region) }

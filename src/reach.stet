@@ -4,8 +4,8 @@
 // none of it, so the audience of its first second already counts them rightly. Each figure is that
 // audience plus a correction, for just the viewers who do start or stop.
 //
-// That's worked out one period at a time, unless the viewer starts and stops in so many that it's
-// quicker to put them through a meter (src/metered.stet). Either way gives the same correction.
+// This file works that out one period at a time. For a viewer who starts and stops in many periods,
+// src/metered.stet does them all at once. src/ways.stet chooses, for each viewer.
 import masks
 import ./event { Length }
 import ./heartbeat { Region, Word, max_regions, max_seconds }
@@ -17,7 +17,7 @@ import ./rules {
 }
 import ./sessions { Span, account_for, are_apart }
 
-part metered, proofs/reach, proofs/metered
+part metered, ways, proofs/reach, proofs/metered
 
 const slot_count = 256
 
@@ -39,31 +39,27 @@ pub spec fn Reached.is_exact(
     and @throughout == total(log, gap, :reach_in(region, rows, all_of_it))
 }
 
-// The periods to rate. The event is cut into slots of equal size, and `by_slot` has the numbers of
-// the periods whose extent meets each. No period starts from a second up to its `next_start`.
+// The periods to rate. No period starts from a second up to its `next_start`.
 pub type Plan {
   pub readonly periods: List<Period>,
   pub readonly least: Least,
-  slot_size: Size,
-  by_slot: List<List<Size>>,
+  slots: Slots,
   next_start: List<Size>,
   edges: Edges,
   costs: Costs,
-} where slot_size > 0
+}
   claim @edges.periods == @periods
-  claim every slot, numbers in @by_slot { lists(numbers, @periods, slot * @slot_size, @slot_size) }
+  claim @slots.are_for(@periods)
   claim every second, next in @next_start { none_start(@periods, second, next) }
 
 pub fn Plan.new(take periods: List<Period>, least: Least, seconds: Length) -> Plan {
   claim result.periods == periods, result.least == least
 
-  slot_size = seconds / slot_count + 1
-  by_slot = List.filled_by(slot_count, slot => meeting(periods, slot * slot_size, slot_size))
+  slots = Slots.new(periods, seconds)
   next_start = next_starts(periods, seconds)
   edges = Edges.new(periods, seconds)
-  near = List.filled_by(seconds + 1, second => u32(by_slot[second / slot_size].size))
-  costs = Costs.new(periods, edges, near)
-  Plan { periods, least, slot_size, by_slot, next_start, edges, costs }
+  costs = Costs.new(periods, slots, edges, seconds)
+  Plan { periods, least, slots, next_start, edges, costs }
 }
 
 // `found[period][region]` is what the rules give for this log.
@@ -101,6 +97,20 @@ fn next_starts(periods: [Period], seconds: Length) -> List<Size> {
 
   next
 }
+
+// The event, cut into slots of `size` seconds. `by_slot` has the numbers of the periods whose
+// extent meets each.
+type Slots { size: Size, by_slot: List<List<Size>> } where size > 0
+
+fn Slots.new(periods: [Period], seconds: Length) -> Slots {
+  claim result.are_for(periods)
+
+  size = seconds / slot_count + 1
+  Slots { size, by_slot: List.filled_by(slot_count, slot => meeting(periods, slot * size, size)) }
+}
+
+// Returns the numbers of the periods that meet this second's slot.
+inline fn Slots.near(self, second: Size) -> [Size] { @by_slot[second / @size] }
 
 fn meeting(periods: [Period], from: Size, size: Size) -> List<Size> {
   claim lists(result, periods, from, size)
@@ -168,10 +178,10 @@ pub inline fn Corrections.add_viewer(edit self, stretches: [Span]) {
   claim @added_to_all_periods(old self, stretches)
 
   if @plan.periods.is_empty() { return }
-  if @plan.costs.favor_meter(stretches, regions: 1) {
-    @add_by_meter(stretches)
-  } else {
-    @add_changes(stretches)
+  match @plan.costs.quickest_way(stretches) {
+    :at_changes => @add_changes(stretches)
+    :in_batch(region) => @add_to_batch(stretches, region)
+    :as_traveler(regions) => @add_traveler(stretches, regions)
   }
 }
 
@@ -208,7 +218,7 @@ inline fn Corrections.add_change(
   claim @added_to_some_periods(old self, stretches, since, change)
 
   if @plan.next_start[since] >= change { return }
-  near = @plan.by_slot[change / @plan.slot_size]
+  near = @plan.slots.near(change)
   proof steady_viewer(@plan, stretches, since, change, was_in)
 
   // The slot has every period that needs a correction.

@@ -111,12 +111,25 @@ test "matches the plain version, however many viewers share a meter or are left 
     == schedule.map(rows => model.reached(lasting(40), beats, gap, rows, least))
 }
 
+test "a viewer who starts and stops often goes through the meter, if it has lanes enough" {
+  periods = List.filled_by(1000, i => Period.new("A", [Interval { from: i % 10, to: 200 }]))
+  costs = Plan.new(periods, 1, 200).costs
+  ways = [1, 2, lanes, lanes + 1].map(regions => costs.quickest_way(List.filled_by(100, i => Span {
+    first: 2 * i,
+    last: 2 * i,
+    region: 7 + i % regions,
+  })))
+
+  expect ways[0] == :in_batch(7) and ways[1] == :as_traveler([7, 8])
+  expect ways[2] is :as_traveler(_) and ways[3] == :at_changes
+}
+
 test "a batch doesn't wait for more viewers once it has its share of the stretches" {
   plan = Plan.new([Period.new("A", [Interval { from: 1, to: 6000 }])], 1, 6000)
   stretches = List.filled_by(3000, i => Span { first: 2 * i, last: 2 * i, region: 7 })
   var corrections = Corrections.new(Frozen.of(plan), max_regions)
   for added in 1..=5 {
-    corrections.add_by_meter(stretches)
+    corrections.add_to_batch(stretches, 7)
     expect corrections.waiting[7].tracks.size == added % 2
     expect corrections.by_period[0][7] == Reached { reach: added - added % 2 }
   }

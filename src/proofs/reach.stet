@@ -12,6 +12,10 @@ spec fn lists(numbers: [Size], periods: [Period], from: Int, size: Int) -> Bool 
     }
 }
 
+spec fn Slots.are_for(self, periods: [Period]) -> Bool {
+  every slot, numbers in @by_slot { lists(numbers, periods, slot * @size, @size) }
+}
+
 spec fn none_start(periods: [Period], from: Int, to: Int) -> Bool {
   every period in periods { not (from <= period.extent.from < to) }
 }
