@@ -47,43 +47,43 @@ pub spec fn follows_a_bit(cells: [u64], gap: Int, second: Int) -> Bool {
 type Shift = Int where 0 <= it < cell_bits
 
 // What it takes to see, within two cells, that a heartbeat follows another by no more than the gap.
-// `reach` is the gap, or as much of it as fits. Smearing a bit by each of `steps` in turn covers
+// `lookback` is the gap, or as much of it as fits. Smearing a bit by each of `steps` in turn covers
 // that many seconds.
-pub type Silence { pub readonly gap: Gap, reach: Shift, steps: [Shift; 6] }
-  claim @reach <= @gap, @reach == 0 or 1 + @steps.sum() <= @reach
+pub type Silence { pub readonly gap: Gap, lookback: Shift, steps: [Shift; 6] }
+  claim @lookback <= @gap, @lookback == 0 or 1 + @steps.sum() <= @lookback
 
 pub fn Silence.of(gap: Gap) -> Silence {
   claim result.gap == gap
 
-  reach = min(gap, cell_bits - 1)
+  lookback = min(gap, cell_bits - 1)
   var steps: [Shift; 6] = [0; 6], covered = 1
   for k in 0..steps.size {
-    invariant covered == 1 + steps[..k].sum(), 1 <= covered <= max(reach, 1)
+    invariant covered == 1 + steps[..k].sum(), 1 <= covered <= max(lookback, 1)
 
-    steps[k] = (reach - covered).clamp(0, covered)
+    steps[k] = (lookback - covered).clamp(0, covered)
     covered += steps[k]
   }
 
-  Silence { gap, reach, steps }
+  Silence { gap, lookback: lookback, steps }
 }
 
-// Returns the bits of `cell` that have no other within reach before them. `before` is the cell that
-// comes before it.
+// Returns the bits of `cell` that have no other within `lookback` before them. `before` is the cell
+// that comes before it.
 inline fn Silence.firsts(self, before: u64, cell: u64) -> u64 {
-  // A bit is only passed over if it really has another within reach.
+  // A bit is only passed over if it really has another that near.
   claim every bit in 0..cell_bits {
     if has_bit(result, bit) {
       has_bit(cell, bit)
     } else {
       not has_bit(cell, bit)
-        or has_bit_within(cell, bit, @reach)
-        or has_bit_within(before, bit + cell_bits, @reach)
+        or has_bit_within(cell, bit, @lookback)
+        or has_bit_within(before, bit + cell_bits, @lookback)
     }
   }
 
-  var carried_on = if @reach > 0 { cell <<% 1 } else { 0 }
+  var carried_on = if @lookback > 0 { cell <<% 1 } else { 0 }
   for k in 0..6 {
-    invariant if @reach > 0 {
+    invariant if @lookback > 0 {
       is_smear(carried_on, cell, 1 + @steps[..k].sum())
     } else {
       carried_on == 0
@@ -94,9 +94,9 @@ inline fn Silence.firsts(self, before: u64, cell: u64) -> u64 {
 
   // The earlier cell can only matter to this one's lowest bit.
   lowest = cell & (0 -% cell)
-  reached = (before >> 1) >> (cell_bits - 1 - @reach)
-  follows_before = if reached >= lowest { lowest } else { 0 }
-  proof reaches_lowest(before, cell, @reach)
+  carried_in = (before >> 1) >> (cell_bits - 1 - @lookback)
+  follows_before = if carried_in >= lowest { lowest } else { 0 }
+  proof reaches_lowest(before, cell, @lookback)
   cell & ~carried_on & ~follows_before
 }
 

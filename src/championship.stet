@@ -1,7 +1,7 @@
 // Makes up the heartbeats of a championship final, shuffled.
 //
-// It plans every viewer's evening as a few runs of regular heartbeats. That takes far less memory
-// than the heartbeats do, and any one of them can be worked out from its position.
+// It lays out every viewer's evening as a few runs of regular heartbeats. That takes far less
+// memory than the heartbeats do, and any one of them can be worked out from its position.
 import random { Rng }
 import ./event { Event }
 import ./heartbeat { Device, Heartbeat, Region, Second, Viewer, Word }
@@ -40,15 +40,16 @@ pub const the_final = Event {
 const shares: List<F64> = Market.all.map(market => market.share)
 
 // A time from `start` up to `end`.
-data Period { start: Int, end: Int }
+data TimeRange { start: Int, end: Int }
 data Player { viewer: Viewer, device: Device, region: Region }
 
 // The heartbeats from `position` up to the next run's, which are due `interval` seconds apart.
 data Run { position: Size, first: Word }
 
-type Plan { runs: List<Run> = [], size: Size = 0 }
+// The viewers who have been made up so far, who send `size` heartbeats in all.
+type Crowd { runs: List<Run> = [], size: Size = 0 }
 
-fn Plan.add_viewer(edit self, viewer: Viewer, edit rng: Rng) {
+fn Crowd.add_viewer(edit self, viewer: Viewer, edit rng: Rng) {
   market = pick_market(edit rng)
   visit = pick_visit(market, edit rng)
   pauses = pick_pauses(market, edit rng)
@@ -59,8 +60,8 @@ fn Plan.add_viewer(edit self, viewer: Viewer, edit rng: Rng) {
     if not rng.chance(0.2) { break }
     region = Int(if rng.chance(0.1) { pick_market(edit rng) } else { market })
     start = rng.between(visit.start, visit.end)
-    period = Period { start, end: min(start + wait(15 * minute, edit rng), visit.end + minute) }
-    @add_player(Player { viewer, device, region }, period, pauses, edit rng)
+    time = TimeRange { start, end: min(start + wait(15 * minute, edit rng), visit.end + minute) }
+    @add_player(Player { viewer, device, region }, time, pauses, edit rng)
   }
 }
 
@@ -68,7 +69,7 @@ fn pick_market(edit rng: Rng) -> Market {
   Market.all[rng.weighted(shares) else panic("the shares are positive")]
 }
 
-fn pick_visit(market: Market, edit rng: Rng) -> Period {
+fn pick_visit(market: Market, edit rng: Rng) -> TimeRange {
   start = if rng.chance(0.6) {
     max(kickoff + 3 * minute - wait(8 * minute, edit rng), 0)  // The stream opens at second 0.
   } else {
@@ -83,25 +84,25 @@ fn pick_visit(market: Market, edit rng: Rng) -> Period {
     final_whistle + wait(3 * minute, edit rng)
   }
 
-  Period { start, end }
+  TimeRange { start, end }
 }
 
 // Returns the times when none of a viewer's players is heard, in order of their starts.
-fn pick_pauses(market: Market, edit rng: Rng) -> List<Period> {
-  var pauses = List<Period>()
+fn pick_pauses(market: Market, edit rng: Rng) -> List<TimeRange> {
+  var pauses = List<TimeRange>()
   if rng.chance(0.3) {
     start = half_time + wait(minute, edit rng)
-    pauses.push(Period { start, end: second_half + minute - wait(2 * minute, edit rng) })
+    pauses.push(TimeRange { start, end: second_half + minute - wait(2 * minute, edit rng) })
   }
 
   if market is :asia and rng.chance(0.7) {
-    pauses.push(Period { start: outage, end: outage + minute + wait(3 * minute, edit rng) })
+    pauses.push(TimeRange { start: outage, end: outage + minute + wait(3 * minute, edit rng) })
   }
 
   // A stall leaves a silence that may be just under or just over the usual gap.
   if rng.chance(0.4) {
     start = rng.below(length)
-    pauses.push(Period { start, end: start + rng.between(10, 40) })
+    pauses.push(TimeRange { start, end: start + rng.between(10, 40) })
   }
 
   pauses.retain(pause => pause.start < pause.end)
@@ -114,29 +115,35 @@ fn wait(mean: Int, edit rng: Rng) -> Int {
   (-F64(mean) * (1.0 - rng.float()).ln()).to_int() else panic("the logarithm is finite")
 }
 
-fn Plan.add_player(edit self, player: Player, period: Period, pauses: [Period], edit rng: Rng) {
-  var start = period.start
+fn Crowd.add_player(
+  edit self,
+  player: Player,
+  time: TimeRange,
+  pauses: [TimeRange],
+  edit rng: Rng,
+) {
+  var start = time.start
   for pause in pauses {
-    @add_period(player, Period { start, end: min(pause.start, period.end) }, edit rng)
+    @add_unbroken(player, TimeRange { start, end: min(pause.start, time.end) }, edit rng)
     start = max(start, pause.end)
   }
 
-  @add_period(player, Period { start, end: period.end }, edit rng)
+  @add_unbroken(player, TimeRange { start, end: time.end }, edit rng)
 }
 
-fn Plan.add_period(edit self, player: Player, period: Period, edit rng: Rng) {
-  size = (min(period.end, length - max_delay) - period.start).ceil_div(interval)
+fn Crowd.add_unbroken(edit self, player: Player, time: TimeRange, edit rng: Rng) {
+  size = (min(time.end, length - max_delay) - time.start).ceil_div(interval)
   if size <= 0 { return }
-  @add_run(player, period.start, size)
+  @add_run(player, time.start, size)
 
   // A player that misses its acknowledgments sends some heartbeats again.
   if rng.chance(0.2) {
     skipped = rng.below(size)
-    @add_run(player, period.start + skipped * interval, min(size - skipped, rng.between(1, 60)))
+    @add_run(player, time.start + skipped * interval, min(size - skipped, rng.between(1, 60)))
   }
 }
 
-fn Plan.add_run(edit self, player: Player, second: Second, size: Size) {
+fn Crowd.add_run(edit self, player: Player, second: Second, size: Size) {
   first = Heartbeat { viewer: player.viewer, device: player.device, second, region: player.region }
   @runs.push(Run { position: @size, first: first.word() })
   @size += size
@@ -151,14 +158,14 @@ pub type Championship { runs: List<Run>, signposts: List<Size>, shuffle: Shuffle
 // `seed` decides the heartbeats, and `order` only decides how they're shuffled. The last viewer is
 // cut off where the number of heartbeats is reached.
 pub fn Championship.new(heartbeats: Heartbeats, seed: Int, order: Int) -> Championship {
-  var plan = Plan {}, rng = random.new(seed), viewer: Viewer = 0
-  while plan.size < heartbeats {
+  var crowd = Crowd {}, rng = random.new(seed), viewer: Viewer = 0
+  while crowd.size < heartbeats {
     viewer += 1
-    plan.add_viewer(viewer, edit rng)
+    crowd.add_viewer(viewer, edit rng)
   }
 
-  var runs = take plan.runs, signposts = List<Size>(), at = 0
-  runs.push(Run { position: plan.size, first: 0 })
+  var runs = take crowd.runs, signposts = List<Size>(), at = 0
+  runs.push(Run { position: crowd.size, first: 0 })
   for position in 0..heartbeats by positions_per_signpost {
     at = find_run(runs, at, position)
     signposts.push(at)

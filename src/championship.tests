@@ -4,8 +4,8 @@ import ./shards { Shards }
 import ./sweep
 
 fn made_up(heartbeats: Heartbeats, seed: Int, order: Int, block_size: Size = 1000) -> List<Word> {
-  crowd = Championship.new(heartbeats, seed, order)
-  log_format.blocks(heartbeats, block_size).flat_map(block => crowd.words_in(block))
+  final = Championship.new(heartbeats, seed, order)
+  log_format.blocks(heartbeats, block_size).flat_map(block => final.words_in(block))
 }
 
 test "there are exactly as many heartbeats as were asked for, all within the event" {

@@ -144,7 +144,7 @@ fn Importer.region(edit self) -> Region {
   if @regions.get(@cell("region")) is some(known) { return known }
 
   name = @rows.name("region")
-  if report.csv_titles.has(name.lower_ascii()) {
+  if report.seconds_csv_titles.has(name.lower_ascii()) {
     fail @rows.problem("the region \"{name}\" has a name that --csv uses for another column")
   }
 

@@ -92,8 +92,8 @@ data Convert {
 Convert is cli.Cli { seconds as "--seconds N" }
 
 fn generate(log: Path, options: MadeUp) {
-  crowd = Championship.new(options.heartbeats, options.seed, options.order)
-  log_writer.save(log, championship.the_final, options.heartbeats, block => crowd.words_in(block))
+  final = Championship.new(options.heartbeats, options.seed, options.order)
+  log_writer.save(log, championship.the_final, options.heartbeats, block => final.words_in(block))
 }
 
 fn convert(csv: Path, log: Path, options: Convert) {
@@ -130,7 +130,7 @@ fn count(logs: GivenLogs, options: Count) {
   (joint, parts) = load_shards(logs)
 
   audience = sweep.measure(joint.event, parts, options.gap, cores.count())
-  csv.save(add => report.write_csv(joint, audience, add))
+  csv.save(add => report.write_seconds_csv(joint, audience, add))
 
   choices = report.Choices { gap: options.gap, window: options.window, drops: options.drops }
   io.with_stdout(add => add(report.summary(joint, audience, choices)))

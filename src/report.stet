@@ -17,28 +17,30 @@ const chart_width = 72
 const chart_height = 8
 
 // The CSV has these columns before the regions'.
-pub const csv_titles: List<Text> = ["second", "everywhere"]
+pub const seconds_csv_titles: List<Text> = ["second", "everywhere"]
 
 const formula_starts = ascii_set("=+-@")
 
 pub data Choices { gap: Gap, window: Window, drops: Int }
 
 // The audience of one region, or of all of them.
-type Series { name: Str, viewers: [Int] }
+type NamedAudience { name: Str, viewers: [Int] }
 
 pub fn summary(joint: Joint, audience: Audience, choices: Choices) -> Text {
-  var series: List<Series> = [Series { name: "Everywhere", viewers: audience.everywhere }]
+  var audiences: List<NamedAudience> = [
+    NamedAudience { name: "Everywhere", viewers: audience.everywhere },
+  ]
   for region in joint.listed {
-    series.push(Series { name: joint.name(region), viewers: audience.by_region[region] })
+    audiences.push(NamedAudience { name: joint.name(region), viewers: audience.by_region[region] })
   }
 
   var sections: List<Text> = [
     headline(audience, choices.gap),
     timeline(audience.everywhere),
-    regions(series),
+    regions(audiences),
   ]
   if choices.drops > 0 {
-    sections.push(drop_offs(series, choices.window, choices.drops))
+    sections.push(drop_offs(audiences, choices.window, choices.drops))
   }
 
   sections.join("\n")
@@ -69,9 +71,9 @@ fn timeline(viewers: [Int]) -> Text {
   "{text}{start}{clock(viewers.size - 1).pad_start(chart_width - start.size)}\n"
 }
 
-fn regions(series: [Series]) -> Text {
+fn regions(audiences: [NamedAudience]) -> Text {
   var rows: List<List<Text>> = [["Region", "Peak", "At", "Watched"]]
-  for each in series {
+  for each in audiences {
     peak = figures.peak(each.viewers)
     rows.push([
       each.name,
@@ -84,8 +86,8 @@ fn regions(series: [Series]) -> Text {
   unicode.format_table(rows, [:left, :right, :right, :right])
 }
 
-fn drop_offs(series: [Series], window: Window, limit: Int) -> Text {
-  found = parallel.map(series, each => figures.sharpest_drop_offs(each.viewers, window, limit))
+fn drop_offs(audiences: [NamedAudience], window: Window, limit: Int) -> Text {
+  found = parallel.map(audiences, each => figures.sharpest_drop_offs(each.viewers, window, limit))
   if found.all(falls => falls.is_empty()) { return "No drop-offs over {window} s\n" }
 
   var rows: List<List<Text>> = [
@@ -94,7 +96,7 @@ fn drop_offs(series: [Series], window: Window, limit: Int) -> Text {
   for i, falls in found {
     for rank, fall in falls {
       rows.push([
-        if rank == 0 { series[i].name } else { "" },
+        if rank == 0 { audiences[i].name } else { "" },
         clock(fall.start),
         clock(fall.start + window),
         fall.before.with_commas(),
@@ -193,9 +195,9 @@ fn rating_row(region: Str, rating: Rating) -> List<Text> {
 }
 
 // Passes `add` a row for each second, with a column for each region.
-pub fn write_csv<E>(joint: Joint, audience: Audience, add: fn([u8]) fails E) {
+pub fn write_seconds_csv<E>(joint: Joint, audience: Audience, add: fn([u8]) fails E) {
   var writer = csv.Writer.for_programs(',', line_ending: :lf)
-  for title in csv_titles { writer.write_cell(title) }
+  for title in seconds_csv_titles { writer.write_cell(title) }
   for region in joint.listed { writer.write_cell(csv_name(joint.name(region))) }
   add(writer.take_text())
 

@@ -12,7 +12,7 @@ expect minutes(TimeWatched.of(60_001)) == "1,000 min 01 s"
 test "a region's name is quoted in CSV if it needs to be" {
   joint = alone(Event { seconds: 1, regions: ["Washington, D.C."] })
   var written = List<u8>()
-  write_csv(
+  write_seconds_csv(
     joint,
     Audience { counts: tally.Counts {}, by_region: [[5]], everywhere: [5] },
     bytes => written.extend(bytes),
@@ -25,7 +25,7 @@ test "a name in CSV only changes if a spreadsheet would run it, whatever it begi
     for rest in ["1+1", "A1, \"B\"", "é=-"] {
       name = "{Char(first)}{rest}"
       var written = List<u8>()
-      write_csv(
+      write_seconds_csv(
         alone(Event { seconds: 1, regions: ["North", RegionName(name)] }),
         Audience { counts: tally.Counts {}, by_region: [[2], [3]], everywhere: [5] },
         bytes => written.extend(bytes),
@@ -84,7 +84,7 @@ test "a region's figures move with its name, when it's listed out of its number'
   joint = Joint { event: Event { seconds: 1, regions: ["A", "B", "C"] }, listed: [1, 2, 0] }
   audience = Audience { counts: tally.Counts {}, by_region: [[1], [2], [3]], everywhere: [6] }
   var written = List<u8>()
-  write_csv(joint, audience, bytes => written.extend(bytes))
+  write_seconds_csv(joint, audience, bytes => written.extend(bytes))
   expect written.utf8() == "second,everywhere,B,C,A\n0,6,2,3,1\n"
 
   rows =

@@ -1,4 +1,5 @@
-// Sweeps the shards on several threads, and gives the audience in every second.
+// Sweeps the shards on several threads, and gives the audience in every second. For `ratings`, the
+// same sweep also counts each period's Reach and Throughout.
 //
 // Each thread keeps its own tally. A viewer is in only one shard, and the tallies are combined by
 // adding integers, so it makes no difference which thread had which shard.
@@ -43,8 +44,10 @@ pub fn measure(
   common = Frozen.of(plan)
   var sweepers = List<Sweeper>()
   with Queue = Jobs.new(shard_count) {
-    sweepers =
-      cores.map(turns.lanes(shard_count, threads), _ => sweep_some(event, parts, gap, common))
+    sweepers = cores.map(
+      turns.thread_numbers(shard_count, threads),
+      _ => sweep_some(event, parts, gap, common),
+    )
   }
 
   prove every sweeper in sweepers {

@@ -18,9 +18,9 @@ pub fn Jobs.next(edit self) -> Size? {
 
 pub fn Jobs.stop(edit self) { @count = @taken }
 
-// Returns an item for each thread that this many jobs can use, and at least one.
-pub fn lanes(count: Size, threads: Threads) -> List<Int> {
-  List.filled_by(min(threads, max(count, 1)), lane => lane)
+// Returns a number for each thread that this many jobs can use, and at least one.
+pub fn thread_numbers(count: Size, threads: Threads) -> List<Int> {
+  List.filled_by(min(threads, max(count, 1)), number => number)
 }
 
 type Outcome<S, E> = done(S) | failed(job: Size, failure: E)
@@ -35,7 +35,7 @@ pub fn share<S: Copy + Owned, E: Copy + Owned>(
 ) -> List<S> fails E {
   var outcomes = List<Outcome<S, E>>()
   with Queue = Jobs.new(count) {
-    outcomes = cores.map(lanes(count, threads), _ => {
+    outcomes = cores.map(thread_numbers(count, threads), _ => {
       var state = start()
       while Queue.next() is some(job) {
         work(edit state, job) catch failure {

@@ -2,13 +2,13 @@ part of bit_runs
 
 // Facts about one cell.
 
-spec fn has_bit_within(cell: u64, bit: Int, reach: Int) -> Bool {
-  any earlier in bit - reach..bit { has_bit(cell, earlier) }
+spec fn has_bit_within(cell: u64, bit: Int, lookback: Int) -> Bool {
+  any earlier in bit - lookback..bit { has_bit(cell, earlier) }
 }
 
-spec fn is_smear(smear: u64, cell: u64, reach: Int) -> Bool {
+spec fn is_smear(smear: u64, cell: u64, lookback: Int) -> Bool {
   every bit in 0..cell_bits {
-    if has_bit(smear, bit) { has_bit_within(cell, bit, reach) }
+    if has_bit(smear, bit) { has_bit_within(cell, bit, lookback) }
   }
 }
 
@@ -17,26 +17,26 @@ proof fn highest_bit(cell: u64) {
   claim every bit in 0..64 { bit < cell.bit_width() or not has_bit(cell, bit) } by bits
 }
 
-proof fn reaches_bit(before: u64, cell: u64, reach: Int, bit: Int) {
-  require 0 <= reach < cell_bits, 0 <= bit < cell_bits
+proof fn reaches_bit(before: u64, cell: u64, lookback: Int, bit: Int) {
+  require 0 <= lookback < cell_bits, 0 <= bit < cell_bits
 
   spec lowest = cell & (0 -% cell)
   claim if has_bit(lowest, bit) { lowest >= u64(1) << bit } by bits
-  claim if (before >> 1) >> (cell_bits - 1 - reach) >= u64(1) << bit {
-    before != 0 and before.bit_width() - 1 >= bit + cell_bits - reach
+  claim if (before >> 1) >> (cell_bits - 1 - lookback) >= u64(1) << bit {
+    before != 0 and before.bit_width() - 1 >= bit + cell_bits - lookback
   } by bits
 }
 
-proof fn reaches_lowest(before: u64, cell: u64, reach: Int) {
-  require 0 <= reach < cell_bits
+proof fn reaches_lowest(before: u64, cell: u64, lookback: Int) {
+  require 0 <= lookback < cell_bits
 
   spec lowest = cell & (0 -% cell)
   claim every bit in 0..cell_bits {
-    if has_bit(lowest, bit) and (before >> 1) >> (cell_bits - 1 - reach) >= lowest {
-      has_bit_within(before, bit + cell_bits, reach)
+    if has_bit(lowest, bit) and (before >> 1) >> (cell_bits - 1 - lookback) >= lowest {
+      has_bit_within(before, bit + cell_bits, lookback)
     }
   } by {
-    reaches_bit(before, cell, reach, bit)
+    reaches_bit(before, cell, lookback, bit)
     highest_bit(before)
   }
 }
