@@ -61,7 +61,6 @@
 
 ### `convert`
 - It lists the regions in byte order of their names.
-- A region's name can't be blank or have control characters.
 - It saves nothing if any row is bad or there are none, even with `--seconds`.
 - It writes as it reads, so a disk that fills up may be reported before a bad row further on.
 
