@@ -68,7 +68,10 @@ simd fn Corrections.add_batch(edit self, batch: Batch) {
     has_batch(@by_period[number], (old @by_period)[number], period, @plan.least, batch)
   }
 
-  @meter.load(@plan.edges, batch.tracks)
+  // The loop is a few percent slower if it reads these from the plan each time.
+  edges = @plan.edges
+  least = @plan.least
+  @meter.load(edges, batch.tracks)
   viewers = batch.tracks.size
   for number, period in @plan.periods {
     invariant every other, each in @plan.periods {
@@ -79,13 +82,13 @@ simd fn Corrections.add_batch(edit self, batch: Batch) {
       }
     }
 
-    seconds = @meter.seconds_in(@plan.edges, number, proof_only(batch.tracks))
-    watching = @meter.at_start(@plan.edges, number, proof_only(batch.tracks))
+    seconds = @meter.seconds_in(edges, number, proof_only(batch.tracks))
+    watching = @meter.at_start(edges, number, proof_only(batch.tracks))
     at_start = count_lanes(watching, viewers, 1)
-    proof batch.counts_up(period, @plan.least, seconds, watching)
+    proof batch.counts_up(period, least, seconds, watching)
     proof batch.counts_up(period, all_of_it, seconds, watching)
     @by_period[number][batch.region].add(Reached {
-      reach: count_lanes(seconds, viewers, i32(min(@plan.least, period.length))) - at_start,
+      reach: count_lanes(seconds, viewers, i32(min(least, period.length))) - at_start,
       throughout: count_lanes(seconds, viewers, i32(period.length)) - at_start,
     })
   }
@@ -107,7 +110,11 @@ simd fn Corrections.add_traveler(edit self, stretches: [Span], regions: [Region]
   }
 
   tracks = List.filled_by(regions.size, lane => Track.new(stretches, regions[lane]))
-  @meter.load(@plan.edges, tracks)
+
+  // The loop is a few percent slower if it reads these from the plan each time.
+  edges = @plan.edges
+  least = @plan.least
+  @meter.load(edges, tracks)
   for number, period in @plan.periods {
     invariant every other, each in @plan.periods {
       if other < number {
@@ -117,15 +124,15 @@ simd fn Corrections.add_traveler(edit self, stretches: [Span], regions: [Region]
       }
     }
 
-    seconds = @meter.seconds_in(@plan.edges, number, proof_only(tracks))
-    watching = @meter.at_start(@plan.edges, number, proof_only(tracks))
+    seconds = @meter.seconds_in(edges, number, proof_only(tracks))
+    watching = @meter.at_start(edges, number, proof_only(tracks))
     viewing = viewing_of_lanes(seconds, regions)
     was_in = regions.get(masks.first_set_bit(masks.bitmask_x16(k => watching[k] == 1)))
     proof lanes_are_right(viewing, seconds, regions, period.intervals, stretches)
     spec before = @by_period[number]
     edit row = @by_period[number]
-    add_viewing(edit row, period, @plan.least, viewing, was_in)
-    proof rated_rightly(row, before, period, @plan.least, stretches, viewing, was_in)
+    add_viewing(edit row, period, least, viewing, was_in)
+    proof rated_rightly(row, before, period, least, stretches, viewing, was_in)
   }
 }
 
